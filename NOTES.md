@@ -1,0 +1,34 @@
+# Notes
+
+## Open questions
+The brief doesn't settle these. Each says what the app does for now.
+
+- **Is a topic "discussed" just because it made the agenda?** No. The facilitator ticks off what the team got to, and a topic that time ran out on keeps its votes.
+- **Can a topic with no votes make the agenda?** Yes, if there's room after every topic that has some.
+- **Should running totals show during the voting?** No. A total that jumps as a colleague clicks shows who voted for what, so new votes are sealed until the voting closes.
+- **What about a very small vote?** If only two people vote, each can subtract their own votes from the totals. No screen can prevent that and still show totals.
+- **Can a stale or unkind topic be taken down once it has votes?** No, since only a discussed topic loses its votes. The facilitator can edit its details, but not its title.
+
+## Rules that always hold
+
+### Who may see and do what
+- A **visitor** can only sign in, create an account or reset a password.
+- **Anyone with an account** can start a team, and is then its facilitator. With a team's link they can see its name and ask to join. They see nothing else of it until they're let in.
+- A **member** sees their team's topics, agendas, history and actions. They post topics, edit or withdraw their own, place their own votes, take notes and keep the list of actions.
+- A **facilitator** is a member who also plans the meeting, closes the voting, ticks off what was discussed, finishes the meeting, edits or withdraws anyone's topic, and decides who is in the team. They have no more votes than anyone else, and see no more of them.
+- **Staff and admins** look after accounts. That doesn't let them see inside a team.
+- A team always has a facilitator.
+
+### Votes
+- Nobody spends more than their allowance for a meeting.
+- Only you can place or take back your votes, and only while that meeting's voting is open.
+- No screen shows who voted for what. You see your own votes until the voting closes, and nobody else ever does.
+- A topic that's left over carries all its votes into the next meeting, where new votes are added on top.
+- Only a discussed topic loses its votes. So a topic that has votes can't be withdrawn, or be given another title.
+
+### The agenda
+- The agenda takes the highest totals, as many as the facilitator says will fit.
+- The older topic wins a tie.
+- Once the voting has closed, nobody can change the totals or the order.
+- Only a topic on the agenda can be marked as discussed.
+- A finished meeting's agenda, totals and ticks never change.
