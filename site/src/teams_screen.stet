@@ -1,0 +1,43 @@
+// The first screen lists a person's teams, and lets them start one.
+import ../../src/model/team { TeamRole }
+import ../../src/teams { OwnTeam }
+import ./layout { AccountLayout, Field }
+
+view TeamsScreen() at "/" in AccountLayout {
+  live my_teams = await Server.teams.mine()
+
+  <title>"Your teams"</title>
+  <h1>"Your teams"</h1>
+  if @my_teams.is_empty() {
+    <p class="empty">
+      "You aren't in a team yet. Ask your facilitator for their team's link, or start your own."
+    </p>
+  } else {
+    <div class="tiles">
+      for own in @my_teams { <TeamCard own={own}/> }
+    </div>
+  }
+  <form
+    class="card new-team"
+    on.submit={
+      _ = await Server.teams.start(form)
+      form.reset()
+    }
+  >
+    <hgroup><h2>"Start a team"</h2><p>"You'll be its facilitator."</p></hgroup>
+    <Field label="Team name" name="name" required autocomplete="off"/>
+    <footer><button class="primary">"Start the team"</button></footer>
+  </form>
+}
+
+view TeamCard(own: OwnTeam) {
+  <div class="card team-card"><h2>{own.name}</h2><RoleBadge role={own.role}/></div>
+}
+
+pub view RoleBadge(role: TeamRole) {
+  match role {
+    :facilitator => <span class="badge primary">"Facilitator"</span>
+    :member => <span class="badge">"Member"</span>
+    :applicant => <span class="badge warning">"Waiting to be let in"</span>
+  }
+}

@@ -1,0 +1,35 @@
+// The rules that every change has to follow, whichever mutation made it. If one is broken, nothing
+// is saved. Those with a `proved require` are also proved, so that no mutation can break them.
+part of state
+
+pub State is saved_state.Stored {
+  keeps_members = true
+  keeps_jobs = true
+  staff_role = Role.staff.rank()  // The lowest rank for an export that takes `Staff`.
+
+  fn rules(before: State, after: State, edit tx: saved_state.Tx) {
+    // A new table won't compile until it's listed here, as a reminder to give it a rule.
+    State { names, teams: _, memberships: _ } = after
+
+    only_own_name = names.all_changes(before.names, (member_id, _, _) => member_id == tx.user_id)
+    tx.guard_rule(
+      "only staff can set someone else's name",
+      only_own_name or tx.role >= Role.staff.rank(),
+    )
+
+    kept_facilitator =
+      tx.keeps_rule("a team always has a facilitator", teams_have_facilitators(before, after))
+    proved require kept_facilitator
+  }
+}
+
+// ## Teams
+
+fn teams_have_facilitators(before: State, after: State) -> Bool {
+  after.teams.all_changes(before.teams, (team_id, old_team, _) => {
+    old_team is not none or after.facilitator_count(team_id) > 0
+  })
+    and after.memberships.all_changes(before.memberships, (key, old_membership, _) => {
+      old_membership?.role != :facilitator or after.facilitator_count(key.0) > 0
+    })
+}
