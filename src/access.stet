@@ -1,8 +1,41 @@
 // Who may see and do what. Queries and mutations get their rows from these functions, and don't
 // test the user themselves.
+import calls
 import server/backend { User }
 import ./model/team { Membership, Team }
 import ./state { State }
+
+// A caller who is in a team. Only this module can make one, so an export can't skip the test.
+pub check Member {
+  pub readonly team_id: Text,
+  pub readonly id: Text,
+  pub readonly is_facilitator: Bool,
+}
+
+pub fn member(db: State, user: User, team_id: Str) -> Member {
+  spec role = db.memberships.row((team_id, user.id))?.role
+  claim succeeds == (role == :member or role == :facilitator)
+  claim if succeeds {
+    result.team_id == team_id
+      and result.id == user.id
+      and result.is_facilitator == (role == :facilitator)
+  }
+
+  if not db.is_member(team_id, user.id) { fail calls.not_found("You aren't in that team.") }
+  Member { team_id, id: user.id, is_facilitator: db.is_facilitator(team_id, user.id) }
+}
+
+pub fn facilitator(db: State, user: User, team_id: Str) -> Member {
+  caller = member(db, user, team_id)
+  if not caller.is_facilitator { fail calls.forbidden("Only a facilitator can do that.") }
+  caller
+}
+
+// ## Teams
+
+pub fn team_of(db: State, caller: Member) -> Team {
+  db.teams.get(caller.team_id) else panic("teams aren't removed")
+}
 
 // The teams that the user is in or has asked to join, each with its id.
 pub fn own_teams(db: State, user: User) -> List<(Text, Team, Membership)> {
@@ -10,4 +43,27 @@ pub fn own_teams(db: State, user: User) -> List<(Text, Team, Membership)> {
     team_id = row.key().0
     (copy team_id, db.teams.get(team_id) else panic("teams aren't removed"), row.value())
   })
+}
+
+pub fn own_membership(db: State, user: User, team_id: Str) -> Membership? {
+  db.memberships.get((team_id, user.id))
+}
+
+// A team's link has its id, which can't be guessed. This is all that the link shows.
+pub fn linked_team_name(db: State, team_id: Str) -> Text {
+  db.teams.get(team_id)?.name else fail calls.not_found("That link doesn't lead to a team.")
+}
+
+// A team's people, by user id. Only facilitators see applicants and email addresses.
+pub fn roster(db: State, caller: Member) -> List<(Text, Membership)> {
+  everyone = db.memberships.all().under(caller.team_id).map(row => (row.key().1, row.value()))
+  if caller.is_facilitator { return everyone }
+  everyone
+    .filter(((_, membership)) => membership.role != :applicant)
+    .map(((id, membership)) => (copy id, Membership { ..membership, email: "" }))
+}
+
+pub fn membership_of(db: State, caller: Member, user_id: Str) -> Membership {
+  db.memberships.get((caller.team_id, user_id))
+    else fail calls.not_found("That person is no longer in the team.")
 }

@@ -2,8 +2,11 @@ import server/access_test { Customer }
 import server/scenarios { anonymous }
 import server/two_worlds
 import ./account { joined, signed_in }
+import ./helpers { Crew }
 import ./main { play }
 import ./people { invited }
+import ./teams
+import ./teammates
 
 // This fails if a user can see or change what's another's, or use what's only for staff. It finds
 // each export by itself. What the app is meant to share is listed here.
@@ -12,6 +15,10 @@ test "each route keeps users apart" with scenarios {
   access_test.run(play, set_up_users, [
     :shared("/_calls/account/join"),
     :shared("/_calls/reset/*"),
+
+    // A team's link works for whoever has it.
+    :shared("/_calls/teammates/invitation"),
+    :shared("/_calls/teammates/ask_to_join"),
   ])
 }
 
@@ -37,6 +44,10 @@ const only_for_admins = """
   /_calls/people/set_disabled
   """
 
+const only_for_facilitators = """
+  /_calls/teammates/set_role /_calls/teammates/remove
+  """
+
 // This is called for each of two users, on one server. If the test can't make an export work, it
 // prints a line to add here, and a release waits for that.
 fn set_up_users(name: Str) -> Customer {
@@ -44,11 +55,26 @@ fn set_up_users(name: Str) -> Customer {
   expect signed_out.post("/_calls/sign_out", "").status() == 204
   ((clerk, _), (leaver, leaver_id)) =
     (invited("clerk-{name}", :staff), invited("left-{name}", :staff))
+  (teammate, removed) = (joined("mate-{name}"), joined("gone-{name}"))
+
+  team_id = user.send(Server.teams.start("Team {name}"))
+  crew = Crew { id: team_id, ann: user, bo: teammate, cy: removed }
+  crew.let_in(teammate, "mate-{name}")
+  crew.let_in(removed, "gone-{name}")
+  crew.let_in(leaver, "left-{name}")
+
   Customer {
-    people: [user],
-    staff: [copy admin, copy clerk],  // They may see every user's data.
+    people: [copy user, copy teammate],
+    staff: [copy admin, copy clerk],
     staff_only: ["/_calls/people/*"],
-    refused: [(signed_out, "/_calls/account/my_name"), (clerk, only_for_admins)],
-    leavers: [(leaver, admin.new_call(Server.people.set_disabled(leaver_id, true)))],
+    refused: [
+      (signed_out, "/_calls/account/my_name"),
+      (clerk, only_for_admins),
+      (teammate, only_for_facilitators),
+    ],
+    leavers: [
+      (leaver, admin.new_call(Server.people.set_disabled(leaver_id, true))),
+      (removed, user.new_call(Server.teammates.remove(team_id, crew.teammate("gone-{name}")))),
+    ],
   }
 }

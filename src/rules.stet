@@ -20,6 +20,12 @@ pub State is saved_state.Stored {
     kept_facilitator =
       tx.keeps_rule("a team always has a facilitator", teams_have_facilitators(before, after))
     proved require kept_facilitator
+
+    kept_roles = tx.keeps_rule(
+      "only a facilitator decides who is in a team",
+      roles_come_from_facilitators(before, after, tx.user_id),
+    )
+    proved require kept_roles
   }
 }
 
@@ -32,4 +38,13 @@ fn teams_have_facilitators(before: State, after: State) -> Bool {
     and after.memberships.all_changes(before.memberships, (key, old_membership, _) => {
       old_membership?.role != :facilitator or after.facilitator_count(key.0) > 0
     })
+}
+
+// People may also start a team, ask to join one, and leave.
+fn roles_come_from_facilitators(before: State, after: State, user_id: Str) -> Bool {
+  after.memberships.all_changes(before.memberships, ((team_id, member_id), _, membership) => {
+    is_outside = membership is none or membership?.role == :applicant
+    before.is_facilitator(team_id, user_id)
+      or (member_id == user_id and (is_outside or not before.teams.has(team_id)))
+  })
 }

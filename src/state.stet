@@ -35,6 +35,10 @@ pub const store_options: saved_state.Options = saved_state.Options {
   },
 }
 
+pub fn State.is_member(self, team_id: Str, user_id: Str) -> Bool {
+  @memberships.get((team_id, user_id)) is some(membership) and membership.role != :applicant
+}
+
 pub fn State.is_facilitator(self, team_id: Str, user_id: Str) -> Bool {
   @memberships.get((team_id, user_id))?.role == :facilitator
 }

@@ -36,3 +36,12 @@ test "a team always has a facilitator" {
   expect broken(sample(), "ann", db => db.memberships.remove(("t", "ann"))) == rule
   expect broken(sample(), "ann", db => db.teams.put("u", Team { name: "Empty" })) == rule
 }
+
+test "only a facilitator decides who is in a team" {
+  rule = "only a facilitator decides who is in a team"
+  expect broken(sample(), "di", db => set_role(edit db, "di", :applicant)) is none
+  expect broken(sample(), "ann", db => set_role(edit db, "di", :member)) is none
+  expect broken(sample(), each("bo", "di"), db => set_role(edit db, "di", :member)) == rule
+  expect broken(sample(), "bo", db => set_role(edit db, "bo", :facilitator)) == rule
+  expect broken(sample(), "di", db => db.memberships.remove(("t", "bo"))) == rule
+}

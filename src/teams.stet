@@ -1,8 +1,9 @@
 // Starting a team, and finding your own.
 import server/backend { Tx, User }
 import ./access
-import ./model/team { Membership, Team, TeamName, TeamRole }
+import ./model/team { Team, TeamName, TeamRole }
 import ./state { State }
+import ./teammates
 
 pub data OwnTeam { key id: Text, name: Text, role: TeamRole }
 
@@ -14,13 +15,7 @@ export query mine(user: User, db: State) -> List<OwnTeam> {
 // Returns the new team's id.
 export mutation start(edit db: State, edit tx: Tx, name: TeamName) -> Text {
   team_id = tx.new_id()
-  email = tx.members.get(tx.user_id)?.name else panic("the caller has an account")
   db.teams.insert(team_id, Team { name })
-  db.memberships.insert((team_id, tx.user_id), Membership {
-    role: :facilitator,
-    email,
-    since: tx.now,
-  })
-
+  teammates.enroll(edit db, tx, team_id, :facilitator)
   team_id
 }
