@@ -3,6 +3,17 @@
 /* The build works out the page's colors from this one. `stet doc PAGE-PARTS.look` has the other settings, and the classes. */
 @palette { color: #5b4bc4; gray: warm }
 
+/* People's words can be long, and needn't have spaces. */
+main, dialog { overflow-wrap: anywhere }
+
+.with-aside { display: grid; grid-template-columns: minmax(0, 1fr) 20rem; gap: 1.5rem; align-items: start }
+@media (width < 56rem) { .with-aside { grid-template-columns: minmax(0, 1fr) } }
+
+.eyebrow { color: var(--primary-text); font-size: .8rem; font-weight: 600; letter-spacing: .06em; text-transform: uppercase }
+.team-name + * { margin-top: 0 }
+.centered { width: 100%; max-width: 28rem; margin-inline: auto; padding: 2rem; align-items: center; justify-items: center; text-align: center }
+.emblem { width: 2.5rem; height: 2.5rem; color: var(--primary-text) }
+.list.card { padding-block: .375rem }
 .account { --gap: .5rem; color: inherit; text-decoration: none }
 
 .sign-in { width: 100%; max-width: 24rem; margin-inline: auto }

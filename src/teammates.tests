@@ -1,5 +1,6 @@
 import tasks
-import server/scenarios
+import test_tabs { css }
+import server/scenarios { becomes_true, wait }
 import ./account { joined, signed_in }
 import ./helpers { Crew, only_facilitators, only_members, refusal }
 import ./main { play }
@@ -71,5 +72,42 @@ test "if both facilitators leave at once, one has to stay" {
     both = [copy crew.ann, copy crew.bo]
     refusals = tasks.map_index(2, i => refusal(both[i], Server.teammates.leave(crew.id)))
     expect refusals.filter_map(it => copy it) == [needs_facilitator]
+  })
+}
+
+// ## Through the page
+
+test "a newcomer follows the team's link, and is let in while they wait" with test_tabs {
+  play(() => {
+    crew = Crew()
+    ann = crew.ann.open_tab("/teams/{crew.id}/members")
+    ann.click("Copy the link")
+    expect ann.copied() is some(link)
+      and link.starts_with("http")
+      and link.ends_with("/join/{crew.id}")
+
+    di = joined("di").open_tab("/join/{crew.id}")
+    di.click("Ask to join")
+    wait(2s)
+    expect ann.texts(css(".applicants small")) == ["di@example.com"]
+    ann.click("Let di in")
+    expect becomes_true(5s, () => di.is_visible("You're in this team."))
+    expect ann.texts(css(".members strong")) == ["ann", "bo", "cy", "di"]
+  })
+}
+
+test "a facilitator removes one member, hands over to another and leaves" with test_tabs {
+  play(() => {
+    crew = Crew()
+    members = "/teams/{crew.id}/members"
+    (ann, bo) = (crew.ann.open_tab(members), crew.bo.open_tab(members))
+    expect not bo.is_visible("Change cy")
+    for button in ["Change cy", "Remove from the team", "Remove"] { ann.click(button) }
+    for button in ["Change bo", "Make a facilitator"] { ann.click(button) }
+    for button in ["Leave the team", "Leave"] { ann.click(button) }
+    expect ann.address() == "/" and ann.has_text(css(".empty"), "You aren't in a team yet")
+    wait(2s)
+    expect bo.texts(css(".members strong")) == ["bo"]
+    expect bo.texts(css(".members .badge")) == ["Facilitator"]
   })
 }

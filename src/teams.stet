@@ -12,6 +12,13 @@ export query mine(user: User, db: State) -> List<OwnTeam> {
     .map(((id, saved, membership)) => { OwnTeam { id, name: saved.name, role: membership.role } })
 }
 
+pub data CurrentTeam { name: Text, is_facilitator: Bool }
+
+export query one(user: User, db: State, team_id: Text) -> CurrentTeam {
+  caller = access.member(db, user, team_id)
+  CurrentTeam { name: access.team_of(db, caller).name, is_facilitator: caller.is_facilitator }
+}
+
 // Returns the new team's id.
 export mutation start(edit db: State, edit tx: Tx, name: TeamName) -> Text {
   team_id = tx.new_id()

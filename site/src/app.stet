@@ -2,8 +2,10 @@
 // import that file here.
 import calls { CallError }
 import site
+import ./join_screen
 import ./layout { Layout }
 import ./account_screen
+import ./members_screen
 import ./people_screen
 import ./reset_screens
 import ./sign_in { SignInForm }

@@ -31,7 +31,13 @@ view TeamsScreen() at "/" in AccountLayout {
 }
 
 view TeamCard(own: OwnTeam) {
-  <div class="card team-card"><h2>{own.name}</h2><RoleBadge role={own.role}/></div>
+  live address: Href = if own.role is :applicant {
+    "/join/{own.id}"
+  } else {
+    "/teams/{own.id}/members"
+  }
+
+  <a class="card team-card" href={@address}><h2>{own.name}</h2><RoleBadge role={own.role}/></a>
 }
 
 pub view RoleBadge(role: TeamRole) {
