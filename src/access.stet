@@ -2,7 +2,9 @@
 // test the user themselves.
 import calls
 import server/backend { User }
+import ./model/meeting { Meeting }
 import ./model/team { Membership, Team }
+import ./model/topic { Topic }
 import ./state { State }
 
 // A caller who is in a team. Only this module can make one, so an export can't skip the test.
@@ -66,4 +68,38 @@ pub fn roster(db: State, caller: Member) -> List<(Text, Membership)> {
 pub fn membership_of(db: State, caller: Member, user_id: Str) -> Membership {
   db.memberships.get((caller.team_id, user_id))
     else fail calls.not_found("That person is no longer in the team.")
+}
+
+// ## Meetings and topics
+
+pub fn meeting_of(db: State, caller: Member, number: Int) -> Meeting {
+  db.meetings.get((caller.team_id, number)) else fail calls.not_found("There's no such retro.")
+}
+
+pub fn topic_of(db: State, caller: Member, number: Int) -> Topic {
+  db.topics.get((caller.team_id, number))
+    else fail calls.not_found("That topic has been withdrawn.")
+}
+
+// Each comes with its number, oldest first.
+pub fn waiting_topics(db: State, caller: Member) -> List<(Int, Topic)> {
+  db.topics.all().under(caller.team_id).map(row => (row.key().1, row.value()))
+}
+
+// A name that's left off is hidden from facilitators too.
+pub fn author_name(db: State, saved: Topic) -> Text? {
+  if saved.hides_author { none } else { db.names.get(saved.author_id) }
+}
+
+pub fn may_edit(caller: Member, saved: Topic) -> Bool {
+  caller.is_facilitator or saved.author_id == caller.id
+}
+
+pub fn topic_to_edit(db: State, caller: Member, number: Int) -> Topic {
+  saved = topic_of(db, caller, number)
+  if not may_edit(caller, saved) {
+    fail calls.forbidden("Only its author or a facilitator can change a topic.")
+  }
+
+  saved
 }

@@ -4,6 +4,7 @@ import server/two_worlds
 import ./account { joined, signed_in }
 import ./helpers { Crew }
 import ./main { play }
+import ./model/topic { Wording }
 import ./people { invited }
 import ./teams
 import ./teammates
@@ -46,6 +47,7 @@ const only_for_admins = """
 
 const only_for_facilitators = """
   /_calls/teammates/set_role /_calls/teammates/remove
+  /_calls/meetings/* except /_calls/meetings/current
   """
 
 // This is called for each of two users, on one server. If the test can't make an export work, it
@@ -62,6 +64,8 @@ fn set_up_users(name: Str) -> Customer {
   crew.let_in(teammate, "mate-{name}")
   crew.let_in(removed, "gone-{name}")
   crew.let_in(leaver, "left-{name}")
+  user.send(crew.giving_role("gone-{name}", :facilitator))
+  use_the_board(crew, name)
 
   Customer {
     people: [copy user, copy teammate],
@@ -77,4 +81,10 @@ fn set_up_users(name: Str) -> Customer {
       (removed, user.new_call(Server.teammates.remove(team_id, crew.teammate("gone-{name}")))),
     ],
   }
+}
+
+fn use_the_board(crew: Crew, name: Str) {
+  crew.post(["Tests of {name}", "Builds of {name}", "Lunch of {name}"])
+  _ = crew.bo.send(crew.rewording(2, Wording { title: "Slow builds of {name}" }))
+  crew.bo.send(crew.withdrawing(3))
 }

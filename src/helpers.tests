@@ -1,10 +1,15 @@
-// What the scenes share.
-import calls { ExportCall, Seen }
+// What the scenes share. A method such as `withdrawing` returns a call, for a test to send as
+// anyone.
+import calls { Edit, ExportCall, Seen }
 import server/scenarios { TestClient }
 import ./account { joined }
+import ./meetings { CurrentMeeting }
+import ./model/meeting { Plan }
 import ./model/team { TeamRole }
+import ./model/topic { Wording }
 import ./teammates { Teammate }
 import ./teams
+import ./topics { TopicCard }
 
 // A team that Ann facilitates, with Bo and Cy as members.
 pub data Crew { id: Text, ann: TestClient, bo: TestClient, cy: TestClient }
@@ -31,6 +36,36 @@ pub fn Crew.teammate(self, name: Str) -> Seen<Teammate> {
 pub fn Crew.giving_role(self, name: Str, role: TeamRole) -> ExportCall<()> {
   Server.teammates.set_role(@id, @teammate(name), role)
 }
+
+// Has Bo post topics, which are numbered from 1.
+pub fn Crew.post(self, titles: [Str]) {
+  for title in titles {
+    _ = @bo.send(Server.topics.post(@id, Wording { title }, false))
+  }
+}
+
+pub fn Crew.waiting(self) -> List<TopicCard> { @ann.send(Server.topics.waiting(@id)) }
+
+pub fn Crew.wording(self, number: Int) -> Wording {
+  @waiting().first_where(it => it.number == number)?.wording else panic("not waiting")
+}
+
+pub fn Crew.rewording(self, number: Int, wording: Wording) -> ExportCall<Wording> {
+  Server.topics.reword(@id, number, Edit.of(@wording(number), wording))
+}
+
+pub fn Crew.withdrawing(self, number: Int) -> ExportCall<()> {
+  Server.topics.withdraw(@id, number, Seen.of(@wording(number)))
+}
+
+pub fn Crew.meeting(self) -> CurrentMeeting { @ann.send(Server.meetings.current(@id)) }
+
+pub fn Crew.planning(self, plan: Plan) -> ExportCall<Plan> {
+  current = @meeting()
+  Server.meetings.set_plan(@id, current.number, Edit.of(current.plan, plan))
+}
+
+pub fn Crew.plan(self, plan: Plan) { _ = @ann.send(@planning(plan)) }
 
 // Sends a call, and returns what the person is told if it's refused.
 pub fn refusal<T: Owned + Copy>(person: TestClient, call: ExportCall<T>) -> Text? {

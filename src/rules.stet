@@ -9,7 +9,7 @@ pub State is saved_state.Stored {
 
   fn rules(before: State, after: State, edit tx: saved_state.Tx) {
     // A new table won't compile until it's listed here, as a reminder to give it a rule.
-    State { names, teams: _, memberships: _ } = after
+    State { names, teams: _, memberships: _, meetings: _, topics: _ } = after
 
     only_own_name = names.all_changes(before.names, (member_id, _, _) => member_id == tx.user_id)
     tx.guard_rule(
@@ -26,6 +26,18 @@ pub State is saved_state.Stored {
       roles_come_from_facilitators(before, after, tx.user_id),
     )
     proved require kept_roles
+
+    kept_words = tx.keeps_rule(
+      "only its author or a facilitator edits or withdraws a topic",
+      words_are_the_authors(before, after, tx.user_id),
+    )
+    proved require kept_words
+
+    kept_facilitation = tx.keeps_rule(
+      "only a facilitator runs a meeting",
+      facilitators_run_meetings(before, after, tx.user_id),
+    )
+    proved require kept_facilitation
   }
 }
 
@@ -46,5 +58,25 @@ fn roles_come_from_facilitators(before: State, after: State, user_id: Str) -> Bo
     is_outside = membership is none or membership?.role == :applicant
     before.is_facilitator(team_id, user_id)
       or (member_id == user_id and (is_outside or not before.teams.has(team_id)))
+  })
+}
+
+// ## Topics
+
+fn words_are_the_authors(before: State, after: State, user_id: Str) -> Bool {
+  after.topics.all_changes(before.topics, ((team_id, _), old_topic, new_topic) => {
+    was = old_topic
+      else return new_topic?.author_id == user_id and before.is_member(team_id, user_id)
+    new_topic?.wording == was.wording
+      or was.author_id == user_id
+      or before.is_facilitator(team_id, user_id)
+  })
+}
+
+// ## Meetings
+
+fn facilitators_run_meetings(before: State, after: State, user_id: Str) -> Bool {
+  after.meetings.all_changes(before.meetings, ((team_id, _), _, _) => {
+    after.is_facilitator(team_id, user_id)
   })
 }

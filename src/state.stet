@@ -5,7 +5,9 @@ part rules
 import server/members
 import server/saved_state
 import server/store
+import ./model/meeting { Meeting }
 import ./model/team { Membership, MembershipIndexes, Team }
+import ./model/topic { Topic }
 import ./roles { Role }
 
 // A form shows the message that follows each `where`.
@@ -20,6 +22,10 @@ pub type State {
   // By team and user.
   pub memberships: store.Table<(Text, Text), Membership, store.InMemory, MembershipIndexes> =
     store.Table(),
+
+  // By team and number.
+  pub meetings: store.Table<(Text, Int), Meeting> = store.Table(),
+  pub topics: store.Table<(Text, Int), Topic> = store.Table(),
 }
 
 pub State is store.Tables

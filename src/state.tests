@@ -1,14 +1,35 @@
 // These tests break each rule in rules.stet on purpose. The mutations never do, so nothing else
 // would notice if a rule were weakened or removed.
+import ./model/meeting { Plan }
 import ./model/team { TeamRole }
+import ./model/topic { Wording }
 
-// Ann facilitates the team "t", and Bo is a member.
+// Ann facilitates the team "t", and Bo and Cy are members. Bo has posted topics 1 and 2.
 fn sample() -> State {
   var db = State {}
   db.teams.put("t", Team { name: "Platform" })
   set_role(edit db, "ann", :facilitator)
-  set_role(edit db, "bo", :member)
+  for id in ["bo", "cy"] { set_role(edit db, id, :member) }
+  db.meetings.put(("t", 1), Meeting { plan: Plan { slots: 1, allowance: 3 } })
+  for number in 1..=2 { db.topics.put(("t", number), topic_by("bo")) }
   db
+}
+
+fn topic_by(author_id: Str) -> Topic {
+  wording = Wording { title: "Flaky tests" }
+  Topic { wording, author_id, hides_author: false, posted_at: Moment.epoch(), first_meeting: 1 }
+}
+
+fn edit_topic(edit db: State, number: Int, change: fn(edit Topic)) {
+  _ = db.topics.update(("t", number), change)
+}
+
+fn edit_meeting(edit db: State, change: fn(edit Meeting)) {
+  _ = db.meetings.update(("t", 1), change)
+}
+
+fn retitle(edit db: State, number: Int) {
+  edit_topic(edit db, number, it => { it.wording.title = "Cake" })
 }
 
 fn set_role(edit db: State, user_id: Str, role: TeamRole) {
@@ -44,4 +65,19 @@ test "only a facilitator decides who is in a team" {
   expect broken(sample(), each("bo", "di"), db => set_role(edit db, "di", :member)) == rule
   expect broken(sample(), "bo", db => set_role(edit db, "bo", :facilitator)) == rule
   expect broken(sample(), "di", db => db.memberships.remove(("t", "bo"))) == rule
+}
+
+test "only its author or a facilitator edits or withdraws a topic" {
+  rule = "only its author or a facilitator edits or withdraws a topic"
+  expect broken(sample(), each("ann", "bo"), db => retitle(edit db, 2)) is none
+  expect broken(sample(), "cy", db => retitle(edit db, 2)) == rule
+  expect broken(sample(), "cy", db => db.topics.remove(("t", 2))) == rule
+  expect broken(sample(), "cy", db => db.topics.put(("t", 3), topic_by("bo"))) == rule
+  expect broken(sample(), "di", db => db.topics.put(("t", 3), topic_by("di"))) == rule
+}
+
+test "only a facilitator runs a meeting" {
+  rule = "only a facilitator runs a meeting"
+  expect broken(sample(), "ann", db => edit_meeting(edit db, it => { it.plan.slots = 2 })) is none
+  expect broken(sample(), "bo", db => edit_meeting(edit db, it => { it.plan.slots = 2 })) == rule
 }

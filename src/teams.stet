@@ -1,6 +1,7 @@
 // Starting a team, and finding your own.
 import server/backend { Tx, User }
 import ./access
+import ./model/meeting { Meeting, Plan }
 import ./model/team { Team, TeamName, TeamRole }
 import ./state { State }
 import ./teammates
@@ -23,6 +24,7 @@ export query one(user: User, db: State, team_id: Text) -> CurrentTeam {
 export mutation start(edit db: State, edit tx: Tx, name: TeamName) -> Text {
   team_id = tx.new_id()
   db.teams.insert(team_id, Team { name })
+  db.meetings.insert((team_id, 1), Meeting { plan: Plan {} })
   teammates.enroll(edit db, tx, team_id, :facilitator)
   team_id
 }

@@ -4,7 +4,8 @@ import server/store
 pub type TeamName = Text
   where not it.is_blank() and it.char_count() <= 60, "Enter a name of up to 60 characters."
 
-pub data Team { name: TeamName }
+// `meeting` is the number of the current one.
+pub data Team { name: TeamName, meeting: Int = 1, topics_posted: Int = 0 }
 
 // An applicant has asked to join, and sees nothing of the team until a facilitator lets them in.
 pub type TeamRole = applicant | member | facilitator

@@ -1,0 +1,18 @@
+// Something that a member would like the team to talk about.
+
+pub type Title = Text
+  where not it.is_blank() and it.char_count() <= 120, "Enter a topic of up to 120 characters."
+
+pub type Details = Text where it.char_count() <= 1_000, "Keep the details to 1,000 characters."
+
+pub type Kind = annoyance | idea | question | win
+
+pub data Wording { title: Title, details: Details = "", kind: Kind = :annoyance }
+
+pub data Topic {
+  wording: Wording,
+  author_id: Text,
+  hides_author: Bool,
+  posted_at: Moment,
+  first_meeting: Int,  // The first one whose voting it's in.
+}

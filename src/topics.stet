@@ -1,0 +1,80 @@
+// Posting topics, and the list of those that are waiting.
+import calls { Edit, Seen }
+import server/backend { Now, User }
+import ./access
+import ./model/topic { Topic, Wording }
+import ./state { State }
+
+// `author` is none if they left their name off.
+pub data TopicCard {
+  key number: Int,
+  wording: Wording,
+  author: Text?,
+  posted_at: Moment,
+  first_meeting: Int,
+  may_edit: Bool,
+}
+
+pub fn card(db: State, caller: access.Member, number: Int, saved: Topic) -> TopicCard {
+  TopicCard {
+    number,
+    wording: saved.wording,
+    author: access.author_name(db, saved),
+    posted_at: saved.posted_at,
+    first_meeting: saved.first_meeting,
+    may_edit: access.may_edit(caller, saved),
+  }
+}
+
+export query waiting(user: User, db: State, team_id: Text) -> List<TopicCard> {
+  caller = access.member(db, user, team_id)
+  access.waiting_topics(db, caller).map(((number, saved)) => card(db, caller, number, saved))
+}
+
+// Returns the topic's number.
+export mutation post(
+  user: User,
+  now: Now,
+  edit db: State,
+  team_id: Text,
+  wording: Wording,
+  hides_author: Bool,
+) -> Int {
+  var team = access.team_of(db, access.member(db, user, team_id))
+  team.topics_posted += 1
+  db.topics.insert((team_id, team.topics_posted), Topic {
+    wording,
+    author_id: user.id,
+    hides_author,
+    posted_at: now,
+    first_meeting: team.meeting,
+  })
+
+  db.teams.put(team_id, team)
+  team.topics_posted
+}
+
+export mutation reword(
+  user: User,
+  edit db: State,
+  team_id: Text,
+  number: Int,
+  change: Edit<Wording>,
+) -> Wording {
+  saved = access.topic_to_edit(db, access.member(db, user, team_id), number)
+  wording = change.over(saved.wording)
+  db.topics.put((team_id, number), Topic { ..saved, wording })
+  wording
+}
+
+export mutation withdraw(
+  user: User,
+  edit db: State,
+  team_id: Text,
+  number: Int,
+  seen: Seen<Wording>,
+) {
+  saved = access.topic_to_edit(db, access.member(db, user, team_id), number)
+  seen.check_unchanged(saved.wording)
+  db.topics.remove((team_id, number))
+}

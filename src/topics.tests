@@ -1,0 +1,58 @@
+import server/scenarios { kill, start }
+import ./account { joined }
+import ./helpers { Crew, only_members, refusal }
+import ./main { play }
+
+with scenarios
+
+test "a topic has its author's name, unless they left it off" {
+  play(() => {
+    crew = Crew()
+    crew.post(["Flaky tests"])
+    _ = crew.bo.send(Server.topics.post(crew.id, Wording { title: "Late standups" }, true))
+    expect crew.waiting().map(it => copy it.author) == [some("bo"), none]
+  })
+}
+
+test "a stranger can neither read nor post topics" {
+  play(() => {
+    (crew, stranger) = (Crew(), joined("mal"))
+    expect refusal(stranger, Server.topics.waiting(crew.id)) == only_members
+    expect refusal(stranger, Server.topics.post(crew.id, Wording { title: "Spam" }, false))
+      == only_members
+  })
+}
+
+test "only its author or a facilitator edits or withdraws a topic" {
+  play(() => {
+    crew = Crew()
+    crew.post(["Flaky tests"])
+    not_yours = "Only its author or a facilitator can change a topic."
+    expect refusal(crew.cy, crew.rewording(1, Wording { title: "Cake" })) == not_yours
+    expect refusal(crew.cy, crew.withdrawing(1)) == not_yours
+    expect not crew.cy.send(Server.topics.waiting(crew.id))[0].may_edit
+
+    out_of_date = crew.withdrawing(1)
+    _ = crew.ann.send(crew.rewording(1, Wording { title: "Flaky UI tests" }))
+    expect crew.bo.send(out_of_date) fails e and e.code == "changed_elsewhere"
+    crew.bo.send(crew.withdrawing(1))
+    expect refusal(crew.bo, out_of_date) == "That topic has been withdrawn."
+
+    // A late vote for the old topic mustn't land on a new one.
+    crew.post(["Slow builds"])
+    expect crew.waiting().map(it => it.number) == [2]
+  })
+}
+
+test "a topic is posted once, even if it's sent again after the server is killed" {
+  play(() => {
+    crew = Crew()
+    bo = crew.bo.with_header("idempotency-key", "k1")
+    posting = Server.topics.post(crew.id, Wording { title: "Flaky tests" }, false)
+    _ = bo.send(posting)
+    kill()
+    start([])
+    _ = bo.send(posting)
+    expect crew.waiting().size == 1
+  })
+}
