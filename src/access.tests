@@ -87,4 +87,5 @@ fn use_the_board(crew: Crew, name: Str) {
   crew.post(["Tests of {name}", "Builds of {name}", "Lunch of {name}"])
   _ = crew.bo.send(crew.rewording(2, Wording { title: "Slow builds of {name}" }))
   crew.bo.send(crew.withdrawing(3))
+  crew.bo.send(crew.voting(1, 2))
 }

@@ -10,6 +10,7 @@ import ./model/topic { Wording }
 import ./teammates { Teammate }
 import ./teams
 import ./topics { TopicCard }
+import ./votes
 
 // A team that Ann facilitates, with Bo and Cy as members.
 pub data Crew { id: Text, ann: TestClient, bo: TestClient, cy: TestClient }
@@ -66,6 +67,10 @@ pub fn Crew.planning(self, plan: Plan) -> ExportCall<Plan> {
 }
 
 pub fn Crew.plan(self, plan: Plan) { _ = @ann.send(@planning(plan)) }
+
+pub fn Crew.voting(self, topic: Int, count: Int) -> ExportCall<()> {
+  Server.votes.place(@id, @meeting().number, topic, Seen.of(Text(@wording(topic).title)), count)
+}
 
 // Sends a call, and returns what the person is told if it's refused.
 pub fn refusal<T: Owned + Copy>(person: TestClient, call: ExportCall<T>) -> Text? {

@@ -2,6 +2,7 @@
 import calls { Edit }
 import server/backend { User }
 import ./access
+import ./ballot_box
 import ./model/meeting { Meeting, Plan, Stage }
 import ./state { State }
 
@@ -24,6 +25,10 @@ export mutation set_plan(
 ) -> Plan {
   saved = access.meeting_of(db, access.facilitator(db, user, team_id), number)
   plan = change.over(saved.plan)
+  if not ballot_box.all_fit(db, team_id, number, plan.allowance) {
+    fail calls.invalid("Someone has already placed more votes than that.")
+  }
+
   db.meetings.put((team_id, number), Meeting { ..saved, plan })
   plan
 }

@@ -10,6 +10,7 @@ import ./state { database }
 import ./teammates
 import ./teams
 import ./topics
+import ./votes
 
 // To keep one user from filling the server, add `calls_per_tenant` (`stet doc OVERLOAD`).
 pub fn config() -> http.Config {
@@ -27,6 +28,7 @@ pub fn add(edit router: backend.Router) {
   teammates.add_routes(edit router)
   teams.add_routes(edit router)
   topics.add_routes(edit router)
+  votes.add_routes(edit router)
   backend.add_sign_out(edit router, database)
   router.background(() => account_mail.send_codes(database))
   router.background(() => account_mail.send_links(database))

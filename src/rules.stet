@@ -9,7 +9,7 @@ pub State is saved_state.Stored {
 
   fn rules(before: State, after: State, edit tx: saved_state.Tx) {
     // A new table won't compile until it's listed here, as a reminder to give it a rule.
-    State { names, teams: _, memberships: _, meetings: _, topics: _ } = after
+    State { names, teams: _, memberships: _, meetings: _, topics: _, ballots: _ } = after
 
     only_own_name = names.all_changes(before.names, (member_id, _, _) => member_id == tx.user_id)
     tx.guard_rule(
@@ -38,6 +38,22 @@ pub State is saved_state.Stored {
       facilitators_run_meetings(before, after, tx.user_id),
     )
     proved require kept_facilitation
+
+    kept_allowance =
+      tx.keeps_rule("nobody spends more than their allowance", ballots_fit(before, after))
+    proved require kept_allowance
+
+    kept_ballots = tx.keeps_rule(
+      "only you change your votes, and only while the voting is open",
+      ballots_are_the_voters(before, after, tx.user_id),
+    )
+    proved require kept_ballots
+
+    kept_topics = tx.keeps_rule(
+      "a topic that has votes isn't withdrawn or retitled",
+      voted_topics_stay(before, after),
+    )
+    proved require kept_topics
   }
 }
 
@@ -73,10 +89,44 @@ fn words_are_the_authors(before: State, after: State, user_id: Str) -> Bool {
   })
 }
 
+fn voted_topics_stay(before: State, after: State) -> Bool {
+  after.topics.all_changes(before.topics, ((team_id, number), old_topic, new_topic) => {
+    was = old_topic else return true
+    new_topic?.wording.title == was.wording.title or not before.has_votes(team_id, number)
+  })
+}
+
 // ## Meetings
 
 fn facilitators_run_meetings(before: State, after: State, user_id: Str) -> Bool {
   after.meetings.all_changes(before.meetings, ((team_id, _), _, _) => {
     after.is_facilitator(team_id, user_id)
+  })
+}
+
+// ## Votes
+
+// This could be broken by a larger ballot or by a smaller allowance.
+fn ballots_fit(before: State, after: State) -> Bool {
+  after.ballots.all_changes(before.ballots, ((team_id, number, _), _, new_ballot) => {
+    stored = new_ballot else return true
+    after.meetings.get((team_id, number)) is some(meeting)
+      and ballot_box.opened(stored).picks.size <= meeting.plan.allowance
+  })
+    and after.meetings.all_changes(
+      before.meetings,
+      ((team_id, number), old_meeting, new_meeting) => {
+        was = old_meeting else return true
+        allowance = new_meeting?.plan.allowance else return false
+        allowance >= was.plan.allowance or ballot_box.all_fit(after, team_id, number, allowance)
+      },
+    )
+}
+
+fn ballots_are_the_voters(before: State, after: State, user_id: Str) -> Bool {
+  after.ballots.all_changes(before.ballots, ((team_id, number, voter_id), _, _) => {
+    voter_id == user_id
+      and before.is_member(team_id, user_id)
+      and after.meetings.get((team_id, number))?.stage == :voting
   })
 }

@@ -3,9 +3,11 @@
 part rules
 
 import server/members
+import server/private_rows { Private }
 import server/saved_state
 import server/store
-import ./model/meeting { Meeting }
+import ./ballot_box
+import ./model/meeting { Ballot, Meeting }
 import ./model/team { Membership, MembershipIndexes, Team }
 import ./model/topic { Topic }
 import ./roles { Role }
@@ -26,6 +28,9 @@ pub type State {
   // By team and number.
   pub meetings: store.Table<(Text, Int), Meeting> = store.Table(),
   pub topics: store.Table<(Text, Int), Topic> = store.Table(),
+
+  // By team, meeting and voter. Only ballot_box.stet can look inside one.
+  pub ballots: store.Table<(Text, Int, Text), Private<Ballot>> = store.Table(),
 }
 
 pub State is store.Tables
@@ -51,4 +56,14 @@ pub fn State.is_facilitator(self, team_id: Str, user_id: Str) -> Bool {
 
 pub fn State.facilitator_count(self, team_id: Str) -> Int {
   @memberships.count_by(it => it.facilitated_team, team_id)
+}
+
+pub fn State.ballots_in(self, team_id: Str, meeting: Int) -> List<Private<Ballot>> {
+  @ballots.all().under((team_id, meeting)).values()
+}
+
+// Whether a topic has any votes, even sealed ones.
+pub fn State.has_votes(self, team_id: Str, topic: Int) -> Bool {
+  meeting = @teams.get(team_id)?.meeting else return false
+  ballot_box.votes_on(self, team_id, meeting, topic) > 0
 }

@@ -4,7 +4,8 @@ import ./model/meeting { Plan }
 import ./model/team { TeamRole }
 import ./model/topic { Wording }
 
-// Ann facilitates the team "t", and Bo and Cy are members. Bo has posted topics 1 and 2.
+// Ann facilitates the team "t", and Bo and Cy are members. Bo has posted topics 1 and 2, and Cy
+// has put two of their three votes on the first.
 fn sample() -> State {
   var db = State {}
   db.teams.put("t", Team { name: "Platform" })
@@ -12,7 +13,12 @@ fn sample() -> State {
   for id in ["bo", "cy"] { set_role(edit db, id, :member) }
   db.meetings.put(("t", 1), Meeting { plan: Plan { slots: 1, allowance: 3 } })
   for number in 1..=2 { db.topics.put(("t", number), topic_by("bo")) }
+  cast(edit db, "cy", [1, 1])
   db
+}
+
+fn cast(edit db: State, voter_id: Str, picks: [Int]) {
+  db.ballots.put(("t", 1, voter_id), Private(voter_id, Ballot { picks }))
 }
 
 fn topic_by(author_id: Str) -> Topic {
@@ -80,4 +86,27 @@ test "only a facilitator runs a meeting" {
   rule = "only a facilitator runs a meeting"
   expect broken(sample(), "ann", db => edit_meeting(edit db, it => { it.plan.slots = 2 })) is none
   expect broken(sample(), "bo", db => edit_meeting(edit db, it => { it.plan.slots = 2 })) == rule
+}
+
+test "nobody spends more than their allowance" {
+  rule = "nobody spends more than their allowance"
+  expect broken(sample(), "bo", db => cast(edit db, "bo", [1, 2, 2])) is none
+  expect broken(sample(), "bo", db => cast(edit db, "bo", [1, 1, 2, 2])) == rule
+  expect broken(sample(), "ann", db => edit_meeting(edit db, it => { it.plan.allowance = 2 }))
+    is none
+  expect broken(sample(), "ann", db => edit_meeting(edit db, it => { it.plan.allowance = 1 }))
+    == rule
+}
+
+test "only you change your votes, and only while the voting is open" {
+  rule = "only you change your votes, and only while the voting is open"
+  expect broken(sample(), "ann", db => cast(edit db, each("bo", "cy"), [2])) == rule
+  expect broken(sample(), "ann", db => db.ballots.remove(("t", 1, "cy"))) == rule
+  expect broken(sample(), "di", db => cast(edit db, "di", [2])) == rule
+}
+
+test "a topic that has votes isn't withdrawn or retitled" {
+  rule = "a topic that has votes isn't withdrawn or retitled"
+  expect broken(sample(), "bo", db => retitle(edit db, 1)) == rule
+  expect broken(sample(), "bo", db => db.topics.remove(("t", 1))) == rule
 }

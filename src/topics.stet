@@ -63,6 +63,10 @@ export mutation reword(
 ) -> Wording {
   saved = access.topic_to_edit(db, access.member(db, user, team_id), number)
   wording = change.over(saved.wording)
+  if wording.title != saved.wording.title and db.has_votes(team_id, number) {
+    fail calls.invalid("This topic has votes, so its title has to stay. You can edit the details.")
+  }
+
   db.topics.put((team_id, number), Topic { ..saved, wording })
   wording
 }
@@ -76,5 +80,9 @@ export mutation withdraw(
 ) {
   saved = access.topic_to_edit(db, access.member(db, user, team_id), number)
   seen.check_unchanged(saved.wording)
+  if db.has_votes(team_id, number) {
+    fail calls.invalid("This topic has votes, so it stays until it's discussed.")
+  }
+
   db.topics.remove((team_id, number))
 }

@@ -11,3 +11,23 @@ pub data Plan { slots: Slots = 3, allowance: Allowance = 5, date: time.Date? = n
 pub type Stage = voting | discussing | finished
 
 pub data Meeting { plan: Plan, stage: Stage = :voting }
+
+pub type VoteCount = Int where 0 <= it <= 20, "Choose up to 20 votes."
+
+// One member's votes in one meeting. `picks` has a topic's number once for each vote on it.
+pub data Ballot { picks: List<Int> = [] }
+
+pub fn Ballot.votes_on(self, topic: Int) -> Size { @picks.count(pick => pick == topic) }
+
+// Returns this ballot with `count` votes on the topic, or none if that would overspend.
+pub fn Ballot.with_votes(self, topic: Int, count: VoteCount, allowance: Allowance) -> Ballot? {
+  claim (result is none) == (@picks.size - @votes_on(topic) + count > allowance)
+  claim if result is some(changed) {
+    changed.picks.size <= allowance and changed.votes_on(topic) == count and every other: Int {
+      other == topic or changed.votes_on(other) == @votes_on(other)
+    }
+  }
+
+  picks = @picks.filter(pick => pick != topic) + List.filled(count, topic)
+  if picks.size <= allowance { Ballot { picks } } else { none }
+}

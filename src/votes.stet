@@ -1,0 +1,43 @@
+// Placing votes. They stay sealed until the voting closes, since a total that jumped as someone
+// clicked would show who voted for what.
+import calls { Seen }
+import server/backend { User }
+import server/private_rows { Private }
+import ./access
+import ./ballot_box
+import ./model/meeting { Ballot, VoteCount }
+import ./state { State }
+
+// `picks` has a topic's number once for each of the user's votes on it.
+pub data MyVotes { picks: List<Int> }
+
+export query mine(user: User, db: State, team_id: Text) -> MyVotes {
+  caller = access.member(db, user, team_id)
+  MyVotes { picks: ballot_box.own_ballot(db, caller, access.team_of(db, caller).meeting).picks }
+}
+
+// Sets how many of the user's votes are on a topic. `title` is the one that they were shown.
+export mutation place(
+  user: User,
+  edit db: State,
+  team_id: Text,
+  meeting: Int,
+  topic: Int,
+  title: Seen<Text>,
+  count: VoteCount,
+) {
+  caller = access.member(db, user, team_id)
+  saved = access.meeting_of(db, caller, meeting)
+  if saved.stage != :voting { fail calls.invalid("The voting for that retro has closed.") }
+  title.check_unchanged(access.topic_of(db, caller, topic).wording.title)
+
+  ballot = ballot_box.own_ballot(db, caller, meeting).with_votes(topic, count, saved.plan.allowance)
+    else fail calls.invalid("You don't have enough votes left. Take one back first.")
+
+  // An empty ballot isn't kept, so that it doesn't count toward the turnout.
+  if ballot.picks.is_empty() {
+    db.ballots.remove((team_id, meeting, user.id))
+  } else {
+    db.ballots.put((team_id, meeting, user.id), Private(user.id, ballot))
+  }
+}
