@@ -76,14 +76,21 @@ pub fn meeting_of(db: State, caller: Member, number: Int) -> Meeting {
   db.meetings.get((caller.team_id, number)) else fail calls.not_found("There's no such retro.")
 }
 
-pub fn topic_of(db: State, caller: Member, number: Int) -> Topic {
-  db.topics.get((caller.team_id, number))
-    else fail calls.not_found("That topic has been withdrawn.")
+pub fn current_meeting(db: State, caller: Member) -> (Int, Meeting) {
+  number = team_of(db, caller).meeting
+  (number, meeting_of(db, caller, number))
 }
 
-// Each comes with its number, oldest first.
+pub fn find_topic(db: State, caller: Member, number: Int) -> Topic? {
+  db.topics.get((caller.team_id, number))
+}
+
+pub fn topic_of(db: State, caller: Member, number: Int) -> Topic {
+  find_topic(db, caller, number) else fail calls.not_found("That topic has been withdrawn.")
+}
+
 pub fn waiting_topics(db: State, caller: Member) -> List<(Int, Topic)> {
-  db.topics.all().under(caller.team_id).map(row => (row.key().1, row.value()))
+  db.waiting_topics(caller.team_id)
 }
 
 // A name that's left off is hidden from facilitators too.

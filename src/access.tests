@@ -4,6 +4,7 @@ import server/two_worlds
 import ./account { joined, signed_in }
 import ./helpers { Crew }
 import ./main { play }
+import ./model/meeting { Plan }
 import ./model/topic { Wording }
 import ./people { invited }
 import ./teams
@@ -87,5 +88,8 @@ fn use_the_board(crew: Crew, name: Str) {
   crew.post(["Tests of {name}", "Builds of {name}", "Lunch of {name}"])
   _ = crew.bo.send(crew.rewording(2, Wording { title: "Slow builds of {name}" }))
   crew.bo.send(crew.withdrawing(3))
+  crew.plan(Plan { slots: 1 })
   crew.bo.send(crew.voting(1, 2))
+  crew.ann.send(crew.closing())
+  _ = crew.results()
 }

@@ -7,6 +7,7 @@ import ./meetings { CurrentMeeting }
 import ./model/meeting { Plan }
 import ./model/team { TeamRole }
 import ./model/topic { Wording }
+import ./results { Results }
 import ./teammates { Teammate }
 import ./teams
 import ./topics { TopicCard }
@@ -70,6 +71,20 @@ pub fn Crew.plan(self, plan: Plan) { _ = @ann.send(@planning(plan)) }
 
 pub fn Crew.voting(self, topic: Int, count: Int) -> ExportCall<()> {
   Server.votes.place(@id, @meeting().number, topic, Seen.of(Text(@wording(topic).title)), count)
+}
+
+pub fn Crew.closing(self) -> ExportCall<()> {
+  current = @meeting()
+  Server.meetings.close_voting(@id, current.number, Seen.of(current.plan))
+}
+
+pub fn Crew.results(self) -> Results {
+  @ann.send(Server.results.of_meeting(@id, @meeting().number))
+}
+
+// The current agenda, as each topic's number and total.
+pub fn Crew.agenda(self) -> List<(Int, Int)> {
+  @results().agenda.map(it => (it.topic.number, it.total))
 }
 
 // Sends a call, and returns what the person is told if it's refused.

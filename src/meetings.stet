@@ -1,21 +1,26 @@
-// Planning a meeting.
-import calls { Edit }
-import server/backend { User }
+// Running a meeting, from its plan to its finish. Each mutation names its meeting, so that a screen
+// that's out of date can't act on the next one.
+import calls { Edit, Seen }
+import server/backend { Now, User }
 import ./access
 import ./ballot_box
+import ./counting
 import ./model/meeting { Meeting, Plan, Stage }
 import ./state { State }
 
 pub data CurrentMeeting { number: Int, plan: Plan, stage: Stage }
 
 export query current(user: User, db: State, team_id: Text) -> CurrentMeeting {
-  caller = access.member(db, user, team_id)
-  number = access.team_of(db, caller).meeting
-  Meeting { plan, stage } = access.meeting_of(db, caller, number)
-  CurrentMeeting { number, plan, stage }
+  (number, saved) = access.current_meeting(db, access.member(db, user, team_id))
+  CurrentMeeting { number, plan: saved.plan, stage: saved.stage }
 }
 
-// Each mutation names its meeting, so that a screen that's out of date can't act on the next one.
+pub fn open_for_voting(db: State, caller: access.Member, number: Int) -> Meeting {
+  (latest, saved) = access.current_meeting(db, caller)
+  if number == latest and saved.stage is :voting { return saved }
+  fail calls.invalid("The voting for that retro has closed.")
+}
+
 export mutation set_plan(
   user: User,
   edit db: State,
@@ -23,7 +28,7 @@ export mutation set_plan(
   number: Int,
   change: Edit<Plan>,
 ) -> Plan {
-  saved = access.meeting_of(db, access.facilitator(db, user, team_id), number)
+  saved = open_for_voting(db, access.facilitator(db, user, team_id), number)
   plan = change.over(saved.plan)
   if not ballot_box.all_fit(db, team_id, number, plan.allowance) {
     fail calls.invalid("Someone has already placed more votes than that.")
@@ -31,4 +36,23 @@ export mutation set_plan(
 
   db.meetings.put((team_id, number), Meeting { ..saved, plan })
   plan
+}
+
+// This can't be undone, since comparing two counts could show how someone had voted in between.
+export mutation close_voting(
+  user: User,
+  now: Now,
+  edit db: State,
+  team_id: Text,
+  number: Int,
+  seen: Seen<Plan>,
+) {
+  saved = open_for_voting(db, access.facilitator(db, user, team_id), number)
+  seen.check_unchanged(saved.plan)
+  count = counting.count_votes(edit db, team_id, number, now)
+  if count.ranking.is_empty() {
+    fail calls.invalid("There are no topics to make an agenda from.")
+  }
+
+  db.meetings.put((team_id, number), Meeting { ..saved, stage: :discussing, count })
 }

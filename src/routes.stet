@@ -6,6 +6,7 @@ import ./account_mail
 import ./meetings
 import ./people
 import ./reset
+import ./results
 import ./state { database }
 import ./teammates
 import ./teams
@@ -25,6 +26,7 @@ pub fn add(edit router: backend.Router) {
   meetings.add_routes(edit router)
   people.add_routes(edit router)
   reset.add_routes(edit router)
+  results.add_routes(edit router)
   teammates.add_routes(edit router)
   teams.add_routes(edit router)
   topics.add_routes(edit router)

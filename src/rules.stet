@@ -54,6 +54,21 @@ pub State is saved_state.Stored {
       voted_topics_stay(before, after),
     )
     proved require kept_topics
+
+    kept_count = tx.keeps_rule(
+      "closing the voting ranks every waiting topic by its carried and new votes",
+      closing_ranks_every_topic(before, after),
+    )
+    proved require kept_count
+
+    kept_tallies = tx.keeps_rule(
+      "new votes are added on top when the voting closes",
+      tallies_follow_ballots(before, after),
+    )
+    proved require kept_tallies
+
+    kept_result = tx.keeps_rule("a vote's result never changes", results_are_final(before, after))
+    proved require kept_result
   }
 }
 
@@ -124,9 +139,50 @@ fn ballots_fit(before: State, after: State) -> Bool {
 }
 
 fn ballots_are_the_voters(before: State, after: State, user_id: Str) -> Bool {
-  after.ballots.all_changes(before.ballots, ((team_id, number, voter_id), _, _) => {
-    voter_id == user_id
-      and before.is_member(team_id, user_id)
-      and after.meetings.get((team_id, number))?.stage == :voting
+  after.ballots.all_changes(before.ballots, ((team_id, number, voter_id), _, new_ballot) => {
+    if closes_voting(before, after, team_id, number) { return new_ballot is none }
+    voter_id == user_id and before.is_member(team_id, user_id) and after.is_voting(team_id, number)
+  })
+}
+
+// ## The count
+
+fn State.is_voting(self, team_id: Str, number: Int) -> Bool {
+  @meetings.get((team_id, number))?.stage == :voting
+}
+
+fn closes_voting(before: State, after: State, team_id: Str, number: Int) -> Bool {
+  before.is_voting(team_id, number) and not after.is_voting(team_id, number)
+}
+
+fn closing_ranks_every_topic(before: State, after: State) -> Bool {
+  after.meetings.all_changes(before.meetings, ((team_id, number), old_meeting, new_meeting) => {
+    count = new_meeting?.count else return true
+    old_meeting?.count is not none
+      or count.ranking == agenda.rank(counting.standings(before, team_id, number))
+  })
+}
+
+// A topic gains nothing but what the ballots give it, and no waiting topic is missed.
+fn tallies_follow_ballots(before: State, after: State) -> Bool {
+  after.topics.all_changes(before.topics, ((team_id, _), old_topic, new_topic) => {
+    topic = new_topic else return true
+    was = old_topic else return topic.tallies.is_empty()
+    topic.tallies == was.tallies
+      or (before.teams.get(team_id) is some(team)
+        and closes_voting(before, after, team_id, team.meeting))
+  })
+    and after.meetings.all_changes(before.meetings, ((team_id, number), _, _) => {
+      not closes_voting(before, after, team_id, number)
+        or counting.standings(before, team_id, number).all(standing => {
+          after.topics.get((team_id, standing.topic))?.votes() == standing.total()
+        })
+    })
+}
+
+fn results_are_final(before: State, after: State) -> Bool {
+  after.meetings.all_changes(before.meetings, (_, old_meeting, new_meeting) => {
+    was = old_meeting else return true
+    was.stage is :voting or (was.stage is :discussing and new_meeting?.count == was.count)
   })
 }

@@ -7,6 +7,8 @@ import server/private_rows { Private }
 import server/saved_state
 import server/store
 import ./ballot_box
+import ./counting
+import ./model/agenda
 import ./model/meeting { Ballot, Meeting }
 import ./model/team { Membership, MembershipIndexes, Team }
 import ./model/topic { Topic }
@@ -58,12 +60,18 @@ pub fn State.facilitator_count(self, team_id: Str) -> Int {
   @memberships.count_by(it => it.facilitated_team, team_id)
 }
 
+// Each comes with its number, oldest first.
+pub fn State.waiting_topics(self, team_id: Str) -> List<(Int, Topic)> {
+  @topics.all().under(team_id).to_list().map(((key, saved)) => (key.1, copy saved))
+}
+
 pub fn State.ballots_in(self, team_id: Str, meeting: Int) -> List<Private<Ballot>> {
   @ballots.all().under((team_id, meeting)).values()
 }
 
 // Whether a topic has any votes, even sealed ones.
 pub fn State.has_votes(self, team_id: Str, topic: Int) -> Bool {
+  if @topics.get((team_id, topic)) is some(saved) and saved.tallies.sum() > 0 { return true }
   meeting = @teams.get(team_id)?.meeting else return false
   ballot_box.votes_on(self, team_id, meeting, topic) > 0
 }

@@ -17,6 +17,18 @@ fn sample() -> State {
   db
 }
 
+fn close_voting(edit db: State) {
+  count = counting.count_votes(edit db, "t", 1, Moment.epoch())
+  edit_meeting(edit db, it => { it = Meeting { ..it, stage: :discussing, count } })
+}
+
+// Topic 1 is on the agenda, and topic 2 is left over.
+fn under_way() -> State {
+  var db = sample()
+  close_voting(edit db)
+  db
+}
+
 fn cast(edit db: State, voter_id: Str, picks: [Int]) {
   db.ballots.put(("t", 1, voter_id), Private(voter_id, Ballot { picks }))
 }
@@ -103,10 +115,48 @@ test "only you change your votes, and only while the voting is open" {
   expect broken(sample(), "ann", db => cast(edit db, each("bo", "cy"), [2])) == rule
   expect broken(sample(), "ann", db => db.ballots.remove(("t", 1, "cy"))) == rule
   expect broken(sample(), "di", db => cast(edit db, "di", [2])) == rule
+  expect broken(under_way(), "bo", db => cast(edit db, "bo", [2])) == rule
 }
 
 test "a topic that has votes isn't withdrawn or retitled" {
   rule = "a topic that has votes isn't withdrawn or retitled"
-  expect broken(sample(), "bo", db => retitle(edit db, 1)) == rule
-  expect broken(sample(), "bo", db => db.topics.remove(("t", 1))) == rule
+  before = each(sample(), under_way())
+  expect broken(before, "bo", db => retitle(edit db, 1)) == rule
+  expect broken(before, "bo", db => db.topics.remove(("t", 1))) == rule
+}
+
+fn reverse_ranking(edit db: State) {
+  edit_meeting(edit db, it => {
+    var count = copy (it.count else panic("the voting has closed"))
+    count.ranking.reverse()
+    it = Meeting { ..it, count }
+  })
+}
+
+test "closing the voting ranks every waiting topic by its carried and new votes" {
+  expect broken(sample(), "ann", db => close_voting(edit db)) is none
+  rigged = broken(sample(), "ann", db => {
+    close_voting(edit db)
+    reverse_ranking(edit db)
+  })
+
+  expect rigged == "closing the voting ranks every waiting topic by its carried and new votes"
+}
+
+test "new votes are added on top when the voting closes" {
+  rule = "new votes are added on top when the voting closes"
+  expect broken(sample(), "ann", db => edit_topic(edit db, 2, it => it.tallies.push(9))) == rule
+  miscounted = broken(sample(), "ann", db => {
+    close_voting(edit db)
+    edit_topic(edit db, 1, it => { it.tallies = each([], [1], [3]) })
+  })
+
+  expect miscounted == rule
+}
+
+test "a vote's result never changes" {
+  rule = "a vote's result never changes"
+  expect broken(under_way(), "ann", db => reverse_ranking(edit db)) == rule
+  reopened = Meeting { plan: Plan {} }
+  expect broken(under_way(), "ann", db => db.meetings.put(("t", 1), reopened)) == rule
 }

@@ -12,6 +12,7 @@ pub data TopicCard {
   author: Text?,
   posted_at: Moment,
   first_meeting: Int,
+  tallies: List<Size>,
   may_edit: Bool,
 }
 
@@ -22,6 +23,7 @@ pub fn card(db: State, caller: access.Member, number: Int, saved: Topic) -> Topi
     author: access.author_name(db, saved),
     posted_at: saved.posted_at,
     first_meeting: saved.first_meeting,
+    tallies: saved.tallies,
     may_edit: access.may_edit(caller, saved),
   }
 }
@@ -40,16 +42,14 @@ export mutation post(
   wording: Wording,
   hides_author: Bool,
 ) -> Int {
-  var team = access.team_of(db, access.member(db, user, team_id))
-  team.topics_posted += 1
-  db.topics.insert((team_id, team.topics_posted), Topic {
-    wording,
-    author_id: user.id,
-    hides_author,
-    posted_at: now,
-    first_meeting: team.meeting,
-  })
+  caller = access.member(db, user, team_id)
+  (current, meeting) = access.current_meeting(db, caller)
+  first_meeting = if meeting.stage is :voting { current } else { current + 1 }
+  topic = Topic { wording, author_id: user.id, hides_author, posted_at: now, first_meeting }
 
+  var team = access.team_of(db, caller)
+  team.topics_posted += 1
+  db.topics.insert((team_id, team.topics_posted), topic)
   db.teams.put(team_id, team)
   team.topics_posted
 }
@@ -78,10 +78,16 @@ export mutation withdraw(
   number: Int,
   seen: Seen<Wording>,
 ) {
-  saved = access.topic_to_edit(db, access.member(db, user, team_id), number)
+  caller = access.member(db, user, team_id)
+  saved = access.topic_to_edit(db, caller, number)
   seen.check_unchanged(saved.wording)
   if db.has_votes(team_id, number) {
     fail calls.invalid("This topic has votes, so it stays until it's discussed.")
+  }
+
+  (current, meeting) = access.current_meeting(db, caller)
+  if meeting.stage is :discussing and saved.first_meeting <= current {
+    fail calls.invalid("This topic is part of the retro that's under way.")
   }
 
   db.topics.remove((team_id, number))

@@ -5,6 +5,7 @@ import server/backend { User }
 import server/private_rows { Private }
 import ./access
 import ./ballot_box
+import ./meetings
 import ./model/meeting { Ballot, VoteCount }
 import ./state { State }
 
@@ -27,8 +28,7 @@ export mutation place(
   count: VoteCount,
 ) {
   caller = access.member(db, user, team_id)
-  saved = access.meeting_of(db, caller, meeting)
-  if saved.stage != :voting { fail calls.invalid("The voting for that retro has closed.") }
+  saved = meetings.open_for_voting(db, caller, meeting)
   title.check_unchanged(access.topic_of(db, caller, topic).wording.title)
 
   ballot = ballot_box.own_ballot(db, caller, meeting).with_votes(topic, count, saved.plan.allowance)

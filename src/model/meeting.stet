@@ -1,5 +1,6 @@
 // One retrospective. A team's meetings are numbered from 1, and only the latest isn't finished.
 import time
+import ./agenda { Standing }
 
 pub type Slots = Int where 1 <= it <= 50, "Choose from 1 to 50 topics."
 pub type Allowance = Int where 1 <= it <= 20, "Choose from 1 to 20 votes."
@@ -10,7 +11,16 @@ pub data Plan { slots: Slots = 3, allowance: Allowance = 5, date: time.Date? = n
 
 pub type Stage = voting | discussing | finished
 
-pub data Meeting { plan: Plan, stage: Stage = :voting }
+// How the voting came out. `ranking` has every topic that was waiting, best first.
+pub data Count { ranking: List<Standing>, voters: Int, closed_at: Moment }
+
+pub data Meeting { plan: Plan, stage: Stage = :voting, count: Count? = none }
+  where (stage == :voting) == (count is none)
+
+pub fn Meeting.agenda(self) -> List<Standing> {
+  counted = @count else return []
+  agenda.chosen(counted.ranking, @plan.slots)
+}
 
 pub type VoteCount = Int where 0 <= it <= 20, "Choose up to 20 votes."
 

@@ -14,5 +14,9 @@ pub data Topic {
   author_id: Text,
   hides_author: Bool,
   posted_at: Moment,
-  first_meeting: Int,  // The first one whose voting it's in.
+  first_meeting: Int,        // The first one whose voting it's in.
+  tallies: List<Size> = [],  // The votes that it gained in that meeting, and in each one since.
 }
+
+// This leaves out any votes that are still sealed.
+pub fn Topic.votes(self) -> Size { @tallies.sum() }
