@@ -89,6 +89,12 @@ pub fn topic_of(db: State, caller: Member, number: Int) -> Topic {
   find_topic(db, caller, number) else fail calls.not_found("That topic has been withdrawn.")
 }
 
+pub fn waiting_topic(db: State, caller: Member, number: Int) -> Topic {
+  saved = topic_of(db, caller, number)
+  if saved.discussed_in is not none { fail calls.invalid("That topic has already been discussed.") }
+  saved
+}
+
 pub fn waiting_topics(db: State, caller: Member) -> List<(Int, Topic)> {
   db.waiting_topics(caller.team_id)
 }
@@ -103,7 +109,7 @@ pub fn may_edit(caller: Member, saved: Topic) -> Bool {
 }
 
 pub fn topic_to_edit(db: State, caller: Member, number: Int) -> Topic {
-  saved = topic_of(db, caller, number)
+  saved = waiting_topic(db, caller, number)
   if not may_edit(caller, saved) {
     fail calls.forbidden("Only its author or a facilitator can change a topic.")
   }

@@ -1,7 +1,9 @@
+import calls { Edit }
 import server/access_test { Customer }
 import server/scenarios { anonymous }
 import server/two_worlds
 import ./account { joined, signed_in }
+import ./discussion
 import ./helpers { Crew }
 import ./main { play }
 import ./model/meeting { Plan }
@@ -48,7 +50,8 @@ const only_for_admins = """
 
 const only_for_facilitators = """
   /_calls/teammates/set_role /_calls/teammates/remove
-  /_calls/meetings/* except /_calls/meetings/current
+  /_calls/meetings/* /_calls/discussion/*
+  except /_calls/meetings/current /_calls/discussion/write_notes
   """
 
 // This is called for each of two users, on one server. If the test can't make an export work, it
@@ -91,5 +94,11 @@ fn use_the_board(crew: Crew, name: Str) {
   crew.plan(Plan { slots: 1 })
   crew.bo.send(crew.voting(1, 2))
   crew.ann.send(crew.closing())
+  crew.ann.send(Server.discussion.take_next(crew.id, 1, 2))
+  crew.ann.send(crew.ticking(1, true))
+  _ = crew.bo.send(Server.discussion.write_notes(crew.id, 1, Edit.of("", "Notes of {name}")))
   _ = crew.results()
+  crew.ann.send(crew.finishing([1]))
+  crew.plan(Plan { slots: 2 })
+  crew.bo.send(crew.voting(2, 1))
 }

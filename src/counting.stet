@@ -10,12 +10,15 @@ pub fn standings(db: State, team_id: Str, meeting: Int) -> List<Standing> {
   // The rules call this too, so only these claims would notice a mistake in it.
   claim every standing in result {
     db.topics.row((team_id, standing.topic)) is some(saved)
+      and saved.discussed_in is none
       and standing.carried == saved.tallies.sum()
       and standing.added == ballot_box.votes_on(db, team_id, meeting, standing.topic)
   }
 
   claim every number: Int {
-    db.topics.row((team_id, number)) is none or result.any(standing => standing.topic == number)
+    if db.topics.row((team_id, number)) is some(saved) and saved.discussed_in is none {
+      result.any(standing => standing.topic == number)
+    }
   }
 
   claim result.all_distinct(standing => standing.topic)

@@ -3,6 +3,7 @@
 import calls { Edit, ExportCall, Seen }
 import server/scenarios { TestClient }
 import ./account { joined }
+import ./discussion
 import ./meetings { CurrentMeeting }
 import ./model/meeting { Plan }
 import ./model/team { TeamRole }
@@ -85,6 +86,20 @@ pub fn Crew.results(self) -> Results {
 // The current agenda, as each topic's number and total.
 pub fn Crew.agenda(self) -> List<(Int, Int)> {
   @results().agenda.map(it => (it.topic.number, it.total))
+}
+
+pub fn Crew.ticking(self, topic: Int, is_discussed: Bool) -> ExportCall<()> {
+  Server.discussion.set_discussed(@id, @meeting().number, topic, is_discussed)
+}
+
+pub fn Crew.finishing(self, discussed: List<Int>) -> ExportCall<()> {
+  Server.discussion.finish(@id, @meeting().number, Seen.of(discussed))
+}
+
+pub fn Crew.hold_meeting(self, discussed: List<Int> = []) {
+  @ann.send(@closing())
+  for topic in discussed { @ann.send(@ticking(topic, true)) }
+  @ann.send(@finishing(discussed))
 }
 
 // Sends a call, and returns what the person is told if it's refused.

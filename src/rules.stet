@@ -69,6 +69,16 @@ pub State is saved_state.Stored {
 
     kept_result = tx.keeps_rule("a vote's result never changes", results_are_final(before, after))
     proved require kept_result
+
+    kept_votes =
+      tx.keeps_rule("only a discussed topic loses its votes", votes_are_kept(before, after))
+    proved require kept_votes
+
+    kept_ticks = tx.keeps_rule(
+      "a facilitator ticks off topics, on the agenda of a meeting that's under way",
+      ticks_follow_agenda(before, after, tx.user_id),
+    )
+    proved require kept_ticks
   }
 }
 
@@ -184,5 +194,28 @@ fn results_are_final(before: State, after: State) -> Bool {
   after.meetings.all_changes(before.meetings, (_, old_meeting, new_meeting) => {
     was = old_meeting else return true
     was.stage is :voting or (was.stage is :discussing and new_meeting?.count == was.count)
+  })
+}
+
+// ## The discussion
+
+fn votes_are_kept(before: State, after: State) -> Bool {
+  after.topics.all_changes(before.topics, (_, old_topic, new_topic) => {
+    (new_topic?.votes() else 0) >= (old_topic?.votes() else 0)
+      or new_topic?.discussed_in is not none
+  })
+}
+
+fn ticks_follow_agenda(before: State, after: State, user_id: Str) -> Bool {
+  after.topics.all_changes(before.topics, ((team_id, topic), old_topic, new_topic) => {
+    match (old_topic?.discussed_in, new_topic?.discussed_in) {
+      (none, some(number)) | (some(number), none) => {
+        before.is_facilitator(team_id, user_id)
+          and before.meetings.get((team_id, number)) is some(meeting)
+          and meeting.stage is :discussing
+          and meeting.has_on_agenda(topic)
+      }
+      (was, now) => was == now
+    }
   })
 }

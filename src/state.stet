@@ -62,7 +62,37 @@ pub fn State.facilitator_count(self, team_id: Str) -> Int {
 
 // Each comes with its number, oldest first.
 pub fn State.waiting_topics(self, team_id: Str) -> List<(Int, Topic)> {
-  @topics.all().under(team_id).to_list().map(((key, saved)) => (key.1, copy saved))
+  claim every (number, saved) in result {
+    identical(@topics.row((team_id, number)), some(saved)) and saved.discussed_in is none
+  }
+
+  claim every number: Int {
+    if @topics.row((team_id, number)) is some(saved) and saved.discussed_in is none {
+      result.any(entry => entry.0 == number)
+    }
+  }
+
+  claim result.all_distinct(entry => entry.0)
+
+  var waiting = List<(Int, Topic)>()
+  keys = @topics.keys_in(:under(team_id))
+  for done, key in keys {
+    invariant every i in 0..done {
+      @topics.row(keys[i])?.discussed_in is not none or waiting.any(entry => entry.0 == keys[i].1)
+    }
+
+    invariant every entry in waiting {
+      every i in done..keys.size { entry.0 != keys[i].1 }
+    }
+
+    invariant waiting.all_distinct(entry => entry.0)
+
+    if @topics.get(key) is some(saved) and saved.discussed_in is none {
+      waiting.push((key.1, saved))
+    }
+  }
+
+  waiting
 }
 
 pub fn State.ballots_in(self, team_id: Str, meeting: Int) -> List<Private<Ballot>> {

@@ -160,3 +160,35 @@ test "a vote's result never changes" {
   reopened = Meeting { plan: Plan {} }
   expect broken(under_way(), "ann", db => db.meetings.put(("t", 1), reopened)) == rule
 }
+
+// Other rules stop each of these first, so this one is asked directly.
+test "only a discussed topic loses its votes" {
+  expect keeps_votes(db => tick(edit db, 1, 1))
+  expect keeps_votes(db => db.topics.remove(("t", 2)))
+  expect not keeps_votes(db => db.topics.remove(("t", 1)))
+  expect not keeps_votes(db => edit_topic(edit db, 1, it => { it.tallies = [1] }))
+}
+
+fn keeps_votes(make_edit: fn(edit State)) -> Bool {
+  before = under_way()
+  var after = copy before
+  make_edit(edit after)
+  votes_are_kept(before, after)
+}
+
+fn tick(edit db: State, topic: Int, meeting: Int?) {
+  edit_topic(edit db, topic, it => { it.discussed_in = meeting })
+}
+
+test "a facilitator ticks off topics, on the agenda of a meeting that's under way" {
+  rule = "a facilitator ticks off topics, on the agenda of a meeting that's under way"
+  expect broken(under_way(), "ann", db => tick(edit db, 1, 1)) is none
+  expect broken(under_way(), "bo", db => tick(edit db, 1, 1)) == rule
+  expect broken(under_way(), "ann", db => tick(edit db, 2, 1)) == rule
+  expect broken(sample(), "ann", db => tick(edit db, 1, 1)) == rule
+
+  var finished = under_way()
+  tick(edit finished, 1, 1)
+  edit_meeting(edit finished, it => { it = Meeting { ..it, stage: :finished } })
+  expect broken(finished, "ann", db => tick(edit db, 1, none)) == rule
+}

@@ -2,7 +2,7 @@
 import calls { Edit, Seen }
 import server/backend { Now, User }
 import ./access
-import ./model/topic { Topic, Wording }
+import ./model/topic { Notes, Topic, Wording }
 import ./state { State }
 
 // `author` is none if they left their name off.
@@ -13,6 +13,8 @@ pub data TopicCard {
   posted_at: Moment,
   first_meeting: Int,
   tallies: List<Size>,
+  discussed_in: Int?,
+  notes: Notes,
   may_edit: Bool,
 }
 
@@ -24,6 +26,8 @@ pub fn card(db: State, caller: access.Member, number: Int, saved: Topic) -> Topi
     posted_at: saved.posted_at,
     first_meeting: saved.first_meeting,
     tallies: saved.tallies,
+    discussed_in: saved.discussed_in,
+    notes: saved.notes,
     may_edit: access.may_edit(caller, saved),
   }
 }

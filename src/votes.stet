@@ -29,7 +29,7 @@ export mutation place(
 ) {
   caller = access.member(db, user, team_id)
   saved = meetings.open_for_voting(db, caller, meeting)
-  title.check_unchanged(access.topic_of(db, caller, topic).wording.title)
+  title.check_unchanged(access.waiting_topic(db, caller, topic).wording.title)
 
   ballot = ballot_box.own_ballot(db, caller, meeting).with_votes(topic, count, saved.plan.allowance)
     else fail calls.invalid("You don't have enough votes left. Take one back first.")

@@ -14,12 +14,17 @@ pub type Stage = voting | discussing | finished
 // How the voting came out. `ranking` has every topic that was waiting, best first.
 pub data Count { ranking: List<Standing>, voters: Int, closed_at: Moment }
 
-pub data Meeting { plan: Plan, stage: Stage = :voting, count: Count? = none }
+// `extra_slots` counts the topics that were added because there was time to spare.
+pub data Meeting { plan: Plan, stage: Stage = :voting, count: Count? = none, extra_slots: Size = 0 }
   where (stage == :voting) == (count is none)
 
 pub fn Meeting.agenda(self) -> List<Standing> {
   counted = @count else return []
-  agenda.chosen(counted.ranking, @plan.slots)
+  agenda.chosen(counted.ranking, @plan.slots + @extra_slots)
+}
+
+pub fn Meeting.has_on_agenda(self, topic: Int) -> Bool {
+  @agenda().any(standing => standing.topic == topic)
 }
 
 pub type VoteCount = Int where 0 <= it <= 20, "Choose up to 20 votes."

@@ -4,6 +4,7 @@ pub type Title = Text
   where not it.is_blank() and it.char_count() <= 120, "Enter a topic of up to 120 characters."
 
 pub type Details = Text where it.char_count() <= 1_000, "Keep the details to 1,000 characters."
+pub type Notes = Text where it.char_count() <= 2_000, "Keep the notes to 2,000 characters."
 
 pub type Kind = annoyance | idea | question | win
 
@@ -16,7 +17,11 @@ pub data Topic {
   posted_at: Moment,
   first_meeting: Int,        // The first one whose voting it's in.
   tallies: List<Size> = [],  // The votes that it gained in that meeting, and in each one since.
+  discussed_in: Int? = none,
+  notes: Notes = "",
 }
 
 // This leaves out any votes that are still sealed.
-pub fn Topic.votes(self) -> Size { @tallies.sum() }
+pub fn Topic.votes(self) -> Size {
+  if @discussed_in is none { @tallies.sum() } else { 0 }
+}

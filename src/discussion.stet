@@ -1,0 +1,83 @@
+// The meeting itself: working through the agenda, and then opening the next one's voting.
+import calls { Edit, Seen }
+import server/backend { User }
+import ./access
+import ./model/meeting { Meeting, Plan }
+import ./model/topic { Notes, Topic }
+import ./state { State }
+
+fn under_way(db: State, caller: access.Member, number: Int) -> Meeting {
+  saved = access.meeting_of(db, caller, number)
+  match saved.stage {
+    :voting => fail calls.invalid("Close the voting first.")
+    :discussing => saved
+    :finished => fail calls.invalid("That retro has already finished.")
+  }
+}
+
+// A tick can be taken back until the meeting finishes, and the topic then has its votes again.
+export mutation set_discussed(
+  user: User,
+  edit db: State,
+  team_id: Text,
+  meeting: Int,
+  topic: Int,
+  is_discussed: Bool,
+) {
+  caller = access.facilitator(db, user, team_id)
+  if not under_way(db, caller, meeting).has_on_agenda(topic) {
+    fail calls.invalid("That topic isn't on the agenda.")
+  }
+
+  saved = access.topic_of(db, caller, topic)
+  if is_discussed and saved.discussed_in is none {
+    db.topics.put((team_id, topic), Topic { ..saved, discussed_in: meeting })
+  } else if not is_discussed and saved.discussed_in == meeting {
+    db.topics.put((team_id, topic), Topic { ..saved, discussed_in: none })
+  }
+}
+
+// For a meeting with time to spare. It names the topic, so that two facilitators who both press
+// the button add only one.
+export mutation take_next(user: User, edit db: State, team_id: Text, meeting: Int, topic: Int) {
+  var saved = under_way(db, access.facilitator(db, user, team_id), meeting)
+  if saved.has_on_agenda(topic) { return }
+  saved.extra_slots += 1
+  if not saved.has_on_agenda(topic) { fail calls.invalid("That topic isn't next in line.") }
+  db.meetings.put((team_id, meeting), saved)
+}
+
+// Any member can take notes, during the meeting or after it.
+export mutation write_notes(
+  user: User,
+  edit db: State,
+  team_id: Text,
+  topic: Int,
+  change: Edit<Notes>,
+) -> Notes {
+  saved = access.topic_of(db, access.member(db, user, team_id), topic)
+  notes = change.over(saved.notes)
+  db.topics.put((team_id, topic), Topic { ..saved, notes })
+  notes
+}
+
+// `ticked` is the topics that the facilitator saw as discussed, which now lose their votes for
+// good.
+export mutation finish(
+  user: User,
+  edit db: State,
+  team_id: Text,
+  meeting: Int,
+  ticked: Seen<List<Int>>,
+) {
+  caller = access.facilitator(db, user, team_id)
+  saved = under_way(db, caller, meeting)
+  on_agenda = saved.agenda().map(standing => standing.topic)
+  ticked.check_unchanged(on_agenda.filter(topic => {
+    access.find_topic(db, caller, topic)?.discussed_in == meeting
+  }))
+
+  db.meetings.put((team_id, meeting), Meeting { ..saved, stage: :finished })
+  db.meetings.insert((team_id, meeting + 1), Meeting { plan: Plan { ..saved.plan, date: none } })
+  _ = db.teams.update(team_id, team => { team.meeting = meeting + 1 })
+}
