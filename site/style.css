@@ -23,3 +23,10 @@ main, dialog { overflow-wrap: anywhere }
 .sign-in-again > .row { order: -1 }
 .sign-in-again::backdrop { background: var(--background) }
 fieldset[name=code] { display: contents }
+
+.form-dialog { width: 32rem }
+
+.topics { display: grid; gap: .625rem; margin: 0; padding: 0; list-style: none }
+.topic { display: grid; gap: .625rem; padding: .875rem 1rem }
+.topic-top { display: flex; gap: .875rem; align-items: start }
+.topic-text { display: grid; flex: 1; gap: .25rem; min-width: 0 }

@@ -1,6 +1,7 @@
 // What the scenes share. A method such as `withdrawing` returns a call, for a test to send as
 // anyone.
 import calls { Edit, ExportCall, Seen }
+import test_tabs { BrowserTab }
 import server/scenarios { TestClient }
 import ./account { joined }
 import ./discussion
@@ -25,6 +26,8 @@ pub fn Crew.new() -> Crew {
   crew.let_in(crew.cy, "cy")
   crew
 }
+
+pub fn Crew.board(self, person: TestClient) -> BrowserTab { person.open_tab("/teams/{@id}") }
 
 pub fn Crew.let_in(self, newcomer: TestClient, name: Str) {
   newcomer.send(Server.teammates.ask_to_join(@id))

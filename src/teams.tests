@@ -15,6 +15,8 @@ test "a newcomer starts a team, and is its facilitator" with test_tabs {
     expect tab.is_visible("Enter a name of up to 60 characters.")
     tab.type("Team name", "Platform")
     tab.click("Start the team")
+    expect tab.is_visible("Retro 1")
+    tab.click("Carryover")
     expect tab.texts(css(".team-card h2")) == ["Platform"]
     expect tab.texts(css(".team-card .badge")) == ["Facilitator"]
   })

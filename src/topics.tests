@@ -1,4 +1,5 @@
-import server/scenarios { kill, start }
+import test_tabs { css }
+import server/scenarios { kill, start, wait }
 import ./account { joined }
 import ./helpers { Crew, only_members, refusal }
 import ./main { play }
@@ -54,5 +55,45 @@ test "a topic is posted once, even if it's sent again after the server is killed
     start([])
     _ = bo.send(posting)
     expect crew.waiting().size == 1
+  })
+}
+
+// ## Through the page
+
+test "a member posts a topic, edits it and withdraws it" with test_tabs {
+  play(() => {
+    crew = Crew()
+    (bo, cy) = (crew.board(crew.bo), crew.board(crew.cy))
+    bo.click("Post a topic")
+    bo.type("Topic", "x".repeat(121))
+    bo.click("Post")
+    expect bo.is_visible("Enter a topic of up to 120 characters.")
+    bo.type("Topic", "Pair more")
+    bo.type("Kind", "Idea")
+    bo.click("Leave my name off")
+    bo.click("Post")
+    for button in ["Change Pair more", "Edit"] { bo.click(button) }
+    bo.type("Details (optional)", "On Fridays")
+    bo.click("Save")
+
+    wait(2s)
+    expect cy.texts(css(".topic h3")) == ["Pair more"] and cy.is_visible("On Fridays")
+    expect cy.texts(css(".facts > span")) == ["Idea", "#1 by a teammate", "Waiting less than a day"]
+    expect not cy.is_visible("Change Pair more")
+    for button in ["Change Pair more", "Withdraw", "Withdraw it"] { bo.click(button) }
+    expect bo.count(css(".topic")) == 0
+  })
+}
+
+test "a topic is posted once, whatever the network does" with test_tabs {
+  play(() => {
+    crew = Crew()
+    bo = crew.board(crew.bo)
+    bo.click("Post a topic")
+    bo.type("Topic", "Flaky tests")
+    bo.set_network(each(:lost_request(1), :lost_reply(1), :repeat(5s)))
+    bo.click("Post")
+    wait(45s)
+    expect bo.texts(css(".byline")) == ["#1 by bo"]
   })
 }

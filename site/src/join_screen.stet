@@ -23,7 +23,7 @@ view JoinScreen(team_id: Text) at "/join/{team_id}" in AccountLayout {
       }
       some(_) => {
         <p role="status">"You're in this team."</p>
-        <a class="button primary" href="/teams/{team_id}/members">"Open the team"</a>
+        <a class="button primary" href="/teams/{team_id}">"Open the team"</a>
       }
     }
   </div>

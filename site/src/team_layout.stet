@@ -12,6 +12,9 @@ pub view TeamLayout(team_id: Text, children: view()) at "/teams/{team_id}" in La
   <Frame user_name={@user_name}>
     view navigation() {
       <nav aria-label="Team">
+        <SectionLink section="" href="/teams/{team_id}">
+          <Icon name={icons.vote}/>"Board"
+        </SectionLink>
         <SectionLink section="members" href="/teams/{team_id}/members">
           <Icon name={icons.users}/>"Members"
         </SectionLink>

@@ -1,4 +1,5 @@
 // The first screen lists a person's teams, and lets them start one.
+import router
 import ../../src/model/team { TeamRole }
 import ../../src/teams { OwnTeam }
 import ./layout { AccountLayout, Field }
@@ -20,8 +21,8 @@ view TeamsScreen() at "/" in AccountLayout {
   <form
     class="card new-team"
     on.submit={
-      _ = await Server.teams.start(form)
-      form.reset()
+      team_id = await Server.teams.start(form)
+      router.push("/teams/{team_id}")
     }
   >
     <hgroup><h2>"Start a team"</h2><p>"You'll be its facilitator."</p></hgroup>
@@ -31,11 +32,7 @@ view TeamsScreen() at "/" in AccountLayout {
 }
 
 view TeamCard(own: OwnTeam) {
-  live address: Href = if own.role is :applicant {
-    "/join/{own.id}"
-  } else {
-    "/teams/{own.id}/members"
-  }
+  live address: Href = if own.role is :applicant { "/join/{own.id}" } else { "/teams/{own.id}" }
 
   <a class="card team-card" href={@address}><h2>{own.name}</h2><RoleBadge role={own.role}/></a>
 }

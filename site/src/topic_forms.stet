@@ -1,0 +1,105 @@
+// Posting, editing and withdrawing a topic.
+import calls
+import editing { Draft }
+import icons { Icon }
+import widgets/dialog
+import widgets/menus
+import widgets/toasts
+import ../../src/model/topic { Kind, Wording }
+import ../../src/topics { TopicCard }
+import ./layout { Field }
+import ./topic_parts { kind_label }
+
+pub view PostButton(team_id: Text, children: view(), ...button) {
+  var is_open = false
+
+  <button on.click={@is_open = true} ...><Icon name={icons.plus}/>children()</button>
+  if @is_open {
+    <NewTopicDialog team_id={team_id} on.close={@is_open = false}/>
+  }
+}
+
+view NewTopicDialog(team_id: Text, on.close) {
+  var draft = Draft<Wording>.blank()
+
+  <dialog.Dialog aria-label="New topic" class="form-dialog" on.close={on.close()}>
+    <form
+      edits={edit @draft}
+      key={team_id}
+      on.submit={
+        number = await Server.topics.post(team_id, form)
+        toasts.show("Topic #{number} has been posted.", kind: :success)
+        await on.close()
+      }
+    >
+      <h2>"What should we talk about?"</h2>
+      <WordingFields wording={edit @draft}/>
+      <label><input type="checkbox" name="hides_author"/> "Leave my name off"</label>
+      <footer>
+        <button type="button" on.click={on.close()}>"Cancel"</button>
+        <button class="primary">"Post"</button>
+      </footer>
+    </form>
+  </dialog.Dialog>
+}
+
+pub view TopicMenu(team_id: Text, topic: TopicCard) {
+  live title = topic.wording.title
+  live decision = calls.deciding_on(topic.wording)
+  var is_editing = false
+
+  fn withdraw() {
+    if await dialog.confirm("Withdraw “{@title}”?", accept: "Withdraw it", is_destructive: true) {
+      await Server.topics.withdraw(team_id, topic.number, @decision.seen)
+    }
+  }
+
+  <menus.Menu class="ghost icon" aria-label="Change {@title}">
+    view label() { <Icon name={icons.ellipsis}/> }
+    <menus.MenuItem on.click={@is_editing = true}>"Edit"</menus.MenuItem>
+    if topic.tallies.sum() == 0 {
+      <menus.MenuItem on.click={await withdraw()}>"Withdraw"</menus.MenuItem>
+    }
+  </menus.Menu>
+  if @is_editing {
+    <TopicEditor team_id={team_id} topic={topic} on.close={@is_editing = false}/>
+  }
+}
+
+view TopicEditor(team_id: Text, topic: TopicCard, on.close) {
+  var draft = Draft.of(topic.wording)
+
+  <dialog.Dialog aria-label="Edit a topic" class="form-dialog" on.close={on.close()}>
+    <form
+      edits={edit @draft}
+      key={topic.number}
+      on.submit={
+        await Server.topics.reword(team_id, topic.number, form)
+        await on.close()
+      }
+    >
+      <hgroup>
+        <h2>"Edit topic #{topic.number}"</h2>
+        <p>"Its title can change until someone votes for it."</p>
+      </hgroup>
+      <WordingFields wording={edit @draft}/>
+      <footer>
+        <button type="button" on.click={on.close()}>"Cancel"</button>
+        <button class="primary">"Save"</button>
+      </footer>
+    </form>
+  </dialog.Dialog>
+}
+
+view WordingFields(edit wording: Draft<Wording>) {
+  <Field label="Topic" value={edit @wording.title} required autofocus autocomplete="off"/>
+  <div>
+    <label>"Details (optional)" <textarea rows="3" value={edit @wording.details}></textarea></label>
+  </div>
+  <label>
+    "Kind"
+    <select value={edit @wording.kind}>
+      for kind in Kind.all { <option value={kind.name}>{kind_label(kind)}</option> }
+    </select>
+  </label>
+}

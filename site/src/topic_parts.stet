@@ -1,0 +1,29 @@
+// The parts of a topic that several screens show.
+import icons { Icon }
+import ../../src/model/topic { Kind }
+import ../../src/topics { TopicCard }
+
+pub table kind_label(kind: Kind) -> Str {
+  :annoyance => "Annoyance"
+  :idea      => "Idea"
+  :question  => "Question"
+  :win       => "Went well"
+}
+
+pub fn votes_text(count: Int) -> Text { count.with_noun("vote", "votes") }
+
+// From this many missed meetings on, a topic's wait is highlighted.
+const long_wait = 3
+
+// `wait` says how long it has waited, and `missed` is how many meetings that spans.
+pub view TopicText(topic: TopicCard, wait: Str, missed: Int) {
+  live wording = topic.wording
+
+  <h3>{@wording.title}</h3>
+  if not @wording.details.is_blank() { <p class="details">{@wording.details}</p> }
+  <p class="facts">
+    <span class="kind kind-{@wording.kind.name}">{kind_label(@wording.kind)}</span>
+    <span class="byline">"#{topic.number} by {topic.author else "a teammate"}"</span>
+    <span class="wait" class.long={missed >= long_wait}><Icon name={icons.hourglass}/>{wait}</span>
+  </p>
+}
