@@ -3,6 +3,9 @@
 /* The build works out the page's colors from this one. `stet doc PAGE-PARTS.look` has the other settings, and the classes. */
 @palette { color: #5b4bc4; gray: warm }
 
+/* Votes from earlier meetings are amber, and new ones have the main color. */
+:root { --carried: light-dark(#d97706, #fbbf24) }
+
 /* People's words can be long, and needn't have spaces. */
 main, dialog { overflow-wrap: anywhere }
 
@@ -30,3 +33,5 @@ fieldset[name=code] { display: contents }
 .topic { display: grid; gap: .625rem; padding: .875rem 1rem }
 .topic-top { display: flex; gap: .875rem; align-items: start }
 .topic-text { display: grid; flex: 1; gap: .25rem; min-width: 0 }
+.tally { display: flex; flex-wrap: wrap; align-items: center; gap: .25rem .625rem; color: var(--muted-foreground); font-size: .8rem }
+.summary { display: flex; flex-wrap: wrap; align-items: center; gap: .125rem 1rem }

@@ -65,6 +65,10 @@ pub fn roster(db: State, caller: Member) -> List<(Text, Membership)> {
     .map(((id, membership)) => (copy id, Membership { ..membership, email: "" }))
 }
 
+pub fn member_ids(db: State, caller: Member) -> List<Text> {
+  roster(db, caller).filter(entry => entry.1.role != :applicant).map(entry => copy entry.0)
+}
+
 pub fn membership_of(db: State, caller: Member, user_id: Str) -> Membership {
   db.memberships.get((caller.team_id, user_id))
     else fail calls.not_found("That person is no longer in the team.")

@@ -1,5 +1,6 @@
 import tasks
-import server/scenarios
+import test_tabs { css }
+import server/scenarios { wait }
 import ./account { joined }
 import ./helpers { Crew, only_members, refusal }
 import ./main { play }
@@ -86,5 +87,114 @@ test "a vote doesn't land on a topic that has had another title since it was sho
     late_vote = crew.voting(1, 1)
     _ = crew.bo.send(crew.rewording(1, Wording { title: "Cake" }))
     expect crew.cy.send(late_vote) fails e and e.code == "changed_elsewhere"
+  })
+}
+
+// ## Through the page
+
+test "a member places and moves votes, and sees how many are left" with test_tabs {
+  play(() => {
+    crew = Crew()
+    crew.plan(Plan { allowance: 3 })
+    crew.post(["A", "B"])
+    joined("di").send(Server.teammates.ask_to_join(crew.id))
+    (bo, cy) = (crew.board(crew.bo), crew.board(crew.cy))
+    for title in ["A", "A", "B"] { bo.click("Vote for {title}") }
+    expect bo.texts(css("output")) == ["2", "1"] and bo.is_visible("You have 0 of 3 votes left")
+    expect bo.is_disabled("Vote for B") and bo.count(css(".topic .dots-mine i")) == 3
+
+    wait(2s)
+    expect cy.is_visible("1 of 3 voted so far") and cy.count(css(".topic .dots i")) == 0
+    expect cy.texts(css("output")) == ["0", "0"] and cy.is_disabled("Take a vote from A")
+
+    bo.click("Take a vote from B")
+    expect bo.count(css(".purse .dots-mine i")) == 1 and bo.count(css(".purse .dots-spent i")) == 2
+    for _ in 0..2 { bo.click("Take a vote from A") }
+    wait(2s)
+    expect cy.is_visible("0 of 3 voted so far")
+  })
+}
+
+test "a vote shows at once, counts once, and goes back if it can't be saved" with test_tabs {
+  play(() => {
+    crew = Crew()
+    crew.post(["A"])
+    bo = crew.board(crew.bo)
+    bo.set_network(each(:lost_reply(1), :late_request(3s), :repeat(5s)))
+    for _ in 0..2 { bo.click("Vote for A") }
+    expect bo.texts(css("output")) == ["2"]
+    wait(45s)
+    expect crew.bo.send(Server.votes.mine(crew.id)).picks == [1, 1]
+
+    bo.set_network(:offline)
+    bo.click("Vote for A")
+    expect bo.is_visible("You have 2 of 5 votes left")
+    wait(1m)
+    expect bo.is_visible("You have 3 of 5 votes left")
+    expect bo.has_text(css("body"), "The server can't be reached")
+  })
+}
+
+test "a member can hide their own votes before sharing their screen" with test_tabs {
+  play(() => {
+    crew = Crew()
+    crew.post(["A"])
+    bo = crew.board(crew.bo)
+    bo.click("Vote for A")
+    bo.click("Hide my votes for screen sharing")
+    expect bo.count(css("output, .dots i, .stepper")) == 0
+  })
+}
+
+test "the board shows what each topic has carried, and how long it has waited" with test_tabs {
+  play(() => {
+    crew = Crew()
+    crew.post(["A", "B", "C"])
+    crew.bo.send(crew.voting(1, 2))
+    crew.bo.send(crew.voting(2, 1))
+    crew.hold_meeting()
+    wait(48h)
+    crew.post(["D"])
+    crew.bo.send(crew.voting(2, 3))
+    crew.bo.send(crew.voting(4, 2))
+    crew.hold_meeting()
+    wait(24h)
+    crew.post(["E"])
+
+    cy = crew.board(crew.cy)
+    expect cy.texts(css(".topic h3")) == ["B", "A", "D", "C", "E"]
+    expect cy.is_visible("Carried over 4") and cy.is_visible("New this time 1")
+    expect cy.texts(css(".carried")) == [4, 2, 2, 0].map(count => "{count} votes carried")
+    expect cy.count(css(".dots-carried i")) == 8
+    expect cy.count(css("[data-tip='3 votes from retro 2'] i")) == 3
+    longest = "Waiting 3 days, through 2 retros"
+    expect cy.texts(css(".wait"))
+      == [longest, longest, "Waiting 1 day, through 1 retro", longest, "Waiting less than a day"]
+  })
+}
+
+test "a facilitator plans the meeting, and its date passing doesn't close the voting"
+    with test_tabs {
+  play(() => {
+    crew = Crew()
+    crew.post(["A"])
+    ann = crew.board(crew.ann)
+    ann.click("Plan")
+    ann.type("Topics that will fit", "0")
+    ann.click("Save")
+    expect ann.is_visible("Choose from 1 to 50 topics.")
+    ann.type("Topics that will fit", "2")
+    ann.type("Votes for each person", "4")
+    ann.type("Date (optional)", "2027-03-01")
+    ann.click("Save")
+    expect ann.texts(css(".summary span"))
+      == ["Voting is open", "Room for 2 topics", "Planned for Mar 1, 2027"]
+    ann.close()
+
+    wait(24h)
+    bo = crew.board(crew.bo)
+    bo.click("Vote for A")
+    expect bo.is_visible("Was planned for Mar 1, 2027") and not bo.is_visible("Plan")
+    expect bo.is_visible("You have 3 of 4 votes left")
   })
 }

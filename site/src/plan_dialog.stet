@@ -1,0 +1,29 @@
+// Where a facilitator sets how many topics will fit, and how many votes everyone has.
+import editing { Draft }
+import widgets/dialog
+import ../../src/meetings { CurrentMeeting }
+import ./layout { Field }
+
+pub view PlanDialog(team_id: Text, meeting: CurrentMeeting, on.close) {
+  var draft = Draft.of(meeting.plan)
+
+  <dialog.Dialog aria-label="Plan the retro" on.close={on.close()}>
+    <form
+      edits={edit @draft}
+      key={meeting.number}
+      on.submit={
+        await Server.meetings.set_plan(team_id, meeting.number, form)
+        await on.close()
+      }
+    >
+      <h2>"Plan retro {meeting.number}"</h2>
+      <Field label="Topics that will fit" type="number" value={edit @draft.slots} required/>
+      <Field label="Votes for each person" type="number" value={edit @draft.allowance} required/>
+      <Field label="Date (optional)" type="date" value={edit @draft.date}/>
+      <footer>
+        <button type="button" on.click={on.close()}>"Cancel"</button>
+        <button class="primary">"Save"</button>
+      </footer>
+    </form>
+  </dialog.Dialog>
+}

@@ -1,0 +1,26 @@
+// Votes, drawn as the sticky dots that teams put on a whiteboard.
+import ../../src/topics { TopicCard }
+import ./topic_parts { votes_text }
+
+pub type Tone = carried | fresh | mine | spent
+
+// Past this many in one group, the rest are given as a number.
+const most_dots = 20
+
+pub view Dots(count: Int, tone: Tone, ...span) {
+  <span class="dots dots-{tone.name}" ...>
+    for i in 0..min(count, most_dots) { <i></i> }
+    if count > most_dots { "+{count - most_dots}" }
+  </span>
+}
+
+// One group of dots for each meeting in which a topic gained votes, before meeting `until`.
+pub view CarriedDots(topic: TopicCard, until: Int) {
+  for index, count in topic.tallies key index {
+    meeting = topic.first_meeting + index
+    if count > 0 and meeting < until {
+      label = "{votes_text(count)} from retro {meeting}"
+      <Dots count={count} tone={:carried} role="img" aria-label={label} data-tip={label}/>
+    }
+  }
+}

@@ -1,0 +1,128 @@
+// The board while the voting is open.
+import calls { Seen }
+import icons { Icon }
+import ../../src/meetings { CurrentMeeting }
+import ../../src/topics { TopicCard }
+import ../../src/votes { Turnout }
+import ./topic_parts { votes_text }
+import ./topic_row { TopicRow }
+import ./vote_dots { CarriedDots, Dots }
+
+// For someone who is about to share their screen.
+var hides_my_votes = false
+
+// `saved_picks` has a topic's number once for each of the user's votes on it.
+pub view VotingBoard(
+  team_id: Text,
+  meeting: CurrentMeeting,
+  waiting: List<TopicCard>,
+  saved_picks: List<Int>,
+  turnout: Turnout,
+) {
+  // A vote shows at once, and goes back if the server refuses it.
+  fn my_votes(topic: Int) -> Int {
+    latest = Server.votes.place.pending.last_where(call => {
+      call.args.team_id == team_id and call.args.topic == topic
+    })
+
+    latest?.args.count else saved_picks.count(pick => pick == topic)
+  }
+
+  live left = max(0, meeting.plan.allowance - waiting.sum(topic => my_votes(topic.number)))
+  live carried_over = waiting
+    .filter(topic => not topic.tallies.is_empty())
+    .sorted_by(topic => (-topic.tallies.sum(), topic.number))
+  live fresh = waiting.filter(topic => topic.tallies.is_empty())
+
+  <div class="with-aside">
+    <div class="stack">
+      if waiting.is_empty() {
+        <p class="empty">
+          "Nothing is waiting. What slowed you down lately, or went well? Post it, however small."
+        </p>
+      }
+      for (heading, group) in [("Carried over", @carried_over), ("New this time", @fresh)]
+          key heading {
+        if group.is_empty() { continue }
+        <h2>{heading} " " <span class="badge">"{group.size}"</span></h2>
+        <ul class="topics">
+          for topic in group {
+            <TopicRow team_id={team_id} topic={topic}>
+              <VoteBar
+                team_id={team_id}
+                meeting={meeting.number}
+                topic={topic}
+                mine={my_votes(topic.number)}
+                left={@left}
+              />
+            </TopicRow>
+          }
+        </ul>
+      }
+    </div>
+    <aside class="stack">
+      <Allowance allowance={meeting.plan.allowance} left={@left}/>
+      <div class="card stack turnout">
+        <h2>"{turnout.voters} of {turnout.members} voted so far"</h2>
+        <progress aria-label="Turnout" max={turnout.members} value={turnout.voters}></progress>
+        <p class="muted">
+          "New votes are sealed until the voting closes. Then they're added to what each topic has carried, and the highest totals make the agenda. The older topic wins a tie."
+        </p>
+        <label>
+          <input type="checkbox" role="switch" checked={edit @hides_my_votes}/>
+          "Hide my votes for screen sharing"
+        </label>
+      </div>
+    </aside>
+  </div>
+}
+
+view Allowance(allowance: Int, left: Int) {
+  <div class="card allowance">
+    if @hides_my_votes {
+      <h2>"Your votes are hidden"</h2>
+    } else {
+      <h2 aria-live="polite">"You have {left} of {votes_text(allowance)} left"</h2>
+      <div class="purse" aria-hidden="true">
+        <Dots count={left} tone={:mine}/>
+        <Dots count={allowance - left} tone={:spent}/>
+      </div>
+    }
+  </div>
+}
+
+view VoteBar(team_id: Text, meeting: Int, topic: TopicCard, mine: Int, left: Int) {
+  live title: Text = topic.wording.title
+  live carried = topic.tallies.sum()
+
+  <div class="vote-bar">
+    <div class="tally">
+      <CarriedDots topic={topic} until={meeting}/>
+      if not @hides_my_votes { <Dots count={mine} tone={:mine} aria-hidden="true"/> }
+      if not topic.tallies.is_empty() {
+        <span class="carried">"{votes_text(@carried)} carried"</span>
+      }
+    </div>
+    if not @hides_my_votes {
+      <div class="stepper" class.used={mine > 0}>
+        <button
+          class="ghost icon"
+          aria-label="Take a vote from {@title}"
+          disabled={mine == 0}
+          on.click={Server.votes.place(team_id, meeting, topic.number, Seen.of(@title), mine - 1)}
+        >
+          <Icon name={icons.minus}/>
+        </button>
+        <output aria-label="Your votes for {@title}">"{mine}"</output>
+        <button
+          class="ghost icon"
+          aria-label="Vote for {@title}"
+          disabled={left == 0}
+          on.click={Server.votes.place(team_id, meeting, topic.number, Seen.of(@title), mine + 1)}
+        >
+          <Icon name={icons.plus}/>
+        </button>
+      </div>
+    }
+  </div>
+}
