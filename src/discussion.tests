@@ -1,4 +1,5 @@
-import server/scenarios { kill, start }
+import test_tabs { css }
+import server/scenarios { kill, start, wait }
 import ./helpers { Crew, only_facilitators, refusal }
 import ./main { play }
 import ./model/topic { Wording }
@@ -94,5 +95,95 @@ test "a discussed topic takes no more votes, and stays on the record" {
     discussed = "That topic has already been discussed."
     expect refusal(crew.bo, Server.votes.place(crew.id, 2, 1, Seen.of(Text("A")), 1)) == discussed
     expect refusal(crew.bo, rewording) == discussed and refusal(crew.bo, withdrawing) == discussed
+  })
+}
+
+// ## Through the page
+
+// In the second meeting, A has 3 + 1 votes, B has 1 + 3, C has 0 + 5, and two of them will fit.
+fn second_meeting() -> Crew {
+  crew = Crew()
+  crew.plan(Plan { slots: 2 })
+  crew.post(["A", "B"])
+  crew.bo.send(crew.voting(1, 3))
+  crew.bo.send(crew.voting(2, 1))
+  crew.hold_meeting()
+  wait(48h)
+  crew.post(["C"])
+  crew.bo.send(crew.voting(1, 1))
+  crew.bo.send(crew.voting(2, 3))
+  crew.cy.send(crew.voting(3, 5))
+  crew
+}
+
+test "closing the voting puts the agenda on everyone's screen" with test_tabs {
+  play(() => {
+    crew = second_meeting()
+    (ann, bo) = (crew.board(crew.ann), crew.board(crew.bo))
+    expect not bo.is_visible("Close the voting")
+    for button in ["Close the voting", "Build the agenda"] { ann.click(button) }
+    wait(2s)
+    expect bo.texts(css(".agenda h3")) == ["C", "A"] and bo.texts(css(".left-over h3")) == ["B"]
+    expect bo.texts(css(".place")) == ["1", "2", "3"]
+    expect bo.texts(css(".total")) == ["5 votes", "4 votes", "4 votes"]
+    expect bo.texts(css(".sum")) == ["0 carried + 5 new", "3 carried + 1 new", "1 carried + 3 new"]
+    expect bo.count(css(".dots-carried i")) == 4 and bo.count(css(".dots-fresh i")) == 9
+    expect bo.texts(css(".agenda .wait"))
+      == ["Waited less than a day", "Waited 2 days, through 1 retro"]
+    expect bo.count(css(".left-over .tie")) == 1
+    expect bo.texts(css(".figures dd")) == ["0 of 2", "2", "9", "3 topics with 13 votes"]
+    for button in ["Mark as discussed: C", "Add to the agenda", "Finish the retro"] {
+      expect ann.is_visible(button) and not bo.is_visible(button)
+    }
+  })
+}
+
+test "a facilitator works through the agenda, and finishes the meeting" with test_tabs {
+  play(() => {
+    crew = second_meeting()
+    crew.ann.send(crew.closing())
+    crew.post(["Late"])
+    ann = crew.board(crew.ann)
+    expect ann.texts(css(".late h3")) == ["Late"]
+    for button in ["Mark as discussed: C", "Mark as discussed: A", "Add to the agenda", "Undo: A"] {
+      ann.click(button)
+    }
+
+    expect ann.texts(css(".discussed h3")) == ["C"]
+    expect ann.texts(css(".figures dd")) == ["1 of 3", "2", "9", "2 topics with 8 votes"]
+    for button in ["Finish the retro", "Finish"] { ann.click(button) }
+    expect ann.is_visible("Retro 3") and ann.is_visible("You have 5 of 5 votes left")
+    expect ann.texts(css(".topic h3")) == ["A", "B", "Late"]
+    expect ann.texts(css(".carried")) == ["4 votes carried", "4 votes carried"]
+  })
+}
+
+test "someone whose vote arrives after the close is told that it didn't count" with test_tabs {
+  play(() => {
+    crew = Crew()
+    crew.post(["A"])
+    bo = crew.board(crew.bo)
+    bo.set_network(:late_request(2s))
+    bo.click("Vote for A")
+    crew.ann.send(crew.closing())
+    wait(10s)
+    expect bo.is_visible("The voting for that retro has closed.")
+    expect bo.texts(css(".total")) == ["0 votes"]
+  })
+}
+
+test "two note takers don't overwrite each other unawares" with test_tabs {
+  play(() => {
+    crew = Crew()
+    crew.post(["A"])
+    crew.ann.send(crew.closing())
+    (bo, cy) = (crew.board(crew.bo), crew.board(crew.cy))
+    for tab in [bo, cy] { tab.click("Add notes: A") }
+    bo.type("Notes", "Retry once")
+    cy.type("Notes", "Delete them")
+    for tab in [bo, cy] { tab.click("Save notes") }
+    expect cy.has_text(css("body"), "while you were editing")
+    wait(2s)
+    expect bo.texts(css(".notes")) == ["Retry once"]
   })
 }

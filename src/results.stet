@@ -19,9 +19,19 @@ pub data Results {
 }
 
 export query of_meeting(user: User, db: State, team_id: Text, number: Int) -> Results {
+  find(db, access.member(db, user, team_id), number)
+    else fail calls.not_found("That retro's voting hasn't closed yet.")
+}
+
+// This is none while the voting is open.
+export query current(user: User, db: State, team_id: Text) -> Results? {
   caller = access.member(db, user, team_id)
+  find(db, caller, access.team_of(db, caller).meeting)
+}
+
+fn find(db: State, caller: Member, number: Int) -> Results? {
   meeting = access.meeting_of(db, caller, number)
-  count = meeting.count else fail calls.not_found("That retro's voting hasn't closed yet.")
+  count = try meeting.count
   ranked = placings(db, caller, count.ranking)
   last_place = meeting.agenda().size
   Results {

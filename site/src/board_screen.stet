@@ -1,10 +1,14 @@
 // A team's current meeting.
+import calls
 import icons { Icon }
 import locale
+import widgets/dialog
 import ../../src/meetings { CurrentMeeting }
+import ../../src/results
 import ../../src/teams
 import ../../src/topics
-import ../../src/votes
+import ../../src/votes { Turnout }
+import ./meeting_board { MeetingBoard }
 import ./plan_dialog { PlanDialog }
 import ./team_layout { TeamLayout }
 import ./topic_forms { PostButton }
@@ -17,19 +21,35 @@ view BoardScreen(team_id: Text) at "/teams/{team_id}" in TeamLayout {
   live waiting_topics = await Server.topics.waiting(team_id)
   live my_votes = await Server.votes.mine(team_id)
   live turnout = await Server.votes.turnout(team_id)
+  live outcome = await Server.results.current(team_id)
 
   <title>"Retro {@meeting.number} · {@team.name}"</title>
-  <VotingHeader team_id={team_id} meeting={@meeting} is_facilitator={@team.is_facilitator}/>
-  <VotingBoard
-    team_id={team_id}
-    meeting={@meeting}
-    waiting={@waiting_topics}
-    saved_picks={@my_votes.picks}
-    turnout={@turnout}
-  />
+  if @outcome is some(outcome) {
+    <MeetingBoard
+      key={outcome.number}
+      team_id={team_id}
+      outcome={outcome}
+      waiting={@waiting_topics}
+      is_facilitator={@team.is_facilitator}
+    />
+  } else {
+    <VotingHeader
+      team_id={team_id}
+      meeting={@meeting}
+      turnout={@turnout}
+      is_facilitator={@team.is_facilitator}
+    />
+    <VotingBoard
+      team_id={team_id}
+      meeting={@meeting}
+      waiting={@waiting_topics}
+      saved_picks={@my_votes.picks}
+      turnout={@turnout}
+    />
+  }
 }
 
-view VotingHeader(team_id: Text, meeting: CurrentMeeting, is_facilitator: Bool) {
+view VotingHeader(team_id: Text, meeting: CurrentMeeting, turnout: Turnout, is_facilitator: Bool) {
   var is_planning = false
 
   <header>
@@ -51,6 +71,7 @@ view VotingHeader(team_id: Text, meeting: CurrentMeeting, is_facilitator: Bool) 
         <button on.click={@is_planning = true}>
           <Icon name={icons.sliders_horizontal}/>"Plan"
         </button>
+        <CloseButton team_id={team_id} meeting={meeting} turnout={turnout}/>
       }
       <PostButton team_id={team_id} class="primary">"Post a topic"</PostButton>
     </div>
@@ -58,4 +79,21 @@ view VotingHeader(team_id: Text, meeting: CurrentMeeting, is_facilitator: Bool) 
   if @is_planning {
     <PlanDialog team_id={team_id} meeting={meeting} on.close={@is_planning = false}/>
   }
+}
+
+view CloseButton(team_id: Text, meeting: CurrentMeeting, turnout: Turnout) {
+  live decision = calls.deciding_on(meeting.plan)
+
+  fn close_voting() {
+    number = meeting.number
+    room = meeting.plan.slots.with_noun("topic", "topics")
+    detail = "{turnout.voters} of {turnout.members} voted so far, and there's room for {room}. It can't be opened again."
+    if await dialog.confirm("Close the voting?", detail, accept: "Build the agenda") {
+      await Server.meetings.close_voting(team_id, number, @decision.seen)
+    }
+  }
+
+  <button on.click={await close_voting()}>
+    <Icon name={icons.list_ordered}/>"Close the voting"
+  </button>
 }

@@ -1,0 +1,121 @@
+// A meeting's agenda, and the topics that missed it.
+import icons { Icon }
+import ../../src/discussion
+import ../../src/results { Placing, Results }
+import ./notes { Notes }
+import ./topic_parts { TopicText }
+import ./vote_dots { CarriedDots, Dots }
+import ./waiting
+
+// `may_run` is true for a facilitator while the meeting is under way.
+pub view AgendaList(team_id: Text, outcome: Results, may_run: Bool) {
+  <h2>"Agenda"</h2>
+  <ol class="topics agenda">
+    for placing in outcome.agenda {
+      is_discussed = placing.topic.discussed_in == outcome.number
+      <PlacingRow placing={placing} outcome={outcome} class.discussed={is_discussed}>
+        <div class="follow-up">
+          <Notes team_id={team_id} topic={placing.topic}/>
+          <div class="row end">
+            <Status is_discussed={is_discussed} is_over={outcome.stage is :finished}/>
+            if may_run {
+              <TickButton team_id={team_id} meeting={outcome.number} placing={placing}/>
+            }
+          </div>
+        </div>
+      </PlacingRow>
+    }
+  </ol>
+}
+
+pub view LeftOverList(team_id: Text, outcome: Results, may_run: Bool) {
+  if outcome.left_over.is_empty() { return }
+  <hgroup class="cut">
+    <h2>"Left over"</h2>
+    <p>"These carry their votes into retro {outcome.number + 1}."</p>
+  </hgroup>
+  <ol class="topics left-over">
+    for index, placing in outcome.left_over {
+      <PlacingRow
+        placing={placing}
+        outcome={outcome}
+        lost_tie={outcome.agenda.last()?.total == placing.total}
+      >
+        if may_run and index == 0 {
+          <div class="follow-up">
+            <span class="muted">"Time to spare? This is next in line."</span>
+            <button
+              class="small end"
+              on.click={
+                await Server.discussion.take_next(team_id, outcome.number, placing.topic.number)
+              }
+            >
+              "Add to the agenda"
+            </button>
+          </div>
+        }
+      </PlacingRow>
+    }
+  </ol>
+}
+
+view PlacingRow(
+  placing: Placing,
+  outcome: Results,
+  lost_tie: Bool = false,
+  children: view(),
+  ...li,
+) {
+  live topic = placing.topic
+  live days = waiting.days_between(@topic.posted_at, outcome.closed_at)
+  live missed = outcome.number - @topic.first_meeting
+
+  <li class="card topic" ...>
+    <div class="topic-top">
+      <span class="place">"{placing.place}"</span>
+      <div class="topic-text">
+        <TopicText
+          topic={@topic}
+          wait="Waited {waiting.describe(@days, @missed)}"
+          missed={@missed}
+        />
+        <div class="tally">
+          <CarriedDots topic={@topic} until={outcome.number}/>
+          <Dots count={placing.added} tone={:fresh} aria-hidden="true"/>
+          <span class="sum">"{placing.carried} carried + {placing.added} new"</span>
+          if lost_tie { <span class="badge tie">"Tied with an older topic"</span> }
+        </div>
+      </div>
+      <p class="total">
+        <strong>"{placing.total}"</strong>
+        if placing.total == 1 { " vote" } else { " votes" }
+      </p>
+    </div>
+    children()
+  </li>
+}
+
+view Status(is_discussed: Bool, is_over: Bool) {
+  if is_discussed {
+    <span class="badge success outcome"><Icon name={icons.check}/>"Discussed"</span>
+  } else if is_over {
+    <span class="badge warning outcome">"Not reached, so it kept its votes"</span>
+  }
+}
+
+view TickButton(team_id: Text, meeting: Int, placing: Placing) {
+  live topic = placing.topic
+  live is_discussed = @topic.discussed_in == meeting
+  live label = if @is_discussed { "Undo" } else { "Mark as discussed" }
+
+  <button
+    class="small"
+    class.ghost={@is_discussed}
+    aria-label="{@label}: {@topic.wording.title}"
+    on.click={
+      await Server.discussion.set_discussed(team_id, meeting, @topic.number, not @is_discussed)
+    }
+  >
+    {@label}
+  </button>
+}

@@ -1,0 +1,81 @@
+// The board while the meeting is under way.
+import calls
+import widgets/dialog
+import ../../src/discussion
+import ../../src/results { Results }
+import ../../src/topics { TopicCard }
+import ./agenda_list { AgendaList, LeftOverList }
+import ./topic_forms { PostButton }
+import ./topic_parts { votes_text }
+import ./topic_row { TopicRow }
+
+pub view MeetingBoard(
+  team_id: Text,
+  outcome: Results,
+  waiting: List<TopicCard>,
+  is_facilitator: Bool,
+) {
+  live late = waiting.filter(topic => topic.first_meeting > outcome.number)
+
+  <header>
+    <hgroup>
+      <h1>"Retro {outcome.number}"</h1>
+      <p class="summary"><span class="status primary">"Voting has closed"</span></p>
+    </hgroup>
+    <div class="row">
+      <PostButton team_id={team_id}>"Post for next time"</PostButton>
+      if is_facilitator { <FinishButton team_id={team_id} outcome={outcome}/> }
+    </div>
+  </header>
+  <div class="with-aside">
+    <div class="stack">
+      <AgendaList team_id={team_id} outcome={outcome} may_run={is_facilitator}/>
+      <LeftOverList team_id={team_id} outcome={outcome} may_run={is_facilitator}/>
+      if not @late.is_empty() {
+        <h2>"Posted for next time"</h2>
+        <ul class="topics late">
+          for topic in @late { <TopicRow team_id={team_id} topic={topic}/> }
+        </ul>
+      }
+    </div>
+    <aside class="stack"><Figures outcome={outcome}/></aside>
+  </div>
+}
+
+fn discussed_topics(outcome: Results) -> List<Int> {
+  outcome.agenda.filter(it => it.topic.discussed_in == outcome.number).map(it => it.topic.number)
+}
+
+// What goes on to the next meeting, as in "2 topics with 5 votes".
+fn carried_text(outcome: Results) -> Text {
+  rest = (outcome.agenda + outcome.left_over).filter(it => it.topic.discussed_in != outcome.number)
+  "{rest.size.with_noun("topic", "topics")} with {votes_text(rest.sum(it => it.total))}"
+}
+
+pub view Figures(outcome: Results) {
+  <h2>"At a glance"</h2>
+  <dl class="card figures">
+    <dt>"Discussed"</dt>
+    <dd>"{discussed_topics(outcome).size} of {outcome.agenda.size}"</dd>
+    <dt>"People who voted"</dt>
+    <dd>"{outcome.voters}"</dd>
+    <dt>"New votes"</dt>
+    <dd>"{(outcome.agenda + outcome.left_over).sum(it => it.added)}"</dd>
+    <dt>"Carrying over"</dt>
+    <dd>{carried_text(outcome)}</dd>
+  </dl>
+}
+
+view FinishButton(team_id: Text, outcome: Results) {
+  live decision = calls.deciding_on(discussed_topics(outcome))
+
+  fn finish() {
+    number = outcome.number
+    detail =
+      "{carried_text(outcome)} will carry over, and the voting for retro {number + 1} will open."
+    if not await dialog.confirm("Finish retro {number}?", detail, accept: "Finish") { return }
+    await Server.discussion.finish(team_id, number, @decision.seen)
+  }
+
+  <button class="primary" on.click={await finish()}>"Finish the retro"</button>
+}

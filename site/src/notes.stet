@@ -1,0 +1,42 @@
+// What the team said about a topic.
+import editing { Draft }
+import icons { Icon }
+import ../../src/discussion
+import ../../src/topics { TopicCard }
+
+pub view Notes(team_id: Text, topic: TopicCard) {
+  var is_editing = false
+  live label = if topic.notes.is_blank() { "Add notes" } else { "Edit notes" }
+
+  if @is_editing {
+    <NotesEditor team_id={team_id} topic={topic} on.close={@is_editing = false}/>
+  } else {
+    if not topic.notes.is_blank() { <p class="notes">{topic.notes}</p> }
+    <button
+      class="ghost small"
+      aria-label="{@label}: {topic.wording.title}"
+      on.click={@is_editing = true}
+    >
+      <Icon name={icons.pencil}/>{@label}
+    </button>
+  }
+}
+
+view NotesEditor(team_id: Text, topic: TopicCard, on.close) {
+  var draft = Draft.of(topic.notes)
+
+  <form
+    edits={edit @draft}
+    key={topic.number}
+    on.submit={
+      await Server.discussion.write_notes(team_id, topic.number, form)
+      await on.close()
+    }
+  >
+    <div><label>"Notes" <textarea rows="3" value={edit @draft} autofocus></textarea></label></div>
+    <div class="row">
+      <button class="primary small">"Save notes"</button>
+      <button type="button" class="small" on.click={on.close()}>"Cancel"</button>
+    </div>
+  </form>
+}
