@@ -35,3 +35,4 @@ fieldset[name=code] { display: contents }
 .topic-text { display: grid; flex: 1; gap: .25rem; min-width: 0 }
 .tally { display: flex; flex-wrap: wrap; align-items: center; gap: .25rem .625rem; color: var(--muted-foreground); font-size: .8rem }
 .summary { display: flex; flex-wrap: wrap; align-items: center; gap: .125rem 1rem }
+.topic :is(h3, p) { margin: 0 }

@@ -1,5 +1,6 @@
 aside { position: sticky; top: 4.5rem }
 .allowance { --dot: 1.5rem; display: flex; flex-wrap: wrap; gap: .75rem; align-items: center; justify-content: space-between }
+.allowance h2 { margin: 0 }
 .purse { display: flex; flex-wrap: wrap; gap: calc(var(--dot) / 4) }
 .turnout { --gap: .75rem }
 progress { width: 100% }

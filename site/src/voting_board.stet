@@ -98,9 +98,12 @@ view VoteBar(team_id: Text, meeting: Int, topic: TopicCard, mine: Int, left: Int
   <div class="vote-bar">
     <div class="tally">
       <CarriedDots topic={topic} until={meeting}/>
-      if not @hides_my_votes { <Dots count={mine} tone={:mine} aria-hidden="true"/> }
       if not topic.tallies.is_empty() {
         <span class="carried">"{votes_text(@carried)} carried"</span>
+      }
+      if mine > 0 and not @hides_my_votes {
+        <Dots count={mine} tone={:mine} aria-hidden="true"/>
+        <span>"{mine} of yours"</span>
       }
     </div>
     if not @hides_my_votes {
