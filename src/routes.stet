@@ -4,6 +4,7 @@ import server/http
 import ./account
 import ./account_mail
 import ./discussion
+import ./history
 import ./meetings
 import ./people
 import ./reset
@@ -25,6 +26,7 @@ pub fn config() -> http.Config {
 pub fn add(edit router: backend.Router) {
   account.add_routes(edit router)
   discussion.add_routes(edit router)
+  history.add_routes(edit router)
   meetings.add_routes(edit router)
   people.add_routes(edit router)
   reset.add_routes(edit router)

@@ -3,11 +3,13 @@
 import calls { CallError }
 import site
 import ./board_screen
+import ./history_screen
 import ./join_screen
 import ./layout { Layout }
 import ./account_screen
 import ./members_screen
 import ./people_screen
+import ./record_screen
 import ./reset_screens
 import ./sign_in { SignInForm }
 import ./teams_screen

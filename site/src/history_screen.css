@@ -1,0 +1,2 @@
+.row-link, .past-notes { white-space: normal }
+.past-notes { display: block; color: var(--muted-foreground); font-weight: normal }
