@@ -2,6 +2,7 @@
 // test the user themselves.
 import calls
 import server/backend { User }
+import ./model/action_item { ActionItem }
 import ./model/meeting { Meeting }
 import ./model/team { Membership, Team }
 import ./model/topic { Topic }
@@ -119,4 +120,14 @@ pub fn topic_to_edit(db: State, caller: Member, number: Int) -> Topic {
   }
 
   saved
+}
+
+// ## Actions
+
+pub fn actions(db: State, caller: Member) -> List<(Text, ActionItem)> {
+  db.actions.all().under(caller.team_id).map(row => (row.key().1, row.value()))
+}
+
+pub fn action_of(db: State, caller: Member, id: Str) -> ActionItem {
+  db.actions.get((caller.team_id, id)) else fail calls.not_found("That action has been deleted.")
 }

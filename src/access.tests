@@ -1,11 +1,13 @@
-import calls { Edit }
+import calls { Edit, Seen }
 import server/access_test { Customer }
-import server/scenarios { anonymous }
+import server/scenarios { TestClient, anonymous }
 import server/two_worlds
 import ./account { joined, signed_in }
+import ./action_items
 import ./discussion
 import ./helpers { Crew }
 import ./main { play }
+import ./model/action_item { Commitment }
 import ./model/meeting { Plan }
 import ./model/topic { Wording }
 import ./people { invited }
@@ -64,12 +66,18 @@ fn set_up_users(name: Str) -> Customer {
   (teammate, removed) = (joined("mate-{name}"), joined("gone-{name}"))
 
   team_id = user.send(Server.teams.start("Team {name}"))
-  crew = Crew { id: team_id, ann: user, bo: teammate, cy: removed }
+  crew = alone_in(team_id, user)
   crew.let_in(teammate, "mate-{name}")
   crew.let_in(removed, "gone-{name}")
   crew.let_in(leaver, "left-{name}")
   user.send(crew.giving_role("gone-{name}", :facilitator))
   use_the_board(crew, name)
+  use_the_actions(crew, name)
+
+  // A second team is left with its meeting under way.
+  busy = alone_in(user.send(Server.teams.start("Busy team {name}")), user)
+  busy.post(["Outage of {name}"])
+  user.send(busy.closing())
 
   Customer {
     people: [copy user, copy teammate],
@@ -87,6 +95,10 @@ fn set_up_users(name: Str) -> Customer {
   }
 }
 
+// A request that works only once is tried by others only if the set-up has finished with them. So
+// the facilitator plays every part.
+fn alone_in(id: Str, user: TestClient) -> Crew { Crew { id, ann: user, bo: user, cy: user } }
+
 fn use_the_board(crew: Crew, name: Str) {
   crew.post(["Tests of {name}", "Builds of {name}", "Lunch of {name}"])
   _ = crew.bo.send(crew.rewording(2, Wording { title: "Slow builds of {name}" }))
@@ -101,4 +113,13 @@ fn use_the_board(crew: Crew, name: Str) {
   crew.ann.send(crew.finishing([1]))
   crew.plan(Plan { slots: 2 })
   crew.bo.send(crew.voting(2, 1))
+}
+
+fn use_the_actions(crew: Crew, name: Str) {
+  chore = Commitment { text: "Chore of {name}", owner_id: crew.teammate(name).value.id }
+  for _ in 0..2 { crew.bo.send(Server.action_items.add(crew.id, chore)) }
+  ids = crew.bo.send(Server.action_items.list(crew.id)).map(item => copy item.id)
+  change = Edit.of(chore, Commitment { ..chore, text: "Errand of {name}" })
+  _ = crew.bo.send(Server.action_items.update(crew.id, ids[0], change))
+  crew.bo.send(Server.action_items.delete(crew.id, ids[1], Seen.of(chore)))
 }

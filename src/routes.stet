@@ -3,6 +3,7 @@ import server/backend
 import server/http
 import ./account
 import ./account_mail
+import ./action_items
 import ./discussion
 import ./history
 import ./meetings
@@ -25,6 +26,7 @@ pub fn config() -> http.Config {
 // A file's add_routes serves its queries and mutations.
 pub fn add(edit router: backend.Router) {
   account.add_routes(edit router)
+  action_items.add_routes(edit router)
   discussion.add_routes(edit router)
   history.add_routes(edit router)
   meetings.add_routes(edit router)

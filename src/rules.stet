@@ -9,7 +9,7 @@ pub State is saved_state.Stored {
 
   fn rules(before: State, after: State, edit tx: saved_state.Tx) {
     // A new table won't compile until it's listed here, as a reminder to give it a rule.
-    State { names, teams: _, memberships: _, meetings: _, topics: _, ballots: _ } = after
+    State { names, teams: _, memberships: _, meetings: _, topics: _, ballots: _, actions } = after
 
     only_own_name = names.all_changes(before.names, (member_id, _, _) => member_id == tx.user_id)
     tx.guard_rule(
@@ -79,6 +79,12 @@ pub State is saved_state.Stored {
       ticks_follow_agenda(before, after, tx.user_id),
     )
     proved require kept_ticks
+
+    kept_actions = tx.keeps_rule(
+      "only its members change a team's actions",
+      actions.all_changes(before.actions, (key, _, _) => before.is_member(key.0, tx.user_id)),
+    )
+    proved require kept_actions
   }
 }
 

@@ -8,6 +8,7 @@ import server/saved_state
 import server/store
 import ./ballot_box
 import ./counting
+import ./model/action_item { ActionItem }
 import ./model/agenda
 import ./model/meeting { Ballot, Meeting }
 import ./model/team { Membership, MembershipIndexes, Team }
@@ -33,6 +34,9 @@ pub type State {
 
   // By team, meeting and voter. Only ballot_box.stet can look inside one.
   pub ballots: store.Table<(Text, Int, Text), Private<Ballot>> = store.Table(),
+
+  // By team and id.
+  pub actions: store.Table<(Text, Text), ActionItem> = store.Table(),
 }
 
 pub State is store.Tables

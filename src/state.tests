@@ -1,5 +1,6 @@
 // These tests break each rule in rules.stet on purpose. The mutations never do, so nothing else
 // would notice if a rule were weakened or removed.
+import ./model/action_item { Commitment }
 import ./model/meeting { Plan }
 import ./model/team { TeamRole }
 import ./model/topic { Wording }
@@ -191,4 +192,11 @@ test "a facilitator ticks off topics, on the agenda of a meeting that's under wa
   tick(edit finished, 1, 1)
   edit_meeting(edit finished, it => { it = Meeting { ..it, stage: :finished } })
   expect broken(finished, "ann", db => tick(edit db, 1, none)) == rule
+}
+
+test "only its members change a team's actions" {
+  item = ActionItem { commitment: Commitment { text: "Oil the door" }, agreed_at: Moment.epoch() }
+  expect broken(sample(), "bo", db => db.actions.put(("t", "a"), item)) is none
+  expect broken(sample(), "di", db => db.actions.put(("t", "a"), item))
+    == "only its members change a team's actions"
 }

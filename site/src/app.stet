@@ -2,6 +2,7 @@
 // import that file here.
 import calls { CallError }
 import site
+import ./actions_screen
 import ./board_screen
 import ./history_screen
 import ./join_screen

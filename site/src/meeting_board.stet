@@ -1,9 +1,12 @@
 // The board while the meeting is under way.
 import calls
 import widgets/dialog
+import ../../src/action_items
 import ../../src/discussion
 import ../../src/results { Results }
 import ../../src/topics { TopicCard }
+import ./action_forms { AddActionButton }
+import ./action_list { ActionList }
 import ./agenda_list { AgendaList, LeftOverList }
 import ./topic_forms { PostButton }
 import ./topic_parts { votes_text }
@@ -38,7 +41,7 @@ pub view MeetingBoard(
         </ul>
       }
     </div>
-    <aside class="stack"><Figures outcome={outcome}/></aside>
+    <aside class="stack"><Figures outcome={outcome}/><OpenActions team_id={team_id}/></aside>
   </div>
 }
 
@@ -64,6 +67,20 @@ pub view Figures(outcome: Results) {
     <dt>"Carrying over"</dt>
     <dd>{carried_text(outcome)}</dd>
   </dl>
+}
+
+view OpenActions(team_id: Text) {
+  live items = Server.action_items.list(team_id)
+
+  <h2>"Open actions"</h2>
+  if @items is some(items) {
+    <ActionList
+      team_id={team_id}
+      items={items.filter(item => not item.is_done)}
+      empty="There are none."
+    />
+  }
+  <AddActionButton team_id={team_id}/>
 }
 
 view FinishButton(team_id: Text, outcome: Results) {

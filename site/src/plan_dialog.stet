@@ -2,7 +2,7 @@
 import editing { Draft }
 import widgets/dialog
 import ../../src/meetings { CurrentMeeting }
-import ./layout { Field }
+import ./layout { Field, FormButtons }
 
 pub view PlanDialog(team_id: Text, meeting: CurrentMeeting, on.close) {
   var draft = Draft.of(meeting.plan)
@@ -20,10 +20,7 @@ pub view PlanDialog(team_id: Text, meeting: CurrentMeeting, on.close) {
       <Field label="Topics that will fit" type="number" value={edit @draft.slots} required/>
       <Field label="Votes for each person" type="number" value={edit @draft.allowance} required/>
       <Field label="Date (optional)" type="date" value={edit @draft.date}/>
-      <footer>
-        <button type="button" on.click={on.close()}>"Cancel"</button>
-        <button class="primary">"Save"</button>
-      </footer>
+      <FormButtons submit="Save" on.cancel={on.close()}/>
     </form>
   </dialog.Dialog>
 }

@@ -15,6 +15,9 @@ pub view TeamLayout(team_id: Text, children: view()) at "/teams/{team_id}" in La
         <SectionLink section="" href="/teams/{team_id}">
           <Icon name={icons.vote}/>"Board"
         </SectionLink>
+        <SectionLink section="actions" href="/teams/{team_id}/actions">
+          <Icon name={icons.list_checks}/>"Actions"
+        </SectionLink>
         <SectionLink section="history" href="/teams/{team_id}/history">
           <Icon name={icons.history}/>"History"
         </SectionLink>

@@ -7,7 +7,7 @@ import widgets/menus
 import widgets/toasts
 import ../../src/model/topic { Kind, Wording }
 import ../../src/topics { TopicCard }
-import ./layout { Field }
+import ./layout { Field, FormButtons }
 import ./topic_parts { kind_label }
 
 pub view PostButton(team_id: Text, children: view(), ...button) {
@@ -35,10 +35,7 @@ view NewTopicDialog(team_id: Text, on.close) {
       <h2>"What should we talk about?"</h2>
       <WordingFields wording={edit @draft}/>
       <label><input type="checkbox" name="hides_author"/> "Leave my name off"</label>
-      <footer>
-        <button type="button" on.click={on.close()}>"Cancel"</button>
-        <button class="primary">"Post"</button>
-      </footer>
+      <FormButtons submit="Post" on.cancel={on.close()}/>
     </form>
   </dialog.Dialog>
 }
@@ -83,10 +80,7 @@ view TopicEditor(team_id: Text, topic: TopicCard, on.close) {
         <p>"Its title can change until someone votes for it."</p>
       </hgroup>
       <WordingFields wording={edit @draft}/>
-      <footer>
-        <button type="button" on.click={on.close()}>"Cancel"</button>
-        <button class="primary">"Save"</button>
-      </footer>
+      <FormButtons submit="Save" on.cancel={on.close()}/>
     </form>
   </dialog.Dialog>
 }
