@@ -66,8 +66,8 @@ pub fn roster(db: State, caller: Member) -> List<(Text, Membership)> {
     .map(((id, membership)) => (copy id, Membership { ..membership, email: "" }))
 }
 
-pub fn member_ids(db: State, caller: Member) -> List<Text> {
-  roster(db, caller).filter(entry => entry.1.role != :applicant).map(entry => copy entry.0)
+pub fn member_count(db: State, caller: Member) -> Int {
+  db.memberships.all().under(caller.team_id).values().count(it => it.role != :applicant)
 }
 
 pub fn membership_of(db: State, caller: Member, user_id: Str) -> Membership {

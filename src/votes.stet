@@ -17,14 +17,14 @@ export query mine(user: User, db: State, team_id: Text) -> MyVotes {
   MyVotes { picks: ballot_box.own_ballot(db, caller, access.team_of(db, caller).meeting).picks }
 }
 
-// How many of the team's present members have placed a vote.
+// `voters` includes any who have left since. Otherwise a facilitator could learn whether someone
+// had voted by removing them.
 pub data Turnout { voters: Int, members: Int }
 
 export query turnout(user: User, db: State, team_id: Text) -> Turnout {
   caller = access.member(db, user, team_id)
-  meeting = access.team_of(db, caller).meeting
-  have_voted = access.member_ids(db, caller).map(id => db.ballots.has((team_id, meeting, id)))
-  Turnout { voters: have_voted.count(it => it), members: have_voted.size }
+  voters = db.ballots.count_under((team_id, access.team_of(db, caller).meeting))
+  Turnout { voters, members: max(voters, access.member_count(db, caller)) }
 }
 
 // Sets how many of the user's votes are on a topic. `title` is the one that they were shown.

@@ -1,5 +1,5 @@
 // The board while the voting is open.
-import calls { Seen }
+import calls
 import icons { Icon }
 import ../../src/meetings { CurrentMeeting }
 import ../../src/topics { TopicCard }
@@ -93,6 +93,7 @@ view Allowance(allowance: Int, left: Int) {
 
 view VoteBar(team_id: Text, meeting: Int, topic: TopicCard, mine: Int, left: Int) {
   live title: Text = topic.wording.title
+  live decision = calls.deciding_on(@title)
   live carried = topic.tallies.sum()
 
   <div class="vote-bar">
@@ -112,7 +113,7 @@ view VoteBar(team_id: Text, meeting: Int, topic: TopicCard, mine: Int, left: Int
           class="ghost icon"
           aria-label="Take a vote from {@title}"
           disabled={mine == 0}
-          on.click={Server.votes.place(team_id, meeting, topic.number, Seen.of(@title), mine - 1)}
+          on.click={Server.votes.place(team_id, meeting, topic.number, @decision.seen, mine - 1)}
         >
           <Icon name={icons.minus}/>
         </button>
@@ -121,7 +122,7 @@ view VoteBar(team_id: Text, meeting: Int, topic: TopicCard, mine: Int, left: Int
           class="ghost icon"
           aria-label="Vote for {@title}"
           disabled={left == 0}
-          on.click={Server.votes.place(team_id, meeting, topic.number, Seen.of(@title), mine + 1)}
+          on.click={Server.votes.place(team_id, meeting, topic.number, @decision.seen, mine + 1)}
         >
           <Icon name={icons.plus}/>
         </button>
