@@ -1,8 +1,10 @@
 import test_tabs { css }
 import server/scenarios { kill, start, wait }
-import ./helpers { Crew, only_facilitators, refusal }
+import ./account { joined }
+import ./helpers { Crew, only_facilitators, only_members, refusal }
 import ./main { play }
 import ./model/topic { Wording }
+import ./teams
 import ./votes
 
 with scenarios
@@ -95,6 +97,19 @@ test "a discussed topic takes no more votes, and stays on the record" {
     discussed = "That topic has already been discussed."
     expect refusal(crew.bo, Server.votes.place(crew.id, 2, 1, Seen.of(Text("A")), 1)) == discussed
     expect refusal(crew.bo, rewording) == discussed and refusal(crew.bo, withdrawing) == discussed
+  })
+}
+
+test "another team's facilitator can't run this one's meeting" {
+  play(() => {
+    (crew, mal) = (Crew(), joined("mal"))
+    _ = mal.send(Server.teams.start("Rivals"))
+    crew.post(["A"])
+    taking = Server.discussion.take_next(crew.id, 1, 1)
+    for step in [crew.closing(), taking, crew.ticking(1, true), crew.finishing([1])] {
+      expect refusal(mal, step) == only_members
+      crew.ann.send(step)
+    }
   })
 }
 
