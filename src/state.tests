@@ -84,6 +84,7 @@ test "only a facilitator decides who is in a team" {
   expect broken(sample(), each("bo", "di"), db => set_role(edit db, "di", :member)) == rule
   expect broken(sample(), "bo", db => set_role(edit db, "bo", :facilitator)) == rule
   expect broken(sample(), "di", db => db.memberships.remove(("t", "bo"))) == rule
+  expect broken(sample(), "di", Role.admin.rank(), db => set_role(edit db, "di", :member)) == rule
 }
 
 test "only its author or a facilitator edits or withdraws a topic" {

@@ -77,3 +77,43 @@ fn check_has_facilitator(db: State, team_id: Str) {
     fail calls.invalid("A team needs a facilitator. Make someone else one first.")
   }
 }
+
+// For an account that has been disabled. A team whose only facilitator couldn't sign in could never
+// hold another meeting, so its longest-standing member takes over. If there's nobody else, they
+// stay.
+pub fn remove_everywhere(edit db: State, user_id: Str) {
+  claim identical(db, State { ..old db, memberships: db.memberships })
+  claim every key: (Text, Text) {
+    identical(db.memberships.row(key), (old db).memberships.row(key))
+      or (db.facilitator_count(key.0) > 0
+        and (db.memberships.row(key) is none or (old db).is_member(key.0, key.1)))
+  }
+
+  keys = db.memberships.all_with_key(it => it.user, user_id).keys()
+  for (team_id, _) in keys {
+    invariant every key: (Text, Text) {
+      identical(db.memberships.row(key), (old db).memberships.row(key))
+        or keys.any(own => own.0 == key.0)
+    }
+
+    if db.is_facilitator(team_id, user_id) {
+      (id, membership) = successor(db, team_id, user_id) else continue
+      db.memberships.put((team_id, id), Membership { ..membership, role: :facilitator })
+    }
+
+    db.memberships.remove((team_id, user_id))
+  }
+
+  if not keys.all(key => db.facilitator_count(key.0) > 0) { panic("each team has a successor") }
+}
+
+// Another facilitator if there is one, and otherwise the longest-standing member.
+fn successor(db: State, team_id: Str, user_id: Str) -> (Text, Membership)? {
+  claim if result is some((id, _)) { id != user_id and db.is_member(team_id, id) }
+
+  db.memberships.all()
+    .under(team_id)
+    .map(row => (row.key().1, row.value()))
+    .filter(entry => entry.0 != user_id and db.is_member(team_id, entry.0))
+    .min_by(entry => (entry.1.role != :facilitator, entry.1.since))
+}

@@ -4,6 +4,7 @@ import server/scenarios { becomes_true, wait }
 import ./account { joined, signed_in }
 import ./helpers { Crew, only_facilitators, only_members, refusal }
 import ./main { play }
+import ./people
 
 with scenarios
 
@@ -72,6 +73,25 @@ test "if both facilitators leave at once, one has to stay" {
     both = [copy crew.ann, copy crew.bo]
     refusals = tasks.map_index(2, i => refusal(both[i], Server.teammates.leave(crew.id)))
     expect refusals.filter_map(it => copy it) == [needs_facilitator]
+  })
+}
+
+test "if its only facilitator's account is disabled, the longest-standing member takes over" {
+  play(() => {
+    (crew, admin) = (Crew(), signed_in("admin"))
+    admin.send(Server.people.set_disabled(crew.teammate("ann").value.id, true))
+    expect crew.cy.send(Server.teammates.list(crew.id)).map(it => "{it.name}: {it.role.name}")
+      == ["bo: facilitator", "cy: member"]
+  })
+}
+
+test "an admin doesn't get into a team by asking to join and disabling everyone in it" {
+  play(() => {
+    (crew, admin) = (Crew(), signed_in("admin"))
+    everyone = crew.ann.send(Server.teammates.list(crew.id))
+    admin.send(Server.teammates.ask_to_join(crew.id))
+    for person in everyone { admin.send(Server.people.set_disabled(person.id, true)) }
+    expect refusal(admin, Server.teammates.list(crew.id)) == only_members
   })
 }
 
