@@ -27,6 +27,7 @@ main, dialog { overflow-wrap: anywhere }
 .sign-in-again::backdrop { background: var(--background) }
 fieldset[name=code] { display: contents }
 
+.short-form { max-width: 28rem }
 .form-dialog { width: 32rem }
 
 .topics { display: grid; gap: .625rem; margin: 0; padding: 0; list-style: none }

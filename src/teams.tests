@@ -30,6 +30,12 @@ test "people are listed only their own teams" {
   })
 }
 
+test "a visitor is told what the app is for" with test_tabs {
+  play(() => {
+    expect open_tab("/").is_visible("The retrospective that remembers")
+  })
+}
+
 test "a sign-out clears every tab" with test_tabs {
   play(() => {
     tab = open_tab("/")

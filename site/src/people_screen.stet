@@ -11,12 +11,12 @@ view PeopleScreen() at "/people" in AccountLayout {
   <title>"People"</title>
   <nav><a href="/account">"Back"</a></nav>
   <h1>"People"</h1>
-  <ul class="list">
+  <ul class="list card">
     for person in @everyone { <PersonRow person={person} is_admin={@is_admin}/> }
   </ul>
   <h2>"Invite someone"</h2>
   <form
-    class="card"
+    class="card short-form"
     on.submit={
       await Server.people.invite(form)
       form.reset()

@@ -19,7 +19,7 @@ view TeamsScreen() at "/" in AccountLayout {
     </div>
   }
   <form
-    class="card new-team"
+    class="card short-form"
     on.submit={
       team_id = await Server.teams.start(form)
       router.push("/teams/{team_id}")
