@@ -51,7 +51,7 @@ const only_for_admins = """
   """
 
 const only_for_facilitators = """
-  /_calls/teammates/set_role /_calls/teammates/remove
+  /_calls/teammates/set_role /_calls/teammates/remove /_calls/teams/rename
   /_calls/meetings/* /_calls/discussion/*
   except /_calls/meetings/current /_calls/discussion/write_notes
   """

@@ -39,6 +39,11 @@ view BoardScreen(team_id: Text) at "/teams/{team_id}" in TeamLayout {
       turnout={@turnout}
       is_facilitator={@team.is_facilitator}
     />
+    if @team.members == 1 {
+      <div class="alert primary">
+        <p>"It's just you so far. " <a href="/teams/{team_id}/members">"Invite your team"</a></p>
+      </div>
+    }
     <VotingBoard
       team_id={team_id}
       meeting={@meeting}

@@ -9,6 +9,7 @@ import widgets/menus
 import ../../src/teammates { Teammate }
 import ../../src/teams
 import ./copying { copy_text }
+import ./rename_dialog { RenameDialog }
 import ./team_layout { TeamLayout }
 import ./teams_screen { RoleBadge }
 
@@ -16,6 +17,7 @@ view MembersScreen(team_id: Text) at "/teams/{team_id}/members" in TeamLayout {
   live current = await Server.teams.one(team_id)
   live everyone = await Server.teammates.list(team_id)
   live applicants = @everyone.filter(person => person.role is :applicant)
+  var is_renaming = false
 
   fn leave() {
     detail = "Your topics and votes stay. To come back, you'd have to be let in again."
@@ -27,8 +29,14 @@ view MembersScreen(team_id: Text) at "/teams/{team_id}/members" in TeamLayout {
   <title>"Members of {@current.name}"</title>
   <header>
     <h1>"Members"</h1>
-    <button class="ghost" on.click={await leave()}>"Leave the team"</button>
+    <div class="row">
+      if @current.is_facilitator { <button on.click={@is_renaming = true}>"Rename"</button> }
+      <button on.click={await leave()}>"Leave the team"</button>
+    </div>
   </header>
+  if @is_renaming {
+    <RenameDialog team_id={team_id} name={@current.name} on.close={@is_renaming = false}/>
+  }
   <div class="with-aside">
     <div class="stack">
       if not @applicants.is_empty() {

@@ -34,7 +34,17 @@ view TeamsScreen() at "/" in AccountLayout {
 view TeamCard(own: OwnTeam) {
   live address: Href = if own.role is :applicant { "/join/{own.id}" } else { "/teams/{own.id}" }
 
-  <a class="card team-card" href={@address}><h2>{own.name}</h2><RoleBadge role={own.role}/></a>
+  <a class="card team-card" href={@address}>
+    <h2>{own.name}</h2>
+    if own.meeting is some(meeting) {
+      if meeting.stage is :voting {
+        <span class="status success">"Voting is open for retro {meeting.number}"</span>
+      } else {
+        <span class="status primary">"Retro {meeting.number} has its agenda"</span>
+      }
+    }
+    <RoleBadge role={own.role}/>
+  </a>
 }
 
 pub view RoleBadge(role: TeamRole) {
