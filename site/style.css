@@ -16,6 +16,7 @@ main, dialog { overflow-wrap: anywhere }
 .team-name + * { margin-top: 0 }
 .centered { width: 100%; max-width: 28rem; margin-inline: auto; padding: 2rem; align-items: center; justify-items: center; text-align: center }
 .emblem { width: 2.5rem; height: 2.5rem; color: var(--primary-text) }
+.empty { max-width: none; border: 1px dashed var(--border); border-radius: var(--radius) }
 .list.card { padding-block: .375rem }
 .account { --gap: .5rem; color: inherit; text-decoration: none }
 

@@ -64,7 +64,9 @@ pub view Figures(outcome: Results) {
     <dd>"{outcome.voters}"</dd>
     <dt>"New votes"</dt>
     <dd>"{(outcome.agenda + outcome.left_over).sum(it => it.added)}"</dd>
-    <dt>"Carrying over"</dt>
+    <dt>
+      if outcome.stage is :finished { "Carried over" } else { "Still waiting" }
+    </dt>
     <dd>{carried_text(outcome)}</dd>
   </dl>
 }

@@ -24,7 +24,7 @@ pub view TeamLayout(team_id: Text, children: view()) at "/teams/{team_id}" in La
         <SectionLink section="members" href="/teams/{team_id}/members">
           <Icon name={icons.users}/>"Members"
           if @current.applicants > 0 {
-            <span class="badge warning" data-tip="Asking to join">"{@current.applicants}"</span>
+            <span class="badge" data-tip="Asking to join">"{@current.applicants}"</span>
           }
         </SectionLink>
       </nav>

@@ -9,26 +9,28 @@ view TeamsScreen() at "/" in AccountLayout {
 
   <title>"Your teams"</title>
   <h1>"Your teams"</h1>
-  if @my_teams.is_empty() {
-    <p class="empty">
-      "You aren't in a team yet. Ask your facilitator for their team's link, or start your own."
-    </p>
-  } else {
-    <div class="tiles">
-      for own in @my_teams { <TeamCard own={own}/> }
-    </div>
-  }
-  <form
-    class="card short-form"
-    on.submit={
-      team_id = await Server.teams.start(form)
-      router.push("/teams/{team_id}")
+  <div class="with-aside">
+    if @my_teams.is_empty() {
+      <p class="empty">
+        "You aren't in a team yet. Ask your facilitator for their team's link, or start your own."
+      </p>
+    } else {
+      <div class="tiles">
+        for own in @my_teams { <TeamCard own={own}/> }
+      </div>
     }
-  >
-    <hgroup><h2>"Start a team"</h2><p>"You'll be its facilitator."</p></hgroup>
-    <Field label="Team name" name="name" required autocomplete="off"/>
-    <footer><button class="primary">"Start the team"</button></footer>
-  </form>
+    <form
+      class="card"
+      on.submit={
+        team_id = await Server.teams.start(form)
+        router.push("/teams/{team_id}")
+      }
+    >
+      <hgroup><h2>"Start a team"</h2><p>"You'll be its facilitator."</p></hgroup>
+      <Field label="Team name" name="name" required autocomplete="off"/>
+      <footer><button class="primary">"Start the team"</button></footer>
+    </form>
+  </div>
 }
 
 view TeamCard(own: OwnTeam) {
