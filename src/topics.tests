@@ -97,3 +97,17 @@ test "a topic is posted once, whatever the network does" with test_tabs {
     expect bo.texts(css(".byline")) == ["#1 by bo"]
   })
 }
+
+test "a topic that's being typed as the voting closes is posted for next time" with test_tabs {
+  play(() => {
+    crew = Crew()
+    crew.post(["A"])
+    bo = crew.board(crew.bo)
+    bo.click("Post a topic")
+    bo.type("Topic", "Flaky tests")
+    crew.ann.send(crew.closing())
+    wait(2s)
+    bo.click("Post")
+    expect bo.texts(css(".late h3")) == ["Flaky tests"] and crew.waiting()[1].first_meeting == 2
+  })
+}

@@ -11,7 +11,7 @@ import ../../src/votes { Turnout }
 import ./meeting_board { MeetingBoard }
 import ./plan_dialog { PlanDialog }
 import ./team_layout { TeamLayout }
-import ./topic_forms { PostButton }
+import ./topic_forms { NewTopicDialog }
 import ./voting_board { VotingBoard }
 import ./waiting
 
@@ -22,6 +22,7 @@ view BoardScreen(team_id: Text) at "/teams/{team_id}" in TeamLayout {
   live my_votes = await Server.votes.mine(team_id)
   live turnout = await Server.votes.turnout(team_id)
   live outcome = await Server.results.current(team_id)
+  var is_posting = false
 
   <title>"Retro {@meeting.number} · {@team.name}"</title>
   if @outcome is some(outcome) {
@@ -31,6 +32,7 @@ view BoardScreen(team_id: Text) at "/teams/{team_id}" in TeamLayout {
       outcome={outcome}
       waiting={@waiting_topics}
       is_facilitator={@team.is_facilitator}
+      on.post={@is_posting = true}
     />
   } else {
     <VotingHeader
@@ -38,6 +40,7 @@ view BoardScreen(team_id: Text) at "/teams/{team_id}" in TeamLayout {
       meeting={@meeting}
       turnout={@turnout}
       is_facilitator={@team.is_facilitator}
+      on.post={@is_posting = true}
     />
     if @team.members == 1 {
       <div class="alert primary">
@@ -52,9 +55,20 @@ view BoardScreen(team_id: Text) at "/teams/{team_id}" in TeamLayout {
       turnout={@turnout}
     />
   }
+
+  // This is outside both boards, so that it stays open if the voting closes while someone types.
+  if @is_posting {
+    <NewTopicDialog team_id={team_id} on.close={@is_posting = false}/>
+  }
 }
 
-view VotingHeader(team_id: Text, meeting: CurrentMeeting, turnout: Turnout, is_facilitator: Bool) {
+view VotingHeader(
+  team_id: Text,
+  meeting: CurrentMeeting,
+  turnout: Turnout,
+  is_facilitator: Bool,
+  on.post,
+) {
   var is_planning = false
 
   <header>
@@ -78,7 +92,7 @@ view VotingHeader(team_id: Text, meeting: CurrentMeeting, turnout: Turnout, is_f
         </button>
         <CloseButton team_id={team_id} meeting={meeting} turnout={turnout}/>
       }
-      <PostButton team_id={team_id} class="primary">"Post a topic"</PostButton>
+      <button class="primary" on.click={on.post()}><Icon name={icons.plus}/>"Post a topic"</button>
     </div>
   </header>
   if @is_planning {

@@ -1,5 +1,6 @@
 // The board while the meeting is under way.
 import calls
+import icons { Icon }
 import widgets/dialog
 import ../../src/action_items
 import ../../src/discussion
@@ -8,7 +9,6 @@ import ../../src/topics { TopicCard }
 import ./action_forms { AddActionButton }
 import ./action_list { ActionList }
 import ./agenda_list { AgendaList, LeftOverList }
-import ./topic_forms { PostButton }
 import ./topic_parts { votes_text }
 import ./topic_row { TopicRow }
 
@@ -17,6 +17,7 @@ pub view MeetingBoard(
   outcome: Results,
   waiting: List<TopicCard>,
   is_facilitator: Bool,
+  on.post,
 ) {
   live late = waiting.filter(topic => topic.first_meeting > outcome.number)
 
@@ -26,7 +27,7 @@ pub view MeetingBoard(
       <p class="summary"><span class="status primary">"Voting has closed"</span></p>
     </hgroup>
     <div class="row">
-      <PostButton team_id={team_id}>"Post for next time"</PostButton>
+      <button on.click={on.post()}><Icon name={icons.plus}/>"Post for next time"</button>
       if is_facilitator { <FinishButton team_id={team_id} outcome={outcome}/> }
     </div>
   </header>

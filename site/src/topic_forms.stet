@@ -10,16 +10,7 @@ import ../../src/topics { TopicCard }
 import ./layout { Field, FormButtons }
 import ./topic_parts { kind_label }
 
-pub view PostButton(team_id: Text, children: view(), ...button) {
-  var is_open = false
-
-  <button on.click={@is_open = true} ...><Icon name={icons.plus}/>children()</button>
-  if @is_open {
-    <NewTopicDialog team_id={team_id} on.close={@is_open = false}/>
-  }
-}
-
-view NewTopicDialog(team_id: Text, on.close) {
+pub view NewTopicDialog(team_id: Text, on.close) {
   var draft = Draft<Wording>.blank()
 
   <dialog.Dialog aria-label="New topic" class="form-dialog" on.close={on.close()}>
