@@ -201,3 +201,7 @@ test "only its members change a team's actions" {
   expect broken(sample(), "di", db => db.actions.put(("t", "a"), item))
     == "only its members change a team's actions"
 }
+
+test "a ballot isn't kept once it's counted" {
+  expect sample().ballots.size() == 1 and under_way().ballots.size() == 0
+}
