@@ -6,7 +6,8 @@ The brief doesn't settle these. Each says what the app does for now.
 - **Is a topic "discussed" just because it made the agenda?** No. The facilitator ticks off what the team got to, and a topic that time ran out on keeps its votes.
 - **Can a topic with no votes make the agenda?** Yes, if there's room after every topic that has some.
 - **Should running totals show during the voting?** No. A total that jumps as a colleague clicks shows who voted for what, so new votes are sealed until the voting closes.
-- **What about a very small vote?** If only two people vote, each can subtract their own votes from the totals. No screen can prevent that and still show totals.
+- **What about a very small vote?** If only two people vote, each can subtract their own votes from the totals. No screen can prevent that and still show totals. The turnout is a count with no names.
+- **May an author learn that their topic has a sealed vote?** Yes. They or a facilitator find out by being refused a new title or a withdrawal, though not whose vote it is, or how many there are.
 - **Can a stale or unkind topic be taken down once it has votes?** No, since only a discussed topic loses its votes. The facilitator can edit its details, but not its title.
 
 ## Rules that always hold
@@ -15,8 +16,8 @@ The brief doesn't settle these. Each says what the app does for now.
 - A **visitor** can only sign in, create an account or reset a password.
 - **Anyone with an account** can start a team, and is then its facilitator. With a team's link they can see its name and ask to join. They see nothing else of it until they're let in.
 - A **member** sees their team's topics, agendas, history and actions. They post topics, edit or withdraw their own, place their own votes, take notes and keep the list of actions.
-- A **facilitator** is a member who also plans the meeting, closes the voting, ticks off what was discussed, finishes the meeting, edits or withdraws anyone's topic, and decides who is in the team. They have no more votes than anyone else, and see no more of them.
-- **Staff and admins** look after accounts. That doesn't let them see inside a team.
+- A **facilitator** is a member who also plans the meeting, closes the voting, ticks off what was discussed, finishes the meeting, edits or withdraws anyone's topic, renames the team, and decides who is in it. They have no more votes than anyone else, and see no more of them.
+- **Staff and admins** look after accounts. That doesn't let them see inside a team, or let anyone into one.
 - A team always has a facilitator.
 
 ### Votes
@@ -32,3 +33,20 @@ The brief doesn't settle these. Each says what the app does for now.
 - Once the voting has closed, nobody can change the totals or the order.
 - Only a topic on the agenda can be marked as discussed.
 - A finished meeting's agenda, totals and ticks never change.
+
+## Other rules
+- A new team's plan has room for 3 topics, and 5 votes each. A facilitator can choose up to 50 topics and 20 votes, and the next meeting starts with the same numbers.
+- You can put all your votes on one topic, even your own. Votes that you don't spend are lost.
+- The allowance can't be lowered below what someone has already spent.
+- A meeting's date is only shown. The voting stays open until a facilitator closes it, which needs at least one topic and can't be undone.
+- With time to spare, a facilitator can add the topic that's next in line to the agenda. That doesn't change the next meeting's plan.
+- A tick can be undone until the meeting finishes. Finishing opens the next meeting's voting.
+- A topic that's posted during a meeting waits for the next one. One that was in that meeting's vote can't be withdrawn until it finishes.
+- A discussed topic leaves the board for good, and only its notes can still be edited. To raise it again, post a new one.
+- A withdrawn topic also goes from the records of earlier meetings.
+- A topic's wait is counted in days on the reader's calendar, in whole weeks from the 14th day, and in meetings. It's highlighted after three meetings.
+- A name that's left off a topic is hidden from facilitators too.
+- When someone leaves a team, their topics and votes stay, and their actions show no owner. If they come back, they have the same ballot, and not a new allowance.
+- A team can have several facilitators. The last one can't leave or step down, and a team can't be deleted.
+- A disabled account leaves its teams. If it was a team's only facilitator, the longest-standing member takes over, and if there's no other member, it stays.
+- Only facilitators see who is asking to join, and their teammates' email addresses.
