@@ -14,7 +14,7 @@ NOTES.md has the rules and the open questions. In the code, start with src/model
 
 | Proved | Only tested |
 |-|-|
-| No mutation saves a ballot with more votes than the allowance. A vote is refused as too many exactly when it would be | Finding the ballots that stop an allowance from being lowered |
+| No mutation saves a ballot with more votes than the allowance. The check on a vote refuses it exactly when it would overspend | That an accepted vote is saved, and finding the ballots that stop an allowance from being lowered |
 | Only you change your ballot, and only while the voting is open, apart from its removal at the count | That the count removes every ballot |
 | Closing the voting ranks each waiting topic once, by its carried and new votes, with the older first in a tie, and saves that sum as its total | Adding up a topic's new votes from the ballots, and numbering topics in the order that they're posted |
 | The top of a ranking fills the agenda, and nothing that's left out beats anything that's in | That a meeting asks for the planned number of topics, and that the screens get that list |
