@@ -14,7 +14,8 @@ main, dialog { overflow-wrap: anywhere }
 
 .eyebrow { color: var(--primary-text); font-size: .8rem; font-weight: 600; letter-spacing: .06em; text-transform: uppercase }
 .team-name + * { margin-top: 0 }
-.centered { width: 100%; max-width: 28rem; margin-inline: auto; padding: 2rem; align-items: center; justify-items: center; text-align: center }
+.centered { width: 100%; max-width: 28rem; margin-inline: auto; padding: 2rem; text-align: center }
+.centered > * { margin-inline: auto }
 .emblem { width: 2.5rem; height: 2.5rem; color: var(--primary-text) }
 .empty { max-width: none; border: 1px dashed var(--border); border-radius: var(--radius) }
 .list.card { padding-block: .375rem }
