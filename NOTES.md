@@ -7,7 +7,8 @@ The brief doesn't settle these. Each says what the app does for now.
 - **Can a topic with no votes make the agenda?** Yes, if there's room after every topic that has some.
 - **Should running totals show during the voting?** No. A total that jumps as a colleague clicks shows who voted for what, so new votes are sealed until the voting closes.
 - **What about a very small vote?** If only two people vote, each can subtract their own votes from the totals. No screen can prevent that and still show totals. The turnout is a count with no names.
-- **May an author learn that their topic has a sealed vote?** Yes. They or a facilitator find out by being refused a new title or a withdrawal, though not whose vote it is, or how many there are.
+- **Can a topic with no votes be retitled or withdrawn once people have started voting?** No. If only the topics with sealed votes were refused, a facilitator could try each one and read off a ballot. So while the turnout is above zero, every topic stays as it is, even one that has just been posted. One that gets no votes can be retitled once the voting closes, and withdrawn between that meeting's finish and the next one's first vote.
+- **Can the allowance be lowered once people have started voting?** No, not even to undo a raise. Refusing only a cut that someone has exceeded would tell how many votes they've placed.
 - **Can a stale or unkind topic be taken down once it has votes?** No, since only a discussed topic loses its votes. The facilitator can edit its details, but not its title.
 
 ## Rules that always hold
@@ -24,6 +25,7 @@ The brief doesn't settle these. Each says what the app does for now.
 - Nobody spends more than their allowance for a meeting.
 - Only you can place or take back your votes, and only while that meeting's voting is open.
 - No screen shows who voted for what. You see your own votes until the voting closes, and nobody else ever does.
+- Until the count, all that anyone can learn of other people's ballots is how many there are. That goes for refusals too.
 - A topic that's left over carries all its votes into the next meeting, where new votes are added on top.
 - Only a discussed topic loses its votes. So a topic that has votes can't be withdrawn, or be given another title.
 
@@ -37,7 +39,6 @@ The brief doesn't settle these. Each says what the app does for now.
 ## Other rules
 - A new team's plan has room for 3 topics, and 5 votes each. A facilitator can choose up to 50 topics and 20 votes, and the next meeting starts with the same numbers.
 - You can put all your votes on one topic, even your own. Votes that you don't spend are lost.
-- The allowance can't be lowered below what someone has already spent.
 - A meeting's date is only shown. The voting stays open until a facilitator closes it, which needs at least one topic and can't be undone.
 - With time to spare, a facilitator can add the topic that's next in line to the agenda. That doesn't change the next meeting's plan.
 - A tick can be undone until the meeting finishes. Finishing opens the next meeting's voting.

@@ -33,7 +33,7 @@ pub fn standings(db: State, team_id: Str, meeting: Int) -> List<Standing> {
 // Moves the votes from the ballots to the topics.
 pub fn count_votes(edit db: State, team_id: Str, meeting: Int, now: Moment) -> Count {
   counted = standings(db, team_id, meeting)
-  voters = db.ballots.count_under((team_id, meeting))
+  voters = db.voter_count(team_id, meeting)
   add_tallies(edit db, team_id, counted)
   discard_ballots(edit db, team_id, meeting)
   Count { ranking: agenda.rank(counted), voters, closed_at: now }

@@ -3,7 +3,6 @@
 import calls { Edit, Seen }
 import server/backend { Now, User }
 import ./access
-import ./ballot_box
 import ./counting
 import ./model/meeting { Meeting, Plan, Stage }
 import ./state { State }
@@ -30,8 +29,10 @@ export mutation set_plan(
 ) -> Plan {
   saved = open_for_voting(db, access.facilitator(db, user, team_id), number)
   plan = change.over(saved.plan)
-  if not ballot_box.all_fit(db, team_id, number, plan.allowance) {
-    fail calls.invalid("Someone has already placed more votes than that.")
+
+  // Refusing only a cut that some ballot exceeds would tell how many votes that ballot has.
+  if plan.allowance < saved.plan.allowance and db.voter_count(team_id, number) > 0 {
+    fail calls.invalid("People have started voting, so their votes can't be cut.")
   }
 
   db.meetings.put((team_id, number), Meeting { ..saved, plan })

@@ -5,6 +5,7 @@ import server/two_worlds
 import ./account { joined, signed_in }
 import ./helpers { Crew }
 import ./main { play }
+import ./model/meeting { Plan }
 import ./model/topic { Wording }
 import ./teammates
 
@@ -12,9 +13,6 @@ with scenarios
 
 test "while the voting is open, not even a facilitator or an admin can tell what Bo voted for" {
   set_time_limit(5m)
-
-  // These refuse a topic that has a vote, and so tell its author or a facilitator that it has one.
-  tell_of_votes: [Str] = ["POST /_calls/topics/reword", "POST /_calls/topics/withdraw"]
   two_worlds.run(play, worlds => {
     crew = Crew()
     crew.post(["A", "B"])
@@ -25,7 +23,29 @@ test "while the voting is open, not even a facilitator or an admin can tell what
       () => crew.bo.post_call(for_a),
       () => crew.bo.post_call(for_b),
     )
-  }, except: tell_of_votes)
+  })
+}
+
+// The test above makes up its own writes, which can miss the ones that would give the secret away.
+test "a facilitator learns nothing of a ballot from which changes are refused" {
+  set_time_limit(5m)
+  two_worlds.run(play, worlds => {
+    crew = Crew()
+    crew.post(["A", "B"])
+    (one_for_a, four_for_b) = (crew.voting(1, 1), crew.voting(2, 4))
+    _ = worlds.secretly_either(
+      owner: crew.cy,
+      outsiders: [crew.ann],
+      () => crew.cy.post_call(one_for_a),
+      () => crew.cy.post_call(four_for_b),
+    )
+
+    for allowance in reverse 1..=6 { _ = crew.ann.post_call(crew.planning(Plan { allowance })) }
+    for topic in 1..=2 {
+      _ = crew.ann.post_call(crew.rewording(topic, Wording { title: "Cake" }))
+      _ = crew.ann.post_call(crew.withdrawing(topic))
+    }
+  })
 }
 
 test "nobody else can tell whether it was Bo or Cy who voted, during the meeting or after it" {

@@ -99,6 +99,12 @@ pub fn State.waiting_topics(self, team_id: Str) -> List<(Int, Topic)> {
   waiting
 }
 
+// This is the turnout, which every member sees. So a refusal may depend on it, though not on what's
+// in a ballot.
+pub fn State.voter_count(self, team_id: Str, meeting: Int) -> Int {
+  @ballots.count_under((team_id, meeting))
+}
+
 pub fn State.ballots_in(self, team_id: Str, meeting: Int) -> List<Private<Ballot>> {
   @ballots.all().under((team_id, meeting)).values()
 }

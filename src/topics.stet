@@ -1,4 +1,7 @@
 // Posting topics, and the list of those that are waiting.
+//
+// Once anyone has voted, no topic can be retitled or withdrawn. If only those with sealed votes
+// were refused, a facilitator could try each one, and read a ballot off the refusals.
 import calls { Edit, Seen }
 import server/backend { Now, User }
 import ./access
@@ -65,10 +68,21 @@ export mutation reword(
   number: Int,
   change: Edit<Wording>,
 ) -> Wording {
-  saved = access.topic_to_edit(db, access.member(db, user, team_id), number)
+  caller = access.member(db, user, team_id)
+  saved = access.topic_to_edit(db, caller, number)
   wording = change.over(saved.wording)
-  if wording.title != saved.wording.title and db.has_votes(team_id, number) {
-    fail calls.invalid("This topic has votes, so its title has to stay. You can edit the details.")
+  if wording.title != saved.wording.title {
+    if saved.votes() > 0 {
+      fail calls.invalid(
+        "This topic has votes, so its title has to stay. You can edit the details."
+      )
+    }
+
+    if has_sealed_ballots(db, caller) {
+      fail calls.invalid(
+        "People have started voting, so titles have to stay. You can edit the details."
+      )
+    }
   }
 
   db.topics.put((team_id, number), Topic { ..saved, wording })
@@ -85,8 +99,12 @@ export mutation withdraw(
   caller = access.member(db, user, team_id)
   saved = access.topic_to_edit(db, caller, number)
   seen.check_unchanged(saved.wording)
-  if db.has_votes(team_id, number) {
+  if saved.votes() > 0 {
     fail calls.invalid("This topic has votes, so it stays until it's discussed.")
+  }
+
+  if has_sealed_ballots(db, caller) {
+    fail calls.invalid("People have started voting, so every topic stays for this retro.")
   }
 
   (current, meeting) = access.current_meeting(db, caller)
@@ -95,4 +113,8 @@ export mutation withdraw(
   }
 
   db.topics.remove((team_id, number))
+}
+
+fn has_sealed_ballots(db: State, caller: access.Member) -> Bool {
+  db.voter_count(caller.team_id, access.team_of(db, caller).meeting) > 0
 }

@@ -23,7 +23,7 @@ pub data Turnout { voters: Int, members: Int }
 
 export query turnout(user: User, db: State, team_id: Text) -> Turnout {
   caller = access.member(db, user, team_id)
-  voters = db.ballots.count_under((team_id, access.team_of(db, caller).meeting))
+  voters = db.voter_count(team_id, access.team_of(db, caller).meeting)
   Turnout { voters, members: max(voters, access.member_count(db, caller)) }
 }
 

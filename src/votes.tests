@@ -52,22 +52,43 @@ test "leaving and joining again doesn't bring a new allowance" {
   })
 }
 
-test "the allowance can't be cut below what someone has spent" {
+test "once anyone has voted, the allowance can't be cut, though the rest of the plan can change" {
   play(() => {
     crew = Crew()
     crew.post(["Flaky tests"])
     crew.bo.send(crew.voting(1, 3))
-    crew.plan(Plan { allowance: 3 })
-    expect refusal(crew.ann, crew.planning(Plan { allowance: 2 }))
-      == "Someone has already placed more votes than that."
+    expect refusal(crew.ann, crew.planning(Plan { allowance: each(2, 3, 4) }))
+      == "People have started voting, so their votes can't be cut."
+    for allowance in [5, 6] { crew.plan(Plan { slots: 1, allowance }) }
+
+    crew.bo.send(crew.voting(1, 0))
+    crew.plan(Plan { allowance: 2 })
   })
 }
 
-test "a topic that has votes keeps its title and can't be withdrawn" {
+test "once anyone has voted, every topic keeps its title and can't be withdrawn" {
   play(() => {
     crew = Crew()
-    crew.post(["Flaky tests"])
+    crew.post(["Flaky tests", "Slow builds"])
     crew.cy.send(crew.voting(1, 1))
+    (editor, topic) = (each(crew.bo, crew.ann), each(1, 2))
+    expect refusal(editor, crew.withdrawing(topic))
+      == "People have started voting, so every topic stays for this retro."
+    expect refusal(editor, crew.rewording(topic, Wording { title: "Cake" }))
+      == "People have started voting, so titles have to stay. You can edit the details."
+    _ = editor.send(crew.rewording(topic, Wording { ..crew.wording(topic), details: "Again" }))
+
+    crew.cy.send(crew.voting(1, 0))
+    editor.send(crew.withdrawing(topic))
+  })
+}
+
+test "after the count, only a topic that got votes keeps its title and can't be withdrawn" {
+  play(() => {
+    crew = Crew()
+    crew.post(["Flaky tests", "Slow builds"])
+    crew.cy.send(crew.voting(1, 1))
+    crew.hold_meeting()
     editor = each(crew.bo, crew.ann)
     expect refusal(editor, crew.withdrawing(1))
       == "This topic has votes, so it stays until it's discussed."
@@ -75,8 +96,21 @@ test "a topic that has votes keeps its title and can't be withdrawn" {
       == "This topic has votes, so its title has to stay. You can edit the details."
     _ = editor.send(crew.rewording(1, Wording { title: "Flaky tests", details: "Again today" }))
 
-    crew.cy.send(crew.voting(1, 0))
-    editor.send(crew.withdrawing(1))
+    _ = editor.send(crew.rewording(2, Wording { title: "Cake" }))
+    editor.send(crew.withdrawing(2))
+  })
+}
+
+test "if the first vote races its topic's withdrawal, just one of them is accepted" {
+  play(() => {
+    crew = Crew()
+    crew.post(["A"])
+    racing = [(copy crew.cy, crew.voting(1, 1)), (copy crew.bo, crew.withdrawing(1))]
+    simulate(only: [], () => {
+      accepted = tasks.map_index(racing.size, i => refusal(racing[i].0, racing[i].1) is none)
+      expect accepted[0] != accepted[1]
+      expect crew.cy.send(Server.votes.mine(crew.id)).picks == crew.waiting().map(it => it.number)
+    })
   })
 }
 

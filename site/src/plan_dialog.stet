@@ -16,7 +16,10 @@ pub view PlanDialog(team_id: Text, meeting: CurrentMeeting, on.close) {
         await on.close()
       }
     >
-      <h2>"Plan retro {meeting.number}"</h2>
+      <hgroup>
+        <h2>"Plan retro {meeting.number}"</h2>
+        <p>"Once anyone has voted, the votes for each person can only go up."</p>
+      </hgroup>
       <Field label="Topics that will fit" type="number" value={edit @draft.slots} required/>
       <Field label="Votes for each person" type="number" value={edit @draft.allowance} required/>
       <Field label="Date (optional)" type="date" value={edit @draft.date}/>

@@ -68,7 +68,7 @@ view TopicEditor(team_id: Text, topic: TopicCard, on.close) {
     >
       <hgroup>
         <h2>"Edit topic #{topic.number}"</h2>
-        <p>"Its title can change until someone votes for it."</p>
+        <p>"Its title is fixed if it has votes, or once anyone votes in this retro."</p>
       </hgroup>
       <WordingFields wording={edit @draft}/>
       <FormButtons submit="Save" on.cancel={on.close()}/>
