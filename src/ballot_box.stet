@@ -1,5 +1,5 @@
-// The only code that looks inside a ballot, apart from the rules. It gives a member their own, and
-// tells everyone else just totals. main.stet claims that there's no other way in.
+// The only code that looks inside a ballot. Any export may give a member their own. main.stet keeps
+// the rest for the count and the rules, so a query that called it wouldn't compile.
 import server/private_rows { Private }
 import ./access { Member }
 import ./model/meeting { Ballot }
@@ -21,7 +21,6 @@ pub fn all_fit(db: State, team_id: Str, meeting: Int, allowance: Int) -> Bool {
   db.ballots_in(team_id, meeting).all(stored => opened(stored).picks.size <= allowance)
 }
 
-// This isn't listed in main.stet, so a query that called it wouldn't compile.
 pub fn opened(stored: Private<Ballot>) -> Ballot {
   stored.read(private_rows.read_as(stored.owner)) else panic("it's read as its owner")
 }

@@ -13,16 +13,17 @@ import server/http
 import server/private_rows
 import server/saved_state
 import ./ballot_box
+import ./meetings
 import ./people
 import ./routes
 import ./secrecy  // so that its claims are proved
 import ./state { database }
 
-// Nothing else can look inside a ballot, so no query that's added later can show one.
+// A ballot is only opened for its owner, by closing the voting, or by the rules. So no query or
+// refusal that's added later can show one, or a running total.
 claim never uses private_rows.read_as except [
   ballot_box.own_ballot,
-  ballot_box.votes_on,
-  ballot_box.all_fit,
+  meetings.close_voting,
   state.State.rules,
 ]
 

@@ -1,20 +1,19 @@
-// Proofs that the board doesn't give away how anyone else has voted. Each asks a query, swaps
-// another person's ballot for any other, asks again, and gets the same answer. Nothing calls them.
+// Proofs that the board doesn't give away how anyone else has voted. Each makes a call, swaps the
+// ballots for others, makes it again, and gets the same answer. Nothing calls them.
+import calls { Edit, Seen }
 import server/backend { User }
 import server/private_rows { Private }
-import ./model/meeting { Ballot }
+import server/store
+import ./history
+import ./meetings
+import ./model/meeting { Ballot, Plan, VoteCount }
+import ./model/topic { Wording }
+import ./results
 import ./state { State }
 import ./topics
 import ./votes
 
-pub data Swap { team_id: Text, meeting: Int, voter_id: Text, ballot: Ballot }
-
-fn Swap.apply(self, edit db: State, asker: User) {
-  key = (copy @team_id, @meeting, copy @voter_id)
-  if @voter_id != asker.id and db.ballots.has(key) {
-    db.ballots.put(key, Private(@voter_id, @ballot))
-  }
-}
+pub type Ballots = store.Table<(Text, Int, Text), Private<Ballot>>
 
 // A refusal could give a secret away too.
 type Answer<T, E> = replied(T) | refused(E)
@@ -23,40 +22,160 @@ fn answer<T, E>(ask: fn() -> T fails E) -> Answer<T, E> {
   :replied(ask() catch refusal { return :refused(refusal) })
 }
 
-pub fn topics_keep_secret(edit db: State, user: User, team_id: Text, swap: Swap) -> ProofOnly<Bool>
+// allow(lost-edit): both calls are dry runs
+fn answers_alike<T, E>(
+  db: State,
+  ballots: Ballots,
+  call: fn(edit State) -> T fails E,
+) -> ProofOnly<Bool> {
+  var real = copy db, swapped = copy db
+  swapped.ballots = copy ballots
+  real_answer = answer(() => call(edit real))
+  swapped_answer = answer(() => call(edit swapped))
+  proof_only(identical(real_answer, swapped_answer))
+}
+
+// ## Queries that don't depend on the ballots at all
+
+pub fn topics_keep_secret(db: State, ballots: Ballots, user: User, team_id: Text) -> ProofOnly<Bool>
     fails nothing {
   claim result
 
-  before = answer(() => topics.waiting(user, db, team_id))
-  swap.apply(edit db, user)
-  after = answer(() => topics.waiting(user, db, team_id))
-  proof_only(identical(before, after))
+  answers_alike(db, ballots, world => topics.waiting(user, world, team_id))
+}
+
+pub fn results_keep_secret(
+  db: State,
+  ballots: Ballots,
+  user: User,
+  team_id: Text,
+) -> ProofOnly<Bool> fails nothing {
+  claim result
+
+  answers_alike(db, ballots, world => results.current(user, world, team_id))
+}
+
+pub fn records_keep_secret(
+  db: State,
+  ballots: Ballots,
+  user: User,
+  team_id: Text,
+  number: Int,
+) -> ProofOnly<Bool> fails nothing {
+  claim result
+
+  answers_alike(db, ballots, world => results.of_meeting(user, world, team_id, number))
+}
+
+pub fn history_keeps_secret(
+  db: State,
+  ballots: Ballots,
+  user: User,
+  team_id: Text,
+) -> ProofOnly<Bool> fails nothing {
+  claim result
+
+  answers_alike(db, ballots, world => history.of_team(user, world, team_id))
+}
+
+// ## Calls that depend only on the caller's own ballot
+
+spec fn has_same_own_ballots(db: State, ballots: Ballots, user: User, team_id: Str) -> Bool {
+  every meeting: Int {
+    identical(ballots.row((team_id, meeting, user.id)), db.ballots.row((team_id, meeting, user.id)))
+  }
 }
 
 pub fn own_votes_keep_secret(
-  edit db: State,
+  db: State,
+  ballots: Ballots,
   user: User,
   team_id: Text,
-  swap: Swap,
 ) -> ProofOnly<Bool> fails nothing {
+  proved require has_same_own_ballots(db, ballots, user, team_id)
   claim result
 
-  before = answer(() => votes.mine(user, db, team_id))
-  swap.apply(edit db, user)
-  after = answer(() => votes.mine(user, db, team_id))
-  proof_only(identical(before, after))
+  answers_alike(db, ballots, world => votes.mine(user, world, team_id))
+}
+
+pub fn voting_keeps_secret(
+  db: State,
+  ballots: Ballots,
+  user: User,
+  team_id: Text,
+  meeting: Int,
+  topic: Int,
+  title: Seen<Text>,
+  count: VoteCount,
+) -> ProofOnly<Bool> fails nothing {
+  proved require has_same_own_ballots(db, ballots, user, team_id)
+  claim result
+
+  answers_alike(
+    db,
+    ballots,
+    world => votes.place(user, edit world, team_id, meeting, topic, title, count),
+  )
+}
+
+// ## Calls that depend only on how many have voted, and not on who they are
+
+spec fn has_same_turnout(db: State, ballots: Ballots, team_id: Str) -> Bool {
+  every meeting: Int {
+    ballots.count_under((team_id, meeting)) == db.ballots.count_under((team_id, meeting))
+  }
 }
 
 pub fn turnout_keeps_secret(
-  edit db: State,
+  db: State,
+  ballots: Ballots,
   user: User,
   team_id: Text,
-  swap: Swap,
 ) -> ProofOnly<Bool> fails nothing {
+  proved require has_same_turnout(db, ballots, team_id)
   claim result
 
-  before = answer(() => votes.turnout(user, db, team_id))
-  swap.apply(edit db, user)
-  after = answer(() => votes.turnout(user, db, team_id))
-  proof_only(identical(before, after))
+  answers_alike(db, ballots, world => votes.turnout(user, world, team_id))
+}
+
+pub fn rewording_keeps_secret(
+  db: State,
+  ballots: Ballots,
+  user: User,
+  team_id: Text,
+  number: Int,
+  change: Edit<Wording>,
+) -> ProofOnly<Bool> fails nothing {
+  proved require has_same_turnout(db, ballots, team_id)
+  claim result
+
+  answers_alike(db, ballots, world => topics.reword(user, edit world, team_id, number, change))
+}
+
+pub fn withdrawing_keeps_secret(
+  db: State,
+  ballots: Ballots,
+  user: User,
+  team_id: Text,
+  number: Int,
+  seen: Seen<Wording>,
+) -> ProofOnly<Bool> fails nothing {
+  proved require has_same_turnout(db, ballots, team_id)
+  claim result
+
+  answers_alike(db, ballots, world => topics.withdraw(user, edit world, team_id, number, seen))
+}
+
+pub fn planning_keeps_secret(
+  db: State,
+  ballots: Ballots,
+  user: User,
+  team_id: Text,
+  number: Int,
+  change: Edit<Plan>,
+) -> ProofOnly<Bool> fails nothing {
+  proved require has_same_turnout(db, ballots, team_id)
+  claim result
+
+  answers_alike(db, ballots, world => meetings.set_plan(user, edit world, team_id, number, change))
 }
