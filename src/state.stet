@@ -105,12 +105,16 @@ pub fn State.voter_count(self, team_id: Str, meeting: Int) -> Int {
   @ballots.count_under((team_id, meeting))
 }
 
-pub fn State.ballots_in(self, team_id: Str, meeting: Int) -> List<Private<Ballot>> {
-  @ballots.all().under((team_id, meeting)).values()
-}
+// Whether a topic has any votes, even sealed ones. Only the rules may ask.
+fn State.has_votes(self, team_id: Str, topic: Int) -> Bool {
+  spec has_counted =
+    @topics.row((team_id, topic)) is some(saved) and saved.tallies.any(it => it > 0)
+  spec has_sealed = @teams.row(team_id) is some(team) and any voter_id: Text {
+    ballot_box.picks_of(self, team_id, team.meeting, voter_id).has(topic)
+  }
 
-// Whether a topic has any votes, even sealed ones.
-pub fn State.has_votes(self, team_id: Str, topic: Int) -> Bool {
+  claim result == (has_counted or has_sealed)
+
   if @topics.get((team_id, topic)) is some(saved) and saved.tallies.sum() > 0 { return true }
   meeting = @teams.get(team_id)?.meeting else return false
   ballot_box.votes_on(self, team_id, meeting, topic) > 0
