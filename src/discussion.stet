@@ -10,8 +10,8 @@ fn under_way(db: State, caller: access.Member, number: Int) -> Meeting {
   saved = access.meeting_of(db, caller, number)
   match saved.stage {
     :voting => fail calls.invalid("Close the voting first.")
-    :discussing => saved
-    :finished => fail calls.invalid("That retro has already finished.")
+    :discussing if number == access.team_of(db, caller).meeting => saved
+    else => fail calls.invalid("That retro has already finished.")
   }
 }
 

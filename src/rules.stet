@@ -85,6 +85,37 @@ pub State is saved_state.Stored {
       actions.all_changes(before.actions, (key, _, _) => before.is_member(key.0, tx.user_id)),
     )
     proved require kept_actions
+
+    kept_teams = tx.keeps_rule(
+      "only a facilitator renames a team, and nobody deletes one",
+      teams_stay(before, after, tx.user_id),
+    )
+    proved require kept_teams
+
+    kept_numbers = tx.keeps_rule(
+      "a new topic is numbered after every earlier one",
+      numbers_are_new(before, after),
+    )
+    proved require kept_numbers
+
+    // Only the tests that break a rule on purpose skip this.
+    if not tx.skips_proof {
+      proved require if before.is_valid() { after.is_valid() }
+    }
+  }
+
+  fn invariants(before: State, after: State, edit checks: saved_state.Checks) {
+    kept_turns = checks.keeps_rule(
+      "a team has one meeting at a time, in order",
+      meetings_come_in_turn(before, after),
+    )
+    proved require kept_turns
+
+    kept_topic_count = checks.keeps_rule(
+      "a team counts every topic that it has had",
+      topics_are_counted(before, after),
+    )
+    proved require kept_topic_count
   }
 }
 
@@ -97,6 +128,14 @@ fn teams_have_facilitators(before: State, after: State) -> Bool {
     and after.memberships.all_changes(before.memberships, (key, old_membership, _) => {
       old_membership?.role != :facilitator or after.facilitator_count(key.0) > 0
     })
+}
+
+fn teams_stay(before: State, after: State, user_id: Str) -> Bool {
+  after.teams.all_changes(before.teams, (team_id, old_team, new_team) => {
+    team = new_team else return false
+    was = old_team else return true
+    team.name == was.name or before.is_facilitator(team_id, user_id)
+  })
 }
 
 // People may also start a team, ask to join one, and leave. Staff who disable an account take it
@@ -119,6 +158,14 @@ fn words_are_the_authors(before: State, after: State, user_id: Str) -> Bool {
     new_topic?.wording == was.wording
       or was.author_id == user_id
       or before.is_facilitator(team_id, user_id)
+  })
+}
+
+// The lower number wins a tie, and a vote for a withdrawn topic mustn't land on a new one.
+fn numbers_are_new(before: State, after: State) -> Bool {
+  after.topics.all_changes(before.topics, ((team_id, number), old_topic, _) => {
+    old_topic is not none
+      or (before.teams.get(team_id) is some(team) and number > team.topics_posted)
   })
 }
 

@@ -1,5 +1,7 @@
 // What the server saves. Rows are held in memory, and each change is synced to a log on disk before
-// the reply is sent. rules.stet says what every change has to follow.
+// the reply is sent. rules.stet says what every change has to follow, and invariants.stet how the
+// tables agree.
+part invariants
 part rules
 
 import server/members

@@ -1,4 +1,4 @@
-// These tests break each rule in rules.stet on purpose. The mutations never do, so nothing else
+// These tests break each rule and invariant on purpose. The mutations never do, so nothing else
 // would notice if a rule were weakened or removed.
 import ./model/action_item { Commitment }
 import ./model/meeting { Plan }
@@ -9,7 +9,7 @@ import ./model/topic { Wording }
 // has put two of their three votes on the first.
 fn sample() -> State {
   var db = State {}
-  db.teams.put("t", Team { name: "Platform" })
+  db.teams.put("t", Team { name: "Platform", topics_posted: 2 })
   set_role(edit db, "ann", :facilitator)
   for id in ["bo", "cy"] { set_role(edit db, id, :member) }
   db.meetings.put(("t", 1), Meeting { plan: Plan { slots: 1, allowance: 3 } })
@@ -42,6 +42,8 @@ fn topic_by(author_id: Str) -> Topic {
 fn edit_topic(edit db: State, number: Int, change: fn(edit Topic)) {
   _ = db.topics.update(("t", number), change)
 }
+
+fn edit_team(edit db: State, change: fn(edit Team)) { _ = db.teams.update("t", change) }
 
 fn edit_meeting(edit db: State, change: fn(edit Meeting)) {
   _ = db.meetings.update(("t", 1), change)
@@ -204,4 +206,58 @@ test "only its members change a team's actions" {
 
 test "a ballot isn't kept once it's counted" {
   expect sample().ballots.size() == 1 and under_way().ballots.size() == 0
+}
+
+test "only a facilitator renames a team, and nobody deletes one" {
+  rule = "only a facilitator renames a team, and nobody deletes one"
+  expect broken(sample(), "ann", db => edit_team(edit db, it => { it.name = "Core" })) is none
+  expect broken(sample(), "bo", db => edit_team(edit db, it => { it.name = "Core" })) == rule
+  expect broken(sample(), "ann", db => db.teams.remove("t")) == rule
+}
+
+fn post(edit db: State, topic: Topic) {
+  db.topics.put(("t", 3), topic)
+  edit_team(edit db, it => { it.topics_posted = 3 })
+}
+
+test "a new topic is numbered after every earlier one" {
+  var before = sample()
+  before.topics.remove(("t", 2))
+  expect broken(before, "bo", db => post(edit db, topic_by("bo"))) is none
+  expect broken(before, "bo", db => db.topics.put(("t", each(0, 2)), topic_by("bo")))
+    == "a new topic is numbered after every earlier one"
+}
+
+test "a team counts every topic that it has had" {
+  rule = "a team counts every topic that it has had"
+  expect broken(sample(), "bo", db => db.topics.put(("t", 3), topic_by("bo"))) == rule
+  expect broken(sample(), "ann", db => edit_team(edit db, it => { it.topics_posted = 1 })) == rule
+}
+
+fn mark_finished(edit db: State) {
+  edit_meeting(edit db, it => { it = Meeting { ..it, stage: :finished } })
+}
+
+fn move_on_to(edit db: State, number: Int) {
+  db.meetings.put(("t", number), Meeting { plan: Plan {} })
+  edit_team(edit db, it => { it.meeting = number })
+}
+
+fn finish(edit db: State, next: Int = 2) {
+  mark_finished(edit db)
+  move_on_to(edit db, next)
+}
+
+test "a team has one meeting at a time, in order" {
+  rule = "a team has one meeting at a time, in order"
+  expect broken(under_way(), "ann", db => finish(edit db)) is none
+  expect broken(under_way(), "ann", db => finish(edit db, next: 3)) == rule
+  expect broken(under_way(), "ann", db => mark_finished(edit db)) == rule
+  expect broken(each(sample(), under_way()), "ann", db => move_on_to(edit db, 2)) == rule
+  expect broken(sample(), "ann", db => db.meetings.put(("t", 2), Meeting { plan: Plan {} })) == rule
+  expect broken(sample(), "bo", db => edit_team(edit db, it => { it.meeting = 2 })) == rule
+
+  var finished = under_way()
+  finish(edit finished)
+  expect broken(finished, "ann", db => edit_team(edit db, it => { it.meeting = 1 })) == rule
 }

@@ -1,0 +1,66 @@
+// How the tables agree with one another. These are tested after every change, and on all the saved
+// rows when a new release starts.
+part of state
+
+// The tests below look at the rows that changed. This says the same of all the rows, and rules.stet
+// has it proved of every change.
+pub spec fn State.is_valid(self) -> Bool {
+  @has_one_open_meeting_each() and @has_counted_its_topics()
+}
+
+pub proof fn new_state_is_valid() { claim State {}.is_valid() }
+
+// ## Meetings
+
+// With a second one open, a member would have a second allowance.
+spec fn State.has_one_open_meeting_each(self) -> Bool {
+  (every key: (Text, Int) {
+    if @meetings.row(key) is some(meeting) {
+      @teams.row(key.0) is some(team)
+        and key.1 <= team.meeting
+        and (meeting.stage is :finished) == (key.1 < team.meeting)
+    }
+  })
+    and every team_id: Text {
+      if @teams.row(team_id) is some(team) { @meetings.row((team_id, team.meeting)) is not none }
+    }
+}
+
+fn meetings_come_in_turn(before: State, after: State) -> Bool {
+  after.meetings.all_changes(before.meetings, ((team_id, number), _, new_meeting) => {
+    meeting = new_meeting else return false
+    current = after.teams.get(team_id)?.meeting else return false
+    if meeting.stage is :finished { number < current } else { number == current }
+  })
+    and after.teams.all_changes(before.teams, (team_id, old_team, new_team) => {
+      current = new_team?.meeting else return false
+      has_meeting = after.meetings.has((team_id, current))
+      previous = old_team?.meeting else return has_meeting
+      current == previous
+        or (current == previous + 1
+          and has_meeting
+          and after.meetings.get((team_id, previous))?.stage == :finished)
+    })
+}
+
+// ## Topics
+
+// A new topic's number is above the count, and so above every older topic's.
+spec fn State.has_counted_its_topics(self) -> Bool {
+  every key: (Text, Int) {
+    if @topics.row(key) is not none {
+      @teams.row(key.0) is some(team) and key.1 <= team.topics_posted
+    }
+  }
+}
+
+fn topics_are_counted(before: State, after: State) -> Bool {
+  after.topics.all_changes(before.topics, ((team_id, number), old_topic, _) => {
+    old_topic is not none
+      or (after.teams.get(team_id) is some(team) and number <= team.topics_posted)
+  })
+    and after.teams.all_changes(before.teams, (_, old_team, new_team) => {
+      was = old_team else return true
+      new_team is some(team) and team.topics_posted >= was.topics_posted
+    })
+}
