@@ -98,6 +98,30 @@ pub State is saved_state.Stored {
     )
     proved require kept_numbers
 
+    kept_starts = tx.keeps_rule(
+      "a topic's wait starts when it's posted",
+      waits_start_now(before, after, tx.now),
+    )
+    proved require kept_starts
+
+    kept_origins = tx.keeps_rule(
+      "a topic keeps its wait, its author, and whether their name is left off",
+      origins_are_fixed(before, after),
+    )
+    proved require kept_origins
+
+    kept_notes = tx.keeps_rule(
+      "only its members change a team's topics, or their notes",
+      after.topics.all_changes(before.topics, (key, _, _) => before.is_member(key.0, tx.user_id)),
+    )
+    proved require kept_notes
+
+    kept_record = tx.keeps_rule(
+      "a discussed topic isn't reworded or withdrawn",
+      discussed_topics_stay(before, after),
+    )
+    proved require kept_record
+
     // Only the tests that break a rule on purpose skip this.
     if not tx.skips_proof {
       proved require if before.is_valid() { after.is_valid() }
@@ -166,6 +190,32 @@ fn numbers_are_new(before: State, after: State) -> Bool {
   after.topics.all_changes(before.topics, ((team_id, number), old_topic, _) => {
     old_topic is not none
       or (before.teams.get(team_id) is some(team) and number > team.topics_posted)
+  })
+}
+
+// One that's posted during a meeting waits for the next.
+fn waits_start_now(before: State, after: State, now: Moment) -> Bool {
+  after.topics.all_changes(before.topics, ((team_id, _), old_topic, new_topic) => {
+    (none, some(topic)) = (old_topic, new_topic) else return true
+    current = before.teams.get(team_id)?.meeting else return false
+    next_vote = if before.is_voting(team_id, current) { current } else { current + 1 }
+    topic.posted_at == now and topic.first_meeting == next_vote
+  })
+}
+
+fn origins_are_fixed(before: State, after: State) -> Bool {
+  after.topics.all_changes(before.topics, (_, old_topic, new_topic) => {
+    (some(was), some(topic)) = (old_topic, new_topic) else return true
+    topic.posted_at == was.posted_at
+      and topic.first_meeting == was.first_meeting
+      and topic.author_id == was.author_id
+      and topic.hides_author == was.hides_author
+  })
+}
+
+fn discussed_topics_stay(before: State, after: State) -> Bool {
+  after.topics.all_changes(before.topics, (_, old_topic, new_topic) => {
+    old_topic?.discussed_in is none or new_topic?.wording == old_topic?.wording
   })
 }
 

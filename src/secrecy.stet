@@ -1,13 +1,15 @@
-// Proofs that the board doesn't give away how anyone else has voted. Each makes a call, swaps the
-// ballots for others, makes it again, and gets the same answer. Nothing calls them.
+// Proofs that the board doesn't give away how anyone else has voted, or whose name is left off a
+// topic. Each makes a call, swaps the secret for another, makes the call again, and gets the same
+// answer. Nothing calls them.
 import calls { Edit, Seen }
 import server/backend { User }
 import server/private_rows { Private }
 import server/store
+import ./access { Member }
 import ./history
 import ./meetings
 import ./model/meeting { Ballot, Plan, VoteCount }
-import ./model/topic { Wording }
+import ./model/topic { Topic, Wording }
 import ./results
 import ./state { State }
 import ./topics
@@ -178,4 +180,21 @@ pub fn planning_keeps_secret(
   claim result
 
   answers_alike(db, ballots, world => meetings.set_plan(user, edit world, team_id, number, change))
+}
+
+// ## A name that's left off
+
+pub fn card_keeps_secret(
+  db: State,
+  caller: Member,
+  number: Int,
+  saved: Topic,
+  author_id: Text,
+) -> ProofOnly<Bool> fails nothing {
+  proved require saved.hides_author and caller.id != saved.author_id and caller.id != author_id
+  claim result
+
+  real = topics.card(db, caller, number, saved)
+  swapped = topics.card(db, caller, number, Topic { ..saved, author_id })
+  proof_only(identical(real, swapped))
 }

@@ -234,6 +234,57 @@ test "a team counts every topic that it has had" {
   expect broken(sample(), "ann", db => edit_team(edit db, it => { it.topics_posted = 1 })) == rule
 }
 
+test "a topic's wait starts when it's posted" {
+  rule = "a topic's wait starts when it's posted"
+  backdated = Topic { ..topic_by("bo"), posted_at: Moment.epoch() - 24h }
+  for_next_time = Topic { ..topic_by("bo"), first_meeting: 2 }
+  expect broken(sample(), "bo", db => post(edit db, backdated)) == rule
+  expect broken(sample(), "bo", db => post(edit db, for_next_time)) == rule
+  expect broken(under_way(), "bo", db => post(edit db, topic_by("bo"))) == rule
+  expect broken(under_way(), "bo", db => post(edit db, for_next_time)) is none
+}
+
+test "a topic keeps its wait, its author, and whether their name is left off" {
+  unsigned = Topic { ..topic_by("bo"), hides_author: true }
+  var before = sample()
+  post(edit before, unsigned)
+  changed = each(
+    Topic { ..unsigned, posted_at: Moment.epoch() + 24h },
+    Topic { ..unsigned, first_meeting: 2 },
+    Topic { ..unsigned, author_id: "cy" },
+    Topic { ..unsigned, hides_author: false },
+  )
+
+  expect broken(before, each("ann", "bo"), db => db.topics.put(("t", 3), changed))
+    == "a topic keeps its wait, its author, and whether their name is left off"
+}
+
+fn take_notes(edit db: State) {
+  edit_topic(edit db, 1, it => { it.notes = "Retry once" })
+}
+
+test "only its members change a team's topics, or their notes" {
+  rule = "only its members change a team's topics, or their notes"
+  var before = sample()
+  set_role(edit before, "di", :applicant)
+  before.memberships.remove(("t", "bo"))
+  expect broken(before, "cy", db => take_notes(edit db)) is none
+  expect broken(before, each("bo", "di"), db => take_notes(edit db)) == rule
+  expect broken(before, "ed", Role.admin.rank(), db => take_notes(edit db)) == rule
+  expect broken(before, "bo", db => retitle(edit db, 2)) == rule
+}
+
+test "a discussed topic isn't reworded or withdrawn, even if it had no votes" {
+  rule = "a discussed topic isn't reworded or withdrawn"
+  var before = sample()
+  before.ballots.remove(("t", 1, "cy"))
+  close_voting(edit before)
+  tick(edit before, 1, 1)
+  expect broken(before, "ann", db => retitle(edit db, 1)) == rule
+  expect broken(before, "ann", db => db.topics.remove(("t", 1))) == rule
+  expect broken(before, "ann", db => take_notes(edit db)) is none
+}
+
 fn mark_finished(edit db: State) {
   edit_meeting(edit db, it => { it = Meeting { ..it, stage: :finished } })
 }

@@ -22,6 +22,10 @@ pub data TopicCard {
 }
 
 pub fn card(db: State, caller: access.Member, number: Int, saved: Topic) -> TopicCard {
+  claim if saved.hides_author { result.author is none }
+  claim result.number == number and result.tallies == saved.tallies
+  claim result.posted_at == saved.posted_at and result.first_meeting == saved.first_meeting
+
   TopicCard {
     number,
     wording: saved.wording,
@@ -49,6 +53,12 @@ export mutation post(
   wording: Wording,
   hides_author: Bool,
 ) -> Int {
+  claim if succeeds {
+    db.topics.row((team_id, result)) is some(saved)
+      and saved.wording == wording
+      and saved.hides_author == hides_author
+  }
+
   caller = access.member(db, user, team_id)
   (current, meeting) = access.current_meeting(db, caller)
   first_meeting = if meeting.stage is :voting { current } else { current + 1 }
