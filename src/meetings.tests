@@ -48,6 +48,7 @@ test "once the voting has closed, nothing changes the result" {
       == "This topic is part of the retro that's under way."
     crew.post(["Late"])
     expect crew.agenda() == [(1, 1), (2, 0)]
+    expect refusal(crew.bo, crew.withdrawing(3)) is none
   })
 }
 

@@ -122,6 +122,18 @@ pub State is saved_state.Stored {
     )
     proved require kept_record
 
+    kept_stages = tx.keeps_rule(
+      "a meeting begins with its voting, and then has the agenda that was planned",
+      meetings_begin_as_planned(before, after),
+    )
+    proved require kept_stages
+
+    kept_agenda = tx.keeps_rule(
+      "a meeting that's under way keeps its plan and its topics",
+      agendas_only_grow(before, after),
+    )
+    proved require kept_agenda
+
     // Only the tests that break a rule on purpose skip this.
     if not tx.skips_proof {
       proved require if before.is_valid() { after.is_valid() }
@@ -234,6 +246,15 @@ fn facilitators_run_meetings(before: State, after: State, user_id: Str) -> Bool 
   })
 }
 
+fn meetings_begin_as_planned(before: State, after: State) -> Bool {
+  after.meetings.all_changes(before.meetings, (_, old_meeting, new_meeting) => {
+    meeting = new_meeting else return true
+    was = old_meeting else return meeting.stage is :voting and meeting.extra_slots == 0
+    was.stage is not :voting
+      or (meeting.stage is not :finished and meeting.extra_slots == was.extra_slots)
+  })
+}
+
 // ## Votes
 
 // This could be broken by a larger ballot or by a smaller allowance.
@@ -303,6 +324,23 @@ fn results_are_final(before: State, after: State) -> Bool {
 }
 
 // ## The discussion
+
+// An agenda could shrink by having less room, or by one of its topics being withdrawn.
+fn agendas_only_grow(before: State, after: State) -> Bool {
+  after.meetings.all_changes(before.meetings, (_, old_meeting, new_meeting) => {
+    was = old_meeting else return true
+    was.stage is :voting
+      or (new_meeting is some(meeting)
+        and meeting.plan == was.plan
+        and meeting.extra_slots >= was.extra_slots)
+  })
+    and after.topics.all_changes(before.topics, ((team_id, number), _, new_topic) => {
+      if new_topic is not none { return true }
+      current = before.teams.get(team_id)?.meeting else return true
+      count = before.meetings.get((team_id, current))?.count else return true
+      count.ranking.all(standing => standing.topic != number)
+    })
+}
 
 fn votes_are_kept(before: State, after: State) -> Bool {
   after.topics.all_changes(before.topics, (_, old_topic, new_topic) => {

@@ -312,3 +312,32 @@ test "a team has one meeting at a time, in order" {
   finish(edit finished)
   expect broken(finished, "ann", db => edit_team(edit db, it => { it.meeting = 1 })) == rule
 }
+
+test "a meeting begins with its voting, and then has the agenda that was planned" {
+  rule = "a meeting begins with its voting, and then has the agenda that was planned"
+  expect broken(sample(), "ann", db => edit_meeting(edit db, it => { it.extra_slots = 1 })) == rule
+  skipped = broken(sample(), "ann", db => {
+    close_voting(edit db)
+    finish(edit db)
+  })
+
+  padded = broken(under_way(), "ann", db => {
+    finish(edit db)
+    db.meetings.put(("t", 2), Meeting { plan: Plan {}, extra_slots: 1 })
+  })
+
+  expect skipped == rule and padded == rule
+}
+
+test "a meeting that's under way keeps its plan and its topics" {
+  rule = "a meeting that's under way keeps its plan and its topics"
+  var before = under_way()
+  edit_meeting(edit before, it => {
+    it = Meeting { ..it, plan: Plan { slots: 2 }, extra_slots: 1 }
+  })
+
+  expect broken(before, "ann", db => edit_meeting(edit db, it => { it.extra_slots = 2 })) is none
+  expect broken(before, "ann", db => edit_meeting(edit db, it => { it.extra_slots = 0 })) == rule
+  expect broken(before, "ann", db => edit_meeting(edit db, it => { it.plan.slots = 1 })) == rule
+  expect broken(before, "ann", db => db.topics.remove(("t", 2))) == rule
+}

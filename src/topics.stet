@@ -117,8 +117,8 @@ export mutation withdraw(
     fail calls.invalid("People have started voting, so every topic stays for this retro.")
   }
 
-  (current, meeting) = access.current_meeting(db, caller)
-  if meeting.stage is :discussing and saved.first_meeting <= current {
+  (_, meeting) = access.current_meeting(db, caller)
+  if meeting.count is some(count) and count.ranking.any(standing => standing.topic == number) {
     fail calls.invalid("This topic is part of the retro that's under way.")
   }
 
