@@ -43,6 +43,10 @@ test "the server agrees with a plain model" (season: Season) {
       crew.ann.send(crew.closing())
       expected = pick_best(board, round.slots + 1)
       expect crew.agenda() == expected.map(card => (card.number, card.total))
+      shown = crew.results().agenda + crew.results().left_over
+      expect shown.map(it => Card { number: it.topic.number, total: it.total })
+        == pick_best(board, board.size)
+      for index, placing in shown { expect placing.place == index + 1 }
 
       discussed = expected[..min(round.reached, expected.size)].map(card => card.number)
       for number in discussed { crew.ann.send(crew.ticking(number, true)) }

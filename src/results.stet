@@ -19,12 +19,22 @@ pub data Results {
 }
 
 export query of_meeting(user: User, db: State, team_id: Text, number: Int) -> Results {
+  claim if succeeds { shows_result(result, db, team_id, number) }
+
   find(db, access.member(db, user, team_id), number)
     else fail calls.not_found("That retro's voting hasn't closed yet.")
 }
 
 // This is none while the voting is open.
 export query current(user: User, db: State, team_id: Text) -> Results? {
+  claim if succeeds and db.teams.row(team_id) is some(team) {
+    if result is some(shown) {
+      shows_result(shown, db, team_id, team.meeting)
+    } else {
+      db.meetings.row((team_id, team.meeting))?.count is none
+    }
+  }
+
   caller = access.member(db, user, team_id)
   find(db, caller, access.team_of(db, caller).meeting)
 }
@@ -32,25 +42,26 @@ export query current(user: User, db: State, team_id: Text) -> Results? {
 fn find(db: State, caller: Member, number: Int) -> Results? {
   meeting = access.meeting_of(db, caller, number)
   count = try meeting.count
-  ranked = placings(db, caller, count.ranking)
-  last_place = meeting.agenda().size
+  chosen = meeting.agenda()
   Results {
     number,
     stage: meeting.stage,
     closed_at: count.closed_at,
     voters: count.voters,
-    agenda: ranked.filter(it => it.place <= last_place),
-    left_over: ranked.filter(it => it.place > last_place),
+    agenda: placings(db, caller, chosen, 1),
+    left_over: placings(db, caller, meeting.left_over(), chosen.size + 1),
   }
 }
 
-fn placings(db: State, caller: Member, ranking: [Standing]) -> List<Placing> {
+fn placings(db: State, caller: Member, standings: [Standing], first_place: Int) -> List<Placing> {
+  claim lists(result, db, caller.team_id, standings)
+
   var found = List<Placing>()
-  for index, standing in ranking {
+  for index, standing in standings {
     // A topic that never got a vote may have been withdrawn since.
     saved = access.find_topic(db, caller, standing.topic) else continue
     found.push(Placing {
-      place: index + 1,
+      place: first_place + index,
       topic: topics.card(db, caller, standing.topic, saved),
       carried: standing.carried,
       added: standing.added,
@@ -59,4 +70,20 @@ fn placings(db: State, caller: Member, ranking: [Standing]) -> List<Placing> {
   }
 
   found
+}
+
+// The screens get the two lists that agenda.nobody_is_passed_over is about, cut where the plan
+// says.
+spec fn shows_result(shown: Results, db: State, team_id: Str, number: Int) -> Bool {
+  meeting = db.meetings.row((team_id, number)) else return false
+  count = meeting.count else return false
+  room = Size.of(meeting.plan.slots + meeting.extra_slots) else return false
+  lists(shown.agenda, db, team_id, agenda.chosen(count.ranking, room))
+    and lists(shown.left_over, db, team_id, agenda.left_over(count.ranking, room))
+}
+
+// Each topic that hasn't been withdrawn is there, in order and with its total.
+spec fn lists(shown: [Placing], db: State, team_id: Str, standings: [Standing]) -> Bool {
+  kept = standings.filter(it => db.topics.row((team_id, it.topic)) is not none)
+  shown.map(it => (it.topic.number, it.total)) == kept.map(it => (it.topic, it.carried + it.added))
 }

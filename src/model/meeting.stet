@@ -23,7 +23,17 @@ pub fn Meeting.agenda(self) -> List<Standing> {
   agenda.chosen(counted.ranking, @plan.slots + @extra_slots)
 }
 
+pub fn Meeting.left_over(self) -> List<Standing> {
+  counted = @count else return []
+  agenda.left_over(counted.ranking, @plan.slots + @extra_slots)
+}
+
 pub fn Meeting.has_on_agenda(self, topic: Int) -> Bool {
+  claim result
+    == (@count is some(counted) and any place in 0..counted.ranking.size {
+      place < @plan.slots + @extra_slots and counted.ranking[place].topic == topic
+    })
+
   @agenda().any(standing => standing.topic == topic)
 }
 
