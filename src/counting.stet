@@ -76,6 +76,9 @@ fn discard_ballots(edit db: State, team_id: Str, meeting: Int) {
       or (key.0 == team_id and key.1 == meeting and db.ballots.row(key) is none)
   }
 
+  claim every voter_id: Text { db.ballots.row((team_id, meeting, voter_id)) is none }
+  claim db.ballots.count_under((team_id, meeting)) == 0
+
   for (_, _, voter_id) in db.ballots.keys_in(:under((team_id, meeting))) {
     db.ballots.remove((team_id, meeting, voter_id))
   }

@@ -2,10 +2,10 @@
 // rows when a new release starts.
 part of state
 
-// The tests below look at the rows that changed. This says the same of all the rows, and rules.stet
-// has it proved of every change.
+// The tests below look at the rows that changed. This is about all the rows, and rules.stet has
+// every change prove that it stays true.
 pub spec fn State.is_valid(self) -> Bool {
-  @has_one_open_meeting_each() and @has_counted_its_topics()
+  @has_one_open_meeting_each() and @has_counted_its_topics() and @can_count_every_vote()
 }
 
 pub proof fn new_state_is_valid() { claim State {}.is_valid() }
@@ -62,5 +62,31 @@ fn topics_are_counted(before: State, after: State) -> Bool {
     and after.teams.all_changes(before.teams, (_, old_team, new_team) => {
       was = old_team else return true
       new_team is some(team) and team.topics_posted >= was.topics_posted
+    })
+}
+
+// ## Ballots
+
+// A vote would be lost if its meeting had been counted, or if its topic weren't waiting.
+spec fn State.can_count_every_vote(self) -> Bool {
+  every key: (Text, Int, Text) {
+    if @ballots.row(key) is some(stored) {
+      stored.owner == key.2
+        and @meetings.row((key.0, key.1))?.stage == :voting
+        and every pick in ballot_box.picks_of(self, key.0, key.1, key.2) {
+          @topics.row((key.0, pick)) is some(topic) and topic.discussed_in is none
+        }
+    }
+  }
+}
+
+fn ballots_await_the_count(before: State, after: State) -> Bool {
+  after.ballots.all_changes(before.ballots, ((team_id, number, voter_id), _, new_ballot) => {
+    stored = new_ballot else return true
+    stored.owner == voter_id and after.is_voting(team_id, number)
+  })
+    and after.meetings.all_changes(before.meetings, ((team_id, number), _, _) => {
+      not closes_voting(before, after, team_id, number)
+        or after.ballots.count_under((team_id, number)) == 0
     })
 }

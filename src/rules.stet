@@ -152,6 +152,12 @@ pub State is saved_state.Stored {
       topics_are_counted(before, after),
     )
     proved require kept_topic_count
+
+    kept_ballot_box = checks.keeps_rule(
+      "a ballot is its voter's, and is only kept until the count",
+      ballots_await_the_count(before, after),
+    )
+    proved require kept_ballot_box
   }
 }
 

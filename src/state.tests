@@ -341,3 +341,15 @@ test "a meeting that's under way keeps its plan and its topics" {
   expect broken(before, "ann", db => edit_meeting(edit db, it => { it.plan.slots = 1 })) == rule
   expect broken(before, "ann", db => db.topics.remove(("t", 2))) == rule
 }
+
+test "a ballot is its voter's, and is only kept until the count" {
+  rule = "a ballot is its voter's, and is only kept until the count"
+  open_to_ann = Private("ann", Ballot { picks: [1] })
+  expect broken(sample(), "bo", db => db.ballots.put(("t", 1, "bo"), open_to_ann)) == rule
+  left_behind = broken(sample(), "ann", db => {
+    close_voting(edit db)
+    cast(edit db, "cy", [1, 1])
+  })
+
+  expect left_behind == rule
+}

@@ -53,6 +53,10 @@ pub fn Ballot.with_votes(self, topic: Int, count: VoteCount, allowance: Allowanc
     }
   }
 
+  claim if result is some(changed) {
+    every pick in changed.picks { pick == topic or @picks.has(pick) }
+  }
+
   picks = @picks.filter(pick => pick != topic) + List.filled(count, topic)
   if picks.size <= allowance { Ballot { picks } } else { none }
 }
