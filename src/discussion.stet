@@ -24,6 +24,8 @@ export mutation set_discussed(
   topic: Int,
   is_discussed: Bool,
 ) {
+  claim db.topics.differs_only_at((old db).topics, (team_id, topic))
+
   caller = access.facilitator(db, user, team_id)
   if not under_way(db, caller, meeting).has_on_agenda(topic) {
     fail calls.invalid("That topic isn't on the agenda.")
@@ -70,6 +72,9 @@ export mutation finish(
   meeting: Int,
   ticked: Seen<List<Int>>,
 ) {
+  // A topic that time ran out on keeps its votes.
+  claim identical(db.topics, (old db).topics)
+
   caller = access.facilitator(db, user, team_id)
   saved = under_way(db, caller, meeting)
   on_agenda = saved.agenda().map(standing => standing.topic)

@@ -27,6 +27,8 @@ export mutation set_plan(
   number: Int,
   change: Edit<Plan>,
 ) -> Plan {
+  claim if succeeds { db.meetings.row((team_id, number))?.plan == result }
+
   saved = open_for_voting(db, access.facilitator(db, user, team_id), number)
   plan = change.over(saved.plan)
 
@@ -48,6 +50,12 @@ export mutation close_voting(
   number: Int,
   seen: Seen<Plan>,
 ) {
+  claim if succeeds {
+    db.meetings.row((team_id, number)) is some(closed)
+      and closed.stage is :discussing
+      and closed.plan == seen.value
+  }
+
   saved = open_for_voting(db, access.facilitator(db, user, team_id), number)
   seen.check_unchanged(saved.plan)
   count = counting.count_votes(edit db, team_id, number, now)

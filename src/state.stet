@@ -63,6 +63,9 @@ pub fn State.is_facilitator(self, team_id: Str, user_id: Str) -> Bool {
 }
 
 pub fn State.facilitator_count(self, team_id: Str) -> Int {
+  claim (result > 0)
+    == any user_id: Text { @memberships.row((team_id, user_id))?.role == :facilitator }
+
   @memberships.count_by(it => it.facilitated_team, team_id)
 }
 

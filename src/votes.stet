@@ -37,6 +37,24 @@ export mutation place(
   title: Seen<Text>,
   count: VoteCount,
 ) {
+  spec picks_before = ballot_box.picks_of(old db, team_id, meeting, user.id)
+  spec is_allowed = (old db).is_member(team_id, user.id)
+    and (old db).topics.row((team_id, topic)) is some(chosen)
+    and chosen.discussed_in is none
+    and chosen.wording.title == title.value
+    and (old db).meetings.row((team_id, meeting)) is some(open)
+    and open.stage is :voting
+    and picks_before.count(pick => pick != topic) + count <= open.plan.allowance
+
+  // A server that refused or dropped every vote would keep all the rules, but not these.
+  claim if (old db).is_valid() { succeeds == is_allowed }
+  claim if (old db).is_valid() and succeeds {
+    every number: Int {
+      ballot_box.picks_of(db, team_id, meeting, user.id).count(pick => pick == number)
+        == if number == topic { count } else { picks_before.count(pick => pick == number) }
+    }
+  }
+
   caller = access.member(db, user, team_id)
   saved = meetings.open_for_voting(db, caller, meeting)
   title.check_unchanged(access.waiting_topic(db, caller, topic).wording.title)
@@ -44,10 +62,14 @@ export mutation place(
   ballot = ballot_box.own_ballot(db, caller, meeting).with_votes(topic, count, saved.plan.allowance)
     else fail calls.invalid("You don't have enough votes left. Take one back first.")
 
+  spec cast = ballot
+
   // An empty ballot isn't kept, so that it doesn't count toward the turnout.
   if ballot.picks.is_empty() {
     db.ballots.remove((team_id, meeting, user.id))
   } else {
     db.ballots.put((team_id, meeting, user.id), Private(user.id, ballot))
   }
+
+  prove ballot_box.picks_of(db, team_id, meeting, user.id) == cast.picks
 }
