@@ -1,17 +1,20 @@
-// Proofs that the board doesn't give away how anyone else has voted, or whose name is left off a
-// topic. Each makes a call, swaps the secret for another, makes the call again, and gets the same
-// answer. Nothing calls them.
+// Proofs that the board doesn't give away how anyone else has voted, whose name is left off a
+// topic, or anything to an outsider. Most make a call, swap the secret for another, make the call
+// again, and get the same answer. Nothing calls them.
 import calls { Edit, Seen }
 import server/backend { User }
 import server/private_rows { Private }
 import server/store
 import ./access { Member }
+import ./action_items
 import ./history
 import ./meetings
 import ./model/meeting { Ballot, Plan, VoteCount }
 import ./model/topic { Topic, Wording }
 import ./results
 import ./state { State }
+import ./teammates
+import ./teams
 import ./topics
 import ./votes
 
@@ -197,4 +200,25 @@ pub fn card_keeps_secret(
   real = topics.card(db, caller, number, saved)
   swapped = topics.card(db, caller, number, Topic { ..saved, author_id })
   proof_only(identical(real, swapped))
+}
+
+// ## Outsiders
+
+// That includes an applicant, a former member and an admin. List each new query about a team here.
+pub fn outsiders_are_refused(db: State, user: User, team_id: Text, meeting: Int) -> Bool
+    fails nothing {
+  spec role = db.memberships.row((team_id, user.id))?.role
+  proved require role != :member and role != :facilitator
+  claim result
+
+  answer(() => action_items.list(user, db, team_id)) is :refused(_)
+    and answer(() => history.of_team(user, db, team_id)) is :refused(_)
+    and answer(() => meetings.current(user, db, team_id)) is :refused(_)
+    and answer(() => results.current(user, db, team_id)) is :refused(_)
+    and answer(() => results.of_meeting(user, db, team_id, meeting)) is :refused(_)
+    and answer(() => teammates.list(user, db, team_id)) is :refused(_)
+    and answer(() => teams.one(user, db, team_id)) is :refused(_)
+    and answer(() => topics.waiting(user, db, team_id)) is :refused(_)
+    and answer(() => votes.mine(user, db, team_id)) is :refused(_)
+    and answer(() => votes.turnout(user, db, team_id)) is :refused(_)
 }

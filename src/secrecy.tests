@@ -27,7 +27,7 @@ test "while the voting is open, not even a facilitator or an admin can tell what
 }
 
 // The test above makes up its own writes, which can miss the ones that would give the secret away.
-test "a facilitator learns nothing of a ballot from which changes are refused" {
+test "a facilitator can't tell whose a ballot is, or what's in it, from which changes are refused" {
   set_time_limit(5m)
   two_worlds.run(play, worlds => {
     crew = Crew()
@@ -37,7 +37,7 @@ test "a facilitator learns nothing of a ballot from which changes are refused" {
       owner: crew.cy,
       outsiders: [crew.ann],
       () => crew.cy.post_call(one_for_a),
-      () => crew.cy.post_call(four_for_b),
+      () => crew.bo.post_call(four_for_b),
     )
 
     for allowance in reverse 1..=6 { _ = crew.ann.post_call(crew.planning(Plan { allowance })) }
@@ -81,6 +81,25 @@ test "not even a facilitator can tell who posted a topic with their name left of
     )
 
     crew.ann.send(crew.closing())
+  })
+}
+
+test "editing an unsigned topic, removing a suspect and withdrawing it don't tell whose it is" {
+  set_time_limit(5m)
+  two_worlds.run(play, worlds => {
+    crew = Crew()
+    posting = Server.topics.post(crew.id, Wording { title: "Ann talks too much" }, true)
+    _ = worlds.secretly_either(
+      owner: crew.cy,
+      outsiders: [crew.ann],
+      () => crew.cy.post_call(posting),
+      () => crew.bo.post_call(posting),
+    )
+
+    _ = crew.cy.send(Server.topics.waiting(crew.id))
+    _ = crew.ann.send(crew.rewording(1, Wording { title: "Airtime" }))
+    crew.ann.send(Server.teammates.remove(crew.id, crew.teammate("bo")))
+    crew.ann.send(crew.withdrawing(1))
   })
 }
 

@@ -54,6 +54,20 @@ test "only a facilitator removes people, and not from a screen that's out of dat
   })
 }
 
+test "a facilitator who has been demoted or removed can't give themselves the role back" {
+  play(() => {
+    crew = Crew()
+    crew.ann.send(crew.giving_role("bo", :facilitator))
+    crew.ann.send(crew.giving_role("bo", :member))
+    promoting = crew.giving_role("bo", :facilitator)
+    expect refusal(crew.bo, promoting) == only_facilitators
+
+    crew.ann.send(promoting)
+    crew.ann.send(Server.teammates.remove(crew.id, crew.teammate("bo")))
+    expect refusal(crew.bo, promoting) == only_members
+  })
+}
+
 const needs_facilitator = "A team needs a facilitator. Make someone else one first."
 
 test "the last facilitator can't leave or step down" {
