@@ -67,6 +67,21 @@ test "only the topic that's next in line can be added, and only then ticked" {
   })
 }
 
+test "with time to spare, topics are added one after another" {
+  play(() => {
+    crew = Crew()
+    crew.plan(Plan { slots: 1 })
+    crew.post(["A", "B", "C", "D"])
+    crew.ann.send(crew.closing())
+    for topic in [2, 3] {
+      crew.ann.send(Server.discussion.take_next(crew.id, 1, topic))
+    }
+
+    expect crew.agenda() == [(1, 0), (2, 0), (3, 0)]
+    expect crew.results().left_over.map(it => (it.place, it.topic.number)) == [(4, 4)]
+  })
+}
+
 test "a screen that's out of date can't finish a meeting, or act on the next one" {
   play(() => {
     crew = Crew()
