@@ -6,7 +6,7 @@ The brief doesn't settle these. Each says what the app does for now.
 - **Is a topic "discussed" just because it made the agenda?** No. The facilitator ticks off what the team got to, and a topic that time ran out on keeps its votes.
 - **Can a topic with no votes make the agenda?** Yes, if there's room after every topic that has some.
 - **Should running totals show during the voting?** No. A total that jumps as a colleague clicks shows who voted for what, so new votes are sealed until the voting closes.
-- **What about a very small vote?** If only two people vote, each can subtract their own votes from the totals. No screen can prevent that and still show totals. The turnout is a count with no names.
+- **What about a very small vote?** If only one person votes, the totals are their ballot, and if two do, each can subtract their own votes from the totals. No screen can prevent that and still show totals. The turnout is a count with no names.
 - **Can a topic with no votes be retitled or withdrawn once people have started voting?** No. If only the topics with sealed votes were refused, a facilitator could try each one and read off a ballot. So while the turnout is above zero, every topic stays as it is, even one that has just been posted. One that gets no votes can be retitled once the voting closes, and withdrawn between that meeting's finish and the next one's first vote.
 - **Can the allowance be lowered once people have started voting?** No, not even to undo a raise. Refusing only a cut that someone has exceeded would tell how many votes they've placed.
 - **Can a stale or unkind topic be taken down once it has votes?** No, since only a discussed topic loses its votes. The facilitator can edit its details, but not its title.
@@ -19,7 +19,7 @@ The brief doesn't settle these. Each says what the app does for now.
 - A **member** sees their team's topics, agendas, history and actions. They post topics, edit or withdraw their own, place their own votes, take notes and keep the list of actions.
 - A **facilitator** is a member who also plans the meeting, closes the voting, ticks off what was discussed, finishes the meeting, edits or withdraws anyone's topic, renames the team, and decides who is in it. They have no more votes than anyone else, and see no more of them.
 - **Staff and admins** look after accounts. That doesn't let them see inside a team, or let anyone into one.
-- A team always has a facilitator.
+- A team always has a facilitator, and one meeting at a time.
 
 ### Votes
 - Nobody spends more than their allowance for a meeting.
@@ -29,10 +29,14 @@ The brief doesn't settle these. Each says what the app does for now.
 - A topic that's left over carries all its votes into the next meeting, where new votes are added on top.
 - Only a discussed topic loses its votes. So a topic that has votes can't be withdrawn, or be given another title.
 
+### Topics
+- A topic's wait starts when it's posted, and nothing restarts it.
+- Its author never changes, and a name that's left off is never shown, even to a facilitator.
+
 ### The agenda
 - The agenda takes the highest totals, as many as the facilitator says will fit.
 - The older topic wins a tie.
-- Once the voting has closed, nobody can change the totals or the order.
+- Once the voting has closed, nobody can change the totals, the order or the plan, and the agenda can only grow.
 - Only a topic on the agenda can be marked as discussed.
 - A finished meeting's agenda, totals and ticks never change.
 
@@ -46,7 +50,6 @@ The brief doesn't settle these. Each says what the app does for now.
 - A discussed topic leaves the board for good, and only its notes can still be edited. To raise it again, post a new one.
 - A withdrawn topic also goes from the records of earlier meetings.
 - A topic's wait is counted in days on the reader's calendar, in whole weeks from the 14th day, and in meetings. It's highlighted after three meetings.
-- A name that's left off a topic is hidden from facilitators too.
 - When someone leaves a team, their topics and votes stay, and their actions show no owner. If they come back, they have the same ballot, and not a new allowance.
 - A team can have several facilitators. The last one can't leave or step down, and a team can't be deleted.
 - A disabled account leaves its teams. If it was a team's only facilitator, the longest-standing member takes over, and if there's no other member, it stays.

@@ -8,25 +8,32 @@ A retrospective board with a memory. Members post topics and spend a few votes o
 
 It needs no settings. Create an account (the mailed code is printed in the terminal), start a team, and share the link on its Members screen.
 
-NOTES.md has the rules and the open questions. In the code, start with src/model/ for the data, src/rules.stet for what every change has to follow, and src/access.stet for who may see what. The page is in site/src/.
+NOTES.md has the rules and the open questions. In the code, start with src/model/ for the data, src/rules.stet and src/invariants.stet for what every change has to follow, and src/access.stet for who may see what. The page is in site/src/.
 
 ## What's proved, and what's only tested
 
 | Proved | Only tested |
 |-|-|
-| No mutation saves a ballot with more votes than the allowance. The check on a vote refuses it exactly when it would overspend | That an accepted vote is saved, and finding the ballots that stop an allowance from being lowered |
-| Only you change your ballot, and only while the voting is open, apart from its removal at the count | That the count removes every ballot |
-| Closing the voting ranks each waiting topic once, by its carried and new votes, with the older first in a tie, and saves that sum as its total | Adding up a topic's new votes from the ballots, and numbering topics in the order that they're posted |
-| The top of a ranking fills the agenda, and nothing that's left out beats anything that's in | That a meeting asks for the planned number of topics, and that the screens get that list |
-| Only a discussed topic loses its counted votes. Only a facilitator ticks one off, on the agenda of a meeting that's under way | |
-| A topic that's found to have votes isn't withdrawn or retitled | Finding its votes |
-| A vote's result never changes, and nor does a finished meeting | |
-| Only a facilitator runs a meeting or lets someone in, and only they or its author edit a topic | That outsiders can't read a team's data |
-| The list of topics, the turnout and your own votes don't depend on what's in anyone else's ballot | That no other query shows who voted for what, or who left their name off a topic |
+| No mutation saves a ballot with more votes than the allowance, or lowers the allowance below a ballot. A team has one meeting open at a time, so nobody gets two allowances for one | That the allowance can't be lowered at all once anyone has voted |
+| A member's vote is accepted exactly when the voting is open, the topic is waiting under the title that they saw, and they have the votes left. It's saved as placed, and their other votes stay | That any other valid request is accepted |
+| Only you change your ballot, and only while the voting is open. It names only waiting topics, and the count removes it | |
+| Closing the voting ranks each waiting topic once, by its carried votes plus those in that meeting's ballots, and saves that sum as its total. The one that was posted first wins a tie | |
+| The results list the top of that ranking as the agenda, as many as were planned or added since, and the rest as left over, each with its total. So nothing that's left out beats anything that's in. They omit only a topic that has been withdrawn since | The place numbers, showing a total as carried and new votes, and the history's figures |
+| Only a discussed topic loses its counted votes. Only a facilitator ticks one off, on the agenda of a meeting that's under way | That a tick is saved |
+| A topic isn't withdrawn or retitled if it has votes, even sealed ones, or has been discussed | |
+| A topic's saved wait starts when it's posted, and never restarts. Its author, and whether their name is left off, never change | Showing that wait in days, weeks and meetings |
+| Once the voting closes, the ranking and the plan never change. The agenda can only grow while the meeting is under way, and its ticks are fixed when it finishes | That the agenda grows by just the topic that's next in line |
+| Only a facilitator runs a meeting, renames the team or lets someone in. Only they or its author reword or withdraw a topic, and only members write notes or actions | |
+| The ten queries that show a team's data refuse anyone who isn't in it | That no other route shows that data, and that only facilitators see applicants and email addresses |
+| The list of topics, the results and the history don't depend on the sealed ballots. Seeing and placing your votes depends only on your own. The turnout, and the answers to rewording, withdrawing and planning, depend only on how many there are | That no other route tells who has voted, and that the count passes on nothing but totals |
+| An unsigned topic's card is the same whoever posted it, except to its author | That nothing else tells who that was |
 
-That a team has a facilitator is checked on every call that could leave it without one. The compiler checks that only src/ballot_box.stet and the rules look inside a ballot. Nothing about the page is proved. The tests read its figures back, compare whole seasons of meetings with a plain model, and try races, stale screens, lost replies and crashes.
+- **Where the proofs stop.** They cover every mutation, starting from an empty store, and trust Stet's store. They say nothing of timing, or of a call that panics, which saves nothing. Those about secrets cover only the calls that src/secrecy.stet lists.
+- **Checked by the compiler.** A ballot is only opened for its owner, by closing the voting, or by the rules. So a query or a refusal that adds up sealed votes by itself doesn't compile. No change may skip its proof.
+- **Checked at run time.** That a team has a facilitator is checked on every call that could leave it without one. Rows that an earlier release saved are checked at the start, for the order of meetings, the numbers of topics, and each ballot's owner and meeting, but not for what's in a ballot.
+- **Nothing about the page is proved.** The tests read its figures back, compare whole seasons of meetings with a plain model, and try races, stale screens, lost replies and crashes.
 
-Votes and unsigned topics are hidden from the screens, and not from whoever runs the server, whose files record who made each change.
+Votes and unsigned topics are hidden from the screens, and not from whoever runs the server, whose files record who made each change. The totals of a very small vote can give a ballot away too, as NOTES.md explains.
 
 ## Accounts
 Anyone can create an account, unless share/joining.stet says otherwise. Staff can invite and disable people. Admins also give those roles, and can demote or disable each other.
