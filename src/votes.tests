@@ -180,6 +180,19 @@ test "a member can hide their own votes before sharing their screen" with test_t
   })
 }
 
+test "votes that are hidden for screen sharing stay hidden after a reload" with test_tabs {
+  play(() => {
+    crew = Crew()
+    crew.post(["A"])
+    bo = crew.board(crew.bo)
+    bo.click("Vote for A")
+    expect bo.is_visible("1 of yours")
+    bo.click("Hide my votes for screen sharing")
+    bo.reload()
+    expect not bo.is_visible("1 of yours")
+  })
+}
+
 test "the board shows what each topic has carried, and how long it has waited" with test_tabs {
   play(() => {
     crew = Crew()
