@@ -43,6 +43,7 @@ The brief doesn't settle these. Each says what the app does for now.
 ## Other rules
 - A new team's plan has room for 3 topics, and 5 votes each. A facilitator can choose up to 50 topics and 20 votes, and the next meeting starts with the same numbers.
 - You can put all your votes on one topic, even your own. Votes that you don't spend are lost.
+- You can hide your own votes to share your screen. A new tab starts with your latest choice, and only its own switch changes that, until you sign out.
 - A meeting's date is only shown. The voting stays open until a facilitator closes it, which needs at least one topic and can't be undone.
 - With time to spare, a facilitator can add the topic that's next in line to the agenda. That doesn't change the next meeting's plan.
 - A tick can be undone until the meeting finishes. Finishing opens the next meeting's voting.

@@ -4,12 +4,10 @@ import icons { Icon }
 import ../../src/meetings { CurrentMeeting }
 import ../../src/topics { TopicCard }
 import ../../src/votes { Turnout }
+import ./screen_sharing
 import ./topic_parts { votes_text }
 import ./topic_row { TopicRow }
 import ./vote_dots { CarriedDots, Dots }
-
-// For someone who is about to share their screen.
-var hides_my_votes = false
 
 // `saved_picks` has a topic's number once for each of the user's votes on it.
 pub view VotingBoard(
@@ -28,6 +26,7 @@ pub view VotingBoard(
     latest?.args.count else saved_picks.count(pick => pick == topic)
   }
 
+  live sharing = screen_sharing.choice()
   live left = max(0, meeting.plan.allowance - waiting.sum(topic => my_votes(topic.number)))
   live carried_over = waiting
     .filter(topic => not topic.tallies.is_empty())
@@ -54,6 +53,7 @@ pub view VotingBoard(
                 topic={topic}
                 mine={my_votes(topic.number)}
                 left={@left}
+                is_hidden={@sharing.hides_votes}
               />
             </TopicRow>
           }
@@ -61,7 +61,7 @@ pub view VotingBoard(
       }
     </div>
     <aside class="stack">
-      <Allowance allowance={meeting.plan.allowance} left={@left}/>
+      <Allowance allowance={meeting.plan.allowance} left={@left} is_hidden={@sharing.hides_votes}/>
       <div class="card stack turnout">
         <h2>"{turnout.voters} of {turnout.members} voted so far"</h2>
         <progress aria-label="Turnout" max={turnout.members} value={turnout.voters}></progress>
@@ -69,7 +69,12 @@ pub view VotingBoard(
           "New votes are sealed until the voting closes. Then they're added to what each topic has carried, and the highest totals make the agenda. The older topic wins a tie."
         </p>
         <label>
-          <input type="checkbox" role="switch" checked={edit @hides_my_votes}/>
+          <input
+            type="checkbox"
+            role="switch"
+            checked={@sharing.hides_votes}
+            on.change={@sharing.set(checked)}
+          />
           "Hide my votes for screen sharing"
         </label>
       </div>
@@ -77,9 +82,9 @@ pub view VotingBoard(
   </div>
 }
 
-view Allowance(allowance: Int, left: Int) {
+view Allowance(allowance: Int, left: Int, is_hidden: Bool) {
   <div class="card allowance">
-    if @hides_my_votes {
+    if is_hidden {
       <h2>"Your votes are hidden"</h2>
     } else {
       <h2 aria-live="polite">"You have {left} of {votes_text(allowance)} left"</h2>
@@ -91,7 +96,7 @@ view Allowance(allowance: Int, left: Int) {
   </div>
 }
 
-view VoteBar(team_id: Text, meeting: Int, topic: TopicCard, mine: Int, left: Int) {
+view VoteBar(team_id: Text, meeting: Int, topic: TopicCard, mine: Int, left: Int, is_hidden: Bool) {
   live title: Text = topic.wording.title
   live decision = calls.deciding_on(@title)
   live carried = topic.tallies.sum()
@@ -102,12 +107,12 @@ view VoteBar(team_id: Text, meeting: Int, topic: TopicCard, mine: Int, left: Int
       if not topic.tallies.is_empty() {
         <span class="carried">"{votes_text(@carried)} carried"</span>
       }
-      if mine > 0 and not @hides_my_votes {
+      if mine > 0 and not is_hidden {
         <Dots count={mine} tone={:mine} aria-hidden="true"/>
         <span>"{mine} of yours"</span>
       }
     </div>
-    if not @hides_my_votes {
+    if not is_hidden {
       <div class="stepper" class.used={mine > 0}>
         <button
           class="ghost icon"
