@@ -1,0 +1,26 @@
+#!/usr/bin/env node
+// Floods a board with the largest topics that are accepted, and then holds its retro.
+import assert from "node:assert/strict"
+import { call, send, visit, withTeam } from "./server.mjs"
+
+// Each character takes four bytes, so this many topics wouldn't fit in one change to the store.
+const flood = 6_000
+const wording = { title: "😀".repeat(120), details: "😀".repeat(1_000) }
+const notes = "😀".repeat(2_000)
+
+await withTeam(async team_id => {
+  let posted = 0
+  while (posted < flood && (await send("topics/post", { team_id, wording, hides_author: true })).ok) {
+    await call("discussion/write_notes", { team_id, topic: ++posted, change: { was: "", now: notes } })
+  }
+
+  await call("votes/place", { team_id, meeting: 1, topic: posted, title: wording.title, count: 1 })
+  await call("meetings/close_voting", { team_id, number: 1, seen: {} })
+  const { agenda, left_over } = await call("results/current", { team_id })
+  assert.deepEqual(agenda.map(placing => placing.topic.number), [posted, 1, 2])
+  assert.equal(left_over.length, posted - 3)
+
+  await visit(`/teams/${team_id}`)
+  await call("discussion/finish", { team_id, meeting: 1, ticked: [] })
+  await call("topics/withdraw", { team_id, number: 1, seen: wording })
+})
