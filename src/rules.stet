@@ -98,6 +98,12 @@ pub State is saved_state.Stored {
     )
     proved require kept_numbers
 
+    kept_room = tx.keeps_rule(
+      "a board holds no more topics than can be counted",
+      boards_have_room(before, after),
+    )
+    proved require kept_room
+
     kept_starts = tx.keeps_rule(
       "a topic's wait starts when it's posted",
       waits_start_now(before, after, tx.now),
@@ -208,6 +214,12 @@ fn numbers_are_new(before: State, after: State) -> Bool {
   after.topics.all_changes(before.topics, ((team_id, number), old_topic, _) => {
     old_topic is not none
       or (before.teams.get(team_id) is some(team) and number > team.topics_posted)
+  })
+}
+
+fn boards_have_room(before: State, after: State) -> Bool {
+  after.topics.all_changes(before.topics, ((team_id, _), old_topic, _) => {
+    old_topic is not none or after.board_size(team_id) <= board_capacity
   })
 }
 

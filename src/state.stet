@@ -14,7 +14,7 @@ import ./model/action_item { ActionItem }
 import ./model/agenda
 import ./model/meeting { Ballot, Meeting }
 import ./model/team { Membership, MembershipIndexes, Team }
-import ./model/topic { Topic }
+import ./model/topic { board_capacity, Topic, TopicIndexes }
 import ./roles { Role }
 
 // A form shows the message that follows each `where`.
@@ -32,7 +32,7 @@ pub type State {
 
   // By team and number.
   pub meetings: store.Table<(Text, Int), Meeting> = store.Table(),
-  pub topics: store.Table<(Text, Int), Topic> = store.Table(),
+  pub topics: store.Table<(Text, Int), Topic, store.InMemory, TopicIndexes> = store.Table(),
 
   // By team, meeting and voter. Only ballot_box.stet can look inside one.
   pub ballots: store.Table<(Text, Int, Text), Private<Ballot>> = store.Table(),
@@ -102,6 +102,13 @@ pub fn State.waiting_topics(self, team_id: Str) -> List<(Int, Topic)> {
   }
 
   waiting
+}
+
+// A ticked topic keeps its place until its meeting finishes, since the tick can be undone.
+pub fn State.board_size(self, team_id: Str) -> Int {
+  meeting = @teams.get(team_id)?.meeting else return 0
+  @topics.count_by(it => it.waiting, team_id)
+    + @topics.count_by(it => it.discussed, (team_id, meeting))
 }
 
 // This is the turnout, which every member sees. So a refusal may depend on it, though not on what's

@@ -216,8 +216,8 @@ test "only a facilitator renames a team, and nobody deletes one" {
 }
 
 fn post(edit db: State, topic: Topic) {
-  db.topics.put(("t", 3), topic)
-  edit_team(edit db, it => { it.topics_posted = 3 })
+  edit_team(edit db, it => { it.topics_posted += 1 })
+  db.topics.put(("t", db.teams.get("t")?.topics_posted else panic("no team")), topic)
 }
 
 test "a new topic is numbered after every earlier one" {
@@ -232,6 +232,20 @@ test "a team counts every topic that it has had" {
   rule = "a team counts every topic that it has had"
   expect broken(sample(), "bo", db => db.topics.put(("t", 3), topic_by("bo"))) == rule
   expect broken(sample(), "ann", db => edit_team(edit db, it => { it.topics_posted = 1 })) == rule
+}
+
+test "a board holds no more topics than can be counted" {
+  rule = "a board holds no more topics than can be counted"
+  late = Topic { ..topic_by("bo"), first_meeting: 2 }
+  var before = under_way()
+  for _ in 3..2_000 { post(edit before, late) }
+  expect broken(before, "bo", db => post(edit db, late)) is none
+  post(edit before, late)
+  expect broken(before, "bo", db => post(edit db, late)) == rule
+  tick(edit before, 1, 1)
+  expect broken(before, "bo", db => post(edit db, late)) == rule
+  finish(edit before)
+  expect broken(before, "bo", db => post(edit db, late)) is none
 }
 
 test "a topic's wait starts when it's posted" {

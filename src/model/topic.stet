@@ -1,4 +1,5 @@
 // Something that a member would like the team to talk about.
+import server/store
 
 pub type Title = Text
   where not it.is_blank() and it.char_count() <= 120, "Enter a topic of up to 120 characters."
@@ -24,4 +25,20 @@ pub data Topic {
 // This leaves out any votes that are still sealed.
 pub fn Topic.votes(self) -> Size {
   if @discussed_in is none { @tallies.sum() } else { 0 }
+}
+
+// Closing the voting rewrites every topic on a team's board in one change, which the store limits
+// to 64 MiB. This many take about 25 MB, if they all have the longest words and notes.
+pub const board_capacity = 2_000
+
+// By team, and by team and meeting.
+pub data TopicIndexes { waiting: store.Index<Text>, discussed: store.Index<(Text, Int)> }
+
+pub TopicIndexes is store.Indexes<(Text, Int), Topic> {
+  fn add_keys(edit self, key: (Text, Int), topic: Topic) {
+    match topic.discussed_in {
+      none => @waiting.add(key.0)
+      some(meeting) => @discussed.add((key.0, meeting))
+    }
+  }
 }
