@@ -32,6 +32,7 @@ The brief doesn't settle these. Each says what the app does for now.
 ### Topics
 - A topic's wait starts when it's posted, and nothing restarts it.
 - Its author never changes, and a name that's left off is never shown, even to a facilitator.
+- A team's board holds at most 2,000 topics, so that its votes can be counted. A ticked topic keeps its place until its meeting finishes.
 
 ### The agenda
 - The agenda takes the highest totals, as many as the facilitator says will fit.

@@ -5,7 +5,7 @@
 import calls { Edit, Seen }
 import server/backend { Now, User }
 import ./access
-import ./model/topic { Notes, Topic, Wording }
+import ./model/topic { board_capacity, Notes, Topic, Wording }
 import ./state { State }
 
 // `author` is none if they left their name off.
@@ -68,6 +68,10 @@ export mutation post(
   team.topics_posted += 1
   db.topics.insert((team_id, team.topics_posted), topic)
   db.teams.put(team_id, team)
+  if db.board_size(team_id) > board_capacity {
+    fail calls.invalid("The board is full. Some topics have to be discussed or withdrawn first.")
+  }
+
   team.topics_posted
 }
 

@@ -9,10 +9,14 @@ const wording = { title: "😀".repeat(120), details: "😀".repeat(1_000) }
 const notes = "😀".repeat(2_000)
 
 await withTeam(async team_id => {
+  const post = () => send("topics/post", { team_id, wording, hides_author: true })
   let posted = 0
-  while (posted < flood && (await send("topics/post", { team_id, wording, hides_author: true })).ok) {
+  while (posted < flood && (await post()).ok) {
     await call("discussion/write_notes", { team_id, topic: ++posted, change: { was: "", now: notes } })
   }
+
+  assert.equal(posted, 2_000)
+  assert.match((await post()).body, /The board is full/)
 
   await call("votes/place", { team_id, meeting: 1, topic: posted, title: wording.title, count: 1 })
   await call("meetings/close_voting", { team_id, number: 1, seen: {} })
@@ -23,4 +27,5 @@ await withTeam(async team_id => {
   await visit(`/teams/${team_id}`)
   await call("discussion/finish", { team_id, meeting: 1, ticked: [] })
   await call("topics/withdraw", { team_id, number: 1, seen: wording })
+  assert.ok((await post()).ok)
 })
