@@ -99,6 +99,20 @@ test "if its only facilitator's account is disabled, the longest-standing member
   })
 }
 
+test "someone who asked first, but was let in last, doesn't take over" {
+  play(() => {
+    crew = Crew()
+    for person in [copy crew.bo, copy crew.cy] { person.send(Server.teammates.leave(crew.id)) }
+    crew.bo.send(Server.teammates.ask_to_join(crew.id))
+    crew.let_in(crew.cy, "cy")
+    wait(72h)
+    crew.ann.send(crew.giving_role("bo", :member))
+    signed_in("admin").send(Server.people.set_disabled(crew.teammate("ann").value.id, true))
+    expect crew.cy.send(Server.teammates.list(crew.id)).map(it => "{it.name}: {it.role.name}")
+      == ["cy: facilitator", "bo: member"]
+  })
+}
+
 test "an admin doesn't get into a team by asking to join and disabling everyone in it" {
   play(() => {
     (crew, admin) = (Crew(), signed_in("admin"))
