@@ -27,6 +27,12 @@ pub State is saved_state.Stored {
     )
     proved require kept_roles
 
+    kept_seniority = tx.keeps_rule(
+      "someone's time in a team runs from when they were let in",
+      seniority_starts_on_entry(before, after, tx.now),
+    )
+    proved require kept_seniority
+
     kept_words = tx.keeps_rule(
       "only its author or a facilitator edits or withdraws a topic",
       words_are_the_authors(before, after, tx.user_id),
@@ -194,6 +200,16 @@ fn roles_come_from_facilitators(before: State, after: State, user_id: Str, is_st
     before.is_facilitator(team_id, user_id)
       or (member_id == user_id and (is_outside or not before.teams.has(team_id)))
       or (is_staff and (membership is none or before.is_member(team_id, member_id)))
+  })
+}
+
+fn seniority_starts_on_entry(before: State, after: State, now: Moment) -> Bool {
+  after.memberships.all_changes(before.memberships, (_, old_membership, new_membership) => {
+    membership = new_membership else return true
+    match old_membership {
+      some(was) if was.role != :applicant => membership.since == was.since
+      else => membership.since == now
+    }
   })
 }
 

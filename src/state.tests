@@ -89,6 +89,17 @@ test "only a facilitator decides who is in a team" {
   expect broken(sample(), "di", Role.admin.rank(), db => set_role(edit db, "di", :member)) == rule
 }
 
+test "someone's time in a team runs from when they were let in" {
+  rule = "someone's time in a team runs from when they were let in"
+  veteran = Membership { role: :member, email: "", since: Moment.epoch() - 24h }
+  var before = sample()
+  before.memberships.put(("t", "bo"), veteran)
+  before.memberships.put(("t", "di"), Membership { ..veteran, role: :applicant })
+  expect broken(before, "ann", db => set_role(edit db, "di", :member)) is none
+  expect broken(before, "ann", db => db.memberships.put(("t", "di"), veteran)) == rule
+  expect broken(before, "ann", db => set_role(edit db, "bo", :facilitator)) == rule
+}
+
 test "only its author or a facilitator edits or withdraws a topic" {
   rule = "only its author or a facilitator edits or withdraws a topic"
   expect broken(sample(), each("ann", "bo"), db => retitle(edit db, 2)) is none
