@@ -54,5 +54,5 @@ The brief doesn't settle these. Each says what the app does for now.
 - A topic's wait is counted in days on the reader's calendar, in whole weeks from the 14th day, and in meetings. It's highlighted after three meetings.
 - When someone leaves a team, their topics and votes stay, and their actions show no owner. If they come back, they have the same ballot, and not a new allowance.
 - A team can have several facilitators. The last one can't leave or step down, and a team can't be deleted.
-- A disabled account leaves its teams. If it was a team's only facilitator, the longest-standing member takes over, and if there's no other member, it stays.
+- A disabled account leaves its teams. If it was a team's only facilitator, the member who was let in first takes over, and if there's no other member, it stays.
 - Only facilitators see who is asking to join, and their teammates' email addresses.

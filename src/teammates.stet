@@ -1,7 +1,7 @@
 // Who is in a team. A team's link only lets someone ask to join, since each account that gets in
 // has an allowance of votes.
 import calls { Seen }
-import server/backend { Tx, User }
+import server/backend { Now, Tx, User }
 import ./access
 import ./account
 import ./model/team { Membership, TeamRole }
@@ -44,6 +44,7 @@ fn describe(db: State, user: User, id: Str, membership: Membership) -> Teammate 
 // Making an applicant a member lets them in.
 export mutation set_role(
   user: User,
+  now: Now,
   edit db: State,
   team_id: Text,
   seen: Seen<Teammate>,
@@ -52,7 +53,8 @@ export mutation set_role(
   id = seen.value.id
   membership = access.membership_of(db, access.facilitator(db, user, team_id), id)
   seen.check_unchanged(describe(db, user, id, membership))
-  db.memberships.put((team_id, id), Membership { ..membership, role })
+  since = if membership.role is :applicant { now } else { membership.since }
+  db.memberships.put((team_id, id), Membership { ..membership, role, since })
   check_has_facilitator(db, team_id)
 }
 
@@ -89,6 +91,10 @@ pub fn remove_everywhere(edit db: State, user_id: Str) {
         and (db.memberships.row(key) is none or (old db).is_member(key.0, key.1)))
   }
 
+  claim every key: (Text, Text) {
+    if db.memberships.row(key) is some(kept) { (old db).memberships.row(key)?.since == kept.since }
+  }
+
   keys = db.memberships.all_with_key(it => it.user, user_id).keys()
   for (team_id, _) in keys {
     invariant every key: (Text, Text) {
@@ -109,11 +115,23 @@ pub fn remove_everywhere(edit db: State, user_id: Str) {
 
 // Another facilitator if there is one, and otherwise the longest-standing member.
 fn successor(db: State, team_id: Str, user_id: Str) -> (Text, Membership)? {
-  claim if result is some((id, _)) { id != user_id and db.is_member(team_id, id) }
+  claim if result is some((id, chosen)) {
+    id != user_id
+      and identical(db.memberships.row((team_id, id)), some(chosen))
+      and chosen.role != :applicant
+  }
 
-  db.memberships.all()
-    .under(team_id)
-    .map(row => (row.key().1, row.value()))
-    .filter(entry => entry.0 != user_id and db.is_member(team_id, entry.0))
+  claim every id: Text {
+    if id != user_id
+        and db.memberships.row((team_id, id)) is some(other)
+        and other.role != :applicant {
+      result is some((_, chosen))
+        and (chosen.role is :facilitator or (other.role is :member and chosen.since <= other.since))
+    }
+  }
+
+  db.memberships.keys_in(:under(team_id))
+    .filter(key => key.1 != user_id and db.is_member(team_id, key.1))
+    .map(key => (copy key.1, db.memberships.get(key) else panic("its key was just listed")))
     .min_by(entry => (entry.1.role != :facilitator, entry.1.since))
 }

@@ -10,7 +10,8 @@ pub data Team { name: TeamName, meeting: Int = 1, topics_posted: Int = 0 }
 // An applicant has asked to join, and sees nothing of the team until a facilitator lets them in.
 pub type TeamRole = applicant | member | facilitator
 
-// Anyone can choose any name, so facilitators are shown the email address too.
+// Anyone can choose any name, so facilitators are shown the email address too. `since` is when they
+// were let in, or for an applicant, when they asked.
 pub data Membership { role: TeamRole, email: Text, since: Moment }
 
 pub data MembershipIndexes { user: store.Index<Text>, facilitated_team: store.Index<Text> }
