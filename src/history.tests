@@ -77,6 +77,19 @@ test "a topic that's withdrawn doesn't pull another onto an earlier agenda" {
   })
 }
 
+test "a topic's author can't erase a meeting's notes by withdrawing it" {
+  play(() => {
+    crew = Crew()
+    crew.post(["A"])
+    crew.hold_meeting()
+    _ = crew.cy.send(Server.discussion.write_notes(crew.id, 1, Edit.of("", "Retry once")))
+    bo = crew.board(crew.bo)
+    for button in ["Change A", "Withdraw", "Withdraw it"] { bo.click(button) }
+    record = crew.cy.open_tab("/teams/{crew.id}/history/1")
+    expect record.texts(css(".notes")) == ["Retry once"]
+  })
+}
+
 test "a new team's history says what will be there" {
   play(() => {
     crew = Crew()
