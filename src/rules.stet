@@ -134,6 +134,10 @@ pub State is saved_state.Stored {
     )
     proved require kept_record
 
+    kept_noted_topics =
+      tx.keeps_rule("a topic that has notes isn't withdrawn", noted_topics_stay(before, after))
+    proved require kept_noted_topics
+
     kept_stages = tx.keeps_rule(
       "a meeting begins with its voting, and then has the agenda that was planned",
       meetings_begin_as_planned(before, after),
@@ -262,6 +266,13 @@ fn origins_are_fixed(before: State, after: State) -> Bool {
 fn discussed_topics_stay(before: State, after: State) -> Bool {
   after.topics.all_changes(before.topics, (_, old_topic, new_topic) => {
     old_topic?.discussed_in is none or new_topic?.wording == old_topic?.wording
+  })
+}
+
+fn noted_topics_stay(before: State, after: State) -> Bool {
+  after.topics.all_changes(before.topics, (_, old_topic, new_topic) => {
+    was = old_topic else return true
+    new_topic is not none or was.notes.is_blank()
   })
 }
 

@@ -299,6 +299,13 @@ test "only its members change a team's topics, or their notes" {
   expect broken(before, "bo", db => retitle(edit db, 2)) == rule
 }
 
+test "a topic that has notes isn't withdrawn" {
+  var before = sample()
+  edit_topic(edit before, 2, it => { it.notes = "Retry once" })
+  expect broken(before, each("ann", "bo"), db => db.topics.remove(("t", 2)))
+    == "a topic that has notes isn't withdrawn"
+}
+
 test "a discussed topic isn't reworded or withdrawn, even if it had no votes" {
   rule = "a discussed topic isn't reworded or withdrawn"
   var before = sample()
