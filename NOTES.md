@@ -39,7 +39,7 @@ The brief doesn't settle these. Each says what the app does for now.
 - The older topic wins a tie.
 - Once the voting has closed, nobody can change the totals, the order or the plan, and the agenda can only grow.
 - Only a topic on the agenda can be marked as discussed.
-- A finished meeting's agenda, totals and ticks never change.
+- A finished meeting's order, totals and ticks never change. Its record loses a topic only if that's withdrawn, which takes having no votes, no tick and no notes.
 
 ## Other rules
 - A new team's plan has room for 3 topics, and 5 votes each. A facilitator can choose up to 50 topics and 20 votes, and the next meeting starts with the same numbers.
@@ -50,7 +50,7 @@ The brief doesn't settle these. Each says what the app does for now.
 - A tick can be undone until the meeting finishes. Finishing opens the next meeting's voting.
 - A topic that's posted during a meeting waits for the next one. One that was in that meeting's vote can't be withdrawn until it finishes.
 - A discussed topic leaves the board for good, and only its notes can still be edited. To raise it again, post a new one.
-- A withdrawn topic also goes from the records of earlier meetings.
+- To withdraw a topic that has notes, clear them first, in the record of a meeting that had it on the agenda.
 - A topic's wait is counted in days on the reader's calendar, in whole weeks from the 14th day, and in meetings. It's highlighted after three meetings.
 - When someone leaves a team, their topics and votes stay, and their actions show no owner. If they come back, they have the same ballot, and not a new allowance.
 - A team can have several facilitators. The last one can't leave or step down, and a team can't be deleted.

@@ -87,6 +87,13 @@ test "a topic's author can't erase a meeting's notes by withdrawing it" {
     for button in ["Change A", "Withdraw", "Withdraw it"] { bo.click(button) }
     record = crew.cy.open_tab("/teams/{crew.id}/history/1")
     expect record.texts(css(".notes")) == ["Retry once"]
+    expect bo.is_visible("This topic has notes in the history. To withdraw it, clear those first.")
+
+    record.click("Edit notes: A")
+    record.type("Notes", "")
+    record.click("Save notes")
+    for button in ["Change A", "Withdraw", "Withdraw it"] { bo.click(button) }
+    expect crew.waiting().is_empty()
   })
 }
 

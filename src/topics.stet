@@ -126,6 +126,10 @@ export mutation withdraw(
     fail calls.invalid("This topic is part of the retro that's under way.")
   }
 
+  if not saved.notes.is_blank() {
+    fail calls.invalid("This topic has notes in the history. To withdraw it, clear those first.")
+  }
+
   db.topics.remove((team_id, number))
 }
 
