@@ -41,7 +41,7 @@ pub fn count_votes(edit db: State, team_id: Str, meeting: Int, now: Moment) -> C
 
 fn add_tallies(edit db: State, team_id: Str, counted: [Standing]) {
   proved require counted.all_distinct(standing => standing.topic)
-  claim identical(db, State { ..old db, topics: db.topics })
+  claim db.differs_only_in_topics(old db)
   claim every standing in counted { has_gained(old db, db, team_id, standing) }
   claim only_changes(old db, db, team_id, counted)
 
@@ -70,16 +70,16 @@ spec fn only_changes(before: State, after: State, team_id: Str, counted: [Standi
 
 // Once they're counted, nothing needs to know who cast them.
 fn discard_ballots(edit db: State, team_id: Str, meeting: Int) {
-  claim identical(db, State { ..old db, ballots: db.ballots })
+  claim db.differs_only_in_ballots(old db)
   claim every key: (Text, Int, Text) {
-    identical(db.ballots.row(key), (old db).ballots.row(key))
-      or (key.0 == team_id and key.1 == meeting and db.ballots.row(key) is none)
+    identical(db.ballots().row(key), (old db).ballots().row(key))
+      or (key.0 == team_id and key.1 == meeting and db.ballots().row(key) is none)
   }
 
-  claim every voter_id: Text { db.ballots.row((team_id, meeting, voter_id)) is none }
-  claim db.ballots.count_under((team_id, meeting)) == 0
+  claim every voter_id: Text { db.ballots().row((team_id, meeting, voter_id)) is none }
+  claim db.ballots().count_under((team_id, meeting)) == 0
 
-  for (_, _, voter_id) in db.ballots.keys_in(:under((team_id, meeting))) {
-    db.ballots.remove((team_id, meeting, voter_id))
+  for (_, _, voter_id) in db.ballots().keys_in(:under((team_id, meeting))) {
+    db.remove_ballot((team_id, meeting, voter_id))
   }
 }

@@ -27,6 +27,16 @@ claim never uses private_rows.read_as except [
   state.State.rules,
 ]
 
+// Nor can one tell who has voted. Other code can only ask how many have.
+claim never uses state.State.ballots except [
+  ballot_box.own_ballot,
+  meetings.close_voting,
+  state.State.rules,
+]
+
+// Closing the voting on a copy of the data would show the totals early.
+claim never uses meetings.close_voting except [meetings.add_routes]
+
 fn main() {
   system.private_file_modes()  // so that this machine's other users can't read what it saves
   host = settings.host("HOST") else "127.0.0.1"

@@ -3,8 +3,6 @@
 // again, and get the same answer. Nothing calls them.
 import calls { Edit, Seen }
 import server/backend { User }
-import server/private_rows { Private }
-import server/store
 import ./access { Member }
 import ./action_items
 import ./history
@@ -12,13 +10,11 @@ import ./meetings
 import ./model/meeting { Ballot, Plan, VoteCount }
 import ./model/topic { Topic, Wording }
 import ./results
-import ./state { State }
+import ./state { Ballots, State }
 import ./teammates
 import ./teams
 import ./topics
 import ./votes
-
-pub type Ballots = store.Table<(Text, Int, Text), Private<Ballot>>
 
 // A refusal could give a secret away too.
 type Answer<T, E> = replied(T) | refused(E)
@@ -34,7 +30,7 @@ fn answers_alike<T, E>(
   call: fn(edit State) -> T fails E,
 ) -> ProofOnly<Bool> {
   var real = copy db, swapped = copy db
-  swapped.ballots = copy ballots
+  swapped.set_ballots(copy ballots)
   real_answer = answer(() => call(edit real))
   swapped_answer = answer(() => call(edit swapped))
   proof_only(identical(real_answer, swapped_answer))
@@ -87,7 +83,7 @@ pub fn history_keeps_secret(
 
 spec fn has_same_own_ballots(db: State, ballots: Ballots, user: User, team_id: Str) -> Bool {
   every meeting: Int {
-    identical(ballots.row((team_id, meeting, user.id)), db.ballots.row((team_id, meeting, user.id)))
+    identical(ballots.row((team_id, meeting, user.id)), db.ballots().row((team_id, meeting, user.id)))
   }
 }
 
@@ -127,7 +123,7 @@ pub fn voting_keeps_secret(
 
 spec fn has_same_turnout(db: State, ballots: Ballots, team_id: Str) -> Bool {
   every meeting: Int {
-    ballots.count_under((team_id, meeting)) == db.ballots.count_under((team_id, meeting))
+    ballots.count_under((team_id, meeting)) == db.ballots().count_under((team_id, meeting))
   }
 }
 

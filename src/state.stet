@@ -21,6 +21,8 @@ import ./roles { Role }
 pub type UserName = Text
   where not it.is_blank() and it.char_count() <= 100, "Enter a name of up to 100 characters."
 
+pub type Ballots = store.Table<(Text, Int, Text), Private<Ballot>>
+
 pub type State {
   // By user id. Show these to others, and not email addresses.
   pub names: store.Table<Text, UserName> = store.Table(),
@@ -35,7 +37,7 @@ pub type State {
   pub topics: store.Table<(Text, Int), Topic, store.InMemory, TopicIndexes> = store.Table(),
 
   // By team, meeting and voter. Only ballot_box.stet can look inside one.
-  pub ballots: store.Table<(Text, Int, Text), Private<Ballot>> = store.Table(),
+  ballots: store.Table<(Text, Int, Text), Private<Ballot>> = store.Table(),
 
   // By team and id.
   pub actions: store.Table<(Text, Text), ActionItem> = store.Table(),
@@ -109,6 +111,30 @@ pub fn State.board_size(self, team_id: Str) -> Int {
   meeting = @teams.get(team_id)?.meeting else return 0
   @topics.count_by(it => it.waiting, team_id)
     + @topics.count_by(it => it.discussed, (team_id, meeting))
+}
+
+// Their keys tell who has voted, so main.stet limits who may call this.
+pub fn State.ballots(self) -> read Ballots { @ballots }
+
+pub fn State.put_ballot(edit self, key: (Text, Int, Text), take ballot: Private<Ballot>) {
+  @ballots.put(key, ballot)
+}
+
+pub fn State.remove_ballot(edit self, key: (Text, Int, Text)) { @ballots.remove(key) }
+
+// The next four are for other modules' proofs, which can't name a private field.
+pub fn State.set_ballots(edit self, take ballots: Ballots) { @ballots = ballots }
+
+pub spec fn State.differs_only_in_topics(self, other: State) -> Bool {
+  identical(self, State { ..other, topics: @topics })
+}
+
+pub spec fn State.differs_only_in_memberships(self, other: State) -> Bool {
+  identical(self, State { ..other, memberships: @memberships })
+}
+
+pub spec fn State.differs_only_in_ballots(self, other: State) -> Bool {
+  identical(self, State { ..other, ballots: @ballots })
 }
 
 // This is the turnout, which every member sees. So a refusal may depend on it, though not on what's

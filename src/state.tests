@@ -5,6 +5,8 @@ import ./model/meeting { Plan }
 import ./model/team { TeamRole }
 import ./model/topic { Wording }
 
+pub fn empty_state() -> State { State {} }
+
 // Ann facilitates the team "t", and Bo and Cy are members. Bo has posted topics 1 and 2, and Cy
 // has put two of their three votes on the first.
 fn sample() -> State {

@@ -84,7 +84,7 @@ fn check_has_facilitator(db: State, team_id: Str) {
 // hold another meeting, so its longest-standing member takes over. If there's nobody else, they
 // stay.
 pub fn remove_everywhere(edit db: State, user_id: Str) {
-  claim identical(db, State { ..old db, memberships: db.memberships })
+  claim db.differs_only_in_memberships(old db)
   claim every key: (Text, Text) {
     identical(db.memberships.row(key), (old db).memberships.row(key))
       or (db.facilitator_count(key.0) > 0

@@ -66,9 +66,9 @@ export mutation place(
 
   // An empty ballot isn't kept, so that it doesn't count toward the turnout.
   if ballot.picks.is_empty() {
-    db.ballots.remove((team_id, meeting, user.id))
+    db.remove_ballot((team_id, meeting, user.id))
   } else {
-    db.ballots.put((team_id, meeting, user.id), Private(user.id, ballot))
+    db.put_ballot((team_id, meeting, user.id), Private(user.id, ballot))
   }
 
   prove ballot_box.picks_of(db, team_id, meeting, user.id) == cast.picks
