@@ -25,6 +25,11 @@ export mutation set_discussed(
   is_discussed: Bool,
 ) {
   claim db.topics.differs_only_at((old db).topics, (team_id, topic))
+  claim if succeeds
+      and (old db).topics.row((team_id, topic)) is some(was)
+      and (was.discussed_in is none or was.discussed_in == meeting) {
+    db.topics.row((team_id, topic))?.discussed_in == if is_discussed { some(meeting) } else { none }
+  }
 
   caller = access.facilitator(db, user, team_id)
   if not under_way(db, caller, meeting).has_on_agenda(topic) {
@@ -74,6 +79,13 @@ export mutation finish(
 ) {
   // A topic that time ran out on keeps its votes.
   claim identical(db.topics, (old db).topics)
+  claim if succeeds {
+    db.teams.row(team_id)?.meeting == meeting + 1
+      and (old db).meetings.row((team_id, meeting)) is some(held)
+      and db.meetings.row((team_id, meeting + 1)) is some(next)
+      and next.plan.slots == held.plan.slots
+      and next.plan.allowance == held.plan.allowance
+  }
 
   caller = access.facilitator(db, user, team_id)
   saved = under_way(db, caller, meeting)

@@ -5,6 +5,7 @@ import server/backend { Now, User }
 import ./access
 import ./counting
 import ./model/meeting { Meeting, Plan, Stage }
+import ./model/topic { Topic }
 import ./state { State }
 
 pub data CurrentMeeting { number: Int, plan: Plan, stage: Stage }
@@ -54,6 +55,16 @@ export mutation close_voting(
     db.meetings.row((team_id, number)) is some(closed)
       and closed.stage is :discussing
       and closed.plan == seen.value
+      and closed.count?.closed_at == now
+      and closed.count?.voters == (old db).ballots().count_under((team_id, number))
+  }
+
+  // This may open every ballot, but a topic gains nothing from them besides its tally.
+  claim every key: (Text, Int) {
+    if db.topics.row(key) is some(topic) {
+      (old db).topics.row(key) is some(was)
+        and identical(topic, Topic { ..was, tallies: topic.tallies })
+    }
   }
 
   saved = open_for_voting(db, access.facilitator(db, user, team_id), number)

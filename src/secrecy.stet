@@ -83,7 +83,10 @@ pub fn history_keeps_secret(
 
 spec fn has_same_own_ballots(db: State, ballots: Ballots, user: User, team_id: Str) -> Bool {
   every meeting: Int {
-    identical(ballots.row((team_id, meeting, user.id)), db.ballots().row((team_id, meeting, user.id)))
+    identical(
+      ballots.row((team_id, meeting, user.id)),
+      db.ballots().row((team_id, meeting, user.id)),
+    )
   }
 }
 

@@ -40,6 +40,22 @@ pub fn card(db: State, caller: access.Member, number: Int, saved: Topic) -> Topi
 }
 
 export query waiting(user: User, db: State, team_id: Text) -> List<TopicCard> {
+  // However long it has waited, a topic stays on the board with its votes until it's discussed.
+  claim if succeeds {
+    every number: Int {
+      result.any(shown => shown.number == number)
+        == (db.topics.row((team_id, number)) is some(saved) and saved.discussed_in is none)
+    }
+  }
+
+  claim if succeeds {
+    every shown in result {
+      db.topics.row((team_id, shown.number)) is some(saved)
+        and shown.tallies == saved.tallies
+        and shown.posted_at == saved.posted_at
+    }
+  }
+
   caller = access.member(db, user, team_id)
   access.waiting_topics(db, caller).map(((number, saved)) => card(db, caller, number, saved))
 }

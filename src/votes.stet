@@ -13,6 +13,10 @@ import ./state { State }
 pub data MyVotes { picks: List<Int> }
 
 export query mine(user: User, db: State, team_id: Text) -> MyVotes {
+  claim if db.is_valid() and succeeds and db.teams.row(team_id) is some(team) {
+    result.picks == ballot_box.picks_of(db, team_id, team.meeting, user.id)
+  }
+
   caller = access.member(db, user, team_id)
   MyVotes { picks: ballot_box.own_ballot(db, caller, access.team_of(db, caller).meeting).picks }
 }
@@ -54,6 +58,9 @@ export mutation place(
         == if number == topic { count } else { picks_before.count(pick => pick == number) }
     }
   }
+
+  // A vote leaves no trace in the rows that other people can see.
+  claim db.differs_only_in_ballots(old db)
 
   caller = access.member(db, user, team_id)
   saved = meetings.open_for_voting(db, caller, meeting)
