@@ -203,8 +203,17 @@ fn roles_come_from_facilitators(before: State, after: State, user_id: Str, is_st
     is_outside = membership is none or membership?.role == :applicant
     before.is_facilitator(team_id, user_id)
       or (member_id == user_id and (is_outside or not before.teams.has(team_id)))
-      or (is_staff and (membership is none or before.is_member(team_id, member_id)))
+      or (is_staff and (membership is none or takes_over(before, after, team_id, member_id)))
   })
+}
+
+// A member becomes the facilitator of a team that has lost all those that it had.
+fn takes_over(before: State, after: State, team_id: Str, member_id: Str) -> Bool {
+  before.is_member(team_id, member_id)
+    and after.is_facilitator(team_id, member_id)
+    and before.memberships.keys_in(:under(team_id)).all(key => {
+      not (before.is_facilitator(team_id, key.1) and after.is_facilitator(team_id, key.1))
+    })
 }
 
 fn seniority_starts_on_entry(before: State, after: State, now: Moment) -> Bool {

@@ -91,6 +91,19 @@ test "only a facilitator decides who is in a team" {
   expect broken(sample(), "di", Role.admin.rank(), db => set_role(edit db, "di", :member)) == rule
 }
 
+test "staff only make someone a facilitator in place of a team's last one" {
+  rule = "only a facilitator decides who is in a team"
+  staff = Role.staff.rank()
+  expect broken(sample(), "bo", staff, db => set_role(edit db, "bo", :facilitator)) == rule
+  expect broken(sample(), "bo", staff, db => set_role(edit db, "cy", :applicant)) == rule
+  handed_over = broken(sample(), "di", staff, db => {
+    db.memberships.remove(("t", "ann"))
+    set_role(edit db, "bo", :facilitator)
+  })
+
+  expect handed_over is none
+}
+
 test "someone's time in a team runs from when they were let in" {
   rule = "someone's time in a team runs from when they were let in"
   veteran = Membership { role: :member, email: "", since: Moment.epoch() - 24h }

@@ -85,32 +85,48 @@ fn check_has_facilitator(db: State, team_id: Str) {
 // stay.
 pub fn remove_everywhere(edit db: State, user_id: Str) {
   claim db.differs_only_in_memberships(old db)
-  claim every key: (Text, Text) {
-    identical(db.memberships.row(key), (old db).memberships.row(key))
-      or (db.facilitator_count(key.0) > 0
-        and (db.memberships.row(key) is none or (old db).is_member(key.0, key.1)))
+  claim keeps_facilitators(old db, db)
+  claim has_only_left(old db, db, user_id)
+
+  for (team_id, _) in db.memberships.all_with_key(it => it.user, user_id).keys() {
+    hand_over_and_leave(edit db, team_id, user_id)
   }
+}
 
-  claim every key: (Text, Text) {
-    if db.memberships.row(key) is some(kept) { (old db).memberships.row(key)?.since == kept.since }
+fn hand_over_and_leave(edit db: State, team_id: Str, user_id: Str) {
+  claim db.differs_only_in_memberships(old db)
+  claim keeps_facilitators(old db, db)
+  claim has_only_left(old db, db, user_id)
+
+  if not db.is_facilitator(team_id, user_id) { return db.memberships.remove((team_id, user_id)) }
+  (id, membership) = successor(db, team_id, user_id) else return
+  spec successor_id = id
+  db.memberships.remove((team_id, user_id))
+  db.memberships.put((team_id, id), Membership { ..membership, role: :facilitator })
+  prove db.memberships.row((team_id, successor_id))?.role == :facilitator
+}
+
+spec fn has_facilitator(db: State, team_id: Str) -> Bool {
+  any id: Text { db.memberships.row((team_id, id))?.role == :facilitator }
+}
+
+spec fn keeps_facilitators(before: State, after: State) -> Bool {
+  every team_id: Text {
+    if has_facilitator(before, team_id) { has_facilitator(after, team_id) }
   }
+}
 
-  keys = db.memberships.all_with_key(it => it.user, user_id).keys()
-  for (team_id, _) in keys {
-    invariant every key: (Text, Text) {
-      identical(db.memberships.row(key), (old db).memberships.row(key))
-        or keys.any(own => own.0 == key.0)
-    }
-
-    if db.is_facilitator(team_id, user_id) {
-      (id, membership) = successor(db, team_id, user_id) else continue
-      db.memberships.put((team_id, id), Membership { ..membership, role: :facilitator })
-    }
-
-    db.memberships.remove((team_id, user_id))
+// Nobody else's role has changed, except to take over from a team's only facilitator.
+spec fn has_only_left(before: State, after: State, user_id: Str) -> Bool {
+  every key: (Text, Text) {
+    identical(after.memberships.row(key), before.memberships.row(key))
+      or (key.1 == user_id and after.memberships.row(key) is none)
+      or (before.memberships.row(key) is some(was)
+        and was.role is :member
+        and identical(after.memberships.row(key), some(Membership { ..was, role: :facilitator }))
+        and after.memberships.row((key.0, user_id)) is none
+        and every id: Text { id == user_id or not before.is_facilitator(key.0, id) })
   }
-
-  if not keys.all(key => db.facilitator_count(key.0) > 0) { panic("each team has a successor") }
 }
 
 // Another facilitator if there is one, and otherwise the longest-standing member.
