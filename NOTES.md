@@ -6,10 +6,15 @@ The brief doesn't settle these. Each says what the app does for now.
 - **Is a topic "discussed" just because it made the agenda?** No. The facilitator ticks off what the team got to, and a topic that time ran out on keeps its votes.
 - **Can a topic with no votes make the agenda?** Yes, if there's room after every topic that has some.
 - **Should running totals show during the voting?** No. A total that jumps as a colleague clicks shows who voted for what, so new votes are sealed until the voting closes.
-- **What about a very small vote?** If only one person votes, the totals are their ballot, and if two do, each can subtract their own votes from the totals. No screen can prevent that and still show totals. The turnout is a count with no names.
+- **Is it acceptable that totals can give a ballot away?** For now, yes. If only one person votes, the totals are their ballot. Whoever knows all the other ballots can subtract them: the other of two voters, or a facilitator who has let in accounts of their own. In a vote of any size, if only one topic gains votes, everyone who voted chose it. A minimum turnout would stop only some of this, and would block a small team. Showing the order without totals would hide more. The turnout is a count with no names.
 - **Can a topic with no votes be retitled or withdrawn once people have started voting?** No. If only the topics with sealed votes were refused, a facilitator could try each one and read off a ballot. So while the turnout is above zero, every topic stays as it is, even one that has just been posted. One that gets no votes can be retitled once the voting closes, and withdrawn between that meeting's finish and the next one's first vote.
 - **Can the allowance be lowered once people have started voting?** No, not even to undo a raise. Refusing only a cut that someone has exceeded would tell how many votes they've placed.
 - **Can a stale or unkind topic be taken down once it has votes?** No, since only a discussed topic loses its votes. The facilitator can edit its details, but not its title.
+- **Should one account be able to fill the server?** It can. Anyone can join and start any number of teams, and only a board has a limit. One account filled a server that had 256 MB in a minute. Disabling it frees nothing, since teams can't be deleted. The alternatives are joining by invitation, or quotas and a way to delete a team.
+- **Should disabling an account be reversible?** It isn't: one press takes it out of its teams, and enabling it doesn't put it back. So staff who are in a team can take it over, by disabling those ahead of them. The alternative is to keep people's places, and hand a team over in a separate step.
+- **Should an edit show?** It doesn't. A facilitator's rewording appears under the author's name, and details can be rewritten after people have voted. A topic with no votes can get a new title even on an agenda, and keeps its age for ties. Earlier records then have the new title too.
+- **Should a withdrawn topic stay in the records of earlier meetings?** No, it goes from those too. That's why one that has notes can't be withdrawn.
+- **Should the switch for screen sharing also hide which topics are yours?** It hides only votes. A member's own topics have a menu, even unsigned ones, so a shared screen gives those away.
 
 ## Rules that always hold
 
@@ -18,7 +23,7 @@ The brief doesn't settle these. Each says what the app does for now.
 - **Anyone with an account** can start a team, and is then its facilitator. With a team's link they can see its name and ask to join. They see nothing else of it until they're let in.
 - A **member** sees their team's topics, agendas, history and actions. They post topics, edit or withdraw their own, place their own votes, take notes and keep the list of actions.
 - A **facilitator** is a member who also plans the meeting, closes the voting, ticks off what was discussed, finishes the meeting, edits or withdraws anyone's topic, renames the team, and decides who is in it. They have no more votes than anyone else, and see no more of them.
-- **Staff and admins** look after accounts. That doesn't let them see inside a team, or let anyone into one.
+- **Staff and admins** look after accounts. That doesn't let them see inside a team that they aren't in, or let anyone into it.
 - A team always has a facilitator, and one meeting at a time.
 
 ### Votes

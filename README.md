@@ -15,28 +15,30 @@ NOTES.md has the rules and the open questions. In the code, start with src/model
 | Proved | Only tested |
 |-|-|
 | No mutation saves a ballot with more votes than the allowance, or lowers the allowance below a ballot. A team has one meeting open at a time, so nobody gets two allowances for one | That the allowance can't be lowered at all once anyone has voted |
-| A member's vote is accepted exactly when the voting is open, the topic is waiting under the title that they saw, and they have the votes left. It's saved as placed, and their other votes stay | That any other valid request is accepted |
+| A member's vote is accepted exactly when the voting is open, the topic is waiting under the title that they saw, and they have the votes left. It's saved as placed, their other votes stay, and that's the ballot that they're sent | That any other valid request is accepted |
 | Only you change your ballot, and only while the voting is open. It names only waiting topics, and the count removes it | |
 | Closing the voting ranks each waiting topic once, by its carried votes plus those in that meeting's ballots, and saves that sum as its total. The one that was posted first wins a tie | |
 | The results list the top of that ranking as the agenda, as many as were planned or added since, and the rest as left over, each with its total. So nothing that's left out beats anything that's in. They omit only a topic that has been withdrawn since | The place numbers, showing a total as carried and new votes, and the history's figures |
-| Only a discussed topic loses its counted votes. Only a facilitator ticks one off, on the agenda of a meeting that's under way | That a tick is saved |
-| A topic isn't withdrawn or retitled if it has votes, even sealed ones, or has been discussed | |
+| Only a discussed topic loses its counted votes. Only a facilitator ticks one off, on the agenda of a meeting that's under way. A tick or an undo that's accepted is saved | |
+| The list of topics has every one that's waiting and no others, each with its counted votes and the time when it was posted | That the voting can be closed on a full board |
+| A topic isn't withdrawn or retitled if it has votes, even sealed ones, or has been discussed. Nor is it withdrawn while it has notes | |
 | A topic's saved wait starts when it's posted, and never restarts. Its author, and whether their name is left off, never change | Showing that wait in days, weeks and meetings |
 | Once the voting closes, the ranking and the plan never change. The agenda can only grow while the meeting is under way, and its ticks are fixed when it finishes | That the agenda grows by just the topic that's next in line |
 | Only a facilitator runs a meeting, renames the team or lets someone in. Only they or its author reword or withdraw a topic, and only members write notes or actions | |
+| A team always has a facilitator. Staff who don't facilitate it can appoint one only from its members, in a change that leaves it none of its earlier ones. Someone's time in a team runs from when they're let in | That disabling an account takes it out of its teams, and hands them to the right person |
 | The ten queries that show a team's data refuse anyone who isn't in it | That no other route shows that data, and that only facilitators see applicants and email addresses |
-| The list of topics, the results and the history don't depend on the sealed ballots. Seeing and placing your votes depends only on your own. The turnout, and the answers to rewording, withdrawing and planning, depend only on how many there are | That no other route tells who has voted, and that the count passes on nothing but totals |
+| The list of topics, the results and the history don't depend on the sealed ballots. Seeing and placing your votes depends only on your own. The turnout, and the answers to rewording, withdrawing and planning, depend only on how many there are. A vote changes nothing but the ballots | That closing the voting gives away nothing but the totals and the turnout |
 | An unsigned topic's card is the same whoever posted it, except to its author | That nothing else tells who that was |
 
 - **Where the proofs stop.** They cover every mutation, starting from an empty store, and trust Stet's store. They say nothing of timing, or of a call that panics, which saves nothing. Those about secrets cover only the calls that src/secrecy.stet lists.
-- **Checked by the compiler.** A ballot is only opened for its owner, by closing the voting, or by the rules. So a query or a refusal that adds up sealed votes by itself doesn't compile. No change may skip its proof.
-- **Checked at run time.** That a team has a facilitator is checked on every call that could leave it without one. Rows that an earlier release saved are checked at the start, for the order of meetings, the numbers of topics, and each ballot's owner and meeting, but not for what's in a ballot.
+- **Checked by the compiler.** Outside src/state.stet and its rules, a ballot is only looked up for its owner or by closing the voting, and only the routes in src/meetings.stet may close it. So a query or a refusal that looks at who has voted, or adds up sealed votes, doesn't compile. No change may skip its proof.
+- **Checked at run time.** That a board has room is checked on every post. That a team keeps a facilitator is checked on every call to leave it, remove someone or change their role. Rows that an earlier release saved are checked at the start, for the order of meetings, the numbers of topics, and each ballot's owner and meeting, but not for what's in a ballot.
 - **Nothing about the page is proved.** The tests read its figures back, compare whole seasons of meetings with a plain model, and try races, stale screens, lost replies and crashes.
 
-Votes and unsigned topics are hidden from the screens, and not from whoever runs the server, whose files record who made each change. The totals of a very small vote can give a ballot away too, as NOTES.md explains.
+Votes and unsigned topics are hidden from the screens, and not from whoever runs the server, whose files and log record who made each change. The totals of a very small vote can give a ballot away too, as NOTES.md explains.
 
 ## Accounts
-Anyone can create an account, unless share/joining.stet says otherwise. Staff can invite and disable people. Admins also give those roles, and can demote or disable each other.
+Anyone can create an account, unless share/joining.stet says otherwise. Accounts have no quota, so turn that off on a server that strangers can reach. Staff can invite and disable people. Admins also give those roles, and can demote or disable each other.
 
 ## Stet's parts
 The page uses the starter's look, extra/data_table for the history, icons, avatars, and the dialog, menu, tab, toast, tooltip and relative time widgets. It leaves out extra/sortable because the votes decide the order, the combobox because a team's members fit in a select, and shortcuts because there are too few commands.
