@@ -26,6 +26,7 @@ await withTeam(async team_id => {
 
   await visit(`/teams/${team_id}`)
   await call("discussion/finish", { team_id, meeting: 1, ticked: [] })
+  await call("discussion/write_notes", { team_id, topic: 1, change: { was: notes, now: "" } })
   await call("topics/withdraw", { team_id, number: 1, seen: wording })
   assert.ok((await post()).ok)
 })
