@@ -3,17 +3,9 @@
 ## Open questions
 The brief doesn't settle these. Each says what the app does for now.
 
-- **Is a topic "discussed" just because it made the agenda?** No. The facilitator ticks off what the team got to, and a topic that time ran out on keeps its votes.
-- **Can a topic with no votes make the agenda?** Yes, if there's room after every topic that has some.
-- **Should running totals show during the voting?** No. A total that jumps as a colleague clicks shows who voted for what, so new votes are sealed until the voting closes.
-- **Is it acceptable that totals can give a ballot away?** For now, yes. If only one person votes, the totals are their ballot. Whoever knows all the other ballots can subtract them: the other of two voters, or a facilitator who has let in accounts of their own. In a vote of any size, if only one topic gains votes, everyone who voted chose it. A minimum turnout would stop only some of this, and would block a small team. Showing the order without totals would hide more. The turnout is a count with no names.
 - **Can a topic with no votes be retitled or withdrawn once people have started voting?** No. If only the topics with sealed votes were refused, a facilitator could try each one and read off a ballot. So while the turnout is above zero, every topic stays as it is, even one that has just been posted. One that gets no votes can be retitled once the voting closes, and withdrawn between that meeting's finish and the next one's first vote.
-- **Can the allowance be lowered once people have started voting?** No, not even to undo a raise. Refusing only a cut that someone has exceeded would tell how many votes they've placed.
-- **Can a stale or unkind topic be taken down once it has votes?** No, since only a discussed topic loses its votes. The facilitator can edit its details, but not its title.
-- **Should one account be able to fill the server?** It can. Anyone can join and start any number of teams, and only a board has a limit. One account filled a server that had 256 MB in a minute. Disabling it frees nothing, since teams can't be deleted. The alternatives are joining by invitation, or quotas and a way to delete a team.
 - **Should disabling an account be reversible?** It isn't: one press takes it out of its teams, and enabling it doesn't put it back. So staff who are in a team can take it over, by disabling those ahead of them. The alternative is to keep people's places, and hand a team over in a separate step.
 - **Should an edit show?** It doesn't. A facilitator's rewording appears under the author's name, and details can be rewritten after people have voted. A topic with no votes can get a new title even on an agenda, and keeps its age for ties. Earlier records then have the new title too.
-- **Should a withdrawn topic stay in the records of earlier meetings?** No, it goes from those too. That's why one that has notes can't be withdrawn.
 - **Should the switch for screen sharing also hide which topics are yours?** It hides only votes. A member's own topics have a menu, even unsigned ones, so a shared screen gives those away.
 
 ## Rules that always hold
@@ -30,9 +22,9 @@ The brief doesn't settle these. Each says what the app does for now.
 - Nobody spends more than their allowance for a meeting.
 - Only you can place or take back your votes, and only while that meeting's voting is open.
 - No screen shows who voted for what. You see your own votes until the voting closes, and nobody else ever does.
-- Until the count, all that anyone can learn of other people's ballots is how many there are. That goes for refusals too.
+- Until the count, all that anyone can learn of other people's ballots is how many there are. So there are no running totals, and the turnout has no names. That goes for every reply, refusal and mark.
 - A topic that's left over carries all its votes into the next meeting, where new votes are added on top.
-- Only a discussed topic loses its votes. So a topic that has votes can't be withdrawn, or be given another title.
+- Only a discussed topic loses its votes. So no topic with a vote, sealed or counted, is ever retitled or withdrawn, even a stale or unkind one. Its details can still be edited.
 
 ### Topics
 - A topic's wait starts when it's posted, and nothing restarts it.
@@ -40,14 +32,15 @@ The brief doesn't settle these. Each says what the app does for now.
 - A team's board holds at most 2,000 topics, so that its votes can be counted. A ticked topic keeps its place until its meeting finishes.
 
 ### The agenda
-- The agenda takes the highest totals, as many as the facilitator says will fit.
+- The agenda takes the highest totals, as many as the facilitator says will fit. A topic with no votes makes it if there's room.
 - The older topic wins a tie.
 - Once the voting has closed, nobody can change the totals, the order or the plan, and the agenda can only grow.
-- Only a topic on the agenda can be marked as discussed.
+- A topic is discussed only when a facilitator ticks it off on the agenda. One that time ran out on keeps its votes.
 - A finished meeting's order, totals and ticks never change. Its record loses a topic only if that's withdrawn, which takes having no votes, no tick and no notes.
 
 ## Other rules
 - A new team's plan has room for 3 topics, and 5 votes each. A facilitator can choose up to 50 topics and 20 votes, and the next meeting starts with the same numbers.
+- While the turnout is above zero, the allowance can't be lowered, even to undo a raise. Refusing only a cut that someone has exceeded would tell how many votes they've placed.
 - You can put all your votes on one topic, even your own. Votes that you don't spend are lost.
 - You can hide your own votes to share your screen. A new tab starts with your latest choice, and only its own switch changes that, until you sign out.
 - A meeting's date is only shown. The voting stays open until a facilitator closes it, which needs at least one topic and can't be undone.
@@ -55,9 +48,13 @@ The brief doesn't settle these. Each says what the app does for now.
 - A tick can be undone until the meeting finishes. Finishing opens the next meeting's voting.
 - A topic that's posted during a meeting waits for the next one. One that was in that meeting's vote can't be withdrawn until it finishes.
 - A discussed topic leaves the board for good, and only its notes can still be edited. To raise it again, post a new one.
-- To withdraw a topic that has notes, clear them first, in the record of a meeting that had it on the agenda.
+- A withdrawn topic goes from the records of earlier meetings too. So to withdraw one that has notes, clear them first, in the record of a meeting that had it on the agenda.
 - A topic's wait is counted in days on the reader's calendar, in whole weeks from the 14th day, and in meetings. It's highlighted after three meetings.
 - When someone leaves a team, their topics and votes stay, and their actions show no owner. If they come back, they have the same ballot, and not a new allowance.
 - A team can have several facilitators. The last one can't leave or step down, and a team can't be deleted.
 - A disabled account leaves its teams. If it was a team's only facilitator, the member who was let in first takes over, and if there's no other member, it stays.
 - Only facilitators see who is asking to join, and their teammates' email addresses.
+
+### Limits that the owner accepts
+- Totals can give a ballot away. If only one person votes, the totals are their ballot. Whoever knows all the other ballots can subtract them: the other of two voters, or a facilitator who has let in accounts of their own. If only one topic gains votes, everyone who voted chose it. There's no minimum turnout.
+- Anyone can join and start any number of teams, and only a board has a limit. So one account can fill the server: one that had 256 MB took a minute. Disabling the account frees nothing, since teams can't be deleted.
