@@ -39,6 +39,8 @@ pub fn Crew.teammate(self, name: Str) -> Seen<Teammate> {
   Seen.of(everyone.first_where(it => it.name == name) else panic("not listed"))
 }
 
+pub fn Crew.id_of(self, name: Str) -> Text { @teammate(name).value.id }
+
 pub fn Crew.giving_role(self, name: Str, role: TeamRole) -> ExportCall<()> {
   Server.teammates.set_role(@id, @teammate(name), role)
 }

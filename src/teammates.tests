@@ -1,10 +1,11 @@
 import tasks
 import test_tabs { css }
-import server/scenarios { becomes_true, wait }
+import server/scenarios { TestClient, becomes_true, wait }
 import ./account { joined, signed_in }
 import ./helpers { Crew, only_facilitators, only_members, refusal }
 import ./main { play }
 import ./people
+import ./votes
 
 with scenarios
 
@@ -87,6 +88,34 @@ test "if both facilitators leave at once, one has to stay" {
     both = [copy crew.ann, copy crew.bo]
     refusals = tasks.map_index(2, i => refusal(both[i], Server.teammates.leave(crew.id)))
     expect refusals.filter_map(it => copy it) == [needs_facilitator]
+  })
+}
+
+// ## Accounts that are disabled
+
+// Each person's name and role, in the order of the Members list.
+fn roll_call(crew: Crew, asker: TestClient) -> List<Text> {
+  asker.send(Server.teammates.list(crew.id)).map(it => "{it.name}: {it.role.name}")
+}
+
+fn as_staff(crew: Crew, name: Str) -> TestClient {
+  signed_in("admin").send(Server.people.set_role(crew.id_of(name), :staff))
+  signed_in(name)
+}
+
+test "disabling people and enabling them again leaves their team as it was" {
+  play(() => {
+    crew = Crew()
+    crew.post(["A"])
+    crew.bo.send(crew.voting(1, 2))
+    (cy, ids) = (as_staff(crew, "cy"), [crew.id_of("ann"), crew.id_of("bo")])
+    for is_disabled in [true, false] {
+      for id in ids { cy.send(Server.people.set_disabled(id, is_disabled)) }
+      expect roll_call(crew, cy) == ["ann: facilitator", "bo: member", "cy: member"]
+    }
+
+    expect roll_call(crew, signed_in("ann")) == ["ann: facilitator", "bo: member", "cy: member"]
+    expect signed_in("bo").send(Server.votes.mine(crew.id)).picks == [1, 1]
   })
 }
 
