@@ -88,6 +88,9 @@ export mutation set_disabled(
   id: Text,
   is_disabled: Bool,
 ) {
+  // So it can be undone, and staff can't use it to take over a team.
+  claim identical(db, old db)
+
   if is_disabled {
     members.disable(edit tx, id, members.as_staff(staff), database)
     teammates.remove_everywhere(edit db, id)
