@@ -4,7 +4,6 @@
 The brief doesn't settle these. Each says what the app does for now.
 
 - **Can a topic with no votes be retitled or withdrawn once people have started voting?** No. If only the topics with sealed votes were refused, a facilitator could try each one and read off a ballot. So while the turnout is above zero, every topic stays as it is, even one that has just been posted. One that gets no votes can be retitled once the voting closes, and withdrawn between that meeting's finish and the next one's first vote.
-- **Should disabling an account be reversible?** It isn't: one press takes it out of its teams, and enabling it doesn't put it back. So staff who are in a team can take it over, by disabling those ahead of them. The alternative is to keep people's places, and hand a team over in a separate step.
 - **Should an edit show?** It doesn't. A facilitator's rewording appears under the author's name, and details can be rewritten after people have voted. A topic with no votes can get a new title even on an agenda, and keeps its age for ties. Earlier records then have the new title too.
 - **Should the switch for screen sharing also hide which topics are yours?** It hides only votes. A member's own topics have a menu, even unsigned ones, so a shared screen gives those away.
 
@@ -16,6 +15,7 @@ The brief doesn't settle these. Each says what the app does for now.
 - A **member** sees their team's topics, agendas, history and actions. They post topics, edit or withdraw their own, place their own votes, take notes and keep the list of actions.
 - A **facilitator** is a member who also plans the meeting, closes the voting, ticks off what was discussed, finishes the meeting, edits or withdraws anyone's topic, renames the team, and decides who is in it. They have no more votes than anyone else, and see no more of them.
 - **Staff and admins** look after accounts. That doesn't let them see inside a team that they aren't in, or let anyone into it.
+- Disabling or enabling an account changes no team.
 - A team always has a facilitator, and one meeting at a time.
 
 ### Votes
@@ -52,7 +52,8 @@ The brief doesn't settle these. Each says what the app does for now.
 - A topic's wait is counted in days on the reader's calendar, in whole weeks from the 14th day, and in meetings. It's highlighted after three meetings.
 - When someone leaves a team, their topics and votes stay, and their actions show no owner. If they come back, they have the same ballot, and not a new allowance.
 - A team can have several facilitators. The last one can't leave or step down, and a team can't be deleted.
-- A disabled account leaves its teams. If it was a team's only facilitator, the member who was let in first takes over, and if there's no other member, it stays.
+- A disabled account is still listed and counted in its teams. For someone who has left, an admin can press "Remove from their teams" and confirm it. That works only on a disabled account, and enabling it doesn't put it back.
+- If that account was a team's only facilitator, the enabled member who was let in first takes over, and if there's none, it stays. Nobody takes over while the team has another facilitator, even a disabled one.
 - Only facilitators see who is asking to join, and their teammates' email addresses.
 
 ### Limits that the owner accepts

@@ -38,7 +38,7 @@ NOTES.md has the rules and the open questions. In the code, start with src/model
 Votes and unsigned topics are hidden from the screens, and not from whoever runs the server, whose files and log record who made each change. The totals of a very small vote can give a ballot away too, as NOTES.md explains.
 
 ## Accounts
-Anyone can create an account, unless share/joining.stet says otherwise. Accounts have no quota, so turn that off on a server that strangers can reach. Staff can invite and disable people. Admins also give those roles, and can demote or disable each other.
+Anyone can create an account, unless share/joining.stet says otherwise. Accounts have no quota, so turn that off on a server that strangers can reach. Staff can invite and disable people. Admins also give those roles, remove a disabled account from its teams, and can demote or disable each other.
 
 ## Stet's parts
 The page uses the starter's look, extra/data_table for the history, icons, avatars, and the dialog, menu, tab, toast, tooltip and relative time widgets. It leaves out extra/sortable because the votes decide the order, the combobox because a team's members fit in a select, and shortcuts because there are too few commands.

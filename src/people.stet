@@ -4,6 +4,7 @@
 //
 // Nothing here sets a password or an address, since whoever can do that can sign in as anyone, and
 // read what's private to them. People choose their own passwords, by a link that's mailed to them.
+import calls
 import server/backend { After, Staff, Tx }
 import server/members
 import server/password_reset
@@ -80,7 +81,7 @@ export mutation set_role(staff: Staff, edit _db: State, edit tx: Tx, id: Text, r
   members.set_role(edit tx, id, role.rank(), members.as_staff(staff), database)
 }
 
-// For someone who has left. They're signed out and can't sign in, and they leave their teams.
+// A disabled account is signed out and can't sign in, but keeps its place in its teams.
 export mutation set_disabled(
   staff: Staff,
   edit db: State,
@@ -93,8 +94,14 @@ export mutation set_disabled(
 
   if is_disabled {
     members.disable(edit tx, id, members.as_staff(staff), database)
-    teammates.remove_everywhere(edit db, id)
   } else {
     members.enable(edit tx, id, members.as_staff(staff), database)
   }
+}
+
+// For someone who has left. Enabling their account doesn't undo this.
+export mutation remove_from_teams(staff: Staff, edit db: State, edit tx: Tx, id: Text) {
+  roles.check_at_least(staff.role, :admin)
+  if not state.is_disabled(tx.members, id) { fail calls.invalid("Disable their account first.") }
+  teammates.remove_everywhere(edit db, tx.members, id)
 }

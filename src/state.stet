@@ -56,6 +56,10 @@ pub const store_options: saved_state.Options = saved_state.Options {
   },
 }
 
+pub fn is_disabled(accounts: members.Members, user_id: Str) -> Bool {
+  accounts.get(user_id)?.disabled == true
+}
+
 pub fn State.is_member(self, team_id: Str, user_id: Str) -> Bool {
   @memberships.get((team_id, user_id)) is some(membership) and membership.role != :applicant
 }

@@ -2,6 +2,7 @@
 // has an allowance of votes.
 import calls { Seen }
 import server/backend { Now, Tx, User }
+import server/members { Members }
 import ./access
 import ./account
 import ./model/team { Membership, TeamRole }
@@ -81,25 +82,24 @@ fn check_has_facilitator(db: State, team_id: Str) {
 }
 
 // For an account that has been disabled. A team whose only facilitator couldn't sign in could never
-// hold another meeting, so its longest-standing member takes over. If there's nobody else, they
-// stay.
-pub fn remove_everywhere(edit db: State, user_id: Str) {
+// hold another meeting, so a successor takes over. If nobody can, they stay.
+pub fn remove_everywhere(edit db: State, accounts: Members, user_id: Str) {
   claim db.differs_only_in_memberships(old db)
   claim keeps_facilitators(old db, db)
   claim has_only_left(old db, db, user_id)
 
   for (team_id, _) in db.memberships.all_with_key(it => it.user, user_id).keys() {
-    hand_over_and_leave(edit db, team_id, user_id)
+    hand_over_and_leave(edit db, accounts, team_id, user_id)
   }
 }
 
-fn hand_over_and_leave(edit db: State, team_id: Str, user_id: Str) {
+fn hand_over_and_leave(edit db: State, accounts: Members, team_id: Str, user_id: Str) {
   claim db.differs_only_in_memberships(old db)
   claim keeps_facilitators(old db, db)
   claim has_only_left(old db, db, user_id)
 
   if not db.is_facilitator(team_id, user_id) { return db.memberships.remove((team_id, user_id)) }
-  (id, membership) = successor(db, team_id, user_id) else return
+  (id, membership) = successor(db, accounts, team_id, user_id) else return
   spec successor_id = id
   db.memberships.remove((team_id, user_id))
   db.memberships.put((team_id, id), Membership { ..membership, role: :facilitator })
@@ -129,25 +129,40 @@ spec fn has_only_left(before: State, after: State, user_id: Str) -> Bool {
   }
 }
 
-// Another facilitator if there is one, and otherwise the longest-standing member.
-fn successor(db: State, team_id: Str, user_id: Str) -> (Text, Membership)? {
+// Another facilitator if there is one, and otherwise the longest-standing member who isn't
+// disabled.
+fn successor(db: State, accounts: Members, team_id: Str, user_id: Str) -> (Text, Membership)? {
   claim if result is some((id, chosen)) {
     id != user_id
       and identical(db.memberships.row((team_id, id)), some(chosen))
-      and chosen.role != :applicant
+      and can_facilitate(accounts, id, chosen)
   }
 
   claim every id: Text {
     if id != user_id
         and db.memberships.row((team_id, id)) is some(other)
-        and other.role != :applicant {
+        and can_facilitate(accounts, id, other) {
       result is some((_, chosen))
         and (chosen.role is :facilitator or (other.role is :member and chosen.since <= other.since))
     }
   }
 
   db.memberships.keys_in(:under(team_id))
-    .filter(key => key.1 != user_id and db.is_member(team_id, key.1))
+    .filter(key => key.1 != user_id and is_candidate(db, accounts, team_id, key.1))
     .map(key => (copy key.1, db.memberships.get(key) else panic("its key was just listed")))
     .min_by(entry => (entry.1.role != :facilitator, entry.1.since))
+}
+
+fn is_candidate(db: State, accounts: Members, team_id: Str, id: Str) -> Bool {
+  claim result
+    == (db.memberships.row((team_id, id)) is some(row) and can_facilitate(accounts, id, row))
+
+  db.is_facilitator(team_id, id)
+    or (db.is_member(team_id, id) and not state.is_disabled(accounts, id))
+}
+
+// A facilitator stays one while they're disabled, but a disabled member never takes over.
+spec fn can_facilitate(accounts: Members, id: Str, membership: Membership) -> Bool {
+  membership.role is :facilitator
+    or (membership.role is :member and accounts.get(id)?.disabled != true)
 }

@@ -6,6 +6,7 @@ import ./helpers { Crew, only_facilitators, only_members, refusal }
 import ./main { play }
 import ./people
 import ./votes
+import ./teams
 
 with scenarios
 
@@ -119,12 +120,65 @@ test "disabling people and enabling them again leaves their team as it was" {
   })
 }
 
-test "if its only facilitator's account is disabled, the longest-standing member takes over" {
+fn disable_and_remove(id: Str) {
+  admin = signed_in("admin")
+  admin.send(Server.people.set_disabled(id, true))
+  admin.send(Server.people.remove_from_teams(id))
+}
+
+test "only an admin removes someone from their teams, and only while they're disabled" {
   play(() => {
     (crew, admin) = (Crew(), signed_in("admin"))
-    admin.send(Server.people.set_disabled(crew.teammate("ann").value.id, true))
-    expect crew.cy.send(Server.teammates.list(crew.id)).map(it => "{it.name}: {it.role.name}")
-      == ["bo: facilitator", "cy: member"]
+    (cy, ann_id, bo_id) = (as_staff(crew, "cy"), crew.id_of("ann"), crew.id_of("bo"))
+    removing_ann = Server.people.remove_from_teams(ann_id)
+    expect refusal(admin, removing_ann) == "Disable their account first."
+    for id in [copy ann_id, bo_id] { cy.send(Server.people.set_disabled(id, true)) }
+    expect refusal(cy, removing_ann) == "You aren't allowed to do that."
+
+    // Bo has been there longer than Cy, but is disabled.
+    admin.send(removing_ann)
+    expect roll_call(crew, cy) == ["bo: member", "cy: facilitator"]
+    cy.send(Server.people.set_disabled(ann_id, false))
+    expect refusal(signed_in("ann"), Server.teammates.list(crew.id)) == only_members
+  })
+}
+
+test "if an admin removes its only facilitator, the longest-standing member takes over" {
+  play(() => {
+    crew = Crew()
+    disable_and_remove(crew.id_of("ann"))
+    expect roll_call(crew, crew.cy) == ["bo: facilitator", "cy: member"]
+  })
+}
+
+test "nobody takes over while a team has another facilitator, even a disabled one" {
+  play(() => {
+    crew = Crew()
+    bo_id = crew.id_of("bo")
+    crew.ann.send(crew.giving_role("bo", :facilitator))
+    signed_in("admin").send(Server.people.set_disabled(bo_id, each(false, true)))
+    disable_and_remove(crew.id_of("ann"))
+    expect roll_call(crew, crew.cy) == ["bo: facilitator", "cy: member"]
+    disable_and_remove(bo_id)
+    expect roll_call(crew, crew.cy) == ["cy: facilitator"]
+  })
+}
+
+test "someone who is removed from their teams stays in just those that nobody can take over" {
+  play(() => {
+    (crew, admin, di) = (Crew(), signed_in("admin"), joined("di"))
+    ann_id = crew.id_of("ann")
+    Crew { ..crew, id: di.send(Server.teams.start("Joined")), ann: di }.let_in(crew.ann, "ann")
+    crew.ann.send(Server.teammates.ask_to_join(di.send(Server.teams.start("Asked"))))
+    for name in ["bo", "cy"] {
+      admin.send(Server.people.set_disabled(crew.id_of(name), true))
+    }
+
+    disable_and_remove(ann_id)
+    admin.send(Server.people.set_disabled(ann_id, false))
+    ann = signed_in("ann")
+    expect ann.send(Server.teams.mine()).map(it => copy it.name) == ["Platform"]
+    expect roll_call(crew, ann) == ["ann: facilitator", "bo: member", "cy: member"]
   })
 }
 
@@ -136,18 +190,17 @@ test "someone who asked first, but was let in last, doesn't take over" {
     crew.let_in(crew.cy, "cy")
     wait(72h)
     crew.ann.send(crew.giving_role("bo", :member))
-    signed_in("admin").send(Server.people.set_disabled(crew.teammate("ann").value.id, true))
-    expect crew.cy.send(Server.teammates.list(crew.id)).map(it => "{it.name}: {it.role.name}")
-      == ["cy: facilitator", "bo: member"]
+    disable_and_remove(crew.id_of("ann"))
+    expect roll_call(crew, crew.cy) == ["cy: facilitator", "bo: member"]
   })
 }
 
-test "an admin doesn't get into a team by asking to join and disabling everyone in it" {
+test "an admin doesn't get into a team by asking to join and removing everyone in it" {
   play(() => {
     (crew, admin) = (Crew(), signed_in("admin"))
     everyone = crew.ann.send(Server.teammates.list(crew.id))
     admin.send(Server.teammates.ask_to_join(crew.id))
-    for person in everyone { admin.send(Server.people.set_disabled(person.id, true)) }
+    for person in everyone { disable_and_remove(person.id) }
     expect refusal(admin, Server.teammates.list(crew.id)) == only_members
   })
 }
@@ -186,5 +239,21 @@ test "a facilitator removes one member, hands over to another and leaves" with t
     wait(2s)
     expect bo.texts(css(".members strong")) == ["bo"]
     expect bo.texts(css(".members .badge")) == ["Facilitator"]
+  })
+}
+
+test "an admin is offered a disabled account's removal from its teams, and has to confirm it"
+    with test_tabs {
+  play(() => {
+    crew = Crew()
+    (cy, office) = (as_staff(crew, "cy"), signed_in("admin").open_tab("/people"))
+    removing = "Remove from their teams: bo@example.com"
+    expect not office.is_visible(removing)
+    office.click("Disable bo@example.com")
+    expect not cy.open_tab("/people").is_visible(removing)
+    for button in [removing, "Cancel"] { office.click(button) }
+    expect roll_call(crew, cy) == ["ann: facilitator", "bo: member", "cy: member"]
+    for button in [removing, "Remove"] { office.click(button) }
+    expect roll_call(crew, cy) == ["ann: facilitator", "cy: member"]
   })
 }

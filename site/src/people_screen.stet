@@ -1,4 +1,6 @@
 // The staff's list of accounts. For anyone else the query is refused, and they get the error page.
+import widgets/dialog
+import widgets/toasts
 import ../../src/account
 import ../../src/people { Person }
 import ../../src/roles { Role }
@@ -40,6 +42,16 @@ view PeopleScreen() at "/people" in AccountLayout {
 }
 
 view PersonRow(person: Person, is_admin: Bool) {
+  fn remove_from_teams() {
+    question = "Remove {person.name} from their teams?"
+    detail =
+      "Their topics and votes stay. If they're a team's only facilitator, its longest-standing enabled member takes over, and if it has none, they stay. Enabling them won't put them back."
+    if await dialog.confirm(question, detail, accept: "Remove", is_destructive: true) {
+      await Server.people.remove_from_teams(person.id)
+      toasts.show("{person.name} has been removed, except where nobody could take over.", kind: :success)
+    }
+  }
+
   <li tabindex="-1">
     <div>
       "{person.name} ({person.email})"
@@ -64,6 +76,11 @@ view PersonRow(person: Person, is_admin: Bool) {
       >
         {verb}
       </button>
+      if is_admin and person.is_disabled {
+        <button aria-label="Remove from their teams: {person.email}" on.click={await remove_from_teams()}>
+          "Remove from their teams"
+        </button>
+      }
       if person.is_invited {
         <button
           aria-label="Delete {person.email}"
