@@ -14,7 +14,7 @@ The brief doesn't settle these. Each says what the app does for now.
 - **Anyone with an account** can start a team, and is then its facilitator. With a team's link they can see its name and ask to join. They see nothing else of it until they're let in.
 - A **member** sees their team's topics, agendas, history and actions. They post topics, edit or withdraw their own, place their own votes, take notes and keep the list of actions.
 - A **facilitator** is a member who also plans the meeting, closes the voting, ticks off what was discussed, finishes the meeting, edits or withdraws anyone's topic, renames the team, and decides who is in it. They have no more votes than anyone else, and see no more of them.
-- **Staff and admins** look after accounts. That doesn't let them see inside a team that they aren't in, or let anyone into it.
+- **Staff and admins** look after accounts. That doesn't let them see inside a team that they aren't in, or let anyone into it. They can't take an enabled account out of a team that they don't facilitate.
 - Disabling or enabling an account changes no team.
 - A team always has a facilitator, and one meeting at a time.
 

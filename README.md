@@ -25,7 +25,8 @@ NOTES.md has the rules and the open questions. In the code, start with src/model
 | A topic's saved wait starts when it's posted, and never restarts. Its author, and whether their name is left off, never change | Showing that wait in days, weeks and meetings |
 | Once the voting closes, the ranking and the plan never change. The agenda can only grow while the meeting is under way, and its ticks are fixed when it finishes | That the agenda grows by just the topic that's next in line |
 | Only a facilitator runs a meeting, renames the team or lets someone in. Only they or its author reword or withdraw a topic, and only members write notes or actions | |
-| A team always has a facilitator. Staff who don't facilitate it can appoint one only from its members, in a change that leaves it none of its earlier ones. Someone's time in a team runs from when they're let in | That disabling an account takes it out of its teams, and hands them to the right person |
+| A team always has a facilitator. Someone's time in a team runs from when they're let in. Disabling or enabling an account changes no team | |
+| In a team that they don't facilitate, staff change nobody else's place. An admin can remove only a disabled account, and can appoint only an enabled member, in a change that leaves the team none of its earlier facilitators | That "Remove from their teams" reaches every team, and hands each to the right person |
 | The ten queries that show a team's data refuse anyone who isn't in it | That no other route shows that data, and that only facilitators see applicants and email addresses |
 | The list of topics, the results and the history don't depend on the sealed ballots. Seeing and placing your votes depends only on your own. The turnout, and the answers to rewording, withdrawing and planning, depend only on how many there are. A vote changes nothing but the ballots | That closing the voting gives away nothing but the totals and the turnout |
 | An unsigned topic's card is the same whoever posted it, except to its author | That nothing else tells who that was |

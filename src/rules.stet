@@ -23,7 +23,13 @@ pub State is saved_state.Stored {
 
     kept_roles = tx.keeps_rule(
       "only a facilitator decides who is in a team",
-      roles_come_from_facilitators(before, after, tx.user_id, tx.role >= Role.staff.rank()),
+      roles_come_from_facilitators(
+        before,
+        after,
+        tx.user_id,
+        tx.role >= Role.admin.rank(),
+        tx.members,
+      ),
     )
     proved require kept_roles
 
@@ -196,14 +202,23 @@ fn teams_stay(before: State, after: State, user_id: Str) -> Bool {
   })
 }
 
-// People may also start a team, ask to join one, and leave. Staff who disable an account take it
-// out of its teams and may promote a successor, but can't let anyone in.
-fn roles_come_from_facilitators(before: State, after: State, user_id: Str, is_staff: Bool) -> Bool {
+// People may also start a team, ask to join one, and leave. An admin may take a disabled account
+// out of its teams and promote an enabled successor, but can't let anyone in.
+fn roles_come_from_facilitators(
+  before: State,
+  after: State,
+  user_id: Str,
+  is_admin: Bool,
+  accounts: members.Members,
+) -> Bool {
   after.memberships.all_changes(before.memberships, ((team_id, member_id), _, membership) => {
     is_outside = membership is none or membership?.role == :applicant
     before.is_facilitator(team_id, user_id)
       or (member_id == user_id and (is_outside or not before.teams.has(team_id)))
-      or (is_staff and (membership is none or takes_over(before, after, team_id, member_id)))
+      or (is_admin and is_disabled(accounts, member_id) and membership is none)
+      or (is_admin
+        and not is_disabled(accounts, member_id)
+        and takes_over(before, after, team_id, member_id))
   })
 }
 

@@ -91,17 +91,41 @@ test "only a facilitator decides who is in a team" {
   expect broken(sample(), "di", Role.admin.rank(), db => set_role(edit db, "di", :member)) == rule
 }
 
-test "staff only make someone a facilitator in place of a team's last one" {
+test "staff and admins don't change the roles in a team, or remove an enabled account" {
   rule = "only a facilitator decides who is in a team"
-  staff = Role.staff.rank()
-  expect broken(sample(), "bo", staff, db => set_role(edit db, "bo", :facilitator)) == rule
-  expect broken(sample(), "bo", staff, db => set_role(edit db, "cy", :applicant)) == rule
-  handed_over = broken(sample(), "di", staff, db => {
-    db.memberships.remove(("t", "ann"))
-    set_role(edit db, "bo", :facilitator)
-  })
+  rank = each(Role.staff, Role.admin).rank()
+  expect broken(sample(), "bo", rank, db => set_role(edit db, "bo", :facilitator)) == rule
+  expect broken(sample(), "bo", rank, db => set_role(edit db, "cy", :applicant)) == rule
+  expect broken(sample(), each("bo", "di"), rank, db => db.memberships.remove(("t", "cy"))) == rule
+}
 
-  expect handed_over is none
+// Returns the account's id.
+fn add_account(edit tx: saved_state.Tx, name: Str, is_disabled: Bool) -> Text {
+  id = copy members.add_account(edit tx, name, members.no_password(), database).id
+  if is_disabled {
+    members.disable(edit tx, id, members.allowed_by_app(), database)
+  }
+
+  id
+}
+
+test "only an admin hands over a team, from its disabled facilitator to an enabled member" {
+  (role, is_leaver_disabled, is_heir_disabled) =
+    (each(Role.staff, Role.admin), each(false, true), each(false, true))
+  var tx = saved_state.fake_tx("di", Moment.epoch(), role.rank())
+  leaver = add_account(edit tx, "leaver", is_leaver_disabled)
+  heir = add_account(edit tx, "heir", is_heir_disabled)
+
+  var before = sample()
+  set_role(edit before, leaver, :facilitator)
+  for id in ["ann", heir] { set_role(edit before, id, :member) }
+  var after = copy before
+  after.memberships.remove(("t", leaver))
+  set_role(edit after, heir, :facilitator)
+
+  saved_state.run_rules(before, after, edit tx)
+  expect (tx.broken_rule is none)
+    == (role is :admin and is_leaver_disabled and not is_heir_disabled)
 }
 
 test "someone's time in a team runs from when they were let in" {

@@ -86,7 +86,7 @@ fn check_has_facilitator(db: State, team_id: Str) {
 pub fn remove_everywhere(edit db: State, accounts: Members, user_id: Str) {
   claim db.differs_only_in_memberships(old db)
   claim keeps_facilitators(old db, db)
-  claim has_only_left(old db, db, user_id)
+  claim has_only_left(old db, db, accounts, user_id)
 
   for (team_id, _) in db.memberships.all_with_key(it => it.user, user_id).keys() {
     hand_over_and_leave(edit db, accounts, team_id, user_id)
@@ -96,7 +96,7 @@ pub fn remove_everywhere(edit db: State, accounts: Members, user_id: Str) {
 fn hand_over_and_leave(edit db: State, accounts: Members, team_id: Str, user_id: Str) {
   claim db.differs_only_in_memberships(old db)
   claim keeps_facilitators(old db, db)
-  claim has_only_left(old db, db, user_id)
+  claim has_only_left(old db, db, accounts, user_id)
 
   if not db.is_facilitator(team_id, user_id) { return db.memberships.remove((team_id, user_id)) }
   (id, membership) = successor(db, accounts, team_id, user_id) else return
@@ -117,12 +117,13 @@ spec fn keeps_facilitators(before: State, after: State) -> Bool {
 }
 
 // Nobody else's role has changed, except to take over from a team's only facilitator.
-spec fn has_only_left(before: State, after: State, user_id: Str) -> Bool {
+spec fn has_only_left(before: State, after: State, accounts: Members, user_id: Str) -> Bool {
   every key: (Text, Text) {
     identical(after.memberships.row(key), before.memberships.row(key))
       or (key.1 == user_id and after.memberships.row(key) is none)
       or (before.memberships.row(key) is some(was)
         and was.role is :member
+        and can_facilitate(accounts, key.1, was)
         and identical(after.memberships.row(key), some(Membership { ..was, role: :facilitator }))
         and after.memberships.row((key.0, user_id)) is none
         and every id: Text { id == user_id or not before.is_facilitator(key.0, id) })

@@ -92,7 +92,7 @@ test "if both facilitators leave at once, one has to stay" {
   })
 }
 
-// ## Accounts that are disabled
+// ## What staff and admins can do to a team
 
 // Each person's name and role, in the order of the Members list.
 fn roll_call(crew: Crew, asker: TestClient) -> List<Text> {
@@ -117,6 +117,17 @@ test "disabling people and enabling them again leaves their team as it was" {
 
     expect roll_call(crew, signed_in("ann")) == ["ann: facilitator", "bo: member", "cy: member"]
     expect signed_in("bo").send(Server.votes.mine(crew.id)).picks == [1, 1]
+  })
+}
+
+test "changing an account's role leaves its place in a team as it was" {
+  play(() => {
+    crew = Crew()
+    _ = as_staff(crew, "cy")
+    crew.let_in(joined("di"), "di")
+    signed_in("admin").send(Server.people.set_role(crew.id_of("cy"), :member))
+    expect roll_call(crew, crew.ann)
+      == ["ann: facilitator", "bo: member", "cy: member", "di: member"]
   })
 }
 
