@@ -52,7 +52,7 @@ const only_for_admins = """
 
 const only_for_facilitators = """
   /_calls/teammates/set_role /_calls/teammates/remove /_calls/teams/rename
-  /_calls/meetings/* /_calls/discussion/*
+  /_calls/meetings/* /_calls/closing/* /_calls/discussion/*
   except /_calls/meetings/current /_calls/discussion/write_notes
   """
 

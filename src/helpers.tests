@@ -4,6 +4,7 @@ import calls { Edit, ExportCall, Seen }
 import test_tabs { BrowserTab }
 import server/scenarios { TestClient }
 import ./account { joined }
+import ./closing
 import ./discussion
 import ./meetings { CurrentMeeting }
 import ./model/meeting { Plan }
@@ -81,7 +82,7 @@ pub fn Crew.voting(self, topic: Int, count: Int) -> ExportCall<()> {
 
 pub fn Crew.closing(self) -> ExportCall<()> {
   current = @meeting()
-  Server.meetings.close_voting(@id, current.number, Seen.of(current.plan))
+  Server.closing.close_voting(@id, current.number, Seen.of(current.plan))
 }
 
 pub fn Crew.results(self) -> Results {

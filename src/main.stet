@@ -13,7 +13,7 @@ import server/http
 import server/private_rows
 import server/saved_state
 import ./ballot_box
-import ./meetings
+import ./closing
 import ./people
 import ./routes
 import ./secrecy  // so that its claims are proved
@@ -23,19 +23,19 @@ import ./state { database }
 // refusal that's added later can show one, or a running total.
 claim never uses private_rows.read_as except [
   ballot_box.own_ballot,
-  meetings.close_voting,
+  closing.close_voting,
   state.State.rules,
 ]
 
 // Nor can one tell who has voted. Other code can only ask how many have.
 claim never uses state.State.ballots except [
   ballot_box.own_ballot,
-  meetings.close_voting,
+  closing.close_voting,
   state.State.rules,
 ]
 
-// Closing the voting on a copy of the data would show the totals early.
-claim never uses meetings.close_voting except [meetings.add_routes]
+// Only its own route closes the voting. Doing so on a copy of the data would show the totals early.
+claim never uses closing.close_voting except [closing.add_routes]
 
 fn main() {
   system.private_file_modes()  // so that this machine's other users can't read what it saves

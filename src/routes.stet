@@ -4,6 +4,7 @@ import server/http
 import ./account
 import ./account_mail
 import ./action_items
+import ./closing
 import ./discussion
 import ./history
 import ./meetings
@@ -27,6 +28,7 @@ pub fn config() -> http.Config {
 pub fn add(edit router: backend.Router) {
   account.add_routes(edit router)
   action_items.add_routes(edit router)
+  closing.add_routes(edit router)
   discussion.add_routes(edit router)
   history.add_routes(edit router)
   meetings.add_routes(edit router)

@@ -48,6 +48,30 @@ test "a facilitator can't tell whose a ballot is, or what's in it, from which ch
   })
 }
 
+test "every call that leaves the voting open answers alike, whichever topic Bo voted for" {
+  set_time_limit(5m)
+  two_worlds.run(play, except: ["POST /_calls/closing/close_voting"], worlds => {
+    crew = Crew()
+    crew.post(["A", "B"])
+    (for_a, for_b, out_of_date) = (crew.voting(1, 2), crew.voting(2, 2), crew.closing())
+    _ = worlds.secretly_either(
+      owner: crew.bo,
+      outsiders: [crew.ann],
+      () => crew.bo.post_call(for_a),
+      () => crew.bo.post_call(for_b),
+    )
+
+    crew.plan(Plan { slots: 1 })
+    expect crew.ann.send(out_of_date) fails e and e.code == "changed_elsewhere"
+    for topic in 1..=2 {
+      _ = crew.ann.post_call(crew.voting(topic, 1))
+      _ = crew.ann.post_call(crew.ticking(topic, true))
+      _ = crew.ann.post_call(crew.rewording(topic, Wording { title: "Cake" }))
+      _ = crew.ann.post_call(crew.withdrawing(topic))
+    }
+  })
+}
+
 test "nobody else can tell whether it was Bo or Cy who voted, during the meeting or after it" {
   set_time_limit(5m)
   steps = each(0..=2)

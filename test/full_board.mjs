@@ -19,7 +19,7 @@ await withTeam(async team_id => {
   assert.match((await post()).body, /The board is full/)
 
   await call("votes/place", { team_id, meeting: 1, topic: posted, title: wording.title, count: 1 })
-  await call("meetings/close_voting", { team_id, number: 1, seen: {} })
+  await call("closing/close_voting", { team_id, number: 1, seen: {} })
   const { agenda, left_over } = await call("results/current", { team_id })
   assert.deepEqual(agenda.map(placing => placing.topic.number), [posted, 1, 2])
   assert.equal(left_over.length, posted - 3)

@@ -16,7 +16,7 @@ async function holdMeeting(team_id, meeting) {
   }
   await call("votes/place", { team_id, meeting, topic: 1, title: wording.title, count: 1 })
   await call("votes/place", { team_id, meeting, topic, title: wording.title, count: 4 })
-  await call("meetings/close_voting", { team_id, number: meeting, seen: {} })
+  await call("closing/close_voting", { team_id, number: meeting, seen: {} })
   await call("discussion/set_discussed", { team_id, meeting, topic, is_discussed: true })
   await call("discussion/finish", { team_id, meeting, ticked: [topic] })
 }

@@ -3,6 +3,7 @@ import calls
 import icons { Icon }
 import locale
 import widgets/dialog
+import ../../src/closing
 import ../../src/meetings { CurrentMeeting }
 import ../../src/results
 import ../../src/teams
@@ -108,7 +109,7 @@ view CloseButton(team_id: Text, meeting: CurrentMeeting, turnout: Turnout) {
     room = meeting.plan.slots.with_noun("topic", "topics")
     detail = "{turnout.voters} of {turnout.members} voted so far, and there's room for {room}. It can't be opened again."
     if await dialog.confirm("Close the voting?", detail, accept: "Build the agenda") {
-      await Server.meetings.close_voting(team_id, number, @decision.seen)
+      await Server.closing.close_voting(team_id, number, @decision.seen)
     }
   }
 

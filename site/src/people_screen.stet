@@ -44,11 +44,13 @@ view PeopleScreen() at "/people" in AccountLayout {
 view PersonRow(person: Person, is_admin: Bool) {
   fn remove_from_teams() {
     question = "Remove {person.name} from their teams?"
-    detail =
-      "Their topics and votes stay. If they're a team's only facilitator, its longest-standing enabled member takes over, and if it has none, they stay. Enabling them won't put them back."
+    detail = "Their topics and votes stay. If they're a team's only facilitator, its longest-standing enabled member takes over, and if it has none, they stay. Enabling them won't put them back."
     if await dialog.confirm(question, detail, accept: "Remove", is_destructive: true) {
       await Server.people.remove_from_teams(person.id)
-      toasts.show("{person.name} has been removed, except where nobody could take over.", kind: :success)
+      toasts.show(
+        "{person.name} has been removed, except where nobody could take over.",
+        kind: :success,
+      )
     }
   }
 
@@ -77,7 +79,10 @@ view PersonRow(person: Person, is_admin: Bool) {
         {verb}
       </button>
       if is_admin and person.is_disabled {
-        <button aria-label="Remove from their teams: {person.email}" on.click={await remove_from_teams()}>
+        <button
+          aria-label="Remove from their teams: {person.email}"
+          on.click={await remove_from_teams()}
+        >
           "Remove from their teams"
         </button>
       }
