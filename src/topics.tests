@@ -58,6 +58,45 @@ test "a topic is posted once, even if it's sent again after the server is killed
   })
 }
 
+// ## Topics that are posted once people have started voting
+
+const is_held = "That topic opens for votes shortly."
+const titles_stay = "People have started voting, so titles have to stay. You can edit the details."
+
+// Bo has voted for topic 1.
+fn voting_begun() -> Crew {
+  crew = Crew()
+  crew.post(["A"])
+  crew.bo.send(crew.voting(1, 1))
+  crew
+}
+
+fn post_as_cy(crew: Crew, title: Str) -> Int {
+  crew.cy.send(Server.topics.post(crew.id, Wording { title }, false))
+}
+
+test "a late topic can be corrected or withdrawn for five minutes, even through a restart" {
+  play(() => {
+    crew = voting_begun()
+    (typo, oops) = (post_as_cy(crew, "Tpyo"), post_as_cy(crew, "Oops"))
+    posted_at = crew.waiting()[1].posted_at
+    wait(1m)
+    expect refusal(crew.cy, crew.withdrawing(oops)) is none
+    kill()
+    start([])
+
+    wait(posted_at + 299s - Clock.now())
+    expect refusal(crew.bo, crew.voting(typo, 1)) == is_held
+    expect refusal(crew.cy, crew.rewording(typo, Wording { title: "Typo" })) is none
+
+    wait(posted_at + 5m - Clock.now())
+    expect refusal(crew.cy, crew.rewording(typo, Wording { title: "Cake" })) == titles_stay
+    expect refusal(crew.cy, crew.withdrawing(typo))
+      == "People have started voting, so every topic stays for this retro."
+    expect refusal(crew.bo, crew.voting(typo, 1)) is none
+  })
+}
+
 // ## Through the page
 
 test "a member posts a topic, edits it and withdraws it" with test_tabs {
