@@ -3,6 +3,7 @@ import server/scenarios { kill, start, wait }
 import ./account { joined }
 import ./helpers { Crew, only_members, refusal }
 import ./main { play }
+import ./model/meeting { Plan }
 
 with scenarios
 
@@ -95,6 +96,83 @@ test "a late topic can be corrected or withdrawn for five minutes, even through 
       == "People have started voting, so every topic stays for this retro."
     expect refusal(crew.bo, crew.voting(typo, 1)) is none
   })
+}
+
+type Small = Int where 0 <= it <= 3
+
+type Step =
+  | post
+  | vote(Small)
+  | take_back(Small)
+  | retitle(Small)
+  | withdraw(Small)
+  | pause(Small)
+  | meet
+
+type Steps = List<Step> where it.size <= 14
+
+// A plain model of a topic, on which only Bo votes. It's held while it has time left.
+data Sticky { number: Int, time_left: Duration = 0s, sealed: Int = 0, counted: Int = 0 }
+
+test "a topic can be corrected, or voted for, just when a plain model says so" (steps: Steps) {
+  set_time_limit(3m)
+  play(() => {
+    crew = voting_begun()
+    crew.plan(Plan { slots: 2, allowance: 20 })
+    var board: List<Sticky> = [Sticky { number: 1, sealed: 1 }]
+    take_step(crew, edit board, :post)
+    for step in steps {
+      if step is :post or not board.is_empty() { take_step(crew, edit board, step) }
+    }
+  })
+}
+
+fn take_step(crew: Crew, edit board: List<Sticky>, step: Step) {
+  has_turnout = board.any(it => it.sealed > 0)
+  match step {
+    :post => {
+      time_left = if has_turnout { 5m } else { 0s }
+      board.push(Sticky { number: post_as_cy(crew, "B"), time_left })
+    }
+    :vote(choice) | :take_back(choice) => {
+      edit sticky = board[choice % board.size]
+      count = if step is :vote(_) { 1 } else { 0 }
+      is_open = sticky.time_left <= 0s
+      expect (refusal(crew.bo, crew.voting(sticky.number, count)) is none) == is_open
+      if is_open { sticky.sealed = count }
+    }
+    :retitle(choice) => {
+      sticky = board[choice % board.size]
+      wording = Wording { title: "{crew.wording(sticky.number).title}!" }
+      expect (refusal(crew.ann, crew.rewording(sticky.number, wording)) is none)
+        == sticky.is_loose(has_turnout)
+    }
+    :withdraw(choice) => {
+      index = choice % board.size
+      is_loose = board[index].is_loose(has_turnout)
+      expect (refusal(crew.ann, crew.withdrawing(board[index].number)) is none) == is_loose
+      if is_loose { _ = board.remove(index) }
+    }
+    :pause(length) => {
+      wait(140s * length)
+      for edit sticky in board { sticky.time_left -= 140s * length }
+    }
+    :meet => {
+      crew.hold_meeting()
+      for edit sticky in board {
+        sticky = Sticky {
+          ..sticky,
+          time_left: 0s,
+          sealed: 0,
+          counted: sticky.counted + sticky.sealed,
+        }
+      }
+    }
+  }
+}
+
+fn Sticky.is_loose(self, has_turnout: Bool) -> Bool {
+  @counted == 0 and (@time_left > 0s or not has_turnout)
 }
 
 // ## Through the page
