@@ -15,20 +15,21 @@ NOTES.md has the rules and the open questions. In the code, start with src/model
 | Proved | Only tested |
 |-|-|
 | No mutation saves a ballot with more votes than the allowance, or lowers the allowance below a ballot. A team has one meeting open at a time, so nobody gets two allowances for one | That the allowance can't be lowered at all once anyone has voted |
-| A member's vote is accepted exactly when the voting is open, the topic is waiting under the title that they saw, and they have the votes left. It's saved as placed, their other votes stay, and that's the ballot that they're sent | That any other valid request is accepted |
-| Only you change your ballot, and only while the voting is open. It names only waiting topics, and the count removes it | |
+| A member's vote is accepted exactly when the voting is open, the topic is waiting under the title that they saw and isn't held, and they have the votes left. It's saved as placed, their other votes stay, and that's the ballot that they're sent | That any other valid request is accepted |
+| Only you change your ballot, and only while the voting is open. It names only waiting topics that aren't held, and the count removes it | |
 | Closing the voting ranks each waiting topic once, by its carried votes plus those in that meeting's ballots, and saves that sum as its total. The one that was posted first wins a tie | |
 | The results list the top of that ranking as the agenda, as many as were planned or added since, and the rest as left over, each with its total. So nothing that's left out beats anything that's in. They omit only a topic that has been withdrawn since | The place numbers, showing a total as carried and new votes, and the history's figures |
 | Only a discussed topic loses its counted votes. Only a facilitator ticks one off, on the agenda of a meeting that's under way. A tick or an undo that's accepted is saved | |
 | The list of topics has every one that's waiting and no others, each with its counted votes and the time when it was posted | That the voting can be closed on a full board |
 | A topic isn't withdrawn or retitled if it has votes, even sealed ones, or has been discussed. Nor is it withdrawn while it has notes | |
+| A topic gets a hold exactly if it's posted while the voting is open and someone has voted. That's for five minutes, and never restarts or comes back. Only its author or a facilitator ends it sooner, and opening the topic or closing the voting does | That a held topic can be retitled or withdrawn, and that its mark goes when the time is up |
 | A topic's saved wait starts when it's posted, and never restarts. Its author, and whether their name is left off, never change | Showing that wait in days, weeks and meetings |
 | Once the voting closes, the ranking and the plan never change. The agenda can only grow while the meeting is under way, and its ticks are fixed when it finishes | That the agenda grows by just the topic that's next in line |
 | Only a facilitator runs a meeting, renames the team or lets someone in. Only they or its author reword or withdraw a topic, and only members write notes or actions | |
 | A team always has a facilitator. Someone's time in a team runs from when they're let in. Disabling or enabling an account changes no team | |
 | In a team that they don't facilitate, staff change nobody else's place. An admin can remove only a disabled account, and can appoint only an enabled member, in a change that leaves the team none of its earlier facilitators | That "Remove from their teams" reaches every team, and hands each to the right person |
 | The ten queries that show a team's data refuse anyone who isn't in it | That no other route shows that data, and that only facilitators see applicants and email addresses |
-| The list of topics, the results and the history don't depend on the sealed ballots. Seeing and placing your votes depends only on your own. The turnout, and the answers to rewording, withdrawing and planning, depend only on how many there are. A vote changes nothing but the ballots | That closing the voting gives away nothing but the totals and the turnout |
+| The list of topics, the results, the history and the answer to opening a topic for votes don't depend on the sealed ballots. Seeing and placing your votes depends only on your own. The turnout, and the answers to rewording, withdrawing and planning, depend only on how many there are. A vote changes nothing but the ballots, and removes just the holds that have run out | That closing the voting gives away nothing but the totals and the turnout |
 | An unsigned topic's card is the same whoever posted it, except to its author | That nothing else tells who that was |
 
 - **Where the proofs stop.** They cover every mutation, starting from an empty store, and trust Stet's store. They say nothing of timing, or of a call that panics, which saves nothing. Those about secrets cover only the calls that src/secrecy.stet lists.

@@ -113,6 +113,8 @@ fn use_the_board(crew: Crew, name: Str) {
   crew.ann.send(crew.finishing([1]))
   crew.plan(Plan { slots: 2 })
   crew.bo.send(crew.voting(2, 1))
+  crew.post(["Typo of {name}"])
+  crew.bo.send(crew.opening(4))
 }
 
 fn use_the_actions(crew: Crew, name: Str) {

@@ -34,6 +34,10 @@ export mutation close_voting(
     }
   }
 
+  claim if succeeds {
+    every topic: Int { db.holds.row((team_id, topic)) is none }
+  }
+
   saved = open_for_voting(db, access.facilitator(db, user, team_id), number)
   seen.check_unchanged(saved.plan)
   count = counting.count_votes(edit db, team_id, number, now)
@@ -42,4 +46,5 @@ export mutation close_voting(
   }
 
   db.meetings.put((team_id, number), Meeting { ..saved, stage: :discussing, count })
+  _ = db.holds.remove_range(:under(team_id))
 }

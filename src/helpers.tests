@@ -67,6 +67,10 @@ pub fn Crew.withdrawing(self, number: Int) -> ExportCall<()> {
   Server.topics.withdraw(@id, number, Seen.of(@wording(number)))
 }
 
+pub fn Crew.opening(self, number: Int) -> ExportCall<()> {
+  Server.topics.open_for_votes(@id, number, Seen.of(@wording(number)))
+}
+
 pub fn Crew.meeting(self) -> CurrentMeeting { @ann.send(Server.meetings.current(@id)) }
 
 pub fn Crew.planning(self, plan: Plan) -> ExportCall<Plan> {

@@ -67,14 +67,17 @@ fn topics_are_counted(before: State, after: State) -> Bool {
 
 // ## Ballots
 
-// A vote would be lost if its meeting had been counted, or if its topic weren't waiting.
+// A vote would be lost if its meeting had been counted, or if its topic weren't waiting. Nor can
+// its topic be held, since it could then be withdrawn.
 spec fn State.can_count_every_vote(self) -> Bool {
   every key: (Text, Int, Text) {
     if @ballots.row(key) is some(stored) {
       stored.owner == key.2
         and @meetings.row((key.0, key.1))?.stage == :voting
         and every pick in ballot_box.picks_of(self, key.0, key.1, key.2) {
-          @topics.row((key.0, pick)) is some(topic) and topic.discussed_in is none
+          @topics.row((key.0, pick)) is some(topic)
+            and topic.discussed_in is none
+            and @holds.row((key.0, pick)) is none
         }
     }
   }

@@ -7,6 +7,7 @@ import ./action_items
 import ./closing
 import ./discussion
 import ./history
+import ./holds
 import ./meetings
 import ./people
 import ./reset
@@ -42,6 +43,7 @@ pub fn add(edit router: backend.Router) {
   backend.add_sign_out(edit router, database)
   router.background(() => account_mail.send_codes(database))
   router.background(() => account_mail.send_links(database))
+  router.background(() => holds.remove_as_they_end())
 }
 
 // Says who sent each request.

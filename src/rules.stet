@@ -9,7 +9,16 @@ pub State is saved_state.Stored {
 
   fn rules(before: State, after: State, edit tx: saved_state.Tx) {
     // A new table won't compile until it's listed here, as a reminder to give it a rule.
-    State { names, teams: _, memberships: _, meetings: _, topics: _, ballots: _, actions } = after
+    State {
+      names,
+      teams: _,
+      memberships: _,
+      meetings: _,
+      topics: _,
+      holds: _,
+      ballots: _,
+      actions,
+    } = after
 
     only_own_name = names.all_changes(before.names, (member_id, _, _) => member_id == tx.user_id)
     tx.guard_rule(
@@ -61,11 +70,9 @@ pub State is saved_state.Stored {
     )
     proved require kept_ballots
 
-    kept_topics = tx.keeps_rule(
-      "a topic that has votes isn't withdrawn or retitled",
-      voted_topics_stay(before, after),
-    )
-    proved require kept_topics
+    // This is proved below, since it rests on no ballot naming a held topic.
+    kept_topics = voted_topics_stay(before, after)
+    tx.guard_rule("a topic that has votes isn't withdrawn or retitled", kept_topics)
 
     kept_count = tx.keeps_rule(
       "closing the voting ranks every waiting topic by its carried and new votes",
@@ -156,8 +163,21 @@ pub State is saved_state.Stored {
     )
     proved require kept_agenda
 
+    kept_hold_starts = tx.keeps_rule(
+      "a topic is held just once, if it's posted after people have started voting",
+      late_topics_are_held(before, after, tx.now),
+    )
+    proved require kept_hold_starts
+
+    kept_hold_ends = tx.keeps_rule(
+      "only its author or a facilitator ends a topic's hold early",
+      holds_run_their_time(before, after, tx.user_id, tx.now),
+    )
+    proved require kept_hold_ends
+
     // Only the tests that break a rule on purpose skip this.
     if not tx.skips_proof {
+      proved require if before.is_valid() { kept_topics }
       proved require if before.is_valid() { after.is_valid() }
     }
   }
@@ -304,6 +324,35 @@ fn voted_topics_stay(before: State, after: State) -> Bool {
   after.topics.all_changes(before.topics, ((team_id, number), old_topic, new_topic) => {
     was = old_topic else return true
     new_topic?.wording.title == was.wording.title or not before.has_votes(team_id, number)
+  })
+}
+
+// ## Holds
+
+fn late_topics_are_held(before: State, after: State, now: Moment) -> Bool {
+  after.holds.all_changes(before.holds, (key, _, new_hold) => {
+    hold = new_hold else return true
+    is_posted_late(before, after, key) and hold.ends_at == now + 5m
+  })
+    and after.topics.all_changes(before.topics, (key, _, _) => {
+      after.holds.has(key) or not is_posted_late(before, after, key)
+    })
+}
+
+fn is_posted_late(before: State, after: State, key: (Text, Int)) -> Bool {
+  current = before.teams.get(key.0)?.meeting else return false
+  after.topics.has(key)
+    and not before.topics.has(key)
+    and before.is_voting(key.0, current)
+    and before.voter_count(key.0, current) > 0
+}
+
+fn holds_run_their_time(before: State, after: State, user_id: Str, now: Moment) -> Bool {
+  after.holds.all_changes(before.holds, (key, old_hold, _) => {
+    hold = old_hold else return true
+    hold.ends_at <= now
+      or before.topics.get(key)?.author_id == user_id
+      or before.is_facilitator(key.0, user_id)
   })
 }
 

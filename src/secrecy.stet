@@ -2,7 +2,7 @@
 // topic, or anything to an outsider. Most make a call, swap the secret for another, make the call
 // again, and get the same answer. Nothing calls them.
 import calls { Edit, Seen }
-import server/backend { User }
+import server/backend { Now, User }
 import ./access { Member }
 import ./action_items
 import ./history
@@ -36,7 +36,7 @@ fn answers_alike<T, E>(
   proof_only(identical(real_answer, swapped_answer))
 }
 
-// ## Queries that don't depend on the ballots at all
+// ## Calls that don't depend on the ballots at all
 
 pub fn topics_keep_secret(db: State, ballots: Ballots, user: User, team_id: Text) -> ProofOnly<Bool>
     fails nothing {
@@ -79,6 +79,23 @@ pub fn history_keeps_secret(
   answers_alike(db, ballots, world => history.of_team(user, world, team_id))
 }
 
+pub fn opening_keeps_secret(
+  db: State,
+  ballots: Ballots,
+  user: User,
+  team_id: Text,
+  number: Int,
+  seen: Seen<Wording>,
+) -> ProofOnly<Bool> fails nothing {
+  claim result
+
+  answers_alike(
+    db,
+    ballots,
+    world => topics.open_for_votes(user, edit world, team_id, number, seen),
+  )
+}
+
 // ## Calls that depend only on the caller's own ballot
 
 spec fn has_same_own_ballots(db: State, ballots: Ballots, user: User, team_id: Str) -> Bool {
@@ -106,6 +123,7 @@ pub fn voting_keeps_secret(
   db: State,
   ballots: Ballots,
   user: User,
+  now: Now,
   team_id: Text,
   meeting: Int,
   topic: Int,
@@ -118,7 +136,7 @@ pub fn voting_keeps_secret(
   answers_alike(
     db,
     ballots,
-    world => votes.place(user, edit world, team_id, meeting, topic, title, count),
+    world => votes.place(user, now, edit world, team_id, meeting, topic, title, count),
   )
 }
 
@@ -146,6 +164,7 @@ pub fn rewording_keeps_secret(
   db: State,
   ballots: Ballots,
   user: User,
+  now: Now,
   team_id: Text,
   number: Int,
   change: Edit<Wording>,
@@ -153,13 +172,14 @@ pub fn rewording_keeps_secret(
   proved require has_same_turnout(db, ballots, team_id)
   claim result
 
-  answers_alike(db, ballots, world => topics.reword(user, edit world, team_id, number, change))
+  answers_alike(db, ballots, world => topics.reword(user, now, edit world, team_id, number, change))
 }
 
 pub fn withdrawing_keeps_secret(
   db: State,
   ballots: Ballots,
   user: User,
+  now: Now,
   team_id: Text,
   number: Int,
   seen: Seen<Wording>,
@@ -167,7 +187,7 @@ pub fn withdrawing_keeps_secret(
   proved require has_same_turnout(db, ballots, team_id)
   claim result
 
-  answers_alike(db, ballots, world => topics.withdraw(user, edit world, team_id, number, seen))
+  answers_alike(db, ballots, world => topics.withdraw(user, now, edit world, team_id, number, seen))
 }
 
 pub fn planning_keeps_secret(

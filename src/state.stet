@@ -14,7 +14,7 @@ import ./model/action_item { ActionItem }
 import ./model/agenda
 import ./model/meeting { Ballot, Meeting }
 import ./model/team { Membership, MembershipIndexes, Team }
-import ./model/topic { board_capacity, Topic, TopicIndexes }
+import ./model/topic { board_capacity, Hold, HoldIndexes, Topic, TopicIndexes }
 import ./roles { Role }
 
 // A form shows the message that follows each `where`.
@@ -35,6 +35,9 @@ pub type State {
   // By team and number.
   pub meetings: store.Table<(Text, Int), Meeting> = store.Table(),
   pub topics: store.Table<(Text, Int), Topic, store.InMemory, TopicIndexes> = store.Table(),
+
+  // By team and topic.
+  pub holds: store.Table<(Text, Int), Hold, store.InMemory, HoldIndexes> = store.Table(),
 
   // By team, meeting and voter. Only ballot_box.stet can look inside one.
   ballots: store.Table<(Text, Int, Text), Private<Ballot>> = store.Table(),
@@ -126,7 +129,7 @@ pub fn State.put_ballot(edit self, key: (Text, Int, Text), take ballot: Private<
 
 pub fn State.remove_ballot(edit self, key: (Text, Int, Text)) { @ballots.remove(key) }
 
-// The next four are for other modules' proofs, which can't name a private field.
+// The next six are for other modules' proofs, which can't name a private field.
 pub fn State.set_ballots(edit self, take ballots: Ballots) { @ballots = ballots }
 
 pub spec fn State.differs_only_in_topics(self, other: State) -> Bool {
@@ -139,6 +142,14 @@ pub spec fn State.differs_only_in_memberships(self, other: State) -> Bool {
 
 pub spec fn State.differs_only_in_ballots(self, other: State) -> Bool {
   identical(self, State { ..other, ballots: @ballots })
+}
+
+pub spec fn State.differs_only_in_holds(self, other: State) -> Bool {
+  identical(self, State { ..other, holds: @holds })
+}
+
+pub spec fn State.differs_only_in_ballots_and_holds(self, other: State) -> Bool {
+  identical(self, State { ..other, ballots: @ballots, holds: @holds })
 }
 
 // This is the turnout, which every member sees. So a refusal may depend on it, though not on what's

@@ -267,7 +267,39 @@ test "only a facilitator renames a team, and nobody deletes one" {
 
 fn post(edit db: State, topic: Topic) {
   edit_team(edit db, it => { it.topics_posted += 1 })
-  db.topics.put(("t", db.teams.get("t")?.topics_posted else panic("no team")), topic)
+  number = db.teams.get("t")?.topics_posted else panic("no team")
+  db.topics.put(("t", number), topic)
+  if db.ballots.size() > 0 { hold(edit db, number, 5m) }
+}
+
+fn hold(edit db: State, topic: Int, time_left: Duration) {
+  db.holds.put(("t", topic), Hold { ends_at: Moment.epoch() + time_left })
+}
+
+test "a topic is held just once, if it's posted after people have started voting" {
+  rule = "a topic is held just once, if it's posted after people have started voting"
+  expect broken(sample(), "bo", db => hold(edit db, each(2, 3), 5m)) == rule
+
+  (has_turnout, time_left) = (each(false, true), each(none, some(4m), some(5m)))
+  var before = sample()
+  if not has_turnout { before.ballots.remove(("t", 1, "cy")) }
+  posted = broken(before, "bo", db => {
+    post(edit db, topic_by("bo"))
+    if time_left is some(time) { hold(edit db, 3, time) } else { db.holds.remove(("t", 3)) }
+  })
+
+  is_right = if has_turnout { time_left == 5m } else { time_left is none }
+  expect if is_right { posted is none } else { posted == rule }
+}
+
+test "only its author or a facilitator ends a topic's hold early" {
+  var before = sample()
+  hold(edit before, 2, 1ms)
+  expect broken(before, each("ann", "bo"), db => db.holds.remove(("t", 2))) is none
+  expect broken(before, each("cy", ""), db => db.holds.remove(("t", 2)))
+    == "only its author or a facilitator ends a topic's hold early"
+  hold(edit before, 2, 0s)
+  expect broken(before, "", db => db.holds.remove(("t", 2))) is none
 }
 
 test "a new topic is numbered after every earlier one" {
@@ -280,7 +312,12 @@ test "a new topic is numbered after every earlier one" {
 
 test "a team counts every topic that it has had" {
   rule = "a team counts every topic that it has had"
-  expect broken(sample(), "bo", db => db.topics.put(("t", 3), topic_by("bo"))) == rule
+  uncounted = broken(sample(), "bo", db => {
+    db.topics.put(("t", 3), topic_by("bo"))
+    hold(edit db, 3, 5m)
+  })
+
+  expect uncounted == rule
   expect broken(sample(), "ann", db => edit_team(edit db, it => { it.topics_posted = 1 })) == rule
 }
 

@@ -1,11 +1,12 @@
 // Posting topics, and the list of those that are waiting.
 //
-// Once anyone has voted, no topic can be retitled or withdrawn. If only those with sealed votes
-// were refused, a facilitator could try each one, and read a ballot off the refusals.
+// Once anyone has voted, only a held topic can be retitled or withdrawn. If just those with sealed
+// votes were refused, a facilitator could try each one, and read a ballot off the refusals.
 import calls { Edit, Seen }
 import server/backend { Now, User }
 import ./access
-import ./model/topic { board_capacity, Notes, Topic, Wording }
+import ./holds
+import ./model/topic { board_capacity, Hold, hold_time, Notes, Topic, Wording }
 import ./state { State }
 
 // `author` is none if they left their name off.
@@ -18,6 +19,7 @@ pub data TopicCard {
   tallies: List<Size>,
   discussed_in: Int?,
   notes: Notes,
+  is_held: Bool,
   may_edit: Bool,
 }
 
@@ -35,6 +37,7 @@ pub fn card(db: State, caller: access.Member, number: Int, saved: Topic) -> Topi
     tallies: saved.tallies,
     discussed_in: saved.discussed_in,
     notes: saved.notes,
+    is_held: db.holds.has((caller.team_id, number)),
     may_edit: access.may_edit(caller, saved),
   }
 }
@@ -83,6 +86,10 @@ export mutation post(
   var team = access.team_of(db, caller)
   team.topics_posted += 1
   db.topics.insert((team_id, team.topics_posted), topic)
+  if meeting.stage is :voting and has_sealed_ballots(db, caller) {
+    db.holds.insert((team_id, team.topics_posted), Hold { ends_at: now + hold_time })
+  }
+
   db.teams.put(team_id, team)
   if db.board_size(team_id) > board_capacity {
     fail calls.invalid("The board is full. Some topics have to be discussed or withdrawn first.")
@@ -93,6 +100,7 @@ export mutation post(
 
 export mutation reword(
   user: User,
+  now: Now,
   edit db: State,
   team_id: Text,
   number: Int,
@@ -108,7 +116,7 @@ export mutation reword(
       )
     }
 
-    if has_sealed_ballots(db, caller) {
+    if may_have_sealed_votes(db, caller, number, now) {
       fail calls.invalid(
         "People have started voting, so titles have to stay. You can edit the details."
       )
@@ -121,6 +129,7 @@ export mutation reword(
 
 export mutation withdraw(
   user: User,
+  now: Now,
   edit db: State,
   team_id: Text,
   number: Int,
@@ -133,7 +142,7 @@ export mutation withdraw(
     fail calls.invalid("This topic has votes, so it stays until it's discussed.")
   }
 
-  if has_sealed_ballots(db, caller) {
+  if may_have_sealed_votes(db, caller, number, now) {
     fail calls.invalid("People have started voting, so every topic stays for this retro.")
   }
 
@@ -147,6 +156,26 @@ export mutation withdraw(
   }
 
   db.topics.remove((team_id, number))
+  db.holds.remove((team_id, number))
+}
+
+// Ends a topic's hold, if it still has one.
+export mutation open_for_votes(
+  user: User,
+  edit db: State,
+  team_id: Text,
+  number: Int,
+  seen: Seen<Wording>,
+) {
+  claim if succeeds { db.holds.row((team_id, number)) is none }
+  claim db.holds.differs_only_at((old db).holds, (team_id, number))
+
+  seen.check_unchanged(access.topic_to_edit(db, access.member(db, user, team_id), number).wording)
+  db.holds.remove((team_id, number))
+}
+
+fn may_have_sealed_votes(db: State, caller: access.Member, number: Int, now: Moment) -> Bool {
+  has_sealed_ballots(db, caller) and not holds.is_held(db, caller.team_id, number, now)
 }
 
 fn has_sealed_ballots(db: State, caller: access.Member) -> Bool {

@@ -1,5 +1,6 @@
+import tasks
 import test_tabs { css }
-import server/scenarios { kill, start, wait }
+import server/scenarios { becomes_true, kill, move_clock, start, wait }
 import ./account { joined }
 import ./helpers { Crew, only_members, refusal }
 import ./main { play }
@@ -98,6 +99,58 @@ test "a late topic can be corrected or withdrawn for five minutes, even through 
   })
 }
 
+test "a hold ends when its author opens the topic for votes, or when the voting closes" {
+  play(() => {
+    crew = Crew()
+    crew.bo.send(crew.voting(post_as_cy(crew, "A"), 1))
+    (b, c) = (post_as_cy(crew, "B"), post_as_cy(crew, "C"))
+    expect refusal(crew.bo, crew.opening(b))
+      == "Only its author or a facilitator can change a topic."
+    crew.cy.send(crew.opening(b))
+    crew.bo.send(crew.voting(b, 2))
+    wait(1m)
+    crew.ann.send(crew.closing())
+    expect crew.agenda() == [(b, 2), (1, 1), (c, 0)]
+
+    for_next_time = post_as_cy(crew, "D")
+    crew.ann.send(crew.finishing([]))
+    for topic in [c, for_next_time] { crew.bo.send(crew.voting(topic, 1)) }
+  })
+}
+
+// The vote comes before the job that removes holds has noticed the clock's jump.
+test "putting the clock back doesn't bring a hold back, or show which topic was voted for" {
+  play(() => {
+    crew = voting_begun()
+    late = [post_as_cy(crew, "B"), post_as_cy(crew, "C")]
+    vote = crew.voting(late[0], 1)
+    move_clock(5m)
+    if each(true, false) { crew.bo.send(vote) } else { wait(3s) }
+    move_clock(-4m)
+    expect not crew.waiting().any(it => it.is_held)
+    for topic in late {
+      expect refusal(crew.cy, crew.rewording(topic, Wording { title: "Cake" })) == titles_stay
+    }
+  })
+}
+
+test "if a vote races a held topic's opening and withdrawal, it's never lost" {
+  play(() => {
+    crew = voting_begun()
+    topic = post_as_cy(crew, "B")
+    racing = [
+      (copy crew.ann, crew.opening(topic)),
+      (copy crew.bo, crew.voting(topic, 1)),
+      (copy crew.cy, crew.withdrawing(topic)),
+    ]
+
+    simulate(only: [], () => {
+      accepted = tasks.map_index(racing.size, i => refusal(racing[i].0, racing[i].1) is none)
+      expect accepted[0] != accepted[2] and not (accepted[1] and accepted[2])
+    })
+  })
+}
+
 type Small = Int where 0 <= it <= 3
 
 type Step =
@@ -106,6 +159,7 @@ type Step =
   | take_back(Small)
   | retitle(Small)
   | withdraw(Small)
+  | open(Small)
   | pause(Small)
   | meet
 
@@ -123,6 +177,7 @@ test "a topic can be corrected, or voted for, just when a plain model says so" (
     take_step(crew, edit board, :post)
     for step in steps {
       if step is :post or not board.is_empty() { take_step(crew, edit board, step) }
+      expect crew.waiting().map(it => it.is_held) == board.map(it => it.time_left > 0s)
     }
   })
 }
@@ -152,6 +207,11 @@ fn take_step(crew: Crew, edit board: List<Sticky>, step: Step) {
       is_loose = board[index].is_loose(has_turnout)
       expect (refusal(crew.ann, crew.withdrawing(board[index].number)) is none) == is_loose
       if is_loose { _ = board.remove(index) }
+    }
+    :open(choice) => {
+      edit sticky = board[choice % board.size]
+      crew.ann.send(crew.opening(sticky.number))
+      sticky.time_left = 0s
     }
     :pause(length) => {
       wait(140s * length)
@@ -226,5 +286,30 @@ test "a topic that's being typed as the voting closes is posted for next time" w
     wait(2s)
     bo.click("Post")
     expect bo.texts(css(".late h3")) == ["Flaky tests"] and crew.waiting()[1].first_meeting == 2
+  })
+}
+
+test "everyone sees that a topic is held, and is offered the vote when that ends" with test_tabs {
+  play(() => {
+    crew = voting_begun()
+    _ = post_as_cy(crew, "B")
+    (ann, bo, cy) = (crew.board(crew.ann), crew.board(crew.bo), crew.board(crew.cy))
+    for tab in [ann, bo, cy] {
+      expect tab.texts(css(".held")) == ["Opens for votes shortly"]
+      expect tab.is_visible("Vote for A") and not tab.is_visible("Vote for B")
+    }
+
+    opening = "Open for votes now: B"
+    expect [ann, bo, cy].map(tab => tab.is_visible(opening)) == [true, false, true]
+    if each(true, false) {
+      cy.click(opening)
+    } else {
+      wait(crew.waiting()[1].posted_at + 5m - Clock.now())
+    }
+
+    expect becomes_true(1s, () => bo.is_visible("Vote for B"))
+    wait(1s)
+    bo.click("Vote for B")
+    expect bo.texts(css("output")) == ["1", "1"] and bo.count(css(".held")) == 0
   })
 }

@@ -1,10 +1,11 @@
 // Placing votes. They stay sealed until the voting closes, since a total that jumped as someone
 // clicked would show who voted for what.
 import calls { Seen }
-import server/backend { User }
+import server/backend { Now, User }
 import server/private_rows { Private }
 import ./access
 import ./ballot_box
+import ./holds
 import ./meetings
 import ./model/meeting { Ballot, VoteCount }
 import ./state { State }
@@ -34,6 +35,7 @@ export query turnout(user: User, db: State, team_id: Text) -> Turnout {
 // Sets how many of the user's votes are on a topic. `title` is the one that they were shown.
 export mutation place(
   user: User,
+  now: Now,
   edit db: State,
   team_id: Text,
   meeting: Int,
@@ -46,6 +48,7 @@ export mutation place(
     and (old db).topics.row((team_id, topic)) is some(chosen)
     and chosen.discussed_in is none
     and chosen.wording.title == title.value
+    and not ((old db).holds.row((team_id, topic)) is some(hold) and now < hold.ends_at)
     and (old db).meetings.row((team_id, meeting)) is some(open)
     and open.stage is :voting
     and picks_before.count(pick => pick != topic) + count <= open.plan.allowance
@@ -59,12 +62,20 @@ export mutation place(
     }
   }
 
-  // A vote leaves no trace in the rows that other people can see.
-  claim db.differs_only_in_ballots(old db)
+  // A vote leaves no trace in the rows that other people can see. Which holds it removes depends
+  // only on the time.
+  claim db.differs_only_in_ballots_and_holds(old db)
+  claim if succeeds { holds.has_lost_ended(old db, db, team_id, now) }
 
   caller = access.member(db, user, team_id)
   saved = meetings.open_for_voting(db, caller, meeting)
   title.check_unchanged(access.waiting_topic(db, caller, topic).wording.title)
+  if holds.is_held(db, team_id, topic, now) {
+    fail calls.invalid("That topic opens for votes shortly.")
+  }
+
+  // The job that does this may be late. Removing only this topic's hold would mark it as voted for.
+  holds.remove_ended(edit db, team_id, now)
 
   ballot = ballot_box.own_ballot(db, caller, meeting).with_votes(topic, count, saved.plan.allowance)
     else fail calls.invalid("You don't have enough votes left. Take one back first.")

@@ -1,4 +1,4 @@
-// Posting, editing and withdrawing a topic.
+// Posting, editing and withdrawing a topic, and opening it for votes.
 import calls
 import editing { Draft }
 import icons { Icon }
@@ -54,6 +54,18 @@ pub view TopicMenu(team_id: Text, topic: TopicCard) {
   }
 }
 
+pub view OpenButton(team_id: Text, topic: TopicCard) {
+  live decision = calls.deciding_on(topic.wording)
+
+  <button
+    class="small"
+    aria-label="Open for votes now: {topic.wording.title}"
+    on.click={await Server.topics.open_for_votes(team_id, topic.number, @decision.seen)}
+  >
+    "Open for votes now"
+  </button>
+}
+
 view TopicEditor(team_id: Text, topic: TopicCard, on.close) {
   var draft = Draft.of(topic.wording)
 
@@ -68,7 +80,11 @@ view TopicEditor(team_id: Text, topic: TopicCard, on.close) {
     >
       <hgroup>
         <h2>"Edit topic #{topic.number}"</h2>
-        <p>"Its title is fixed if it has votes, or once anyone votes in this retro."</p>
+        if topic.is_held {
+          <p>"You can change its title until it opens for votes."</p>
+        } else {
+          <p>"Its title is fixed if it has votes, or once anyone votes in this retro."</p>
+        }
       </hgroup>
       <WordingFields wording={edit @draft}/>
       <FormButtons submit="Save" on.cancel={on.close()}/>

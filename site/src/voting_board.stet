@@ -5,6 +5,7 @@ import ../../src/meetings { CurrentMeeting }
 import ../../src/topics { TopicCard }
 import ../../src/votes { Turnout }
 import ./screen_sharing
+import ./topic_forms { OpenButton }
 import ./topic_parts { votes_text }
 import ./topic_row { TopicRow }
 import ./vote_dots { CarriedDots, Dots }
@@ -111,8 +112,13 @@ view VoteBar(team_id: Text, meeting: Int, topic: TopicCard, mine: Int, left: Int
         <Dots count={mine} tone={:mine} aria-hidden="true"/>
         <span>"{mine} of yours"</span>
       }
+      if topic.is_held {
+        <span class="badge warning held">"Opens for votes shortly"</span>
+      }
     </div>
-    if not is_hidden {
+    if topic.is_held {
+      if topic.may_edit { <OpenButton team_id={team_id} topic={topic}/> }
+    } else if not is_hidden {
       <div class="stepper" class.used={mine > 0}>
         <button
           class="ghost icon"

@@ -42,3 +42,14 @@ pub TopicIndexes is store.Indexes<(Text, Int), Topic> {
     }
   }
 }
+
+// A pause before a topic opens for votes, in which it can still be retitled or withdrawn.
+pub data Hold { ends_at: Moment }
+
+pub const hold_time = 5m
+
+pub data HoldIndexes { ends: store.Due }
+
+pub HoldIndexes is store.Indexes<(Text, Int), Hold> {
+  fn add_keys(edit self, _key: (Text, Int), hold: Hold) { @ends.add(hold.ends_at) }
+}
