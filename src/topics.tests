@@ -2,7 +2,7 @@ import tasks
 import test_tabs { css }
 import server/scenarios { becomes_true, kill, move_clock, start, wait }
 import ./account { joined }
-import ./helpers { Crew, only_members, refusal }
+import ./helpers { Crew, only_members, refusal, sharing_switch }
 import ./main { play }
 import ./model/meeting { Plan }
 
@@ -311,5 +311,26 @@ test "everyone sees that a topic is held, and is offered the vote when that ends
     wait(1s)
     bo.click("Vote for B")
     expect bo.texts(css("output")) == ["1", "1"] and bo.count(css(".held")) == 0
+  })
+}
+
+// ## On a shared screen
+
+test "with the switch on, an unsigned topic has no menu to show that it's yours" with test_tabs {
+  play(() => {
+    crew = Crew()
+    crew.post(["Signed"])
+    _ = crew.bo.send(Server.topics.post(crew.id, Wording { title: "Unsigned" }, true))
+    (ann, bo) = (crew.board(crew.ann), crew.board(crew.bo))
+    for tab in [ann, bo] { tab.click(sharing_switch) }
+    expect bo.is_visible("Change Signed") and not bo.is_visible("Change Unsigned")
+
+    // A facilitator has a menu on every topic, so theirs tell nothing.
+    expect ann.is_visible("Change Unsigned")
+
+    for button in [sharing_switch, "Change Unsigned", "Edit"] { bo.click(button) }
+    bo.type("Topic", "Mine")
+    bo.click("Save")
+    expect crew.wording(2).title == "Mine"
   })
 }

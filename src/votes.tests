@@ -2,7 +2,7 @@ import tasks
 import test_tabs { BrowserTab, css }
 import server/scenarios { wait }
 import ./account { joined }
-import ./helpers { Crew, only_members, refusal }
+import ./helpers { Crew, only_members, refusal, sharing_switch }
 import ./main { play }
 import ./model/meeting { Plan }
 import ./model/topic { Wording }
@@ -175,7 +175,7 @@ test "a member can hide their own votes before sharing their screen" with test_t
     crew.post(["A"])
     bo = crew.board(crew.bo)
     bo.click("Vote for A")
-    bo.click("Hide my votes for screen sharing")
+    bo.click(sharing_switch)
     expect bo.count(css("output, .dots i, .stepper")) == 0
   })
 }
@@ -187,7 +187,7 @@ test "votes that are hidden for screen sharing stay hidden after a reload" with 
     bo = crew.board(crew.bo)
     bo.click("Vote for A")
     expect bo.is_visible("1 of yours")
-    bo.click("Hide my votes for screen sharing")
+    bo.click(sharing_switch)
     bo.reload()
     expect not bo.is_visible("1 of yours")
   })
@@ -209,7 +209,7 @@ test "a tab starts with the latest choice about hiding votes, and only its own s
       index = Int(choice) % tabs.size
       match move {
         :flip_switch => {
-          tabs[index].click("Hide my votes for screen sharing")
+          tabs[index].click(sharing_switch)
           latest = not hides[index]
           hides[index] = latest
         }
