@@ -1,10 +1,11 @@
 import tasks
-import test_tabs { css }
-import server/scenarios { becomes_true, kill, move_clock, start, wait }
+import test_tabs { BrowserTab, css }
+import server/scenarios { TestClient, becomes_true, kill, move_clock, start, wait }
 import ./account { joined }
 import ./helpers { Crew, only_members, refusal, sharing_switch }
 import ./main { play }
 import ./model/meeting { Plan }
+import ./teams
 
 with scenarios
 
@@ -333,4 +334,80 @@ test "with the switch on, an unsigned topic has no menu to show that it's yours"
     bo.click("Save")
     expect crew.wording(2).title == "Mine"
   })
+}
+
+type Happening = post | abandon_edit | someone_votes | move_on | flip_switch | reload
+type Happenings = List<Happening> where it.size <= 8
+
+// A team in which the same person posts every unsigned topic, from `authors_tab`.
+data Setting { crew: Crew, author: TestClient, authors_tab: BrowserTab, bos_tab: BrowserTab }
+
+test "with the switch on, Bo's board is the same whoever posted the unsigned topics" (
+  happenings: Happenings,
+) with test_tabs {
+  set_time_limit(3m)
+  compare_boards(happenings)
+}
+
+fn compare_boards(happenings: [Happening]) {
+  play(() => {
+    first = Crew()
+    second = Crew { ..first, id: first.ann.send(Server.teams.start("Platform")) }
+    for (person, name) in [(copy first.bo, "bo"), (copy first.cy, "cy")] {
+      second.let_in(person, name)
+    }
+
+    for crew in [copy first, copy second] { crew.post(["Signed"]) }
+    (own, other) = (first.board(first.bo), second.board(second.bo))
+    settings = [
+      Setting { crew: first, author: first.bo, authors_tab: own, bos_tab: own },
+      Setting {
+        crew: second,
+        author: second.cy,
+        authors_tab: second.board(second.cy),
+        bos_tab: other,
+      },
+    ]
+
+    for happening in [Happening.post, :flip_switch] + happenings {
+      for setting in settings { setting.play_out(happening) }
+      wait(1s)
+      if own.is_checked(sharing_switch) {
+        // The first line is the address.
+        expect own.screen().lines()[1..] == other.screen().lines()[1..]
+      }
+    }
+  })
+}
+
+fn Setting.play_out(self, happening: Happening) {
+  is_voting = @crew.meeting().stage is :voting
+  latest = @crew.waiting().size
+  match happening {
+    :post => {
+      @authors_tab.click(if is_voting { "Post a topic" } else { "Post for next time" })
+      @authors_tab.type("Topic", "Unsigned {latest + 1}")
+      for button in ["Leave my name off", "Post"] { @authors_tab.click(button) }
+    }
+    :abandon_edit if is_voting => {
+      tab = @crew.board(@author)
+      if tab.is_checked(sharing_switch) { tab.click(sharing_switch) }
+      tab.click("Change Unsigned {latest}")
+      tab.click("Edit")
+      tab.type("Details (optional)", "Second thoughts")
+      tab.close()
+    }
+    :someone_votes if is_voting => @crew.ann.send(@crew.voting(1, 1))
+    :abandon_edit | :someone_votes => {}
+    :move_on => @crew.ann.send(if is_voting { @crew.closing() } else { @crew.finishing([]) })
+    :flip_switch => @bos_tab.click(sharing_switch)
+    :reload => @bos_tab.reload()
+  }
+}
+
+test "with the switch on, a held topic, one for next time and an unsaved edit give nobody away"
+    with test_tabs {
+  compare_boards([
+    :someone_votes, :post, :abandon_edit, :reload, :move_on, :post, :reload, :move_on,
+  ])
 }
