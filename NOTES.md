@@ -4,7 +4,6 @@
 The brief doesn't settle these. Each says what the app does for now.
 
 - **Should an edit show?** It doesn't. A facilitator's rewording appears under the author's name, and details can be rewritten after people have voted. A topic with no votes can get a new title even on an agenda, and keeps its age for ties. Earlier records then have the new title too.
-- **Should the switch for screen sharing also hide which topics are yours?** It hides only votes. A member's own topics have a menu, even unsigned ones, so a shared screen gives those away.
 
 ## Rules that always hold
 
@@ -28,6 +27,7 @@ The brief doesn't settle these. Each says what the app does for now.
 ### Topics
 - A topic's wait starts when it's posted, and nothing restarts it.
 - Its author never changes, and a name that's left off is never shown, even to a facilitator.
+- No reply, refusal or mark tells who posted someone else's unsigned topic. With the switch for screen sharing on, no screen tells which are yours.
 - While the turnout is above zero, only a held topic can be retitled or withdrawn. If just the topics with sealed votes were refused, a facilitator could try each one and read off a ballot.
 - A topic that's posted while the voting is open and the turnout is above zero is held, and no other ever is. Nobody can vote for a held topic.
 - A hold ends for good at exactly five minutes, when the topic's author or a facilitator presses "Open for votes now", or when the voting closes. Editing doesn't restart it, and putting the clock back doesn't bring it back.
@@ -44,7 +44,8 @@ The brief doesn't settle these. Each says what the app does for now.
 - A new team's plan has room for 3 topics, and 5 votes each. A facilitator can choose up to 50 topics and 20 votes, and the next meeting starts with the same numbers.
 - While the turnout is above zero, the allowance can't be lowered, even to undo a raise. Refusing only a cut that someone has exceeded would tell how many votes they've placed.
 - You can put all your votes on one topic, even your own. Votes that you don't spend are lost.
-- You can hide your own votes to share your screen. A new tab starts with your latest choice, and only its own switch changes that, until you sign out.
+- The switch for screen sharing is on the board, during the voting and the meeting. It hides your votes, takes the controls off your unsigned topics unless you're a facilitator, and clears any notices. A new tab starts with your latest choice, and only its own switch changes that, until you sign out.
+- Posting an unsigned topic shows no confirmation, and an unsaved edit to one doesn't survive a reload. The switch doesn't hide a new topic's draft, as you type it or when it's recovered from a closed tab, so that form has a warning.
 - Everyone sees a held topic, marked "Opens for votes shortly". It stays held if the turnout goes back to zero, and the count treats it like any topic with no votes.
 - A meeting's date is only shown. The voting stays open until a facilitator closes it, which needs at least one topic and can't be undone.
 - With time to spare, a facilitator can add the topic that's next in line to the agenda. That doesn't change the next meeting's plan.

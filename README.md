@@ -35,7 +35,7 @@ NOTES.md has the rules and the open questions. In the code, start with src/model
 - **Where the proofs stop.** They cover every mutation, starting from an empty store, and trust Stet's store. They say nothing of timing, or of a call that panics, which saves nothing. Those about secrets cover only the calls that src/secrecy.stet lists.
 - **Checked by the compiler.** Outside src/state.stet and its rules, a ballot is only looked up for its owner or by closing the voting, and only src/closing.stet, which has that one route, may close it. So a route in any other file that looks at who has voted, adds up sealed votes or closes the voting on a copy of the data doesn't compile. No change may skip its proof.
 - **Checked at run time.** That a board has room is checked on every post. That a team keeps a facilitator is checked on every call to leave it, remove someone or change their role. Rows that an earlier release saved are checked at the start, for the order of meetings, the numbers of topics, and each ballot's owner and meeting, but not for what's in a ballot.
-- **Nothing about the page is proved.** The tests read its figures back, compare whole seasons of meetings with a plain model, and try races, stale screens, lost replies and crashes.
+- **Nothing about the page is proved.** The tests read its figures back, compare whole seasons of meetings with a plain model, check that a shared board is the same whoever posted its unsigned topics, and try races, stale screens, lost replies and crashes.
 
 Votes and unsigned topics are hidden from the screens, and not from whoever runs the server, whose files and log record who made each change. The totals of a very small vote can give a ballot away too, as NOTES.md explains.
 

@@ -120,4 +120,4 @@ pub fn refusal<T: Owned + Copy>(person: TestClient, call: ExportCall<T>) -> Text
 
 pub const only_facilitators = "Only a facilitator can do that."
 pub const only_members = "You aren't in that team."
-pub const sharing_switch = "Hide my votes for screen sharing"
+pub const sharing_switch = "Hide my votes and which unsigned topics are mine, for screen sharing"

@@ -336,7 +336,15 @@ test "with the switch on, an unsigned topic has no menu to show that it's yours"
   })
 }
 
-type Happening = post | abandon_edit | someone_votes | move_on | flip_switch | reload
+type Happening =
+  | post
+  | abandon_edit
+  | interrupt_edit
+  | someone_votes
+  | move_on
+  | flip_switch
+  | reload
+
 type Happenings = List<Happening> where it.size <= 8
 
 // A team in which the same person posts every unsigned topic, from `authors_tab`.
@@ -392,17 +400,25 @@ fn Setting.play_out(self, happening: Happening) {
     :abandon_edit if is_voting => {
       tab = @crew.board(@author)
       if tab.is_checked(sharing_switch) { tab.click(sharing_switch) }
-      tab.click("Change Unsigned {latest}")
-      tab.click("Edit")
-      tab.type("Details (optional)", "Second thoughts")
+      begin_edit(tab, "Unsigned {latest}")
       tab.close()
     }
+    :interrupt_edit if is_voting and not @bos_tab.is_checked(sharing_switch) => {
+      begin_edit(@authors_tab, "Unsigned {latest}")
+      @crew.ann.send(@crew.closing())
+    }
     :someone_votes if is_voting => @crew.ann.send(@crew.voting(1, 1))
-    :abandon_edit | :someone_votes => {}
+    :abandon_edit | :interrupt_edit | :someone_votes => {}
     :move_on => @crew.ann.send(if is_voting { @crew.closing() } else { @crew.finishing([]) })
     :flip_switch => @bos_tab.click(sharing_switch)
     :reload => @bos_tab.reload()
   }
+}
+
+fn begin_edit(tab: BrowserTab, title: Str) {
+  tab.click("Change {title}")
+  tab.click("Edit")
+  tab.type("Details (optional)", "Second thoughts")
 }
 
 test "with the switch on, a held topic, one for next time and an unsaved edit give nobody away"
@@ -410,4 +426,8 @@ test "with the switch on, a held topic, one for next time and an unsaved edit gi
   compare_boards([
     :someone_votes, :post, :abandon_edit, :reload, :move_on, :post, :reload, :move_on,
   ])
+}
+
+test "turning the switch on clears a notice that quotes an unsigned topic" with test_tabs {
+  compare_boards([:flip_switch, :interrupt_edit, :flip_switch])
 }

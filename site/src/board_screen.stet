@@ -11,6 +11,7 @@ import ../../src/topics
 import ../../src/votes { Turnout }
 import ./meeting_board { MeetingBoard }
 import ./plan_dialog { PlanDialog }
+import ./screen_sharing
 import ./team_layout { TeamLayout }
 import ./topic_forms { NewTopicDialog }
 import ./voting_board { VotingBoard }
@@ -23,6 +24,13 @@ view BoardScreen(team_id: Text) at "/teams/{team_id}" in TeamLayout {
   live my_votes = await Server.votes.mine(team_id)
   live turnout = await Server.votes.turnout(team_id)
   live outcome = await Server.results.current(team_id)
+  live sharing = screen_sharing.choice()
+  live shown_topics = if @sharing.is_on {
+    @waiting_topics.map(topic => screen_sharing.disguised(topic, @team.is_facilitator))
+  } else {
+    @waiting_topics
+  }
+
   var is_posting = false
 
   <title>"Retro {@meeting.number} · {@team.name}"</title>
@@ -31,7 +39,8 @@ view BoardScreen(team_id: Text) at "/teams/{team_id}" in TeamLayout {
       key={outcome.number}
       team_id={team_id}
       outcome={outcome}
-      waiting={@waiting_topics}
+      waiting={@shown_topics}
+      sharing={@sharing}
       is_facilitator={@team.is_facilitator}
       on.post={@is_posting = true}
     />
@@ -51,7 +60,8 @@ view BoardScreen(team_id: Text) at "/teams/{team_id}" in TeamLayout {
     <VotingBoard
       team_id={team_id}
       meeting={@meeting}
-      waiting={@waiting_topics}
+      waiting={@shown_topics}
+      sharing={@sharing}
       saved_picks={@my_votes.picks}
       turnout={@turnout}
     />
@@ -59,7 +69,7 @@ view BoardScreen(team_id: Text) at "/teams/{team_id}" in TeamLayout {
 
   // This is outside both boards, so that it stays open if the voting closes while someone types.
   if @is_posting {
-    <NewTopicDialog team_id={team_id} on.close={@is_posting = false}/>
+    <NewTopicDialog team_id={team_id} is_sharing={@sharing.is_on} on.close={@is_posting = false}/>
   }
 }
 

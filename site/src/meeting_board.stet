@@ -9,6 +9,7 @@ import ../../src/topics { TopicCard }
 import ./action_forms { AddActionButton }
 import ./action_list { ActionList }
 import ./agenda_list { AgendaList, LeftOverList }
+import ./screen_sharing { SharingSwitch }
 import ./topic_parts { votes_text }
 import ./topic_row { TopicRow }
 
@@ -16,6 +17,7 @@ pub view MeetingBoard(
   team_id: Text,
   outcome: Results,
   waiting: List<TopicCard>,
+  sharing: screen_sharing.choice,
   is_facilitator: Bool,
   on.post,
 ) {
@@ -42,7 +44,11 @@ pub view MeetingBoard(
         </ul>
       }
     </div>
-    <aside class="stack"><Figures outcome={outcome}/><OpenActions team_id={team_id}/></aside>
+    <aside class="stack">
+      <Figures outcome={outcome}/>
+      <div class="card"><SharingSwitch sharing={sharing}/></div>
+      <OpenActions team_id={team_id}/>
+    </aside>
   </div>
 }
 

@@ -1,21 +1,43 @@
-// Whether someone has hidden their own votes, to share their screen. A tab starts with their latest
-// choice, and then keeps its own, so that they can vote in one while another is being shared.
+// The switch that hides someone's votes, and which unsigned topics are theirs, while they share
+// their screen. A tab starts with their latest choice, and then keeps its own, so that they can
+// vote in one while another is being shared.
+import notices
 import page { StorageArea }
+import ../../src/topics { TopicCard }
 
 const storage_key = "hides my votes"
 
 pub helper choice() {
-  pub var hides_votes =
+  pub var is_on =
     (Storage.get(:session, storage_key) else Storage.get(:local, storage_key)) == "true"
 
   task keep_for_this_tab { save(:session) }
 
-  pub fn set(hides_votes: Bool) {
-    @hides_votes = hides_votes
+  pub fn set(is_on: Bool) {
+    @is_on = is_on
     save(:session)
     save(:local)
+
+    // A notice can quote what was typed in a topic, or be about an attempt to withdraw one.
+    if is_on {
+      for notice in notices.all.filter(it => it.choices.any(offer => offer.choice is :dismiss)) {
+        notice.choose(:dismiss)
+      }
+    }
   }
 
   // If the browser won't store it, the choice lasts only while the board is on the screen.
-  fn save(area: StorageArea) { _ = Storage.set(area, storage_key, "{@hides_votes}") }
+  fn save(area: StorageArea) { _ = Storage.set(area, storage_key, "{@is_on}") }
+}
+
+pub view SharingSwitch(sharing: choice) {
+  <label>
+    <input type="checkbox" role="switch" checked={sharing.is_on} on.change={sharing.set(checked)}/>
+    "Hide my votes and which unsigned topics are mine, for screen sharing"
+  </label>
+}
+
+// Makes an unsigned topic look as it would if someone else had posted it.
+pub fn disguised(topic: TopicCard, is_facilitator: Bool) -> TopicCard {
+  if topic.author is none { TopicCard { ..topic, may_edit: is_facilitator } } else { topic }
 }

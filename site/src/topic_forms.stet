@@ -10,8 +10,9 @@ import ../../src/topics { TopicCard }
 import ./layout { Field, FormButtons }
 import ./topic_parts { kind_label }
 
-pub view NewTopicDialog(team_id: Text, on.close) {
+pub view NewTopicDialog(team_id: Text, is_sharing: Bool, on.close) {
   var draft = Draft<Wording>.blank()
+  var hides_author = false
 
   <dialog.Dialog aria-label="New topic" class="form-dialog" on.close={on.close()}>
     <form
@@ -19,13 +20,23 @@ pub view NewTopicDialog(team_id: Text, on.close) {
       key={team_id}
       on.submit={
         number = await Server.topics.post(team_id, form)
-        toasts.show("Topic #{number} has been posted.", kind: :success)
+
+        // A toast would say whose the topic is, and could still be up when the screen is shared.
+        if not @hides_author {
+          toasts.show("Topic #{number} has been posted.", kind: :success)
+        }
         await on.close()
       }
     >
       <h2>"What should we talk about?"</h2>
       <WordingFields wording={edit @draft}/>
-      <label><input type="checkbox" name="hides_author"/> "Leave my name off"</label>
+      <label>
+        <input type="checkbox" name="hides_author" checked={edit @hides_author}/>
+        "Leave my name off"
+      </label>
+      if is_sharing {
+        <p class="muted">"Anyone who is watching your screen will see what you type."</p>
+      }
       <FormButtons submit="Post" on.cancel={on.close()}/>
     </form>
   </dialog.Dialog>
@@ -66,6 +77,7 @@ pub view OpenButton(team_id: Text, topic: TopicCard) {
   </button>
 }
 
+// An unsigned topic's unsaved edit isn't stored, since a tab that's being shared could quote it.
 view TopicEditor(team_id: Text, topic: TopicCard, on.close) {
   var draft = Draft.of(topic.wording)
 
@@ -73,6 +85,7 @@ view TopicEditor(team_id: Text, topic: TopicCard, on.close) {
     <form
       edits={edit @draft}
       key={topic.number}
+      data-never-store={if topic.author is none { "" }}
       on.submit={
         await Server.topics.reword(team_id, topic.number, form)
         await on.close()

@@ -4,7 +4,7 @@ import icons { Icon }
 import ../../src/meetings { CurrentMeeting }
 import ../../src/topics { TopicCard }
 import ../../src/votes { Turnout }
-import ./screen_sharing
+import ./screen_sharing { SharingSwitch }
 import ./topic_forms { OpenButton }
 import ./topic_parts { votes_text }
 import ./topic_row { TopicRow }
@@ -15,6 +15,7 @@ pub view VotingBoard(
   team_id: Text,
   meeting: CurrentMeeting,
   waiting: List<TopicCard>,
+  sharing: screen_sharing.choice,
   saved_picks: List<Int>,
   turnout: Turnout,
 ) {
@@ -27,7 +28,6 @@ pub view VotingBoard(
     latest?.args.count else saved_picks.count(pick => pick == topic)
   }
 
-  live sharing = screen_sharing.choice()
   live left = max(0, meeting.plan.allowance - waiting.sum(topic => my_votes(topic.number)))
   live carried_over = waiting
     .filter(topic => not topic.tallies.is_empty())
@@ -54,7 +54,7 @@ pub view VotingBoard(
                 topic={topic}
                 mine={my_votes(topic.number)}
                 left={@left}
-                is_hidden={@sharing.hides_votes}
+                is_hidden={sharing.is_on}
               />
             </TopicRow>
           }
@@ -62,22 +62,14 @@ pub view VotingBoard(
       }
     </div>
     <aside class="stack">
-      <Allowance allowance={meeting.plan.allowance} left={@left} is_hidden={@sharing.hides_votes}/>
+      <Allowance allowance={meeting.plan.allowance} left={@left} is_hidden={sharing.is_on}/>
       <div class="card stack turnout">
         <h2>"{turnout.voters} of {turnout.members} voted so far"</h2>
         <progress aria-label="Turnout" max={turnout.members} value={turnout.voters}></progress>
         <p class="muted">
           "New votes are sealed until the voting closes. Then they're added to what each topic has carried, and the highest totals make the agenda. The older topic wins a tie."
         </p>
-        <label>
-          <input
-            type="checkbox"
-            role="switch"
-            checked={@sharing.hides_votes}
-            on.change={@sharing.set(checked)}
-          />
-          "Hide my votes for screen sharing"
-        </label>
+        <SharingSwitch sharing={sharing}/>
       </div>
     </aside>
   </div>
