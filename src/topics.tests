@@ -6,6 +6,7 @@ import ./helpers { Crew, only_members, refusal, sharing_switch }
 import ./main { play }
 import ./model/meeting { Plan }
 import ./teams
+import ./discussion
 
 with scenarios
 
@@ -45,6 +46,28 @@ test "only its author or a facilitator edits or withdraws a topic" {
     // A late vote for the old topic mustn't land on a new one.
     crew.post(["Slow builds"])
     expect crew.waiting().map(it => it.number) == [2]
+  })
+}
+
+const was_on_agenda =
+  "This topic has been on an agenda, so its title has to stay. You can edit the details."
+
+test "a topic keeps its title once it has been on an agenda, even with no votes" {
+  play(() => {
+    (crew, other) = (Crew(), Wording { title: "Something else" })
+    crew.plan(Plan { slots: 1 })
+    crew.post(["A", "B", "C"])
+    crew.ann.send(crew.closing())
+    expect refusal(each(crew.bo, crew.ann), crew.rewording(1, other)) == was_on_agenda
+    _ = crew.bo.send(crew.rewording(1, Wording { title: "A", details: "Again" }))
+    _ = crew.bo.send(crew.rewording(2, Wording { title: "Left over" }))
+    crew.ann.send(Server.discussion.take_next(crew.id, 1, 2))
+    crew.ann.send(crew.finishing([]))
+
+    // Topic 2 misses the next agenda.
+    crew.hold_meeting()
+    expect refusal(crew.bo, crew.rewording(2, other)) == was_on_agenda
+    _ = crew.bo.send(crew.rewording(3, other))
   })
 }
 
@@ -113,8 +136,11 @@ test "a hold ends when its author opens the topic for votes, or when the voting 
     crew.ann.send(crew.closing())
     expect crew.agenda() == [(b, 2), (1, 1), (c, 0)]
 
-    for_next_time = post_as_cy(crew, "D")
+    (retitling, for_next_time) =
+      (crew.rewording(c, Wording { title: "Cake" }), post_as_cy(crew, "D"))
+    expect refusal(crew.cy, retitling) == was_on_agenda
     crew.ann.send(crew.finishing([]))
+    expect refusal(crew.cy, retitling) == was_on_agenda
     for topic in [c, for_next_time] { crew.bo.send(crew.voting(topic, 1)) }
   })
 }
@@ -312,6 +338,35 @@ test "everyone sees that a topic is held, and is offered the vote when that ends
     wait(1s)
     bo.click("Vote for B")
     expect bo.texts(css("output")) == ["1", "1"] and bo.count(css(".held")) == 0
+  })
+}
+
+fn set_details(crew: Crew, editor: TestClient, topic: Int, details: Str) {
+  _ = editor.send(crew.rewording(topic, Wording { ..crew.wording(topic), details }))
+}
+
+test "a changed topic says so, and if it's signed, who else changed it last" with test_tabs {
+  play(() => {
+    crew = Crew()
+    crew.post(["A"])
+    _ = crew.bo.send(Server.topics.post(crew.id, Wording { title: "B" }, true))
+    set_details(crew, each(crew.bo, crew.ann), 1, "")
+    expect crew.board(crew.cy).count(css(".edited")) == 0
+    set_details(crew, crew.bo, 1, "It's slow")
+    expect crew.board(crew.cy).texts(css(".edited")) == ["Edited"]
+    for topic in 1..=2 { set_details(crew, crew.ann, topic, "I blame Cy") }
+    expect crew.board(crew.cy).texts(css(".edited")) == ["Edited by ann", "Edited"]
+    set_details(crew, crew.bo, 1, "")
+    expect crew.board(crew.cy).texts(css(".edited")) == ["Edited by ann", "Edited"]
+
+    crew.ann.send(crew.giving_role("cy", :facilitator))
+    _ = crew.cy.send(crew.rewording(1, Wording { title: "A", kind: :idea }))
+    crew.plan(Plan { slots: 1 })
+    crew.ann.send(crew.closing())
+    expect crew.board(crew.bo).texts(css(".edited")) == ["Edited by cy", "Edited"]
+    crew.ann.send(crew.finishing([]))
+    expect crew.bo.open_tab("/teams/{crew.id}/history/1").texts(css(".edited"))
+      == ["Edited by cy", "Edited"]
   })
 }
 
