@@ -175,6 +175,18 @@ pub State is saved_state.Stored {
     )
     proved require kept_hold_ends
 
+    kept_agenda_titles = tx.keeps_rule(
+      "a topic that has been on an agenda keeps its title",
+      agenda_titles_stay(before, after),
+    )
+    proved require kept_agenda_titles
+
+    kept_marks = tx.keeps_rule(
+      "a topic records that it was edited, and who else last did so",
+      edits_are_marked(before, after, tx.user_id),
+    )
+    proved require kept_marks
+
     // Only the tests that break a rule on purpose skip this.
     if not tx.skips_proof {
       proved require if before.is_valid() { kept_topics }
@@ -324,6 +336,24 @@ fn voted_topics_stay(before: State, after: State) -> Bool {
   after.topics.all_changes(before.topics, ((team_id, number), old_topic, new_topic) => {
     was = old_topic else return true
     new_topic?.wording.title == was.wording.title or not before.has_votes(team_id, number)
+  })
+}
+
+fn agenda_titles_stay(before: State, after: State) -> Bool {
+  after.topics.all_changes(before.topics, ((team_id, number), old_topic, new_topic) => {
+    (some(was), some(topic)) = (old_topic, new_topic) else return true
+    topic.wording.title == was.wording.title or not before.has_been_on_agenda(team_id, number)
+  })
+}
+
+fn edits_are_marked(before: State, after: State, user_id: Str) -> Bool {
+  after.topics.all_changes(before.topics, (_, old_topic, new_topic) => {
+    topic = new_topic else return true
+    was = old_topic else return not topic.is_edited and topic.editor_id is none
+    is_changed = topic.wording != was.wording
+    is_by_another = is_changed and user_id != was.author_id
+    topic.is_edited == (was.is_edited or is_changed)
+      and if is_by_another { topic.editor_id == user_id } else { topic.editor_id == was.editor_id }
   })
 }
 

@@ -120,6 +120,15 @@ pub fn State.board_size(self, team_id: Str) -> Int {
     + @topics.count_by(it => it.discussed, (team_id, meeting))
 }
 
+pub fn State.has_been_on_agenda(self, team_id: Str, topic: Int) -> Bool {
+  claim result == any number: Int {
+    @meetings.row((team_id, number)) is some(meeting) and meeting.has_on_agenda(topic)
+  }
+
+  @meetings.keys_in(:under(team_id))
+    .any(key => @meetings.get(key) is some(meeting) and meeting.has_on_agenda(topic))
+}
+
 // Their keys tell who has voted, so main.stet limits who may call this.
 pub fn State.ballots(self) -> read Ballots { @ballots }
 

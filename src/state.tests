@@ -51,8 +51,10 @@ fn edit_meeting(edit db: State, change: fn(edit Meeting)) {
   _ = db.meetings.update(("t", 1), change)
 }
 
-fn retitle(edit db: State, number: Int) {
-  edit_topic(edit db, number, it => { it.wording.title = "Cake" })
+fn retitle(edit db: State, number: Int, editor_id: Text? = none) {
+  edit_topic(edit db, number, it => {
+    it = Topic { ..it, wording: Wording { title: "Cake" }, is_edited: true, editor_id }
+  })
 }
 
 fn set_role(edit db: State, user_id: Str, role: TeamRole) {
@@ -141,7 +143,8 @@ test "someone's time in a team runs from when they were let in" {
 
 test "only its author or a facilitator edits or withdraws a topic" {
   rule = "only its author or a facilitator edits or withdraws a topic"
-  expect broken(sample(), each("ann", "bo"), db => retitle(edit db, 2)) is none
+  expect broken(sample(), "bo", db => retitle(edit db, 2)) is none
+  expect broken(sample(), "ann", db => retitle(edit db, 2, editor_id: "ann")) is none
   expect broken(sample(), "cy", db => retitle(edit db, 2)) == rule
   expect broken(sample(), "cy", db => db.topics.remove(("t", 2))) == rule
   expect broken(sample(), "cy", db => db.topics.put(("t", 3), topic_by("bo"))) == rule
@@ -405,6 +408,29 @@ fn move_on_to(edit db: State, number: Int) {
 fn finish(edit db: State, next: Int = 2) {
   mark_finished(edit db)
   move_on_to(edit db, next)
+}
+
+test "a topic that has been on an agenda keeps its title" {
+  var before = sample()
+  before.ballots.remove(("t", 1, "cy"))
+  close_voting(edit before)
+  if each(false, true) { finish(edit before) }
+  expect broken(before, "bo", db => retitle(edit db, 1))
+    == "a topic that has been on an agenda keeps its title"
+  expect broken(before, "bo", db => retitle(edit db, 2)) is none
+}
+
+test "a topic records that it was edited, and who else last did so" {
+  rule = "a topic records that it was edited, and who else last did so"
+  expect broken(sample(), "bo", db => edit_topic(edit db, 2, it => { it.wording.kind = :win }))
+    == rule
+  expect broken(sample(), "bo", db => edit_topic(edit db, 2, it => { it.is_edited = true })) == rule
+  expect broken(sample(), "ann", db => retitle(edit db, 2)) == rule
+  expect broken(sample(), each("ann", "bo"), db => retitle(edit db, 2, editor_id: "cy")) == rule
+
+  var edited = sample()
+  retitle(edit edited, 2, editor_id: "ann")
+  expect broken(edited, "ann", db => edit_topic(edit db, 2, it => { it.editor_id = none })) == rule
 }
 
 test "a team has one meeting at a time, in order" {

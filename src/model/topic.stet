@@ -20,6 +20,8 @@ pub data Topic {
   tallies: List<Size> = [],  // The votes that it gained in that meeting, and in each one since.
   discussed_in: Int? = none,
   notes: Notes = "",
+  is_edited: Bool = false,
+  editor_id: Text? = none,  // The latest to change its wording, other than its author.
 }
 
 // This leaves out any votes that are still sealed.
