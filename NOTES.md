@@ -1,9 +1,7 @@
 # Notes
 
 ## Open questions
-The brief doesn't settle these. Each says what the app does for now.
-
-- **Should an edit show?** It doesn't. A facilitator's rewording appears under the author's name, and details can be rewritten after people have voted. A topic with no votes can get a new title even on an agenda, and keeps its age for ties. Earlier records then have the new title too.
+None.
 
 ## Rules that always hold
 
@@ -28,6 +26,8 @@ The brief doesn't settle these. Each says what the app does for now.
 - A topic's wait starts when it's posted, and nothing restarts it.
 - Its author never changes, and a name that's left off is never shown, even to a facilitator.
 - No reply, refusal or mark tells who posted someone else's unsigned topic. With the switch for screen sharing on, no screen tells which are yours.
+- Once a topic's title, details or kind has changed, it shows "Edited" wherever its details would show. If it's signed, and anyone but its author has ever changed it, that's "Edited by" and the latest such person. An unsigned topic never names its editor.
+- A topic that has been on an agenda keeps its title.
 - While the turnout is above zero, only a held topic can be retitled or withdrawn. If just the topics with sealed votes were refused, a facilitator could try each one and read off a ballot.
 - A topic that's posted while the voting is open and the turnout is above zero is held, and no other ever is. Nobody can vote for a held topic.
 - A hold ends for good at exactly five minutes, when the topic's author or a facilitator presses "Open for votes now", or when the voting closes. Editing doesn't restart it, and putting the clock back doesn't bring it back.
@@ -47,6 +47,7 @@ The brief doesn't settle these. Each says what the app does for now.
 - The switch for screen sharing is on the board, during the voting and the meeting. It hides your votes, takes the controls off your unsigned topics unless you're a facilitator, and clears any notices. A new tab starts with your latest choice, and only its own switch changes that, until you sign out.
 - Posting an unsigned topic shows no confirmation, and an unsaved edit to one doesn't survive a reload. The switch doesn't hide a new topic's draft, as you type it or when it's recovered from a closed tab, so that form has a warning.
 - Everyone sees a held topic, marked "Opens for votes shortly". It stays held if the turnout goes back to zero, and the count treats it like any topic with no votes.
+- Saving a topic unchanged doesn't mark it, and nor do its notes, or an edit from before the app had marks.
 - A meeting's date is only shown. The voting stays open until a facilitator closes it, which needs at least one topic and can't be undone.
 - With time to spare, a facilitator can add the topic that's next in line to the agenda. That doesn't change the next meeting's plan.
 - A tick can be undone until the meeting finishes. Finishing opens the next meeting's voting.

@@ -22,6 +22,7 @@ NOTES.md has the rules and the open questions. In the code, start with src/model
 | Only a discussed topic loses its counted votes. Only a facilitator ticks one off, on the agenda of a meeting that's under way. A tick or an undo that's accepted is saved | |
 | The list of topics has every one that's waiting and no others, each with its counted votes and the time when it was posted | That the voting can be closed on a full board |
 | A topic isn't withdrawn or retitled if it has votes, even sealed ones, or has been discussed. Nor is it withdrawn while it has notes | |
+| A topic that has been on an agenda keeps its title. A topic is saved as edited exactly when its title, details or kind changes, with the latest person but its author to change them | Showing that mark, and that person's name |
 | A topic gets a hold exactly if it's posted while the voting is open and someone has voted. That's for five minutes, and never restarts or comes back. Only its author or a facilitator ends it sooner, and opening the topic or closing the voting does | That a held topic can be retitled or withdrawn, and that its mark goes when the time is up |
 | A topic's saved wait starts when it's posted, and never restarts. Its author, and whether their name is left off, never change | Showing that wait in days, weeks and meetings |
 | Once the voting closes, the ranking and the plan never change. The agenda can only grow while the meeting is under way, and its ticks are fixed when it finishes | That the agenda grows by just the topic that's next in line |
@@ -30,7 +31,7 @@ NOTES.md has the rules and the open questions. In the code, start with src/model
 | In a team that they don't facilitate, staff change nobody else's place. An admin can remove only a disabled account, and can appoint only an enabled member, in a change that leaves the team none of its earlier facilitators | That "Remove from their teams" reaches every team, and hands each to the right person |
 | The ten queries that show a team's data refuse anyone who isn't in it | That no other route shows that data, and that only facilitators see applicants and email addresses |
 | The list of topics, the results, the history and the answer to opening a topic for votes don't depend on the sealed ballots. Seeing and placing your votes depends only on your own. The turnout, and the answers to rewording, withdrawing and planning, depend only on how many there are. A vote changes nothing but the ballots, and removes just the holds that have run out | That closing the voting gives away nothing but the totals and the turnout |
-| An unsigned topic's card is the same whoever posted it, except to its author | That nothing else tells who that was |
+| An unsigned topic's card is the same whoever posted or edited it, except to its author | That nothing else tells who that was |
 
 - **Where the proofs stop.** They cover every mutation, starting from an empty store, and trust Stet's store. They say nothing of timing, or of a call that panics, which saves nothing. Those about secrets cover only the calls that src/secrecy.stet lists.
 - **Checked by the compiler.** Outside src/state.stet and its rules, a ballot is only looked up for its owner or by closing the voting, and only src/closing.stet, which has that one route, may close it. So a route in any other file that looks at who has voted, adds up sealed votes or closes the voting on a copy of the data doesn't compile. No change may skip its proof.

@@ -109,6 +109,11 @@ pub fn author_name(db: State, saved: Topic) -> Text? {
   if saved.hides_author { none } else { db.names.get(saved.author_id) }
 }
 
+// An unsigned topic's editor is hidden too, since naming them would rule them out as its author.
+pub fn editor_name(db: State, saved: Topic) -> Text? {
+  if saved.hides_author { none } else { db.names.get(try saved.editor_id) }
+}
+
 pub fn may_edit(caller: Member, saved: Topic) -> Bool {
   caller.is_facilitator or saved.author_id == caller.id
 }

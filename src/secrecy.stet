@@ -212,12 +212,13 @@ pub fn card_keeps_secret(
   number: Int,
   saved: Topic,
   author_id: Text,
+  editor_id: Text?,
 ) -> ProofOnly<Bool> fails nothing {
   proved require saved.hides_author and caller.id != saved.author_id and caller.id != author_id
   claim result
 
   real = topics.card(db, caller, number, saved)
-  swapped = topics.card(db, caller, number, Topic { ..saved, author_id })
+  swapped = topics.card(db, caller, number, Topic { ..saved, author_id, editor_id })
   proof_only(identical(real, swapped))
 }
 

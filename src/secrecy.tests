@@ -127,6 +127,25 @@ test "editing an unsigned topic, removing a suspect and withdrawing it don't tel
   })
 }
 
+test "an unsigned topic's marks don't tell whether the facilitator who edited it is its author" {
+  set_time_limit(5m)
+  two_worlds.run(play, worlds => {
+    crew = Crew()
+    crew.post(["A"])
+    crew.cy.send(crew.voting(1, 1))
+    posting = Server.topics.post(crew.id, Wording { title: "Tpyo" }, true)
+    _ = worlds.secretly_either(
+      owner: crew.bo,
+      outsiders: [crew.cy],
+      () => crew.bo.post_call(posting),
+      () => crew.ann.post_call(posting),
+    )
+
+    _ = crew.ann.send(crew.rewording(2, Wording { title: "Typo" }))
+    _ = crew.cy.post_call(crew.opening(2))
+  })
+}
+
 test "an applicant or an admin can't tell that a team has a topic" {
   set_time_limit(5m)
   two_worlds.run(play, worlds => {

@@ -9,11 +9,13 @@ import ./holds
 import ./model/topic { board_capacity, Hold, hold_time, Notes, Topic, Wording }
 import ./state { State }
 
-// `author` is none if they left their name off.
+// `author` and `editor` are none if the author left their name off.
 pub data TopicCard {
   key number: Int,
   wording: Wording,
   author: Text?,
+  is_edited: Bool,
+  editor: Text?,
   posted_at: Moment,
   first_meeting: Int,
   tallies: List<Size>,
@@ -24,7 +26,8 @@ pub data TopicCard {
 }
 
 pub fn card(db: State, caller: access.Member, number: Int, saved: Topic) -> TopicCard {
-  claim if saved.hides_author { result.author is none }
+  claim if saved.hides_author { result.author is none and result.editor is none }
+  claim result.is_edited == saved.is_edited
   claim result.number == number and result.tallies == saved.tallies
   claim result.posted_at == saved.posted_at and result.first_meeting == saved.first_meeting
 
@@ -32,6 +35,8 @@ pub fn card(db: State, caller: access.Member, number: Int, saved: Topic) -> Topi
     number,
     wording: saved.wording,
     author: access.author_name(db, saved),
+    is_edited: saved.is_edited,
+    editor: access.editor_name(db, saved),
     posted_at: saved.posted_at,
     first_meeting: saved.first_meeting,
     tallies: saved.tallies,
@@ -116,6 +121,12 @@ export mutation reword(
       )
     }
 
+    if db.has_been_on_agenda(team_id, number) {
+      fail calls.invalid(
+        "This topic has been on an agenda, so its title has to stay. You can edit the details."
+      )
+    }
+
     if may_have_sealed_votes(db, caller, number, now) {
       fail calls.invalid(
         "People have started voting, so titles have to stay. You can edit the details."
@@ -123,7 +134,7 @@ export mutation reword(
     }
   }
 
-  db.topics.put((team_id, number), Topic { ..saved, wording })
+  db.topics.put((team_id, number), saved.reworded(wording, user.id))
   wording
 }
 

@@ -193,7 +193,13 @@ type Step =
 type Steps = List<Step> where it.size <= 14
 
 // A plain model of a topic, on which only Bo votes. It's held while it has time left.
-data Sticky { number: Int, time_left: Duration = 0s, sealed: Int = 0, counted: Int = 0 }
+data Sticky {
+  number: Int,
+  time_left: Duration = 0s,
+  sealed: Int = 0,
+  counted: Int = 0,
+  was_chosen: Bool = false,
+}
 
 test "a topic can be corrected, or voted for, just when a plain model says so" (steps: Steps) {
   set_time_limit(3m)
@@ -227,7 +233,7 @@ fn take_step(crew: Crew, edit board: List<Sticky>, step: Step) {
       sticky = board[choice % board.size]
       wording = Wording { title: "{crew.wording(sticky.number).title}!" }
       expect (refusal(crew.ann, crew.rewording(sticky.number, wording)) is none)
-        == sticky.is_loose(has_turnout)
+        == (sticky.is_loose(has_turnout) and not sticky.was_chosen)
     }
     :withdraw(choice) => {
       index = choice % board.size
@@ -253,6 +259,11 @@ fn take_step(crew: Crew, edit board: List<Sticky>, step: Step) {
           sealed: 0,
           counted: sticky.counted + sticky.sealed,
         }
+      }
+
+      best = board.sorted_by(it => -it.counted).map(it => it.number)[..min(2, board.size)]
+      for edit sticky in board {
+        if best.has(sticky.number) { sticky.was_chosen = true }
       }
     }
   }
@@ -282,7 +293,7 @@ test "a member posts a topic, edits it and withdraws it" with test_tabs {
 
     wait(2s)
     expect cy.texts(css(".topic h3")) == ["Pair more"] and cy.is_visible("On Fridays")
-    expect cy.texts(css(".facts > span")) == ["Idea", "#1 by a teammate", "Waiting less than a day"]
+    expect cy.texts(css(".facts > span")) == ["Idea", "#1 by a teammate", "Edited", "Waiting less than a day"]
     expect not cy.is_visible("Change Pair more")
     for button in ["Change Pair more", "Withdraw", "Withdraw it"] { bo.click(button) }
     expect bo.count(css(".topic")) == 0

@@ -83,10 +83,11 @@ test "once anyone has voted, every topic keeps its title and can't be withdrawn"
   })
 }
 
-test "after the count, only a topic that got votes keeps its title and can't be withdrawn" {
+test "after the count, a topic that got votes is fixed, and one that's left over with none isn't" {
   play(() => {
     crew = Crew()
     crew.post(["Flaky tests", "Slow builds"])
+    crew.plan(Plan { slots: 1 })
     crew.cy.send(crew.voting(1, 1))
     crew.hold_meeting()
     editor = each(crew.bo, crew.ann)

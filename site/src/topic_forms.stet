@@ -96,7 +96,9 @@ view TopicEditor(team_id: Text, topic: TopicCard, on.close) {
         if topic.is_held {
           <p>"You can change its title until it opens for votes."</p>
         } else {
-          <p>"Its title is fixed if it has votes, or once anyone votes in this retro."</p>
+          <p>
+            "Its title is fixed if it has votes or has been on an agenda, or once anyone votes in this retro."
+          </p>
         }
       </hgroup>
       <WordingFields wording={edit @draft}/>

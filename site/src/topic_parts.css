@@ -4,6 +4,7 @@ h3 { font-size: 1rem; line-height: 1.35 }
 .wait, .kind { display: inline-flex; align-items: center; gap: .3rem }
 .wait :global(svg) { flex: none; width: .85rem; height: .85rem }
 .long { color: light-dark(#9a3412, #fdba74); font-weight: 600 }
+.edited { color: var(--foreground); font-style: italic }
 
 .kind::before { content: ""; width: .6rem; height: .6rem; border-radius: 2px; background: var(--kind-color) }
 .kind-annoyance { --kind-color: #f0707c }

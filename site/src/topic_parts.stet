@@ -24,6 +24,11 @@ pub view TopicText(topic: TopicCard, wait: Str, missed: Int) {
   <p class="facts">
     <span class="kind kind-{@wording.kind.name}">{kind_label(@wording.kind)}</span>
     <span class="byline">"#{topic.number} by {topic.author else "a teammate"}"</span>
+    if topic.is_edited {
+      <span class="edited">
+        if topic.editor is some(name) { "Edited by {name}" } else { "Edited" }
+      </span>
+    }
     <span class="wait" class.long={missed >= long_wait}><Icon name={icons.hourglass}/>{wait}</span>
   </p>
 }

@@ -29,6 +29,12 @@ pub fn Topic.votes(self) -> Size {
   if @discussed_in is none { @tallies.sum() } else { 0 }
 }
 
+pub fn Topic.reworded(self, wording: Wording, user_id: Str) -> Topic {
+  if wording == @wording { return self }
+  editor_id = if user_id == @author_id { @editor_id } else { some(Text(user_id)) }
+  Topic { ..self, wording, is_edited: true, editor_id }
+}
+
 // Closing the voting rewrites every topic on a team's board in one change, which the store limits
 // to 64 MiB. This many take about 25 MB, if they all have the longest words and notes.
 pub const board_capacity = 2_000
