@@ -10,15 +10,21 @@ const notes = "😀".repeat(2_000)
 
 await withTeam(async team_id => {
   const post = () => send("topics/post", { team_id, wording, hides_author: true })
+  const vote = (topic, count) => call("votes/place", { team_id, meeting: 1, topic, title: wording.title, count })
   let posted = 0
   while (posted < flood && (await post()).ok) {
     await call("discussion/write_notes", { team_id, topic: ++posted, change: { was: "", now: notes } })
+
+    // So that all the rest are held.
+    if (posted === 1) await vote(1, 1)
   }
 
   assert.equal(posted, 2_000)
   assert.match((await post()).body, /The board is full/)
 
-  await call("votes/place", { team_id, meeting: 1, topic: posted, title: wording.title, count: 1 })
+  await call("topics/open_for_votes", { team_id, number: posted, seen: wording })
+  await vote(posted, 1)
+  await vote(1, 0)
   await call("closing/close_voting", { team_id, number: 1, seen: {} })
   const { agenda, left_over } = await call("results/current", { team_id })
   assert.deepEqual(agenda.map(placing => placing.topic.number), [posted, 1, 2])

@@ -29,6 +29,10 @@ await withTeam(async team_id => {
   assert.deepEqual(waiting[0].tallies, Array(meetings).fill(1))
   assert.equal((await call("history/of_team", { team_id })).topics.length, meetings)
 
+  // This has to look through every agenda.
+  const { number, wording } = waiting.at(-1)
+  await call("topics/reword", { team_id, number, change: { was: wording, now: { ...wording, title: "Another" } } })
+
   for (const screen of ["", "/history", `/history/${meetings}`, "/actions", "/members"]) {
     await visit(`/teams/${team_id}${screen}`)
   }
