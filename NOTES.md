@@ -1,7 +1,7 @@
 # Notes
 
 ## Open questions
-None.
+- **When an admin removes a facilitator, and the team's other facilitators are all disabled, should a member take over?** For now, no, since those keep their role. The team can't hold a meeting until one of them is enabled, or they're removed too.
 
 ## Rules that always hold
 
