@@ -293,7 +293,8 @@ test "a member posts a topic, edits it and withdraws it" with test_tabs {
 
     wait(2s)
     expect cy.texts(css(".topic h3")) == ["Pair more"] and cy.is_visible("On Fridays")
-    expect cy.texts(css(".facts > span")) == ["Idea", "#1 by a teammate", "Edited", "Waiting less than a day"]
+    expect cy.texts(css(".facts > span"))
+      == ["Idea", "#1 by a teammate", "Edited", "Waiting less than a day"]
     expect not cy.is_visible("Change Pair more")
     for button in ["Change Pair more", "Withdraw", "Withdraw it"] { bo.click(button) }
     expect bo.count(css(".topic")) == 0
