@@ -8,6 +8,8 @@ A retrospective board with a memory. Members post topics and spend a few votes o
 
 It needs no settings. Create an account (the mailed code is printed in the terminal), start a team, and share the link on its Members screen.
 
+`stet test --scripts` also runs the scripts in test/ on the built server. They need util-linux's `flock`, which keeps the others from running beside the browser's.
+
 NOTES.md has the rules and the open questions. In the code, start with src/model/ for the data, src/rules.stet and src/invariants.stet for what every change has to follow, and src/access.stet for who may see what. The page is in site/src/.
 
 ## What's proved, and what's only tested

@@ -1,5 +1,6 @@
-#!/usr/bin/env node
+#!/usr/bin/env -S flock --shared ${PROGRAM} node
 // Floods a board with the largest topics that are accepted, and then holds its retro.
+// The lock keeps it from running beside play.sh.
 import assert from "node:assert/strict"
 import { call, send, visit, withTeam } from "./server.mjs"
 

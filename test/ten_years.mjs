@@ -1,6 +1,7 @@
-#!/usr/bin/env node
+#!/usr/bin/env -S flock --shared ${PROGRAM} node
 // Runs ten years of fortnightly retros through the built server. Each gets five new topics and
 // discusses one, so the board ends up far longer than a real team's.
+// The lock keeps it from running beside play.sh.
 import assert from "node:assert/strict"
 import { call, visit, withTeam } from "./server.mjs"
 
