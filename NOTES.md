@@ -1,7 +1,7 @@
 # Notes
 
 ## Open questions
-- **When an admin removes a facilitator, and the team's other facilitators are all disabled, should a member take over?** For now, no, since those keep their role. The team can't hold a meeting until one of them is enabled, or they're removed too.
+There are none.
 
 ## Rules that always hold
 
@@ -9,13 +9,15 @@
 - A **visitor** can only sign in, create an account or reset a password.
 - **Anyone with an account** can start a team, and is then its facilitator. With a team's link they can see its name and ask to join. They see nothing else of it until they're let in.
 - A **member** sees their team's topics, agendas, history and actions. They post topics, edit or withdraw their own, place their own votes, take notes and keep the list of actions.
-- A **facilitator** is a member who also plans the meeting, closes the voting, ticks off what was discussed, finishes the meeting, edits or withdraws anyone's topic, renames the team, and decides who is in it. They have no more votes than anyone else, and see no more of them.
+- A **facilitator** is a member who also plans the meeting, merges and splits topics, closes the voting, ticks off what was discussed, finishes the meeting, edits or withdraws anyone's topic, renames the team, and decides who is in it. They have no more votes than anyone else, and see no more of them.
 - **Staff and admins** look after accounts. That doesn't let them see inside a team that they aren't in, or let anyone into it. They can't take an enabled account out of a team that they don't facilitate.
 - Disabling or enabling an account changes no team.
 - A team always has a facilitator, and one meeting at a time.
+- Nobody takes over a team while it has another facilitator, even a disabled one. If all its facilitators are disabled, it can't hold a meeting until one is enabled, or they're all removed.
 
 ### Votes
 - Nobody spends more than their allowance for a meeting.
+- Every vote counts exactly once.
 - Only you can place or take back your votes, and only while that meeting's voting is open.
 - No screen shows who voted for what. You see your own votes until the voting closes, and nobody else ever does.
 - Until the count, all that anyone can learn of other people's ballots is how many there are. So there are no running totals, and the turnout has no names. That goes for every reply, refusal and mark.
@@ -31,14 +33,24 @@
 - While the turnout is above zero, only a held topic can be retitled or withdrawn. If just the topics with sealed votes were refused, a facilitator could try each one and read off a ballot.
 - A topic that's posted while the voting is open and the turnout is above zero is held, and no other ever is. Nobody can vote for a held topic.
 - A hold ends for good at exactly five minutes, when the topic's author or a facilitator presses "Open for votes now", or when the voting closes. Editing doesn't restart it, and putting the clock back doesn't bring it back.
-- A team's board holds at most 2,000 topics, so that its votes can be counted. A ticked topic keeps its place until its meeting finishes.
+- A team's board holds at most 2,000 topics, so that its votes can be counted. Every topic in a group counts, and a ticked topic keeps its place until its meeting finishes.
+
+### Groups
+- A facilitator can merge two waiting topics or groups, or split one topic out, only while the voting is open, and whatever the turnout.
+- A group is flat, and has 2 to 20 topics. A topic is in one at most, and a held topic is in none. The oldest leads it.
+- A merge is refused if the two are already together. A merge or a split is refused if the titles or groups that it showed have since changed.
+- Votes are placed on topics, and not on groups. Merging and splitting never change a ballot, or any topic's own votes or wait.
+- Merging, splitting and searching tell nothing of other people's sealed ballots, or of who posted an unsigned topic.
+- A topic can't be retitled or withdrawn while it's in a group, or ever again once it has been counted in one. Its details can still be edited.
 
 ### The agenda
 - The agenda takes the highest totals, as many as the facilitator says will fit. A topic with no votes makes it if there's room.
 - The older topic wins a tie.
+- A group takes one place and one slot. Its total is all its topics' carried and new votes, and it's as old as its lead. Nothing that's left out of an agenda beats anything that's in it, taking each group as one.
+- A group is ticked, unticked or added to the agenda as a whole. One that isn't ticked stays merged, and carries all its votes.
 - Once the voting has closed, nobody can change the totals, the order or the plan, and the agenda can only grow.
 - A topic is discussed only when a facilitator ticks it off on the agenda. One that time ran out on keeps its votes.
-- A finished meeting's order, totals and ticks never change. Its record loses a topic only if that's withdrawn, which takes having no votes, no tick and no notes.
+- A finished meeting's order, totals, groups and ticks never change, whatever is merged or split later. Its record loses a topic only if that's withdrawn, which takes having no votes, no tick and no notes.
 
 ## Other rules
 - A new team's plan has room for 3 topics, and 5 votes each. A facilitator can choose up to 50 topics and 20 votes, and the next meeting starts with the same numbers.
@@ -47,6 +59,12 @@
 - The switch for screen sharing is on the board, during the voting and the meeting. It hides your votes, takes the controls off your unsigned topics unless you're a facilitator, and clears any notices. A new tab starts with your latest choice, and only its own switch changes that, until you sign out.
 - Posting an unsigned topic shows no confirmation, and an unsaved edit to one doesn't survive a reload. The switch doesn't hide a new topic's draft, as you type it or when it's recovered from a closed tab, so that form has a warning.
 - Everyone sees a held topic, marked "Opens for votes shortly". It stays held if the turnout goes back to zero, and the count treats it like any topic with no votes.
+- The voting board has "New this time", oldest first, above "Carried over", which has the most carried votes first.
+- A group is one card, with its lead's title, wait and section, and the whole group's carried votes and your votes on it. Its other topics are rows inside it, oldest first. Each topic, the lead too, shows its own votes and has its own vote buttons.
+- A merge has to be confirmed, and a split doesn't. A group that's down to one topic is an ordinary topic again.
+- The search boxes on the voting board and in the choice of what to merge with keep each card that has a topic whose title or details contain the text. They ignore case and outer spaces, but not accents. "#12" finds just the card with topic 12, and not one that mentions it.
+- Notes taken on a group are its lead's. Its other topics' earlier notes show wherever the lead's do: on the agenda, in the record, in the summary and in the history. To edit those, use the record where they were taken.
+- The history has one row for a discussed group, with its lead's title and wait and the group's total, and any of its titles finds that row. The figures count a group as one topic, and the copied summary lists its other titles under the lead's.
 - Saving a topic unchanged doesn't mark it, and nor do its notes, or an edit from before the app had marks.
 - A meeting's date is only shown. The voting stays open until a facilitator closes it, which needs at least one topic and can't be undone.
 - With time to spare, a facilitator can add the topic that's next in line to the agenda. That doesn't change the next meeting's plan.
@@ -58,7 +76,7 @@
 - When someone leaves a team, their topics and votes stay, and their actions show no owner. If they come back, they have the same ballot, and not a new allowance.
 - A team can have several facilitators. The last one can't leave or step down, and a team can't be deleted.
 - A disabled account is still listed and counted in its teams. For someone who has left, an admin can press "Remove from their teams" and confirm it. That works only on a disabled account, and enabling it doesn't put it back.
-- If that account was a team's only facilitator, the enabled member who was let in first takes over, and if there's none, it stays. Nobody takes over while the team has another facilitator, even a disabled one.
+- If that account was a team's only facilitator, the enabled member who was let in first takes over, and if there's none, it stays.
 - Only facilitators see who is asking to join, and their teammates' email addresses.
 
 ### Limits that the owner accepts
