@@ -183,7 +183,7 @@ test "a facilitator works through the agenda, and finishes the meeting" with tes
     expect ann.texts(css(".figures dd")) == ["1 of 3", "2", "9", "2 topics with 8 votes"]
     for button in ["Finish the retro", "Finish"] { ann.click(button) }
     expect ann.is_visible("Retro 3") and ann.is_visible("You have 5 of 5 votes left")
-    expect ann.texts(css(".topic h3")) == ["A", "B", "Late"]
+    expect ann.texts(css(".topic h3")) == ["Late", "A", "B"]
     expect ann.texts(css(".carried")) == ["4 votes carried", "4 votes carried"]
   })
 }

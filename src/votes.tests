@@ -244,14 +244,14 @@ test "the board shows what each topic has carried, and how long it has waited" w
     crew.post(["E"])
 
     cy = crew.board(crew.cy)
-    expect cy.texts(css(".topic h3")) == ["B", "A", "D", "C", "E"]
+    expect cy.texts(css(".topic h3")) == ["E", "B", "A", "D", "C"]
     expect cy.is_visible("Carried over 4") and cy.is_visible("New this time 1")
     expect cy.texts(css(".carried")) == [4, 2, 2, 0].map(count => "{count} votes carried")
     expect cy.count(css(".dots-carried i")) == 8
     expect cy.count(css("[data-tip='3 votes from retro 2'] i")) == 3
     longest = "Waiting 3 days, through 2 retros"
     expect cy.texts(css(".wait"))
-      == [longest, longest, "Waiting 1 day, through 1 retro", longest, "Waiting less than a day"]
+      == ["Waiting less than a day", longest, longest, "Waiting 1 day, through 1 retro", longest]
   })
 }
 

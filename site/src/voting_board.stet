@@ -41,7 +41,7 @@ pub view VotingBoard(
           "Nothing is waiting. What slowed you down lately, or went well? Post it, however small."
         </p>
       }
-      for (heading, group) in [("Carried over", @carried_over), ("New this time", @fresh)]
+      for (heading, group) in [("New this time", @fresh), ("Carried over", @carried_over)]
           key heading {
         if group.is_empty() { continue }
         <h2>{heading} " " <span class="badge">"{group.size}"</span></h2>
