@@ -382,6 +382,38 @@ test "a changed topic says so, and if it's signed, who else changed it last" wit
   })
 }
 
+test "the search box keeps the topics whose words contain the text, or that have the number"
+    with test_tabs {
+  play(() => {
+    crew = Crew()
+    crew.post(["Flaky CI", "ÉTÉ rota", "Like #1"])
+    set_details(crew, crew.bo, 1, "Red twice a day")
+    crew.bo.send(crew.voting(3, 2))
+    bo = crew.board(crew.bo)
+    searches: [(Str, Str)] = [
+      (" RED ", "Flaky CI"),
+      ("\u{a0}été", "ÉTÉ rota"),
+      ("k", "Flaky CI, Like #1"),
+      (" #1 ", "Flaky CI"),
+      ("e #1", "Like #1"),
+      ("#", "Like #1"),
+      ("#12", ""),
+      ("#99999999999999999999", ""),
+      ("ete", ""),
+      ("CI Red", ""),
+      ("bo", ""),
+      (" ", "Flaky CI, ÉTÉ rota, Like #1"),
+    ]
+
+    for (typed, titles) in searches {
+      bo.type("Search the board", typed)
+      expect bo.texts(css(".topic h3")).join(", ") == titles
+      expect bo.is_visible("Nothing matches your search.") == titles.is_empty()
+      expect bo.is_visible("You have 3 of 5 votes left")
+    }
+  })
+}
+
 // ## On a shared screen
 
 test "with the switch on, an unsigned topic has no menu to show that it's yours" with test_tabs {

@@ -5,6 +5,7 @@ import ../../src/meetings { CurrentMeeting }
 import ../../src/topics { TopicCard }
 import ../../src/votes { Turnout }
 import ./screen_sharing { SharingSwitch }
+import ./searching
 import ./topic_forms { OpenButton }
 import ./topic_parts { votes_text }
 import ./topic_row { TopicRow }
@@ -28,11 +29,14 @@ pub view VotingBoard(
     latest?.args.count else saved_picks.count(pick => pick == topic)
   }
 
+  var typed = ""
+  live search = searching.read(@typed)
+  live found = waiting.filter(topic => @search.finds(topic))
   live left = max(0, meeting.plan.allowance - waiting.sum(topic => my_votes(topic.number)))
-  live carried_over = waiting
+  live carried_over = @found
     .filter(topic => not topic.tallies.is_empty())
     .sorted_by(topic => (-topic.tallies.sum(), topic.number))
-  live fresh = waiting.filter(topic => topic.tallies.is_empty())
+  live fresh = @found.filter(topic => topic.tallies.is_empty())
 
   <div class="with-aside">
     <div class="stack">
@@ -40,6 +44,15 @@ pub view VotingBoard(
         <p class="empty">
           "Nothing is waiting. What slowed you down lately, or went well? Post it, however small."
         </p>
+      } else {
+        <input
+          type="search"
+          aria-label="Search the board"
+          placeholder={searching.hint}
+          data-never-store=""
+          value={edit @typed}
+        />
+        if @found.is_empty() { <p class="empty" role="status">{searching.no_matches}</p> }
       }
       for (heading, group) in [("New this time", @fresh), ("Carried over", @carried_over)]
           key heading {
