@@ -52,7 +52,7 @@ const only_for_admins = """
 
 const only_for_facilitators = """
   /_calls/teammates/set_role /_calls/teammates/remove /_calls/teams/rename
-  /_calls/meetings/* /_calls/closing/* /_calls/discussion/*
+  /_calls/meetings/* /_calls/closing/* /_calls/discussion/* /_calls/groups/*
   except /_calls/meetings/current /_calls/discussion/write_notes
   """
 
@@ -115,6 +115,8 @@ fn use_the_board(crew: Crew, name: Str) {
   crew.bo.send(crew.voting(2, 1))
   crew.post(["Typo of {name}"])
   crew.bo.send(crew.opening(4))
+  crew.merge(4, 2)
+  crew.split(4)
 }
 
 fn use_the_actions(crew: Crew, name: Str) {

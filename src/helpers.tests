@@ -6,6 +6,7 @@ import server/scenarios { TestClient }
 import ./account { joined }
 import ./closing
 import ./discussion
+import ./groups { Heading }
 import ./meetings { CurrentMeeting }
 import ./model/meeting { Plan }
 import ./model/team { TeamRole }
@@ -72,6 +73,34 @@ pub fn Crew.opening(self, number: Int) -> ExportCall<()> {
 }
 
 pub fn Crew.meeting(self) -> CurrentMeeting { @ann.send(Server.meetings.current(@id)) }
+
+// The board's cards, oldest first, each as its topics' numbers.
+pub fn Crew.cards(self) -> List<List<Int>> {
+  topics = @waiting()
+  topics
+    .filter(it => it.lead == it.number)
+    .map(lead => topics.filter(it => it.lead == lead.number).map(it => it.number))
+}
+
+pub fn Crew.group_shown(self, topic: Int) -> Seen<List<Heading>> {
+  topics = @waiting()
+  lead = topics.first_where(it => it.number == topic)?.lead else panic("not waiting")
+  group = topics.filter(it => it.lead == lead)
+  Seen.of(group.map(it => Heading { number: it.number, title: it.wording.title }))
+}
+
+pub fn Crew.merging(self, first: Int, second: Int) -> ExportCall<()> {
+  meeting = @meeting().number
+  Server.groups.merge(@id, meeting, first, second, @group_shown(first), @group_shown(second))
+}
+
+pub fn Crew.merge(self, first: Int, second: Int) { @ann.send(@merging(first, second)) }
+
+pub fn Crew.splitting(self, topic: Int) -> ExportCall<()> {
+  Server.groups.split(@id, @meeting().number, topic, @group_shown(topic))
+}
+
+pub fn Crew.split(self, topic: Int) { @ann.send(@splitting(topic)) }
 
 pub fn Crew.planning(self, plan: Plan) -> ExportCall<Plan> {
   current = @meeting()

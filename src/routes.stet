@@ -6,6 +6,7 @@ import ./account_mail
 import ./action_items
 import ./closing
 import ./discussion
+import ./groups
 import ./history
 import ./holds
 import ./meetings
@@ -31,6 +32,7 @@ pub fn add(edit router: backend.Router) {
   action_items.add_routes(edit router)
   closing.add_routes(edit router)
   discussion.add_routes(edit router)
+  groups.add_routes(edit router)
   history.add_routes(edit router)
   meetings.add_routes(edit router)
   people.add_routes(edit router)

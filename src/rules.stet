@@ -16,6 +16,7 @@ pub State is saved_state.Stored {
       meetings: _,
       topics: _,
       holds: _,
+      groups: _,
       ballots: _,
       actions,
     } = after
@@ -186,6 +187,18 @@ pub State is saved_state.Stored {
       edits_are_marked(before, after, tx.user_id),
     )
     proved require kept_marks
+
+    kept_merges = tx.keeps_rule(
+      "only a facilitator merges or splits topics, and only while the voting is open",
+      facilitators_make_groups(before, after, tx.user_id),
+    )
+    proved require kept_merges
+
+    kept_grouped_topics = tx.keeps_rule(
+      "a topic that's in a group isn't withdrawn or retitled",
+      grouped_topics_stay(before, after),
+    )
+    proved require kept_grouped_topics
 
     // Only the tests that break a rule on purpose skip this.
     if not tx.skips_proof {
@@ -383,6 +396,24 @@ fn holds_run_their_time(before: State, after: State, user_id: Str, now: Moment) 
     hold.ends_at <= now
       or before.topics.get(key)?.author_id == user_id
       or before.is_facilitator(key.0, user_id)
+  })
+}
+
+// ## Groups
+
+fn facilitators_make_groups(before: State, after: State, user_id: Str) -> Bool {
+  after.groups.all_changes(before.groups, ((team_id, _), _, _) => {
+    current = before.teams.get(team_id)?.meeting else return false
+    before.is_facilitator(team_id, user_id)
+      and before.is_voting(team_id, current)
+      and after.is_voting(team_id, current)
+  })
+}
+
+fn grouped_topics_stay(before: State, after: State) -> Bool {
+  after.topics.all_changes(before.topics, (key, old_topic, new_topic) => {
+    was = old_topic else return true
+    new_topic?.wording.title == was.wording.title or not before.groups.has(key)
   })
 }
 

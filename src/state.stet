@@ -12,6 +12,7 @@ import ./ballot_box
 import ./counting
 import ./model/action_item { ActionItem }
 import ./model/agenda
+import ./model/group { Group }
 import ./model/meeting { Ballot, Meeting }
 import ./model/team { Membership, MembershipIndexes, Team }
 import ./model/topic { board_capacity, Hold, HoldIndexes, Topic, TopicIndexes }
@@ -38,6 +39,9 @@ pub type State {
 
   // By team and topic.
   pub holds: store.Table<(Text, Int), Hold, store.InMemory, HoldIndexes> = store.Table(),
+
+  // By team and topic. Each topic that's in a group has a row, which lists the whole group.
+  pub groups: store.Table<(Text, Int), Group> = store.Table(),
 
   // By team, meeting and voter. Only ballot_box.stet can look inside one.
   ballots: store.Table<(Text, Int, Text), Private<Ballot>> = store.Table(),
@@ -111,6 +115,12 @@ pub fn State.waiting_topics(self, team_id: Str) -> List<(Int, Topic)> {
   }
 
   waiting
+}
+
+// The topics that share a card with this one, oldest first. It's one of them, and may be alone.
+pub fn State.group_of(self, team_id: Str, topic: Int) -> List<Int> {
+  group = @groups.get((team_id, topic)) else return [topic]
+  group.topics
 }
 
 // A ticked topic keeps its place until its meeting finishes, since the tick can be undone.

@@ -487,3 +487,37 @@ test "a ballot is its voter's, and is only kept until the count" {
 
   expect left_behind == rule
 }
+
+fn merge(edit db: State, topics: [Int]) {
+  for topic in topics { db.groups.put(("t", topic), Group { topics }) }
+}
+
+fn split_up(edit db: State) { _ = db.groups.remove_range(:under("t")) }
+
+// Topics 1 and 2 are a group, and nobody has voted.
+fn merged() -> State {
+  var db = sample()
+  db.ballots.remove(("t", 1, "cy"))
+  merge(edit db, [1, 2])
+  db
+}
+
+test "only a facilitator merges or splits topics, and only while the voting is open" {
+  rule = "only a facilitator merges or splits topics, and only while the voting is open"
+  expect broken(sample(), "ann", db => merge(edit db, [1, 2])) is none
+  expect broken(sample(), "bo", db => merge(edit db, [1, 2])) == rule
+  expect broken(under_way(), "ann", db => merge(edit db, [1, 2])) == rule
+
+  var before = merged()
+  expect broken(before, "ann", db => split_up(edit db)) is none
+  expect broken(before, "bo", db => split_up(edit db)) == rule
+  close_voting(edit before)
+  expect broken(before, "ann", db => split_up(edit db)) == rule
+}
+
+test "a topic that's in a group isn't withdrawn or retitled" {
+  rule = "a topic that's in a group isn't withdrawn or retitled"
+  topic = each(1, 2)
+  expect broken(merged(), "bo", db => retitle(edit db, topic)) == rule
+  expect broken(merged(), "bo", db => db.topics.remove(("t", topic))) == rule
+}

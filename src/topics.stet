@@ -9,7 +9,8 @@ import ./holds
 import ./model/topic { board_capacity, Hold, hold_time, Notes, Topic, Wording }
 import ./state { State }
 
-// `author` and `editor` are none if the author left their name off.
+// `author` and `editor` are none if the author left their name off. `lead` is the oldest topic in
+// the group that it's in now, or else its own number.
 pub data TopicCard {
   key number: Int,
   wording: Wording,
@@ -22,6 +23,7 @@ pub data TopicCard {
   discussed_in: Int?,
   notes: Notes,
   is_held: Bool,
+  lead: Int,
   may_edit: Bool,
 }
 
@@ -43,6 +45,7 @@ pub fn card(db: State, caller: access.Member, number: Int, saved: Topic) -> Topi
     discussed_in: saved.discussed_in,
     notes: saved.notes,
     is_held: db.holds.has((caller.team_id, number)),
+    lead: db.group_of(caller.team_id, number)[0],
     may_edit: access.may_edit(caller, saved),
   }
 }
@@ -121,6 +124,12 @@ export mutation reword(
       )
     }
 
+    if db.groups.has((team_id, number)) {
+      fail calls.invalid(
+        "This topic is in a group, so its title has to stay. You can edit the details."
+      )
+    }
+
     if db.has_been_on_agenda(team_id, number) {
       fail calls.invalid(
         "This topic has been on an agenda, so its title has to stay. You can edit the details."
@@ -151,6 +160,10 @@ export mutation withdraw(
   seen.check_unchanged(saved.wording)
   if saved.votes() > 0 {
     fail calls.invalid("This topic has votes, so it stays until it's discussed.")
+  }
+
+  if db.groups.has((team_id, number)) {
+    fail calls.invalid("This topic is in a group, so it can't be withdrawn.")
   }
 
   if may_have_sealed_votes(db, caller, number, now) {

@@ -1,0 +1,191 @@
+// The tests that are named for a case come from the ticket that asked for groups.
+import calls { ExportCall }
+import tasks
+import server/scenarios { TestClient, move_clock, wait }
+import ./helpers { Crew, only_facilitators, refusal }
+import ./main { play }
+import ./model/meeting { Plan }
+import ./model/topic { Wording }
+import ./votes
+import ./topics
+
+with scenarios
+
+const a = 1
+const b = 2
+const c = 3
+const d = 4
+const e = 5
+
+fn four_topics() -> Crew {
+  crew = Crew()
+  crew.plan(Plan { slots: 1 })
+  crew.post(["Flaky CI", "Long standups", "Red builds", "Slow tests"])
+  crew
+}
+
+// Has someone make a call that has to change nothing, and returns what they're told.
+fn refused(crew: Crew, person: TestClient, call: ExportCall<()>) -> Text {
+  before = (crew.waiting(), crew.bo.send(Server.votes.mine(crew.id)))
+  reason = refusal(person, call) else panic("it was accepted")
+  expect (crew.waiting(), crew.bo.send(Server.votes.mine(crew.id))) == before
+  reason
+}
+
+test "a merge makes one flat group, and a group of one is an ordinary topic again" {
+  play(() => {
+    crew = four_topics()
+    crew.merge(d, b)
+    crew.merge(c, a)
+    expect crew.cards() == [[a, c], [b, d]]
+    crew.merge(d, c)
+    expect crew.cards() == [[a, b, c, d]]
+    for topic in [a, c] { crew.split(topic) }
+    expect crew.cards() == [[a], [b, d], [c]]
+    crew.split(each(b, d))
+    expect crew.cards() == [[a], [b], [c], [d]]
+    for topic in [b, d] {
+      expect refused(crew, crew.ann, crew.splitting(topic)) == "That topic isn't in a group."
+      crew.bo.send(crew.withdrawing(topic))
+    }
+  })
+}
+
+test "case 5: only a facilitator merges or splits, and only while the voting is open" {
+  play(() => {
+    crew = four_topics()
+    crew.merge(c, b)
+    steps = [crew.merging(a, d), crew.splitting(c)]
+    for step in steps { expect refused(crew, crew.bo, step) == only_facilitators }
+    crew.ann.send(crew.closing())
+    if each(false, true) { crew.ann.send(crew.finishing([])) }
+    for step in steps {
+      expect refused(crew, crew.ann, step) == "The voting for that retro has closed."
+    }
+  })
+}
+
+test "case 5: a topic isn't merged with itself, its own group or a discussed topic" {
+  play(() => {
+    crew = four_topics()
+    shown = crew.group_shown(b)
+    crew.bo.send(crew.voting(b, 1))
+    crew.hold_meeting(discussed: [b])
+    expect refused(crew, crew.ann, crew.merging(a, a)) == "Those topics are already together."
+    crew.merge(c, a)
+    expect refused(crew, crew.ann, crew.merging(a, c)) == "Those topics are already together."
+    with_discussed = each(
+      Server.groups.merge(crew.id, 2, a, b, crew.group_shown(a), shown),
+      Server.groups.merge(crew.id, 2, b, a, shown, crew.group_shown(a)),
+    )
+
+    expect refused(crew, crew.ann, with_discussed) == "That topic has already been discussed."
+  })
+}
+
+test "case 5: a group has 20 topics at most" {
+  play(() => {
+    crew = four_topics()
+    for _ in 5..=21 { crew.post(["Again"]) }
+    for topic in 2..=19 { crew.merge(topic, a) }
+    crew.merge(20, 21)
+    too_many = "A group can have up to 20 topics."
+    expect refused(crew, crew.ann, crew.merging(20, a)) == too_many
+    crew.split(21)
+    crew.merge(20, a)
+    expect crew.cards().map(card => card.size) == [20, 1]
+    expect refused(crew, crew.ann, crew.merging(21, a)) == too_many
+  })
+}
+
+fn with_held_topic() -> Crew {
+  crew = four_topics()
+  crew.bo.send(crew.voting(a, 1))
+  _ = crew.cy.send(Server.topics.post(crew.id, Wording { title: "Retries" }, false))
+  crew
+}
+
+test "case 5: a held topic isn't merged until its hold ends" {
+  play(() => {
+    crew = with_held_topic()
+    merging = each(crew.merging(e, a), crew.merging(a, e))
+    expect refused(crew, crew.ann, merging) == "A topic can't be merged until it opens for votes."
+    if each(true, false) { crew.cy.send(crew.opening(e)) } else { wait(5m) }
+    crew.ann.send(merging)
+    expect crew.cards() == [[a, e], [b], [c], [d]]
+  })
+}
+
+// The merge comes before the job that removes holds has noticed the clock's jump.
+test "putting the clock back doesn't hold a topic that's in a group" {
+  play(() => {
+    crew = with_held_topic()
+    merging = crew.merging(e, a)
+    move_clock(5m)
+    crew.ann.send(merging)
+    move_clock(-4m)
+    expect refusal(crew.bo, crew.voting(e, 1)) is none
+  })
+}
+
+test "a merge or a split is refused if a title or a group that it showed has changed" {
+  play(() => {
+    crew = four_topics()
+    stale_titles = [crew.merging(b, d), crew.merging(d, b)]
+    _ = crew.bo.send(crew.rewording(d, Wording { title: "Cake" }))
+    for step in stale_titles {
+      expect crew.ann.send(step) fails error and error.code == "changed_elsewhere"
+    }
+
+    crew.merge(c, a)
+    stale_groups = [crew.merging(b, c), crew.merging(d, b), crew.splitting(c)]
+    crew.merge(d, a)
+    for step in stale_groups {
+      expect crew.ann.send(step) fails error and error.code == "changed_elsewhere"
+    }
+
+    splitting = crew.splitting(c)
+    _ = crew.bo.send(crew.rewording(c, Wording { title: "Red builds", details: "Again" }))
+    crew.ann.send(splitting)
+    expect crew.cards() == [[a, d], [b], [c]]
+  })
+}
+
+const title_is_in_group =
+  "This topic is in a group, so its title has to stay. You can edit the details."
+
+const stays_in_group = "This topic is in a group, so it can't be withdrawn."
+
+test "case 6: a topic that's in a group isn't retitled or withdrawn, until it's split out" {
+  play(() => {
+    crew = four_topics()
+    crew.merge(b, a)
+    for topic in [a, b] {
+      person = each(crew.ann, crew.bo)
+      expect refusal(person, crew.rewording(topic, Wording { title: "Cake" })) == title_is_in_group
+      expect refusal(person, crew.withdrawing(topic)) == stays_in_group
+    }
+
+    _ = crew.bo.send(crew.rewording(b, Wording { title: "Long standups", details: "An hour" }))
+    crew.split(b)
+    _ = crew.bo.send(crew.rewording(b, Wording { title: "Endless standups" }))
+  })
+}
+
+test "of two merges and a withdrawal that race for one topic, just one is accepted" {
+  play(() => {
+    crew = four_topics()
+    racing = [
+      (copy crew.ann, crew.merging(b, a)),
+      (copy crew.ann, crew.merging(b, c)),
+      (copy crew.bo, crew.withdrawing(b)),
+    ]
+
+    outcomes: List<List<List<Int>>> = [[[a, b], [c], [d]], [[a], [b, c], [d]], [[a], [c], [d]]]
+    simulate(only: [], () => {
+      accepted = tasks.map_index(racing.size, i => refusal(racing[i].0, racing[i].1) is none)
+      expect accepted == outcomes.map(outcome => outcome == crew.cards())
+      expect accepted.has(true)
+    })
+  })
+}
