@@ -30,13 +30,35 @@ pub fn standings(db: State, team_id: Str, meeting: Int) -> List<Standing> {
   })
 }
 
+// What gets ranked: each group as one, and each waiting topic that's alone.
+pub fn contenders(db: State, team_id: Str, meeting: Int) -> List<Standing> {
+  db.waiting_topics(team_id)
+    .filter(((number, _)) => db.group_of(team_id, number)[0] == number)
+    .map(((lead, _)) => group_standing(db, team_id, meeting, lead))
+}
+
+fn group_standing(db: State, team_id: Str, meeting: Int, lead: Int) -> Standing {
+  group = db.group_of(team_id, lead)
+  Standing {
+    topic: lead,
+    merged: group[1..],
+    carried: group.sum(number => counted_votes(db, team_id, number)),
+    added: group.sum(number => ballot_box.votes_on(db, team_id, meeting, number)),
+  }
+}
+
+fn counted_votes(db: State, team_id: Str, topic: Int) -> Size {
+  db.topics.get((team_id, topic))?.votes() else panic("a group's topics aren't withdrawn")
+}
+
 // Moves the votes from the ballots to the topics.
 pub fn count_votes(edit db: State, team_id: Str, meeting: Int, now: Moment) -> Count {
   counted = standings(db, team_id, meeting)
+  ranking = agenda.rank(contenders(db, team_id, meeting))
   voters = db.voter_count(team_id, meeting)
   add_tallies(edit db, team_id, counted)
   discard_ballots(edit db, team_id, meeting)
-  Count { ranking: agenda.rank(counted), voters, closed_at: now }
+  Count { ranking, voters, closed_at: now }
 }
 
 fn add_tallies(edit db: State, team_id: Str, counted: [Standing]) {

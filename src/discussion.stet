@@ -16,6 +16,7 @@ fn under_way(db: State, caller: access.Member, number: Int) -> Meeting {
 }
 
 // A tick can be taken back until the meeting finishes, and the topic then has its votes again.
+// Both act on the topic's whole group.
 export mutation set_discussed(
   user: User,
   edit db: State,
@@ -24,7 +25,11 @@ export mutation set_discussed(
   topic: Int,
   is_discussed: Bool,
 ) {
-  claim db.topics.differs_only_at((old db).topics, (team_id, topic))
+  claim every key: (Text, Int) {
+    identical(db.topics.row(key), (old db).topics.row(key))
+      or (key.0 == team_id and (old db).are_together(team_id, topic, key.1))
+  }
+
   claim if succeeds
       and (old db).topics.row((team_id, topic)) is some(was)
       and (was.discussed_in is none or was.discussed_in == meeting) {
@@ -32,15 +37,16 @@ export mutation set_discussed(
   }
 
   caller = access.facilitator(db, user, team_id)
-  if not under_way(db, caller, meeting).has_on_agenda(topic) {
-    fail calls.invalid("That topic isn't on the agenda.")
-  }
+  standing = under_way(db, caller, meeting).agenda().first_where(it => it.covers(topic))
+    else fail calls.invalid("That topic isn't on the agenda.")
 
-  saved = access.topic_of(db, caller, topic)
-  if is_discussed and saved.discussed_in is none {
-    db.topics.put((team_id, topic), Topic { ..saved, discussed_in: meeting })
-  } else if not is_discussed and saved.discussed_in == meeting {
-    db.topics.put((team_id, topic), Topic { ..saved, discussed_in: none })
+  for number in [standing.topic] + standing.merged {
+    saved = access.topic_of(db, caller, number)
+    if is_discussed and saved.discussed_in is none {
+      db.topics.put((team_id, number), Topic { ..saved, discussed_in: meeting })
+    } else if not is_discussed and saved.discussed_in == meeting {
+      db.topics.put((team_id, number), Topic { ..saved, discussed_in: none })
+    }
   }
 }
 

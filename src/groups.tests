@@ -8,6 +8,7 @@ import ./model/meeting { Plan }
 import ./model/topic { Wording }
 import ./votes
 import ./topics
+import ./discussion
 
 with scenarios
 
@@ -172,6 +173,27 @@ test "case 6: a topic that's in a group isn't retitled or withdrawn, until it's 
   })
 }
 
+test "case 6: nor is a topic that has been counted in a group, ever again" {
+  play(() => {
+    crew = four_topics()
+    crew.merge(b, a)
+    crew.split(b)
+    crew.merge(c, d)
+    crew.hold_meeting()
+    crew.split(d)
+    if each(false, true) { crew.hold_meeting() }
+    for topic in [c, d] {
+      expect refusal(crew.bo, crew.rewording(topic, Wording { title: "Cake" }))
+        == "This topic has been counted in a group, so its title has to stay. You can edit the details."
+      expect refusal(crew.bo, crew.withdrawing(topic))
+        == "This topic has been counted in a group, so it stays until it's discussed."
+      _ = crew.bo.send(crew.rewording(topic, Wording { ..crew.wording(topic), details: "Again" }))
+    }
+
+    crew.bo.send(crew.withdrawing(b))
+  })
+}
+
 test "of two merges and a withdrawal that race for one topic, just one is accepted" {
   play(() => {
     crew = four_topics()
@@ -187,5 +209,36 @@ test "of two merges and a withdrawal that race for one topic, just one is accept
       expect accepted == outcomes.map(outcome => outcome == crew.cards())
       expect accepted.has(true)
     })
+  })
+}
+
+test "a merge that races the close is counted exactly if it was accepted" {
+  play(() => {
+    crew = four_topics()
+    for topic in [a, c] { crew.bo.send(crew.voting(topic, 1)) }
+    racing = [crew.merging(c, a), crew.closing()]
+    simulate(only: [], () => {
+      accepted = tasks.map_index(racing.size, i => refusal(crew.ann, racing[i]) is none)
+      expect crew.agenda() == [(a, if accepted[0] { 2 } else { 1 })]
+      expect crew.cards().size == if accepted[0] { 3 } else { 4 }
+    })
+  })
+}
+
+test "a tick, an undo or a place on the agenda for any of a group's topics is for them all" {
+  play(() => {
+    crew = four_topics()
+    crew.merge(c, b)
+    crew.ann.send(crew.closing())
+    expect refusal(crew.ann, crew.ticking(c, true)) == "That topic isn't on the agenda."
+    for topic in [c, b] {
+      crew.ann.send(Server.discussion.take_next(crew.id, 1, topic))
+    }
+
+    expect crew.agenda() == [(a, 0), (b, 0)]
+    crew.ann.send(crew.ticking(each(b, c), true))
+    expect crew.waiting().map(it => it.number) == [a, d]
+    crew.ann.send(crew.ticking(each(b, c), false))
+    expect crew.cards() == [[a], [b, c], [d]]
   })
 }

@@ -7,7 +7,15 @@ import ./model/meeting { Stage }
 import ./state { State }
 import ./topics { TopicCard }
 
-pub data Placing { key place: Int, topic: TopicCard, carried: Int, added: Int, total: Int }
+// For a group, `topic` is its lead, and `merged` is the others that it had at the count.
+pub data Placing {
+  key place: Int,
+  topic: TopicCard,
+  merged: List<TopicCard>,
+  carried: Int,
+  added: Int,
+  total: Int,
+}
 
 pub data Results {
   number: Int,
@@ -63,6 +71,10 @@ fn placings(db: State, caller: Member, standings: [Standing], first_place: Int) 
     found.push(Placing {
       place: first_place + index,
       topic: topics.card(db, caller, standing.topic, saved),
+      merged: standing.merged.map(number => {
+        other = access.find_topic(db, caller, number) else panic("it was counted in a group")
+        topics.card(db, caller, number, other)
+      }),
       carried: standing.carried,
       added: standing.added,
       total: standing.total(),

@@ -195,7 +195,7 @@ pub State is saved_state.Stored {
     proved require kept_merges
 
     kept_grouped_topics = tx.keeps_rule(
-      "a topic that's in a group isn't withdrawn or retitled",
+      "a topic that's in a group, or has been counted in one, isn't withdrawn or retitled",
       grouped_topics_stay(before, after),
     )
     proved require kept_grouped_topics
@@ -413,7 +413,8 @@ fn facilitators_make_groups(before: State, after: State, user_id: Str) -> Bool {
 fn grouped_topics_stay(before: State, after: State) -> Bool {
   after.topics.all_changes(before.topics, (key, old_topic, new_topic) => {
     was = old_topic else return true
-    new_topic?.wording.title == was.wording.title or not before.groups.has(key)
+    new_topic?.wording.title == was.wording.title
+      or not (before.groups.has(key) or before.has_been_counted_in_group(key.0, key.1))
   })
 }
 
@@ -474,7 +475,7 @@ fn closing_ranks_every_topic(before: State, after: State) -> Bool {
   after.meetings.all_changes(before.meetings, ((team_id, number), old_meeting, new_meeting) => {
     count = new_meeting?.count else return true
     old_meeting?.count is not none
-      or count.ranking == agenda.rank(counting.standings(before, team_id, number))
+      or count.ranking == agenda.rank(counting.contenders(before, team_id, number))
   })
 }
 

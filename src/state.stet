@@ -123,6 +123,11 @@ pub fn State.group_of(self, team_id: Str, topic: Int) -> List<Int> {
   group.topics
 }
 
+// Claims use this, and not the code above.
+pub spec fn State.are_together(self, team_id: Str, topic: Int, other: Int) -> Bool {
+  other == topic or (@groups.row((team_id, topic)) is some(group) and group.topics.has(other))
+}
+
 // A ticked topic keeps its place until its meeting finishes, since the tick can be undone.
 pub fn State.board_size(self, team_id: Str) -> Int {
   meeting = @teams.get(team_id)?.meeting else return 0
@@ -137,6 +142,11 @@ pub fn State.has_been_on_agenda(self, team_id: Str, topic: Int) -> Bool {
 
   @meetings.keys_in(:under(team_id))
     .any(key => @meetings.get(key) is some(meeting) and meeting.has_on_agenda(topic))
+}
+
+pub fn State.has_been_counted_in_group(self, team_id: Str, topic: Int) -> Bool {
+  @meetings.keys_in(:under(team_id))
+    .any(key => @meetings.get(key) is some(meeting) and meeting.counted_in_group(topic))
 }
 
 // Their keys tell who has voted, so main.stet limits who may call this.

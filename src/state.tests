@@ -515,9 +515,29 @@ test "only a facilitator merges or splits topics, and only while the voting is o
   expect broken(before, "ann", db => split_up(edit db)) == rule
 }
 
-test "a topic that's in a group isn't withdrawn or retitled" {
-  rule = "a topic that's in a group isn't withdrawn or retitled"
-  topic = each(1, 2)
-  expect broken(merged(), "bo", db => retitle(edit db, topic)) == rule
-  expect broken(merged(), "bo", db => db.topics.remove(("t", topic))) == rule
+test "a topic that's in a group, or has been counted in one, isn't withdrawn or retitled" {
+  rule = "a topic that's in a group, or has been counted in one, isn't withdrawn or retitled"
+  var before = merged()
+  post(edit before, topic_by("bo"))
+  split_up(edit before)
+  merge(edit before, [2, 3])
+  if each(false, true) {
+    close_voting(edit before)
+    finish(edit before)
+    split_up(edit before)
+  }
+
+  topic = each(2, 3)
+  expect broken(before, "bo", db => retitle(edit db, topic)) == rule
+  expect broken(before, "bo", db => db.topics.remove(("t", topic))) == rule
+}
+
+test "closing the voting ranks a group as one" {
+  apart = broken(merged(), "ann", db => {
+    split_up(edit db)
+    close_voting(edit db)
+    merge(edit db, [1, 2])
+  })
+
+  expect apart == "closing the voting ranks every waiting topic by its carried and new votes"
 }

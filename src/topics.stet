@@ -130,6 +130,12 @@ export mutation reword(
       )
     }
 
+    if db.has_been_counted_in_group(team_id, number) {
+      fail calls.invalid(
+        "This topic has been counted in a group, so its title has to stay. You can edit the details."
+      )
+    }
+
     if db.has_been_on_agenda(team_id, number) {
       fail calls.invalid(
         "This topic has been on an agenda, so its title has to stay. You can edit the details."
@@ -164,6 +170,10 @@ export mutation withdraw(
 
   if db.groups.has((team_id, number)) {
     fail calls.invalid("This topic is in a group, so it can't be withdrawn.")
+  }
+
+  if db.has_been_counted_in_group(team_id, number) {
+    fail calls.invalid("This topic has been counted in a group, so it stays until it's discussed.")
   }
 
   if may_have_sealed_votes(db, caller, number, now) {

@@ -2,7 +2,11 @@
 
 // A topic's result in one meeting's vote. Topics are numbered as they're posted, so the lower
 // number is the older topic, even if two came in the same instant or the clock was put back.
-pub data Standing { topic: Int, carried: Size, added: Size }
+//
+// For a group, `topic` is its lead, `merged` is the others, and the votes are those of them all.
+pub data Standing { topic: Int, carried: Size, added: Size, merged: List<Int> = [] }
+
+pub fn Standing.covers(self, topic: Int) -> Bool { topic == @topic or @merged.has(topic) }
 
 pub fn Standing.total(self) -> Int { @carried + @added }
 

@@ -11,7 +11,8 @@ pub data Plan { slots: Slots = 3, allowance: Allowance = 5, date: time.Date? = n
 
 pub type Stage = voting | discussing | finished
 
-// How the voting came out. `ranking` has every topic that was waiting, best first.
+// How the voting came out. `ranking` has every topic that was waiting, best first, with each group as
+// one.
 pub data Count { ranking: List<Standing>, voters: Int, closed_at: Moment }
 
 // `extra_slots` counts the topics that were added because there was time to spare.
@@ -31,10 +32,16 @@ pub fn Meeting.left_over(self) -> List<Standing> {
 pub fn Meeting.has_on_agenda(self, topic: Int) -> Bool {
   claim result
     == (@count is some(counted) and any place in 0..counted.ranking.size {
-      place < @plan.slots + @extra_slots and counted.ranking[place].topic == topic
+      place < @plan.slots + @extra_slots
+        and (counted.ranking[place].topic == topic or counted.ranking[place].merged.has(topic))
     })
 
-  @agenda().any(standing => standing.topic == topic)
+  @agenda().any(standing => standing.covers(topic))
+}
+
+pub fn Meeting.counted_in_group(self, topic: Int) -> Bool {
+  @count is some(counted)
+    and counted.ranking.any(standing => not standing.merged.is_empty() and standing.covers(topic))
 }
 
 pub type VoteCount = Int where 0 <= it <= 20, "Choose up to 20 votes."
