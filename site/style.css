@@ -38,4 +38,6 @@ fieldset[name=code] { display: contents }
 .topic-text { display: grid; flex: 1; gap: .25rem; min-width: 0 }
 .tally { display: flex; flex-wrap: wrap; align-items: center; gap: .25rem .625rem; color: var(--muted-foreground); font-size: .8rem }
 .summary { display: flex; flex-wrap: wrap; align-items: center; gap: .125rem 1rem }
-.topic :is(h3, p) { margin: 0 }
+.topic :is(h3, h4, p) { margin: 0 }
+.merged { display: grid; gap: .5rem; margin: 0; padding: 0; list-style: none }
+.merged > li { display: grid; gap: .125rem; padding-inline-start: .75rem; border-inline-start: 2px solid var(--border) }

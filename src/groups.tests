@@ -1,8 +1,9 @@
 // The tests that are named for a case come from the ticket that asked for groups.
 import calls { ExportCall }
 import tasks
+import test_tabs { BrowserTab, css }
 import server/scenarios { TestClient, move_clock, wait }
-import ./helpers { Crew, only_facilitators, refusal }
+import ./helpers { Crew, only_facilitators, refusal, sharing_switch }
 import ./main { play }
 import ./model/meeting { Plan }
 import ./model/topic { Wording }
@@ -240,5 +241,109 @@ test "a tick, an undo or a place on the agenda for any of a group's topics is fo
     expect crew.waiting().map(it => it.number) == [a, d]
     crew.ann.send(crew.ticking(each(b, c), false))
     expect crew.cards() == [[a], [b, c], [d]]
+  })
+}
+
+// ## On the voting board
+
+// The titles on the screen, with a "+" before each that's a row inside the card above it.
+fn titles(tab: BrowserTab) -> List<Text> {
+  rows = tab.texts(css(".merged h4"))
+  tab.texts(css(".topic h3, .topic h4")).map(it => if rows.has(it) { "+ {it}" } else { copy it })
+}
+
+test "a group's card has its topics' votes added up, and each has its own buttons" with test_tabs {
+  play(() => {
+    crew = four_topics()
+    for (topic, count) in [(a, 1), (c, 1), (b, 3)] { crew.bo.send(crew.voting(topic, count)) }
+    crew.hold_meeting()
+    crew.post(["Retries"])
+    for (topic, count) in [(a, 1), (e, 2)] { crew.bo.send(crew.voting(topic, count)) }
+    crew.hold_meeting()
+    crew.post(["Lunch", "Snacks"])
+    bo = crew.board(crew.bo)
+    for (first, second) in [(e, c), (c, a), (7, 6)] { crew.merge(first, second) }
+    wait(2s)
+    expect titles(bo) == [
+      "Lunch", "+ Snacks", "Flaky CI", "+ Red builds", "+ Retries", "Long standups", "Slow tests",
+    ]
+    expect bo.is_visible("New this time 1") and bo.is_visible("Carried over 3")
+    expect bo.texts(css(".carried")) == [
+      "2 votes carried", "1 vote carried", "2 votes carried", "3 votes carried", "0 votes carried",
+    ]
+    expect bo.count(css(".group-votes [data-tip='2 votes from retro 1'] i")) == 2
+    expect bo.count(css(".group-votes [data-tip='3 votes from retro 2'] i")) == 3
+
+    for title in ["Flaky CI", "Retries", "Retries"] { bo.click("Vote for {title}") }
+    expect bo.texts(css("output")) == ["0", "0", "1", "0", "2", "0", "0"]
+    expect bo.texts(css(".group-votes strong")) == ["Group of 2", "Group of 3"]
+    expect group_votes(bo) == ["5 votes carried", "3 of yours"]
+    expect crew.bo.send(Server.votes.mine(crew.id)).picks == [a, e, e]
+  })
+}
+
+fn group_votes(tab: BrowserTab) -> List<Text> { tab.texts(css(".group-votes > span:not(.dots)")) }
+
+test "case 6: a row's details can be edited, even as it's being merged, and it's marked"
+    with test_tabs {
+  play(() => {
+    crew = four_topics()
+    bo = crew.board(crew.bo)
+    for button in ["Change Long standups", "Edit"] { bo.click(button) }
+    bo.type("Details (optional)", "An hour")
+    crew.merge(b, a)
+    wait(2s)
+    bo.click("Save")
+    expect bo.texts(css(".merged .details")) == ["An hour"]
+    expect bo.texts(css(".merged .facts > span")) == ["Annoyance", "#2 by bo", "Edited"]
+    bo.click(each("Change Flaky CI", "Change Long standups"))
+    expect bo.texts(css("[role=menuitem]")) == ["Edit"]
+  })
+}
+
+test "case 7: a shared screen shows none of your votes on a group, or which topic is yours"
+    with test_tabs {
+  play(() => {
+    first = four_topics()
+    second = first.another_team()
+    second.post(["Flaky CI", "Long standups", "Red builds", "Slow tests"])
+    second.plan(Plan { slots: 1 })
+    for (crew, author, choice) in [
+      (copy first, copy first.bo, e),
+      (copy second, copy first.cy, b),
+    ] {
+      _ = author.send(Server.topics.post(crew.id, Wording { title: "Retries" }, true))
+      crew.bo.send(crew.voting(choice, 2))
+      crew.merge(e, a)
+    }
+
+    (own, other) = (first.board(first.bo), second.board(second.bo))
+    expect group_votes(own) == ["2 of yours"] and own.is_visible("Change Retries")
+    for tab in [own, other] { tab.click(sharing_switch) }
+    expect group_votes(own).is_empty() and own.count(css("output, .dots i, .stepper")) == 0
+
+    // The first line is the address.
+    expect own.screen().lines()[1..] == other.screen().lines()[1..]
+  })
+}
+
+test "case 8: searching for any of a group's topics keeps its whole card" with test_tabs {
+  play(() => {
+    crew = four_topics()
+    crew.merge(c, a)
+    crew.bo.send(crew.voting(b, 2))
+    bo = crew.board(crew.bo)
+    for typed in [" RED ", "#3", "#1"] {
+      bo.type("Search the board", typed)
+      expect titles(bo) == ["Flaky CI", "+ Red builds"]
+      expect bo.is_visible("You have 3 of 5 votes left")
+    }
+
+    bo.type("Search the board", "#2")
+    expect titles(bo) == ["Long standups"]
+    bo.type("Search the board", "zzz")
+    expect titles(bo).is_empty() and bo.is_visible("Nothing matches your search.")
+    bo.type("Search the board", "")
+    expect titles(bo) == ["Flaky CI", "+ Red builds", "Long standups", "Slow tests"]
   })
 }

@@ -29,6 +29,14 @@ pub fn Crew.new() -> Crew {
   crew
 }
 
+// The same three people, in a second team that has the same name.
+pub fn Crew.another_team(self) -> Crew {
+  other = Crew { ..self, id: @ann.send(Server.teams.start("Platform")) }
+  other.let_in(@bo, "bo")
+  other.let_in(@cy, "cy")
+  other
+}
+
 pub fn Crew.board(self, person: TestClient) -> BrowserTab { person.open_tab("/teams/{@id}") }
 
 pub fn Crew.let_in(self, newcomer: TestClient, name: Str) {

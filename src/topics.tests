@@ -5,7 +5,6 @@ import ./account { joined }
 import ./helpers { Crew, only_members, refusal, sharing_switch }
 import ./main { play }
 import ./model/meeting { Plan }
-import ./teams
 import ./discussion
 
 with scenarios
@@ -459,11 +458,7 @@ test "with the switch on, Bo's board is the same whoever posted the unsigned top
 fn compare_boards(happenings: [Happening]) {
   play(() => {
     first = Crew()
-    second = Crew { ..first, id: first.ann.send(Server.teams.start("Platform")) }
-    for (person, name) in [(copy first.bo, "bo"), (copy first.cy, "cy")] {
-      second.let_in(person, name)
-    }
-
+    second = first.another_team()
     for crew in [copy first, copy second] { crew.post(["Signed"]) }
     (own, other) = (first.board(first.bo), second.board(second.bo))
     settings = [

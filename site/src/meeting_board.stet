@@ -10,6 +10,7 @@ import ./action_forms { AddActionButton }
 import ./action_list { ActionList }
 import ./agenda_list { AgendaList, LeftOverList }
 import ./screen_sharing { SharingSwitch }
+import ./topic_forms { OpenEditor }
 import ./topic_parts { votes_text }
 import ./topic_row { TopicRow }
 
@@ -22,6 +23,7 @@ pub view MeetingBoard(
   on.post,
 ) {
   live late = waiting.filter(topic => topic.first_meeting > outcome.number)
+  var editing: Int? = none
 
   <header>
     <hgroup>
@@ -40,7 +42,9 @@ pub view MeetingBoard(
       if not @late.is_empty() {
         <h2>"Posted for next time"</h2>
         <ul class="topics late">
-          for topic in @late { <TopicRow team_id={team_id} topic={topic}/> }
+          for topic in @late {
+            <TopicRow team_id={team_id} topic={topic} on.edit={@editing = topic.number}/>
+          }
         </ul>
       }
     </div>
@@ -50,6 +54,7 @@ pub view MeetingBoard(
       <OpenActions team_id={team_id}/>
     </aside>
   </div>
+  <OpenEditor team_id={team_id} topics={@late} number={edit @editing}/>
 }
 
 fn discussed_topics(outcome: Results) -> List<Int> {

@@ -2,6 +2,7 @@
 // page.
 import unicode
 import ../../src/topics { TopicCard }
+import ./cards { Card }
 
 pub type Search = everything | number(Int) | words(Text)
 
@@ -12,7 +13,11 @@ pub fn read(typed: Str) -> Search {
   :words(unicode.fold_simple(text))
 }
 
-pub fn Search.finds(self, topic: TopicCard) -> Bool {
+pub fn Search.keeps(self, card: Card) -> Bool {
+  @finds(card.lead) or card.merged.any(topic => @finds(topic))
+}
+
+fn Search.finds(self, topic: TopicCard) -> Bool {
   match self {
     :everything => true
     :number(number) => topic.number == number

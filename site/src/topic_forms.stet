@@ -42,10 +42,9 @@ pub view NewTopicDialog(team_id: Text, is_sharing: Bool, on.close) {
   </dialog.Dialog>
 }
 
-pub view TopicMenu(team_id: Text, topic: TopicCard) {
+pub view TopicMenu(team_id: Text, topic: TopicCard, is_grouped: Bool = false, on.edit) {
   live title = topic.wording.title
   live decision = calls.deciding_on(topic.wording)
-  var is_editing = false
 
   fn withdraw() {
     if await dialog.confirm("Withdraw “{@title}”?", accept: "Withdraw it", is_destructive: true) {
@@ -53,15 +52,21 @@ pub view TopicMenu(team_id: Text, topic: TopicCard) {
     }
   }
 
+  if not topic.may_edit { return }
   <menus.Menu class="ghost icon" aria-label="Change {@title}">
     view label() { <Icon name={icons.ellipsis}/> }
-    <menus.MenuItem on.click={@is_editing = true}>"Edit"</menus.MenuItem>
-    if topic.tallies.sum() == 0 {
+    <menus.MenuItem on.click={on.edit()}>"Edit"</menus.MenuItem>
+    if topic.tallies.sum() == 0 and not is_grouped {
       <menus.MenuItem on.click={await withdraw()}>"Withdraw"</menus.MenuItem>
     }
   </menus.Menu>
-  if @is_editing {
-    <TopicEditor team_id={team_id} topic={topic} on.close={@is_editing = false}/>
+}
+
+// A board draws this outside its cards, so that it stays open if a merge or a split moves the
+// topic.
+pub view OpenEditor(team_id: Text, topics: List<TopicCard>, edit number: Int?) {
+  if topics.first_where(it => it.number == @number and it.may_edit) is some(topic) {
+    <TopicEditor key={topic.number} team_id={team_id} topic={topic} on.close={@number = none}/>
   }
 }
 
@@ -97,7 +102,7 @@ view TopicEditor(team_id: Text, topic: TopicCard, on.close) {
           <p>"You can change its title until it opens for votes."</p>
         } else {
           <p>
-            "Its title is fixed if it has votes or has been on an agenda, or once anyone votes in this retro."
+            "Its title is fixed if it has votes, has been on an agenda, is in a group or was counted in one, or once anyone votes in this retro."
           </p>
         }
       </hgroup>

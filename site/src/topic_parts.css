@@ -1,4 +1,6 @@
 h3 { font-size: 1rem; line-height: 1.35 }
+h4 { font-size: .875rem; line-height: 1.35 }
+h4 + .details { font-size: .875rem }
 .details { color: var(--muted-foreground); white-space: pre-line }
 .facts { display: flex; flex-wrap: wrap; gap: .125rem .875rem; color: var(--muted-foreground); font-size: .8rem }
 .wait, .kind { display: inline-flex; align-items: center; gap: .3rem }

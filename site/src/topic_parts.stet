@@ -17,9 +17,25 @@ const long_wait = 3
 
 // `wait` says how long it has waited, and `missed` is how many meetings that spans.
 pub view TopicText(topic: TopicCard, wait: Str, missed: Int) {
+  <h3>{topic.wording.title}</h3>
+  <BelowTitle topic={topic}>
+    <span class="wait" class.long={missed >= long_wait}><Icon name={icons.hourglass}/>{wait}</span>
+  </BelowTitle>
+}
+
+// A topic that's in a group, and doesn't lead it. The group's wait is its lead's.
+pub view MergedText(topic: TopicCard, children: view()) {
+  <div class="topic-text">
+    <h4>{topic.wording.title}</h4>
+    <BelowTitle topic={topic}/>
+    children()
+  </div>
+}
+
+// `children` comes after the other facts.
+view BelowTitle(topic: TopicCard, children: view()) {
   live wording = topic.wording
 
-  <h3>{@wording.title}</h3>
   if not @wording.details.is_blank() { <p class="details">{@wording.details}</p> }
   <p class="facts">
     <span class="kind kind-{@wording.kind.name}">{kind_label(@wording.kind)}</span>
@@ -29,6 +45,6 @@ pub view TopicText(topic: TopicCard, wait: Str, missed: Int) {
         if topic.editor is some(name) { "Edited by {name}" } else { "Edited" }
       </span>
     }
-    <span class="wait" class.long={missed >= long_wait}><Icon name={icons.hourglass}/>{wait}</span>
+    children()
   </p>
 }

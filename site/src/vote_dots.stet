@@ -14,10 +14,24 @@ pub view Dots(count: Int, tone: Tone, ...span) {
   </span>
 }
 
-// One group of dots for each meeting in which a topic gained votes, before meeting `until`.
-pub view CarriedDots(topic: TopicCard, until: Int) {
-  for index, count in topic.tallies key index {
+pub view OwnVotes(count: Int) {
+  if count > 0 {
+    <Dots count={count} tone={:mine} aria-hidden="true"/>
+    <span>"{count} of yours"</span>
+  }
+}
+
+// It gained nothing in a meeting that came before it was posted.
+pub fn gained(topic: TopicCard, meeting: Int) -> Int {
+  topic.tallies.get(meeting - topic.first_meeting) else 0
+}
+
+// One run of dots for each meeting in which a topic gained votes, before meeting `until`. If it
+// leads a group, pass the others as `merged` to count theirs too.
+pub view CarriedDots(topic: TopicCard, merged: List<TopicCard> = [], until: Int) {
+  for index, own in topic.tallies key index {
     meeting = topic.first_meeting + index
+    count = own + merged.sum(other => gained(other, meeting))
     if count > 0 and meeting < until {
       label = "{votes_text(count)} from retro {meeting}"
       <Dots count={count} tone={:carried} role="img" aria-label={label} data-tip={label}/>

@@ -4,12 +4,13 @@ import icons { Icon }
 import ../../src/meetings { CurrentMeeting }
 import ../../src/topics { TopicCard }
 import ../../src/votes { Turnout }
+import ./cards
 import ./screen_sharing { SharingSwitch }
 import ./searching
-import ./topic_forms { OpenButton }
+import ./topic_forms { OpenButton, OpenEditor }
 import ./topic_parts { votes_text }
-import ./topic_row { TopicRow }
-import ./vote_dots { CarriedDots, Dots }
+import ./vote_dots { CarriedDots, Dots, OwnVotes }
+import ./voting_card { VotingCard }
 
 // `saved_picks` has a topic's number once for each of the user's votes on it.
 pub view VotingBoard(
@@ -30,13 +31,15 @@ pub view VotingBoard(
   }
 
   var typed = ""
+  var editing: Int? = none
+  live board = cards.of(waiting)
   live search = searching.read(@typed)
-  live found = waiting.filter(topic => @search.finds(topic))
+  live found = @board.filter(card => @search.keeps(card))
   live left = max(0, meeting.plan.allowance - waiting.sum(topic => my_votes(topic.number)))
   live carried_over = @found
-    .filter(topic => not topic.tallies.is_empty())
-    .sorted_by(topic => (-topic.tallies.sum(), topic.number))
-  live fresh = @found.filter(topic => topic.tallies.is_empty())
+    .filter(card => not card.lead.tallies.is_empty())
+    .sorted_by(card => (-card.carried(), card.lead.number))
+  live fresh = @found.filter(card => card.lead.tallies.is_empty())
 
   <div class="with-aside">
     <div class="stack">
@@ -54,22 +57,30 @@ pub view VotingBoard(
         />
         if @found.is_empty() { <p class="empty" role="status">{searching.no_matches}</p> }
       }
-      for (heading, group) in [("New this time", @fresh), ("Carried over", @carried_over)]
+      for (heading, section) in [("New this time", @fresh), ("Carried over", @carried_over)]
           key heading {
-        if group.is_empty() { continue }
-        <h2>{heading} " " <span class="badge">"{group.size}"</span></h2>
+        if section.is_empty() { continue }
+        <h2>{heading} " " <span class="badge">"{section.size}"</span></h2>
         <ul class="topics">
-          for topic in group {
-            <TopicRow team_id={team_id} topic={topic}>
-              <VoteBar
-                team_id={team_id}
-                meeting={meeting.number}
-                topic={topic}
-                mine={my_votes(topic.number)}
-                left={@left}
-                is_hidden={sharing.is_on}
-              />
-            </TopicRow>
+          for card in section key card.lead.number {
+            <VotingCard
+              team_id={team_id}
+              meeting={meeting.number}
+              card={card}
+              mine={if sharing.is_on { 0 } else { card.topics().sum(it => my_votes(it.number)) }}
+              on.edit={@editing = value}
+            >
+              view votes(topic) {
+                <VoteBar
+                  team_id={team_id}
+                  meeting={meeting.number}
+                  topic={topic}
+                  mine={my_votes(topic.number)}
+                  left={@left}
+                  is_hidden={sharing.is_on}
+                />
+              }
+            </VotingCard>
           }
         </ul>
       }
@@ -86,6 +97,7 @@ pub view VotingBoard(
       </div>
     </aside>
   </div>
+  <OpenEditor team_id={team_id} topics={waiting} number={edit @editing}/>
 }
 
 view Allowance(allowance: Int, left: Int, is_hidden: Bool) {
@@ -113,10 +125,7 @@ view VoteBar(team_id: Text, meeting: Int, topic: TopicCard, mine: Int, left: Int
       if not topic.tallies.is_empty() {
         <span class="carried">"{votes_text(@carried)} carried"</span>
       }
-      if mine > 0 and not is_hidden {
-        <Dots count={mine} tone={:mine} aria-hidden="true"/>
-        <span>"{mine} of yours"</span>
-      }
+      if not is_hidden { <OwnVotes count={mine}/> }
       if topic.is_held {
         <span class="badge warning held">"Opens for votes shortly"</span>
       }

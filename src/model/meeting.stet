@@ -11,8 +11,8 @@ pub data Plan { slots: Slots = 3, allowance: Allowance = 5, date: time.Date? = n
 
 pub type Stage = voting | discussing | finished
 
-// How the voting came out. `ranking` has every topic that was waiting, best first, with each group as
-// one.
+// How the voting came out. `ranking` has every topic that was waiting, best first, with each group
+// as one.
 pub data Count { ranking: List<Standing>, voters: Int, closed_at: Moment }
 
 // `extra_slots` counts the topics that were added because there was time to spare.

@@ -1,0 +1,63 @@
+// A card on the voting board: a topic that's alone, or a group.
+import icons { Icon }
+import ../../src/topics { TopicCard }
+import ./cards { Card }
+import ./topic_forms { TopicMenu }
+import ./topic_parts { MergedText, votes_text }
+import ./topic_row { WaitingText }
+import ./vote_dots { CarriedDots, OwnVotes }
+
+// `mine` is how many of the user's votes to show on the whole card. `votes` draws one topic's.
+pub view VotingCard(
+  team_id: Text,
+  meeting: Int,
+  card: Card,
+  mine: Int,
+  on.edit: Int,
+  votes: view(TopicCard),
+) {
+  live is_group = not card.merged.is_empty()
+
+  <li class="card topic">
+    if @is_group {
+      <GroupVotes meeting={meeting} card={card} mine={mine}/>
+    }
+    <div class="topic-top">
+      <WaitingText topic={card.lead}/>
+      <TopicMenu
+        team_id={team_id}
+        topic={card.lead}
+        is_grouped={@is_group}
+        on.edit={on.edit(card.lead.number)}
+      />
+    </div>
+    votes(card.lead)
+    if @is_group {
+      <ul class="merged">
+        for topic in card.merged {
+          <li>
+            <div class="topic-top">
+              <MergedText topic={topic}/>
+              <TopicMenu
+                team_id={team_id}
+                topic={topic}
+                is_grouped={true}
+                on.edit={on.edit(topic.number)}
+              />
+            </div>
+            votes(topic)
+          </li>
+        }
+      </ul>
+    }
+  </li>
+}
+
+view GroupVotes(meeting: Int, card: Card, mine: Int) {
+  <div class="tally group-votes">
+    <strong class="row"><Icon name={icons.merge}/>"Group of {card.merged.size + 1}"</strong>
+    <CarriedDots topic={card.lead} merged={card.merged} until={meeting}/>
+    if not card.lead.tallies.is_empty() { <span>"{votes_text(card.carried())} carried"</span> }
+    <OwnVotes count={mine}/>
+  </div>
+}
