@@ -345,5 +345,117 @@ test "case 8: searching for any of a group's topics keeps its whole card" with t
     expect titles(bo).is_empty() and bo.is_visible("Nothing matches your search.")
     bo.type("Search the board", "")
     expect titles(bo) == ["Flaky CI", "+ Red builds", "Long standups", "Slow tests"]
+
+    // A search isn't taken for unsaved typing when its box goes.
+    bo.type("Search the board", "red")
+    crew.ann.send(crew.closing())
+    wait(2s)
+    expect notices(bo).is_empty()
+  })
+}
+
+// ## Merging and splitting on the page
+
+const merge_search = "Search for a topic to merge with"
+
+// Stops at the question.
+fn begin_merge(tab: BrowserTab, title: Str, typed: Str) {
+  tab.click("Change {title}")
+  tab.click("Merge with…")
+  tab.type(merge_search, typed)
+  tab.click(css("[role=option]"))
+}
+
+fn merge_on(tab: BrowserTab, title: Str, typed: Str) {
+  begin_merge(tab, title, typed)
+  tab.click("Merge")
+}
+
+fn notices(tab: BrowserTab) -> List<Text> {
+  tab.screen().lines().filter_map(line => Text(try line.strip_suffix(" [Dismiss]")))
+}
+
+fn split_on(tab: BrowserTab, title: Str) {
+  tab.click("Change {title}")
+  tab.click("Split out")
+}
+
+test "a facilitator merges after confirming, and splits, and other boards follow" with test_tabs {
+  play(() => {
+    crew = four_topics()
+    (ann, cy) = (crew.board(crew.ann), crew.board(crew.cy))
+    begin_merge(ann, "Red builds", "flaky")
+    expect ann.has_text(css("dialog"), "#3 “Red builds” will share a card with #1 “Flaky CI”")
+    ann.click("Cancel")
+    expect crew.cards().size == 4
+
+    merge_on(ann, "Red builds", "flaky")
+    merge_on(ann, "Slow tests", "red")
+    for button in ["Change Flaky CI", "Merge with…"] { ann.click(button) }
+    ann.press("enter")
+    ann.click("Merge")
+    wait(2s)
+    expect titles(cy) == ["Flaky CI", "+ Long standups", "+ Red builds", "+ Slow tests"]
+    for title in ["Long standups", "Flaky CI"] { split_on(ann, title) }
+    wait(2s)
+    expect titles(cy) == ["Flaky CI", "Long standups", "Red builds", "+ Slow tests"]
+    split_on(ann, "Slow tests")
+    expect crew.cards().size == 4 and ann.count(css(".group-votes")) == 0
+  })
+}
+
+test "the choice of what to merge with has the other cards, and can be searched" with test_tabs {
+  play(() => {
+    crew = with_held_topic()
+    crew.merge(d, b)
+    ann = crew.board(crew.ann)
+    for button in ["Change Flaky CI", "Merge with…"] { ann.click(button) }
+    choices = css(".choice > span")
+    expect ann.texts(choices) == ["#2 Long standups", "#3 Red builds", "#5 Retries"]
+    expect ann.texts(css("[aria-disabled=true] .choice > span")) == ["#5 Retries"]
+    for typed in [" SLOW ", "#4"] {
+      ann.type(merge_search, typed)
+      expect ann.texts(css(".choice > *")) == ["#2 Long standups", "#4 Slow tests"]
+    }
+
+    ann.type(merge_search, each("zzz", "#1"))
+    expect ann.count(choices) == 0 and ann.is_visible("Nothing matches your search.")
+    for button in ["Cancel", "Change Retries"] { ann.click(button) }
+    expect ann.texts(css("[role=menuitem]")) == ["Edit", "Withdraw"]
+  })
+}
+
+test "case 5: a confirmation is refused if a group changed while it was being asked for"
+    with test_tabs {
+  play(() => {
+    crew = four_topics()
+    (ann, other_tab) = (crew.board(crew.ann), crew.board(crew.ann))
+    (title, typed) = each(("Long standups", "#4"), ("Slow tests", "#2"))
+    begin_merge(ann, title, typed)
+    merge_on(other_tab, "Slow tests", "#3")
+    wait(each(0s, 5s))
+    ann.click("Merge")
+    expect notices(ann) == [
+      "That didn't go through, because this has changed since you saw it. Please check it and try again.",
+    ]
+
+    expect crew.cards() == [[a], [b], [c, d]]
+  })
+}
+
+test "a merge or a split is made once, whatever the network does" with test_tabs {
+  play(() => {
+    crew = four_topics()
+    ann = crew.board(crew.ann)
+    begin_merge(ann, "Red builds", "#1")
+    ann.set_network(each(:lost_request(1), :lost_reply(1), :repeat(5s)))
+    ann.click("Merge")
+    wait(45s)
+    expect titles(ann) == ["Flaky CI", "+ Red builds", "Long standups", "Slow tests"]
+    ann.set_network(each(:lost_request(1), :lost_reply(1), :repeat(5s)))
+    split_on(ann, "Red builds")
+    wait(45s)
+    expect titles(ann) == ["Flaky CI", "Long standups", "Red builds", "Slow tests"]
+    expect notices(ann).is_empty()
   })
 }

@@ -64,6 +64,7 @@ view BoardScreen(team_id: Text) at "/teams/{team_id}" in TeamLayout {
       sharing={@sharing}
       saved_picks={@my_votes.picks}
       turnout={@turnout}
+      is_facilitator={@team.is_facilitator}
     />
   }
 

@@ -1,4 +1,5 @@
 // The voting board has a card for each group, and for each topic that's alone.
+import ../../src/groups { Heading }
 import ../../src/topics { TopicCard }
 
 // `merged` is the group's other topics, oldest first.
@@ -19,5 +20,13 @@ pub fn of(waiting: [TopicCard]) -> List<Card> {
 }
 
 pub fn Card.topics(self) -> List<TopicCard> { [@lead] + @merged }
+
+pub fn Card.has(self, number: Int) -> Bool {
+  @lead.number == number or @merged.any(it => it.number == number)
+}
+
+pub fn Card.headings(self) -> List<Heading> {
+  @topics().map(it => Heading { number: it.number, title: it.wording.title })
+}
 
 pub fn Card.carried(self) -> Int { @lead.tallies.sum() + @merged.sum(it => it.tallies.sum()) }

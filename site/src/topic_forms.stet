@@ -42,7 +42,14 @@ pub view NewTopicDialog(team_id: Text, is_sharing: Bool, on.close) {
   </dialog.Dialog>
 }
 
-pub view TopicMenu(team_id: Text, topic: TopicCard, is_grouped: Bool = false, on.edit) {
+// `children` is any other items.
+pub view TopicMenu(
+  team_id: Text,
+  topic: TopicCard,
+  is_grouped: Bool = false,
+  on.edit,
+  children: view(),
+) {
   live title = topic.wording.title
   live decision = calls.deciding_on(topic.wording)
 
@@ -56,6 +63,7 @@ pub view TopicMenu(team_id: Text, topic: TopicCard, is_grouped: Bool = false, on
   <menus.Menu class="ghost icon" aria-label="Change {@title}">
     view label() { <Icon name={icons.ellipsis}/> }
     <menus.MenuItem on.click={on.edit()}>"Edit"</menus.MenuItem>
+    children()
     if topic.tallies.sum() == 0 and not is_grouped {
       <menus.MenuItem on.click={await withdraw()}>"Withdraw"</menus.MenuItem>
     }

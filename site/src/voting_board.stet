@@ -5,6 +5,7 @@ import ../../src/meetings { CurrentMeeting }
 import ../../src/topics { TopicCard }
 import ../../src/votes { Turnout }
 import ./cards
+import ./merge_dialog { MergeDialog }
 import ./screen_sharing { SharingSwitch }
 import ./searching
 import ./topic_forms { OpenButton, OpenEditor }
@@ -20,6 +21,7 @@ pub view VotingBoard(
   sharing: screen_sharing.choice,
   saved_picks: List<Int>,
   turnout: Turnout,
+  is_facilitator: Bool,
 ) {
   // A vote shows at once, and goes back if the server refuses it.
   fn my_votes(topic: Int) -> Int {
@@ -32,6 +34,7 @@ pub view VotingBoard(
 
   var typed = ""
   var editing: Int? = none
+  var merging: Int? = none
   live board = cards.of(waiting)
   live search = searching.read(@typed)
   live found = @board.filter(card => @search.keeps(card))
@@ -52,7 +55,6 @@ pub view VotingBoard(
           type="search"
           aria-label="Search the board"
           placeholder={searching.hint}
-          data-never-store=""
           value={edit @typed}
         />
         if @found.is_empty() { <p class="empty" role="status">{searching.no_matches}</p> }
@@ -68,7 +70,10 @@ pub view VotingBoard(
               meeting={meeting.number}
               card={card}
               mine={if sharing.is_on { 0 } else { card.topics().sum(it => my_votes(it.number)) }}
+              is_facilitator={is_facilitator}
+              may_merge={is_facilitator and @board.size > 1 and not card.lead.is_held}
               on.edit={@editing = value}
+              on.merge={@merging = card.lead.number}
             >
               view votes(topic) {
                 <VoteBar
@@ -98,6 +103,7 @@ pub view VotingBoard(
     </aside>
   </div>
   <OpenEditor team_id={team_id} topics={waiting} number={edit @editing}/>
+  <MergeDialog team_id={team_id} meeting={meeting.number} board={@board} number={edit @merging}/>
 }
 
 view Allowance(allowance: Int, left: Int, is_hidden: Bool) {

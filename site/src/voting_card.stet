@@ -1,5 +1,8 @@
 // A card on the voting board: a topic that's alone, or a group.
+import calls
 import icons { Icon }
+import widgets/menus
+import ../../src/groups
 import ../../src/topics { TopicCard }
 import ./cards { Card }
 import ./topic_forms { TopicMenu }
@@ -13,10 +16,18 @@ pub view VotingCard(
   meeting: Int,
   card: Card,
   mine: Int,
+  is_facilitator: Bool,
+  may_merge: Bool,
   on.edit: Int,
+  on.merge,
   votes: view(TopicCard),
 ) {
   live is_group = not card.merged.is_empty()
+  live decision = calls.deciding_on(card.headings())
+
+  fn split(topic: Int) {
+    await Server.groups.split(team_id, meeting, topic, @decision.seen)
+  }
 
   <li class="card topic">
     if @is_group {
@@ -29,7 +40,14 @@ pub view VotingCard(
         topic={card.lead}
         is_grouped={@is_group}
         on.edit={on.edit(card.lead.number)}
-      />
+      >
+        if may_merge {
+          <menus.MenuItem on.click={on.merge()}>"Merge with…"</menus.MenuItem>
+        }
+        if is_facilitator and @is_group {
+          <menus.MenuItem on.click={await split(card.lead.number)}>"Split out"</menus.MenuItem>
+        }
+      </TopicMenu>
     </div>
     votes(card.lead)
     if @is_group {
@@ -43,7 +61,11 @@ pub view VotingCard(
                 topic={topic}
                 is_grouped={true}
                 on.edit={on.edit(topic.number)}
-              />
+              >
+                if is_facilitator {
+                  <menus.MenuItem on.click={await split(topic.number)}>"Split out"</menus.MenuItem>
+                }
+              </TopicMenu>
             </div>
             votes(topic)
           </li>
