@@ -1,8 +1,8 @@
 // The tests that are named for a case come from the ticket that asked for groups.
-import calls { ExportCall }
+import calls { Edit, ExportCall }
 import tasks
 import test_tabs { BrowserTab, css }
-import server/scenarios { TestClient, move_clock, wait }
+import server/scenarios { TestClient, kill, move_clock, start, wait }
 import ./helpers { Crew, only_facilitators, refusal, sharing_switch }
 import ./main { play }
 import ./model/meeting { Plan }
@@ -457,5 +457,185 @@ test "a merge or a split is made once, whatever the network does" with test_tabs
     wait(45s)
     expect titles(ann) == ["Flaky CI", "Long standups", "Red builds", "Slow tests"]
     expect notices(ann).is_empty()
+  })
+}
+
+// ## The meeting and its records
+
+fn close_on(tab: BrowserTab) {
+  for button in ["Close the voting", "Build the agenda"] { tab.click(button) }
+}
+
+fn finish_on(tab: BrowserTab) {
+  for button in ["Finish the retro", "Finish"] { tab.click(button) }
+}
+
+fn record(crew: Crew, number: Int) -> BrowserTab {
+  crew.cy.open_tab("/teams/{crew.id}/history/{number}")
+}
+
+fn totals(tab: BrowserTab) -> Text { tab.texts(css(".total strong")).join(" ") }
+
+test "case 1: a group's votes count together, and it's ticked off and recorded as one"
+    with test_tabs {
+  play(() => {
+    crew = four_topics()
+    crew.bo.send(crew.voting(a, 2))
+    for (topic, count) in [(b, 3), (c, 2)] { crew.cy.send(crew.voting(topic, count)) }
+    ann = crew.board(crew.ann)
+    merge_on(ann, "Red builds", "#1")
+    expect crew.board(crew.bo).is_visible("You have 3 of 5 votes left")
+    expect crew.board(crew.cy).is_visible("You have 0 of 5 votes left")
+
+    close_on(ann)
+    expect titles(ann) == ["Flaky CI", "+ Red builds", "Long standups", "Slow tests"]
+    expect totals(ann) == "4 3 0" and ann.texts(css(".agenda h3")) == ["Flaky CI"]
+    expect ann.texts(css(".place")) == ["1", "2", "3"]
+    for button in ["Mark as discussed: Flaky CI", "Undo: Flaky CI"] { ann.click(button) }
+    expect ann.texts(css(".figures dd")) == ["0 of 1", "2", "7", "3 topics with 7 votes"]
+    expect crew.cards() == [[a, c], [b], [d]]
+    ann.click("Mark as discussed: Flaky CI")
+    expect ann.texts(css(".figures dd")) == ["1 of 1", "2", "7", "2 topics with 3 votes"]
+    finish_on(ann)
+    expect titles(ann) == ["Long standups", "Slow tests"]
+    expect ann.texts(css(".carried")) == ["3 votes carried", "0 votes carried"]
+
+    ann.click("History")
+    expect ann.texts(css(".stats dd")) == ["1", "1", "0"]
+    expect ann.texts(css(".meetings small")) == ["1 discussed, 2 voted"]
+    expect ann.texts(css("tbody td:not(:first-child)")) == ["1", "4", "0"]
+    for (typed, rows) in [("standups", 0), ("Red builds", 1)] {
+      ann.type(css("input[type=search]"), typed)
+      wait(1s)
+      expect ann.count(css(".row-link")) == rows
+    }
+
+    expect ann.texts(css(".row-link, .other-title")) == ["Flaky CI", "Red builds"]
+    for link in ["Retro 1", "Copy a summary"] { ann.click(link) }
+    expect ann.copied() == """
+      Retro 1
+
+      Discussed
+      - Flaky CI (4 votes)
+        - Red builds
+
+      Carried over
+      - Long standups (3 votes)
+      - Slow tests (0 votes)
+
+      """
+  })
+}
+
+test "case 2: a group is as old as its lead, and is added to the agenda as one" with test_tabs {
+  play(() => {
+    crew = four_topics()
+    crew.merge(d, a)
+    crew.merge(b, c)
+    crew.bo.send(crew.voting(d, 2))
+    for topic in [b, c] { crew.cy.send(crew.voting(topic, 1)) }
+    ann = crew.board(crew.ann)
+    close_on(ann)
+    expect ann.texts(css(".agenda h3, .agenda h4")) == ["Flaky CI", "Slow tests"]
+    expect ann.texts(css(".left-over h3, .left-over h4")) == ["Long standups", "Red builds"]
+    expect totals(ann) == "2 2"
+      and ann.texts(css(".left-over .tie")) == ["Tied with an older topic"]
+
+    ann.click("Add to the agenda")
+    expect ann.count(css(".agenda h4")) == 2 and ann.count(css(".left-over")) == 0
+    ann.click("Mark as discussed: Long standups")
+    finish_on(ann)
+    expect titles(ann) == ["Flaky CI", "+ Slow tests"] and group_votes(ann) == ["2 votes carried"]
+  })
+}
+
+test "cases 3 and 4: topics bring their votes and wait to a group, and leave with them"
+    with test_tabs {
+  play(() => {
+    crew = four_topics()
+    for (topic, count) in [(a, 1), (c, 2)] { crew.bo.send(crew.voting(topic, count)) }
+    crew.cy.send(crew.voting(b, 4))
+    crew.hold_meeting()
+    wait(14 * 24h)
+    _ = crew.cy.send(Server.topics.post(crew.id, Wording { title: "Retries" }, false))
+    crew.merge(e, c)
+    crew.merge(e, a)
+    ann = crew.board(crew.ann)
+    expect titles(ann) == ["Long standups", "Flaky CI", "+ Red builds", "+ Retries", "Slow tests"]
+    expect ann.is_visible("Carried over 3") and group_votes(ann) == ["3 votes carried"]
+    expect ann.texts(css(".wait"))[1] == "Waiting 2 weeks, through 1 retro"
+
+    kill()
+    start([])
+    crew.cy.send(crew.voting(e, 2))
+    ann.reload()
+    close_on(ann)
+    together: List<Text> = ["Flaky CI", "+ Red builds", "+ Retries", "Long standups", "Slow tests"]
+    expect titles(ann) == together and totals(ann) == "5 4 0"
+    expect ann.texts(css(".agenda .sum")) == ["3 carried + 2 new"]
+    expect ann.count(css(".agenda .dots-carried i")) == 3
+    shares: List<Text> = ["Brought 2 carried + 0 new", "Brought 0 carried + 2 new"]
+    expect ann.texts(css(".share")) == shares
+    first = record(crew, 1)
+    expect titles(first) == ["Long standups", "Red builds", "Flaky CI", "Slow tests"]
+    expect totals(first) == "4 2 1 0"
+
+    finish_on(ann)
+    crew.bo.send(crew.voting(c, 1))
+    split_on(ann, "Flaky CI")
+    bo = crew.board(crew.bo)
+    expect titles(bo) == ["Long standups", "Red builds", "+ Retries", "Flaky CI", "Slow tests"]
+    expect group_votes(bo) == ["4 votes carried", "1 of yours"]
+    expect bo.texts(css(".carried"))[3] == "1 vote carried"
+    expect bo.texts(css("output")) == ["0", "1", "0", "0", "0"]
+
+    close_on(ann)
+    expect titles(ann) == ["Red builds", "+ Retries", "Long standups", "Flaky CI", "Slow tests"]
+    expect totals(ann) == "5 4 1 0"
+    second = record(crew, 2)
+    expect titles(second) == together and totals(second) == "5 4 0"
+    expect second.texts(css(".share")) == shares
+  })
+}
+
+test "a group's notes are its lead's, and those that its other topics had show with them"
+    with test_tabs {
+  play(() => {
+    crew = four_topics()
+    crew.bo.send(crew.voting(c, 1))
+    crew.hold_meeting()
+    _ = crew.cy.send(Server.discussion.write_notes(crew.id, c, Edit.of("", "Blame the cache")))
+    for topic in [c, d] { crew.merge(topic, a) }
+    ann = crew.board(crew.ann)
+    close_on(ann)
+    expect not ann.is_visible("Edit notes: Red builds")
+    ann.click("Add notes: Flaky CI")
+    ann.type("Notes", "Retry once")
+    ann.click("Save notes")
+    expect crew.waiting().map(it => copy it.notes) == ["Retry once", "", "Blame the cache", ""]
+    expect ann.texts(css(".notes")) == ["Blame the cache", "Retry once"]
+    ann.click("Mark as discussed: Flaky CI")
+    finish_on(ann)
+
+    ann.click("History")
+    ann.type(css("input[type=search]"), each("cache", "slow tests"))
+    wait(1s)
+    expect ann.texts(css(".row-link")) == ["Flaky CI"]
+    for link in ["Retro 2", "Copy a summary"] { ann.click(link) }
+    expect ann.texts(css(".notes")) == ["Blame the cache", "Retry once"]
+    expect ann.copied() == """
+      Retro 2
+
+      Discussed
+      - Flaky CI (1 vote)
+        - Red builds
+        - Slow tests
+        Retry once
+        Blame the cache
+
+      Carried over
+      - Long standups (0 votes)
+
+      """
   })
 }

@@ -7,10 +7,11 @@ import ./state { State }
 pub data PastMeeting { key number: Int, closed_at: Moment, discussed: Int, voters: Int }
 
 // `votes` is the total that it had when it was discussed, and `missed` is how many meetings it had
-// waited through.
+// waited through. A group has one of these, which is its lead's, with the notes of them all.
 pub data PastTopic {
   key number: Int,
   title: Text,
+  other_titles: Text,  // One to a line.
   notes: Text,
   meeting: Int,
   votes: Int,
@@ -31,10 +32,13 @@ export query of_team(user: User, db: State, team_id: Text) -> History {
     discussed = meeting.agenda().filter_map(standing => {
       saved = try access.find_topic(db, caller, standing.topic)
       if saved.discussed_in != number { return none }
+      others = standing.merged.map(other => access.topic_of(db, caller, other))
+      notes = [saved.notes] + others.map(it => copy it.notes)
       some(PastTopic {
         number: standing.topic,
         title: saved.wording.title,
-        notes: saved.notes,
+        other_titles: others.map(it => copy it.wording.title).join("\n"),
+        notes: notes.filter(it => not it.is_blank()).join("\n"),
         meeting: number,
         votes: standing.total(),
         missed: number - saved.first_meeting,

@@ -6,6 +6,9 @@
 .total { flex: none; color: var(--muted-foreground); font-size: .75rem; text-align: center }
 .total strong { display: block; color: var(--foreground); font-size: 1.5rem; line-height: 1.1 }
 
+.merged { margin-inline-start: 2.875rem }
+.share { margin: 0 }
+
 .follow-up { display: flex; flex-wrap: wrap; align-items: center; gap: .5rem; padding-top: .625rem; border-top: 1px solid var(--border) }
 .follow-up > .end { margin-inline-start: auto }
 

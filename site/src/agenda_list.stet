@@ -2,9 +2,10 @@
 import icons { Icon }
 import ../../src/discussion
 import ../../src/results { Placing, Results }
-import ./notes { Notes }
-import ./topic_parts { TopicText }
-import ./vote_dots { CarriedDots, Dots }
+import ../../src/topics { TopicCard }
+import ./notes { Notes, NotesText }
+import ./topic_parts { MergedText, TopicText }
+import ./vote_dots { CarriedDots, Dots, gained }
 import ./waiting
 
 // `may_run` is true for a facilitator while the meeting is under way.
@@ -13,7 +14,12 @@ pub view AgendaList(team_id: Text, outcome: Results, may_run: Bool) {
   <ol class="topics agenda">
     for placing in outcome.agenda {
       is_discussed = placing.topic.discussed_in == outcome.number
-      <PlacingRow placing={placing} outcome={outcome} class.discussed={is_discussed}>
+      <PlacingRow
+        placing={placing}
+        outcome={outcome}
+        shows_notes={true}
+        class.discussed={is_discussed}
+      >
         <div class="follow-up">
           <Notes team_id={team_id} topic={placing.topic}/>
           <div class="row end">
@@ -63,6 +69,7 @@ view PlacingRow(
   placing: Placing,
   outcome: Results,
   lost_tie: Bool = false,
+  shows_notes: Bool = false,
   children: view(),
   ...li,
 ) {
@@ -80,7 +87,7 @@ view PlacingRow(
           missed={@missed}
         />
         <div class="tally">
-          <CarriedDots topic={@topic} until={outcome.number}/>
+          <CarriedDots topic={@topic} merged={placing.merged} until={outcome.number}/>
           <Dots count={placing.added} tone={:fresh} aria-hidden="true"/>
           <span class="sum">"{placing.carried} carried + {placing.added} new"</span>
           if lost_tie { <span class="badge tie">"Tied with an older topic"</span> }
@@ -91,7 +98,26 @@ view PlacingRow(
         if placing.total == 1 { " vote" } else { " votes" }
       </p>
     </div>
+    if not placing.merged.is_empty() {
+      <ul class="merged">
+        for other in placing.merged {
+          <MergedRow topic={other} meeting={outcome.number} shows_notes={shows_notes}/>
+        }
+      </ul>
+    }
     children()
+  </li>
+}
+
+// Its notes can't be edited here, since those that are taken on a group are its lead's.
+view MergedRow(topic: TopicCard, meeting: Int, shows_notes: Bool) {
+  live carried = topic.tallies[..meeting - topic.first_meeting].sum()
+
+  <li>
+    <MergedText topic={topic}>
+      <p class="tally share">"Brought {@carried} carried + {gained(topic, meeting)} new"</p>
+      if shows_notes { <NotesText topic={topic}/> }
+    </MergedText>
   </li>
 }
 

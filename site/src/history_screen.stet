@@ -36,7 +36,7 @@ view HistoryScreen(team_id: Text) at "/teams/{team_id}/history" in TeamLayout {
 
 view TopicTable(team_id: Text, topics: List<PastTopic>) {
   live columns = [
-    data_table.column("title", "Topic", also_shows: ["notes"]),
+    data_table.column("title", "Topic", also_shows: ["other_titles", "notes"]),
     data_table.column("meeting", "Retro", width: 100, numeric: true),
     data_table.column("votes", "Votes", width: 100, numeric: true),
     data_table.column("missed", "Retros waited", width: 150, numeric: true),
@@ -47,6 +47,9 @@ view TopicTable(team_id: Text, topics: List<PastTopic>) {
     view cell(topic, field) {
       if field == "title" {
         <a class="row-link" href="/teams/{team_id}/history/{topic.meeting}">{topic.title}</a>
+        for index, title in topic.other_titles.lines() key index {
+          <small class="other-title">{title}</small>
+        }
         if not topic.notes.is_blank() { <small class="past-notes">{topic.notes}</small> }
       } else {
         "{@table.cell_text(topic, field)}"

@@ -11,7 +11,7 @@ pub view Notes(team_id: Text, topic: TopicCard) {
   if @is_editing {
     <NotesEditor team_id={team_id} topic={topic} on.close={@is_editing = false}/>
   } else {
-    if not topic.notes.is_blank() { <p class="notes">{topic.notes}</p> }
+    <NotesText topic={topic}/>
     <button
       class="ghost small"
       aria-label="{@label}: {topic.wording.title}"
@@ -20,6 +20,10 @@ pub view Notes(team_id: Text, topic: TopicCard) {
       <Icon name={icons.pencil}/>{@label}
     </button>
   }
+}
+
+pub view NotesText(topic: TopicCard) {
+  if not topic.notes.is_blank() { <p class="notes">{topic.notes}</p> }
 }
 
 view NotesEditor(team_id: Text, topic: TopicCard, on.close) {

@@ -36,7 +36,9 @@ fn summary(outcome: Results) -> Text {
   for placing in outcome.agenda + outcome.left_over {
     if placing.topic.discussed_in == outcome.number {
       discussed.push(bullet(placing))
-      for line in placing.topic.notes.trim().lines() { discussed.push("  {line}") }
+      for topic in [placing.topic] + placing.merged {
+        for line in topic.notes.trim().lines() { discussed.push("  {line}") }
+      }
     } else {
       carried.push(bullet(placing))
     }
@@ -46,7 +48,8 @@ fn summary(outcome: Results) -> Text {
 }
 
 fn bullet(placing: Placing) -> Text {
-  "- {placing.topic.wording.title} ({votes_text(placing.total)})"
+  others = placing.merged.map(topic => "\n  - {topic.wording.title}").join("")
+  "- {placing.topic.wording.title} ({votes_text(placing.total)}){others}"
 }
 
 fn section(heading: Str, lines: [Text]) -> Text {
