@@ -282,7 +282,7 @@ test "a group's card has its topics' votes added up, and each has its own button
   })
 }
 
-fn group_votes(tab: BrowserTab) -> List<Text> { tab.texts(css(".group-votes > span:not(.dots)")) }
+fn group_votes(tab: BrowserTab) -> List<Text> { tab.texts(css(".group-votes span:not(.dots)")) }
 
 test "case 6: a row's details can be edited, even as it's being merged, and it's marked"
     with test_tabs {

@@ -48,7 +48,9 @@ view Chooser(card: Card, others: List<Card>, on.choose: Card, on.close) {
 
   <dialog.Dialog aria-label="Merge topics" class="form-dialog" on.close={on.close()}>
     <div class="stack chooser">
-      <hgroup><h2>"Merge with…"</h2><p>"Choose what belongs with {named(card)}."</p></hgroup>
+      <hgroup>
+        <h2>"Merge with…"</h2><p>"Choose what belongs with “{card.lead.wording.title}”."</p>
+      </hgroup>
       // A Combobox's field can't be a search box, so what's typed there would count as unsaved.
       <input
         type="search"

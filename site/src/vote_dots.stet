@@ -14,13 +14,6 @@ pub view Dots(count: Int, tone: Tone, ...span) {
   </span>
 }
 
-pub view OwnVotes(count: Int) {
-  if count > 0 {
-    <Dots count={count} tone={:mine} aria-hidden="true"/>
-    <span>"{count} of yours"</span>
-  }
-}
-
 // It gained nothing in a meeting that came before it was posted.
 pub fn gained(topic: TopicCard, meeting: Int) -> Int {
   topic.tallies.get(meeting - topic.first_meeting) else 0

@@ -10,7 +10,7 @@ import ./screen_sharing { SharingSwitch }
 import ./searching
 import ./topic_forms { OpenButton, OpenEditor }
 import ./topic_parts { votes_text }
-import ./vote_dots { CarriedDots, Dots, OwnVotes }
+import ./vote_dots { CarriedDots, Dots }
 import ./voting_card { VotingCard }
 
 // `saved_picks` has a topic's number once for each of the user's votes on it.
@@ -131,7 +131,10 @@ view VoteBar(team_id: Text, meeting: Int, topic: TopicCard, mine: Int, left: Int
       if not topic.tallies.is_empty() {
         <span class="carried">"{votes_text(@carried)} carried"</span>
       }
-      if not is_hidden { <OwnVotes count={mine}/> }
+      if mine > 0 and not is_hidden {
+        <Dots count={mine} tone={:mine} aria-hidden="true"/>
+        <span>"{mine} of yours"</span>
+      }
       if topic.is_held {
         <span class="badge warning held">"Opens for votes shortly"</span>
       }

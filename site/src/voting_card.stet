@@ -8,7 +8,7 @@ import ./cards { Card }
 import ./topic_forms { TopicMenu }
 import ./topic_parts { MergedText, votes_text }
 import ./topic_row { WaitingText }
-import ./vote_dots { CarriedDots, OwnVotes }
+import ./vote_dots { CarriedDots }
 
 // `mine` is how many of the user's votes to show on the whole card. `votes` draws one topic's.
 pub view VotingCard(
@@ -76,10 +76,12 @@ pub view VotingCard(
 }
 
 view GroupVotes(meeting: Int, card: Card, mine: Int) {
-  <div class="tally group-votes">
-    <strong class="row"><Icon name={icons.merge}/>"Group of {card.merged.size + 1}"</strong>
-    <CarriedDots topic={card.lead} merged={card.merged} until={meeting}/>
-    if not card.lead.tallies.is_empty() { <span>"{votes_text(card.carried())} carried"</span> }
-    <OwnVotes count={mine}/>
+  <div class="group-votes">
+    <div class="tally">
+      <strong class="row"><Icon name={icons.merge}/>"Group of {card.merged.size + 1}"</strong>
+      <CarriedDots topic={card.lead} merged={card.merged} until={meeting}/>
+      if not card.lead.tallies.is_empty() { <span>"{votes_text(card.carried())} carried"</span> }
+    </div>
+    if mine > 0 { <span class="yours">"{mine} of yours"</span> }
   </div>
 }
