@@ -21,9 +21,13 @@ const e = 5
 
 fn four_topics() -> Crew {
   crew = Crew()
+  set_up(crew)
+  crew
+}
+
+fn set_up(crew: Crew) {
   crew.plan(Plan { slots: 1 })
   crew.post(["Flaky CI", "Long standups", "Red builds", "Slow tests"])
-  crew
 }
 
 // Has someone make a call that has to change nothing, and returns what they're told.
@@ -301,13 +305,36 @@ test "case 6: a row's details can be edited, even as it's being merged, and it's
   })
 }
 
+test "case 7: a facilitator's board is alike at each step, whichever topic Bo voted for"
+    with test_tabs {
+  play(() => {
+    first = four_topics()
+    second = first.another_team()
+    set_up(second)
+    first.bo.send(first.voting(a, 2))
+    second.bo.send(second.voting(b, 2))
+    (one, other) = (first.board(first.ann), second.board(second.ann))
+    expect_alike(one, other)
+    for tab in [one, other] { begin_merge(tab, "Red builds", "#1") }
+    expect_alike(one, other)
+    for tab in [one, other] { tab.click("Merge") }
+    expect_alike(one, other)
+    for tab in [one, other] { split_on(tab, "Red builds") }
+    expect_alike(one, other)
+  })
+}
+
+// The first line is the address.
+fn expect_alike(one: BrowserTab, other: BrowserTab) {
+  expect one.screen().lines()[1..] == other.screen().lines()[1..]
+}
+
 test "case 7: a shared screen shows none of your votes on a group, or which topic is yours"
     with test_tabs {
   play(() => {
     first = four_topics()
     second = first.another_team()
-    second.post(["Flaky CI", "Long standups", "Red builds", "Slow tests"])
-    second.plan(Plan { slots: 1 })
+    set_up(second)
     for (crew, author, choice) in [
       (copy first, copy first.bo, e),
       (copy second, copy first.cy, b),
@@ -321,9 +348,7 @@ test "case 7: a shared screen shows none of your votes on a group, or which topi
     expect group_votes(own) == ["2 of yours"] and own.is_visible("Change Retries")
     for tab in [own, other] { tab.click(sharing_switch) }
     expect group_votes(own).is_empty() and own.count(css("output, .dots i, .stepper")) == 0
-
-    // The first line is the address.
-    expect own.screen().lines()[1..] == other.screen().lines()[1..]
+    expect_alike(own, other)
   })
 }
 

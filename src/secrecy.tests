@@ -72,6 +72,29 @@ test "every call that leaves the voting open answers alike, whichever topic Bo v
   })
 }
 
+test "case 7: merging and splitting tell a facilitator nothing of which topic Bo voted for" {
+  set_time_limit(5m)
+  splits = each(false, true)
+  two_worlds.run(play, except: ["POST /_calls/closing/close_voting"], worlds => {
+    crew = Crew()
+    crew.post(["A", "B", "C", "D"])
+    (for_a, for_b) = (crew.voting(1, 2), crew.voting(2, 2))
+    _ = worlds.secretly_either(
+      owner: crew.bo,
+      outsiders: [crew.ann],
+      () => crew.bo.post_call(for_a),
+      () => crew.bo.post_call(for_b),
+    )
+
+    crew.merge(3, 1)
+    if splits { crew.split(3) }
+    for topic in 1..=3 {
+      _ = crew.ann.post_call(crew.rewording(topic, Wording { title: "Cake" }))
+      _ = crew.ann.post_call(crew.withdrawing(topic))
+    }
+  })
+}
+
 test "nobody else can tell whether it was Bo or Cy who voted, during the meeting or after it" {
   set_time_limit(5m)
   steps = each(0..=2)
@@ -124,6 +147,26 @@ test "editing an unsigned topic, removing a suspect and withdrawing it don't tel
     _ = crew.ann.send(crew.rewording(1, Wording { title: "Airtime" }))
     crew.ann.send(Server.teammates.remove(crew.id, crew.teammate("bo")))
     crew.ann.send(crew.withdrawing(1))
+  })
+}
+
+test "merging an unsigned topic, splitting it out and discussing its group don't tell whose it is" {
+  set_time_limit(5m)
+  two_worlds.run(play, worlds => {
+    crew = Crew()
+    crew.post(["Airtime"])
+    posting = Server.topics.post(crew.id, Wording { title: "Ann talks too much" }, true)
+    _ = worlds.secretly_either(
+      owner: crew.bo,
+      outsiders: [crew.ann],
+      () => crew.bo.post_call(posting),
+      () => crew.cy.post_call(posting),
+    )
+
+    crew.merge(2, 1)
+    crew.split(2)
+    crew.merge(1, 2)
+    crew.hold_meeting(discussed: [1])
   })
 }
 

@@ -439,6 +439,7 @@ type Happening =
   | abandon_edit
   | interrupt_edit
   | someone_votes
+  | merge
   | move_on
   | flip_switch
   | reload
@@ -502,6 +503,7 @@ fn Setting.play_out(self, happening: Happening) {
       @crew.ann.send(@crew.closing())
     }
     :someone_votes if is_voting => @crew.ann.send(@crew.voting(1, 1))
+    :merge => _ = refusal(@crew.ann, @crew.merging(latest, latest - 1))
     :abandon_edit | :interrupt_edit | :someone_votes => {}
     :move_on => @crew.ann.send(if is_voting { @crew.closing() } else { @crew.finishing([]) })
     :flip_switch => @bos_tab.click(sharing_switch)
@@ -520,6 +522,11 @@ test "with the switch on, a held topic, one for next time and an unsaved edit gi
   compare_boards([
     :someone_votes, :post, :abandon_edit, :reload, :move_on, :post, :reload, :move_on,
   ])
+}
+
+test "with the switch on, an unsigned topic that leads a group or is in one gives nobody away"
+    with test_tabs {
+  compare_boards([:post, :merge, :abandon_edit, :reload, :move_on, :move_on])
 }
 
 test "turning the switch on clears a notice that quotes an unsigned topic" with test_tabs {
