@@ -30,9 +30,10 @@ await withTeam(async team_id => {
   assert.deepEqual(waiting[0].tallies, Array(meetings).fill(1))
   assert.equal((await call("history/of_team", { team_id })).topics.length, meetings)
 
-  // This has to look through every agenda.
+  // These have to look through every meeting.
   const { number, wording } = waiting.at(-1)
-  await call("topics/reword", { team_id, number, change: { was: wording, now: { ...wording, title: "Another" } } })
+  const retitled = await call("topics/reword", { team_id, number, change: { was: wording, now: { ...wording, title: "Another" } } })
+  await call("topics/withdraw", { team_id, number, seen: retitled })
 
   for (const screen of ["", "/history", `/history/${meetings}`, "/actions", "/members"]) {
     await visit(`/teams/${team_id}${screen}`)
