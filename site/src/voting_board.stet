@@ -4,7 +4,7 @@ import icons { Icon }
 import ../../src/meetings { CurrentMeeting }
 import ../../src/topics { TopicCard }
 import ../../src/votes { Turnout }
-import ./cards
+import ./cards { Card }
 import ./merge_dialog { MergeDialog }
 import ./screen_sharing { SharingSwitch }
 import ./searching
@@ -30,6 +30,11 @@ pub view VotingBoard(
     })
 
     latest?.args.count else saved_picks.count(pick => pick == topic)
+  }
+
+  fn my_group_votes(card: Card) -> Int {
+    if sharing.is_on or card.merged.is_empty() { return 0 }
+    card.topics().sum(topic => my_votes(topic.number))
   }
 
   var typed = ""
@@ -69,7 +74,7 @@ pub view VotingBoard(
               team_id={team_id}
               meeting={meeting.number}
               card={card}
-              mine={if sharing.is_on { 0 } else { card.topics().sum(it => my_votes(it.number)) }}
+              mine={my_group_votes(card)}
               is_facilitator={is_facilitator}
               may_merge={is_facilitator and @board.size > 1 and not card.lead.is_held}
               on.edit={@editing = value}

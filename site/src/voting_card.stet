@@ -10,7 +10,7 @@ import ./topic_parts { MergedText, votes_text }
 import ./topic_row { WaitingText }
 import ./vote_dots { CarriedDots }
 
-// `mine` is how many of the user's votes to show on the whole card. `votes` draws one topic's.
+// `mine` is how many of the user's votes to show for a whole group. `votes` draws one topic's.
 pub view VotingCard(
   team_id: Text,
   meeting: Int,
