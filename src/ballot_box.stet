@@ -15,10 +15,7 @@ pub fn own_ballot(db: State, caller: Member, meeting: Int) -> Ballot {
 
 // The count and the rules both call this, so only its claims would notice a mistake in it.
 pub fn votes_on(db: State, team_id: Str, meeting: Int, topic: Int) -> Size {
-  claim result == db.ballots().keys_in(:under((team_id, meeting))).sum(key => {
-    picks_of(db, team_id, meeting, key.2).count(pick => pick == topic)
-  })
-
+  claim result == times_picked(db, team_id, meeting, topic)
   claim (result > 0) == any voter_id: Text { picks_of(db, team_id, meeting, voter_id).has(topic) }
 
   keys = db.ballots().keys_in(:under((team_id, meeting)))
@@ -57,4 +54,10 @@ pub fn opened(stored: Private<Ballot>) -> Ballot {
 pub spec fn picks_of(db: State, team_id: Str, meeting: Int, voter_id: Str) -> [Int] {
   stored = db.ballots().row((team_id, meeting, voter_id)) else return []
   stored.read(private_rows.read_as(stored.owner))?.picks else []
+}
+
+pub spec fn times_picked(db: State, team_id: Str, meeting: Int, topic: Int) -> Int {
+  db.ballots().keys_in(:under((team_id, meeting))).sum(key => {
+    picks_of(db, team_id, meeting, key.2).count(pick => pick == topic)
+  })
 }

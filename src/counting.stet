@@ -32,23 +32,90 @@ pub fn standings(db: State, team_id: Str, meeting: Int) -> List<Standing> {
 
 // What gets ranked: each group as one, and each waiting topic that's alone.
 pub fn contenders(db: State, team_id: Str, meeting: Int) -> List<Standing> {
+  // Each is led by its oldest topic, and has all the votes of its topics and no others.
+  claim if db.has_whole_groups() {
+    every standing in result { is_true_to_its_group(db, team_id, meeting, standing) }
+  }
+
+  // No vote is dropped, since each waiting topic has a place.
+  claim if db.has_whole_groups() {
+    every number: Int {
+      result.any(standing => standing.covers(number)) == is_waiting(db, team_id, number)
+    }
+  }
+
+  // Nor is any counted twice.
+  claim if db.has_whole_groups() {
+    every later in 0..result.size {
+      every earlier in 0..later {
+        every number: Int {
+          not (result[earlier].covers(number) and result[later].covers(number))
+        }
+      }
+    }
+  }
+
+  leads(db, team_id).map(lead => group_standing(db, team_id, meeting, lead))
+}
+
+// The oldest topic of each group that's waiting, and each waiting topic that's alone.
+fn leads(db: State, team_id: Str) -> List<Int> {
+  claim result.all_distinct(number => number)
+  claim every number: Int {
+    result.has(number)
+      == (is_waiting(db, team_id, number) and lead_of(db, team_id, number) == number)
+  }
+
   db.waiting_topics(team_id)
-    .filter(((number, _)) => db.group_of(team_id, number)[0] == number)
-    .map(((lead, _)) => group_standing(db, team_id, meeting, lead))
+    .map(entry => entry.0)
+    .filter(number => db.group_of(team_id, number)[0] == number)
 }
 
 fn group_standing(db: State, team_id: Str, meeting: Int, lead: Int) -> Standing {
-  group = db.group_of(team_id, lead)
-  Standing {
-    topic: lead,
-    merged: group[1..],
-    carried: group.sum(number => counted_votes(db, team_id, number)),
-    added: group.sum(number => ballot_box.votes_on(db, team_id, meeting, number)),
+  claim result.topic == lead
+  claim if db.has_whole_groups() and lead_of(db, team_id, lead) == lead {
+    is_true_to_its_group(db, team_id, meeting, result)
   }
+
+  merged = db.group_of(team_id, lead)[1..]
+  topics = [lead] + merged
+  var carried = 0, added = 0
+  for done, number in topics {
+    invariant carried == carried_by(db, team_id, topics[..done])
+    invariant added == cast_for(db, team_id, meeting, topics[..done])
+
+    saved = db.topics.get((team_id, number)) else panic("a group's topics aren't withdrawn")
+    carried += saved.tallies.sum()
+    added += ballot_box.votes_on(db, team_id, meeting, number)
+  }
+
+  Standing { topic: lead, merged, carried, added }
 }
 
-fn counted_votes(db: State, team_id: Str, topic: Int) -> Size {
-  db.topics.get((team_id, topic))?.votes() else panic("a group's topics aren't withdrawn")
+spec fn is_waiting(db: State, team_id: Str, topic: Int) -> Bool {
+  db.topics.row((team_id, topic)) is some(saved) and saved.discussed_in is none
+}
+
+spec fn lead_of(db: State, team_id: Str, topic: Int) -> Int {
+  if db.groups.row((team_id, topic)) is some(group) { group.topics[0] } else { topic }
+}
+
+spec fn is_true_to_its_group(db: State, team_id: Str, meeting: Int, standing: Standing) -> Bool {
+  topics = [standing.topic] + standing.merged
+  db.is_whole_group(team_id, standing)
+    and (every later in 0..topics.size {
+      every earlier in 0..later { topics[earlier] < topics[later] }
+    })
+    and standing.carried == carried_by(db, team_id, topics)
+    and standing.added == cast_for(db, team_id, meeting, topics)
+}
+
+spec fn carried_by(db: State, team_id: Str, topics: [Int]) -> Int {
+  topics.sum(number => db.topics.row((team_id, number))?.tallies.sum() else 0)
+}
+
+spec fn cast_for(db: State, team_id: Str, meeting: Int, topics: [Int]) -> Int {
+  topics.sum(number => ballot_box.times_picked(db, team_id, meeting, number))
 }
 
 // Moves the votes from the ballots to the topics.

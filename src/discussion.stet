@@ -25,9 +25,11 @@ export mutation set_discussed(
   topic: Int,
   is_discussed: Bool,
 ) {
-  claim every key: (Text, Int) {
-    identical(db.topics.row(key), (old db).topics.row(key))
-      or (key.0 == team_id and (old db).are_together(team_id, topic, key.1))
+  claim if (old db).is_valid() {
+    every key: (Text, Int) {
+      identical(db.topics.row(key), (old db).topics.row(key))
+        or (key.0 == team_id and (old db).are_together(team_id, topic, key.1))
+    }
   }
 
   claim if succeeds
@@ -40,12 +42,43 @@ export mutation set_discussed(
   standing = under_way(db, caller, meeting).agenda().first_where(it => it.covers(topic))
     else fail calls.invalid("That topic isn't on the agenda.")
 
-  for number in [standing.topic] + standing.merged {
-    saved = access.topic_of(db, caller, number)
-    if is_discussed and saved.discussed_in is none {
-      db.topics.put((team_id, number), Topic { ..saved, discussed_in: meeting })
-    } else if not is_discussed and saved.discussed_in == meeting {
-      db.topics.put((team_id, number), Topic { ..saved, discussed_in: none })
+  topics = [standing.topic] + standing.merged
+  if is_discussed {
+    change_ticks(edit db, team_id, topics, from: none, to: meeting)
+  } else {
+    change_ticks(edit db, team_id, topics, from: meeting, to: none)
+  }
+}
+
+fn change_ticks(edit db: State, team_id: Str, topics: [Int], from: Int?, to: Int?) {
+  claim db.differs_only_in_topics(old db)
+  claim has_changed_ticks(old db, db, team_id, topics, from, to)
+
+  for done, number in topics {
+    invariant has_changed_ticks(old db, db, team_id, topics[..done], from, to)
+
+    if db.topics.get((team_id, number)) is some(saved) and saved.discussed_in == from {
+      db.topics.put((team_id, number), Topic { ..saved, discussed_in: to })
+    }
+  }
+}
+
+spec fn has_changed_ticks(
+  before: State,
+  after: State,
+  team_id: Str,
+  topics: [Int],
+  from: Int?,
+  to: Int?,
+) -> Bool {
+  every key: (Text, Int) {
+    if key.0 == team_id
+        and topics.has(key.1)
+        and before.topics.row(key) is some(was)
+        and was.discussed_in == from {
+      identical(after.topics.row(key), some(Topic { ..was, discussed_in: to }))
+    } else {
+      identical(after.topics.row(key), before.topics.row(key))
     }
   }
 }

@@ -5,7 +5,11 @@ part of state
 // The tests below look at the rows that changed. This is about all the rows, and rules.stet has
 // every change prove that it stays true.
 pub spec fn State.is_valid(self) -> Bool {
-  @has_one_open_meeting_each() and @has_counted_its_topics() and @can_count_every_vote()
+  @has_one_open_meeting_each()
+    and @has_counted_its_topics()
+    and @can_count_every_vote()
+    and @has_whole_groups()
+    and @discusses_its_own_groups()
 }
 
 pub proof fn new_state_is_valid() { claim State {}.is_valid() }
@@ -63,6 +67,42 @@ fn topics_are_counted(before: State, after: State) -> Bool {
       was = old_team else return true
       new_team is some(team) and team.topics_posted >= was.topics_posted
     })
+}
+
+// ## Groups
+
+// A group's topics all list it, so none is in two. They're all waiting or all discussed, so none is
+// left without its lead.
+pub spec fn State.has_whole_groups(self) -> Bool {
+  every key: (Text, Int) {
+    if @groups.row(key) is some(group) {
+      group.topics.has(key.1)
+        and @holds.row(key) is none
+        and @topics.row(key) is some(topic)
+        and every other in group.topics {
+          identical(@groups.row((key.0, other)), some(group))
+            and @topics.row((key.0, other))?.discussed_in == topic.discussed_in
+        }
+    }
+  }
+}
+
+// While a meeting is under way, the groups are still those that it counted.
+spec fn State.discusses_its_own_groups(self) -> Bool {
+  every key: (Text, Int) {
+    if @meetings.row(key) is some(meeting)
+        and meeting.stage is :discussing
+        and meeting.count is some(count) {
+      every standing in count.ranking { @is_whole_group(key.0, standing) }
+    }
+  }
+}
+
+pub spec fn State.is_whole_group(self, team_id: Str, standing: agenda.Standing) -> Bool {
+  every other: Int {
+    (other == standing.topic or standing.merged.has(other))
+      == @are_together(team_id, standing.topic, other)
+  }
 }
 
 // ## Ballots

@@ -94,8 +94,10 @@ spec fn shows_result(shown: Results, db: State, team_id: Str, number: Int) -> Bo
     and lists(shown.left_over, db, team_id, agenda.left_over(count.ranking, room))
 }
 
-// Each topic that hasn't been withdrawn is there, in order and with its total.
+// Each topic that hasn't been withdrawn is there, in order, with its total and the group that it
+// led.
 spec fn lists(shown: [Placing], db: State, team_id: Str, standings: [Standing]) -> Bool {
   kept = standings.filter(it => db.topics.row((team_id, it.topic)) is not none)
   shown.map(it => (it.topic.number, it.total)) == kept.map(it => (it.topic, it.carried + it.added))
+    and every i in 0..shown.size { shown[i].merged.map(it => it.number) == kept[i].merged }
 }

@@ -5,6 +5,7 @@ import calls { Edit, Seen }
 import server/backend { Now, User }
 import ./access { Member }
 import ./action_items
+import ./groups { Heading }
 import ./history
 import ./meetings
 import ./model/meeting { Ballot, Plan, VoteCount }
@@ -94,6 +95,39 @@ pub fn opening_keeps_secret(
     ballots,
     world => topics.open_for_votes(user, edit world, team_id, number, seen),
   )
+}
+
+pub fn merging_keeps_secret(
+  db: State,
+  ballots: Ballots,
+  user: User,
+  now: Now,
+  team_id: Text,
+  meeting: Int,
+  first: Int,
+  second: Int,
+  first_seen: Seen<List<Heading>>,
+  second_seen: Seen<List<Heading>>,
+) -> ProofOnly<Bool> fails nothing {
+  claim result
+
+  answers_alike(db, ballots, world => {
+    groups.merge(user, now, edit world, team_id, meeting, first, second, first_seen, second_seen)
+  })
+}
+
+pub fn splitting_keeps_secret(
+  db: State,
+  ballots: Ballots,
+  user: User,
+  team_id: Text,
+  meeting: Int,
+  topic: Int,
+  seen: Seen<List<Heading>>,
+) -> ProofOnly<Bool> fails nothing {
+  claim result
+
+  answers_alike(db, ballots, world => groups.split(user, edit world, team_id, meeting, topic, seen))
 }
 
 // ## Calls that depend only on the caller's own ballot

@@ -145,6 +145,10 @@ pub fn State.has_been_on_agenda(self, team_id: Str, topic: Int) -> Bool {
 }
 
 pub fn State.has_been_counted_in_group(self, team_id: Str, topic: Int) -> Bool {
+  claim result == any number: Int {
+    @meetings.row((team_id, number)) is some(meeting) and meeting.counted_in_group(topic)
+  }
+
   @meetings.keys_in(:under(team_id))
     .any(key => @meetings.get(key) is some(meeting) and meeting.counted_in_group(topic))
 }
@@ -158,7 +162,7 @@ pub fn State.put_ballot(edit self, key: (Text, Int, Text), take ballot: Private<
 
 pub fn State.remove_ballot(edit self, key: (Text, Int, Text)) { @ballots.remove(key) }
 
-// The next six are for other modules' proofs, which can't name a private field.
+// The next eight are for other modules' proofs, which can't name a private field.
 pub fn State.set_ballots(edit self, take ballots: Ballots) { @ballots = ballots }
 
 pub spec fn State.differs_only_in_topics(self, other: State) -> Bool {
@@ -179,6 +183,14 @@ pub spec fn State.differs_only_in_holds(self, other: State) -> Bool {
 
 pub spec fn State.differs_only_in_ballots_and_holds(self, other: State) -> Bool {
   identical(self, State { ..other, ballots: @ballots, holds: @holds })
+}
+
+pub spec fn State.differs_only_in_groups(self, other: State) -> Bool {
+  identical(self, State { ..other, groups: @groups })
+}
+
+pub spec fn State.differs_only_in_groups_and_holds(self, other: State) -> Bool {
+  identical(self, State { ..other, groups: @groups, holds: @holds })
 }
 
 // This is the turnout, which every member sees. So a refusal may depend on it, though not on what's

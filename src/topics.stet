@@ -67,6 +67,15 @@ export query waiting(user: User, db: State, team_id: Text) -> List<TopicCard> {
     }
   }
 
+  // The page puts it on the card of the oldest topic in its group.
+  claim if succeeds and db.is_valid() {
+    every shown in result {
+      db.are_together(team_id, shown.number, shown.lead) and every other: Int {
+        if db.are_together(team_id, shown.number, other) { shown.lead <= other }
+      }
+    }
+  }
+
   caller = access.member(db, user, team_id)
   access.waiting_topics(db, caller).map(((number, saved)) => card(db, caller, number, saved))
 }

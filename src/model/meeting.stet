@@ -40,6 +40,11 @@ pub fn Meeting.has_on_agenda(self, topic: Int) -> Bool {
 }
 
 pub fn Meeting.counted_in_group(self, topic: Int) -> Bool {
+  claim result
+    == (@count is some(counted) and any standing in counted.ranking {
+      standing.merged.has(topic) or (standing.topic == topic and standing.merged.size > 0)
+    })
+
   @count is some(counted)
     and counted.ranking.any(standing => not standing.merged.is_empty() and standing.covers(topic))
 }
