@@ -62,7 +62,8 @@ There are none.
 - The voting board has "New this time", oldest first, above "Carried over", which has the most carried votes first.
 - A group is one card, with its lead's title, wait and section, and the whole group's carried votes and your votes on it. Its other topics are rows inside it, oldest first. Each topic, the lead too, shows its own votes and has its own vote buttons.
 - A merge has to be confirmed, and a split doesn't. A group that's down to one topic is an ordinary topic again.
-- The search boxes on the voting board and in the choice of what to merge with keep each card that has a topic whose title or details contain the text. They ignore case and outer spaces, but not accents. "#12" finds just the card with topic 12, and not one that mentions it.
+- The search boxes on the voting board and in the choice of what to merge with keep each card that has a topic whose title or details contain the text. They ignore case and outer spaces, but not accents. "#12" finds just the card with topic 12, and not one that mentions it. A search also hides a new topic that doesn't match it.
+- On an agenda and in a record, a group's other topics are rows too, each with the votes that it brought.
 - Notes taken on a group are its lead's. Its other topics' earlier notes show wherever the lead's do: on the agenda, in the record, in the summary and in the history. To edit those, use the record where they were taken.
 - The history has one row for a discussed group, with its lead's title and wait and the group's total, and any of its titles finds that row. The figures count a group as one topic, and the copied summary lists its other titles under the lead's.
 - Saving a topic unchanged doesn't mark it, and nor do its notes, or an edit from before the app had marks.
