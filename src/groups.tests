@@ -468,6 +468,24 @@ test "case 5: a confirmation is refused if a group changed while it was being as
   })
 }
 
+test "a split is stopped if its group changed as the menu was open, and can be tried again"
+    with test_tabs {
+  play(() => {
+    crew = four_topics()
+    crew.merge(c, a)
+    ann = crew.board(crew.ann)
+    wait(5s)
+    ann.click("Change Red builds")
+    crew.merge(d, a)
+    wait(each(0s, 5s))
+    ann.click("Split out")
+    expect notices(ann).size == 1 and crew.cards() == [[a, c, d], [b]]
+    wait(5s)
+    split_on(ann, "Red builds")
+    expect crew.cards() == [[a, d], [b], [c]]
+  })
+}
+
 test "a merge or a split is made once, whatever the network does" with test_tabs {
   play(() => {
     crew = four_topics()
