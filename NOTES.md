@@ -1,7 +1,7 @@
 # Notes
 
 ## Open questions
-There are none.
+- Should "Posted by" find unsigned topics? The ticket counts the topics that are by each person, but that would tell who left their name off. So for now an unsigned topic is under nobody's name, and is only under its author's own "Me", while their switch for screen sharing is off. There's no choice for all the unsigned topics.
 
 ## Rules that always hold
 
@@ -18,6 +18,7 @@ There are none.
 ### Votes
 - Nobody spends more than their allowance for a meeting.
 - Every vote counts exactly once.
+- The votes that you have left take account of all your votes, including those on cards that are filtered out.
 - Only you can place or take back your votes, and only while that meeting's voting is open.
 - No screen shows who voted for what. You see your own votes until the voting closes, and nobody else ever does.
 - Until the count, all that anyone can learn of other people's ballots is how many there are. So there are no running totals, and the turnout has no names. That goes for every reply, refusal and mark.
@@ -28,6 +29,8 @@ There are none.
 - A topic's wait starts when it's posted, and nothing restarts it.
 - Its author never changes, and a name that's left off is never shown, even to a facilitator.
 - No reply, refusal or mark tells who posted someone else's unsigned topic. With the switch for screen sharing on, no screen tells which are yours.
+- So in "Posted by", an unsigned topic adds no name to the menu, and isn't counted or found under one. It's under its author's own "Me", unless their switch for screen sharing is on.
+- Filtering the board changes no vote, topic or group, and nobody else's board.
 - Once a topic's title, details or kind has changed, it shows "Edited" wherever its details would show. If it's signed, and anyone but its author has ever changed it, that's "Edited by" and the latest such person. An unsigned topic never names its editor.
 - A topic that has been on an agenda keeps its title.
 - While the turnout is above zero, only a held topic can be retitled or withdrawn. If just the topics with sealed votes were refused, a facilitator could try each one and read off a ballot.
@@ -56,13 +59,16 @@ There are none.
 - A new team's plan has room for 3 topics, and 5 votes each. A facilitator can choose up to 50 topics and 20 votes, and the next meeting starts with the same numbers.
 - While the turnout is above zero, the allowance can't be lowered, even to undo a raise. Refusing only a cut that someone has exceeded would tell how many votes they've placed.
 - You can put all your votes on one topic, even your own. Votes that you don't spend are lost.
-- The switch for screen sharing is on the board, during the voting and the meeting. It hides your votes, takes the controls off your unsigned topics unless you're a facilitator, and clears any notices. A new tab starts with your latest choice, and only its own switch changes that, until you sign out.
+- The switch for screen sharing is on the board, during the voting and the meeting. It hides your votes, takes the controls off your unsigned topics unless you're a facilitator, leaves them out of "Me", and clears any notices. A new tab starts with your latest choice, and only its own switch changes that, until you sign out.
 - Posting an unsigned topic shows no confirmation, and an unsaved edit to one doesn't survive a reload. The switch doesn't hide a new topic's draft, as you type it or when it's recovered from a closed tab, so that form has a warning.
 - Everyone sees a held topic, marked "Opens for votes shortly". It stays held if the turnout goes back to zero, and the count treats it like any topic with no votes.
 - The voting board has "New this time", oldest first, above "Carried over", which has the most carried votes first.
 - A group is one card, with its lead's title, wait and section, and the whole group's carried votes and your votes on it. Its other topics are rows inside it, oldest first. Each topic, the lead too, shows its own votes and has its own vote buttons.
 - A merge has to be confirmed, and a split doesn't. A group that's down to one topic is an ordinary topic again.
 - The search boxes on the voting board and in the choice of what to merge with keep each card that has a topic whose title or details contain the text. They ignore case and outer spaces, but not accents. "#12" finds just the card with topic 12, and not one that mentions it. A search also hides a new topic that doesn't match it.
+- The voting board's "Posted by" menu offers "Anyone", "Me", and each other person who has a signed topic waiting, even if they've left the team. They're in order of name, ignoring case, and two who share a name are two choices. Each choice but "Anyone" shows how many waiting topics are theirs, counting a group's one by one, whatever the search.
+- Choosing a person keeps each card that has a topic of theirs, whole, and each heading counts the cards that it shows. With a search, a card has to pass both, though not by the same topic. The choice of what to merge with isn't filtered.
+- The board starts on "Anyone" whenever it's opened or reloaded, and at each new voting. Someone whose last topic goes stays chosen, with 0, until you choose again, even if that empties the board.
 - On an agenda and in a record, a group's other topics are rows too, each with the votes that it brought.
 - Notes taken on a group are its lead's. Its other topics' earlier notes show wherever the lead's do: on the agenda, in the record, in the summary and in the history. To edit those, use the record where they were taken.
 - The history has one row for a discussed group, with its lead's title and wait and the group's total, and any of its titles finds that row. The figures count a group as one topic, and the copied summary lists its other titles under the lead's.
