@@ -109,13 +109,19 @@ pub fn author_name(db: State, saved: Topic) -> Text? {
   if saved.hides_author { none } else { db.names.get(saved.author_id) }
 }
 
+pub fn author_id(saved: Topic) -> Text? {
+  if saved.hides_author { none } else { saved.author_id }
+}
+
 // An unsigned topic's editor is hidden too, since naming them would rule them out as its author.
 pub fn editor_name(db: State, saved: Topic) -> Text? {
   if saved.hides_author { none } else { db.names.get(try saved.editor_id) }
 }
 
+pub fn is_author(caller: Member, saved: Topic) -> Bool { saved.author_id == caller.id }
+
 pub fn may_edit(caller: Member, saved: Topic) -> Bool {
-  caller.is_facilitator or saved.author_id == caller.id
+  caller.is_facilitator or is_author(caller, saved)
 }
 
 pub fn topic_to_edit(db: State, caller: Member, number: Int) -> Topic {

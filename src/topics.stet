@@ -9,12 +9,15 @@ import ./holds
 import ./model/topic { board_capacity, Hold, hold_time, Notes, Topic, Wording }
 import ./state { State }
 
-// `author` and `editor` are none if the author left their name off. `lead` is the oldest topic in
-// the group that it's in now, or else its own number.
+// `author`, `author_id` and `editor` are none if the author left their name off, and `is_mine`
+// holds for its author either way. `lead` is the oldest topic in the group that it's in now, or
+// else its own number.
 pub data TopicCard {
   key number: Int,
   wording: Wording,
   author: Text?,
+  author_id: Text?,
+  is_mine: Bool,
   is_edited: Bool,
   editor: Text?,
   posted_at: Moment,
@@ -28,7 +31,10 @@ pub data TopicCard {
 }
 
 pub fn card(db: State, caller: access.Member, number: Int, saved: Topic) -> TopicCard {
-  claim if saved.hides_author { result.author is none and result.editor is none }
+  claim if saved.hides_author {
+    result.author is none and result.author_id is none and result.editor is none
+  }
+
   claim result.is_edited == saved.is_edited
   claim result.number == number and result.tallies == saved.tallies
   claim result.posted_at == saved.posted_at and result.first_meeting == saved.first_meeting
@@ -37,6 +43,8 @@ pub fn card(db: State, caller: access.Member, number: Int, saved: Topic) -> Topi
     number,
     wording: saved.wording,
     author: access.author_name(db, saved),
+    author_id: access.author_id(saved),
+    is_mine: access.is_author(caller, saved),
     is_edited: saved.is_edited,
     editor: access.editor_name(db, saved),
     posted_at: saved.posted_at,
@@ -64,6 +72,19 @@ export query waiting(user: User, db: State, team_id: Text) -> List<TopicCard> {
       db.topics.row((team_id, shown.number)) is some(saved)
         and shown.tallies == saved.tallies
         and shown.posted_at == saved.posted_at
+    }
+  }
+
+  // The page filters by these. Only its author learns whose an unsigned topic is.
+  claim if succeeds {
+    every shown in result {
+      db.topics.row((team_id, shown.number)) is some(saved)
+        and shown.is_mine == (saved.author_id == user.id)
+        and if saved.hides_author {
+          shown.author_id is none and shown.author is none
+        } else {
+          shown.author_id == saved.author_id
+        }
     }
   }
 

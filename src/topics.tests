@@ -18,6 +18,18 @@ test "a topic has its author's name, unless they left it off" {
   })
 }
 
+test "a topic has its author's id only if it's signed, and only its author is told that it's theirs" {
+  play(() => {
+    crew = Crew()
+    crew.post(["Flaky tests"])
+    _ = crew.bo.send(Server.topics.post(crew.id, Wording { title: "Late standups" }, true))
+    (reader, is_bo) = each((copy crew.ann, false), (copy crew.bo, true), (copy crew.cy, false))
+    shown = reader.send(Server.topics.waiting(crew.id))
+    expect shown.map(it => copy it.author_id) == [some(crew.id_of("bo")), none]
+    expect shown.map(it => it.is_mine) == [is_bo, is_bo]
+  })
+}
+
 test "a stranger can neither read nor post topics" {
   play(() => {
     (crew, stranger) = (Crew(), joined("mal"))

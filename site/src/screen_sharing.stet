@@ -39,5 +39,6 @@ pub view SharingSwitch(sharing: choice) {
 
 // Makes an unsigned topic look as it would if someone else had posted it.
 pub fn disguised(topic: TopicCard, is_facilitator: Bool) -> TopicCard {
-  if topic.author is none { TopicCard { ..topic, may_edit: is_facilitator } } else { topic }
+  if topic.author is not none { return topic }
+  TopicCard { ..topic, is_mine: false, may_edit: is_facilitator }
 }
