@@ -3,7 +3,7 @@ import calls { Edit, ExportCall }
 import tasks
 import test_tabs { BrowserTab, css }
 import server/scenarios { TestClient, kill, move_clock, start, wait }
-import ./helpers { Crew, only_facilitators, refusal, sharing_switch }
+import ./helpers { Crew, only_facilitators, refusal, sharing_switch, titles }
 import ./main { play }
 import ./model/meeting { Plan }
 import ./model/topic { Wording }
@@ -249,12 +249,6 @@ test "a tick, an undo or a place on the agenda for any of a group's topics is fo
 }
 
 // ## On the voting board
-
-// The titles on the screen, with a "+" before each that's a row inside the card above it.
-fn titles(tab: BrowserTab) -> List<Text> {
-  rows = tab.texts(css(".merged h4"))
-  tab.texts(css(".topic h3, .topic h4")).map(it => if rows.has(it) { "+ {it}" } else { copy it })
-}
 
 test "a group's card has its topics' votes added up, and each has its own buttons" with test_tabs {
   play(() => {

@@ -1,7 +1,7 @@
 // What the scenes share. A method such as `withdrawing` returns a call, for a test to send as
 // anyone.
 import calls { Edit, ExportCall, Seen }
-import test_tabs { BrowserTab }
+import test_tabs { BrowserTab, css }
 import server/scenarios { TestClient }
 import ./account { joined }
 import ./closing
@@ -56,8 +56,8 @@ pub fn Crew.giving_role(self, name: Str, role: TeamRole) -> ExportCall<()> {
 }
 
 // Has Bo post topics, which are numbered from 1.
-pub fn Crew.post(self, titles: [Str]) {
-  for title in titles {
+pub fn Crew.post(self, new_titles: [Str]) {
+  for title in new_titles {
     _ = @bo.send(Server.topics.post(@id, Wording { title }, false))
   }
 }
@@ -153,6 +153,12 @@ pub fn Crew.hold_meeting(self, discussed: List<Int> = []) {
 pub fn refusal<T: Owned + Copy>(person: TestClient, call: ExportCall<T>) -> Text? {
   _ = person.send(call) catch error { return error.message }
   none
+}
+
+// The titles on the screen, with a "+" before each that's a row inside the card above it.
+pub fn titles(tab: BrowserTab) -> List<Text> {
+  rows = tab.texts(css(".merged h4"))
+  tab.texts(css(".topic h3, .topic h4")).map(it => if rows.has(it) { "+ {it}" } else { copy it })
 }
 
 pub const only_facilitators = "Only a facilitator can do that."

@@ -5,6 +5,9 @@ aside { position: sticky; top: 4.5rem }
 .turnout { --gap: .75rem }
 progress { width: 100% }
 
+.filters { display: flex; flex-wrap: wrap; gap: .5rem }
+.filters input { flex: 1 1 18rem; width: auto }
+
 .vote-bar { display: flex; align-items: center; justify-content: space-between; gap: 1rem }
 .stepper { display: flex; flex: none; align-items: center; border: 1px solid var(--border); border-radius: 2rem }
 .stepper button { border-radius: 2rem }

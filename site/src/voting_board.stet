@@ -6,6 +6,7 @@ import ../../src/topics { TopicCard }
 import ../../src/votes { Turnout }
 import ./cards { Card }
 import ./merge_dialog { MergeDialog }
+import ./posted_by { PostedByMenu }
 import ./screen_sharing { SharingSwitch }
 import ./searching
 import ./topic_forms { OpenButton, OpenEditor }
@@ -38,11 +39,12 @@ pub view VotingBoard(
   }
 
   var typed = ""
+  var poster = posted_by.Choice.anyone
   var editing: Int? = none
   var merging: Int? = none
   live board = cards.of(waiting)
   live search = searching.read(@typed)
-  live found = @board.filter(card => @search.keeps(card))
+  live found = @board.filter(card => @poster.keeps(card) and @search.keeps(card))
   live left = max(0, meeting.plan.allowance - waiting.sum(topic => my_votes(topic.number)))
   live carried_over = @found
     .filter(card => not card.lead.tallies.is_empty())
@@ -51,18 +53,26 @@ pub view VotingBoard(
 
   <div class="with-aside">
     <div class="stack">
+      // Whoever is chosen stays in sight, even if the board empties.
+      if not waiting.is_empty() or @poster is not :anyone {
+        <div class="filters">
+          <input
+            type="search"
+            aria-label="Search the board"
+            placeholder={searching.hint}
+            value={edit @typed}
+          />
+          <PostedByMenu waiting={waiting} chosen={edit @poster}/>
+        </div>
+      }
       if waiting.is_empty() {
         <p class="empty">
           "Nothing is waiting. What slowed you down lately, or went well? Post it, however small."
         </p>
-      } else {
-        <input
-          type="search"
-          aria-label="Search the board"
-          placeholder={searching.hint}
-          value={edit @typed}
-        />
-        if @found.is_empty() { <p class="empty" role="status">{searching.no_matches}</p> }
+      } else if @found.is_empty() {
+        <p class="empty" role="status">
+          if @poster is :anyone { {searching.no_matches} } else { "Nothing matches your filter." }
+        </p>
       }
       for (heading, section) in [("New this time", @fresh), ("Carried over", @carried_over)]
           key heading {

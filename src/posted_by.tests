@@ -1,0 +1,261 @@
+// The voting board's "Posted by" menu. The tests that are named for a case come from the ticket
+// that asked for it.
+import calls { Seen }
+import test_tabs { BrowserTab, css }
+import server/scenarios { TestClient, anonymous, checkpoint, wait }
+import ./account { mailed_code, signed_in }
+import ./helpers { Crew, titles }
+import ./main { play }
+import ./model/meeting { Plan }
+import ./model/topic { Wording }
+import ./people
+import ./reset
+import ./teammates
+import ./topics
+import ./votes
+
+with scenarios
+
+const a = 1
+const b = 2
+const c = 3
+const e = 5
+
+const all_four: List<Text> = ["Flaky CI", "Long standups", "Red builds", "Slow tests"]
+const no_matches = "Nothing matches your filter."
+const search = "Search the board"
+
+fn four_topics() -> Crew {
+  crew = Crew()
+  crew.plan(Plan { slots: 1 })
+  for index, author in [crew.bo, crew.cy, crew.cy, crew.bo] { post(crew, author, all_four[index]) }
+  crew
+}
+
+fn post(crew: Crew, author: TestClient, title: Str, hides_author: Bool = false) {
+  _ = author.send(Server.topics.post(crew.id, Wording { title }, hides_author))
+}
+
+// Lets in someone whose name needn't be unique, as their `mailbox` has to be.
+fn newcomer(crew: Crew, name: Str, mailbox: Str) -> TestClient {
+  (admin, since) = (signed_in("admin"), checkpoint())
+  admin.send(Server.people.invite(name, "{mailbox}@example.com", :member))
+  anonymous().send(Server.reset.set_password(mailed_code(mailbox, since), "a-password"))
+  person = signed_in(mailbox)
+  person.send(Server.teammates.ask_to_join(crew.id))
+  for listed in crew.ann.send(Server.teammates.list(crew.id)) {
+    if listed.role is :applicant {
+      crew.ann.send(Server.teammates.set_role(crew.id, Seen.of(listed), :member))
+    }
+  }
+
+  person
+}
+
+fn offers(tab: BrowserTab) -> List<Text> {
+  tab.click("Posted by")
+  listed = tab.texts(css("[role=option]"))
+  tab.press("escape")
+  listed
+}
+
+fn choose(tab: BrowserTab, offer: Str) {
+  tab.click("Posted by")
+  tab.click(css("[role=option]", text: offer))
+}
+
+fn chosen(tab: BrowserTab) -> Text { tab.texts(css(".chosen")).join("") }
+
+fn headings(tab: BrowserTab) -> List<Text> { tab.texts(css(".with-aside > div > h2")) }
+
+test "case 1: the menu counts each person's topics, and choosing one keeps their cards"
+    with test_tabs {
+  play(() => {
+    crew = four_topics()
+    ann = crew.board(crew.ann)
+    expect offers(ann) == ["Anyone", "Me (0)", "bo (2)", "cy (2)"] and chosen(ann) == "Anyone"
+    expect offers(crew.board(crew.bo)) == ["Anyone", "Me (2)", "cy (2)"]
+    choose(ann, "cy (2)")
+    expect titles(ann) == ["Long standups", "Red builds"] and headings(ann) == ["New this time 2"]
+    choose(ann, "Me (0)")
+    expect titles(ann).is_empty() and headings(ann).is_empty() and ann.is_visible(no_matches)
+    choose(ann, "Anyone")
+    expect titles(ann) == all_four and not ann.is_visible(no_matches)
+  })
+}
+
+test "case 2: a group is kept whole, and can pass the search by another topic" with test_tabs {
+  play(() => {
+    crew = four_topics()
+    crew.merge(c, a)
+    bo = crew.board(crew.bo)
+    choose(bo, "cy (2)")
+    expect titles(bo) == ["Flaky CI", "+ Red builds", "Long standups"]
+    expect headings(bo) == ["New this time 2"]
+    bo.type(search, "flaky")
+    expect titles(bo) == ["Flaky CI", "+ Red builds"]
+    bo.type(search, "")
+    choose(bo, "Me (2)")
+    expect titles(bo) == ["Flaky CI", "+ Red builds", "Slow tests"]
+
+    // Cy's two topics are now on one card, and still count as two.
+    crew.merge(b, a)
+    wait(2s)
+    expect offers(bo) == ["Anyone", "Me (2)", "cy (2)"]
+  })
+}
+
+test "case 3: a card has to pass the search too, which doesn't change the numbers" with test_tabs {
+  play(() => {
+    crew = four_topics()
+    bo = crew.board(crew.bo)
+    choose(bo, "Me (2)")
+    bo.type(search, "slow")
+    expect titles(bo) == ["Slow tests"]
+    bo.type(search, "#2")
+    expect titles(bo).is_empty() and bo.is_visible(no_matches)
+    expect offers(bo) == ["Anyone", "Me (2)", "cy (2)"]
+    bo.type(search, "")
+    expect titles(bo) == ["Flaky CI", "Slow tests"]
+  })
+}
+
+test "case 4: votes on cards that are filtered out are still spent, and a reload shows them"
+    with test_tabs {
+  play(() => {
+    crew = four_topics()
+    (bo, cy, before) = (crew.board(crew.bo), crew.board(crew.cy), crew.waiting())
+    for _ in 0..2 { bo.click("Vote for Long standups") }
+    choose(bo, "Me (2)")
+    wait(2s)
+    expect bo.is_visible("You have 3 of 5 votes left") and titles(cy) == all_four
+    for _ in 0..3 { bo.click("Vote for Flaky CI") }
+    wait(2s)
+    expect bo.is_disabled("Vote for Slow tests") and titles(cy) == all_four
+    bo.reload()
+    expect chosen(bo) == "Anyone" and titles(bo) == all_four
+    expect bo.texts(css("output")) == ["3", "2", "0", "0"] and crew.waiting() == before
+  })
+}
+
+test "case 5: the board follows changes, and someone whose topics go stays chosen" with test_tabs {
+  play(() => {
+    crew = four_topics()
+    ann = crew.board(crew.ann)
+    choose(ann, "cy (2)")
+    post(crew, crew.cy, "Retries")
+    wait(2s)
+    expect titles(ann) == ["Long standups", "Red builds", "Retries"] and chosen(ann) == "cy (3)"
+    for topic in [b, c, e] { crew.cy.send(crew.withdrawing(topic)) }
+    wait(2s)
+    expect chosen(ann) == "cy (0)" and titles(ann).is_empty() and ann.is_visible(no_matches)
+    expect offers(ann) == ["Anyone", "Me (0)", "bo (2)", "cy (0)"]
+    choose(ann, "Anyone")
+    expect offers(ann) == ["Anyone", "Me (0)", "bo (2)"]
+  })
+}
+
+test "case 6: someone who has left is offered, and so is each of two who share a name"
+    with test_tabs {
+  play(() => {
+    crew = four_topics()
+    crew.cy.send(Server.teammates.leave(crew.id))
+    other_bo = newcomer(crew, "bo", "bo2")
+    post(crew, other_bo, "Retries")
+    ann = crew.board(crew.ann)
+    expect offers(ann) == ["Anyone", "Me (0)", "bo (2)", "bo (1)", "cy (2)"]
+    choose(ann, "bo (2)")
+    expect titles(ann) == ["Flaky CI", "Slow tests"]
+    choose(ann, "bo (1)")
+    expect titles(ann) == ["Retries"]
+    choose(ann, "cy (2)")
+    expect titles(ann) == ["Long standups", "Red builds"]
+    expect offers(crew.board(other_bo)) == ["Anyone", "Me (1)", "bo (2)", "cy (2)"]
+  })
+}
+
+test "case 7: both sections are filtered, and the choice of what to merge with isn't"
+    with test_tabs {
+  play(() => {
+    crew = four_topics()
+    crew.bo.send(crew.voting(a, 2))
+    crew.cy.send(crew.voting(b, 3))
+    crew.hold_meeting(discussed: [b])
+    post(crew, crew.cy, "Retries")
+    ann = crew.board(crew.ann)
+    choose(ann, "cy (2)")
+    expect titles(ann) == ["Retries", "Red builds"]
+    expect headings(ann) == ["New this time 1", "Carried over 1"]
+
+    // It's offered even on the only card that's shown.
+    ann.type(search, each("", "#5"))
+    for button in ["Change Retries", "Merge with…"] { ann.click(button) }
+    expect ann.texts(css(".choice > span")) == ["#1 Flaky CI", "#3 Red builds", "#4 Slow tests"]
+  })
+}
+
+test "people are in order of name, ignoring case" with test_tabs {
+  play(() => {
+    crew = four_topics()
+    for index, name in ["Zed", "Émile", "BZ", "al"] {
+      post(crew, newcomer(crew, name, "new{index}"), "From {name}")
+    }
+
+    expect offers(crew.board(crew.ann))
+      == ["Anyone", "Me (0)", "al (1)", "bo (2)", "BZ (1)", "cy (2)", "Émile (1)", "Zed (1)"]
+  })
+}
+
+test "whoever is chosen stays in sight when the board empties" with test_tabs {
+  play(() => {
+    crew = Crew()
+    ann = crew.board(crew.ann)
+    expect not ann.is_visible("Posted by")
+    crew.post(["A"])
+    wait(2s)
+    choose(ann, "bo (1)")
+    crew.bo.send(crew.withdrawing(a))
+    wait(2s)
+    expect chosen(ann) == "bo (0)"
+    post(crew, crew.cy, "B")
+    wait(2s)
+    expect chosen(ann) == "bo (0)" and ann.is_visible(no_matches)
+  })
+}
+
+test "the choice reaches no other tab, the agenda or the next voting" with test_tabs {
+  play(() => {
+    crew = four_topics()
+    ann = crew.board(crew.ann)
+    choose(ann, "cy (2)")
+    expect titles(crew.board(crew.ann)) == all_four
+    crew.ann.send(crew.closing())
+    wait(2s)
+    expect titles(ann) == all_four and not ann.is_visible("Posted by")
+    crew.ann.send(crew.finishing([]))
+    wait(2s)
+    expect chosen(ann) == "Anyone"
+    choose(ann, "cy (2)")
+    ann.click("History")
+    if each(true, false) { ann.back() } else { ann.click("Board") }
+    expect chosen(ann) == "Anyone" and titles(ann) == all_four
+  })
+}
+
+test "the menu works from the keyboard, and follows changes while it's open" with test_tabs {
+  play(() => {
+    crew = four_topics()
+    ann = crew.board(crew.ann)
+    ann.press_in(search, "tab")
+    expect ann.is_focused("Posted by")
+    for key in ["enter", "down", "down"] { ann.press(key) }
+    post(crew, newcomer(crew, "al", "al"), "Retries")
+    crew.post(["Pairing"])
+    wait(2s)
+    expect ann.texts(css("[role=option]")) == ["Anyone", "Me (0)", "al (1)", "bo (3)", "cy (2)"]
+    ann.press("enter")
+    expect chosen(ann) == "bo (3)" and ann.is_focused("Posted by")
+    for key in ["enter", "c", "enter"] { ann.press(key) }
+    expect titles(ann) == ["Long standups", "Red builds"]
+  })
+}
