@@ -161,6 +161,14 @@ pub fn titles(tab: BrowserTab) -> List<Text> {
   tab.texts(css(".topic h3, .topic h4")).map(it => if rows.has(it) { "+ {it}" } else { copy it })
 }
 
+// What the voting board's "Posted by" menu lists.
+pub fn offers(tab: BrowserTab) -> List<Text> {
+  tab.click("Posted by")
+  listed = tab.texts(css("[role=option]"))
+  tab.press("escape")
+  listed
+}
+
 pub const only_facilitators = "Only a facilitator can do that."
 pub const only_members = "You aren't in that team."
 pub const sharing_switch = "Hide my votes and which unsigned topics are mine, for screen sharing"

@@ -4,7 +4,7 @@ import calls { Seen }
 import test_tabs { BrowserTab, css }
 import server/scenarios { TestClient, anonymous, checkpoint, wait }
 import ./account { mailed_code, signed_in }
-import ./helpers { Crew, titles }
+import ./helpers { Crew, offers, sharing_switch, titles }
 import ./main { play }
 import ./model/meeting { Plan }
 import ./model/topic { Wording }
@@ -50,13 +50,6 @@ fn newcomer(crew: Crew, name: Str, mailbox: Str) -> TestClient {
   }
 
   person
-}
-
-fn offers(tab: BrowserTab) -> List<Text> {
-  tab.click("Posted by")
-  listed = tab.texts(css("[role=option]"))
-  tab.press("escape")
-  listed
 }
 
 fn choose(tab: BrowserTab, offer: Str) {
@@ -257,5 +250,38 @@ test "the menu works from the keyboard, and follows changes while it's open" wit
     expect chosen(ann) == "bo (3)" and ann.is_focused("Posted by")
     for key in ["enter", "c", "enter"] { ann.press(key) }
     expect titles(ann) == ["Long standups", "Red builds"]
+  })
+}
+
+// ## Unsigned topics
+
+test "an unsigned topic is under nobody's name, and only under its author's own Me" with test_tabs {
+  play(() => {
+    crew = four_topics()
+    post(crew, crew.cy, "Cy's secret", hides_author: true)
+    post(crew, crew.ann, "Ann's secret", hides_author: true)
+    (ann, bo, cy) = (crew.board(crew.ann), crew.board(crew.bo), crew.board(crew.cy))
+    expect offers(ann) == ["Anyone", "Me (1)", "bo (2)", "cy (2)"]
+    expect offers(bo) == ["Anyone", "Me (2)", "cy (2)"]
+    expect offers(cy) == ["Anyone", "Me (3)", "bo (2)"]
+    choose(ann, "cy (2)")
+    expect titles(ann) == ["Long standups", "Red builds"]
+    choose(ann, "Me (1)")
+    choose(cy, "Me (3)")
+    expect titles(ann) == ["Ann's secret"]
+    expect titles(cy) == ["Long standups", "Red builds", "Cy's secret"]
+
+    // Nor does a group show up for its unsigned topic's author.
+    crew.merge(e, a)
+    wait(2s)
+    choose(bo, "cy (2)")
+    expect titles(bo) == ["Long standups", "Red builds"]
+    expect titles(cy) == ["Flaky CI", "+ Cy's secret", "Long standups", "Red builds"]
+
+    for tab in [ann, cy] { tab.click(sharing_switch) }
+    expect chosen(ann) == "Me (0)" and ann.is_visible(no_matches)
+    expect chosen(cy) == "Me (2)" and titles(cy) == ["Long standups", "Red builds"]
+    cy.click(sharing_switch)
+    expect chosen(cy) == "Me (3)"
   })
 }

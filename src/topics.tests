@@ -2,7 +2,7 @@ import tasks
 import test_tabs { BrowserTab, css }
 import server/scenarios { TestClient, becomes_true, kill, move_clock, start, wait }
 import ./account { joined }
-import ./helpers { Crew, only_members, refusal, sharing_switch }
+import ./helpers { Crew, offers, only_members, refusal, sharing_switch }
 import ./main { play }
 import ./model/meeting { Plan }
 import ./discussion
@@ -452,6 +452,7 @@ type Happening =
   | interrupt_edit
   | someone_votes
   | merge
+  | choose_me
   | move_on
   | flip_switch
   | reload
@@ -490,6 +491,7 @@ fn compare_boards(happenings: [Happening]) {
       if own.is_checked(sharing_switch) {
         // The first line is the address.
         expect own.screen().lines()[1..] == other.screen().lines()[1..]
+        if own.is_visible("Posted by") { expect offers(own) == offers(other) }
       }
     }
   })
@@ -516,7 +518,11 @@ fn Setting.play_out(self, happening: Happening) {
     }
     :someone_votes if is_voting => @crew.ann.send(@crew.voting(1, 1))
     :merge => _ = refusal(@crew.ann, @crew.merging(latest, latest - 1))
-    :abandon_edit | :interrupt_edit | :someone_votes => {}
+    :choose_me if is_voting => {
+      @bos_tab.click("Posted by")
+      @bos_tab.click(css("[role=option]", showing: "Me ("))
+    }
+    :abandon_edit | :interrupt_edit | :someone_votes | :choose_me => {}
     :move_on => @crew.ann.send(if is_voting { @crew.closing() } else { @crew.finishing([]) })
     :flip_switch => @bos_tab.click(sharing_switch)
     :reload => @bos_tab.reload()
@@ -539,6 +545,10 @@ test "with the switch on, a held topic, one for next time and an unsaved edit gi
 test "with the switch on, an unsigned topic that leads a group or is in one gives nobody away"
     with test_tabs {
   compare_boards([:post, :merge, :abandon_edit, :reload, :move_on, :move_on])
+}
+
+test "with the switch on, choosing Me doesn't tell which unsigned topics are yours" with test_tabs {
+  compare_boards([:choose_me, :post, :merge, :flip_switch, :flip_switch, :reload, :choose_me])
 }
 
 test "turning the switch on clears a notice that quotes an unsigned topic" with test_tabs {
