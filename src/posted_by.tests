@@ -1,7 +1,7 @@
 // The voting board's "Posted by" menu. The tests that are named for a case come from the ticket
 // that asked for it.
 import calls { Seen }
-import test_tabs { BrowserTab, css }
+import test_tabs { BrowserTab, browser_only, css }
 import server/scenarios { TestClient, anonymous, checkpoint, wait }
 import ./account { mailed_code, signed_in }
 import ./helpers { Crew, offers, sharing_switch, titles }
@@ -12,7 +12,6 @@ import ./people
 import ./reset
 import ./teammates
 import ./topics
-import ./votes
 
 with scenarios
 
@@ -250,6 +249,20 @@ test "the menu works from the keyboard, and follows changes while it's open" wit
     expect chosen(ann) == "bo (3)" and ann.is_focused("Posted by")
     for key in ["enter", "c", "enter"] { ann.press(key) }
     expect titles(ann) == ["Long standups", "Red builds"]
+  })
+}
+
+test "the menu works by touch, and fits a phone even with the longest name" with test_tabs {
+  browser_only()
+  play(() => {
+    (crew, name) = (four_topics(), "W".repeat(100))
+    post(crew, newcomer(crew, name, "w"), "Retries")
+    ann = crew.board(crew.ann)
+    ann.resize(320, 640)
+    ann.tap("Posted by")
+    expect not ann.overflows_horizontally(css("html, [role=listbox]"))
+    ann.tap(css("[role=option]", showing: name))
+    expect titles(ann) == ["Retries"] and not ann.overflows_horizontally(css("html"))
   })
 }
 

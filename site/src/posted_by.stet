@@ -49,7 +49,12 @@ fn others(waiting: [TopicCard], chosen: Choice) -> List<Person> {
 }
 
 pub view PostedByMenu(waiting: List<TopicCard>, edit chosen: Choice) {
-  <menus.Select class="posted-by" aria-label="Posted by" popup_label="People" placement={floating.Placement { align: :end }}>
+  <menus.Select
+    class="posted-by"
+    aria-label="Posted by"
+    popup_label="People"
+    placement={floating.Placement { align: :end }}
+  >
     view label() {
       <span class="muted">"Posted by"</span>
       <span class="chosen">{@chosen.label(waiting)}</span>
