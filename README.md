@@ -1,6 +1,6 @@
 # Carryover
 
-A retrospective board with a memory. Members post topics and spend a few votes on them. The facilitator says how many will fit and closes the voting, and the app builds the agenda. Whatever isn't discussed keeps its votes, so a small, lasting annoyance gets its turn. If it's posted again in other words, the facilitator can merge the duplicates into a group, whose votes count together. Each team also has notes, a list of actions and a searchable history.
+A retrospective board with a memory. Members post topics and spend a few votes on them. The facilitator says how many will fit and closes the voting, and the app builds the agenda. Whatever isn't discussed keeps its votes, so a small, lasting annoyance gets its turn. If it's posted again in other words, the facilitator can merge the duplicates into a group, whose votes count together. The board can be searched, and filtered by who posted. Each team also has notes, a list of actions and a searchable history.
 
     stet run --watch    # serves it at http://127.0.0.1:8081, and needs Node 22.15 or later
     stet test           # checks the code and runs its tests
@@ -8,7 +8,7 @@ A retrospective board with a memory. Members post topics and spend a few votes o
 
 It needs no settings. Create an account (the mailed code is printed in the terminal), start a team, and share the link on its Members screen.
 
-`stet test --scripts` also runs the scripts in test/ on the built server. They need util-linux's `flock`, which keeps the others from running beside the browser's.
+`stet test --scripts` also runs the scripts in test/ on the built server. They need util-linux's `flock`, which keeps the others from running beside the browser's. `stet test src/posted_by.tests --browser` adds a test of the "Posted by" menu on a phone.
 
 NOTES.md has the rules and the open questions. In the code, start with src/model/ for the data, src/rules.stet and src/invariants.stet for what every change has to follow, and src/access.stet for who may see what. The page is in site/src/.
 
@@ -25,6 +25,7 @@ NOTES.md has the rules and the open questions. In the code, start with src/model
 | The results list the top of that ranking as the agenda, as many as were planned or added since, and the rest as left over, each with its total and the group that it had at the count. So nothing that's left out beats anything that's in, taking each group as one. They omit only a topic that has been withdrawn since | The place numbers, showing a total as carried and new votes, the history's rows and figures, and the copied summary |
 | Only a discussed topic loses its counted votes. Only a facilitator ticks one off, on the agenda of a meeting that's under way. A tick or an undo that's accepted is saved, for its whole group and no other topic | |
 | The list of topics has every one that's waiting and no others, each with its counted votes, the time when it was posted and its group's lead | That the voting can be closed on a full board |
+| That list marks just your own topics as yours, signed or not. It has the author's id for each signed topic, and no author's id or name for an unsigned one | The "Posted by" menu: its choices, their numbers and the cards that they keep, that it changes no vote or topic, and that "Me" leaves out your unsigned topics on a shared screen |
 | A topic isn't withdrawn or retitled if it has votes, even sealed ones, has been discussed, is in a group or has been counted in one. Nor is it withdrawn while it has notes | |
 | A topic that has been on an agenda keeps its title. A topic is saved as edited exactly when its title, details or kind changes, with the latest person but its author to change them | Showing that mark, and that person's name |
 | A topic gets a hold exactly if it's posted while the voting is open and someone has voted. That's for five minutes, and never restarts or comes back. Only its author or a facilitator ends it sooner, and opening the topic or closing the voting does | That a held topic can be retitled or withdrawn, and that its mark goes when the time is up |
@@ -48,7 +49,7 @@ Votes and unsigned topics are hidden from the screens, and not from whoever runs
 Anyone can create an account, unless share/joining.stet says otherwise. Accounts have no quota, so turn that off on a server that strangers can reach. Staff can invite and disable people. Admins also give those roles, remove a disabled account from its teams, and can demote or disable each other.
 
 ## Stet's parts
-The page uses the starter's look, extra/data_table for the history, icons, avatars, and the dialog, menu, tab, toast, tooltip and relative time widgets. It leaves out extra/sortable because the votes decide the order, and shortcuts because there are too few commands. The choice of what to merge with is the combobox's list, under a search box, since the page takes what's left in the combobox's own field for unsaved typing. An action's owner is a plain select, which a team's members fit in.
+The page uses the starter's look, extra/data_table for the history, icons, avatars, and the dialog, menu, tab, toast, tooltip and relative time widgets. It leaves out extra/sortable because the votes decide the order, and shortcuts because there are too few commands. The choice of what to merge with is the combobox's list, under a search box, since the page takes what's left in the combobox's own field for unsaved typing. An action's owner is a plain select, which a team's members fit in. "Posted by" is the menu widget's select, since a plain one holds back new numbers while it's open.
 
 ## Putting it online
 Stet's pages are experimental, and `stet doc KNOWN.pages` lists their known bugs.
