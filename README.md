@@ -16,32 +16,32 @@ NOTES.md has the rules and the open questions. In the code, start with src/model
 
 | Proved | Only tested |
 |-|-|
-| No mutation saves a ballot with more votes than the allowance, or lowers the allowance below a ballot. A team has one meeting open at a time, so nobody gets two allowances for one | That the allowance can't be lowered at all once anyone has voted |
+| No ballot has more votes than the allowance, even if that's lowered. A team has one meeting open at a time, so nobody gets two allowances for one | That the allowance can't be lowered at all once anyone has voted |
 | A member's vote is accepted exactly when the voting is open, the topic is waiting under the title that they saw and isn't held, and they have the votes left. It's saved as placed, their other votes stay, and that's the ballot that they're sent | That any other valid request is accepted |
 | Only you change your ballot, and only while the voting is open. It names only waiting topics that aren't held, and the count removes it | |
-| Closing the voting ranks each waiting topic once, alone or with the rest of its group, by their carried votes plus those in that meeting's ballots. Each topic saves its own sum as its total. A group is led by its oldest topic, and the one that was posted first wins a tie | |
+| Closing the voting adds each waiting topic's new votes to those that it carried, and ranks it once, by that total. A group is ranked as one, by all its topics' votes, and is as old as its oldest topic. The older wins a tie | |
 | A merge is accepted exactly when a facilitator asks while the voting is open, both sides are waiting with the topics and titles that they saw, neither is held, they aren't together yet, and they come to 20 topics at most. It joins just those two. A split is accepted on the same terms for a topic that's in a group, and takes out just that one | That a merge has to be confirmed, and that the page sends what it showed |
 | Merging and splitting change no ballot and no topic, so no votes and no wait. Nothing but a facilitator's change during the voting alters a group. No topic is in two groups, or in one while it's held, and a group's topics are all waiting or all discussed | Drawing a group as one card, adding up its votes there, and searching |
 | The results list the top of that ranking as the agenda, as many as were planned or added since, and the rest as left over, each with its total and the group that it had at the count. So nothing that's left out beats anything that's in, taking each group as one. They omit only a topic that has been withdrawn since | The place numbers, showing a total as carried and new votes, the history's rows and figures, and the copied summary |
 | Only a discussed topic loses its counted votes. Only a facilitator ticks one off, on the agenda of a meeting that's under way. A tick or an undo that's accepted is saved, for its whole group and no other topic | |
 | The list of topics has every one that's waiting and no others, each with its counted votes, the time when it was posted and its group's lead | That the voting can be closed on a full board |
-| That list marks just your own topics as yours, signed or not. It has the author's id for each signed topic, and no author's id or name for an unsigned one | The "Posted by" menu: its choices, their numbers and the cards that they keep, that it changes no vote or topic, and that "Me" leaves out your unsigned topics on a shared screen |
+| That list marks just your own topics as yours, signed or not, and has the author's id for each signed topic | The "Posted by" menu: its choices, their numbers and the cards that they keep, that it changes no vote or topic, and that "Me" leaves out your unsigned topics on a shared screen |
 | A topic isn't withdrawn or retitled if it has votes, even sealed ones, has been discussed, is in a group or has been counted in one. Nor is it withdrawn while it has notes | |
 | A topic that has been on an agenda keeps its title. A topic is saved as edited exactly when its title, details or kind changes, with the latest person but its author to change them | Showing that mark, and that person's name |
-| A topic gets a hold exactly if it's posted while the voting is open and someone has voted. That's for five minutes, and never restarts or comes back. Only its author or a facilitator ends it sooner, and opening the topic or closing the voting does | That a held topic can be retitled or withdrawn, and that its mark goes when the time is up |
+| A topic is held back from the vote exactly if it's posted while the voting is open and someone has voted. The hold is for five minutes, and never restarts or comes back. Only its author or a facilitator can end it sooner. Opening the topic for votes ends it, and so does closing the voting | That a held topic can be retitled or withdrawn, and that its mark goes when the time is up |
 | A topic's saved wait starts when it's posted, and never restarts. Its author, and whether their name is left off, never change | Showing that wait in days, weeks and meetings |
 | Once the voting closes, the ranking, its groups and the plan never change. The agenda can only grow while the meeting is under way, and its ticks are fixed when it finishes | That the agenda grows by just the topic or group that's next in line |
-| Only a facilitator runs a meeting, renames the team or lets someone in. Only they or its author reword or withdraw a topic, and only members write notes or actions | |
-| A team always has a facilitator. Someone's time in a team runs from when they're let in. Disabling or enabling an account changes no team | |
-| In a team that they don't facilitate, staff change nobody else's place. An admin can remove only a disabled account, and can appoint only an enabled member, in a change that leaves the team none of its earlier facilitators | That "Remove from their teams" reaches every team, and hands each to the right person |
-| The ten queries that show a team's data refuse anyone who isn't in it | That no other route shows that data, and that only facilitators see applicants and email addresses |
-| The list of topics, the results, the history and the answers to merging, splitting and opening a topic for votes don't depend on the sealed ballots. Seeing and placing your votes depends only on your own. The turnout, and the answers to rewording, withdrawing and planning, depend only on how many there are. A vote changes nothing but the ballots, and removes just the holds that have run out | That closing the voting gives away nothing but the totals and the turnout |
-| An unsigned topic's card is the same whoever posted or edited it, except to its author | That nothing else tells who that was |
+| Only a facilitator runs a meeting, renames the team or lets someone in. A topic is reworded or withdrawn only by its author or a facilitator. Only members write notes or actions | |
+| A team always has a facilitator, though their account may be disabled. Someone's time in a team runs from when they're let in. Disabling or enabling an account changes no team | |
+| In a team that they don't facilitate, staff change nobody else's place. An admin can do just two things there: remove a disabled account, and make an enabled member the facilitator when the last one goes | That "Remove from their teams" reaches every team, and hands each to the right person |
+| The ten queries that show a team's data refuse anyone who isn't in it | That no other route shows an outsider more than the team's name, and that only facilitators see applicants and email addresses |
+| The list of topics, the results, the history and the answers to merging, splitting and opening a topic for votes don't depend on the sealed ballots. Seeing and placing your votes depends only on your own. The turnout, and the answers to rewording, withdrawing and planning, depend only on how many there are. Apart from your ballot, a vote only clears away holds that have run out | That closing the voting gives away nothing but the totals and the turnout |
+| The list of waiting topics has no author's name or id for an unsigned one. The function that prepares such a topic for the screens gives the same answer whoever posted or edited it, except to its author | That the agenda, the records and the history leave its author out, and that nothing else tells who that was |
 
-- **Where the proofs stop.** They cover every mutation, starting from an empty store, and trust Stet's store. They say nothing of timing, or of a call that panics, which saves nothing. Those about secrets cover only the calls that src/secrecy.stet lists.
-- **Checked by the compiler.** Outside src/state.stet and its rules, a ballot is only looked up for its owner or by closing the voting, and only src/closing.stet, which has that one route, may close it. So a route in any other file that looks at who has voted, adds up sealed votes or closes the voting on a copy of the data doesn't compile. No change may skip its proof.
+- **Where the proofs stop.** They cover every mutation, starting from an empty store, and trust Stet's store. They say nothing of timing, or of a call that panics, which saves nothing. Those about secrets cover only the calls that src/secrecy.stet lists. That the lists and results have each topic's right words, notes and tick is only tested.
+- **Checked by the compiler.** Outside src/state.stet and its rules, a ballot is only looked up for its owner or by closing the voting, and only src/closing.stet, which has that one route, may close it. So a route in any other file that reads someone else's ballot, adds up sealed votes or closes the voting on a copy of the data doesn't compile. That doesn't stop a new route from working out who has voted, by removing a ballot from such a copy and comparing the turnout. No change may skip its proof.
 - **Checked at run time.** That a board has room is checked on every post, and that a group is in order and has 2 to 20 topics whenever one is made. That a team keeps a facilitator is checked on every call to leave it, remove someone or change their role. Rows that an earlier release saved are checked at the start, for the order of meetings, the numbers of topics, and each ballot's owner and meeting, but not for what's in a ballot.
-- **Nothing about the page is proved.** The tests read its figures back, compare whole seasons of meetings with a plain model, check that a shared board is the same whoever posted its unsigned topics, and try races, stale screens, lost replies and crashes.
+- **Nothing about the page is proved,** and that includes the switch for screen sharing. The tests read its figures back, compare whole seasons of meetings with a plain model, check that a shared board is the same whoever posted its unsigned topics, and try races, stale screens, lost replies and crashes.
 
 Votes and unsigned topics are hidden from the screens, and not from whoever runs the server, whose files and log record who made each change. The totals of a very small vote can give a ballot away too, as NOTES.md explains.
 
