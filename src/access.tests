@@ -1,4 +1,4 @@
-import calls { Edit, Seen }
+import calls { Edit, ExportCall, Seen }
 import server/access_test { Customer }
 import server/scenarios { TestClient, anonymous }
 import server/two_worlds
@@ -9,10 +9,12 @@ import ./helpers { Crew }
 import ./main { play }
 import ./model/action_item { Commitment }
 import ./model/meeting { Plan }
+import ./model/team { TeamRole }
 import ./model/topic { Wording }
 import ./people { invited }
+import ./results
 import ./teams
-import ./teammates
+import ./teammates { Teammate }
 
 // This fails if a user can see or change what's another's, or use what's only for staff. It finds
 // each export by itself. What the app is meant to share is listed here.
@@ -57,7 +59,7 @@ const only_for_facilitators = """
   """
 
 // This is called for each of two users, on one server. If the test can't make an export work, it
-// prints a line to add here, and a release waits for that.
+// prints a line to add here, and test/every_route.mjs fails until that's done.
 fn set_up_users(name: Str) -> Customer {
   (user, signed_out, admin) = (joined(name), joined("old-{name}"), signed_in("admin"))
   expect signed_out.post("/_calls/sign_out", "").status() == 204
@@ -65,19 +67,27 @@ fn set_up_users(name: Str) -> Customer {
     (invited("clerk-{name}", :staff), invited("left-{name}", :staff))
   (teammate, removed) = (joined("mate-{name}"), joined("gone-{name}"))
 
-  team_id = user.send(Server.teams.start("Team {name}"))
-  crew = alone_in(team_id, user)
-  crew.let_in(teammate, "mate-{name}")
-  crew.let_in(removed, "gone-{name}")
-  crew.let_in(leaver, "left-{name}")
-  user.send(crew.giving_role("gone-{name}", :facilitator))
-  use_the_board(crew, name)
-  use_the_actions(crew, name)
-
-  // A second team is left with its meeting under way.
+  // One team is left with its meeting under way, and the other with its voting open.
   busy = alone_in(user.send(Server.teams.start("Busy team {name}")), user)
+  crew = alone_in(user.send(Server.teams.start("Team {name}")), user)
+  for person in [copy teammate, copy removed, copy leaver, joined("spare-{name}")] {
+    person.send(Server.teammates.ask_to_join(crew.id))
+  }
+
+  // A request that works only once is tried by others only if the set-up has finished with them.
+  // So this is the last time that it lists them, and the facilitator plays every part.
+  [own, mate, gone, left, spare] = user.send(Server.teammates.list(crew.id)) else panic("not five")
+  for person in [copy mate, copy left, copy spare] {
+    user.send(Server.teammates.set_role(crew.id, Seen.of(person), :member))
+  }
+
+  user.send(Server.teammates.set_role(crew.id, Seen.of(gone), :facilitator))
+  user.send(removing(crew, spare, :member))
+  use_the_board(crew, name)
+  use_the_actions(crew, name, own)
   busy.post(["Outage of {name}"])
   user.send(busy.closing())
+  _ = user.send(Server.results.current(busy.id))
 
   Customer {
     people: [copy user, copy teammate],
@@ -90,14 +100,17 @@ fn set_up_users(name: Str) -> Customer {
     ],
     leavers: [
       (leaver, admin.new_call(Server.people.set_disabled(leaver_id, true))),
-      (removed, user.new_call(Server.teammates.remove(team_id, crew.teammate("gone-{name}")))),
+      (removed, user.new_call(removing(crew, gone, :facilitator))),
     ],
   }
 }
 
-// A request that works only once is tried by others only if the set-up has finished with them. So
-// the facilitator plays every part.
 fn alone_in(id: Str, user: TestClient) -> Crew { Crew { id, ann: user, bo: user, cy: user } }
+
+// `role` is the one that they've been given since they were listed.
+fn removing(crew: Crew, person: Teammate, role: TeamRole) -> ExportCall<()> {
+  Server.teammates.remove(crew.id, Seen.of(Teammate { ..person, role }))
+}
 
 fn use_the_board(crew: Crew, name: Str) {
   crew.post(["Tests of {name}", "Builds of {name}", "Lunch of {name}"])
@@ -119,8 +132,8 @@ fn use_the_board(crew: Crew, name: Str) {
   crew.split(4)
 }
 
-fn use_the_actions(crew: Crew, name: Str) {
-  chore = Commitment { text: "Chore of {name}", owner_id: crew.teammate(name).value.id }
+fn use_the_actions(crew: Crew, name: Str, owner: Teammate) {
+  chore = Commitment { text: "Chore of {name}", owner_id: owner.id }
   for _ in 0..2 { crew.bo.send(Server.action_items.add(crew.id, chore)) }
   ids = crew.bo.send(Server.action_items.list(crew.id)).map(item => copy item.id)
   change = Edit.of(chore, Commitment { ..chore, text: "Errand of {name}" })

@@ -1,6 +1,6 @@
 import tasks
 import test_tabs { css }
-import server/scenarios { TestClient, becomes_true, wait }
+import server/scenarios { TestClient, anonymous, becomes_true, wait }
 import ./account { joined, signed_in }
 import ./helpers { Crew, only_facilitators, only_members, refusal }
 import ./main { play }
@@ -53,6 +53,32 @@ test "only a facilitator removes people, and not from a screen that's out of dat
     expect crew.ann.send(removing_cy) fails e and e.code == "changed_elsewhere"
     crew.ann.send(Server.teammates.remove(crew.id, crew.teammate("cy")))
     expect refusal(crew.cy, Server.teammates.list(crew.id)) == only_members
+  })
+}
+
+test "nobody but one of the team's facilitators can remove anyone from it, in any role" {
+  play(() => {
+    (crew, applicant, outsider) = (Crew(), joined("di"), joined("ed"))
+    (demoted, removed) = (joined("flo"), joined("gus"))
+    applicant.send(Server.teammates.ask_to_join(crew.id))
+    _ = outsider.send(Server.teams.start("Another"))
+    crew.let_in(demoted, "flo")
+    crew.let_in(removed, "gus")
+    for name in ["cy", "flo", "gus"] { crew.ann.send(crew.giving_role(name, :facilitator)) }
+    crew.ann.send(crew.giving_role("flo", :member))
+    crew.ann.send(Server.teammates.remove(crew.id, crew.teammate("gus")))
+
+    (before, target) = (roll_call(crew, crew.ann), each("ann", "bo", "di"))
+    removal = Server.teammates.remove(crew.id, Crew { ..crew, ann: crew.cy }.teammate(target))
+    for member in [copy crew.bo, demoted] { expect refusal(member, removal) == only_facilitators }
+    for other in [applicant, outsider, removed, signed_in("admin")] {
+      expect refusal(other, removal) == only_members
+    }
+
+    expect anonymous().send(removal) fails e and e.kind is :signed_out
+    expect roll_call(crew, crew.cy) == before
+    crew.cy.send(removal)
+    expect roll_call(crew, crew.cy) == before.filter(it => not it.starts_with("{target}:"))
   })
 }
 
