@@ -21,8 +21,8 @@ fn team_link(crew: Crew) -> Text { css(".team-card[href='/teams/{crew.id}']") }
 
 // Follows links, so that the page isn't loaded afresh.
 fn go_to_board(tab: BrowserTab, crew: Crew) {
-  if tab.address().starts_with("/teams/{crew.id}/") { return tab.click("Board") }
-  if tab.address() != "/" { tab.click("Carryover") }
+  if tab.is_visible("Board") { return tab.click("Board") }
+  tab.click(css("a[href='/']:is(.brand, .button)"))
   tab.click(team_link(crew))
 }
 
@@ -49,4 +49,72 @@ test "case 2: a tab that was opened with the switch on keeps it, wherever it was
 
     expect crew.board(crew.bo).is_visible("3 of yours")
   })
+}
+
+type Place = board | actions | history | members | teams | account | invitation | nowhere
+
+fn Place.address(self, crew: Crew) -> Text {
+  match self {
+    :board => "/teams/{crew.id}"
+    :actions | :history | :members => "/teams/{crew.id}/{@name}"
+    :teams => "/"
+    :account => "/account"
+    :invitation => "/join/{crew.id}"
+    :nowhere => "/no-such-screen"
+  }
+}
+
+type Move = flip_switch | reload | follow_links | visit(Place) | open_another_tab(Place)
+type Moves = List<(u8, Move)> where it.size <= 8
+
+test "a tab starts with the latest choice about hiding votes, and only its own switch changes that" (
+  first_place: Place,
+  starts_hidden: Bool,
+  moves: Moves,
+) with test_tabs {
+  set_time_limit(3m)
+  play(() => {
+    crew = with_unsigned_topic()
+    crew.bo.send(crew.voting(1, 2))
+    var tabs: List<BrowserTab> = [crew.board(crew.bo)], hides: List<Bool> = [false], latest = false
+
+    // The latest choice always changes after the second tab has been opened.
+    var opening: List<(u8, Move)> = [(0, :open_another_tab(first_place)), (0, :flip_switch)]
+    if starts_hidden { opening.insert(0, (0, :flip_switch)) }
+    for (choice, move) in opening + moves {
+      index = Int(choice) % tabs.size
+      match move {
+        :flip_switch => {
+          if not tabs[index].is_visible(sharing_switch) { go_to_board(tabs[index], crew) }
+          tabs[index].click(sharing_switch)
+          latest = not hides[index]
+          hides[index] = latest
+        }
+        :reload => tabs[index].reload()
+        :follow_links => {
+          go_to_board(tabs[index], crew)
+          for link in ["Members", "Board"] { tabs[index].click(link) }
+        }
+        :visit(place) => tabs[index].visit(place.address(crew))
+        :open_another_tab(place) => {
+          tabs.push(crew.bo.open_tab(place.address(crew)))
+          hides.push(latest)
+        }
+      }
+
+      for i, tab in tabs {
+        if tab.address() == Place.board.address(crew) { expect_hidden(tab, hides[i]) }
+      }
+    }
+
+    for i, tab in tabs {
+      go_to_board(tab, crew)
+      expect_hidden(tab, hides[i])
+    }
+  })
+}
+
+fn expect_hidden(tab: BrowserTab, is_hidden: Bool) {
+  expect tab.is_checked(sharing_switch) == is_hidden
+  for secret in ["2 of yours", "Change {unsigned}"] { expect tab.is_visible(secret) != is_hidden }
 }

@@ -194,40 +194,6 @@ test "votes that are hidden for screen sharing stay hidden after a reload" with 
   })
 }
 
-type Move = flip_switch | reload | follow_links | visit_address | open_another_tab
-type Moves = List<(u8, Move)> where it.size <= 8
-
-test "a tab starts with the latest choice about hiding votes, and only its own switch changes that" (
-  moves: Moves,
-) with test_tabs {
-  set_time_limit(3m)
-  play(() => {
-    crew = Crew()
-    crew.post(["A"])
-    crew.bo.send(crew.voting(1, 2))
-    var tabs: List<BrowserTab> = [crew.board(crew.bo)], hides: List<Bool> = [false], latest = false
-    for (choice, move) in moves {
-      index = Int(choice) % tabs.size
-      match move {
-        :flip_switch => {
-          tabs[index].click(sharing_switch)
-          latest = not hides[index]
-          hides[index] = latest
-        }
-        :reload => tabs[index].reload()
-        :follow_links => for link in ["Members", "Board"] { tabs[index].click(link) }
-        :visit_address => tabs[index].visit("/teams/{crew.id}")
-        :open_another_tab => {
-          tabs.push(crew.board(crew.bo))
-          hides.push(latest)
-        }
-      }
-
-      expect tabs.map(tab => not tab.is_visible("2 of yours")) == hides
-    }
-  })
-}
-
 test "the board shows what each topic has carried, and how long it has waited" with test_tabs {
   play(() => {
     crew = Crew()
