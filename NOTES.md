@@ -28,7 +28,8 @@
 ### Topics
 - A topic's wait starts when it's posted, and nothing restarts it.
 - Its author never changes, and a name that's left off is never shown, even to a facilitator.
-- No reply, refusal or mark tells who posted someone else's unsigned topic. With the switch for screen sharing on, no screen tells which are yours.
+- No reply, refusal or mark tells who posted someone else's unsigned topic.
+- With its switch for screen sharing on, a tab never shows your votes or which unsigned topics are yours, whatever you did in other tabs or before you turned it on.
 - So in "Posted by", an unsigned topic adds no name to the menu, and isn't counted or found under one. It's under its author's own "Me", unless their switch for screen sharing is on.
 - Filtering the board changes no vote, topic or group, and nobody else's board.
 - Once a topic's title, details or kind has changed, it shows "Edited" wherever its details would show. If it's signed, and anyone but its author has ever changed it, that's "Edited by" and the latest such person. An unsigned topic never names its editor.
@@ -59,7 +60,7 @@
 - A new team's plan has room for 3 topics, and 5 votes each. A facilitator can choose up to 50 topics and 20 votes, and the next meeting starts with the same numbers.
 - While the turnout is above zero, the allowance can't be lowered, even to undo a raise. Refusing only a cut that someone has exceeded would tell how many votes they've placed.
 - You can put all your votes on one topic, even your own. Votes that you don't spend are lost.
-- The switch for screen sharing is on the board, during the voting and the meeting. It hides your votes, takes the controls off your unsigned topics unless you're a facilitator, leaves them out of "Me", and clears any notices. A new tab starts with your latest choice, and only its own switch changes that, until you sign out.
+- The switch for screen sharing is on the board, during the voting and the meeting. It hides your votes, takes the controls off your unsigned topics unless you're a facilitator, leaves them out of "Me", and clears any notices. A tab takes your latest choice when it's opened, at whatever address. After that only its own switch changes it, until you sign out.
 - Posting an unsigned topic shows no confirmation, and an unsaved edit to one doesn't survive a reload. The switch doesn't hide a new topic's draft, as you type it or when it's recovered from a closed tab, so that form has a warning.
 - Everyone sees a held topic, marked "Opens for votes shortly". It stays held if the turnout goes back to zero, and the count treats it like any topic with no votes.
 - The voting board has "New this time", oldest first, above "Carried over", which has the most carried votes first.

@@ -24,8 +24,7 @@ view BoardScreen(team_id: Text) at "/teams/{team_id}" in TeamLayout {
   live my_votes = await Server.votes.mine(team_id)
   live turnout = await Server.votes.turnout(team_id)
   live outcome = await Server.results.current(team_id)
-  live sharing = screen_sharing.choice()
-  live shown_topics = if @sharing.is_on {
+  live shown_topics = if screen_sharing.is_on {
     @waiting_topics.map(topic => screen_sharing.disguised(topic, @team.is_facilitator))
   } else {
     @waiting_topics
@@ -40,7 +39,6 @@ view BoardScreen(team_id: Text) at "/teams/{team_id}" in TeamLayout {
       team_id={team_id}
       outcome={outcome}
       waiting={@shown_topics}
-      sharing={@sharing}
       is_facilitator={@team.is_facilitator}
       on.post={@is_posting = true}
     />
@@ -61,7 +59,6 @@ view BoardScreen(team_id: Text) at "/teams/{team_id}" in TeamLayout {
       team_id={team_id}
       meeting={@meeting}
       waiting={@shown_topics}
-      sharing={@sharing}
       saved_picks={@my_votes.picks}
       turnout={@turnout}
       is_facilitator={@team.is_facilitator}
@@ -70,7 +67,7 @@ view BoardScreen(team_id: Text) at "/teams/{team_id}" in TeamLayout {
 
   // This is outside both boards, so that it stays open if the voting closes while someone types.
   if @is_posting {
-    <NewTopicDialog team_id={team_id} is_sharing={@sharing.is_on} on.close={@is_posting = false}/>
+    <NewTopicDialog team_id={team_id} on.close={@is_posting = false}/>
   }
 }
 

@@ -18,7 +18,6 @@ pub view MeetingBoard(
   team_id: Text,
   outcome: Results,
   waiting: List<TopicCard>,
-  sharing: screen_sharing.choice,
   is_facilitator: Bool,
   on.post,
 ) {
@@ -50,7 +49,7 @@ pub view MeetingBoard(
     </div>
     <aside class="stack">
       <Figures outcome={outcome}/>
-      <div class="card"><SharingSwitch sharing={sharing}/></div>
+      <div class="card"><SharingSwitch/></div>
       <OpenActions team_id={team_id}/>
     </aside>
   </div>

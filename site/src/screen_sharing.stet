@@ -7,32 +7,30 @@ import ../../src/topics { TopicCard }
 
 const storage_key = "hides my votes"
 
-pub helper choice() {
-  pub var is_on =
-    (Storage.get(:session, storage_key) else Storage.get(:local, storage_key)) == "true"
+// This belongs to the page and not to a screen, so it's settled at whatever address the tab opens.
+pub var is_on = (Storage.get(:session, storage_key) else Storage.get(:local, storage_key)) == "true"
 
-  task keep_for_this_tab { save(:session) }
+task keep_for_this_tab { save(:session) }
 
-  pub fn set(is_on: Bool) {
-    @is_on = is_on
-    save(:session)
-    save(:local)
+fn set(turns_on: Bool) {
+  @is_on = turns_on
+  save(:session)
+  save(:local)
 
-    // A notice can quote what was typed in a topic, or be about an attempt to withdraw one.
-    if is_on {
-      for notice in notices.all.filter(it => it.choices.any(offer => offer.choice is :dismiss)) {
-        notice.choose(:dismiss)
-      }
+  // A notice can quote what was typed in a topic, or be about an attempt to withdraw one.
+  if turns_on {
+    for notice in notices.all.filter(it => it.choices.any(offer => offer.choice is :dismiss)) {
+      notice.choose(:dismiss)
     }
   }
-
-  // If the browser won't store it, the choice lasts only while the board is on the screen.
-  fn save(area: StorageArea) { _ = Storage.set(area, storage_key, "{@is_on}") }
 }
 
-pub view SharingSwitch(sharing: choice) {
+// If the browser won't store it, the choice lasts only until the page is reloaded.
+fn save(area: StorageArea) { _ = Storage.set(area, storage_key, "{@is_on}") }
+
+pub view SharingSwitch() {
   <label>
-    <input type="checkbox" role="switch" checked={sharing.is_on} on.change={sharing.set(checked)}/>
+    <input type="checkbox" role="switch" checked={@is_on} on.change={set(checked)}/>
     "Hide my votes and which unsigned topics are mine, for screen sharing"
   </label>
 }

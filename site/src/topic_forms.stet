@@ -8,9 +8,10 @@ import widgets/toasts
 import ../../src/model/topic { Kind, Wording }
 import ../../src/topics { TopicCard }
 import ./layout { Field, FormButtons }
+import ./screen_sharing
 import ./topic_parts { kind_label }
 
-pub view NewTopicDialog(team_id: Text, is_sharing: Bool, on.close) {
+pub view NewTopicDialog(team_id: Text, on.close) {
   var draft = Draft<Wording>.blank()
   var hides_author = false
 
@@ -34,7 +35,7 @@ pub view NewTopicDialog(team_id: Text, is_sharing: Bool, on.close) {
         <input type="checkbox" name="hides_author" checked={edit @hides_author}/>
         "Leave my name off"
       </label>
-      if is_sharing {
+      if screen_sharing.is_on {
         <p class="muted">"Anyone who is watching your screen will see what you type."</p>
       }
       <FormButtons submit="Post" on.cancel={on.close()}/>

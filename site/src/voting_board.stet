@@ -19,7 +19,6 @@ pub view VotingBoard(
   team_id: Text,
   meeting: CurrentMeeting,
   waiting: List<TopicCard>,
-  sharing: screen_sharing.choice,
   saved_picks: List<Int>,
   turnout: Turnout,
   is_facilitator: Bool,
@@ -34,7 +33,7 @@ pub view VotingBoard(
   }
 
   fn my_group_votes(card: Card) -> Int {
-    if sharing.is_on or card.merged.is_empty() { return 0 }
+    if screen_sharing.is_on or card.merged.is_empty() { return 0 }
     card.topics().sum(topic => my_votes(topic.number))
   }
 
@@ -97,7 +96,7 @@ pub view VotingBoard(
                   topic={topic}
                   mine={my_votes(topic.number)}
                   left={@left}
-                  is_hidden={sharing.is_on}
+                  is_hidden={screen_sharing.is_on}
                 />
               }
             </VotingCard>
@@ -106,14 +105,14 @@ pub view VotingBoard(
       }
     </div>
     <aside class="stack">
-      <Allowance allowance={meeting.plan.allowance} left={@left} is_hidden={sharing.is_on}/>
+      <Allowance allowance={meeting.plan.allowance} left={@left} is_hidden={screen_sharing.is_on}/>
       <div class="card stack turnout">
         <h2>"{turnout.voters} of {turnout.members} voted so far"</h2>
         <progress aria-label="Turnout" max={turnout.members} value={turnout.voters}></progress>
         <p class="muted">
           "New votes are sealed until the voting closes. Then they're added to what each topic has carried, and the highest totals make the agenda. The older topic wins a tie."
         </p>
-        <SharingSwitch sharing={sharing}/>
+        <SharingSwitch/>
       </div>
     </aside>
   </div>
