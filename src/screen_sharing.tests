@@ -1,7 +1,8 @@
 // The switch for screen sharing, across tabs and screens. The tests that are named for a case come
 // from the ticket about its leaks.
+import sim { always }
 import test_tabs { BrowserTab, css }
-import server/scenarios
+import server/scenarios { wait }
 import ./helpers { Crew, offers, sharing_switch }
 import ./main { play }
 import ./model/topic { Wording }
@@ -117,4 +118,71 @@ test "a tab starts with the latest choice about hiding votes, and only its own s
 fn expect_hidden(tab: BrowserTab, is_hidden: Bool) {
   expect tab.is_checked(sharing_switch) == is_hidden
   for secret in ["2 of yours", "Change {unsigned}"] { expect tab.is_visible(secret) != is_hidden }
+}
+
+// ## Notices that quote what was typed
+
+fn shows(tab: BrowserTab, words: Str) -> Bool { tab.has_text(css("body"), words) }
+
+// Fails if the tab has the words outside a field, at any moment of the steps or soon after.
+fn never_shows(tab: BrowserTab, words: Str, steps: fn()) {
+  always(
+    () => not shows(tab, words),
+    () => {
+      steps()
+      wait(2s)
+    },
+  )
+}
+
+test "case 3: an edit to an unsigned topic that was left by Back isn't quoted" with test_tabs {
+  play(() => {
+    crew = with_unsigned_topic()
+    (other, bo) = (crew.another_team(), crew.bo.open_tab("/"))
+    for button in [team_link(crew), "Change {unsigned}", "Edit"] { bo.click(button) }
+    bo.type(each("Topic", "Details (optional)"), "{unsigned} at me")
+    never_shows(bo, " at me", () => {
+      bo.back()
+      for target in [team_link(other), sharing_switch, "Carryover", team_link(crew)] {
+        bo.click(target)
+      }
+    })
+
+    expect bo.is_visible(unsigned) and crew.wording(1) == Wording { title: unsigned }
+  })
+}
+
+test "case 4: a new topic that was left in a closed tab isn't quoted" with test_tabs {
+  play(() => {
+    crew = Crew()
+    (first, early) = (crew.board(crew.bo), crew.board(crew.bo))
+    first.click(sharing_switch)
+    second = if each(true, false) { crew.board(crew.bo) } else { early }
+    second.click("Post a topic")
+    second.type("Topic", unsigned)
+    if each(true, false) { second.click("Leave my name off") }
+    expect second.value("Topic") == unsigned
+    expect second.is_visible("Anyone who is watching your screen will see what you type.")
+      == second.is_checked(sharing_switch)
+    second.close()
+
+    shared = if each(true, false) { first } else { crew.bo.open_tab("/teams/{crew.id}/actions") }
+    never_shows(shared, unsigned, () => {
+      for link in ["History", "Board"] { shared.click(link) }
+      shared.reload()
+    })
+
+    expect shared.is_checked(sharing_switch)
+  })
+}
+
+test "case 5: with the switch off, a new topic is quoted after a reload" with test_tabs {
+  play(() => {
+    crew = Crew()
+    bo = crew.board(crew.bo)
+    bo.click("Post a topic")
+    bo.type("Topic", "Flaky CI")
+    bo.reload()
+    expect shows(bo, "You had typed: “Flaky CI”")
+  })
 }
