@@ -6,6 +6,7 @@ import server/scenarios { wait }
 import ./helpers { Crew, offers, sharing_switch }
 import ./main { play }
 import ./model/topic { Wording }
+import ./teammates
 import ./topics
 
 with scenarios
@@ -117,7 +118,7 @@ test "a tab starts with the latest choice about hiding votes, and only its own s
 
 fn expect_hidden(tab: BrowserTab, is_hidden: Bool) {
   expect tab.is_checked(sharing_switch) == is_hidden
-  for secret in ["2 of yours", "Change {unsigned}"] { expect tab.is_visible(secret) != is_hidden }
+  for sign in ["2 of yours", "Change {unsigned}"] { expect tab.is_visible(sign) != is_hidden }
 }
 
 // ## Notices that quote what was typed
@@ -185,4 +186,119 @@ test "case 5: with the switch off, a new topic is quoted after a reload" with te
     bo.reload()
     expect shows(bo, "You had typed: “Flaky CI”")
   })
+}
+
+const secret = "what I really think"
+
+data Typing { is_edit: Bool, is_details: Bool }
+
+// What can take a form away with its text unsaved.
+type Upset = back | back_and_forward | reload | failed_save | retro_moves_on | removal
+
+type Step = types(Typing, Upset) | types_in_closed_tab(Typing) | flip_switch | reopen_board
+type Steps = List<Step> where it.size <= 5
+
+test "with the switch on, nothing typed for a new or unsigned topic shows outside its form" (
+  is_facilitator: Bool,
+  steps: Steps,
+) with test_tabs {
+  set_time_limit(3m)
+  watch_for_secret(is_facilitator, [Step.flip_switch] + steps + [Step.reopen_board])
+}
+
+test "that holds for each way of losing a form, before or after the switch is turned on"
+    with test_tabs {
+  set_time_limit(3m)
+  typing = Step.types(Typing { is_edit: each(false, true), is_details: true }, each(Upset.all))
+  steps = if each(true, false) { [Step.flip_switch, typing] } else { [typing, Step.flip_switch] }
+  watch_for_secret(true, steps + [Step.reopen_board])
+}
+
+fn watch_for_secret(is_facilitator: Bool, steps: [Step]) {
+  play(() => {
+    crew = with_unsigned_topic()
+    other = crew.another_team()
+    if is_facilitator { crew.ann.send(crew.giving_role("bo", :facilitator)) }
+    bo = crew.bo.open_tab("/")
+    var is_on = false
+    for step in steps {
+      if step is :flip_switch {
+        open_board(bo, other)
+        bo.click(sharing_switch)
+        is_on = not is_on
+      }
+
+      if is_on {
+        never_shows(bo, secret, () => take_step(crew, bo, step))
+      } else {
+        take_step(crew, bo, step)
+      }
+    }
+  })
+}
+
+fn take_step(crew: Crew, bo: BrowserTab, step: Step) {
+  match step {
+    :types(typing, upset) => {
+      open_board(bo, crew)
+      type_secret(bo, typing)
+      lose_form(crew, bo, upset)
+    }
+    :types_in_closed_tab(typing) => {
+      tab = crew.board(crew.bo)
+      if tab.is_checked(sharing_switch) { tab.click(sharing_switch) }
+      type_secret(tab, typing)
+      tab.close()
+    }
+    :reopen_board => open_board(bo, crew)
+    :flip_switch => {}
+  }
+}
+
+// Goes by "Your teams", so that Back leads there.
+fn open_board(tab: BrowserTab, crew: Crew) {
+  if tab.is_visible("Cancel") { tab.click("Cancel") }
+  tab.click(css("a[href='/']:is(.brand, .button)"))
+  tab.click(team_link(crew))
+}
+
+// Types a new topic if the board doesn't offer the editor.
+fn type_secret(tab: BrowserTab, typing: Typing) {
+  if typing.is_edit and tab.is_visible("Change {unsigned}") {
+    for button in ["Change {unsigned}", "Edit"] { tab.click(button) }
+  } else {
+    tab.click(if tab.is_visible("Post a topic") { "Post a topic" } else { "Post for next time" })
+    tab.type("Topic", "A title")
+  }
+
+  tab.type(if typing.is_details { "Details (optional)" } else { "Topic" }, secret)
+}
+
+fn lose_form(crew: Crew, tab: BrowserTab, upset: Upset) {
+  match upset {
+    :back => tab.back()
+    :back_and_forward => {
+      tab.back()
+      tab.forward()
+    }
+    :reload => tab.reload()
+    :failed_save => {
+      tab.set_network(:offline)
+      tab.click(css("dialog button.primary"))
+      tab.back()
+      wait(1m)
+      tab.set_network(:ok)
+    }
+    :retro_moves_on => {
+      is_voting = crew.meeting().stage is :voting
+      crew.ann.send(if is_voting { crew.closing() } else { crew.finishing([]) })
+    }
+    :removal => {
+      crew.ann.send(Server.teammates.remove(crew.id, crew.teammate("bo")))
+      wait(2s)
+      crew.let_in(crew.bo, "bo")
+    }
+  }
+
+  wait(10s)
 }
