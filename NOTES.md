@@ -30,6 +30,7 @@
 - Its author never changes, and a name that's left off is never shown, even to a facilitator.
 - No reply, refusal or mark tells who posted someone else's unsigned topic.
 - With its switch for screen sharing on, a tab never shows your votes or which unsigned topics are yours, whatever you did in other tabs or before you turned it on.
+- So while it's on, none of that tab's notices quotes what was typed for a new topic, signed or not, or in an unsigned topic's editor, even for a moment.
 - So in "Posted by", an unsigned topic adds no name to the menu, and isn't counted or found under one. It's under its author's own "Me", unless their switch for screen sharing is on.
 - Filtering the board changes no vote, topic or group, and nobody else's board.
 - Once a topic's title, details or kind has changed, it shows "Edited" wherever its details would show. If it's signed, and anyone but its author has ever changed it, that's "Edited by" and the latest such person. An unsigned topic never names its editor.
@@ -61,7 +62,8 @@
 - While the turnout is above zero, the allowance can't be lowered, even to undo a raise. Refusing only a cut that someone has exceeded would tell how many votes they've placed.
 - You can put all your votes on one topic, even your own. Votes that you don't spend are lost.
 - The switch for screen sharing is on the board, during the voting and the meeting. It hides your votes, takes the controls off your unsigned topics unless you're a facilitator, leaves them out of "Me", and clears any notices. A tab takes your latest choice when it's opened, at whatever address. After that only its own switch changes it, until you sign out.
-- Posting an unsigned topic shows no confirmation, and an unsaved edit to one doesn't survive a reload. The switch doesn't hide a new topic's draft, as you type it or when it's recovered from a closed tab, so that form has a warning.
+- Posting an unsigned topic shows no confirmation, and an unsaved edit to one doesn't survive a reload. The switch doesn't hide what you type in an open form, so the one for a new topic has a warning.
+- With the switch on, a notice that would quote a new or unsigned topic is dropped without a word, and all its text is lost, even notes that it would have quoted too. What was typed in any other form is still quoted, if it's the latest typing in that field.
 - Everyone sees a held topic, marked "Opens for votes shortly". It stays held if the turnout goes back to zero, and the count treats it like any topic with no votes.
 - The voting board has "New this time", oldest first, above "Carried over", which has the most carried votes first.
 - A group is one card, with its lead's title, wait and section, and the whole group's carried votes and your votes on it. Its other topics are rows inside it, oldest first. Each topic, the lead too, shows its own votes and has its own vote buttons.

@@ -302,3 +302,100 @@ fn lose_form(crew: Crew, tab: BrowserTab, upset: Upset) {
 
   wait(10s)
 }
+
+fn quotes(tab: BrowserTab) -> List<Text> {
+  tab.screen().lines().filter_map(line => {
+    Text(try (try line.cut_text("You had typed: “").1).strip_suffix("” [Dismiss]"))
+  })
+}
+
+test "with the switch on, what was typed in any other form is still quoted" with test_tabs {
+  play(() => {
+    crew = Crew()
+    crew.post(["A"])
+    (buttons, fields): (List<Str>, List<Str>) = each(
+      (["Change A", "Edit"], ["Topic", "Details (optional)"]),
+      (["Plan"], ["Topics that will fit"]),
+      (["Actions", "Add an action"], ["Action"]),
+      (["Members", "Rename"], ["Team name"]),
+      (["Close the voting", "Build the agenda", "Add notes: A"], ["Notes"]),
+    )
+
+    var ann = crew.board(crew.ann)
+    ann.click(sharing_switch)
+    for button in buttons { ann.click(button) }
+    for i, field in fields { ann.type(field, "4{i}") }
+    if each(true, false) {
+      ann.reload()
+    } else {
+      address = ann.address()
+      ann.close()
+      ann = crew.ann.open_tab(address)
+    }
+
+    expect quotes(ann) == [if fields.size == 1 { "40" } else { "40 41" }]
+  })
+}
+
+// Bo has the switch on during a meeting, and has typed two lines of notes.
+fn taking_notes(crew: Crew) -> BrowserTab {
+  crew.post(["A"])
+  crew.ann.send(crew.closing())
+  bo = crew.bo.open_tab("/")
+  for button in [team_link(crew)[..], sharing_switch, "Add notes: A"] { bo.click(button) }
+  bo.type("Notes", " We agreed\n\nto talk ")
+  bo
+}
+
+test "quoted notes stay while they're typed in again, and no topic joins them" with test_tabs {
+  play(() => {
+    crew = Crew()
+    bo = taking_notes(crew)
+    bo.reload()
+    bo.click("Add notes: A")
+    bo.type("Notes", "We")
+    wait(2s)
+    expect quotes(bo) == ["We agreed to talk"]
+    type_secret(bo, Typing { is_edit: false, is_details: true })
+    never_shows(bo, secret, () => lose_form(crew, bo, each(Upset.all)))
+  })
+}
+
+test "a new topic isn't quoted along with notes, even if it only repeats them" with test_tabs {
+  play(() => {
+    crew = Crew()
+    bo = taking_notes(crew)
+    if each(false, true) { bo.click("Cancel") }
+    bo.click("Post for next time")
+    title = each("Pay", "We agreed")
+    bo.type("Topic", title)
+    never_shows(bo, title, () => bo.reload())
+  })
+}
+
+test "a topic whose save fails late isn't quoted over a dialog that has been opened since"
+    with test_tabs {
+  play(() => {
+    crew = with_unsigned_topic()
+    crew.post(["A"])
+    ann = crew.board(crew.ann)
+    is_on = each(true, false)
+    if is_on { ann.click(sharing_switch) }
+    type_secret(ann, Typing { is_edit: true, is_details: true })
+    ann.set_network(:lost_request(100))
+    ann.click("Save")
+    wait(32s)
+    ann.click("Cancel")
+    buttons: List<Str> = each(
+      ["Plan"],
+      ["Post a topic"],
+      ["Close the voting"],
+      ["Change A", "Edit"],
+      ["Change A", "Merge with…"],
+    )
+
+    for button in buttons { ann.click(button) }
+    if is_on { never_shows(ann, secret, () => wait(1m)) } else { wait(1m) }
+    expect shows(ann, secret) != is_on and shows(ann, "This may or may not have been saved.")
+  })
+}

@@ -5,7 +5,7 @@ import widgets/dialog
 import ../../src/action_items { ListedAction }
 import ../../src/model/action_item { Commitment }
 import ../../src/teammates
-import ./layout { Field, FormButtons }
+import ./layout { FormButtons, QuotableField }
 
 pub view AddActionButton(team_id: Text, ...button) {
   var is_open = false
@@ -57,7 +57,13 @@ pub view ActionEditor(team_id: Text, item: ListedAction, on.close) {
 view CommitmentFields(team_id: Text, edit commitment: Draft<Commitment>) {
   live everyone = Server.teammates.list(team_id)
 
-  <Field label="Action" value={edit @commitment.text} required autofocus autocomplete="off"/>
+  <QuotableField
+    label="Action"
+    value={edit @commitment.text}
+    required
+    autofocus
+    autocomplete="off"
+  />
   <label>
     "Owner"
     <select value={edit @commitment.owner_id}>

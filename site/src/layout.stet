@@ -5,6 +5,7 @@ import widgets/dialog
 import widgets/toasts
 import widgets/tooltips
 import ../../src/account
+import ./quoting { QuoteFilter }
 import ./sign_in { SignInAgain }
 
 // Goes around every screen, including the sign-in form.
@@ -14,6 +15,7 @@ pub view Layout(children: view()) {
 
   // An invisible screen keeps its typing and its scroll position.
   <div class.signed-out={Server.session_ended}>children()</div>
+  <QuoteFilter/>
   <dialog.ConfirmDialog/>
   <toasts.ToastList/>
   <tooltips.Tooltips/>
@@ -52,6 +54,11 @@ pub view Frame(user_name: Str, navigation: view(), children: view()) {
 // An input and its label. If what's typed is refused, Stet puts the reason after the label, inside
 // the div.
 pub view Field(label: Str, ...input) {<div><label>{label} <input .../></label></div>}
+
+// A field whose unsaved text may be quoted on a shared screen.
+pub view QuotableField(label: Str, ...input) {
+  <Field label={label} on.input={quoting.allow(label, value)} .../>
+}
 
 pub view FormButtons(submit: Str, on.cancel) {
   <footer>

@@ -3,6 +3,7 @@ import editing { Draft }
 import icons { Icon }
 import ../../src/discussion
 import ../../src/topics { TopicCard }
+import ./quoting
 
 pub view Notes(team_id: Text, topic: TopicCard) {
   var is_editing = false
@@ -37,7 +38,17 @@ view NotesEditor(team_id: Text, topic: TopicCard, on.close) {
       await on.close()
     }
   >
-    <div><label>"Notes" <textarea rows="3" value={edit @draft} autofocus></textarea></label></div>
+    <div>
+      <label>
+        "Notes"
+        <textarea
+          rows="3"
+          value={edit @draft}
+          on.input={quoting.allow("Notes {topic.number}", value)}
+          autofocus
+        ></textarea>
+      </label>
+    </div>
     <div class="row">
       <button class="primary small">"Save notes"</button>
       <button type="button" class="small" on.click={on.close()}>"Cancel"</button>

@@ -4,7 +4,7 @@ import widgets/toasts
 import ../../src/account
 import ../../src/people { Person }
 import ../../src/roles { Role }
-import ./layout { AccountLayout, Field }
+import ./layout { AccountLayout, QuotableField }
 
 view PeopleScreen() at "/people" in AccountLayout {
   live everyone = await Server.people.list()
@@ -24,8 +24,8 @@ view PeopleScreen() at "/people" in AccountLayout {
       form.reset()
     }
   >
-    <Field label="Their name" name="name" required autocomplete="off"/>
-    <Field label="Their email" name="email" type="email" required autocomplete="off"/>
+    <QuotableField label="Their name" name="name" required autocomplete="off"/>
+    <QuotableField label="Their email" name="email" type="email" required autocomplete="off"/>
     <label>
       "Their role"
       <select name="role">

@@ -2,7 +2,7 @@
 import editing { Draft }
 import widgets/dialog
 import ../../src/meetings { CurrentMeeting }
-import ./layout { Field, FormButtons }
+import ./layout { FormButtons, QuotableField }
 
 pub view PlanDialog(team_id: Text, meeting: CurrentMeeting, on.close) {
   var draft = Draft.of(meeting.plan)
@@ -20,9 +20,14 @@ pub view PlanDialog(team_id: Text, meeting: CurrentMeeting, on.close) {
         <h2>"Plan retro {meeting.number}"</h2>
         <p>"Once anyone has voted, the votes for each person can only go up."</p>
       </hgroup>
-      <Field label="Topics that will fit" type="number" value={edit @draft.slots} required/>
-      <Field label="Votes for each person" type="number" value={edit @draft.allowance} required/>
-      <Field label="Date (optional)" type="date" value={edit @draft.date}/>
+      <QuotableField label="Topics that will fit" type="number" value={edit @draft.slots} required/>
+      <QuotableField
+        label="Votes for each person"
+        type="number"
+        value={edit @draft.allowance}
+        required
+      />
+      <QuotableField label="Date (optional)" type="date" value={edit @draft.date}/>
       <FormButtons submit="Save" on.cancel={on.close()}/>
     </form>
   </dialog.Dialog>

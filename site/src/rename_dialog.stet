@@ -2,7 +2,7 @@ import editing { Draft }
 import widgets/dialog
 import ../../src/model/team { TeamName }
 import ../../src/teams
-import ./layout { Field, FormButtons }
+import ./layout { FormButtons, QuotableField }
 
 pub view RenameDialog(team_id: Text, name: TeamName, on.close) {
   var draft = Draft.of(name)
@@ -17,7 +17,7 @@ pub view RenameDialog(team_id: Text, name: TeamName, on.close) {
       }
     >
       <h2>"Rename the team"</h2>
-      <Field label="Team name" value={edit @draft} required autofocus/>
+      <QuotableField label="Team name" value={edit @draft} required autofocus/>
       <FormButtons submit="Save" on.cancel={on.close()}/>
     </form>
   </dialog.Dialog>

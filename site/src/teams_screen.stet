@@ -2,7 +2,7 @@
 import router
 import ../../src/model/team { TeamRole }
 import ../../src/teams { OwnTeam }
-import ./layout { AccountLayout, Field }
+import ./layout { AccountLayout, QuotableField }
 
 view TeamsScreen() at "/" in AccountLayout {
   live my_teams = await Server.teams.mine()
@@ -27,7 +27,7 @@ view TeamsScreen() at "/" in AccountLayout {
       }
     >
       <hgroup><h2>"Start a team"</h2><p>"You'll be its facilitator."</p></hgroup>
-      <Field label="Team name" name="name" required autocomplete="off"/>
+      <QuotableField label="Team name" name="name" required autocomplete="off"/>
       <footer><button class="primary">"Start the team"</button></footer>
     </form>
   </div>

@@ -8,6 +8,7 @@ import widgets/toasts
 import ../../src/model/topic { Kind, Wording }
 import ../../src/topics { TopicCard }
 import ./layout { Field, FormButtons }
+import ./quoting
 import ./screen_sharing
 import ./topic_parts { kind_label }
 
@@ -30,7 +31,7 @@ pub view NewTopicDialog(team_id: Text, on.close) {
       }
     >
       <h2>"What should we talk about?"</h2>
-      <WordingFields wording={edit @draft}/>
+      <WordingFields wording={edit @draft} is_signed={false}/>
       <label>
         <input type="checkbox" name="hides_author" checked={edit @hides_author}/>
         "Leave my name off"
@@ -115,16 +116,35 @@ view TopicEditor(team_id: Text, topic: TopicCard, on.close) {
           </p>
         }
       </hgroup>
-      <WordingFields wording={edit @draft}/>
+      <WordingFields wording={edit @draft} is_signed={topic.author is not none}/>
       <FormButtons submit="Save" on.cancel={on.close()}/>
     </form>
   </dialog.Dialog>
 }
 
-view WordingFields(edit wording: Draft<Wording>) {
-  <Field label="Topic" value={edit @wording.title} required autofocus autocomplete="off"/>
+// A new topic isn't signed until it's posted.
+view WordingFields(edit wording: Draft<Wording>, is_signed: Bool) {
+  fn note_typing(field: Str, typed: Str) {
+    if is_signed { quoting.allow(field, typed) } else { quoting.forbid(typed) }
+  }
+
+  <Field
+    label="Topic"
+    value={edit @wording.title}
+    on.input={note_typing("Topic", value)}
+    required
+    autofocus
+    autocomplete="off"
+  />
   <div>
-    <label>"Details (optional)" <textarea rows="3" value={edit @wording.details}></textarea></label>
+    <label>
+      "Details (optional)"
+      <textarea
+        rows="3"
+        value={edit @wording.details}
+        on.input={note_typing("Details", value)}
+      ></textarea>
+    </label>
   </div>
   <label>
     "Kind"
