@@ -1,23 +1,24 @@
 // What fits on a narrow screen. These need Chromium, so test/phone.sh runs them.
 import test_tabs { BrowserTab, browser_only, css, in_row }
-import server/scenarios { TestClient, anonymous, checkpoint }
-import ./account { mailed_code, signed_in }
+import server/scenarios { TestClient, anonymous, as_user, checkpoint }
+import ./account { code_mailed_to, signed_in }
+import ./action_items
 import ./helpers { Crew }
 import ./main { play }
+import ./model/action_item { Commitment }
 import ./people
 import ./reset
 import ./teammates
 
 with scenarios
 
-// Has someone whose name needn't be unique ask to join.
-fn applicant(crew: Crew, name: Str, mailbox: Str) -> TestClient {
+// Has someone with any name and address ask to join.
+fn apply(crew: Crew, name: Str, address: Str) {
   (admin, since) = (signed_in("admin"), checkpoint())
-  admin.send(Server.people.invite(name, "{mailbox}@example.com", :member))
-  anonymous().send(Server.reset.set_password(mailed_code(mailbox, since), "a-password"))
-  person = signed_in(mailbox)
-  person.send(Server.teammates.ask_to_join(crew.id))
-  person
+  admin.send(Server.people.invite(name, address, :member))
+  anonymous().send(Server.reset.set_password(code_mailed_to(address, since), "a-password"))
+  login = anonymous().post_call(Server.account.sign_in(address, "a-password"))
+  as_user(address.first_bytes(20)).with_login(login).send(Server.teammates.ask_to_join(crew.id))
 }
 
 fn open_at(person: TestClient, address: Str, width: Int) -> BrowserTab {
@@ -31,7 +32,7 @@ test "case 6: a facilitator can tell apart two people who share a name" with tes
   play(() => {
     crew = Crew()
     addresses: List<Text> = ["alexandra.johnson1@example.com", "alexandra.johnson2@example.com"]
-    for address in addresses { _ = applicant(crew, "Alex Johnson", address.cut('@').0) }
+    for address in addresses { apply(crew, "Alex Johnson", address) }
     ann = open_at(crew.ann, "/teams/{crew.id}/members", each(320, 360, 390))
     expect ann.texts(css(".applicants small")) == addresses
     expect not ann.overflows_horizontally(css("html, .applicants small"))
@@ -43,4 +44,41 @@ test "case 6: a facilitator can tell apart two people who share a name" with tes
     bo = open_at(crew.bo, "/teams/{crew.id}/members", 320)
     expect bo.is_visible("Alex Johnson") and not bo.has_text(css("main"), "@")
   })
+}
+
+// An address can have 254 bytes.
+fn longest_address(letter: Str) -> Text {
+  "{letter.repeat(64)}@{"w".repeat(63)}.{"w".repeat(63)}.{"w".repeat(57)}.com"
+}
+
+test "nothing in a list that names people is cut off, or needs scrolling sideways" with test_tabs {
+  browser_only()
+  set_time_limit(3m)
+  play(() => {
+    crew = Crew()
+    name = each("W".repeat(100), "Alexandra Montgomery-Johnson", "語".repeat(100))
+    apply(crew, name, longest_address("m"))
+    crew.ann.send(crew.giving_role(name, :facilitator))
+    chore = Commitment { text: "Chore", owner_id: crew.id_of(name) }
+    crew.ann.send(Server.action_items.add(crew.id, chore))
+    apply(crew, name, longest_address("w"))
+    apply(crew, "Al", "alexandra.montgomery.johnson@example.com")
+
+    (ann, admin) = (crew.board(crew.ann), signed_in("admin").open_tab("/people"))
+    for link in ["Actions", "Members"] {
+      ann.click(css("nav a", showing: link))
+      expect_whole(ann, name)
+    }
+
+    expect_whole(admin, name)
+    expect ["m", "w"].all(letter => ann.is_visible(longest_address(letter)))
+  })
+}
+
+fn expect_whole(tab: BrowserTab, name: Str) {
+  expect tab.has_text(css(".list"), name)
+  for width in [320, 360, 390, 600, 900, 1280] {
+    tab.resize(width, 640)
+    expect not tab.overflows_horizontally(css("html, .list, .list *"))
+  }
 }
