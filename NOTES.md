@@ -88,6 +88,7 @@
 - A disabled account is still listed and counted in its teams. For someone who has left, an admin can press "Remove from their teams" and confirm it. That works only on a disabled account, and enabling it doesn't put it back.
 - If that account was a team's only facilitator, the enabled member who was let in first takes over, and if there's none, it stays.
 - Only facilitators see who is asking to join, and their teammates' email addresses.
+- Every name and address on Members can be read in full, from 320 px up, with no sideways scrolling. Only your own name in the bar at the top can be cut short.
 
 ### Limits that the owner accepts
 - Totals can give a ballot away. If only one person votes, the totals are their ballot. Whoever knows all the other ballots can subtract them: the other of two voters, or a facilitator who has let in accounts of their own. If only one topic gains votes, everyone who voted chose it. There's no minimum turnout.

@@ -9,6 +9,9 @@
 /* People's words can be long, and needn't have spaces. */
 main, dialog { overflow-wrap: anywhere }
 
+/* The look would cut a row's second line short, and an address or a name has to be read in full. */
+.list div > small { white-space: normal }
+
 .with-aside { display: grid; grid-template-columns: minmax(0, 1fr) 20rem; gap: 1.5rem; align-items: start }
 @media (width < 56rem) { .with-aside { grid-template-columns: minmax(0, 1fr) } }
 
@@ -20,6 +23,10 @@ main, dialog { overflow-wrap: anywhere }
 .empty { max-width: none; border: 1px dashed var(--border); border-radius: var(--radius) }
 .list.card { padding-block: .375rem }
 .account { --gap: .5rem; color: inherit; text-decoration: none }
+
+/* The bar has one line, so your own name gives way there, and doesn't widen the page. */
+.account, .row:has(> .account) { flex-wrap: nowrap; min-width: 0 }
+.account > .wide-only { overflow: hidden; text-overflow: ellipsis; white-space: nowrap }
 
 .sign-in { width: 100%; max-width: 24rem; margin-inline: auto }
 .signed-out { visibility: hidden }

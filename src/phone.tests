@@ -13,12 +13,14 @@ import ./teammates
 with scenarios
 
 // Has someone with any name and address ask to join.
-fn apply(crew: Crew, name: Str, address: Str) {
+fn apply(crew: Crew, name: Str, address: Str) -> TestClient {
   (admin, since) = (signed_in("admin"), checkpoint())
   admin.send(Server.people.invite(name, address, :member))
   anonymous().send(Server.reset.set_password(code_mailed_to(address, since), "a-password"))
   login = anonymous().post_call(Server.account.sign_in(address, "a-password"))
-  as_user(address.first_bytes(20)).with_login(login).send(Server.teammates.ask_to_join(crew.id))
+  person = as_user(address.first_bytes(20)).with_login(login)
+  person.send(Server.teammates.ask_to_join(crew.id))
+  person
 }
 
 fn open_at(person: TestClient, address: Str, width: Int) -> BrowserTab {
@@ -32,7 +34,7 @@ test "case 6: a facilitator can tell apart two people who share a name" with tes
   play(() => {
     crew = Crew()
     addresses: List<Text> = ["alexandra.johnson1@example.com", "alexandra.johnson2@example.com"]
-    for address in addresses { apply(crew, "Alex Johnson", address) }
+    for address in addresses { _ = apply(crew, "Alex Johnson", address) }
     ann = open_at(crew.ann, "/teams/{crew.id}/members", each(320, 360, 390))
     expect ann.texts(css(".applicants small")) == addresses
     expect not ann.overflows_horizontally(css("html, .applicants small"))
@@ -57,27 +59,28 @@ test "nothing in a list that names people is cut off, or needs scrolling sideway
   play(() => {
     crew = Crew()
     name = each("W".repeat(100), "Alexandra Montgomery-Johnson", "語".repeat(100))
-    apply(crew, name, longest_address("m"))
+    reader = apply(crew, name, longest_address("m"))
     crew.ann.send(crew.giving_role(name, :facilitator))
     chore = Commitment { text: "Chore", owner_id: crew.id_of(name) }
     crew.ann.send(Server.action_items.add(crew.id, chore))
-    apply(crew, name, longest_address("w"))
-    apply(crew, "Al", "alexandra.montgomery.johnson@example.com")
+    _ = apply(crew, name, longest_address("w"))
+    _ = apply(crew, "Al", "alexandra.montgomery.johnson@example.com")
 
-    (ann, admin) = (crew.board(crew.ann), signed_in("admin").open_tab("/people"))
+    // The reader's own name is in the bar at the top too.
+    (tab, admin) = (crew.board(reader), signed_in("admin").open_tab("/people"))
     for link in ["Actions", "Members"] {
-      ann.click(css("nav a", showing: link))
-      expect_whole(ann, name)
+      tab.click(css("nav a", showing: link))
+      expect_whole(tab, name)
     }
 
     expect_whole(admin, name)
-    expect ["m", "w"].all(letter => ann.is_visible(longest_address(letter)))
+    expect ["m", "w"].all(letter => tab.is_visible(longest_address(letter)))
   })
 }
 
 fn expect_whole(tab: BrowserTab, name: Str) {
   expect tab.has_text(css(".list"), name)
-  for width in [320, 360, 390, 600, 900, 1280] {
+  for width in [320, 360, 390, 600, 700, 800, 900, 1280] {
     tab.resize(width, 640)
     expect not tab.overflows_horizontally(css("html, .list, .list *"))
   }

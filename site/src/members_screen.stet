@@ -61,20 +61,22 @@ view ApplicantRow(team_id: Text, person: Teammate) {
 
   <li>
     <Identity person={person}/>
-    <button
-      class="primary small"
-      aria-label="Let {person.name} in"
-      on.click={await Server.teammates.set_role(team_id, @decision.seen, :member)}
-    >
-      "Let in"
-    </button>
-    <button
-      class="ghost small"
-      aria-label="Decline {person.name}"
-      on.click={await Server.teammates.remove(team_id, @decision.seen)}
-    >
-      "Decline"
-    </button>
+    <div class="row end controls">
+      <button
+        class="primary small"
+        aria-label="Let {person.name} in"
+        on.click={await Server.teammates.set_role(team_id, @decision.seen, :member)}
+      >
+        "Let in"
+      </button>
+      <button
+        class="ghost small"
+        aria-label="Decline {person.name}"
+        on.click={await Server.teammates.remove(team_id, @decision.seen)}
+      >
+        "Decline"
+      </button>
+    </div>
   </li>
 }
 
@@ -95,34 +97,36 @@ view MemberRow(team_id: Text, person: Teammate, may_change: Bool) {
 
   <li>
     <Identity person={person}/>
-    <RoleBadge role={person.role}/>
-    if may_change {
-      <menus.Menu class="ghost icon" aria-label="Change {person.name}">
-        view label() { <Icon name={icons.ellipsis}/> }
-        if person.role is :member {
-          <menus.MenuItem
-            on.click={await Server.teammates.set_role(team_id, @decision.seen, :facilitator)}
-          >
-            "Make a facilitator"
-          </menus.MenuItem>
-        } else {
-          <menus.MenuItem
-            on.click={await Server.teammates.set_role(team_id, @decision.seen, :member)}
-          >
-            "Make an ordinary member"
-          </menus.MenuItem>
-        }
-        if not person.is_me {
-          <menus.MenuItem on.click={await remove()}>"Remove from the team"</menus.MenuItem>
-        }
-      </menus.Menu>
-    }
+    <div class="row end controls">
+      <RoleBadge role={person.role}/>
+      if may_change {
+        <menus.Menu class="ghost icon" aria-label="Change {person.name}">
+          view label() { <Icon name={icons.ellipsis}/> }
+          if person.role is :member {
+            <menus.MenuItem
+              on.click={await Server.teammates.set_role(team_id, @decision.seen, :facilitator)}
+            >
+              "Make a facilitator"
+            </menus.MenuItem>
+          } else {
+            <menus.MenuItem
+              on.click={await Server.teammates.set_role(team_id, @decision.seen, :member)}
+            >
+              "Make an ordinary member"
+            </menus.MenuItem>
+          }
+          if not person.is_me {
+            <menus.MenuItem on.click={await remove()}>"Remove from the team"</menus.MenuItem>
+          }
+        </menus.Menu>
+      }
+    </div>
   </li>
 }
 
 view Identity(person: Teammate) {
   <Avatar name={person.name}/>
-  <div>
+  <div class="identity">
     <strong>{person.name}</strong>
     if person.is_me { <span class="muted">" (you)"</span> }
     if not person.email.is_empty() { <small>{person.email}</small> }
