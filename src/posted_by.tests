@@ -234,6 +234,38 @@ test "the choice reaches no other tab, the agenda or the next voting" with test_
   })
 }
 
+type Absence = in_background | offline
+
+fn while_away(tab: BrowserTab, absence: Absence, meanwhile: fn()) {
+  if absence is :offline { tab.set_network(:offline) } else { tab.hide() }
+  wait(1m)
+  meanwhile()
+  wait(1m)
+  if absence is :offline { tab.set_network(:ok) } else { tab.show() }
+  wait(1m)
+}
+
+test "a tab that was away keeps its filter, unless a new voting has opened" with test_tabs {
+  play(() => {
+    crew = Crew()
+    for (author, title) in [(crew.bo, "A"), (crew.bo, "B"), (crew.cy, "C")] {
+      post(crew, author, title)
+    }
+
+    ann = crew.board(crew.ann)
+    choose(ann, "bo (2)")
+    ann.type(search, "#1")
+    is_held = each(true, false)
+    while_away(ann, each(Absence.all), () => if is_held { crew.hold_meeting() })
+    if is_held {
+      expect ann.is_visible("Retro 2") and chosen(ann) == "Anyone" and ann.value(search) == ""
+      expect titles(ann) == ["A", "B", "C"]
+    } else {
+      expect chosen(ann) == "bo (2)" and ann.value(search) == "#1" and titles(ann) == ["A"]
+    }
+  })
+}
+
 test "the menu works from the keyboard, and follows changes while it's open" with test_tabs {
   play(() => {
     crew = four_topics()
