@@ -266,6 +266,41 @@ test "a tab that was away keeps its filter, unless a new voting has opened" with
   })
 }
 
+// Something that the voting board remembers by itself.
+type Leftover = nothing | plan | editor | chooser | new_topic
+
+test "a tab that was away ends up as one that watched, whatever was chosen or open" with test_tabs {
+  set_time_limit(3m)
+  play(() => {
+    crew = four_topics()
+    (away, watching) =
+      (crew.board(crew.ann), crew.ann.open_tab("/teams/{crew.id}", browser: "phone"))
+    buttons: List<Str> = match each(Leftover.all) {
+      :nothing => []
+      :plan => ["Plan"]
+      :editor => ["Change Flaky CI", "Edit"]
+      :chooser => ["Change Flaky CI", "Merge with…"]
+      :new_topic => ["Post a topic"]
+    }
+
+    for tab in [away, watching] {
+      choose(tab, "bo (2)")
+      tab.type(search, "flaky")
+      for button in buttons { tab.click(button) }
+    }
+
+    stages = each(0..=3)
+    while_away(away, each(Absence.all), () => {
+      for stage in 0..stages {
+        crew.ann.send(if stage % 2 == 0 { crew.closing() } else { crew.finishing([]) })
+        wait(2s)
+      }
+    })
+
+    expect away.screen() == watching.screen()
+  })
+}
+
 test "the menu works from the keyboard, and follows changes while it's open" with test_tabs {
   play(() => {
     crew = four_topics()
