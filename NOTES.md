@@ -71,7 +71,7 @@
 - The search boxes on the voting board and in the choice of what to merge with keep each card that has a topic whose title or details contain the text. They ignore case and outer spaces, but not accents. "#12" finds just the card with topic 12, and not one that mentions it. A search also hides a new topic that doesn't match it.
 - The voting board's "Posted by" menu offers "Anyone", "Me", and each other person who has a signed topic waiting, even if they've left the team. They're in order of name, ignoring case, and two who share a name are two choices. Each choice but "Anyone" shows how many waiting topics are theirs, counting a group's one by one, whatever the search.
 - Choosing a person keeps each card that has a topic of theirs, whole, and each heading counts the cards that it shows. With a search, a card has to pass both, though not by the same topic. The choice of what to merge with isn't filtered.
-- The board starts on "Anyone" whenever it's opened or reloaded, and at each new voting. Someone whose last topic goes stays chosen, with 0, until you choose again, even if that empties the board.
+- The board starts on "Anyone" whenever it's opened or reloaded. Each new voting starts there too, with an empty search box, even in a tab that missed the meeting. Someone whose last topic goes stays chosen, with 0, until you choose again, even if that empties the board.
 - On an agenda and in a record, a group's other topics are rows too, each with the votes that it brought.
 - Notes taken on a group are its lead's. Its other topics' earlier notes show wherever the lead's do: on the agenda, in the record, in the summary and in the history. To edit those, use the record where they were taken.
 - The history has one row for a discussed group, with its lead's title and wait and the group's total, and any of its titles finds that row. The figures count a group as one topic, and the copied summary lists its other titles under the lead's.

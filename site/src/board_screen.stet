@@ -33,6 +33,8 @@ view BoardScreen(team_id: Text) at "/teams/{team_id}" in TeamLayout {
   var is_posting = false
 
   <title>"Retro {@meeting.number} · {@team.name}"</title>
+
+  // Each part has a key, so that it starts afresh even in a tab that missed a whole meeting.
   if @outcome is some(outcome) {
     <MeetingBoard
       key={outcome.number}
@@ -44,6 +46,7 @@ view BoardScreen(team_id: Text) at "/teams/{team_id}" in TeamLayout {
     />
   } else {
     <VotingHeader
+      key={@meeting.number}
       team_id={team_id}
       meeting={@meeting}
       turnout={@turnout}
@@ -56,6 +59,7 @@ view BoardScreen(team_id: Text) at "/teams/{team_id}" in TeamLayout {
       </div>
     }
     <VotingBoard
+      key={@meeting.number}
       team_id={team_id}
       meeting={@meeting}
       waiting={@shown_topics}
