@@ -1,7 +1,7 @@
 # Notes
 
 ## Open questions
-- Should "Posted by" find unsigned topics? The ticket counts the topics that are by each person, but that would tell who left their name off. So for now an unsigned topic is under nobody's name, and is only under its author's own "Me", while their switch for screen sharing is off. There's no choice for all the unsigned topics.
+There are none.
 
 ## Rules that always hold
 
@@ -57,6 +57,9 @@
 - A topic is discussed only when a facilitator ticks it off on the agenda. One that time ran out on keeps its votes.
 - A finished meeting's order, totals, groups and ticks never change, whatever is merged or split later. Its record loses a topic only if that's withdrawn, which takes having no votes, no tick and no notes.
 
+### Releases
+- A version that passes its tests isn't refused a release for an untested route.
+
 ## Other rules
 - A new team's plan has room for 3 topics, and 5 votes each. A facilitator can choose up to 50 topics and 20 votes, and the next meeting starts with the same numbers.
 - While the turnout is above zero, the allowance can't be lowered, even to undo a raise. Refusing only a cut that someone has exceeded would tell how many votes they've placed.
@@ -93,3 +96,9 @@
 ### Limits that the owner accepts
 - Totals can give a ballot away. If only one person votes, the totals are their ballot. Whoever knows all the other ballots can subtract them: the other of two voters, or a facilitator who has let in accounts of their own. If only one topic gains votes, everyone who voted chose it. There's no minimum turnout.
 - Anyone can join and start any number of teams, and only a board has a limit. So one account can fill the server: one that had 256 MB took a minute. Disabling the account frees nothing, since teams can't be deleted.
+- A topic has one set of notes, so a later edit shows in earlier records too.
+- A vote from a screen that's out of date counts on from the number that it showed.
+- Closing a form discards what was typed.
+- The history's search doesn't look in details.
+- Choices in "Posted by" can look alike.
+- The keyboard can lose its place when a button goes or is disabled.

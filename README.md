@@ -8,9 +8,9 @@ A retrospective board with a memory. Members post topics and spend a few votes o
 
 It needs no settings. Create an account (the mailed code is printed in the terminal), start a team, and share the link on its Members screen.
 
-`stet test --scripts` also runs the scripts in test/ on the built server. They need util-linux's `flock`, which keeps the others from running beside the browser's. `stet test src/posted_by.tests --browser` adds a test of the "Posted by" menu on a phone.
+`stet test --scripts` also runs the scripts in test/. Most use the built server, one measures the lists of people on narrow screens in Chromium, and one fails if the access test leaves out a route, which would stop a release. They need `stet` on the PATH, and util-linux's `flock`, which keeps the others from running beside those that use a browser. `stet test src/posted_by.tests --browser` adds a test of the "Posted by" menu on a phone.
 
-NOTES.md has the rules and the open questions. In the code, start with src/model/ for the data, src/rules.stet and src/invariants.stet for what every change has to follow, and src/access.stet for who may see what. The page is in site/src/.
+NOTES.md has the rules, and the limits that the owner accepts. In the code, start with src/model/ for the data, src/rules.stet and src/invariants.stet for what every change has to follow, and src/access.stet for who may see what. The page is in site/src/.
 
 ## What's proved, and what's only tested
 
@@ -41,7 +41,7 @@ NOTES.md has the rules and the open questions. In the code, start with src/model
 - **Where the proofs stop.** They cover every mutation, starting from an empty store, and trust Stet's store. They say nothing of timing, or of a call that panics, which saves nothing. Those about secrets cover only the calls that src/secrecy.stet lists. That the lists and results have each topic's right words, notes and tick is only tested.
 - **Checked by the compiler.** Outside src/state.stet and its rules, a ballot is only looked up for its owner or by closing the voting, and only src/closing.stet, which has that one route, may close it. So a route in any other file that reads someone else's ballot, adds up sealed votes or closes the voting on a copy of the data doesn't compile. That doesn't stop a new route from working out who has voted, by removing a ballot from such a copy and comparing the turnout. No change may skip its proof.
 - **Checked at run time.** That a board has room is checked on every post, and that a group is in order and has 2 to 20 topics whenever one is made. That a team keeps a facilitator is checked on every call to leave it, remove someone or change their role. Rows that an earlier release saved are checked at the start, for the order of meetings, the numbers of topics, and each ballot's owner and meeting, but not for what's in a ballot.
-- **Nothing about the page is proved,** and that includes the switch for screen sharing. The tests read its figures back, compare whole seasons of meetings with a plain model, check that a shared board is the same whoever posted its unsigned topics, and try races, stale screens, lost replies and crashes.
+- **Nothing about the page is proved,** and that includes the switch for screen sharing. The tests read its figures back, compare whole seasons of meetings with a plain model, and check that a shared board is the same whoever posted its unsigned topics, that each tab keeps its own switch, and that no notice on a shared screen quotes a new or unsigned topic. They also try races, stale screens, lost replies and crashes.
 
 Votes and unsigned topics are hidden from the screens, and not from whoever runs the server, whose files and log record who made each change. The totals of a very small vote can give a ballot away too, as NOTES.md explains.
 
