@@ -8,7 +8,6 @@ import ./main { play }
 import ./model/meeting { Plan }
 import ./model/topic { Wording }
 import ./votes
-import ./topics
 import ./discussion
 
 with scenarios
@@ -107,7 +106,7 @@ test "case 5: a group has 20 topics at most" {
 fn with_held_topic() -> Crew {
   crew = four_topics()
   crew.bo.send(crew.voting(a, 1))
-  _ = crew.cy.send(Server.topics.post(crew.id, Wording { title: "Retries" }, false))
+  crew.post(["Retries"], by: crew.cy)
   crew
 }
 
@@ -333,7 +332,7 @@ test "case 7: a shared screen shows none of your votes on a group, or which topi
       (copy first, copy first.bo, e),
       (copy second, copy first.cy, b),
     ] {
-      _ = author.send(Server.topics.post(crew.id, Wording { title: "Retries" }, true))
+      crew.post(["Retries"], by: author, is_unsigned: true)
       crew.bo.send(crew.voting(choice, 2))
       crew.merge(e, a)
     }
@@ -594,7 +593,7 @@ test "cases 3 and 4: topics bring their votes and wait to a group, and leave wit
     crew.cy.send(crew.voting(b, 4))
     crew.hold_meeting()
     wait(14 * 24h)
-    _ = crew.cy.send(Server.topics.post(crew.id, Wording { title: "Retries" }, false))
+    crew.post(["Retries"], by: crew.cy)
     crew.merge(e, c)
     crew.merge(e, a)
     ann = crew.board(crew.ann)

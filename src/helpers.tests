@@ -55,10 +55,14 @@ pub fn Crew.giving_role(self, name: Str, role: TeamRole) -> ExportCall<()> {
   Server.teammates.set_role(@id, @teammate(name), role)
 }
 
-// Has Bo post topics, which are numbered from 1.
-pub fn Crew.post(self, new_titles: [Str]) {
+pub fn Crew.posting(self, title: Str, is_unsigned: Bool = false) -> ExportCall<Int> {
+  Server.topics.post(@id, Wording { title }, is_unsigned)
+}
+
+// Posts topics, which are numbered from 1. They're Bo's, unless they're `by` someone else.
+pub fn Crew.post(self, new_titles: [Str], by: TestClient? = none, is_unsigned: Bool = false) {
   for title in new_titles {
-    _ = @bo.send(Server.topics.post(@id, Wording { title }, false))
+    _ = (by else @bo).send(@posting(title, is_unsigned: is_unsigned))
   }
 }
 

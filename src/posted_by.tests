@@ -7,11 +7,9 @@ import ./account { mailed_code, signed_in }
 import ./helpers { Crew, offers, sharing_switch, titles }
 import ./main { play }
 import ./model/meeting { Plan }
-import ./model/topic { Wording }
 import ./people
 import ./reset
 import ./teammates
-import ./topics
 
 with scenarios
 
@@ -27,12 +25,10 @@ const search = "Search the board"
 fn four_topics() -> Crew {
   crew = Crew()
   crew.plan(Plan { slots: 1 })
-  for index, author in [crew.bo, crew.cy, crew.cy, crew.bo] { post(crew, author, all_four[index]) }
+  crew.post(["Flaky CI"])
+  crew.post(["Long standups", "Red builds"], by: crew.cy)
+  crew.post(["Slow tests"])
   crew
-}
-
-fn post(crew: Crew, author: TestClient, title: Str, hides_author: Bool = false) {
-  _ = author.send(Server.topics.post(crew.id, Wording { title }, hides_author))
 }
 
 // Lets in someone whose name needn't be unique, as their `mailbox` has to be.
@@ -135,7 +131,7 @@ test "case 5: the board follows changes, and someone whose topics go stays chose
     crew = four_topics()
     ann = crew.board(crew.ann)
     choose(ann, "cy (2)")
-    post(crew, crew.cy, "Retries")
+    crew.post(["Retries"], by: crew.cy)
     wait(2s)
     expect titles(ann) == ["Long standups", "Red builds", "Retries"] and chosen(ann) == "cy (3)"
     for topic in [b, c, e] { crew.cy.send(crew.withdrawing(topic)) }
@@ -153,7 +149,7 @@ test "case 6: someone who has left is offered, and so is each of two who share a
     crew = four_topics()
     crew.cy.send(Server.teammates.leave(crew.id))
     other_bo = newcomer(crew, "bo", "bo2")
-    post(crew, other_bo, "Retries")
+    crew.post(["Retries"], by: other_bo)
     ann = crew.board(crew.ann)
     expect offers(ann) == ["Anyone", "Me (0)", "bo (2)", "bo (1)", "cy (2)"]
     choose(ann, "bo (2)")
@@ -173,7 +169,7 @@ test "case 7: both sections are filtered, and the choice of what to merge with i
     crew.bo.send(crew.voting(a, 2))
     crew.cy.send(crew.voting(b, 3))
     crew.hold_meeting(discussed: [b])
-    post(crew, crew.cy, "Retries")
+    crew.post(["Retries"], by: crew.cy)
     ann = crew.board(crew.ann)
     choose(ann, "cy (2)")
     expect titles(ann) == ["Retries", "Red builds"]
@@ -190,7 +186,7 @@ test "people are in order of name, ignoring case" with test_tabs {
   play(() => {
     crew = four_topics()
     for index, name in ["Zed", "Émile", "BZ", "al"] {
-      post(crew, newcomer(crew, name, "new{index}"), "From {name}")
+      crew.post(["From {name}"], by: newcomer(crew, name, "new{index}"))
     }
 
     expect offers(crew.board(crew.ann))
@@ -209,7 +205,7 @@ test "whoever is chosen stays in sight when the board empties" with test_tabs {
     crew.bo.send(crew.withdrawing(a))
     wait(2s)
     expect chosen(ann) == "bo (0)"
-    post(crew, crew.cy, "B")
+    crew.post(["B"], by: crew.cy)
     wait(2s)
     expect chosen(ann) == "bo (0)" and ann.is_visible(no_matches)
   })
@@ -248,10 +244,8 @@ fn while_away(tab: BrowserTab, absence: Absence, meanwhile: fn()) {
 test "a tab that was away keeps its filter, unless a new voting has opened" with test_tabs {
   play(() => {
     crew = Crew()
-    for (author, title) in [(crew.bo, "A"), (crew.bo, "B"), (crew.cy, "C")] {
-      post(crew, author, title)
-    }
-
+    crew.post(["A", "B"])
+    crew.post(["C"], by: crew.cy)
     ann = crew.board(crew.ann)
     choose(ann, "bo (2)")
     ann.type(search, "#1")
@@ -308,7 +302,7 @@ test "the menu works from the keyboard, and follows changes while it's open" wit
     ann.press_in(search, "tab")
     expect ann.is_focused("Posted by")
     for key in ["enter", "down", "down"] { ann.press(key) }
-    post(crew, newcomer(crew, "al", "al"), "Retries")
+    crew.post(["Retries"], by: newcomer(crew, "al", "al"))
     crew.post(["Pairing"])
     wait(2s)
     expect ann.texts(css("[role=option]")) == ["Anyone", "Me (0)", "al (1)", "bo (3)", "cy (2)"]
@@ -323,7 +317,7 @@ test "the menu works by touch, and fits a phone even with the longest name" with
   browser_only()
   play(() => {
     (crew, name) = (four_topics(), "W".repeat(100))
-    post(crew, newcomer(crew, name, "w"), "Retries")
+    crew.post(["Retries"], by: newcomer(crew, name, "w"))
     ann = crew.board(crew.ann)
     ann.resize(320, 640)
     ann.tap("Posted by")
@@ -338,8 +332,8 @@ test "the menu works by touch, and fits a phone even with the longest name" with
 test "an unsigned topic is under nobody's name, and only under its author's own Me" with test_tabs {
   play(() => {
     crew = four_topics()
-    post(crew, crew.cy, "Cy's secret", hides_author: true)
-    post(crew, crew.ann, "Ann's secret", hides_author: true)
+    crew.post(["Cy's secret"], by: crew.cy, is_unsigned: true)
+    crew.post(["Ann's secret"], by: crew.ann, is_unsigned: true)
     (ann, bo, cy) = (crew.board(crew.ann), crew.board(crew.bo), crew.board(crew.cy))
     expect offers(ann) == ["Anyone", "Me (1)", "bo (2)", "cy (2)"]
     expect offers(bo) == ["Anyone", "Me (2)", "cy (2)"]

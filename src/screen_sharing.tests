@@ -7,7 +7,6 @@ import ./helpers { Crew, offers, sharing_switch }
 import ./main { play }
 import ./model/topic { Wording }
 import ./teammates
-import ./topics
 
 with scenarios
 
@@ -15,7 +14,7 @@ const unsigned = "My boss shouts"
 
 fn with_unsigned_topic() -> Crew {
   crew = Crew()
-  _ = crew.bo.send(Server.topics.post(crew.id, Wording { title: unsigned }, true))
+  crew.post([unsigned], is_unsigned: true)
   crew
 }
 

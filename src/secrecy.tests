@@ -119,7 +119,7 @@ test "not even a facilitator can tell who posted a topic with their name left of
   set_time_limit(5m)
   two_worlds.run(play, worlds => {
     crew = Crew()
-    posting = Server.topics.post(crew.id, Wording { title: "Ann talks too much" }, true)
+    posting = crew.posting("Ann talks too much", is_unsigned: true)
     _ = worlds.secretly_either(
       owner: crew.bo,
       outsiders: [crew.ann],
@@ -135,7 +135,7 @@ test "editing an unsigned topic, removing a suspect and withdrawing it don't tel
   set_time_limit(5m)
   two_worlds.run(play, worlds => {
     crew = Crew()
-    posting = Server.topics.post(crew.id, Wording { title: "Ann talks too much" }, true)
+    posting = crew.posting("Ann talks too much", is_unsigned: true)
     _ = worlds.secretly_either(
       owner: crew.cy,
       outsiders: [crew.ann],
@@ -155,7 +155,7 @@ test "merging an unsigned topic, splitting it out and discussing its group don't
   two_worlds.run(play, worlds => {
     crew = Crew()
     crew.post(["Airtime"])
-    posting = Server.topics.post(crew.id, Wording { title: "Ann talks too much" }, true)
+    posting = crew.posting("Ann talks too much", is_unsigned: true)
     _ = worlds.secretly_either(
       owner: crew.bo,
       outsiders: [crew.ann],
@@ -176,7 +176,7 @@ test "an unsigned topic's marks don't tell whether the facilitator who edited it
     crew = Crew()
     crew.post(["A"])
     crew.cy.send(crew.voting(1, 1))
-    posting = Server.topics.post(crew.id, Wording { title: "Tpyo" }, true)
+    posting = crew.posting("Tpyo", is_unsigned: true)
     _ = worlds.secretly_either(
       owner: crew.bo,
       outsiders: [crew.cy],
@@ -195,7 +195,7 @@ test "an applicant or an admin can't tell that a team has a topic" {
     (crew, applicant) = (Crew(), joined("di"))
     applicant.send(Server.teammates.ask_to_join(crew.id))
     _ = worlds.secretly(owner: crew.bo, outsiders: [applicant, signed_in("admin")], () => {
-      crew.bo.post_call(Server.topics.post(crew.id, Wording { title: "Pay" }, false))
+      crew.bo.post_call(crew.posting("Pay"))
     })
   })
 }

@@ -13,7 +13,7 @@ test "a topic has its author's name, unless they left it off" {
   play(() => {
     crew = Crew()
     crew.post(["Flaky tests"])
-    _ = crew.bo.send(Server.topics.post(crew.id, Wording { title: "Late standups" }, true))
+    crew.post(["Late standups"], is_unsigned: true)
     expect crew.waiting().map(it => copy it.author) == [some("bo"), none]
   })
 }
@@ -22,7 +22,7 @@ test "a topic has its author's id only if it's signed, and only its author is to
   play(() => {
     crew = Crew()
     crew.post(["Flaky tests"])
-    _ = crew.bo.send(Server.topics.post(crew.id, Wording { title: "Late standups" }, true))
+    crew.post(["Late standups"], is_unsigned: true)
     (reader, is_bo) = each((copy crew.ann, false), (copy crew.bo, true), (copy crew.cy, false))
     shown = reader.send(Server.topics.waiting(crew.id))
     expect shown.map(it => copy it.author_id) == [some(crew.id_of("bo")), none]
@@ -34,8 +34,7 @@ test "a stranger can neither read nor post topics" {
   play(() => {
     (crew, stranger) = (Crew(), joined("mal"))
     expect refusal(stranger, Server.topics.waiting(crew.id)) == only_members
-    expect refusal(stranger, Server.topics.post(crew.id, Wording { title: "Spam" }, false))
-      == only_members
+    expect refusal(stranger, crew.posting("Spam")) == only_members
   })
 }
 
@@ -86,7 +85,7 @@ test "a topic is posted once, even if it's sent again after the server is killed
   play(() => {
     crew = Crew()
     bo = crew.bo.with_header("idempotency-key", "k1")
-    posting = Server.topics.post(crew.id, Wording { title: "Flaky tests" }, false)
+    posting = crew.posting("Flaky tests")
     _ = bo.send(posting)
     kill()
     start([])
@@ -108,14 +107,11 @@ fn voting_begun() -> Crew {
   crew
 }
 
-fn post_as_cy(crew: Crew, title: Str) -> Int {
-  crew.cy.send(Server.topics.post(crew.id, Wording { title }, false))
-}
-
 test "a late topic can be corrected or withdrawn for five minutes, even through a restart" {
   play(() => {
     crew = voting_begun()
-    (typo, oops) = (post_as_cy(crew, "Tpyo"), post_as_cy(crew, "Oops"))
+    crew.post(["Tpyo", "Oops"], by: crew.cy)
+    (typo, oops) = (2, 3)
     posted_at = crew.waiting()[1].posted_at
     wait(1m)
     expect refusal(crew.cy, crew.withdrawing(oops)) is none
@@ -137,18 +133,20 @@ test "a late topic can be corrected or withdrawn for five minutes, even through 
 test "a hold ends when its author opens the topic for votes, or when the voting closes" {
   play(() => {
     crew = Crew()
-    crew.bo.send(crew.voting(post_as_cy(crew, "A"), 1))
-    (b, c) = (post_as_cy(crew, "B"), post_as_cy(crew, "C"))
+    (a, b, c, for_next_time) = (1, 2, 3, 4)
+    crew.post(["A"], by: crew.cy)
+    crew.bo.send(crew.voting(a, 1))
+    crew.post(["B", "C"], by: crew.cy)
     expect refusal(crew.bo, crew.opening(b))
       == "Only its author or a facilitator can change a topic."
     crew.cy.send(crew.opening(b))
     crew.bo.send(crew.voting(b, 2))
     wait(1m)
     crew.ann.send(crew.closing())
-    expect crew.agenda() == [(b, 2), (1, 1), (c, 0)]
+    expect crew.agenda() == [(b, 2), (a, 1), (c, 0)]
 
-    (retitling, for_next_time) =
-      (crew.rewording(c, Wording { title: "Cake" }), post_as_cy(crew, "D"))
+    retitling = crew.rewording(c, Wording { title: "Cake" })
+    crew.post(["D"], by: crew.cy)
     expect refusal(crew.cy, retitling) == was_on_agenda
     crew.ann.send(crew.finishing([]))
     expect refusal(crew.cy, retitling) == was_on_agenda
@@ -160,7 +158,7 @@ test "a hold ends when its author opens the topic for votes, or when the voting 
 test "putting the clock back doesn't bring a hold back, or show which topic was voted for" {
   play(() => {
     crew = voting_begun()
-    late = [post_as_cy(crew, "B"), post_as_cy(crew, "C")]
+    late = ["B", "C"].map(title => crew.cy.send(crew.posting(title)))
     vote = crew.voting(late[0], 1)
     move_clock(5m)
     if each(true, false) { crew.bo.send(vote) } else { wait(3s) }
@@ -175,7 +173,7 @@ test "putting the clock back doesn't bring a hold back, or show which topic was 
 test "if a vote races a held topic's opening and withdrawal, it's never lost" {
   play(() => {
     crew = voting_begun()
-    topic = post_as_cy(crew, "B")
+    topic = crew.cy.send(crew.posting("B"))
     racing = [
       (copy crew.ann, crew.opening(topic)),
       (copy crew.bo, crew.voting(topic, 1)),
@@ -231,7 +229,7 @@ fn take_step(crew: Crew, edit board: List<Sticky>, step: Step) {
   match step {
     :post => {
       time_left = if has_turnout { 5m } else { 0s }
-      board.push(Sticky { number: post_as_cy(crew, "B"), time_left })
+      board.push(Sticky { number: crew.cy.send(crew.posting("B")), time_left })
     }
     :vote(choice) | :take_back(choice) => {
       edit sticky = board[choice % board.size]
@@ -342,7 +340,7 @@ test "a topic that's being typed as the voting closes is posted for next time" w
 test "everyone sees that a topic is held, and is offered the vote when that ends" with test_tabs {
   play(() => {
     crew = voting_begun()
-    _ = post_as_cy(crew, "B")
+    crew.post(["B"], by: crew.cy)
     (ann, bo, cy) = (crew.board(crew.ann), crew.board(crew.bo), crew.board(crew.cy))
     for tab in [ann, bo, cy] {
       expect tab.texts(css(".held")) == ["Opens for votes shortly"]
@@ -372,7 +370,7 @@ test "a changed topic says so, and if it's signed, who else changed it last" wit
   play(() => {
     crew = Crew()
     crew.post(["A"])
-    _ = crew.bo.send(Server.topics.post(crew.id, Wording { title: "B" }, true))
+    crew.post(["B"], is_unsigned: true)
     set_details(crew, each(crew.bo, crew.ann), 1, "")
     expect crew.board(crew.cy).count(css(".edited")) == 0
     set_details(crew, crew.bo, 1, "It's slow")
@@ -431,7 +429,7 @@ test "with the switch on, an unsigned topic has no menu to show that it's yours"
   play(() => {
     crew = Crew()
     crew.post(["Signed"])
-    _ = crew.bo.send(Server.topics.post(crew.id, Wording { title: "Unsigned" }, true))
+    crew.post(["Unsigned"], is_unsigned: true)
     (ann, bo) = (crew.board(crew.ann), crew.board(crew.bo))
     for tab in [ann, bo] { tab.click(sharing_switch) }
     expect bo.is_visible("Change Signed") and not bo.is_visible("Change Unsigned")
