@@ -71,7 +71,7 @@ fn set_up_users(name: Str) -> Customer {
   busy = alone_in(user.send(Server.teams.start("Busy team {name}")), user)
   crew = alone_in(user.send(Server.teams.start("Team {name}")), user)
   for person in [copy teammate, copy removed, copy leaver, joined("spare-{name}")] {
-    person.send(Server.teammates.ask_to_join(crew.id))
+    person.send(crew.asking_to_join())
   }
 
   // A request that works only once is tried by others only if the set-up has finished with them.

@@ -33,9 +33,11 @@ pub fn code_mailed_to(address: Str, since: Checkpoint) -> Text {
 }
 
 // The settings in `play` add an admin, who is `signed_in("admin")`.
-pub fn signed_in(name: Str) -> TestClient {
-  signing_in = Server.account.sign_in("{name}@example.com", "a-password")
-  as_user(name).with_login(anonymous().post_call(signing_in))
+pub fn signed_in(name: Str) -> TestClient { signed_in_at("{name}@example.com") }
+
+pub fn signed_in_at(address: Str) -> TestClient {
+  (mailbox, _) = address.cut('@')
+  as_user(mailbox).with_login(anonymous().post_call(Server.account.sign_in(address, "a-password")))
 }
 
 pub fn join_by_form(tab: BrowserTab, name: Str) {

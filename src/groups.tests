@@ -3,9 +3,8 @@ import calls { Edit, ExportCall }
 import tasks
 import test_tabs { BrowserTab, css }
 import server/scenarios { TestClient, kill, move_clock, start, wait }
-import ./helpers { Crew, only_facilitators, refusal, sharing_switch, titles }
+import ./helpers { Crew, expect_alike, only_facilitators, refusal, sharing_switch, titles }
 import ./main { play }
-import ./model/meeting { Plan }
 import ./model/topic { Wording }
 import ./votes
 import ./discussion
@@ -18,17 +17,6 @@ const c = 3
 const d = 4
 const e = 5
 
-fn four_topics() -> Crew {
-  crew = Crew()
-  set_up(crew)
-  crew
-}
-
-fn set_up(crew: Crew) {
-  crew.plan(Plan { slots: 1 })
-  crew.post(["Flaky CI", "Long standups", "Red builds", "Slow tests"])
-}
-
 // Has someone make a call that has to change nothing, and returns what they're told.
 fn refused(crew: Crew, person: TestClient, call: ExportCall<()>) -> Text {
   before = (crew.waiting(), crew.bo.send(Server.votes.mine(crew.id)))
@@ -39,7 +27,7 @@ fn refused(crew: Crew, person: TestClient, call: ExportCall<()>) -> Text {
 
 test "a merge makes one flat group, and a group of one is an ordinary topic again" {
   play(() => {
-    crew = four_topics()
+    crew = Crew().with_four_topics()
     crew.merge(d, b)
     crew.merge(c, a)
     expect crew.cards() == [[a, c], [b, d]]
@@ -58,7 +46,7 @@ test "a merge makes one flat group, and a group of one is an ordinary topic agai
 
 test "case 5: only a facilitator merges or splits, and only while the voting is open" {
   play(() => {
-    crew = four_topics()
+    crew = Crew().with_four_topics()
     crew.merge(c, b)
     steps = [crew.merging(a, d), crew.splitting(c)]
     for step in steps { expect refused(crew, crew.bo, step) == only_facilitators }
@@ -72,7 +60,7 @@ test "case 5: only a facilitator merges or splits, and only while the voting is 
 
 test "case 5: a topic isn't merged with itself, its own group or a discussed topic" {
   play(() => {
-    crew = four_topics()
+    crew = Crew().with_four_topics()
     shown = crew.group_shown(b)
     crew.bo.send(crew.voting(b, 1))
     crew.hold_meeting(discussed: [b])
@@ -90,7 +78,7 @@ test "case 5: a topic isn't merged with itself, its own group or a discussed top
 
 test "case 5: a group has 20 topics at most" {
   play(() => {
-    crew = four_topics()
+    crew = Crew().with_four_topics()
     for _ in 5..=21 { crew.post(["Again"]) }
     for topic in 2..=19 { crew.merge(topic, a) }
     crew.merge(20, 21)
@@ -104,7 +92,7 @@ test "case 5: a group has 20 topics at most" {
 }
 
 fn with_held_topic() -> Crew {
-  crew = four_topics()
+  crew = Crew().with_four_topics()
   crew.bo.send(crew.voting(a, 1))
   crew.post(["Retries"], by: crew.cy)
   crew
@@ -135,7 +123,7 @@ test "putting the clock back doesn't hold a topic that's in a group" {
 
 test "a merge or a split is refused if a title or a group that it showed has changed" {
   play(() => {
-    crew = four_topics()
+    crew = Crew().with_four_topics()
     stale_titles = [crew.merging(b, d), crew.merging(d, b)]
     _ = crew.bo.send(crew.rewording(d, Wording { title: "Cake" }))
     for step in stale_titles {
@@ -163,7 +151,7 @@ const stays_in_group = "This topic is in a group, so it can't be withdrawn."
 
 test "case 6: a topic that's in a group isn't retitled or withdrawn, until it's split out" {
   play(() => {
-    crew = four_topics()
+    crew = Crew().with_four_topics()
     crew.merge(b, a)
     for topic in [a, b] {
       person = each(crew.ann, crew.bo)
@@ -179,7 +167,7 @@ test "case 6: a topic that's in a group isn't retitled or withdrawn, until it's 
 
 test "case 6: nor is a topic that has been counted in a group, ever again" {
   play(() => {
-    crew = four_topics()
+    crew = Crew().with_four_topics()
     crew.merge(b, a)
     crew.split(b)
     crew.merge(c, d)
@@ -200,7 +188,7 @@ test "case 6: nor is a topic that has been counted in a group, ever again" {
 
 test "of two merges and a withdrawal that race for one topic, just one is accepted" {
   play(() => {
-    crew = four_topics()
+    crew = Crew().with_four_topics()
     racing = [
       (copy crew.ann, crew.merging(b, a)),
       (copy crew.ann, crew.merging(b, c)),
@@ -218,7 +206,7 @@ test "of two merges and a withdrawal that race for one topic, just one is accept
 
 test "a merge that races the close is counted exactly if it was accepted" {
   play(() => {
-    crew = four_topics()
+    crew = Crew().with_four_topics()
     for topic in [a, c] { crew.bo.send(crew.voting(topic, 1)) }
     racing = [crew.merging(c, a), crew.closing()]
     simulate(only: [], () => {
@@ -231,7 +219,7 @@ test "a merge that races the close is counted exactly if it was accepted" {
 
 test "a tick, an undo or a place on the agenda for any of a group's topics is for them all" {
   play(() => {
-    crew = four_topics()
+    crew = Crew().with_four_topics()
     crew.merge(c, b)
     crew.ann.send(crew.closing())
     expect refusal(crew.ann, crew.ticking(c, true)) == "That topic isn't on the agenda."
@@ -251,7 +239,7 @@ test "a tick, an undo or a place on the agenda for any of a group's topics is fo
 
 test "a group's card has its topics' votes added up, and each has its own buttons" with test_tabs {
   play(() => {
-    crew = four_topics()
+    crew = Crew().with_four_topics()
     for (topic, count) in [(a, 1), (c, 1), (b, 3)] { crew.bo.send(crew.voting(topic, count)) }
     crew.hold_meeting()
     crew.post(["Retries"])
@@ -284,7 +272,7 @@ fn group_votes(tab: BrowserTab) -> List<Text> { tab.texts(css(".group-votes span
 test "case 6: a row's details can be edited, even as it's being merged, and it's marked"
     with test_tabs {
   play(() => {
-    crew = four_topics()
+    crew = Crew().with_four_topics()
     bo = crew.board(crew.bo)
     for button in ["Change Long standups", "Edit"] { bo.click(button) }
     bo.type("Details (optional)", "An hour")
@@ -301,9 +289,8 @@ test "case 6: a row's details can be edited, even as it's being merged, and it's
 test "case 7: a facilitator's board is alike at each step, whichever topic Bo voted for"
     with test_tabs {
   play(() => {
-    first = four_topics()
-    second = first.another_team()
-    set_up(second)
+    first = Crew().with_four_topics()
+    second = first.another_team().with_four_topics()
     first.bo.send(first.voting(a, 2))
     second.bo.send(second.voting(b, 2))
     (one, other) = (first.board(first.ann), second.board(second.ann))
@@ -317,17 +304,11 @@ test "case 7: a facilitator's board is alike at each step, whichever topic Bo vo
   })
 }
 
-// The first line is the address.
-fn expect_alike(one: BrowserTab, other: BrowserTab) {
-  expect one.screen().lines()[1..] == other.screen().lines()[1..]
-}
-
 test "case 7: a shared screen shows none of your votes on a group, or which topic is yours"
     with test_tabs {
   play(() => {
-    first = four_topics()
-    second = first.another_team()
-    set_up(second)
+    first = Crew().with_four_topics()
+    second = first.another_team().with_four_topics()
     for (crew, author, choice) in [
       (copy first, copy first.bo, e),
       (copy second, copy first.cy, b),
@@ -347,7 +328,7 @@ test "case 7: a shared screen shows none of your votes on a group, or which topi
 
 test "case 8: searching for any of a group's topics keeps its whole card" with test_tabs {
   play(() => {
-    crew = four_topics()
+    crew = Crew().with_four_topics()
     crew.merge(c, a)
     crew.bo.send(crew.voting(b, 2))
     bo = crew.board(crew.bo)
@@ -400,7 +381,7 @@ fn split_on(tab: BrowserTab, title: Str) {
 
 test "a facilitator merges after confirming, and splits, and other boards follow" with test_tabs {
   play(() => {
-    crew = four_topics()
+    crew = Crew().with_four_topics()
     (ann, cy) = (crew.board(crew.ann), crew.board(crew.cy))
     begin_merge(ann, "Red builds", "flaky")
     expect ann.has_text(css("dialog"), "#3 “Red builds” will share a card with #1 “Flaky CI”")
@@ -446,7 +427,7 @@ test "the choice of what to merge with has the other cards, and can be searched"
 test "case 5: a confirmation is refused if a group changed while it was being asked for"
     with test_tabs {
   play(() => {
-    crew = four_topics()
+    crew = Crew().with_four_topics()
     (ann, other_tab) = (crew.board(crew.ann), crew.board(crew.ann))
     (title, typed) = each(("Long standups", "#4"), ("Slow tests", "#2"))
     begin_merge(ann, title, typed)
@@ -464,7 +445,7 @@ test "case 5: a confirmation is refused if a group changed while it was being as
 test "a split is stopped if its group changed as the menu was open, and can be tried again"
     with test_tabs {
   play(() => {
-    crew = four_topics()
+    crew = Crew().with_four_topics()
     crew.merge(c, a)
     ann = crew.board(crew.ann)
     wait(5s)
@@ -481,7 +462,7 @@ test "a split is stopped if its group changed as the menu was open, and can be t
 
 test "a merge or a split is made once, whatever the network does" with test_tabs {
   play(() => {
-    crew = four_topics()
+    crew = Crew().with_four_topics()
     ann = crew.board(crew.ann)
     begin_merge(ann, "Red builds", "#1")
     ann.set_network(each(:lost_request(1), :lost_reply(1), :repeat(5s)))
@@ -515,7 +496,7 @@ fn totals(tab: BrowserTab) -> Text { tab.texts(css(".total strong")).join(" ") }
 test "case 1: a group's votes count together, and it's ticked off and recorded as one"
     with test_tabs {
   play(() => {
-    crew = four_topics()
+    crew = Crew().with_four_topics()
     crew.bo.send(crew.voting(a, 2))
     for (topic, count) in [(b, 3), (c, 2)] { crew.cy.send(crew.voting(topic, count)) }
     ann = crew.board(crew.ann)
@@ -565,7 +546,7 @@ test "case 1: a group's votes count together, and it's ticked off and recorded a
 
 test "case 2: a group is as old as its lead, and is added to the agenda as one" with test_tabs {
   play(() => {
-    crew = four_topics()
+    crew = Crew().with_four_topics()
     crew.merge(d, a)
     crew.merge(b, c)
     crew.bo.send(crew.voting(d, 2))
@@ -588,7 +569,7 @@ test "case 2: a group is as old as its lead, and is added to the agenda as one" 
 test "cases 3 and 4: topics bring their votes and wait to a group, and leave with them"
     with test_tabs {
   play(() => {
-    crew = four_topics()
+    crew = Crew().with_four_topics()
     for (topic, count) in [(a, 1), (c, 2)] { crew.bo.send(crew.voting(topic, count)) }
     crew.cy.send(crew.voting(b, 4))
     crew.hold_meeting()
@@ -637,7 +618,7 @@ test "cases 3 and 4: topics bring their votes and wait to a group, and leave wit
 test "a group's notes are its lead's, and those that its other topics had show with them"
     with test_tabs {
   play(() => {
-    crew = four_topics()
+    crew = Crew().with_four_topics()
     crew.bo.send(crew.voting(c, 1))
     crew.hold_meeting()
     _ = crew.cy.send(Server.discussion.write_notes(crew.id, c, Edit.of("", "Blame the cache")))

@@ -39,9 +39,16 @@ pub fn Crew.another_team(self) -> Crew {
 
 pub fn Crew.board(self, person: TestClient) -> BrowserTab { person.open_tab("/teams/{@id}") }
 
+pub fn Crew.asking_to_join(self) -> ExportCall<()> { Server.teammates.ask_to_join(@id) }
+
+// They may have the same name as someone who is already in.
 pub fn Crew.let_in(self, newcomer: TestClient, name: Str) {
-  newcomer.send(Server.teammates.ask_to_join(@id))
-  @ann.send(@giving_role(name, :member))
+  newcomer.send(@asking_to_join())
+  everyone = @ann.send(Server.teammates.list(@id))
+  applicant =
+    everyone.first_where(it => it.name == name and it.role is :applicant) else panic("not asking")
+
+  @ann.send(Server.teammates.set_role(@id, Seen.of(applicant), :member))
 }
 
 pub fn Crew.teammate(self, name: Str) -> Seen<Teammate> {
@@ -64,6 +71,13 @@ pub fn Crew.post(self, new_titles: [Str], by: TestClient? = none, is_unsigned: B
   for title in new_titles {
     _ = (by else @bo).send(@posting(title, is_unsigned: is_unsigned))
   }
+}
+
+// Bo posts them all, and there's room for one.
+pub fn Crew.with_four_topics(self) -> Crew {
+  @plan(Plan { slots: 1 })
+  @post(["Flaky CI", "Long standups", "Red builds", "Slow tests"])
+  self
 }
 
 pub fn Crew.waiting(self) -> List<TopicCard> { @ann.send(Server.topics.waiting(@id)) }
@@ -171,6 +185,11 @@ pub fn offers(tab: BrowserTab) -> List<Text> {
   listed = tab.texts(css("[role=option]"))
   tab.press("escape")
   listed
+}
+
+// This leaves out each screen's first line, which is its address.
+pub fn expect_alike(one: BrowserTab, other: BrowserTab) {
+  expect one.screen().lines()[1..] == other.screen().lines()[1..]
 }
 
 pub const only_facilitators = "Only a facilitator can do that."

@@ -1,27 +1,14 @@
 // What fits on a narrow screen. These need Chromium, so test/phone.sh runs them.
 import test_tabs { BrowserTab, browser_only, css, in_row }
-import server/scenarios { TestClient, anonymous, as_user, checkpoint }
-import ./account { code_mailed_to, signed_in }
+import server/scenarios { TestClient }
+import ./account { signed_in }
 import ./action_items
 import ./helpers { Crew }
 import ./main { play }
 import ./model/action_item { Commitment }
-import ./people
-import ./reset
-import ./teammates
+import ./people { invited }
 
 with scenarios
-
-// Has someone with any name and address ask to join.
-fn apply(crew: Crew, name: Str, address: Str) -> TestClient {
-  (admin, since) = (signed_in("admin"), checkpoint())
-  admin.send(Server.people.invite(name, address, :member))
-  anonymous().send(Server.reset.set_password(code_mailed_to(address, since), "a-password"))
-  login = anonymous().post_call(Server.account.sign_in(address, "a-password"))
-  person = as_user(address.first_bytes(20)).with_login(login)
-  person.send(Server.teammates.ask_to_join(crew.id))
-  person
-}
 
 fn open_at(person: TestClient, address: Str, width: Int) -> BrowserTab {
   tab = person.open_tab(address)
@@ -34,7 +21,10 @@ test "case 6: a facilitator can tell apart two people who share a name" with tes
   play(() => {
     crew = Crew()
     addresses: List<Text> = ["alexandra.johnson1@example.com", "alexandra.johnson2@example.com"]
-    for address in addresses { _ = apply(crew, "Alex Johnson", address) }
+    for address in addresses {
+      invited("Alex Johnson", address: address).0.send(crew.asking_to_join())
+    }
+
     ann = open_at(crew.ann, "/teams/{crew.id}/members", each(320, 360, 390))
     expect ann.texts(css(".applicants small")) == addresses
     expect not ann.overflows_horizontally(css("html, .applicants small"))
@@ -59,12 +49,13 @@ test "nothing in a list that names people is cut off, or needs scrolling sideway
   play(() => {
     crew = Crew()
     name = each("W".repeat(100), "Alexandra Montgomery-Johnson", "語".repeat(100))
-    reader = apply(crew, name, longest_address("m"))
+    (reader, _) = invited(name, address: longest_address("m"))
+    reader.send(crew.asking_to_join())
     crew.ann.send(crew.giving_role(name, :facilitator))
     chore = Commitment { text: "Chore", owner_id: crew.id_of(name) }
     crew.ann.send(Server.action_items.add(crew.id, chore))
-    _ = apply(crew, name, longest_address("w"))
-    _ = apply(crew, "Al", "alexandra.montgomery.johnson@example.com")
+    invited(name, address: longest_address("w")).0.send(crew.asking_to_join())
+    invited("Al", address: "alexandra.montgomery.johnson@example.com").0.send(crew.asking_to_join())
 
     // The reader's own name is in the bar at the top too.
     (tab, admin) = (crew.board(reader), signed_in("admin").open_tab("/people"))

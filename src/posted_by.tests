@@ -1,14 +1,13 @@
 // The voting board's "Posted by" menu. The tests that are named for a case come from the ticket
 // that asked for it.
-import calls { Seen }
+import calls
 import test_tabs { BrowserTab, browser_only, css }
-import server/scenarios { TestClient, anonymous, checkpoint, wait }
-import ./account { mailed_code, signed_in }
+import server/scenarios { wait }
+import ./account { joined }
 import ./helpers { Crew, offers, sharing_switch, titles }
 import ./main { play }
 import ./model/meeting { Plan }
-import ./people
-import ./reset
+import ./people { invited }
 import ./teammates
 
 with scenarios
@@ -22,29 +21,14 @@ const all_four: List<Text> = ["Flaky CI", "Long standups", "Red builds", "Slow t
 const no_matches = "Nothing matches your filter."
 const search = "Search the board"
 
-fn four_topics() -> Crew {
+// Bo has posted the first and the last, and Cy the two between.
+fn two_topics_each() -> Crew {
   crew = Crew()
   crew.plan(Plan { slots: 1 })
   crew.post(["Flaky CI"])
   crew.post(["Long standups", "Red builds"], by: crew.cy)
   crew.post(["Slow tests"])
   crew
-}
-
-// Lets in someone whose name needn't be unique, as their `mailbox` has to be.
-fn newcomer(crew: Crew, name: Str, mailbox: Str) -> TestClient {
-  (admin, since) = (signed_in("admin"), checkpoint())
-  admin.send(Server.people.invite(name, "{mailbox}@example.com", :member))
-  anonymous().send(Server.reset.set_password(mailed_code(mailbox, since), "a-password"))
-  person = signed_in(mailbox)
-  person.send(Server.teammates.ask_to_join(crew.id))
-  for listed in crew.ann.send(Server.teammates.list(crew.id)) {
-    if listed.role is :applicant {
-      crew.ann.send(Server.teammates.set_role(crew.id, Seen.of(listed), :member))
-    }
-  }
-
-  person
 }
 
 fn choose(tab: BrowserTab, offer: Str) {
@@ -59,7 +43,7 @@ fn headings(tab: BrowserTab) -> List<Text> { tab.texts(css(".with-aside > div > 
 test "case 1: the menu counts each person's topics, and choosing one keeps their cards"
     with test_tabs {
   play(() => {
-    crew = four_topics()
+    crew = two_topics_each()
     ann = crew.board(crew.ann)
     expect offers(ann) == ["Anyone", "Me (0)", "bo (2)", "cy (2)"] and chosen(ann) == "Anyone"
     expect offers(crew.board(crew.bo)) == ["Anyone", "Me (2)", "cy (2)"]
@@ -74,7 +58,7 @@ test "case 1: the menu counts each person's topics, and choosing one keeps their
 
 test "case 2: a group is kept whole, and can pass the search by another topic" with test_tabs {
   play(() => {
-    crew = four_topics()
+    crew = two_topics_each()
     crew.merge(c, a)
     bo = crew.board(crew.bo)
     choose(bo, "cy (2)")
@@ -95,7 +79,7 @@ test "case 2: a group is kept whole, and can pass the search by another topic" w
 
 test "case 3: a card has to pass the search too, which doesn't change the numbers" with test_tabs {
   play(() => {
-    crew = four_topics()
+    crew = two_topics_each()
     bo = crew.board(crew.bo)
     choose(bo, "Me (2)")
     bo.type(search, "slow")
@@ -111,7 +95,7 @@ test "case 3: a card has to pass the search too, which doesn't change the number
 test "case 4: votes on cards that are filtered out are still spent, and a reload shows them"
     with test_tabs {
   play(() => {
-    crew = four_topics()
+    crew = two_topics_each()
     (bo, cy, before) = (crew.board(crew.bo), crew.board(crew.cy), crew.waiting())
     for _ in 0..2 { bo.click("Vote for Long standups") }
     choose(bo, "Me (2)")
@@ -128,7 +112,7 @@ test "case 4: votes on cards that are filtered out are still spent, and a reload
 
 test "case 5: the board follows changes, and someone whose topics go stays chosen" with test_tabs {
   play(() => {
-    crew = four_topics()
+    crew = two_topics_each()
     ann = crew.board(crew.ann)
     choose(ann, "cy (2)")
     crew.post(["Retries"], by: crew.cy)
@@ -146,9 +130,10 @@ test "case 5: the board follows changes, and someone whose topics go stays chose
 test "case 6: someone who has left is offered, and so is each of two who share a name"
     with test_tabs {
   play(() => {
-    crew = four_topics()
+    crew = two_topics_each()
     crew.cy.send(Server.teammates.leave(crew.id))
-    other_bo = newcomer(crew, "bo", "bo2")
+    (other_bo, _) = invited("bo", address: "bo2@example.com")
+    crew.let_in(other_bo, "bo")
     crew.post(["Retries"], by: other_bo)
     ann = crew.board(crew.ann)
     expect offers(ann) == ["Anyone", "Me (0)", "bo (2)", "bo (1)", "cy (2)"]
@@ -165,7 +150,7 @@ test "case 6: someone who has left is offered, and so is each of two who share a
 test "case 7: both sections are filtered, and the choice of what to merge with isn't"
     with test_tabs {
   play(() => {
-    crew = four_topics()
+    crew = two_topics_each()
     crew.bo.send(crew.voting(a, 2))
     crew.cy.send(crew.voting(b, 3))
     crew.hold_meeting(discussed: [b])
@@ -184,9 +169,11 @@ test "case 7: both sections are filtered, and the choice of what to merge with i
 
 test "people are in order of name, ignoring case" with test_tabs {
   play(() => {
-    crew = four_topics()
+    crew = two_topics_each()
     for index, name in ["Zed", "Émile", "BZ", "al"] {
-      crew.post(["From {name}"], by: newcomer(crew, name, "new{index}"))
+      (newcomer, _) = invited(name, address: "new{index}@example.com")
+      crew.let_in(newcomer, name)
+      crew.post(["From {name}"], by: newcomer)
     }
 
     expect offers(crew.board(crew.ann))
@@ -213,7 +200,7 @@ test "whoever is chosen stays in sight when the board empties" with test_tabs {
 
 test "the choice reaches no other tab, the agenda or the next voting" with test_tabs {
   play(() => {
-    crew = four_topics()
+    crew = two_topics_each()
     ann = crew.board(crew.ann)
     choose(ann, "cy (2)")
     expect titles(crew.board(crew.ann)) == all_four
@@ -266,7 +253,7 @@ type Leftover = nothing | plan | editor | chooser | new_topic
 test "a tab that was away ends up as one that watched, whatever was chosen or open" with test_tabs {
   set_time_limit(3m)
   play(() => {
-    crew = four_topics()
+    crew = two_topics_each()
     (away, watching) =
       (crew.board(crew.ann), crew.ann.open_tab("/teams/{crew.id}", browser: "phone"))
     buttons: List<Str> = match each(Leftover.all) {
@@ -297,12 +284,14 @@ test "a tab that was away ends up as one that watched, whatever was chosen or op
 
 test "the menu works from the keyboard, and follows changes while it's open" with test_tabs {
   play(() => {
-    crew = four_topics()
+    crew = two_topics_each()
     ann = crew.board(crew.ann)
     ann.press_in(search, "tab")
     expect ann.is_focused("Posted by")
     for key in ["enter", "down", "down"] { ann.press(key) }
-    crew.post(["Retries"], by: newcomer(crew, "al", "al"))
+    al = joined("al")
+    crew.let_in(al, "al")
+    crew.post(["Retries"], by: al)
     crew.post(["Pairing"])
     wait(2s)
     expect ann.texts(css("[role=option]")) == ["Anyone", "Me (0)", "al (1)", "bo (3)", "cy (2)"]
@@ -316,8 +305,10 @@ test "the menu works from the keyboard, and follows changes while it's open" wit
 test "the menu works by touch, and fits a phone even with the longest name" with test_tabs {
   browser_only()
   play(() => {
-    (crew, name) = (four_topics(), "W".repeat(100))
-    crew.post(["Retries"], by: newcomer(crew, name, "w"))
+    (crew, name) = (two_topics_each(), "W".repeat(100))
+    (newcomer, _) = invited(name, address: "w@example.com")
+    crew.let_in(newcomer, name)
+    crew.post(["Retries"], by: newcomer)
     ann = crew.board(crew.ann)
     ann.resize(320, 640)
     ann.tap("Posted by")
@@ -331,7 +322,7 @@ test "the menu works by touch, and fits a phone even with the longest name" with
 
 test "an unsigned topic is under nobody's name, and only under its author's own Me" with test_tabs {
   play(() => {
-    crew = four_topics()
+    crew = two_topics_each()
     crew.post(["Cy's secret"], by: crew.cy, is_unsigned: true)
     crew.post(["Ann's secret"], by: crew.ann, is_unsigned: true)
     (ann, bo, cy) = (crew.board(crew.ann), crew.board(crew.bo), crew.board(crew.cy))

@@ -20,9 +20,11 @@ fn with_unsigned_topic() -> Crew {
 
 fn team_link(crew: Crew) -> Text { css(".team-card[href='/teams/{crew.id}']") }
 
-// Follows links, so that the page isn't loaded afresh.
-fn go_to_board(tab: BrowserTab, crew: Crew) {
-  if tab.is_visible("Board") { return tab.click("Board") }
+// Follows links to the board, so that the page isn't loaded afresh. With `by_your_teams` it always
+// goes that way, so that Back leads there.
+fn go_to_board(tab: BrowserTab, crew: Crew, by_your_teams: Bool = false) {
+  if tab.is_visible("Cancel") { tab.click("Cancel") }
+  if tab.is_visible("Board") and not by_your_teams { return tab.click("Board") }
   tab.click(css("a[href='/']:is(.brand, .button)"))
   tab.click(team_link(crew))
 }
@@ -222,7 +224,7 @@ fn watch_for_secret(is_facilitator: Bool, steps: [Step]) {
     var is_on = false
     for step in steps {
       if step is :flip_switch {
-        open_board(bo, other)
+        go_to_board(bo, other, by_your_teams: true)
         bo.click(sharing_switch)
         is_on = not is_on
       }
@@ -239,7 +241,7 @@ fn watch_for_secret(is_facilitator: Bool, steps: [Step]) {
 fn take_step(crew: Crew, bo: BrowserTab, step: Step) {
   match step {
     :types(typing, upset) => {
-      open_board(bo, crew)
+      go_to_board(bo, crew, by_your_teams: true)
       type_secret(bo, typing)
       lose_form(crew, bo, upset)
     }
@@ -249,16 +251,9 @@ fn take_step(crew: Crew, bo: BrowserTab, step: Step) {
       type_secret(tab, typing)
       tab.close()
     }
-    :reopen_board => open_board(bo, crew)
+    :reopen_board => go_to_board(bo, crew, by_your_teams: true)
     :flip_switch => {}
   }
-}
-
-// Goes by "Your teams", so that Back leads there.
-fn open_board(tab: BrowserTab, crew: Crew) {
-  if tab.is_visible("Cancel") { tab.click("Cancel") }
-  tab.click(css("a[href='/']:is(.brand, .button)"))
-  tab.click(team_link(crew))
 }
 
 // Types a new topic if the board doesn't offer the editor.

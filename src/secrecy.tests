@@ -193,7 +193,7 @@ test "an applicant or an admin can't tell that a team has a topic" {
   set_time_limit(5m)
   two_worlds.run(play, worlds => {
     (crew, applicant) = (Crew(), joined("di"))
-    applicant.send(Server.teammates.ask_to_join(crew.id))
+    applicant.send(crew.asking_to_join())
     _ = worlds.secretly(owner: crew.bo, outsiders: [applicant, signed_in("admin")], () => {
       crew.bo.post_call(crew.posting("Pay"))
     })

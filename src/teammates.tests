@@ -13,7 +13,7 @@ with scenarios
 test "a team's link shows its name, and nothing more until a facilitator lets you in" {
   play(() => {
     (crew, di) = (Crew(), joined("di"))
-    di.send(Server.teammates.ask_to_join(crew.id))
+    di.send(crew.asking_to_join())
     expect di.send(Server.teammates.invitation(crew.id))
       == Invitation { team_name: "Platform", my_role: :applicant }
     expect refusal(di, Server.teammates.list(crew.id)) == only_members
@@ -30,7 +30,7 @@ test "a team's link shows its name, and nothing more until a facilitator lets yo
 test "only facilitators see applicants and email addresses" {
   play(() => {
     crew = Crew()
-    joined("di").send(Server.teammates.ask_to_join(crew.id))
+    joined("di").send(crew.asking_to_join())
     expect crew.bo.send(Server.teammates.list(crew.id)).map(it => copy it.email) == ["", "", ""]
     expect crew.teammate("di").value.email == "di@example.com"
   })
@@ -39,7 +39,7 @@ test "only facilitators see applicants and email addresses" {
 test "following the link again doesn't cost a member their role" {
   play(() => {
     crew = Crew()
-    crew.ann.send(Server.teammates.ask_to_join(crew.id))
+    crew.ann.send(crew.asking_to_join())
     expect crew.teammate("ann").value.role is :facilitator
   })
 }
@@ -60,7 +60,7 @@ test "nobody but one of the team's facilitators can remove anyone from it, in an
   play(() => {
     (crew, applicant, outsider) = (Crew(), joined("di"), joined("ed"))
     (demoted, removed) = (joined("flo"), joined("gus"))
-    applicant.send(Server.teammates.ask_to_join(crew.id))
+    applicant.send(crew.asking_to_join())
     _ = outsider.send(Server.teams.start("Another"))
     crew.let_in(demoted, "flo")
     crew.let_in(removed, "gus")
@@ -223,7 +223,7 @@ test "someone who asked first, but was let in last, doesn't take over" {
   play(() => {
     crew = Crew()
     for person in [copy crew.bo, copy crew.cy] { person.send(Server.teammates.leave(crew.id)) }
-    crew.bo.send(Server.teammates.ask_to_join(crew.id))
+    crew.bo.send(crew.asking_to_join())
     crew.let_in(crew.cy, "cy")
     wait(72h)
     crew.ann.send(crew.giving_role("bo", :member))
@@ -236,7 +236,7 @@ test "an admin doesn't get into a team by asking to join and removing everyone i
   play(() => {
     (crew, admin) = (Crew(), signed_in("admin"))
     everyone = crew.ann.send(Server.teammates.list(crew.id))
-    admin.send(Server.teammates.ask_to_join(crew.id))
+    admin.send(crew.asking_to_join())
     for person in everyone { disable_and_remove(person.id) }
     expect refusal(admin, Server.teammates.list(crew.id)) == only_members
   })

@@ -34,7 +34,7 @@ test "people are listed only their own teams" {
 test "a team's card says where its meeting has got to, but not to an applicant" with test_tabs {
   play(() => {
     (crew, di) = (Crew(), joined("di"))
-    di.send(Server.teammates.ask_to_join(crew.id))
+    di.send(crew.asking_to_join())
     crew.post(["A"])
     crew.hold_meeting()
     expect crew.bo.open_tab("/").is_visible("Voting is open for retro 2")

@@ -2,7 +2,7 @@ import tasks
 import test_tabs { BrowserTab, css }
 import server/scenarios { TestClient, becomes_true, kill, move_clock, start, wait }
 import ./account { joined }
-import ./helpers { Crew, offers, only_members, refusal, sharing_switch }
+import ./helpers { Crew, expect_alike, offers, only_members, refusal, sharing_switch }
 import ./main { play }
 import ./model/meeting { Plan }
 import ./discussion
@@ -487,8 +487,7 @@ fn compare_boards(happenings: [Happening]) {
       for setting in settings { setting.play_out(happening) }
       wait(1s)
       if own.is_checked(sharing_switch) {
-        // The first line is the address.
-        expect own.screen().lines()[1..] == other.screen().lines()[1..]
+        expect_alike(own, other)
         if own.is_visible("Posted by") { expect offers(own) == offers(other) }
       }
     }

@@ -1,5 +1,5 @@
 import tasks
-import test_tabs { BrowserTab, css }
+import test_tabs { css }
 import server/scenarios { wait }
 import ./account { joined }
 import ./helpers { Crew, only_members, refusal, sharing_switch }
@@ -132,7 +132,7 @@ test "a member places and moves votes, and sees how many are left" with test_tab
     crew = Crew()
     crew.plan(Plan { allowance: 3 })
     crew.post(["A", "B"])
-    joined("di").send(Server.teammates.ask_to_join(crew.id))
+    joined("di").send(crew.asking_to_join())
     (bo, cy) = (crew.board(crew.bo), crew.board(crew.cy))
     for title in ["A", "A", "B"] { bo.click("Vote for {title}") }
     expect bo.texts(css("output")) == ["2", "1"] and bo.is_visible("You have 0 of 3 votes left")
