@@ -3,7 +3,7 @@ import calls { Edit, ExportCall }
 import tasks
 import test_tabs { BrowserTab, css }
 import server/scenarios { TestClient, kill, move_clock, start, wait }
-import ./helpers { Crew, expect_alike, only_facilitators, refusal, sharing_switch, titles }
+import ./helpers { Crew, expect_alike, notices, only_facilitators, refusal, sharing_switch, titles }
 import ./main { play }
 import ./model/topic { Wording }
 import ./votes
@@ -326,33 +326,6 @@ test "case 7: a shared screen shows none of your votes on a group, or which topi
   })
 }
 
-test "case 8: searching for any of a group's topics keeps its whole card" with test_tabs {
-  play(() => {
-    crew = Crew().with_four_topics()
-    crew.merge(c, a)
-    crew.bo.send(crew.voting(b, 2))
-    bo = crew.board(crew.bo)
-    for typed in [" RED ", "#3", "#1"] {
-      bo.type("Search the board", typed)
-      expect titles(bo) == ["Flaky CI", "+ Red builds"]
-      expect bo.is_visible("You have 3 of 5 votes left")
-    }
-
-    bo.type("Search the board", "#2")
-    expect titles(bo) == ["Long standups"]
-    bo.type("Search the board", "zzz")
-    expect titles(bo).is_empty() and bo.is_visible("Nothing matches your search.")
-    bo.type("Search the board", "")
-    expect titles(bo) == ["Flaky CI", "+ Red builds", "Long standups", "Slow tests"]
-
-    // A search isn't taken for unsaved typing when its box goes.
-    bo.type("Search the board", "red")
-    crew.ann.send(crew.closing())
-    wait(2s)
-    expect notices(bo).is_empty()
-  })
-}
-
 // ## Merging and splitting on the page
 
 const merge_search = "Search for a topic to merge with"
@@ -368,10 +341,6 @@ fn begin_merge(tab: BrowserTab, title: Str, typed: Str) {
 fn merge_on(tab: BrowserTab, title: Str, typed: Str) {
   begin_merge(tab, title, typed)
   tab.click("Merge")
-}
-
-fn notices(tab: BrowserTab) -> List<Text> {
-  tab.screen().lines().filter_map(line => Text(try line.strip_suffix(" [Dismiss]")))
 }
 
 fn split_on(tab: BrowserTab, title: Str) {

@@ -187,6 +187,11 @@ pub fn offers(tab: BrowserTab) -> List<Text> {
   listed
 }
 
+// What each notice that can be dismissed says.
+pub fn notices(tab: BrowserTab) -> List<Text> {
+  tab.screen().lines().filter_map(line => Text(try line.strip_suffix(" [Dismiss]")))
+}
+
 // This leaves out each screen's first line, which is its address.
 pub fn expect_alike(one: BrowserTab, other: BrowserTab) {
   expect one.screen().lines()[1..] == other.screen().lines()[1..]
@@ -195,3 +200,6 @@ pub fn expect_alike(one: BrowserTab, other: BrowserTab) {
 pub const only_facilitators = "Only a facilitator can do that."
 pub const only_members = "You aren't in that team."
 pub const sharing_switch = "Hide my votes and which unsigned topics are mine, for screen sharing"
+
+pub const was_on_agenda =
+  "This topic has been on an agenda, so its title has to stay. You can edit the details."
