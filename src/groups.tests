@@ -3,7 +3,7 @@ import calls { Edit, ExportCall }
 import tasks
 import test_tabs { BrowserTab, css }
 import server/scenarios { TestClient, kill, move_clock, start, wait }
-import ./helpers { Crew, expect_alike, notices, only_facilitators, refusal, sharing_switch, titles }
+import ./helpers { Crew, expect_alike, group_votes, notices, only_facilitators, refusal, titles }
 import ./main { play }
 import ./model/topic { Wording }
 import ./votes
@@ -267,8 +267,6 @@ test "a group's card has its topics' votes added up, and each has its own button
   })
 }
 
-fn group_votes(tab: BrowserTab) -> List<Text> { tab.texts(css(".group-votes span:not(.dots)")) }
-
 test "case 6: a row's details can be edited, even as it's being merged, and it's marked"
     with test_tabs {
   play(() => {
@@ -301,28 +299,6 @@ test "case 7: a facilitator's board is alike at each step, whichever topic Bo vo
     expect_alike(one, other)
     for tab in [one, other] { split_on(tab, "Red builds") }
     expect_alike(one, other)
-  })
-}
-
-test "case 7: a shared screen shows none of your votes on a group, or which topic is yours"
-    with test_tabs {
-  play(() => {
-    first = Crew().with_four_topics()
-    second = first.another_team().with_four_topics()
-    for (crew, author, choice) in [
-      (copy first, copy first.bo, e),
-      (copy second, copy first.cy, b),
-    ] {
-      crew.post(["Retries"], by: author, is_unsigned: true)
-      crew.bo.send(crew.voting(choice, 2))
-      crew.merge(e, a)
-    }
-
-    (own, other) = (first.board(first.bo), second.board(second.bo))
-    expect group_votes(own) == ["2 of yours"] and own.is_visible("Change Retries")
-    for tab in [own, other] { tab.click(sharing_switch) }
-    expect group_votes(own).is_empty() and own.count(css("output, .dots i, .stepper")) == 0
-    expect_alike(own, other)
   })
 }
 

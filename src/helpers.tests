@@ -187,6 +187,9 @@ pub fn offers(tab: BrowserTab) -> List<Text> {
   listed
 }
 
+// What the groups' cards say of their carried votes, and of the reader's.
+pub fn group_votes(tab: BrowserTab) -> List<Text> { tab.texts(css(".group-votes span:not(.dots)")) }
+
 // What each notice that can be dismissed says.
 pub fn notices(tab: BrowserTab) -> List<Text> {
   tab.screen().lines().filter_map(line => Text(try line.strip_suffix(" [Dismiss]")))

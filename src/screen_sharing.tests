@@ -1,9 +1,8 @@
-// The switch for screen sharing, across tabs and screens. The tests that are named for a case come
-// from the ticket about its leaks.
+// The switch for screen sharing: how each tab keeps it, and then each thing that it hides.
 import sim { always }
 import test_tabs { BrowserTab, css }
-import server/scenarios { wait }
-import ./helpers { Crew, offers, sharing_switch }
+import server/scenarios { TestClient, wait }
+import ./helpers { Crew, expect_alike, group_votes, offers, refusal, sharing_switch }
 import ./main { play }
 import ./model/topic { Wording }
 import ./teammates
@@ -29,8 +28,9 @@ fn go_to_board(tab: BrowserTab, crew: Crew, by_your_teams: Bool = false) {
   tab.click(team_link(crew))
 }
 
-test "case 2: a tab that was opened with the switch on keeps it, wherever it was opened"
-    with test_tabs {
+// ## The switch
+
+test "a tab that was opened with the switch on keeps it, wherever it was opened" with test_tabs {
   play(() => {
     crew = with_unsigned_topic()
     (first, team) = (crew.board(crew.bo), "/teams/{crew.id}")
@@ -122,6 +122,178 @@ fn expect_hidden(tab: BrowserTab, is_hidden: Bool) {
   for sign in ["2 of yours", "Change {unsigned}"] { expect tab.is_visible(sign) != is_hidden }
 }
 
+// ## Your votes
+
+test "a member can hide their own votes before sharing their screen" with test_tabs {
+  play(() => {
+    crew = Crew()
+    crew.post(["A"])
+    bo = crew.board(crew.bo)
+    bo.click("Vote for A")
+    bo.click(sharing_switch)
+    expect bo.count(css("output, .dots i, .stepper")) == 0
+  })
+}
+
+test "votes that are hidden for screen sharing stay hidden after a reload" with test_tabs {
+  play(() => {
+    crew = Crew()
+    crew.post(["A"])
+    bo = crew.board(crew.bo)
+    bo.click("Vote for A")
+    expect bo.is_visible("1 of yours")
+    bo.click(sharing_switch)
+    bo.reload()
+    expect not bo.is_visible("1 of yours")
+  })
+}
+
+test "a shared screen shows none of your votes on a group, or which topic is yours" with test_tabs {
+  play(() => {
+    first = Crew().with_four_topics()
+    second = first.another_team().with_four_topics()
+    for (crew, author, choice) in [
+      (copy first, copy first.bo, 5),
+      (copy second, copy first.cy, 2),
+    ] {
+      crew.post(["Retries"], by: author, is_unsigned: true)
+      crew.bo.send(crew.voting(choice, 2))
+      crew.merge(5, 1)
+    }
+
+    (own, other) = (first.board(first.bo), second.board(second.bo))
+    expect group_votes(own) == ["2 of yours"] and own.is_visible("Change Retries")
+    for tab in [own, other] { tab.click(sharing_switch) }
+    expect group_votes(own).is_empty() and own.count(css("output, .dots i, .stepper")) == 0
+    expect_alike(own, other)
+  })
+}
+
+// ## Which unsigned topics are yours
+
+test "with the switch on, an unsigned topic has no menu to show that it's yours" with test_tabs {
+  play(() => {
+    crew = Crew()
+    crew.post(["Signed"])
+    crew.post(["Unsigned"], is_unsigned: true)
+    (ann, bo) = (crew.board(crew.ann), crew.board(crew.bo))
+    for tab in [ann, bo] { tab.click(sharing_switch) }
+    expect bo.is_visible("Change Signed") and not bo.is_visible("Change Unsigned")
+
+    // A facilitator has a menu on every topic, so theirs tell nothing.
+    expect ann.is_visible("Change Unsigned")
+
+    for button in [sharing_switch, "Change Unsigned", "Edit"] { bo.click(button) }
+    bo.type("Topic", "Mine")
+    bo.click("Save")
+    expect crew.wording(2).title == "Mine"
+  })
+}
+
+type Happening =
+  | post
+  | abandon_edit
+  | interrupt_edit
+  | someone_votes
+  | merge
+  | choose_me
+  | move_on
+  | flip_switch
+  | reload
+
+type Happenings = List<Happening> where it.size <= 8
+
+// A team in which the same person posts every unsigned topic, from `authors_tab`.
+data Setting { crew: Crew, author: TestClient, authors_tab: BrowserTab, bos_tab: BrowserTab }
+
+test "with the switch on, Bo's board is the same whoever posted the unsigned topics" (
+  happenings: Happenings,
+) with test_tabs {
+  set_time_limit(3m)
+  compare_boards(happenings)
+}
+
+fn compare_boards(happenings: [Happening]) {
+  play(() => {
+    first = Crew()
+    second = first.another_team()
+    for crew in [copy first, copy second] { crew.post(["Signed"]) }
+    (own, other) = (first.board(first.bo), second.board(second.bo))
+    settings = [
+      Setting { crew: first, author: first.bo, authors_tab: own, bos_tab: own },
+      Setting {
+        crew: second,
+        author: second.cy,
+        authors_tab: second.board(second.cy),
+        bos_tab: other,
+      },
+    ]
+
+    for happening in [Happening.post, :flip_switch] + happenings {
+      for setting in settings { setting.play_out(happening) }
+      wait(1s)
+      if own.is_checked(sharing_switch) {
+        expect_alike(own, other)
+        if own.is_visible("Posted by") { expect offers(own) == offers(other) }
+      }
+    }
+  })
+}
+
+fn Setting.play_out(self, happening: Happening) {
+  is_voting = @crew.meeting().stage is :voting
+  latest = @crew.waiting().size
+  match happening {
+    :post => {
+      @authors_tab.click(if is_voting { "Post a topic" } else { "Post for next time" })
+      @authors_tab.type("Topic", "Unsigned {latest + 1}")
+      for button in ["Leave my name off", "Post"] { @authors_tab.click(button) }
+    }
+    :abandon_edit if is_voting => {
+      tab = @crew.board(@author)
+      if tab.is_checked(sharing_switch) { tab.click(sharing_switch) }
+      begin_edit(tab, "Unsigned {latest}")
+      tab.close()
+    }
+    :interrupt_edit if is_voting and not @bos_tab.is_checked(sharing_switch) => {
+      begin_edit(@authors_tab, "Unsigned {latest}")
+      @crew.ann.send(@crew.closing())
+    }
+    :someone_votes if is_voting => @crew.ann.send(@crew.voting(1, 1))
+    :merge => _ = refusal(@crew.ann, @crew.merging(latest, latest - 1))
+    :choose_me if is_voting => {
+      @bos_tab.click("Posted by")
+      @bos_tab.click(css("[role=option]", showing: "Me ("))
+    }
+    :abandon_edit | :interrupt_edit | :someone_votes | :choose_me => {}
+    :move_on => @crew.ann.send(if is_voting { @crew.closing() } else { @crew.finishing([]) })
+    :flip_switch => @bos_tab.click(sharing_switch)
+    :reload => @bos_tab.reload()
+  }
+}
+
+fn begin_edit(tab: BrowserTab, title: Str) {
+  tab.click("Change {title}")
+  tab.click("Edit")
+  tab.type("Details (optional)", "Second thoughts")
+}
+
+test "with the switch on, a held topic, one for next time and an unsaved edit give nobody away"
+    with test_tabs {
+  compare_boards([
+    :someone_votes, :post, :abandon_edit, :reload, :move_on, :post, :reload, :move_on,
+  ])
+}
+
+test "with the switch on, an unsigned topic that leads a group or is in one gives nobody away"
+    with test_tabs {
+  compare_boards([:post, :merge, :abandon_edit, :reload, :move_on, :move_on])
+}
+
+test "with the switch on, choosing Me doesn't tell which unsigned topics are yours" with test_tabs {
+  compare_boards([:choose_me, :post, :merge, :flip_switch, :flip_switch, :reload, :choose_me])
+}
+
 // ## Notices that quote what was typed
 
 fn shows(tab: BrowserTab, words: Str) -> Bool { tab.has_text(css("body"), words) }
@@ -137,7 +309,7 @@ fn never_shows(tab: BrowserTab, words: Str, steps: fn()) {
   )
 }
 
-test "case 3: an edit to an unsigned topic that was left by Back isn't quoted" with test_tabs {
+test "an edit to an unsigned topic that was left by Back isn't quoted" with test_tabs {
   play(() => {
     crew = with_unsigned_topic()
     (other, bo) = (crew.another_team(), crew.bo.open_tab("/"))
@@ -154,7 +326,7 @@ test "case 3: an edit to an unsigned topic that was left by Back isn't quoted" w
   })
 }
 
-test "case 4: a new topic that was left in a closed tab isn't quoted" with test_tabs {
+test "a new topic that was left in a closed tab isn't quoted" with test_tabs {
   play(() => {
     crew = Crew()
     (first, early) = (crew.board(crew.bo), crew.board(crew.bo))
@@ -178,7 +350,7 @@ test "case 4: a new topic that was left in a closed tab isn't quoted" with test_
   })
 }
 
-test "case 5: with the switch off, a new topic is quoted after a reload" with test_tabs {
+test "with the switch off, a new topic is quoted after a reload" with test_tabs {
   play(() => {
     crew = Crew()
     bo = crew.board(crew.bo)
@@ -207,7 +379,7 @@ test "with the switch on, nothing typed for a new or unsigned topic shows outsid
   watch_for_secret(is_facilitator, [Step.flip_switch] + steps + [Step.reopen_board])
 }
 
-test "that holds for each way of losing a form, before or after the switch is turned on"
+test "no way of losing a form gets a topic quoted, before or after the switch is turned on"
     with test_tabs {
   set_time_limit(3m)
   typing = Step.types(Typing { is_edit: each(false, true), is_details: true }, each(Upset.all))
@@ -392,4 +564,8 @@ test "a topic whose save fails late isn't quoted over a dialog that has been ope
     if is_on { never_shows(ann, secret, () => wait(1m)) } else { wait(1m) }
     expect shows(ann, secret) != is_on and shows(ann, "This may or may not have been saved.")
   })
+}
+
+test "turning the switch on clears a notice that quotes an unsigned topic" with test_tabs {
+  compare_boards([:flip_switch, :interrupt_edit, :flip_switch])
 }

@@ -1,10 +1,8 @@
 import tasks
-import test_tabs { BrowserTab, css }
+import test_tabs { css }
 import server/scenarios { TestClient, kill, start, wait }
 import ./account { joined }
-import ./helpers {
-  Crew, expect_alike, offers, only_members, refusal, sharing_switch, was_on_agenda,
-}
+import ./helpers { Crew, only_members, refusal, was_on_agenda }
 import ./main { play }
 import ./model/meeting { Plan }
 import ./discussion
@@ -175,133 +173,4 @@ test "a changed topic says so, and if it's signed, who else changed it last" wit
     expect crew.bo.open_tab("/teams/{crew.id}/history/1").texts(css(".edited"))
       == ["Edited by cy", "Edited"]
   })
-}
-
-// ## On a shared screen
-
-test "with the switch on, an unsigned topic has no menu to show that it's yours" with test_tabs {
-  play(() => {
-    crew = Crew()
-    crew.post(["Signed"])
-    crew.post(["Unsigned"], is_unsigned: true)
-    (ann, bo) = (crew.board(crew.ann), crew.board(crew.bo))
-    for tab in [ann, bo] { tab.click(sharing_switch) }
-    expect bo.is_visible("Change Signed") and not bo.is_visible("Change Unsigned")
-
-    // A facilitator has a menu on every topic, so theirs tell nothing.
-    expect ann.is_visible("Change Unsigned")
-
-    for button in [sharing_switch, "Change Unsigned", "Edit"] { bo.click(button) }
-    bo.type("Topic", "Mine")
-    bo.click("Save")
-    expect crew.wording(2).title == "Mine"
-  })
-}
-
-type Happening =
-  | post
-  | abandon_edit
-  | interrupt_edit
-  | someone_votes
-  | merge
-  | choose_me
-  | move_on
-  | flip_switch
-  | reload
-
-type Happenings = List<Happening> where it.size <= 8
-
-// A team in which the same person posts every unsigned topic, from `authors_tab`.
-data Setting { crew: Crew, author: TestClient, authors_tab: BrowserTab, bos_tab: BrowserTab }
-
-test "with the switch on, Bo's board is the same whoever posted the unsigned topics" (
-  happenings: Happenings,
-) with test_tabs {
-  set_time_limit(3m)
-  compare_boards(happenings)
-}
-
-fn compare_boards(happenings: [Happening]) {
-  play(() => {
-    first = Crew()
-    second = first.another_team()
-    for crew in [copy first, copy second] { crew.post(["Signed"]) }
-    (own, other) = (first.board(first.bo), second.board(second.bo))
-    settings = [
-      Setting { crew: first, author: first.bo, authors_tab: own, bos_tab: own },
-      Setting {
-        crew: second,
-        author: second.cy,
-        authors_tab: second.board(second.cy),
-        bos_tab: other,
-      },
-    ]
-
-    for happening in [Happening.post, :flip_switch] + happenings {
-      for setting in settings { setting.play_out(happening) }
-      wait(1s)
-      if own.is_checked(sharing_switch) {
-        expect_alike(own, other)
-        if own.is_visible("Posted by") { expect offers(own) == offers(other) }
-      }
-    }
-  })
-}
-
-fn Setting.play_out(self, happening: Happening) {
-  is_voting = @crew.meeting().stage is :voting
-  latest = @crew.waiting().size
-  match happening {
-    :post => {
-      @authors_tab.click(if is_voting { "Post a topic" } else { "Post for next time" })
-      @authors_tab.type("Topic", "Unsigned {latest + 1}")
-      for button in ["Leave my name off", "Post"] { @authors_tab.click(button) }
-    }
-    :abandon_edit if is_voting => {
-      tab = @crew.board(@author)
-      if tab.is_checked(sharing_switch) { tab.click(sharing_switch) }
-      begin_edit(tab, "Unsigned {latest}")
-      tab.close()
-    }
-    :interrupt_edit if is_voting and not @bos_tab.is_checked(sharing_switch) => {
-      begin_edit(@authors_tab, "Unsigned {latest}")
-      @crew.ann.send(@crew.closing())
-    }
-    :someone_votes if is_voting => @crew.ann.send(@crew.voting(1, 1))
-    :merge => _ = refusal(@crew.ann, @crew.merging(latest, latest - 1))
-    :choose_me if is_voting => {
-      @bos_tab.click("Posted by")
-      @bos_tab.click(css("[role=option]", showing: "Me ("))
-    }
-    :abandon_edit | :interrupt_edit | :someone_votes | :choose_me => {}
-    :move_on => @crew.ann.send(if is_voting { @crew.closing() } else { @crew.finishing([]) })
-    :flip_switch => @bos_tab.click(sharing_switch)
-    :reload => @bos_tab.reload()
-  }
-}
-
-fn begin_edit(tab: BrowserTab, title: Str) {
-  tab.click("Change {title}")
-  tab.click("Edit")
-  tab.type("Details (optional)", "Second thoughts")
-}
-
-test "with the switch on, a held topic, one for next time and an unsaved edit give nobody away"
-    with test_tabs {
-  compare_boards([
-    :someone_votes, :post, :abandon_edit, :reload, :move_on, :post, :reload, :move_on,
-  ])
-}
-
-test "with the switch on, an unsigned topic that leads a group or is in one gives nobody away"
-    with test_tabs {
-  compare_boards([:post, :merge, :abandon_edit, :reload, :move_on, :move_on])
-}
-
-test "with the switch on, choosing Me doesn't tell which unsigned topics are yours" with test_tabs {
-  compare_boards([:choose_me, :post, :merge, :flip_switch, :flip_switch, :reload, :choose_me])
-}
-
-test "turning the switch on clears a notice that quotes an unsigned topic" with test_tabs {
-  compare_boards([:flip_switch, :interrupt_edit, :flip_switch])
 }

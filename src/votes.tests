@@ -2,7 +2,7 @@ import tasks
 import test_tabs { css }
 import server/scenarios { wait }
 import ./account { joined }
-import ./helpers { Crew, only_members, refusal, sharing_switch }
+import ./helpers { Crew, only_members, refusal }
 import ./main { play }
 import ./model/meeting { Plan }
 import ./model/topic { Wording }
@@ -167,30 +167,6 @@ test "a vote shows at once, counts once, and goes back if it can't be saved" wit
     wait(1m)
     expect bo.is_visible("You have 3 of 5 votes left")
     expect bo.has_text(css("body"), "The server can't be reached")
-  })
-}
-
-test "a member can hide their own votes before sharing their screen" with test_tabs {
-  play(() => {
-    crew = Crew()
-    crew.post(["A"])
-    bo = crew.board(crew.bo)
-    bo.click("Vote for A")
-    bo.click(sharing_switch)
-    expect bo.count(css("output, .dots i, .stepper")) == 0
-  })
-}
-
-test "votes that are hidden for screen sharing stay hidden after a reload" with test_tabs {
-  play(() => {
-    crew = Crew()
-    crew.post(["A"])
-    bo = crew.board(crew.bo)
-    bo.click("Vote for A")
-    expect bo.is_visible("1 of yours")
-    bo.click(sharing_switch)
-    bo.reload()
-    expect not bo.is_visible("1 of yours")
   })
 }
 
