@@ -86,3 +86,18 @@ test "nobody joins without the code that was mailed to their address" with scena
     expect anonymous().send(Server.account.sign_in("bo@example.com", "a-password")) fails _
   })
 }
+
+test "a visitor is told what the app is for" with scenarios, test_tabs {
+  play(() => {
+    expect open_tab("/").is_visible("The retrospective that remembers")
+  })
+}
+
+test "a sign-out clears every tab" with scenarios, test_tabs {
+  play(() => {
+    tab = open_tab("/")
+    join_by_form(tab, "ann")
+    open_tab("/").click("Sign out")
+    expect tab.is_visible("Sign in") and not tab.is_visible("Your teams")
+  })
+}

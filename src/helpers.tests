@@ -187,6 +187,13 @@ pub fn offers(tab: BrowserTab) -> List<Text> {
   listed
 }
 
+pub fn choose_poster(tab: BrowserTab, offer: Str) {
+  tab.click("Posted by")
+  tab.click(css("[role=option]", text: offer))
+}
+
+pub fn chosen_poster(tab: BrowserTab) -> Text { tab.texts(css(".chosen")).join("") }
+
 // What the groups' cards say of their carried votes, and of the reader's.
 pub fn group_votes(tab: BrowserTab) -> List<Text> { tab.texts(css(".group-votes span:not(.dots)")) }
 

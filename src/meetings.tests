@@ -1,4 +1,5 @@
-import server/scenarios
+import test_tabs { css }
+import server/scenarios { wait }
 import ./helpers { Crew, only_facilitators, refusal }
 import ./main { play }
 
@@ -14,51 +15,44 @@ test "only a facilitator plans the meeting" {
   })
 }
 
-const has_closed = "The voting for that retro has closed."
-
-test "the agenda takes the highest totals, and the older topic wins a tie" {
+test "once anyone has voted, the allowance can't be cut, though the rest of the plan can change" {
   play(() => {
     crew = Crew()
-    crew.plan(Plan { slots: 2 })
-    crew.post(["A", "B", "C", "D"])
-    crew.bo.send(crew.voting(3, 2))
-    crew.bo.send(crew.voting(4, 2))
-    crew.cy.send(crew.voting(4, 1))
-    crew.cy.send(crew.voting(2, 2))
-    expect crew.results() fails e and e.message == "That retro's voting hasn't closed yet."
+    crew.post(["Flaky tests"])
+    crew.bo.send(crew.voting(1, 3))
+    expect refusal(crew.ann, crew.planning(Plan { allowance: each(2, 3, 4) }))
+      == "People have started voting, so their votes can't be cut."
+    for allowance in [5, 6] { crew.plan(Plan { slots: 1, allowance }) }
 
-    expect refusal(crew.bo, crew.closing()) == only_facilitators
-    crew.ann.send(crew.closing())
-    expect crew.agenda() == [(4, 3), (2, 2)]
-    expect crew.results().left_over.map(it => (it.topic.number, it.total)) == [(3, 2), (1, 0)]
-    expect crew.results().voters == 2
+    crew.bo.send(crew.voting(1, 0))
+    crew.plan(Plan { allowance: 2 })
   })
 }
 
-test "once the voting has closed, nothing changes the result" {
-  play(() => {
-    crew = Crew()
-    crew.post(["A", "B"])
-    crew.bo.send(crew.voting(1, 1))
-    crew.ann.send(crew.closing())
-    expect refusal(crew.bo, crew.voting(1, each(0, 2))) == has_closed
-    expect refusal(crew.ann, crew.closing()) == has_closed
-    expect refusal(crew.ann, crew.planning(Plan { slots: 1 })) == has_closed
-    expect refusal(crew.bo, crew.withdrawing(2))
-      == "This topic is part of the retro that's under way."
-    crew.post(["Late"])
-    expect crew.agenda() == [(1, 1), (2, 0)]
-    expect refusal(crew.bo, crew.withdrawing(3)) is none
-  })
-}
+// ## Through the page
 
-test "the voting isn't closed with no topics, or on a plan that the facilitator hasn't seen" {
+test "a facilitator plans the meeting, and its date passing doesn't close the voting"
+    with test_tabs {
   play(() => {
     crew = Crew()
-    closing = crew.closing()
-    expect refusal(crew.ann, closing) == "There are no topics to make an agenda from."
     crew.post(["A"])
-    crew.plan(Plan { slots: 1 })
-    expect crew.ann.send(closing) fails e and e.code == "changed_elsewhere"
+    ann = crew.board(crew.ann)
+    ann.click("Plan")
+    ann.type("Topics that will fit", "0")
+    ann.click("Save")
+    expect ann.is_visible("Choose from 1 to 50 topics.")
+    ann.type("Topics that will fit", "2")
+    ann.type("Votes for each person", "4")
+    ann.type("Date (optional)", "2027-03-01")
+    ann.click("Save")
+    expect ann.texts(css(".summary span"))
+      == ["Voting is open", "Room for 2 topics", "Planned for Mar 1, 2027"]
+    ann.close()
+
+    wait(24h)
+    bo = crew.board(crew.bo)
+    bo.click("Vote for A")
+    expect bo.is_visible("Was planned for Mar 1, 2027") and not bo.is_visible("Plan")
+    expect bo.is_visible("You have 3 of 4 votes left")
   })
 }

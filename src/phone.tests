@@ -3,7 +3,7 @@ import test_tabs { BrowserTab, browser_only, css, in_row }
 import server/scenarios { TestClient }
 import ./account { signed_in }
 import ./action_items
-import ./helpers { Crew }
+import ./helpers { Crew, titles }
 import ./main { play }
 import ./model/action_item { Commitment }
 import ./people { invited }
@@ -75,4 +75,21 @@ fn expect_whole(tab: BrowserTab, name: Str) {
     tab.resize(width, 640)
     expect not tab.overflows_horizontally(css("html, .list, .list *"))
   }
+}
+
+test "the “Posted by” menu works by touch, and fits a phone even with the longest name"
+    with test_tabs {
+  browser_only()
+  play(() => {
+    (crew, name) = (Crew().with_four_topics(), "W".repeat(100))
+    (newcomer, _) = invited(name, address: "w@example.com")
+    crew.let_in(newcomer, name)
+    crew.post(["Retries"], by: newcomer)
+    ann = crew.board(crew.ann)
+    ann.resize(320, 640)
+    ann.tap("Posted by")
+    expect not ann.overflows_horizontally(css("html, [role=listbox]"))
+    ann.tap(css("[role=option]", showing: name))
+    expect titles(ann) == ["Retries"] and not ann.overflows_horizontally(css("html"))
+  })
 }

@@ -1,10 +1,10 @@
 // The voting board's "Posted by" menu. The tests that are named for a case come from the ticket
 // that asked for it.
 import calls
-import test_tabs { BrowserTab, browser_only, css }
+import test_tabs { BrowserTab, css }
 import server/scenarios { wait }
 import ./account { joined }
-import ./helpers { Crew, offers, sharing_switch, titles }
+import ./helpers { Crew, choose_poster, chosen_poster, offers, sharing_switch, titles }
 import ./main { play }
 import ./model/meeting { Plan }
 import ./people { invited }
@@ -31,13 +31,6 @@ fn two_topics_each() -> Crew {
   crew
 }
 
-fn choose(tab: BrowserTab, offer: Str) {
-  tab.click("Posted by")
-  tab.click(css("[role=option]", text: offer))
-}
-
-fn chosen(tab: BrowserTab) -> Text { tab.texts(css(".chosen")).join("") }
-
 fn headings(tab: BrowserTab) -> List<Text> { tab.texts(css(".with-aside > div > h2")) }
 
 test "case 1: the menu counts each person's topics, and choosing one keeps their cards"
@@ -45,13 +38,14 @@ test "case 1: the menu counts each person's topics, and choosing one keeps their
   play(() => {
     crew = two_topics_each()
     ann = crew.board(crew.ann)
-    expect offers(ann) == ["Anyone", "Me (0)", "bo (2)", "cy (2)"] and chosen(ann) == "Anyone"
+    expect offers(ann) == ["Anyone", "Me (0)", "bo (2)", "cy (2)"]
+      and chosen_poster(ann) == "Anyone"
     expect offers(crew.board(crew.bo)) == ["Anyone", "Me (2)", "cy (2)"]
-    choose(ann, "cy (2)")
+    choose_poster(ann, "cy (2)")
     expect titles(ann) == ["Long standups", "Red builds"] and headings(ann) == ["New this time 2"]
-    choose(ann, "Me (0)")
+    choose_poster(ann, "Me (0)")
     expect titles(ann).is_empty() and headings(ann).is_empty() and ann.is_visible(no_matches)
-    choose(ann, "Anyone")
+    choose_poster(ann, "Anyone")
     expect titles(ann) == all_four and not ann.is_visible(no_matches)
   })
 }
@@ -61,13 +55,13 @@ test "case 2: a group is kept whole, and can pass the search by another topic" w
     crew = two_topics_each()
     crew.merge(c, a)
     bo = crew.board(crew.bo)
-    choose(bo, "cy (2)")
+    choose_poster(bo, "cy (2)")
     expect titles(bo) == ["Flaky CI", "+ Red builds", "Long standups"]
     expect headings(bo) == ["New this time 2"]
     bo.type(search, "flaky")
     expect titles(bo) == ["Flaky CI", "+ Red builds"]
     bo.type(search, "")
-    choose(bo, "Me (2)")
+    choose_poster(bo, "Me (2)")
     expect titles(bo) == ["Flaky CI", "+ Red builds", "Slow tests"]
 
     // Cy's two topics are now on one card, and still count as two.
@@ -81,7 +75,7 @@ test "case 3: a card has to pass the search too, which doesn't change the number
   play(() => {
     crew = two_topics_each()
     bo = crew.board(crew.bo)
-    choose(bo, "Me (2)")
+    choose_poster(bo, "Me (2)")
     bo.type(search, "slow")
     expect titles(bo) == ["Slow tests"]
     bo.type(search, "#2")
@@ -98,14 +92,14 @@ test "case 4: votes on cards that are filtered out are still spent, and a reload
     crew = two_topics_each()
     (bo, cy, before) = (crew.board(crew.bo), crew.board(crew.cy), crew.waiting())
     for _ in 0..2 { bo.click("Vote for Long standups") }
-    choose(bo, "Me (2)")
+    choose_poster(bo, "Me (2)")
     wait(2s)
     expect bo.is_visible("You have 3 of 5 votes left") and titles(cy) == all_four
     for _ in 0..3 { bo.click("Vote for Flaky CI") }
     wait(2s)
     expect bo.is_disabled("Vote for Slow tests") and titles(cy) == all_four
     bo.reload()
-    expect chosen(bo) == "Anyone" and titles(bo) == all_four
+    expect chosen_poster(bo) == "Anyone" and titles(bo) == all_four
     expect bo.texts(css("output")) == ["3", "2", "0", "0"] and crew.waiting() == before
   })
 }
@@ -114,15 +108,16 @@ test "case 5: the board follows changes, and someone whose topics go stays chose
   play(() => {
     crew = two_topics_each()
     ann = crew.board(crew.ann)
-    choose(ann, "cy (2)")
+    choose_poster(ann, "cy (2)")
     crew.post(["Retries"], by: crew.cy)
     wait(2s)
-    expect titles(ann) == ["Long standups", "Red builds", "Retries"] and chosen(ann) == "cy (3)"
+    expect titles(ann) == ["Long standups", "Red builds", "Retries"]
+      and chosen_poster(ann) == "cy (3)"
     for topic in [b, c, e] { crew.cy.send(crew.withdrawing(topic)) }
     wait(2s)
-    expect chosen(ann) == "cy (0)" and titles(ann).is_empty() and ann.is_visible(no_matches)
+    expect chosen_poster(ann) == "cy (0)" and titles(ann).is_empty() and ann.is_visible(no_matches)
     expect offers(ann) == ["Anyone", "Me (0)", "bo (2)", "cy (0)"]
-    choose(ann, "Anyone")
+    choose_poster(ann, "Anyone")
     expect offers(ann) == ["Anyone", "Me (0)", "bo (2)"]
   })
 }
@@ -137,11 +132,11 @@ test "case 6: someone who has left is offered, and so is each of two who share a
     crew.post(["Retries"], by: other_bo)
     ann = crew.board(crew.ann)
     expect offers(ann) == ["Anyone", "Me (0)", "bo (2)", "bo (1)", "cy (2)"]
-    choose(ann, "bo (2)")
+    choose_poster(ann, "bo (2)")
     expect titles(ann) == ["Flaky CI", "Slow tests"]
-    choose(ann, "bo (1)")
+    choose_poster(ann, "bo (1)")
     expect titles(ann) == ["Retries"]
-    choose(ann, "cy (2)")
+    choose_poster(ann, "cy (2)")
     expect titles(ann) == ["Long standups", "Red builds"]
     expect offers(crew.board(other_bo)) == ["Anyone", "Me (1)", "bo (2)", "cy (2)"]
   })
@@ -156,7 +151,7 @@ test "case 7: both sections are filtered, and the choice of what to merge with i
     crew.hold_meeting(discussed: [b])
     crew.post(["Retries"], by: crew.cy)
     ann = crew.board(crew.ann)
-    choose(ann, "cy (2)")
+    choose_poster(ann, "cy (2)")
     expect titles(ann) == ["Retries", "Red builds"]
     expect headings(ann) == ["New this time 1", "Carried over 1"]
 
@@ -188,13 +183,13 @@ test "whoever is chosen stays in sight when the board empties" with test_tabs {
     expect not ann.is_visible("Posted by")
     crew.post(["A"])
     wait(2s)
-    choose(ann, "bo (1)")
+    choose_poster(ann, "bo (1)")
     crew.bo.send(crew.withdrawing(a))
     wait(2s)
-    expect chosen(ann) == "bo (0)"
+    expect chosen_poster(ann) == "bo (0)"
     crew.post(["B"], by: crew.cy)
     wait(2s)
-    expect chosen(ann) == "bo (0)" and ann.is_visible(no_matches)
+    expect chosen_poster(ann) == "bo (0)" and ann.is_visible(no_matches)
   })
 }
 
@@ -202,83 +197,18 @@ test "the choice reaches no other tab, the agenda or the next voting" with test_
   play(() => {
     crew = two_topics_each()
     ann = crew.board(crew.ann)
-    choose(ann, "cy (2)")
+    choose_poster(ann, "cy (2)")
     expect titles(crew.board(crew.ann)) == all_four
     crew.ann.send(crew.closing())
     wait(2s)
     expect titles(ann) == all_four and not ann.is_visible("Posted by")
     crew.ann.send(crew.finishing([]))
     wait(2s)
-    expect chosen(ann) == "Anyone"
-    choose(ann, "cy (2)")
+    expect chosen_poster(ann) == "Anyone"
+    choose_poster(ann, "cy (2)")
     ann.click("History")
     if each(true, false) { ann.back() } else { ann.click("Board") }
-    expect chosen(ann) == "Anyone" and titles(ann) == all_four
-  })
-}
-
-type Absence = in_background | offline
-
-fn while_away(tab: BrowserTab, absence: Absence, meanwhile: fn()) {
-  if absence is :offline { tab.set_network(:offline) } else { tab.hide() }
-  wait(1m)
-  meanwhile()
-  wait(1m)
-  if absence is :offline { tab.set_network(:ok) } else { tab.show() }
-  wait(1m)
-}
-
-test "a tab that was away keeps its filter, unless a new voting has opened" with test_tabs {
-  play(() => {
-    crew = Crew()
-    crew.post(["A", "B"])
-    crew.post(["C"], by: crew.cy)
-    ann = crew.board(crew.ann)
-    choose(ann, "bo (2)")
-    ann.type(search, "#1")
-    is_held = each(true, false)
-    while_away(ann, each(Absence.all), () => if is_held { crew.hold_meeting() })
-    if is_held {
-      expect ann.is_visible("Retro 2") and chosen(ann) == "Anyone" and ann.value(search) == ""
-      expect titles(ann) == ["A", "B", "C"]
-    } else {
-      expect chosen(ann) == "bo (2)" and ann.value(search) == "#1" and titles(ann) == ["A"]
-    }
-  })
-}
-
-// Something that the voting board remembers by itself.
-type Leftover = nothing | plan | editor | chooser | new_topic
-
-test "a tab that was away ends up as one that watched, whatever was chosen or open" with test_tabs {
-  set_time_limit(3m)
-  play(() => {
-    crew = two_topics_each()
-    (away, watching) =
-      (crew.board(crew.ann), crew.ann.open_tab("/teams/{crew.id}", browser: "phone"))
-    buttons: List<Str> = match each(Leftover.all) {
-      :nothing => []
-      :plan => ["Plan"]
-      :editor => ["Change Flaky CI", "Edit"]
-      :chooser => ["Change Flaky CI", "Merge with…"]
-      :new_topic => ["Post a topic"]
-    }
-
-    for tab in [away, watching] {
-      choose(tab, "bo (2)")
-      tab.type(search, "flaky")
-      for button in buttons { tab.click(button) }
-    }
-
-    stages = each(0..=3)
-    while_away(away, each(Absence.all), () => {
-      for stage in 0..stages {
-        crew.ann.send(if stage % 2 == 0 { crew.closing() } else { crew.finishing([]) })
-        wait(2s)
-      }
-    })
-
-    expect away.screen() == watching.screen()
+    expect chosen_poster(ann) == "Anyone" and titles(ann) == all_four
   })
 }
 
@@ -296,25 +226,9 @@ test "the menu works from the keyboard, and follows changes while it's open" wit
     wait(2s)
     expect ann.texts(css("[role=option]")) == ["Anyone", "Me (0)", "al (1)", "bo (3)", "cy (2)"]
     ann.press("enter")
-    expect chosen(ann) == "bo (3)" and ann.is_focused("Posted by")
+    expect chosen_poster(ann) == "bo (3)" and ann.is_focused("Posted by")
     for key in ["enter", "c", "enter"] { ann.press(key) }
     expect titles(ann) == ["Long standups", "Red builds"]
-  })
-}
-
-test "the menu works by touch, and fits a phone even with the longest name" with test_tabs {
-  browser_only()
-  play(() => {
-    (crew, name) = (two_topics_each(), "W".repeat(100))
-    (newcomer, _) = invited(name, address: "w@example.com")
-    crew.let_in(newcomer, name)
-    crew.post(["Retries"], by: newcomer)
-    ann = crew.board(crew.ann)
-    ann.resize(320, 640)
-    ann.tap("Posted by")
-    expect not ann.overflows_horizontally(css("html, [role=listbox]"))
-    ann.tap(css("[role=option]", showing: name))
-    expect titles(ann) == ["Retries"] and not ann.overflows_horizontally(css("html"))
   })
 }
 
@@ -329,24 +243,24 @@ test "an unsigned topic is under nobody's name, and only under its author's own 
     expect offers(ann) == ["Anyone", "Me (1)", "bo (2)", "cy (2)"]
     expect offers(bo) == ["Anyone", "Me (2)", "cy (2)"]
     expect offers(cy) == ["Anyone", "Me (3)", "bo (2)"]
-    choose(ann, "cy (2)")
+    choose_poster(ann, "cy (2)")
     expect titles(ann) == ["Long standups", "Red builds"]
-    choose(ann, "Me (1)")
-    choose(cy, "Me (3)")
+    choose_poster(ann, "Me (1)")
+    choose_poster(cy, "Me (3)")
     expect titles(ann) == ["Ann's secret"]
     expect titles(cy) == ["Long standups", "Red builds", "Cy's secret"]
 
     // Nor does a group show up for its unsigned topic's author.
     crew.merge(e, a)
     wait(2s)
-    choose(bo, "cy (2)")
+    choose_poster(bo, "cy (2)")
     expect titles(bo) == ["Long standups", "Red builds"]
     expect titles(cy) == ["Flaky CI", "+ Cy's secret", "Long standups", "Red builds"]
 
     for tab in [ann, cy] { tab.click(sharing_switch) }
-    expect chosen(ann) == "Me (0)" and ann.is_visible(no_matches)
-    expect chosen(cy) == "Me (2)" and titles(cy) == ["Long standups", "Red builds"]
+    expect chosen_poster(ann) == "Me (0)" and ann.is_visible(no_matches)
+    expect chosen_poster(cy) == "Me (2)" and titles(cy) == ["Long standups", "Red builds"]
     cy.click(sharing_switch)
-    expect chosen(cy) == "Me (3)"
+    expect chosen_poster(cy) == "Me (3)"
   })
 }

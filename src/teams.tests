@@ -58,18 +58,3 @@ test "only a facilitator renames the team" with test_tabs {
     expect ann.texts(css(".team-name")) == ["Payments"]
   })
 }
-
-test "a visitor is told what the app is for" with test_tabs {
-  play(() => {
-    expect open_tab("/").is_visible("The retrospective that remembers")
-  })
-}
-
-test "a sign-out clears every tab" with test_tabs {
-  play(() => {
-    tab = open_tab("/")
-    join_by_form(tab, "ann")
-    open_tab("/").click("Sign out")
-    expect tab.is_visible("Sign in") and not tab.is_visible("Your teams")
-  })
-}

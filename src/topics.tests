@@ -59,6 +59,42 @@ test "only its author or a facilitator edits or withdraws a topic" {
   })
 }
 
+test "once anyone has voted, every topic keeps its title and can't be withdrawn" {
+  play(() => {
+    crew = Crew()
+    crew.post(["Flaky tests", "Slow builds"])
+    crew.cy.send(crew.voting(1, 1))
+    (editor, topic) = (each(crew.bo, crew.ann), each(1, 2))
+    expect refusal(editor, crew.withdrawing(topic))
+      == "People have started voting, so every topic stays for this retro."
+    expect refusal(editor, crew.rewording(topic, Wording { title: "Cake" }))
+      == "People have started voting, so titles have to stay. You can edit the details."
+    _ = editor.send(crew.rewording(topic, Wording { ..crew.wording(topic), details: "Again" }))
+
+    crew.cy.send(crew.voting(1, 0))
+    editor.send(crew.withdrawing(topic))
+  })
+}
+
+test "after the count, a topic that got votes is fixed, and one that's left over with none isn't" {
+  play(() => {
+    crew = Crew()
+    crew.post(["Flaky tests", "Slow builds"])
+    crew.plan(Plan { slots: 1 })
+    crew.cy.send(crew.voting(1, 1))
+    crew.hold_meeting()
+    editor = each(crew.bo, crew.ann)
+    expect refusal(editor, crew.withdrawing(1))
+      == "This topic has votes, so it stays until it's discussed."
+    expect refusal(editor, crew.rewording(1, Wording { title: "Cake" }))
+      == "This topic has votes, so its title has to stay. You can edit the details."
+    _ = editor.send(crew.rewording(1, Wording { title: "Flaky tests", details: "Again today" }))
+
+    _ = editor.send(crew.rewording(2, Wording { title: "Cake" }))
+    editor.send(crew.withdrawing(2))
+  })
+}
+
 test "a topic keeps its title once it has been on an agenda, even with no votes" {
   play(() => {
     (crew, other) = (Crew(), Wording { title: "Something else" })

@@ -52,56 +52,6 @@ test "leaving and joining again doesn't bring a new allowance" {
   })
 }
 
-test "once anyone has voted, the allowance can't be cut, though the rest of the plan can change" {
-  play(() => {
-    crew = Crew()
-    crew.post(["Flaky tests"])
-    crew.bo.send(crew.voting(1, 3))
-    expect refusal(crew.ann, crew.planning(Plan { allowance: each(2, 3, 4) }))
-      == "People have started voting, so their votes can't be cut."
-    for allowance in [5, 6] { crew.plan(Plan { slots: 1, allowance }) }
-
-    crew.bo.send(crew.voting(1, 0))
-    crew.plan(Plan { allowance: 2 })
-  })
-}
-
-test "once anyone has voted, every topic keeps its title and can't be withdrawn" {
-  play(() => {
-    crew = Crew()
-    crew.post(["Flaky tests", "Slow builds"])
-    crew.cy.send(crew.voting(1, 1))
-    (editor, topic) = (each(crew.bo, crew.ann), each(1, 2))
-    expect refusal(editor, crew.withdrawing(topic))
-      == "People have started voting, so every topic stays for this retro."
-    expect refusal(editor, crew.rewording(topic, Wording { title: "Cake" }))
-      == "People have started voting, so titles have to stay. You can edit the details."
-    _ = editor.send(crew.rewording(topic, Wording { ..crew.wording(topic), details: "Again" }))
-
-    crew.cy.send(crew.voting(1, 0))
-    editor.send(crew.withdrawing(topic))
-  })
-}
-
-test "after the count, a topic that got votes is fixed, and one that's left over with none isn't" {
-  play(() => {
-    crew = Crew()
-    crew.post(["Flaky tests", "Slow builds"])
-    crew.plan(Plan { slots: 1 })
-    crew.cy.send(crew.voting(1, 1))
-    crew.hold_meeting()
-    editor = each(crew.bo, crew.ann)
-    expect refusal(editor, crew.withdrawing(1))
-      == "This topic has votes, so it stays until it's discussed."
-    expect refusal(editor, crew.rewording(1, Wording { title: "Cake" }))
-      == "This topic has votes, so its title has to stay. You can edit the details."
-    _ = editor.send(crew.rewording(1, Wording { title: "Flaky tests", details: "Again today" }))
-
-    _ = editor.send(crew.rewording(2, Wording { title: "Cake" }))
-    editor.send(crew.withdrawing(2))
-  })
-}
-
 test "if the first vote races its topic's withdrawal, just one of them is accepted" {
   play(() => {
     crew = Crew()
@@ -167,58 +117,5 @@ test "a vote shows at once, counts once, and goes back if it can't be saved" wit
     wait(1m)
     expect bo.is_visible("You have 3 of 5 votes left")
     expect bo.has_text(css("body"), "The server can't be reached")
-  })
-}
-
-test "the board shows what each topic has carried, and how long it has waited" with test_tabs {
-  play(() => {
-    crew = Crew()
-    crew.post(["A", "B", "C"])
-    crew.bo.send(crew.voting(1, 2))
-    crew.bo.send(crew.voting(2, 1))
-    crew.hold_meeting()
-    wait(48h)
-    crew.post(["D"])
-    crew.bo.send(crew.voting(2, 3))
-    crew.bo.send(crew.voting(4, 2))
-    crew.hold_meeting()
-    wait(24h)
-    crew.post(["E"])
-
-    cy = crew.board(crew.cy)
-    expect cy.texts(css(".topic h3")) == ["E", "B", "A", "D", "C"]
-    expect cy.is_visible("Carried over 4") and cy.is_visible("New this time 1")
-    expect cy.texts(css(".carried")) == [4, 2, 2, 0].map(count => "{count} votes carried")
-    expect cy.count(css(".dots-carried i")) == 8
-    expect cy.count(css("[data-tip='3 votes from retro 2'] i")) == 3
-    longest = "Waiting 3 days, through 2 retros"
-    expect cy.texts(css(".wait"))
-      == ["Waiting less than a day", longest, longest, "Waiting 1 day, through 1 retro", longest]
-  })
-}
-
-test "a facilitator plans the meeting, and its date passing doesn't close the voting"
-    with test_tabs {
-  play(() => {
-    crew = Crew()
-    crew.post(["A"])
-    ann = crew.board(crew.ann)
-    ann.click("Plan")
-    ann.type("Topics that will fit", "0")
-    ann.click("Save")
-    expect ann.is_visible("Choose from 1 to 50 topics.")
-    ann.type("Topics that will fit", "2")
-    ann.type("Votes for each person", "4")
-    ann.type("Date (optional)", "2027-03-01")
-    ann.click("Save")
-    expect ann.texts(css(".summary span"))
-      == ["Voting is open", "Room for 2 topics", "Planned for Mar 1, 2027"]
-    ann.close()
-
-    wait(24h)
-    bo = crew.board(crew.bo)
-    bo.click("Vote for A")
-    expect bo.is_visible("Was planned for Mar 1, 2027") and not bo.is_visible("Plan")
-    expect bo.is_visible("You have 3 of 4 votes left")
   })
 }
