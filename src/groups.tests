@@ -1,4 +1,4 @@
-// The tests that are named for a case come from the ticket that asked for groups.
+// Merging and splitting topics, and how a group is counted and shown.
 import calls { Edit, ExportCall }
 import tasks
 import test_tabs { BrowserTab, css }
@@ -44,7 +44,7 @@ test "a merge makes one flat group, and a group of one is an ordinary topic agai
   })
 }
 
-test "case 5: only a facilitator merges or splits, and only while the voting is open" {
+test "only a facilitator merges or splits, and only while the voting is open" {
   play(() => {
     crew = Crew().with_four_topics()
     crew.merge(c, b)
@@ -58,7 +58,7 @@ test "case 5: only a facilitator merges or splits, and only while the voting is 
   })
 }
 
-test "case 5: a topic isn't merged with itself, its own group or a discussed topic" {
+test "a topic isn't merged with itself, its own group or a discussed topic" {
   play(() => {
     crew = Crew().with_four_topics()
     shown = crew.group_shown(b)
@@ -76,7 +76,7 @@ test "case 5: a topic isn't merged with itself, its own group or a discussed top
   })
 }
 
-test "case 5: a group has 20 topics at most" {
+test "a group has 20 topics at most" {
   play(() => {
     crew = Crew().with_four_topics()
     for _ in 5..=21 { crew.post(["Again"]) }
@@ -98,7 +98,7 @@ fn with_held_topic() -> Crew {
   crew
 }
 
-test "case 5: a held topic isn't merged until its hold ends" {
+test "a held topic isn't merged until its hold ends" {
   play(() => {
     crew = with_held_topic()
     merging = each(crew.merging(e, a), crew.merging(a, e))
@@ -149,7 +149,7 @@ const title_is_in_group =
 
 const stays_in_group = "This topic is in a group, so it can't be withdrawn."
 
-test "case 6: a topic that's in a group isn't retitled or withdrawn, until it's split out" {
+test "a topic that's in a group isn't retitled or withdrawn, until it's split out" {
   play(() => {
     crew = Crew().with_four_topics()
     crew.merge(b, a)
@@ -165,7 +165,7 @@ test "case 6: a topic that's in a group isn't retitled or withdrawn, until it's 
   })
 }
 
-test "case 6: nor is a topic that has been counted in a group, ever again" {
+test "a topic that has been counted in a group is never again retitled or withdrawn" {
   play(() => {
     crew = Crew().with_four_topics()
     crew.merge(b, a)
@@ -267,8 +267,7 @@ test "a group's card has its topics' votes added up, and each has its own button
   })
 }
 
-test "case 6: a row's details can be edited, even as it's being merged, and it's marked"
-    with test_tabs {
+test "a row's details can be edited, even as it's being merged, and it's marked" with test_tabs {
   play(() => {
     crew = Crew().with_four_topics()
     bo = crew.board(crew.bo)
@@ -284,7 +283,7 @@ test "case 6: a row's details can be edited, even as it's being merged, and it's
   })
 }
 
-test "case 7: a facilitator's board is alike at each step, whichever topic Bo voted for"
+test "merging and splitting look the same to a facilitator, whichever topic Bo voted for"
     with test_tabs {
   play(() => {
     first = Crew().with_four_topics()
@@ -369,8 +368,7 @@ test "the choice of what to merge with has the other cards, and can be searched"
   })
 }
 
-test "case 5: a confirmation is refused if a group changed while it was being asked for"
-    with test_tabs {
+test "a merge is refused if a group changed while it was being confirmed" with test_tabs {
   play(() => {
     crew = Crew().with_four_topics()
     (ann, other_tab) = (crew.board(crew.ann), crew.board(crew.ann))
@@ -438,8 +436,7 @@ fn record(crew: Crew, number: Int) -> BrowserTab {
 
 fn totals(tab: BrowserTab) -> Text { tab.texts(css(".total strong")).join(" ") }
 
-test "case 1: a group's votes count together, and it's ticked off and recorded as one"
-    with test_tabs {
+test "a group's votes count together, and it's ticked off and recorded as one" with test_tabs {
   play(() => {
     crew = Crew().with_four_topics()
     crew.bo.send(crew.voting(a, 2))
@@ -489,7 +486,7 @@ test "case 1: a group's votes count together, and it's ticked off and recorded a
   })
 }
 
-test "case 2: a group is as old as its lead, and is added to the agenda as one" with test_tabs {
+test "a group is as old as its lead, and is added to the agenda as one" with test_tabs {
   play(() => {
     crew = Crew().with_four_topics()
     crew.merge(d, a)
@@ -511,8 +508,7 @@ test "case 2: a group is as old as its lead, and is added to the agenda as one" 
   })
 }
 
-test "cases 3 and 4: topics bring their votes and wait to a group, and leave with them"
-    with test_tabs {
+test "topics bring their votes and wait to a group, and leave with them" with test_tabs {
   play(() => {
     crew = Crew().with_four_topics()
     for (topic, count) in [(a, 1), (c, 2)] { crew.bo.send(crew.voting(topic, count)) }

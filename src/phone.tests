@@ -16,7 +16,7 @@ fn open_at(person: TestClient, address: Str, width: Int) -> BrowserTab {
   tab
 }
 
-test "case 6: a facilitator can tell apart two people who share a name" with test_tabs {
+test "a facilitator can tell apart two people who share a name" with test_tabs {
   browser_only()
   play(() => {
     crew = Crew()

@@ -1,5 +1,4 @@
-// The voting board's "Posted by" menu. The tests that are named for a case come from the ticket
-// that asked for it.
+// The voting board's "Posted by" menu.
 import calls
 import test_tabs { BrowserTab, css }
 import server/scenarios { wait }
@@ -33,8 +32,7 @@ fn two_topics_each() -> Crew {
 
 fn headings(tab: BrowserTab) -> List<Text> { tab.texts(css(".with-aside > div > h2")) }
 
-test "case 1: the menu counts each person's topics, and choosing one keeps their cards"
-    with test_tabs {
+test "the menu counts each person's topics, and choosing one keeps their cards" with test_tabs {
   play(() => {
     crew = two_topics_each()
     ann = crew.board(crew.ann)
@@ -50,7 +48,8 @@ test "case 1: the menu counts each person's topics, and choosing one keeps their
   })
 }
 
-test "case 2: a group is kept whole, and can pass the search by another topic" with test_tabs {
+test "choosing someone keeps their group whole, and it can pass the search by another topic"
+    with test_tabs {
   play(() => {
     crew = two_topics_each()
     crew.merge(c, a)
@@ -71,7 +70,7 @@ test "case 2: a group is kept whole, and can pass the search by another topic" w
   })
 }
 
-test "case 3: a card has to pass the search too, which doesn't change the numbers" with test_tabs {
+test "a card has to pass the search too, which doesn't change the numbers" with test_tabs {
   play(() => {
     crew = two_topics_each()
     bo = crew.board(crew.bo)
@@ -86,7 +85,7 @@ test "case 3: a card has to pass the search too, which doesn't change the number
   })
 }
 
-test "case 4: votes on cards that are filtered out are still spent, and a reload shows them"
+test "votes on cards that are filtered out are still spent, and a reload shows them"
     with test_tabs {
   play(() => {
     crew = two_topics_each()
@@ -104,7 +103,7 @@ test "case 4: votes on cards that are filtered out are still spent, and a reload
   })
 }
 
-test "case 5: the board follows changes, and someone whose topics go stays chosen" with test_tabs {
+test "the board follows changes, and someone whose topics go stays chosen" with test_tabs {
   play(() => {
     crew = two_topics_each()
     ann = crew.board(crew.ann)
@@ -122,8 +121,7 @@ test "case 5: the board follows changes, and someone whose topics go stays chose
   })
 }
 
-test "case 6: someone who has left is offered, and so is each of two who share a name"
-    with test_tabs {
+test "someone who has left is offered, and so is each of two who share a name" with test_tabs {
   play(() => {
     crew = two_topics_each()
     crew.cy.send(Server.teammates.leave(crew.id))
@@ -142,8 +140,7 @@ test "case 6: someone who has left is offered, and so is each of two who share a
   })
 }
 
-test "case 7: both sections are filtered, and the choice of what to merge with isn't"
-    with test_tabs {
+test "both sections are filtered, and the choice of what to merge with isn't" with test_tabs {
   play(() => {
     crew = two_topics_each()
     crew.bo.send(crew.voting(a, 2))

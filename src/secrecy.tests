@@ -72,7 +72,7 @@ test "every call that leaves the voting open answers alike, whichever topic Bo v
   })
 }
 
-test "case 7: merging and splitting tell a facilitator nothing of which topic Bo voted for" {
+test "merging and splitting tell a facilitator nothing of which topic Bo voted for" {
   set_time_limit(5m)
   splits = each(false, true)
   two_worlds.run(play, except: ["POST /_calls/closing/close_voting"], worlds => {
