@@ -1,5 +1,5 @@
 import test_tabs { css }
-import server/scenarios
+import server/scenarios { wait }
 import ./helpers { Crew, only_members, refusal }
 import ./main { play }
 import ./teammates
@@ -61,5 +61,37 @@ test "someone who has left can't own an action, or change one" {
     expect refusal(crew.bo, Server.action_items.add(crew.id, commitment)) == not_in_team
     giving_back = Server.action_items.update(crew.id, item.id, Edit.of(item.commitment, commitment))
     expect refusal(crew.bo, giving_back) == not_in_team
+  })
+}
+
+test "an action has no owner while they're out of the team, and is theirs again if they come back"
+    with test_tabs {
+  play(() => {
+    crew = Crew()
+    commitment = Commitment { text: "Oil the door", owner_id: crew.id_of("cy") }
+    crew.bo.send(Server.action_items.add(crew.id, commitment))
+    bo = crew.bo.open_tab("/teams/{crew.id}/actions")
+    crew.cy.send(Server.teammates.leave(crew.id))
+    wait(2s)
+    expect bo.has_text(css(".action-items"), "No owner, agreed")
+    crew.let_in(crew.cy, "cy")
+    wait(2s)
+    expect bo.has_text(css(".action-items"), "cy, agreed")
+  })
+}
+
+test "an action can have 200 characters, and no more" with test_tabs {
+  play(() => {
+    crew = Crew()
+    crew.post(["A"])
+    crew.ann.send(crew.closing())
+    bo = crew.board(crew.bo)
+    bo.click("Add an action")
+    bo.type("Action", "x".repeat(201))
+    bo.click("Add")
+    expect bo.is_visible("Say what to do, in up to 200 characters.")
+    bo.type("Action", "x".repeat(200))
+    bo.click("Add")
+    expect bo.texts(css(".action-text")) == ["x".repeat(200)]
   })
 }

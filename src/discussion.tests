@@ -217,3 +217,19 @@ test "two note takers don't overwrite each other unawares" with test_tabs {
     expect bo.texts(css(".notes")) == ["Retry once"]
   })
 }
+
+test "notes can have 2,000 characters, and no more" with test_tabs {
+  play(() => {
+    crew = Crew()
+    crew.post(["A"])
+    crew.ann.send(crew.closing())
+    bo = crew.board(crew.bo)
+    bo.click("Add notes: A")
+    bo.type("Notes", "x".repeat(2_001))
+    bo.click("Save notes")
+    expect bo.is_visible("Keep the notes to 2,000 characters.") and crew.waiting()[0].notes == ""
+    bo.type("Notes", "x".repeat(2_000))
+    bo.click("Save notes")
+    expect bo.texts(css(".notes")) == ["x".repeat(2_000)]
+  })
+}

@@ -1,4 +1,5 @@
 import test_tabs { css }
+import time
 import server/scenarios { wait }
 import ./helpers { Crew, only_facilitators, refusal }
 import ./main { play }
@@ -54,5 +55,19 @@ test "a facilitator plans the meeting, and its date passing doesn't close the vo
     bo.click("Vote for A")
     expect bo.is_visible("Was planned for Mar 1, 2027") and not bo.is_visible("Plan")
     expect bo.is_visible("You have 3 of 4 votes left")
+  })
+}
+
+test "the next meeting has the same room and allowance, but no date" with test_tabs {
+  play(() => {
+    crew = Crew()
+    crew.post(["A"])
+    crew.plan(Plan { slots: 2, allowance: 4, date: time.Date.parse("2027-03-08") })
+    ann = crew.board(crew.ann)
+    expect ann.is_visible("Planned for Mar 8, 2027")
+    crew.hold_meeting()
+    wait(2s)
+    expect ann.is_visible("Retro 2") and ann.is_visible("You have 4 of 4 votes left")
+    expect ann.texts(css(".summary span")) == ["Voting is open", "Room for 2 topics"]
   })
 }

@@ -2,6 +2,7 @@
 import sim { always }
 import test_tabs { BrowserTab, css }
 import server/scenarios { TestClient, wait }
+import ./account { sign_in_by_form }
 import ./helpers { Crew, expect_alike, group_votes, offers, refusal, sharing_switch }
 import ./main { play }
 import ./model/topic { Wording }
@@ -120,6 +121,20 @@ test "a tab starts with the latest choice about hiding votes, and only its own s
 fn expect_hidden(tab: BrowserTab, is_hidden: Bool) {
   expect tab.is_checked(sharing_switch) == is_hidden
   for sign in ["2 of yours", "Change {unsigned}"] { expect tab.is_visible(sign) != is_hidden }
+}
+
+test "signing out turns the switch off" with test_tabs {
+  play(() => {
+    crew = Crew()
+    crew.post(["A"])
+    bo = crew.board(crew.bo)
+    for button in ["Vote for A", sharing_switch] { bo.click(button) }
+    expect not bo.is_visible("1 of yours")
+    bo.click("Sign out")
+    sign_in_by_form(bo, "bo", "a-password")
+    go_to_board(bo, crew)
+    expect not bo.is_checked(sharing_switch) and bo.is_visible("1 of yours")
+  })
 }
 
 // ## Your votes

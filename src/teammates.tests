@@ -263,6 +263,28 @@ test "a newcomer follows the team's link, and is let in while they wait" with te
   })
 }
 
+test "a request to join can be taken back, or declined" with test_tabs {
+  play(() => {
+    crew = Crew()
+    (ann, di) =
+      (crew.ann.open_tab("/teams/{crew.id}/members"), joined("di").open_tab("/join/{crew.id}"))
+    di.click("Ask to join")
+    wait(2s)
+    expect ann.is_visible("Asking to join")
+    di.click("Take back my request")
+    wait(2s)
+    expect not ann.is_visible("Asking to join")
+
+    di.click("Ask to join")
+    wait(2s)
+    ann.click("Decline di")
+    wait(2s)
+    expect di.is_visible("Ask to join")
+    di.visit("/teams/{crew.id}")
+    expect di.is_visible("You aren't in that team.")
+  })
+}
+
 test "a facilitator removes one member, hands over to another and leaves" with test_tabs {
   play(() => {
     crew = Crew()

@@ -182,6 +182,45 @@ test "a topic that's being typed as the voting closes is posted for next time" w
   })
 }
 
+test "a topic that's posted for next time can be retitled and withdrawn during the meeting"
+    with test_tabs {
+  play(() => {
+    crew = Crew()
+    crew.post(["A"])
+    crew.ann.send(crew.closing())
+    (bo, cy) = (crew.board(crew.bo), crew.board(crew.cy))
+    bo.click("Post for next time")
+    bo.type("Topic", "Tpyo")
+    for button in ["Post", "Change Tpyo", "Edit"] { bo.click(button) }
+    bo.type("Topic", "Typo")
+    bo.click("Save")
+    wait(2s)
+    expect cy.is_visible("Posted for next time") and cy.texts(css(".late h3")) == ["Typo"]
+    expect cy.texts(css(".late .edited")) == ["Edited"] and not cy.is_visible("Change Typo")
+
+    for button in ["Change Typo", "Withdraw", "Withdraw it"] { bo.click(button) }
+    wait(2s)
+    expect not cy.is_visible("Posted for next time") and cy.texts(css(".agenda h3")) == ["A"]
+  })
+}
+
+test "a topic's details can have 1,000 characters, and no more" with test_tabs {
+  play(() => {
+    crew = Crew()
+    crew.post(["A"])
+    crew.ann.send(crew.closing())
+    bo = crew.board(crew.bo)
+    bo.click("Post for next time")
+    bo.type("Topic", "B")
+    bo.type("Details (optional)", "x".repeat(1_001))
+    bo.click("Post")
+    expect bo.is_visible("Keep the details to 1,000 characters.") and crew.waiting().size == 1
+    bo.type("Details (optional)", "x".repeat(1_000))
+    bo.click("Post")
+    expect crew.wording(2).details == "x".repeat(1_000)
+  })
+}
+
 fn set_details(crew: Crew, editor: TestClient, topic: Int, details: Str) {
   _ = editor.send(crew.rewording(topic, Wording { ..crew.wording(topic), details }))
 }

@@ -3,6 +3,7 @@ import test_tabs { BrowserTab, css }
 import server/scenarios { wait }
 import ./helpers { Crew, choose_poster, chosen_poster, titles }
 import ./main { play }
+import ./model/meeting { Plan }
 
 with scenarios
 
@@ -30,6 +31,43 @@ test "the board shows what each topic has carried, and how long it has waited" w
     longest = "Waiting 3 days, through 2 retros"
     expect cy.texts(css(".wait"))
       == ["Waiting less than a day", longest, longest, "Waiting 1 day, through 1 retro", longest]
+  })
+}
+
+test "a wait is highlighted once it has lasted through three retros" with test_tabs {
+  play(() => {
+    crew = Crew()
+    for title in ["A", "B"] {
+      crew.post([title])
+      crew.hold_meeting()
+    }
+
+    expect crew.board(crew.bo).count(css(".wait.long")) == 0
+    crew.hold_meeting()
+    bo = crew.board(crew.bo)
+    expect titles(bo) == ["A", "B"]
+    expect bo.texts(css(".wait"))
+      == [3, 2].map(it => "Waiting less than a day, through {it} retros")
+    expect bo.texts(css(".wait.long")) == ["Waiting less than a day, through 3 retros"]
+  })
+}
+
+test "past 20 votes, the rest are a number and not dots, on the agenda and once they're carried"
+    with test_tabs {
+  play(() => {
+    crew = Crew()
+    crew.plan(Plan { allowance: 20 })
+    crew.post(["A"])
+    crew.bo.send(crew.voting(1, 20))
+    crew.cy.send(crew.voting(1, 3))
+    crew.ann.send(crew.closing())
+    ann = crew.board(crew.ann)
+    expect ann.texts(css(".total")) == ["23 votes"] and ann.is_visible("0 carried + 23 new")
+    expect ann.count(css(".topic .dots i")) == 20 and ann.texts(css(".dots-fresh")) == ["+3"]
+
+    for button in ["Finish the retro", "Finish"] { ann.click(button) }
+    expect ann.texts(css(".carried")) == ["23 votes carried"]
+    expect ann.count(css(".topic .dots i")) == 20 and ann.texts(css(".dots-carried")) == ["+3"]
   })
 }
 
