@@ -20,7 +20,7 @@ test "the agenda takes the highest totals, and the older topic wins a tie" {
     expect refusal(crew.bo, crew.closing()) == only_facilitators
     crew.ann.send(crew.closing())
     expect crew.agenda() == [(4, 3), (2, 2)]
-    expect crew.results().left_over.map(it => (it.topic.number, it.total)) == [(3, 2), (1, 0)]
+    expect crew.results().left_over.map(it => (it.lead.number, it.total)) == [(3, 2), (1, 0)]
     expect crew.results().voters == 2
   })
 }

@@ -5,8 +5,8 @@ import ./model/meeting { Count }
 import ./model/topic { Topic }
 import ./state { State }
 
-// What each waiting topic has carried, and what this meeting's ballots add.
-pub fn standings(db: State, team_id: Str, meeting: Int) -> List<Standing> {
+// What each waiting topic has carried by itself, and what this meeting's ballots add.
+pub fn standings_by_topic(db: State, team_id: Str, meeting: Int) -> List<Standing> {
   // The rules call this too, so only these claims would notice a mistake in it.
   claim every standing in result {
     db.topics.row((team_id, standing.topic)) is some(saved)
@@ -31,7 +31,7 @@ pub fn standings(db: State, team_id: Str, meeting: Int) -> List<Standing> {
 }
 
 // What gets ranked: each group as one, and each waiting topic that's alone.
-pub fn contenders(db: State, team_id: Str, meeting: Int) -> List<Standing> {
+pub fn standings_by_group(db: State, team_id: Str, meeting: Int) -> List<Standing> {
   // Each is led by its oldest topic, and has all the votes of its topics and no others.
   claim if db.has_whole_groups() {
     every standing in result { is_true_to_its_group(db, team_id, meeting, standing) }
@@ -77,8 +77,8 @@ fn group_standing(db: State, team_id: Str, meeting: Int, lead: Int) -> Standing 
     is_true_to_its_group(db, team_id, meeting, result)
   }
 
-  merged = db.group_of(team_id, lead)[1..]
-  topics = [lead] + merged
+  group = Standing { topic: lead, merged: db.group_of(team_id, lead)[1..], carried: 0, added: 0 }
+  topics = group.topics()
   var carried = 0, added = 0
   for done, number in topics {
     invariant carried == carried_by(db, team_id, topics[..done])
@@ -89,7 +89,7 @@ fn group_standing(db: State, team_id: Str, meeting: Int, lead: Int) -> Standing 
     added += ballot_box.votes_on(db, team_id, meeting, number)
   }
 
-  Standing { topic: lead, merged, carried, added }
+  Standing { ..group, carried, added }
 }
 
 spec fn is_waiting(db: State, team_id: Str, topic: Int) -> Bool {
@@ -100,6 +100,7 @@ spec fn lead_of(db: State, team_id: Str, topic: Int) -> Int {
   if db.groups.row((team_id, topic)) is some(group) { group.topics[0] } else { topic }
 }
 
+// This lists the topics itself, since it checks code that uses `Standing.topics`.
 spec fn is_true_to_its_group(db: State, team_id: Str, meeting: Int, standing: Standing) -> Bool {
   topics = [standing.topic] + standing.merged
   db.is_whole_group(team_id, standing)
@@ -120,8 +121,8 @@ spec fn cast_for(db: State, team_id: Str, meeting: Int, topics: [Int]) -> Int {
 
 // Moves the votes from the ballots to the topics.
 pub fn count_votes(edit db: State, team_id: Str, meeting: Int, now: Moment) -> Count {
-  counted = standings(db, team_id, meeting)
-  ranking = agenda.rank(contenders(db, team_id, meeting))
+  counted = standings_by_topic(db, team_id, meeting)
+  ranking = agenda.rank(standings_by_group(db, team_id, meeting))
   voters = db.voter_count(team_id, meeting)
   add_tallies(edit db, team_id, counted)
   discard_ballots(edit db, team_id, meeting)

@@ -83,7 +83,7 @@ test "the server agrees with a plain model" (season: Season) {
 }
 
 fn as_pile(placing: Placing) -> Pile {
-  numbers = [placing.topic.number] + placing.merged.map(it => it.number)
+  numbers = [placing.lead.number] + placing.merged.map(it => it.number)
   Pile { numbers, total: placing.total }
 }
 

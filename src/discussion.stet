@@ -42,7 +42,7 @@ export mutation set_discussed(
   standing = under_way(db, caller, meeting).agenda().first_where(it => it.covers(topic))
     else fail calls.invalid("That topic isn't on the agenda.")
 
-  topics = [standing.topic] + standing.merged
+  topics = standing.topics()
   if is_discussed {
     change_ticks(edit db, team_id, topics, from: none, to: meeting)
   } else {

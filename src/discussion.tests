@@ -26,7 +26,7 @@ test "a left-over topic carries its votes through a restart, and new ones are ad
     crew.bo.send(crew.voting(3, 3))
     crew.ann.send(crew.closing())
     expect crew.agenda() == [(1, 4)]
-    expect crew.results().left_over.map(it => it.topic.number) == [3]
+    expect crew.results().left_over.map(it => it.lead.number) == [3]
   })
 }
 
@@ -78,7 +78,7 @@ test "with time to spare, topics are added one after another" {
     }
 
     expect crew.agenda() == [(1, 0), (2, 0), (3, 0)]
-    expect crew.results().left_over.map(it => (it.place, it.topic.number)) == [(4, 4)]
+    expect crew.results().left_over.map(it => (it.place, it.lead.number)) == [(4, 4)]
   })
 }
 

@@ -14,7 +14,7 @@ import ./model/topic { Wording }
 import ./results { Results }
 import ./teammates { Teammate }
 import ./teams
-import ./topics { TopicCard }
+import ./topics { ShownTopic }
 import ./votes
 
 // A team that Ann facilitates, with Bo and Cy as members.
@@ -80,7 +80,7 @@ pub fn Crew.with_four_topics(self) -> Crew {
   self
 }
 
-pub fn Crew.waiting(self) -> List<TopicCard> { @ann.send(Server.topics.waiting(@id)) }
+pub fn Crew.waiting(self) -> List<ShownTopic> { @ann.send(Server.topics.waiting(@id)) }
 
 pub fn Crew.wording(self, number: Int) -> Wording {
   @waiting().first_where(it => it.number == number)?.wording else panic("not waiting")
@@ -150,7 +150,7 @@ pub fn Crew.results(self) -> Results {
 
 // The current agenda, as each topic's number and total.
 pub fn Crew.agenda(self) -> List<(Int, Int)> {
-  @results().agenda.map(it => (it.topic.number, it.total))
+  @results().agenda.map(it => (it.lead.number, it.total))
 }
 
 pub fn Crew.ticking(self, topic: Int, is_discussed: Bool) -> ExportCall<()> {

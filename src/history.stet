@@ -8,10 +8,13 @@ pub data PastMeeting { key number: Int, closed_at: Moment, discussed: Int, voter
 
 // `votes` is the total that it had when it was discussed, and `missed` is how many meetings it had
 // waited through. A group has one of these, which is its lead's, with the notes of them all.
+//
+// `other_titles` has one to a line. It stays text since tabs that were opened on an earlier release
+// read it as text, and Stet wouldn't tell them that its type had changed.
 pub data PastTopic {
   key number: Int,
   title: Text,
-  other_titles: Text,  // One to a line.
+  other_titles: Text,
   notes: Text,
   meeting: Int,
   votes: Int,

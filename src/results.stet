@@ -1,21 +1,26 @@
 // A meeting's agenda, and the topics that missed it.
 import calls
+import json { Json }
 import server/backend { User }
 import ./access { Member }
 import ./model/agenda { Standing }
 import ./model/meeting { Stage }
 import ./state { State }
-import ./topics { TopicCard }
+import ./topics { ShownTopic }
 
-// For a group, `topic` is its lead, and `merged` is the others that it had at the count.
+// A group, or a topic that's alone and so leads itself. `merged` is the rest of the group as it was
+// at the count.
 pub data Placing {
   key place: Int,
-  topic: TopicCard,
-  merged: List<TopicCard>,
+  lead: ShownTopic,
+  merged: List<ShownTopic>,
   carried: Int,
   added: Int,
   total: Int,
 }
+
+// Tabs that were opened on an earlier release know the lead by this name.
+pub Placing is Json { lead as "topic" }
 
 pub data Results {
   number: Int,
@@ -70,10 +75,10 @@ fn placings(db: State, caller: Member, standings: [Standing], first_place: Int) 
     saved = access.find_topic(db, caller, standing.topic) else continue
     found.push(Placing {
       place: first_place + index,
-      topic: topics.card(db, caller, standing.topic, saved),
+      lead: topics.as_shown(db, caller, standing.topic, saved),
       merged: standing.merged.map(number => {
         other = access.find_topic(db, caller, number) else panic("it was counted in a group")
-        topics.card(db, caller, number, other)
+        topics.as_shown(db, caller, number, other)
       }),
       carried: standing.carried,
       added: standing.added,
@@ -98,6 +103,6 @@ spec fn shows_result(shown: Results, db: State, team_id: Str, number: Int) -> Bo
 // led.
 spec fn lists(shown: [Placing], db: State, team_id: Str, standings: [Standing]) -> Bool {
   kept = standings.filter(it => db.topics.row((team_id, it.topic)) is not none)
-  shown.map(it => (it.topic.number, it.total)) == kept.map(it => (it.topic, it.carried + it.added))
+  shown.map(it => (it.lead.number, it.total)) == kept.map(it => (it.topic, it.carried + it.added))
     and every i in 0..shown.size { shown[i].merged.map(it => it.number) == kept[i].merged }
 }

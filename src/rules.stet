@@ -475,7 +475,7 @@ fn closing_ranks_every_topic(before: State, after: State) -> Bool {
   after.meetings.all_changes(before.meetings, ((team_id, number), old_meeting, new_meeting) => {
     count = new_meeting?.count else return true
     old_meeting?.count is not none
-      or count.ranking == agenda.rank(counting.contenders(before, team_id, number))
+      or count.ranking == agenda.rank(counting.standings_by_group(before, team_id, number))
   })
 }
 
@@ -490,7 +490,7 @@ fn tallies_follow_ballots(before: State, after: State) -> Bool {
   })
     and after.meetings.all_changes(before.meetings, ((team_id, number), _, _) => {
       not closes_voting(before, after, team_id, number)
-        or counting.standings(before, team_id, number).all(standing => {
+        or counting.standings_by_topic(before, team_id, number).all(standing => {
           after.topics.get((team_id, standing.topic))?.votes() == standing.total()
         })
     })

@@ -240,7 +240,7 @@ pub fn planning_keeps_secret(
 
 // ## A name that's left off
 
-pub fn card_keeps_secret(
+pub fn shown_topic_keeps_secret(
   db: State,
   caller: Member,
   number: Int,
@@ -251,8 +251,8 @@ pub fn card_keeps_secret(
   proved require saved.hides_author and caller.id != saved.author_id and caller.id != author_id
   claim result
 
-  real = topics.card(db, caller, number, saved)
-  swapped = topics.card(db, caller, number, Topic { ..saved, author_id, editor_id })
+  real = topics.as_shown(db, caller, number, saved)
+  swapped = topics.as_shown(db, caller, number, Topic { ..saved, author_id, editor_id })
   proof_only(identical(real, swapped))
 }
 

@@ -9,10 +9,10 @@ import ./holds
 import ./model/topic { board_capacity, Hold, hold_time, Notes, Topic, Wording }
 import ./state { State }
 
-// `author`, `author_id` and `editor` are none if the author left their name off, and `is_mine`
-// holds for its author either way. `lead` is the oldest topic in the group that it's in now, or
-// else its own number.
-pub data TopicCard {
+// One topic, as the caller may see it. `author`, `author_id` and `editor` are none if the author
+// left their name off, and `is_mine` holds for its author either way. `lead` is the number of the
+// oldest topic in the group that it's in now, or else its own.
+pub data ShownTopic {
   key number: Int,
   wording: Wording,
   author: Text?,
@@ -30,7 +30,10 @@ pub data TopicCard {
   may_edit: Bool,
 }
 
-pub fn card(db: State, caller: access.Member, number: Int, saved: Topic) -> TopicCard {
+// Unlike holds.is_held, this calls a topic held for as long as it has a row. Asking the time would
+// have every open board run its queries again every two seconds. A job removes the row as the hold
+// ends, and a mutation that depends on it asks the time.
+pub fn as_shown(db: State, caller: access.Member, number: Int, saved: Topic) -> ShownTopic {
   claim if saved.hides_author {
     result.author is none and result.author_id is none and result.editor is none
   }
@@ -39,7 +42,7 @@ pub fn card(db: State, caller: access.Member, number: Int, saved: Topic) -> Topi
   claim result.number == number and result.tallies == saved.tallies
   claim result.posted_at == saved.posted_at and result.first_meeting == saved.first_meeting
 
-  TopicCard {
+  ShownTopic {
     number,
     wording: saved.wording,
     author: access.author_name(db, saved),
@@ -58,7 +61,7 @@ pub fn card(db: State, caller: access.Member, number: Int, saved: Topic) -> Topi
   }
 }
 
-export query waiting(user: User, db: State, team_id: Text) -> List<TopicCard> {
+export query waiting(user: User, db: State, team_id: Text) -> List<ShownTopic> {
   // However long it has waited, a topic stays on the board with its votes until it's discussed.
   claim if succeeds {
     every number: Int {
@@ -98,7 +101,7 @@ export query waiting(user: User, db: State, team_id: Text) -> List<TopicCard> {
   }
 
   caller = access.member(db, user, team_id)
-  access.waiting_topics(db, caller).map(((number, saved)) => card(db, caller, number, saved))
+  access.waiting_topics(db, caller).map(((number, saved)) => as_shown(db, caller, number, saved))
 }
 
 // Returns the topic's number.

@@ -2,7 +2,7 @@
 import icons { Icon }
 import ../../src/discussion
 import ../../src/results { Placing, Results }
-import ../../src/topics { TopicCard }
+import ../../src/topics { ShownTopic }
 import ./notes { Notes, NotesText }
 import ./topic_parts { MergedText, TopicText }
 import ./vote_dots { CarriedDots, Dots, gained }
@@ -13,7 +13,7 @@ pub view AgendaList(team_id: Text, outcome: Results, may_run: Bool) {
   <h2>"Agenda"</h2>
   <ol class="topics agenda">
     for placing in outcome.agenda {
-      is_discussed = placing.topic.discussed_in == outcome.number
+      is_discussed = placing.lead.discussed_in == outcome.number
       <PlacingRow
         placing={placing}
         outcome={outcome}
@@ -21,7 +21,7 @@ pub view AgendaList(team_id: Text, outcome: Results, may_run: Bool) {
         class.discussed={is_discussed}
       >
         <div class="follow-up">
-          <Notes team_id={team_id} topic={placing.topic}/>
+          <Notes team_id={team_id} topic={placing.lead}/>
           <div class="row end">
             <Status is_discussed={is_discussed} is_over={outcome.stage is :finished}/>
             if may_run {
@@ -53,7 +53,7 @@ pub view LeftOverList(team_id: Text, outcome: Results, may_run: Bool) {
             <button
               class="small end"
               on.click={
-                await Server.discussion.take_next(team_id, outcome.number, placing.topic.number)
+                await Server.discussion.take_next(team_id, outcome.number, placing.lead.number)
               }
             >
               "Add to the agenda"
@@ -73,21 +73,17 @@ view PlacingRow(
   children: view(),
   ...li,
 ) {
-  live topic = placing.topic
-  live days = waiting.days_between(@topic.posted_at, outcome.closed_at)
-  live missed = outcome.number - @topic.first_meeting
+  live lead = placing.lead
+  live days = waiting.days_between(@lead.posted_at, outcome.closed_at)
+  live missed = outcome.number - @lead.first_meeting
 
   <li class="card topic" ...>
     <div class="topic-top">
       <span class="place">"{placing.place}"</span>
       <div class="topic-text">
-        <TopicText
-          topic={@topic}
-          wait="Waited {waiting.describe(@days, @missed)}"
-          missed={@missed}
-        />
+        <TopicText topic={@lead} wait="Waited {waiting.describe(@days, @missed)}" missed={@missed}/>
         <div class="tally">
-          <CarriedDots topic={@topic} merged={placing.merged} until={outcome.number}/>
+          <CarriedDots topic={@lead} merged={placing.merged} until={outcome.number}/>
           <Dots count={placing.added} tone={:fresh} aria-hidden="true"/>
           <span class="sum">"{placing.carried} carried + {placing.added} new"</span>
           if lost_tie { <span class="badge tie">"Tied with an older topic"</span> }
@@ -110,7 +106,7 @@ view PlacingRow(
 }
 
 // Its notes can't be edited here, since those that are taken on a group are its lead's.
-view MergedRow(topic: TopicCard, meeting: Int, shows_notes: Bool) {
+view MergedRow(topic: ShownTopic, meeting: Int, shows_notes: Bool) {
   live carried = topic.tallies[..meeting - topic.first_meeting].sum()
 
   <li>
@@ -130,16 +126,16 @@ view Status(is_discussed: Bool, is_over: Bool) {
 }
 
 view TickButton(team_id: Text, meeting: Int, placing: Placing) {
-  live topic = placing.topic
-  live is_discussed = @topic.discussed_in == meeting
+  live lead = placing.lead
+  live is_discussed = @lead.discussed_in == meeting
   live label = if @is_discussed { "Undo" } else { "Mark as discussed" }
 
   <button
     class="small"
     class.ghost={@is_discussed}
-    aria-label="{@label}: {@topic.wording.title}"
+    aria-label="{@label}: {@lead.wording.title}"
     on.click={
-      await Server.discussion.set_discussed(team_id, meeting, @topic.number, not @is_discussed)
+      await Server.discussion.set_discussed(team_id, meeting, @lead.number, not @is_discussed)
     }
   >
     {@label}

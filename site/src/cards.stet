@@ -1,12 +1,13 @@
-// The voting board has a card for each group, and for each topic that's alone.
+// A card shows a whole group, or a topic that's alone and so leads itself.
 import ../../src/groups { Heading }
-import ../../src/topics { TopicCard }
+import ../../src/results { Placing }
+import ../../src/topics { ShownTopic }
 
-// `merged` is the group's other topics, oldest first.
-pub data Card { lead: TopicCard, merged: List<TopicCard> = [] }
+// `merged` is the rest of the group, oldest first.
+pub data Card { lead: ShownTopic, merged: List<ShownTopic> = [] }
 
 // Both lists are oldest first, so a lead comes before the rest of its group.
-pub fn of(waiting: [TopicCard]) -> List<Card> {
+pub fn of(waiting: [ShownTopic]) -> List<Card> {
   var by_lead = Map<Int, Card>()
   for topic in waiting {
     if edit by_lead.get(topic.lead) is some(card) {
@@ -19,7 +20,9 @@ pub fn of(waiting: [TopicCard]) -> List<Card> {
   by_lead.values()
 }
 
-pub fn Card.topics(self) -> List<TopicCard> { [@lead] + @merged }
+pub fn of_placing(placing: Placing) -> Card { Card { lead: placing.lead, merged: placing.merged } }
+
+pub fn Card.topics(self) -> List<ShownTopic> { [@lead] + @merged }
 
 pub fn Card.has(self, number: Int) -> Bool {
   @lead.number == number or @merged.any(it => it.number == number)

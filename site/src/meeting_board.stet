@@ -5,7 +5,7 @@ import widgets/dialog
 import ../../src/action_items
 import ../../src/discussion
 import ../../src/results { Results }
-import ../../src/topics { TopicCard }
+import ../../src/topics { ShownTopic }
 import ./action_forms { AddActionButton }
 import ./action_list { ActionList }
 import ./agenda_list { AgendaList, LeftOverList }
@@ -17,7 +17,7 @@ import ./topic_row { TopicRow }
 pub view MeetingBoard(
   team_id: Text,
   outcome: Results,
-  waiting: List<TopicCard>,
+  waiting: List<ShownTopic>,
   is_facilitator: Bool,
   on.post,
 ) {
@@ -57,12 +57,12 @@ pub view MeetingBoard(
 }
 
 fn discussed_topics(outcome: Results) -> List<Int> {
-  outcome.agenda.filter(it => it.topic.discussed_in == outcome.number).map(it => it.topic.number)
+  outcome.agenda.filter(it => it.lead.discussed_in == outcome.number).map(it => it.lead.number)
 }
 
 // What goes on to the next meeting, as in "2 topics with 5 votes".
 fn carried_text(outcome: Results) -> Text {
-  rest = (outcome.agenda + outcome.left_over).filter(it => it.topic.discussed_in != outcome.number)
+  rest = (outcome.agenda + outcome.left_over).filter(it => it.lead.discussed_in != outcome.number)
   "{rest.size.with_noun("topic", "topics")} with {votes_text(rest.sum(it => it.total))}"
 }
 

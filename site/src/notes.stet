@@ -2,10 +2,10 @@
 import editing { Draft }
 import icons { Icon }
 import ../../src/discussion
-import ../../src/topics { TopicCard }
+import ../../src/topics { ShownTopic }
 import ./quoting
 
-pub view Notes(team_id: Text, topic: TopicCard) {
+pub view Notes(team_id: Text, topic: ShownTopic) {
   var is_editing = false
   live label = if topic.notes.is_blank() { "Add notes" } else { "Edit notes" }
 
@@ -23,11 +23,11 @@ pub view Notes(team_id: Text, topic: TopicCard) {
   }
 }
 
-pub view NotesText(topic: TopicCard) {
+pub view NotesText(topic: ShownTopic) {
   if not topic.notes.is_blank() { <p class="notes">{topic.notes}</p> }
 }
 
-view NotesEditor(team_id: Text, topic: TopicCard, on.close) {
+view NotesEditor(team_id: Text, topic: ShownTopic, on.close) {
   var draft = Draft.of(topic.notes)
 
   <form

@@ -3,7 +3,7 @@ import locale
 import unicode
 import widgets/floating
 import widgets/menus
-import ../../src/topics { TopicCard }
+import ../../src/topics { ShownTopic }
 import ./cards { Card }
 
 // This has their name, since they stay chosen after their last topic has gone.
@@ -15,7 +15,7 @@ pub fn Choice.keeps(self, card: Card) -> Bool {
   @covers(card.lead) or card.merged.any(topic => @covers(topic))
 }
 
-fn Choice.covers(self, topic: TopicCard) -> Bool {
+fn Choice.covers(self, topic: ShownTopic) -> Bool {
   match self {
     :anyone => true
     :me => topic.is_mine
@@ -23,7 +23,7 @@ fn Choice.covers(self, topic: TopicCard) -> Bool {
   }
 }
 
-fn Choice.label(self, waiting: [TopicCard]) -> Text {
+fn Choice.label(self, waiting: [ShownTopic]) -> Text {
   count = waiting.count(topic => @covers(topic))
   match self {
     :anyone => "Anyone"
@@ -33,7 +33,7 @@ fn Choice.label(self, waiting: [TopicCard]) -> Text {
 }
 
 // Everyone else who has signed a topic or is chosen, in order of name.
-fn others(waiting: [TopicCard], chosen: Choice) -> List<Person> {
+fn others(waiting: [ShownTopic], chosen: Choice) -> List<Person> {
   var by_id = Map<Text, Person>()
   if chosen is :other(person) { by_id[person.id] = person }
   for topic in waiting {
@@ -48,7 +48,7 @@ fn others(waiting: [TopicCard], chosen: Choice) -> List<Person> {
   people
 }
 
-pub view PostedByMenu(waiting: List<TopicCard>, edit chosen: Choice) {
+pub view PostedByMenu(waiting: List<ShownTopic>, edit chosen: Choice) {
   <menus.Select
     class="posted-by"
     aria-label="Posted by"
@@ -67,7 +67,7 @@ pub view PostedByMenu(waiting: List<TopicCard>, edit chosen: Choice) {
   </menus.Select>
 }
 
-view Offer(choice: Choice, waiting: List<TopicCard>, edit chosen: Choice) {
+view Offer(choice: Choice, waiting: List<ShownTopic>, edit chosen: Choice) {
   <menus.Option selected={choice == @chosen} on.click={@chosen = choice}>
     <span class="offer">{choice.label(waiting)}</span>
   </menus.Option>

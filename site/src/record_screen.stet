@@ -3,6 +3,7 @@ import icons { Icon }
 import locale
 import ../../src/results { Placing, Results }
 import ./agenda_list { AgendaList, LeftOverList }
+import ./cards
 import ./copying { copy_text }
 import ./meeting_board { Figures }
 import ./team_layout { TeamLayout }
@@ -34,9 +35,9 @@ view RecordScreen(team_id: Text, number: Int) at "/teams/{team_id}/history/{numb
 fn summary(outcome: Results) -> Text {
   var discussed = List<Text>(), carried = List<Text>()
   for placing in outcome.agenda + outcome.left_over {
-    if placing.topic.discussed_in == outcome.number {
+    if placing.lead.discussed_in == outcome.number {
       discussed.push(bullet(placing))
-      for topic in [placing.topic] + placing.merged {
+      for topic in cards.of_placing(placing).topics() {
         for line in topic.notes.trim().lines() { discussed.push("  {line}") }
       }
     } else {
@@ -49,7 +50,7 @@ fn summary(outcome: Results) -> Text {
 
 fn bullet(placing: Placing) -> Text {
   others = placing.merged.map(topic => "\n  - {topic.wording.title}").join("")
-  "- {placing.topic.wording.title} ({votes_text(placing.total)}){others}"
+  "- {placing.lead.wording.title} ({votes_text(placing.total)}){others}"
 }
 
 fn section(heading: Str, lines: [Text]) -> Text {

@@ -3,7 +3,7 @@
 // vote in one while another is being shared.
 import notices
 import page { StorageArea }
-import ../../src/topics { TopicCard }
+import ../../src/topics { ShownTopic }
 
 const storage_key = "hides my votes"
 
@@ -36,7 +36,7 @@ pub view SharingSwitch() {
 }
 
 // Makes an unsigned topic look as it would if someone else had posted it.
-pub fn disguised(topic: TopicCard, is_facilitator: Bool) -> TopicCard {
+pub fn disguised(topic: ShownTopic, is_facilitator: Bool) -> ShownTopic {
   if topic.author is not none { return topic }
-  TopicCard { ..topic, is_mine: false, may_edit: is_facilitator }
+  ShownTopic { ..topic, is_mine: false, may_edit: is_facilitator }
 }

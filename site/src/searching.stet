@@ -1,7 +1,7 @@
 // Finding topics on the board. This looks only at their numbers and words, and never leaves the
 // page.
 import unicode
-import ../../src/topics { TopicCard }
+import ../../src/topics { ShownTopic }
 import ./cards { Card }
 
 pub type Search = everything | number(Int) | words(Text)
@@ -17,7 +17,7 @@ pub fn Search.keeps(self, card: Card) -> Bool {
   @finds(card.lead) or card.merged.any(topic => @finds(topic))
 }
 
-fn Search.finds(self, topic: TopicCard) -> Bool {
+fn Search.finds(self, topic: ShownTopic) -> Bool {
   match self {
     :everything => true
     :number(number) => topic.number == number

@@ -6,7 +6,7 @@ import widgets/dialog
 import widgets/menus
 import widgets/toasts
 import ../../src/model/topic { Kind, Wording }
-import ../../src/topics { TopicCard }
+import ../../src/topics { ShownTopic }
 import ./layout { Field, FormButtons }
 import ./quoting
 import ./screen_sharing
@@ -47,7 +47,7 @@ pub view NewTopicDialog(team_id: Text, on.close) {
 // `children` is any other items.
 pub view TopicMenu(
   team_id: Text,
-  topic: TopicCard,
+  topic: ShownTopic,
   is_grouped: Bool = false,
   on.edit,
   children: view(),
@@ -74,13 +74,13 @@ pub view TopicMenu(
 
 // A board draws this outside its cards, so that it stays open if a merge or a split moves the
 // topic.
-pub view OpenEditor(team_id: Text, topics: List<TopicCard>, edit number: Int?) {
+pub view OpenEditor(team_id: Text, topics: List<ShownTopic>, edit number: Int?) {
   if topics.first_where(it => it.number == @number and it.may_edit) is some(topic) {
     <TopicEditor key={topic.number} team_id={team_id} topic={topic} on.close={@number = none}/>
   }
 }
 
-pub view OpenButton(team_id: Text, topic: TopicCard) {
+pub view OpenButton(team_id: Text, topic: ShownTopic) {
   live decision = calls.deciding_on(topic.wording)
 
   <button
@@ -93,7 +93,7 @@ pub view OpenButton(team_id: Text, topic: TopicCard) {
 }
 
 // An unsigned topic's unsaved edit isn't stored, since a tab that's being shared could quote it.
-view TopicEditor(team_id: Text, topic: TopicCard, on.close) {
+view TopicEditor(team_id: Text, topic: ShownTopic, on.close) {
   var draft = Draft.of(topic.wording)
 
   <dialog.Dialog aria-label="Edit a topic" class="form-dialog" on.close={on.close()}>

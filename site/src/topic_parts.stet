@@ -1,7 +1,7 @@
 // The parts of a topic that several screens show.
 import icons { Icon }
 import ../../src/model/topic { Kind }
-import ../../src/topics { TopicCard }
+import ../../src/topics { ShownTopic }
 
 pub table kind_label(kind: Kind) -> Str {
   :annoyance => "Annoyance"
@@ -16,7 +16,7 @@ pub fn votes_text(count: Int) -> Text { count.with_noun("vote", "votes") }
 const long_wait = 3
 
 // `wait` says how long it has waited, and `missed` is how many meetings that spans.
-pub view TopicText(topic: TopicCard, wait: Str, missed: Int) {
+pub view TopicText(topic: ShownTopic, wait: Str, missed: Int) {
   <h3>{topic.wording.title}</h3>
   <BelowTitle topic={topic}>
     <span class="wait" class.long={missed >= long_wait}><Icon name={icons.hourglass}/>{wait}</span>
@@ -24,7 +24,7 @@ pub view TopicText(topic: TopicCard, wait: Str, missed: Int) {
 }
 
 // A topic that's in a group, and doesn't lead it. The group's wait is its lead's.
-pub view MergedText(topic: TopicCard, children: view()) {
+pub view MergedText(topic: ShownTopic, children: view()) {
   <div class="topic-text">
     <h4>{topic.wording.title}</h4>
     <BelowTitle topic={topic}/>
@@ -33,7 +33,7 @@ pub view MergedText(topic: TopicCard, children: view()) {
 }
 
 // `children` comes after the other facts.
-view BelowTitle(topic: TopicCard, children: view()) {
+view BelowTitle(topic: ShownTopic, children: view()) {
   live wording = topic.wording
 
   if not @wording.details.is_blank() { <p class="details">{@wording.details}</p> }

@@ -1,10 +1,10 @@
 // A topic that's waiting.
-import ../../src/topics { TopicCard }
+import ../../src/topics { ShownTopic }
 import ./topic_forms { TopicMenu }
 import ./topic_parts { TopicText }
 import ./waiting
 
-pub view TopicRow(team_id: Text, topic: TopicCard, on.edit) {
+pub view TopicRow(team_id: Text, topic: ShownTopic, on.edit) {
   <li class="card topic">
     <div class="topic-top">
       <WaitingText topic={topic}/>
@@ -13,7 +13,7 @@ pub view TopicRow(team_id: Text, topic: TopicCard, on.edit) {
   </li>
 }
 
-pub view WaitingText(topic: TopicCard) {
+pub view WaitingText(topic: ShownTopic) {
   live days = waiting.days_between(topic.posted_at, waiting.now)
   live missed = topic.tallies.size
 

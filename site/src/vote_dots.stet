@@ -1,5 +1,5 @@
 // Votes, drawn as the sticky dots that teams put on a whiteboard.
-import ../../src/topics { TopicCard }
+import ../../src/topics { ShownTopic }
 import ./topic_parts { votes_text }
 
 pub type Tone = carried | fresh | mine | spent
@@ -15,13 +15,13 @@ pub view Dots(count: Int, tone: Tone, ...span) {
 }
 
 // It gained nothing in a meeting that came before it was posted.
-pub fn gained(topic: TopicCard, meeting: Int) -> Int {
+pub fn gained(topic: ShownTopic, meeting: Int) -> Int {
   topic.tallies.get(meeting - topic.first_meeting) else 0
 }
 
 // One run of dots for each meeting in which a topic gained votes, before meeting `until`. If it
 // leads a group, pass the others as `merged` to count theirs too.
-pub view CarriedDots(topic: TopicCard, merged: List<TopicCard> = [], until: Int) {
+pub view CarriedDots(topic: ShownTopic, merged: List<ShownTopic> = [], until: Int) {
   for index, own in topic.tallies key index {
     meeting = topic.first_meeting + index
     count = own + merged.sum(other => gained(other, meeting))

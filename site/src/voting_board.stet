@@ -2,7 +2,7 @@
 import calls
 import icons { Icon }
 import ../../src/meetings { CurrentMeeting }
-import ../../src/topics { TopicCard }
+import ../../src/topics { ShownTopic }
 import ../../src/votes { Turnout }
 import ./cards { Card }
 import ./merge_dialog { MergeDialog }
@@ -18,7 +18,7 @@ import ./voting_card { VotingCard }
 pub view VotingBoard(
   team_id: Text,
   meeting: CurrentMeeting,
-  waiting: List<TopicCard>,
+  waiting: List<ShownTopic>,
   saved_picks: List<Int>,
   turnout: Turnout,
   is_facilitator: Bool,
@@ -134,7 +134,14 @@ view Allowance(allowance: Int, left: Int, is_hidden: Bool) {
   </div>
 }
 
-view VoteBar(team_id: Text, meeting: Int, topic: TopicCard, mine: Int, left: Int, is_hidden: Bool) {
+view VoteBar(
+  team_id: Text,
+  meeting: Int,
+  topic: ShownTopic,
+  mine: Int,
+  left: Int,
+  is_hidden: Bool,
+) {
   live title: Text = topic.wording.title
   live decision = calls.deciding_on(@title)
   live carried = topic.tallies.sum()

@@ -3,7 +3,7 @@ import calls
 import icons { Icon }
 import widgets/menus
 import ../../src/groups
-import ../../src/topics { TopicCard }
+import ../../src/topics { ShownTopic }
 import ./cards { Card }
 import ./topic_forms { TopicMenu }
 import ./topic_parts { MergedText, votes_text }
@@ -20,7 +20,7 @@ pub view VotingCard(
   may_merge: Bool,
   on.edit: Int,
   on.merge,
-  votes: view(TopicCard),
+  votes: view(ShownTopic),
 ) {
   live is_group = not card.merged.is_empty()
   live decision = calls.deciding_on(card.headings())

@@ -3,8 +3,11 @@
 // A topic's result in one meeting's vote. Topics are numbered as they're posted, so the lower
 // number is the older topic, even if two came in the same instant or the clock was put back.
 //
-// For a group, `topic` is its lead, `merged` is the others, and the votes are those of them all.
+// For a group, `topic` is its lead, `merged` is the rest, and the votes are those of them all.
 pub data Standing { topic: Int, carried: Size, added: Size, merged: List<Int> = [] }
+
+// The lead comes first.
+pub fn Standing.topics(self) -> List<Int> { [@topic] + @merged }
 
 pub fn Standing.covers(self, topic: Int) -> Bool { topic == @topic or @merged.has(topic) }
 
