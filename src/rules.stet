@@ -1,5 +1,7 @@
 // The rules that every change has to follow, whichever mutation made it. If one is broken, nothing
 // is saved. Those with a `proved require` are also proved, so that no mutation can break them.
+//
+// Each subject has a section below, which lists its rules above the functions that decide them.
 part of state
 
 pub State is saved_state.Stored {
@@ -10,7 +12,7 @@ pub State is saved_state.Stored {
   fn rules(before: State, after: State, edit tx: saved_state.Tx) {
     // A new table won't compile until it's listed here, as a reminder to give it a rule.
     State {
-      names,
+      names: _,
       teams: _,
       memberships: _,
       meetings: _,
@@ -18,191 +20,23 @@ pub State is saved_state.Stored {
       holds: _,
       groups: _,
       ballots: _,
-      actions,
+      actions: _,
     } = after
 
-    only_own_name = names.all_changes(before.names, (member_id, _, _) => member_id == tx.user_id)
-    tx.guard_rule(
-      "only staff can set someone else's name",
-      only_own_name or tx.role >= Role.staff.rank(),
-    )
+    check_accounts(before, after, edit tx)
+    check_teams(before, after, edit tx)
+    check_actions(before, after, edit tx)
+    check_topic_editors(before, after, edit tx)
+    check_new_topics(before, after, edit tx)
+    check_what_topics_keep(before, after, edit tx)
+    check_holds(before, after, edit tx)
+    check_ballots(before, after, edit tx)
+    check_count(before, after, edit tx)
+    check_groups(before, after, edit tx)
+    check_meetings(before, after, edit tx)
 
-    kept_facilitator =
-      tx.keeps_rule("a team always has a facilitator", teams_have_facilitators(before, after))
-    proved require kept_facilitator
-
-    kept_roles = tx.keeps_rule(
-      "only a facilitator decides who is in a team",
-      roles_come_from_facilitators(
-        before,
-        after,
-        tx.user_id,
-        tx.role >= Role.admin.rank(),
-        tx.members,
-      ),
-    )
-    proved require kept_roles
-
-    kept_seniority = tx.keeps_rule(
-      "someone's time in a team runs from when they were let in",
-      seniority_starts_on_entry(before, after, tx.now),
-    )
-    proved require kept_seniority
-
-    kept_words = tx.keeps_rule(
-      "only its author or a facilitator edits or withdraws a topic",
-      words_are_the_authors(before, after, tx.user_id),
-    )
-    proved require kept_words
-
-    kept_facilitation = tx.keeps_rule(
-      "only a facilitator runs a meeting",
-      facilitators_run_meetings(before, after, tx.user_id),
-    )
-    proved require kept_facilitation
-
-    kept_allowance =
-      tx.keeps_rule("nobody spends more than their allowance", ballots_fit(before, after))
-    proved require kept_allowance
-
-    kept_ballots = tx.keeps_rule(
-      "only you change your votes, and only while the voting is open",
-      ballots_are_the_voters(before, after, tx.user_id),
-    )
-    proved require kept_ballots
-
-    // This is proved below, since it rests on no ballot naming a held topic.
-    kept_topics = voted_topics_stay(before, after)
-    tx.guard_rule("a topic that has votes isn't withdrawn or retitled", kept_topics)
-
-    kept_count = tx.keeps_rule(
-      "closing the voting ranks every waiting topic by its carried and new votes",
-      closing_ranks_every_topic(before, after),
-    )
-    proved require kept_count
-
-    kept_tallies = tx.keeps_rule(
-      "new votes are added on top when the voting closes",
-      tallies_follow_ballots(before, after),
-    )
-    proved require kept_tallies
-
-    kept_result = tx.keeps_rule("a vote's result never changes", results_are_final(before, after))
-    proved require kept_result
-
-    kept_votes =
-      tx.keeps_rule("only a discussed topic loses its votes", votes_are_kept(before, after))
-    proved require kept_votes
-
-    kept_ticks = tx.keeps_rule(
-      "a facilitator ticks off topics, on the agenda of a meeting that's under way",
-      ticks_follow_agenda(before, after, tx.user_id),
-    )
-    proved require kept_ticks
-
-    kept_actions = tx.keeps_rule(
-      "only its members change a team's actions",
-      actions.all_changes(before.actions, (key, _, _) => before.is_member(key.0, tx.user_id)),
-    )
-    proved require kept_actions
-
-    kept_teams = tx.keeps_rule(
-      "only a facilitator renames a team, and nobody deletes one",
-      teams_stay(before, after, tx.user_id),
-    )
-    proved require kept_teams
-
-    kept_numbers = tx.keeps_rule(
-      "a new topic is numbered after every earlier one",
-      numbers_are_new(before, after),
-    )
-    proved require kept_numbers
-
-    kept_room = tx.keeps_rule(
-      "a board holds no more topics than can be counted",
-      boards_have_room(before, after),
-    )
-    proved require kept_room
-
-    kept_starts = tx.keeps_rule(
-      "a topic's wait starts when it's posted",
-      waits_start_now(before, after, tx.now),
-    )
-    proved require kept_starts
-
-    kept_origins = tx.keeps_rule(
-      "a topic keeps its wait, its author, and whether their name is left off",
-      origins_are_fixed(before, after),
-    )
-    proved require kept_origins
-
-    kept_notes = tx.keeps_rule(
-      "only its members change a team's topics, or their notes",
-      after.topics.all_changes(before.topics, (key, _, _) => before.is_member(key.0, tx.user_id)),
-    )
-    proved require kept_notes
-
-    kept_record = tx.keeps_rule(
-      "a discussed topic isn't reworded or withdrawn",
-      discussed_topics_stay(before, after),
-    )
-    proved require kept_record
-
-    kept_noted_topics =
-      tx.keeps_rule("a topic that has notes isn't withdrawn", noted_topics_stay(before, after))
-    proved require kept_noted_topics
-
-    kept_stages = tx.keeps_rule(
-      "a meeting begins with its voting, and then has the agenda that was planned",
-      meetings_begin_as_planned(before, after),
-    )
-    proved require kept_stages
-
-    kept_agenda = tx.keeps_rule(
-      "a meeting that's under way keeps its plan and its topics",
-      agendas_only_grow(before, after),
-    )
-    proved require kept_agenda
-
-    kept_hold_starts = tx.keeps_rule(
-      "a topic is held just once, if it's posted after people have started voting",
-      late_topics_are_held(before, after, tx.now),
-    )
-    proved require kept_hold_starts
-
-    kept_hold_ends = tx.keeps_rule(
-      "only its author or a facilitator ends a topic's hold early",
-      holds_run_their_time(before, after, tx.user_id, tx.now),
-    )
-    proved require kept_hold_ends
-
-    kept_agenda_titles = tx.keeps_rule(
-      "a topic that has been on an agenda keeps its title",
-      agenda_titles_stay(before, after),
-    )
-    proved require kept_agenda_titles
-
-    kept_marks = tx.keeps_rule(
-      "a topic records that it was edited, and who else last did so",
-      edits_are_marked(before, after, tx.user_id),
-    )
-    proved require kept_marks
-
-    kept_merges = tx.keeps_rule(
-      "only a facilitator merges or splits topics, and only while the voting is open",
-      facilitators_make_groups(before, after, tx.user_id),
-    )
-    proved require kept_merges
-
-    kept_grouped_topics = tx.keeps_rule(
-      "a topic that's in a group, or has been counted in one, isn't withdrawn or retitled",
-      grouped_topics_stay(before, after),
-    )
-    proved require kept_grouped_topics
-
-    // Only the tests that break a rule on purpose skip this.
+    // Only the tests that break a rule on purpose skip a proof.
     if not tx.skips_proof {
-      proved require if before.is_valid() { kept_topics }
       proved require if before.is_valid() { after.is_valid() }
     }
   }
@@ -228,15 +62,47 @@ pub State is saved_state.Stored {
   }
 }
 
+// ## Accounts
+
+fn check_accounts(before: State, after: State, edit tx: saved_state.Tx) {
+  only_own_name =
+    after.names.all_changes(before.names, (member_id, _, _) => member_id == tx.user_id)
+  tx.guard_rule(
+    "only staff can set someone else's name",
+    only_own_name or tx.role >= Role.staff.rank(),
+  )
+}
+
 // ## Teams
 
-fn teams_have_facilitators(before: State, after: State) -> Bool {
-  after.teams.all_changes(before.teams, (team_id, old_team, _) => {
-    old_team is not none or after.facilitator_count(team_id) > 0
-  })
-    and after.memberships.all_changes(before.memberships, (key, old_membership, _) => {
-      old_membership?.role != :facilitator or after.facilitator_count(key.0) > 0
-    })
+fn check_teams(before: State, after: State, edit tx: saved_state.Tx) {
+  kept_team = tx.keeps_rule(
+    "only a facilitator renames a team, and nobody deletes one",
+    teams_stay(before, after, tx.user_id),
+  )
+  proved require kept_team
+
+  kept_facilitator =
+    tx.keeps_rule("a team always has a facilitator", teams_have_facilitators(before, after))
+  proved require kept_facilitator
+
+  kept_roles = tx.keeps_rule(
+    "only a facilitator decides who is in a team",
+    roles_come_from_facilitators(
+      before,
+      after,
+      tx.user_id,
+      tx.role >= Role.admin.rank(),
+      tx.members,
+    ),
+  )
+  proved require kept_roles
+
+  kept_seniority = tx.keeps_rule(
+    "someone's time in a team runs from when they were let in",
+    seniority_starts_on_entry(before, after, tx.now),
+  )
+  proved require kept_seniority
 }
 
 fn teams_stay(before: State, after: State, user_id: Str) -> Bool {
@@ -245,6 +111,15 @@ fn teams_stay(before: State, after: State, user_id: Str) -> Bool {
     was = old_team else return true
     team.name == was.name or before.is_facilitator(team_id, user_id)
   })
+}
+
+fn teams_have_facilitators(before: State, after: State) -> Bool {
+  after.teams.all_changes(before.teams, (team_id, old_team, _) => {
+    old_team is not none or after.facilitator_count(team_id) > 0
+  })
+    and after.memberships.all_changes(before.memberships, (key, old_membership, _) => {
+      old_membership?.role != :facilitator or after.facilitator_count(key.0) > 0
+    })
 }
 
 // People may also start a team, ask to join one, and leave. An admin may take a disabled account
@@ -286,7 +161,31 @@ fn seniority_starts_on_entry(before: State, after: State, now: Moment) -> Bool {
   })
 }
 
-// ## Topics
+// ## Actions
+
+fn check_actions(before: State, after: State, edit tx: saved_state.Tx) {
+  kept_outsiders_out = tx.keeps_rule(
+    "only its members change a team's actions",
+    after.actions.all_changes(before.actions, (key, _, _) => before.is_member(key.0, tx.user_id)),
+  )
+  proved require kept_outsiders_out
+}
+
+// ## Who may change a topic
+
+fn check_topic_editors(before: State, after: State, edit tx: saved_state.Tx) {
+  kept_editors = tx.keeps_rule(
+    "only its author or a facilitator edits or withdraws a topic",
+    words_are_the_authors(before, after, tx.user_id),
+  )
+  proved require kept_editors
+
+  kept_outsiders_out = tx.keeps_rule(
+    "only its members change a team's topics, or their notes",
+    after.topics.all_changes(before.topics, (key, _, _) => before.is_member(key.0, tx.user_id)),
+  )
+  proved require kept_outsiders_out
+}
 
 fn words_are_the_authors(before: State, after: State, user_id: Str) -> Bool {
   after.topics.all_changes(before.topics, ((team_id, _), old_topic, new_topic) => {
@@ -296,6 +195,24 @@ fn words_are_the_authors(before: State, after: State, user_id: Str) -> Bool {
       or was.author_id == user_id
       or before.is_facilitator(team_id, user_id)
   })
+}
+
+// ## New topics
+
+fn check_new_topics(before: State, after: State, edit tx: saved_state.Tx) {
+  kept_numbering =
+    tx.keeps_rule("a new topic is numbered after every earlier one", numbers_are_new(before, after))
+  proved require kept_numbering
+
+  kept_capacity = tx.keeps_rule(
+    "a board holds no more topics than can be counted",
+    boards_have_room(before, after),
+  )
+  proved require kept_capacity
+
+  kept_wait_start =
+    tx.keeps_rule("a topic's wait starts when it's posted", waits_start_now(before, after, tx.now))
+  proved require kept_wait_start
 }
 
 // The lower number wins a tie, and a vote for a withdrawn topic mustn't land on a new one.
@@ -322,19 +239,76 @@ fn waits_start_now(before: State, after: State, now: Moment) -> Bool {
   })
 }
 
-fn origins_are_fixed(before: State, after: State) -> Bool {
-  after.topics.all_changes(before.topics, (_, old_topic, new_topic) => {
-    (some(was), some(topic)) = (old_topic, new_topic) else return true
-    topic.posted_at == was.posted_at
-      and topic.first_meeting == was.first_meeting
-      and topic.author_id == was.author_id
-      and topic.hides_author == was.hides_author
+// ## What a topic keeps
+
+fn check_what_topics_keep(before: State, after: State, edit tx: saved_state.Tx) {
+  // Its proof rests on no ballot naming a held topic, which is so in a valid state.
+  kept_voted_titles = voted_topics_stay(before, after)
+  tx.guard_rule("a topic that has votes isn't withdrawn or retitled", kept_voted_titles)
+  if not tx.skips_proof {
+    proved require if before.is_valid() { kept_voted_titles }
+  }
+
+  kept_discussed_topics = tx.keeps_rule(
+    "a discussed topic isn't reworded or withdrawn",
+    discussed_topics_stay(before, after),
+  )
+  proved require kept_discussed_topics
+
+  kept_grouped_titles = tx.keeps_rule(
+    "a topic that's in a group, or has been counted in one, isn't withdrawn or retitled",
+    grouped_topics_stay(before, after),
+  )
+  proved require kept_grouped_titles
+
+  kept_agenda_titles = tx.keeps_rule(
+    "a topic that has been on an agenda keeps its title",
+    agenda_titles_stay(before, after),
+  )
+  proved require kept_agenda_titles
+
+  kept_noted_topics =
+    tx.keeps_rule("a topic that has notes isn't withdrawn", noted_topics_stay(before, after))
+  proved require kept_noted_topics
+
+  kept_origins = tx.keeps_rule(
+    "a topic keeps its wait, its author, and whether their name is left off",
+    origins_are_fixed(before, after),
+  )
+  proved require kept_origins
+
+  kept_edit_marks = tx.keeps_rule(
+    "a topic records that it was edited, and who else last did so",
+    edits_are_marked(before, after, tx.user_id),
+  )
+  proved require kept_edit_marks
+}
+
+fn voted_topics_stay(before: State, after: State) -> Bool {
+  after.topics.all_changes(before.topics, ((team_id, number), old_topic, new_topic) => {
+    was = old_topic else return true
+    new_topic?.wording.title == was.wording.title or not before.has_votes(team_id, number)
   })
 }
 
 fn discussed_topics_stay(before: State, after: State) -> Bool {
   after.topics.all_changes(before.topics, (_, old_topic, new_topic) => {
     old_topic?.discussed_in is none or new_topic?.wording == old_topic?.wording
+  })
+}
+
+fn grouped_topics_stay(before: State, after: State) -> Bool {
+  after.topics.all_changes(before.topics, (key, old_topic, new_topic) => {
+    was = old_topic else return true
+    new_topic?.wording.title == was.wording.title
+      or not (before.groups.has(key) or before.has_been_counted_in_group(key.0, key.1))
+  })
+}
+
+fn agenda_titles_stay(before: State, after: State) -> Bool {
+  after.topics.all_changes(before.topics, ((team_id, number), old_topic, new_topic) => {
+    (some(was), some(topic)) = (old_topic, new_topic) else return true
+    topic.wording.title == was.wording.title or not before.has_been_on_agenda(team_id, number)
   })
 }
 
@@ -345,17 +319,13 @@ fn noted_topics_stay(before: State, after: State) -> Bool {
   })
 }
 
-fn voted_topics_stay(before: State, after: State) -> Bool {
-  after.topics.all_changes(before.topics, ((team_id, number), old_topic, new_topic) => {
-    was = old_topic else return true
-    new_topic?.wording.title == was.wording.title or not before.has_votes(team_id, number)
-  })
-}
-
-fn agenda_titles_stay(before: State, after: State) -> Bool {
-  after.topics.all_changes(before.topics, ((team_id, number), old_topic, new_topic) => {
+fn origins_are_fixed(before: State, after: State) -> Bool {
+  after.topics.all_changes(before.topics, (_, old_topic, new_topic) => {
     (some(was), some(topic)) = (old_topic, new_topic) else return true
-    topic.wording.title == was.wording.title or not before.has_been_on_agenda(team_id, number)
+    topic.posted_at == was.posted_at
+      and topic.first_meeting == was.first_meeting
+      and topic.author_id == was.author_id
+      and topic.hides_author == was.hides_author
   })
 }
 
@@ -371,6 +341,20 @@ fn edits_are_marked(before: State, after: State, user_id: Str) -> Bool {
 }
 
 // ## Holds
+
+fn check_holds(before: State, after: State, edit tx: saved_state.Tx) {
+  kept_hold_starts = tx.keeps_rule(
+    "a topic is held just once, if it's posted after people have started voting",
+    late_topics_are_held(before, after, tx.now),
+  )
+  proved require kept_hold_starts
+
+  kept_hold_ends = tx.keeps_rule(
+    "only its author or a facilitator ends a topic's hold early",
+    holds_run_their_time(before, after, tx.user_id, tx.now),
+  )
+  proved require kept_hold_ends
+}
 
 fn late_topics_are_held(before: State, after: State, now: Moment) -> Bool {
   after.holds.all_changes(before.holds, (key, _, new_hold) => {
@@ -399,43 +383,19 @@ fn holds_run_their_time(before: State, after: State, user_id: Str, now: Moment) 
   })
 }
 
-// ## Groups
+// ## Ballots
 
-fn facilitators_make_groups(before: State, after: State, user_id: Str) -> Bool {
-  after.groups.all_changes(before.groups, ((team_id, _), _, _) => {
-    current = before.teams.get(team_id)?.meeting else return false
-    before.is_facilitator(team_id, user_id)
-      and before.is_voting(team_id, current)
-      and after.is_voting(team_id, current)
-  })
+fn check_ballots(before: State, after: State, edit tx: saved_state.Tx) {
+  kept_allowance =
+    tx.keeps_rule("nobody spends more than their allowance", ballots_fit(before, after))
+  proved require kept_allowance
+
+  kept_own_ballots = tx.keeps_rule(
+    "only you change your votes, and only while the voting is open",
+    ballots_are_the_voters(before, after, tx.user_id),
+  )
+  proved require kept_own_ballots
 }
-
-fn grouped_topics_stay(before: State, after: State) -> Bool {
-  after.topics.all_changes(before.topics, (key, old_topic, new_topic) => {
-    was = old_topic else return true
-    new_topic?.wording.title == was.wording.title
-      or not (before.groups.has(key) or before.has_been_counted_in_group(key.0, key.1))
-  })
-}
-
-// ## Meetings
-
-fn facilitators_run_meetings(before: State, after: State, user_id: Str) -> Bool {
-  after.meetings.all_changes(before.meetings, ((team_id, _), _, _) => {
-    after.is_facilitator(team_id, user_id)
-  })
-}
-
-fn meetings_begin_as_planned(before: State, after: State) -> Bool {
-  after.meetings.all_changes(before.meetings, (_, old_meeting, new_meeting) => {
-    meeting = new_meeting else return true
-    was = old_meeting else return meeting.stage is :voting and meeting.extra_slots == 0
-    was.stage is not :voting
-      or (meeting.stage is not :finished and meeting.extra_slots == was.extra_slots)
-  })
-}
-
-// ## Votes
 
 // This could be broken by a larger ballot or by a smaller allowance.
 fn ballots_fit(before: State, after: State) -> Bool {
@@ -463,12 +423,25 @@ fn ballots_are_the_voters(before: State, after: State, user_id: Str) -> Bool {
 
 // ## The count
 
-fn State.is_voting(self, team_id: Str, number: Int) -> Bool {
-  @meetings.get((team_id, number))?.stage == :voting
-}
+fn check_count(before: State, after: State, edit tx: saved_state.Tx) {
+  kept_ranking = tx.keeps_rule(
+    "closing the voting ranks every waiting topic by its carried and new votes",
+    closing_ranks_every_topic(before, after),
+  )
+  proved require kept_ranking
 
-fn closes_voting(before: State, after: State, team_id: Str, number: Int) -> Bool {
-  before.is_voting(team_id, number) and not after.is_voting(team_id, number)
+  kept_tallies = tx.keeps_rule(
+    "new votes are added on top when the voting closes",
+    tallies_follow_ballots(before, after),
+  )
+  proved require kept_tallies
+
+  kept_result = tx.keeps_rule("a vote's result never changes", results_are_final(before, after))
+  proved require kept_result
+
+  kept_counted_votes =
+    tx.keeps_rule("only a discussed topic loses its votes", votes_are_kept(before, after))
+  proved require kept_counted_votes
 }
 
 fn closing_ranks_every_topic(before: State, after: State) -> Bool {
@@ -503,7 +476,82 @@ fn results_are_final(before: State, after: State) -> Bool {
   })
 }
 
-// ## The discussion
+fn votes_are_kept(before: State, after: State) -> Bool {
+  after.topics.all_changes(before.topics, (_, old_topic, new_topic) => {
+    (new_topic?.votes() else 0) >= (old_topic?.votes() else 0)
+      or new_topic?.discussed_in is not none
+  })
+}
+
+fn State.is_voting(self, team_id: Str, number: Int) -> Bool {
+  @meetings.get((team_id, number))?.stage == :voting
+}
+
+fn closes_voting(before: State, after: State, team_id: Str, number: Int) -> Bool {
+  before.is_voting(team_id, number) and not after.is_voting(team_id, number)
+}
+
+// ## Groups
+
+fn check_groups(before: State, after: State, edit tx: saved_state.Tx) {
+  kept_regrouping = tx.keeps_rule(
+    "only a facilitator merges or splits topics, and only while the voting is open",
+    facilitators_make_groups(before, after, tx.user_id),
+  )
+  proved require kept_regrouping
+}
+
+fn facilitators_make_groups(before: State, after: State, user_id: Str) -> Bool {
+  after.groups.all_changes(before.groups, ((team_id, _), _, _) => {
+    current = before.teams.get(team_id)?.meeting else return false
+    before.is_facilitator(team_id, user_id)
+      and before.is_voting(team_id, current)
+      and after.is_voting(team_id, current)
+  })
+}
+
+// ## Meetings
+
+fn check_meetings(before: State, after: State, edit tx: saved_state.Tx) {
+  kept_facilitation = tx.keeps_rule(
+    "only a facilitator runs a meeting",
+    facilitators_run_meetings(before, after, tx.user_id),
+  )
+  proved require kept_facilitation
+
+  kept_stages = tx.keeps_rule(
+    "a meeting begins with its voting, and then has the agenda that was planned",
+    meetings_begin_as_planned(before, after),
+  )
+  proved require kept_stages
+
+  kept_agenda = tx.keeps_rule(
+    "a meeting that's under way keeps its plan and its topics",
+    agendas_only_grow(before, after),
+  )
+  proved require kept_agenda
+
+  kept_ticks = tx.keeps_rule(
+    "a facilitator ticks off topics, on the agenda of a meeting that's under way",
+    ticks_follow_agenda(before, after, tx.user_id),
+  )
+  proved require kept_ticks
+}
+
+fn facilitators_run_meetings(before: State, after: State, user_id: Str) -> Bool {
+  after.meetings.all_changes(before.meetings, ((team_id, _), _, _) => {
+    after.is_facilitator(team_id, user_id)
+  })
+}
+
+fn meetings_begin_as_planned(before: State, after: State) -> Bool {
+  after.meetings.all_changes(before.meetings, (_, old_meeting, new_meeting) => {
+    meeting = new_meeting else return true
+    was = old_meeting else return meeting.stage is :voting and meeting.extra_slots == 0
+    was.stage is not :voting
+      or (meeting.stage is not :finished and meeting.extra_slots == was.extra_slots)
+  })
+}
 
 // An agenda could shrink by having less room, or by one of its topics being withdrawn.
 fn agendas_only_grow(before: State, after: State) -> Bool {
@@ -520,13 +568,6 @@ fn agendas_only_grow(before: State, after: State) -> Bool {
       count = before.meetings.get((team_id, current))?.count else return true
       count.ranking.all(standing => standing.topic != number)
     })
-}
-
-fn votes_are_kept(before: State, after: State) -> Bool {
-  after.topics.all_changes(before.topics, (_, old_topic, new_topic) => {
-    (new_topic?.votes() else 0) >= (old_topic?.votes() else 0)
-      or new_topic?.discussed_in is not none
-  })
 }
 
 fn ticks_follow_agenda(before: State, after: State, user_id: Str) -> Bool {
