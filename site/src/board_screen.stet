@@ -10,6 +10,7 @@ import ../../src/teams
 import ../../src/topics
 import ../../src/votes { Turnout }
 import ./meeting_board { MeetingBoard }
+import ./own_votes
 import ./plan_dialog { PlanDialog }
 import ./screen_sharing
 import ./team_layout { TeamLayout }
@@ -24,11 +25,9 @@ view BoardScreen(team_id: Text) at "/teams/{team_id}" in TeamLayout {
   live my_votes = await Server.votes.mine(team_id)
   live turnout = await Server.votes.turnout(team_id)
   live outcome = await Server.results.current(team_id)
-  live shown_topics = if screen_sharing.is_on {
-    @waiting_topics.map(topic => screen_sharing.disguised(topic, @team.is_facilitator))
-  } else {
-    @waiting_topics
-  }
+  live placed = own_votes.of(team_id, @meeting.plan.allowance, @waiting_topics, @my_votes.picks)
+  live shown_votes = screen_sharing.shown_votes(@placed)
+  live shown_topics = screen_sharing.shown_topics(@waiting_topics, @team.is_facilitator)
 
   var is_posting = false
 
@@ -63,7 +62,7 @@ view BoardScreen(team_id: Text) at "/teams/{team_id}" in TeamLayout {
       team_id={team_id}
       meeting={@meeting}
       waiting={@shown_topics}
-      saved_picks={@my_votes.picks}
+      own={@shown_votes}
       turnout={@turnout}
       is_facilitator={@team.is_facilitator}
     />

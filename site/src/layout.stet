@@ -5,7 +5,8 @@ import widgets/dialog
 import widgets/toasts
 import widgets/tooltips
 import ../../src/account
-import ./quoting { QuoteFilter }
+import ./quoting
+import ./screen_sharing { QuoteFilter }
 import ./sign_in { SignInAgain }
 
 // Goes around every screen, including the sign-in form.

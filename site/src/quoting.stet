@@ -1,9 +1,9 @@
 // When a form goes with its text unsaved, Stet quotes that in a notice, even if it was typed in
 // another tab. On a shared screen, that could tell whose an unsigned topic is. A notice doesn't say
-// which form its text came from, so there it's dropped unless all of it is known to be harmless.
+// which form its text came from, so this remembers what was typed in the harmless fields, and
+// screen_sharing.stet drops any other quote.
 import fnv
-import notices { Notice, Notices }
-import ./screen_sharing
+import notices { Notice }
 
 // Each harmless field has a key, which holds a hash of each line that was last typed there.
 const prefix = "may quote "
@@ -20,7 +20,7 @@ pub fn forbid(typed: Str) {
   }
 }
 
-fn is_harmless(notice: Notice) -> Bool {
+pub fn is_harmless(notice: Notice) -> Bool {
   // This kind quotes what someone else has saved.
   if notice.kind is :changed_elsewhere { return true }
 
@@ -37,32 +37,4 @@ fn stored_keys() -> List<Text> { Storage.keys(:local).filter(key => key.starts_w
 
 fn stored_hashes(key: Str) -> List<Text> {
   (Storage.get(:local, key) else "").split(' ').list().map(it => Text(it))
-}
-
-// Each notice is judged once, so that a quote stays while its text is being typed in again.
-var kept = List<Notice>()
-
-// This runs before the browser can paint a new notice.
-task drop_quotes {
-  run while screen_sharing.is_on
-  restart on notices.all
-
-  @kept = notices.all.filter(notice => @kept.has(notice) or is_harmless(notice))
-  for notice in notices.all.filter(it => not @kept.has(it)) { notice.choose(:dismiss) }
-}
-
-// Keeps a quote that's about to be dropped out of the document, since a notice that this draws text
-// for isn't drawn anywhere else. Stet passes over it while a dialog is open.
-pub view QuoteFilter() {
-  <Notices status class="sr-only">
-    view show(notice) {
-      if screen_sharing.is_on { <Placeholder key={notice.quote} notice={notice}/> }
-    }
-  </Notices>
-}
-
-view Placeholder(notice: Notice) {
-  var is_needed = not is_harmless(notice)
-
-  if @is_needed { "…" }
 }

@@ -9,7 +9,7 @@ import ../../src/model/topic { Kind, Wording }
 import ../../src/topics { ShownTopic }
 import ./layout { Field, FormButtons }
 import ./quoting
-import ./screen_sharing
+import ./screen_sharing { is_unsigned, TypingWarning }
 import ./topic_parts { kind_label }
 
 pub view NewTopicDialog(team_id: Text, on.close) {
@@ -31,14 +31,12 @@ pub view NewTopicDialog(team_id: Text, on.close) {
       }
     >
       <h2>"What should we talk about?"</h2>
-      <WordingFields wording={edit @draft} is_signed={false}/>
+      <WordingFields wording={edit @draft} may_quote={false}/>
       <label>
         <input type="checkbox" name="hides_author" checked={edit @hides_author}/>
         "Leave my name off"
       </label>
-      if screen_sharing.is_on {
-        <p class="muted">"Anyone who is watching your screen will see what you type."</p>
-      }
+      <TypingWarning/>
       <FormButtons submit="Post" on.cancel={on.close()}/>
     </form>
   </dialog.Dialog>
@@ -100,7 +98,7 @@ view TopicEditor(team_id: Text, topic: ShownTopic, on.close) {
     <form
       edits={edit @draft}
       key={topic.number}
-      data-never-store={if topic.author is none { "" }}
+      data-never-store={if is_unsigned(topic) { "" }}
       on.submit={
         await Server.topics.reword(team_id, topic.number, form)
         await on.close()
@@ -116,16 +114,17 @@ view TopicEditor(team_id: Text, topic: ShownTopic, on.close) {
           </p>
         }
       </hgroup>
-      <WordingFields wording={edit @draft} is_signed={topic.author is not none}/>
+      <WordingFields wording={edit @draft} may_quote={not is_unsigned(topic)}/>
       <FormButtons submit="Save" on.cancel={on.close()}/>
     </form>
   </dialog.Dialog>
 }
 
-// A new topic isn't signed until it's posted.
-view WordingFields(edit wording: Draft<Wording>, is_signed: Bool) {
+// `may_quote` says whether a shared screen may quote what's typed here. It never may for a new
+// topic, whose name could yet be left off.
+view WordingFields(edit wording: Draft<Wording>, may_quote: Bool) {
   fn note_typing(field: Str, typed: Str) {
-    if is_signed { quoting.allow(field, typed) } else { quoting.forbid(typed) }
+    if may_quote { quoting.allow(field, typed) } else { quoting.forbid(typed) }
   }
 
   <Field

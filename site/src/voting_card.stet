@@ -5,17 +5,18 @@ import widgets/menus
 import ../../src/groups
 import ../../src/topics { ShownTopic }
 import ./cards { Card }
+import ./own_votes { OwnVotes }
 import ./topic_forms { TopicMenu }
 import ./topic_parts { MergedText, votes_text }
 import ./topic_row { WaitingText }
 import ./vote_dots { CarriedDots }
 
-// `mine` is how many of the user's votes to show for a whole group. `votes` draws one topic's.
+// `votes` draws one topic's votes.
 pub view VotingCard(
   team_id: Text,
   meeting: Int,
   card: Card,
-  mine: Int,
+  own: OwnVotes?,
   is_facilitator: Bool,
   may_merge: Bool,
   on.edit: Int,
@@ -31,7 +32,7 @@ pub view VotingCard(
 
   <li class="card topic">
     if @is_group {
-      <GroupVotes meeting={meeting} card={card} mine={mine}/>
+      <GroupVotes meeting={meeting} card={card} own={own}/>
     }
     <div class="topic-top">
       <WaitingText topic={card.lead}/>
@@ -75,13 +76,15 @@ pub view VotingCard(
   </li>
 }
 
-view GroupVotes(meeting: Int, card: Card, mine: Int) {
+view GroupVotes(meeting: Int, card: Card, own: OwnVotes?) {
+  live mine = card.topics().sum(topic => own?.on(topic) else 0)
+
   <div class="group-votes">
     <div class="tally">
       <strong class="row"><Icon name={icons.merge}/>"Group of {card.merged.size + 1}"</strong>
       <CarriedDots topic={card.lead} merged={card.merged} until={meeting}/>
       if not card.lead.tallies.is_empty() { <span>"{votes_text(card.carried())} carried"</span> }
     </div>
-    if mine > 0 { <span class="yours">"{mine} of yours"</span> }
+    if @mine > 0 { <span class="yours">"{@mine} of yours"</span> }
   </div>
 }
