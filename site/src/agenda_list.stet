@@ -6,7 +6,7 @@ import ../../src/topics { ShownTopic }
 import ./notes { Notes, NotesText }
 import ./topic_parts { MergedText, TopicText }
 import ./vote_dots { CarriedDots, Dots, gained }
-import ./waiting
+import ./wait_time
 
 // `may_run` is true for a facilitator while the meeting is under way.
 pub view AgendaList(team_id: Text, outcome: Results, may_run: Bool) {
@@ -74,14 +74,18 @@ view PlacingRow(
   ...li,
 ) {
   live lead = placing.lead
-  live days = waiting.days_between(@lead.posted_at, outcome.closed_at)
+  live days = wait_time.days_between(@lead.posted_at, outcome.closed_at)
   live missed = outcome.number - @lead.first_meeting
 
   <li class="card topic" ...>
     <div class="topic-top">
       <span class="place">"{placing.place}"</span>
       <div class="topic-text">
-        <TopicText topic={@lead} wait="Waited {waiting.describe(@days, @missed)}" missed={@missed}/>
+        <TopicText
+          topic={@lead}
+          wait="Waited {wait_time.describe(@days, @missed)}"
+          missed={@missed}
+        />
         <div class="tally">
           <CarriedDots topic={@lead} merged={placing.merged} until={outcome.number}/>
           <Dots count={placing.added} tone={:fresh} aria-hidden="true"/>

@@ -9,6 +9,7 @@ import ../../src/results
 import ../../src/teams
 import ../../src/topics
 import ../../src/votes { Turnout }
+import ./clock
 import ./meeting_board { MeetingBoard }
 import ./own_votes
 import ./plan_dialog { PlanDialog }
@@ -16,7 +17,6 @@ import ./screen_sharing
 import ./team_layout { TeamLayout }
 import ./topic_forms { NewTopicDialog }
 import ./voting_board { VotingBoard }
-import ./waiting
 
 view BoardScreen(team_id: Text) at "/teams/{team_id}" in TeamLayout {
   live team = await Server.teams.one(team_id)
@@ -90,7 +90,7 @@ view VotingHeader(
         <span class="status success">"Voting is open"</span>
         <span>"Room for {meeting.plan.slots.with_noun("topic", "topics")}"</span>
         if meeting.plan.date is some(date) {
-          has_passed = locale.local_date(waiting.now) is some(today) and date < today
+          has_passed = locale.local_date(clock.now) is some(today) and date < today
           <span>
             "{if has_passed { "Was planned" } else { "Planned" }} for {locale.date(date)}"
           </span>

@@ -9,9 +9,9 @@ import ../../src/topics { ShownTopic }
 import ./action_forms { AddActionButton }
 import ./action_list { ActionList }
 import ./agenda_list { AgendaList, LeftOverList }
+import ./figures { carried_text, discussed_topics, Figures }
 import ./screen_sharing { SharingSwitch }
-import ./topic_forms { OpenEditor }
-import ./topic_parts { votes_text }
+import ./topic_forms { EditTopicDialog }
 import ./topic_row { TopicRow }
 
 pub view MeetingBoard(
@@ -53,33 +53,7 @@ pub view MeetingBoard(
       <OpenActions team_id={team_id}/>
     </aside>
   </div>
-  <OpenEditor team_id={team_id} topics={@late} number={edit @editing}/>
-}
-
-fn discussed_topics(outcome: Results) -> List<Int> {
-  outcome.agenda.filter(it => it.lead.discussed_in == outcome.number).map(it => it.lead.number)
-}
-
-// What goes on to the next meeting, as in "2 topics with 5 votes".
-fn carried_text(outcome: Results) -> Text {
-  rest = (outcome.agenda + outcome.left_over).filter(it => it.lead.discussed_in != outcome.number)
-  "{rest.size.with_noun("topic", "topics")} with {votes_text(rest.sum(it => it.total))}"
-}
-
-pub view Figures(outcome: Results) {
-  <h2>"At a glance"</h2>
-  <dl class="card figures">
-    <dt>"Discussed"</dt>
-    <dd>"{discussed_topics(outcome).size} of {outcome.agenda.size}"</dd>
-    <dt>"People who voted"</dt>
-    <dd>"{outcome.voters}"</dd>
-    <dt>"New votes"</dt>
-    <dd>"{(outcome.agenda + outcome.left_over).sum(it => it.added)}"</dd>
-    <dt>
-      if outcome.stage is :finished { "Carried over" } else { "Still waiting" }
-    </dt>
-    <dd>{carried_text(outcome)}</dd>
-  </dl>
+  <EditTopicDialog team_id={team_id} topics={@late} number={edit @editing}/>
 }
 
 view OpenActions(team_id: Text) {

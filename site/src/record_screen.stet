@@ -5,7 +5,7 @@ import ../../src/results { Placing, Results }
 import ./agenda_list { AgendaList, LeftOverList }
 import ./cards
 import ./copying { copy_text }
-import ./meeting_board { Figures }
+import ./figures { Figures }
 import ./team_layout { TeamLayout }
 import ./topic_parts { votes_text }
 

@@ -70,15 +70,15 @@ pub view TopicMenu(
   </menus.Menu>
 }
 
-// A board draws this outside its cards, so that it stays open if a merge or a split moves the
-// topic.
-pub view OpenEditor(team_id: Text, topics: List<ShownTopic>, edit number: Int?) {
+// This is open while `number` is a topic that the user may edit. A board draws it outside its
+// cards, so that it stays open if a merge or a split moves the topic.
+pub view EditTopicDialog(team_id: Text, topics: List<ShownTopic>, edit number: Int?) {
   if topics.first_where(it => it.number == @number and it.may_edit) is some(topic) {
     <TopicEditor key={topic.number} team_id={team_id} topic={topic} on.close={@number = none}/>
   }
 }
 
-pub view OpenButton(team_id: Text, topic: ShownTopic) {
+pub view OpenForVotesButton(team_id: Text, topic: ShownTopic) {
   live decision = calls.deciding_on(topic.wording)
 
   <button

@@ -2,6 +2,8 @@
 import icons { Icon }
 import ../../src/model/topic { Kind }
 import ../../src/topics { ShownTopic }
+import ./clock
+import ./wait_time
 
 pub table kind_label(kind: Kind) -> Str {
   :annoyance => "Annoyance"
@@ -21,6 +23,16 @@ pub view TopicText(topic: ShownTopic, wait: Str, missed: Int) {
   <BelowTitle topic={topic}>
     <span class="wait" class.long={missed >= long_wait}><Icon name={icons.hourglass}/>{wait}</span>
   </BelowTitle>
+}
+
+// A topic that's on the board, with its wait until now.
+pub view WaitingText(topic: ShownTopic) {
+  live days = wait_time.days_between(topic.posted_at, clock.now)
+  live missed = topic.tallies.size
+
+  <div class="topic-text">
+    <TopicText topic={topic} wait="Waiting {wait_time.describe(@days, @missed)}" missed={@missed}/>
+  </div>
 }
 
 // A topic that's in a group, and doesn't lead it. The group's wait is its lead's.

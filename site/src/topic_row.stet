@@ -1,8 +1,7 @@
-// A topic that's waiting.
+// A topic that has been posted during a meeting, for the next one.
 import ../../src/topics { ShownTopic }
 import ./topic_forms { TopicMenu }
-import ./topic_parts { TopicText }
-import ./waiting
+import ./topic_parts { WaitingText }
 
 pub view TopicRow(team_id: Text, topic: ShownTopic, on.edit) {
   <li class="card topic">
@@ -11,13 +10,4 @@ pub view TopicRow(team_id: Text, topic: ShownTopic, on.edit) {
       <TopicMenu team_id={team_id} topic={topic} on.edit={on.edit()}/>
     </div>
   </li>
-}
-
-pub view WaitingText(topic: ShownTopic) {
-  live days = waiting.days_between(topic.posted_at, waiting.now)
-  live missed = topic.tallies.size
-
-  <div class="topic-text">
-    <TopicText topic={topic} wait="Waiting {waiting.describe(@days, @missed)}" missed={@missed}/>
-  </div>
 }

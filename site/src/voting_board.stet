@@ -10,7 +10,7 @@ import ./own_votes { OwnVotes }
 import ./posted_by { PostedByMenu }
 import ./screen_sharing { SharingSwitch }
 import ./searching
-import ./topic_forms { OpenButton, OpenEditor }
+import ./topic_forms { OpenForVotesButton, EditTopicDialog }
 import ./topic_parts { votes_text }
 import ./vote_dots { CarriedDots, Dots }
 import ./voting_card { VotingCard }
@@ -95,7 +95,7 @@ pub view VotingBoard(
       </div>
     </aside>
   </div>
-  <OpenEditor team_id={team_id} topics={waiting} number={edit @editing}/>
+  <EditTopicDialog team_id={team_id} topics={waiting} number={edit @editing}/>
   <MergeDialog team_id={team_id} meeting={meeting.number} board={@board} number={edit @merging}/>
 }
 
@@ -134,7 +134,7 @@ view VoteBar(team_id: Text, meeting: Int, topic: ShownTopic, own: OwnVotes?) {
       }
     </div>
     if topic.is_held {
-      if topic.may_edit { <OpenButton team_id={team_id} topic={topic}/> }
+      if topic.may_edit { <OpenForVotesButton team_id={team_id} topic={topic}/> }
     } else if own?.left is some(left) {
       <div class="stepper" class.used={@mine > 0}>
         <button

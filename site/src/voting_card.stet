@@ -7,8 +7,7 @@ import ../../src/topics { ShownTopic }
 import ./cards { Card }
 import ./own_votes { OwnVotes }
 import ./topic_forms { TopicMenu }
-import ./topic_parts { MergedText, votes_text }
-import ./topic_row { WaitingText }
+import ./topic_parts { MergedText, votes_text, WaitingText }
 import ./vote_dots { CarriedDots }
 
 // `votes` draws one topic's votes.

@@ -1,16 +1,6 @@
 // How long a topic has been waiting, in words.
 import locale
 
-// The time, to the minute, so that a board that's left open overnight stays right.
-pub var now = Clock.now()
-
-task keep_time {
-  loop {
-    await sleep(1m)
-    @now = Clock.now()
-  }
-}
-
 // Counts days on the reader's calendar. Their clock may be behind the server's, so it stops at 0.
 pub fn days_between(start: Moment, end: Moment) -> Int {
   (some(first), some(last)) = (locale.local_date(start), locale.local_date(end)) else return 0
