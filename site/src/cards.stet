@@ -33,3 +33,24 @@ pub fn Card.headings(self) -> List<Heading> {
 }
 
 pub fn Card.carried(self) -> Int { @lead.tallies.sum() + @merged.sum(it => it.tallies.sum()) }
+
+pub data Section { key heading: Text, cards: List<Card> }
+
+// The voting board's sections, without any that's empty. `board` is oldest first.
+pub fn in_sections(board: [Card]) -> List<Section> {
+  fresh = board.filter(card => card.lead.tallies.is_empty())
+  carried_over = board
+    .filter(card => not card.lead.tallies.is_empty())
+    .sorted_by(card => (-card.carried(), card.lead.number))
+
+  var sections = List<Section>()
+  if not fresh.is_empty() {
+    sections.push(Section { heading: "New this time", cards: fresh })
+  }
+
+  if not carried_over.is_empty() {
+    sections.push(Section { heading: "Carried over", cards: carried_over })
+  }
+
+  sections
+}

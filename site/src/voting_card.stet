@@ -3,14 +3,14 @@ import calls
 import icons { Icon }
 import widgets/menus
 import ../../src/groups
-import ../../src/topics { ShownTopic }
+import ../../src/topics
 import ./cards { Card }
 import ./own_votes { OwnVotes }
 import ./topic_forms { TopicMenu }
 import ./topic_parts { MergedText, votes_text, WaitingText }
+import ./vote_bar { VoteBar }
 import ./vote_dots { CarriedDots }
 
-// `votes` draws one topic's votes.
 pub view VotingCard(
   team_id: Text,
   meeting: Int,
@@ -20,7 +20,6 @@ pub view VotingCard(
   may_merge: Bool,
   on.edit: Int,
   on.merge,
-  votes: view(ShownTopic),
 ) {
   live is_group = not card.merged.is_empty()
   live decision = calls.deciding_on(card.headings())
@@ -49,7 +48,7 @@ pub view VotingCard(
         }
       </TopicMenu>
     </div>
-    votes(card.lead)
+    <VoteBar team_id={team_id} meeting={meeting} topic={card.lead} own={own}/>
     if @is_group {
       <ul class="merged">
         for topic in card.merged {
@@ -67,7 +66,7 @@ pub view VotingCard(
                 }
               </TopicMenu>
             </div>
-            votes(topic)
+            <VoteBar team_id={team_id} meeting={meeting} topic={topic} own={own}/>
           </li>
         }
       </ul>
