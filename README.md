@@ -1,47 +1,55 @@
 # Carryover
 
-A retrospective board with a memory. Members post topics and spend a few votes on them. The facilitator says how many will fit and closes the voting, and the app builds the agenda. Whatever isn't discussed keeps its votes, so a small, lasting annoyance gets its turn. If it's posted again in other words, the facilitator can merge the duplicates into a group, whose votes count together. The board can be searched, and filtered by who posted. Each team also has notes, a list of actions and a searchable history.
+Carryover is a web app for a team's retrospectives, the meetings where it reviews how its work is going. Before each retro, members post topics and spend a few secret votes on them. The facilitator says how many topics will fit and closes the voting, and the app builds the agenda. Whatever isn't discussed keeps its votes, so a small, lasting annoyance gets its turn in the end.
 
-    stet run --watch    # serves it at http://127.0.0.1:8081, and needs Node 22.15 or later
-    stet test           # checks the code and runs its tests
-    stet prove          # proves its claims
+Members can leave their name off a topic, and the facilitator can merge duplicates into a group whose votes count together. Each team also has notes, a list of actions and a searchable history.
 
-It needs no settings. Create an account (the mailed code is printed in the terminal), start a team, and share the link on its Members screen.
+## Try it
 
-`stet test --scripts` also runs the scripts in test/. Most use the built server, one measures the lists of people on narrow screens in Chromium, and one fails if the access test leaves out a route, which would stop a release. They need `stet` on the PATH, and util-linux's `flock`, which keeps the others from running beside those that use a browser. `stet test src/posted_by.tests --browser` adds a test of the "Posted by" menu on a phone.
+You need `stet`, and Node 22.15 or later. The app needs no settings. Start it in this folder, and open http://127.0.0.1:8081.
 
-NOTES.md has the rules, and the limits that the owner accepts. In the code, start with src/model/ for the data, src/rules.stet and src/invariants.stet for what every change has to follow, and src/access.stet for who may see what. The page is in site/src/.
+    stet run --watch
 
-## What's proved, and what's only tested
+1. Press "Create an account", fill in the form and press "Join". The code that would be mailed to you is printed in the terminal. Enter it, and press "Join" again.
+2. Name a team, and press "Start the team". You're its facilitator, and Retro 1 opens with room for 3 topics and 5 votes each. Press "Plan", set "Topics that will fit" to 1, and save.
+3. Use "Post a topic" to post "Outage", and then "Squeaky door". With the + buttons, give the outage 3 votes and the door 2.
+4. Press "Close the voting", and then "Build the agenda". The outage is on the agenda, and the door is left over.
+5. Press "Mark as discussed", then "Finish the retro" and "Finish". That opens the voting for Retro 2, where the door shows "2 votes carried".
+6. Post "Another outage", and again give the outage 3 votes and the door 2. Close the voting as before. This time the door makes the agenda, with 4 votes: "2 carried + 2 new".
 
-| Proved | Only tested |
-|-|-|
-| No ballot has more votes than the allowance, even if that's lowered. A team has one meeting open at a time, so nobody gets two allowances for one | That the allowance can't be lowered at all once anyone has voted |
-| A member's vote is accepted exactly when the voting is open, the topic is waiting under the title that they saw and isn't held, and they have the votes left. It's saved as placed, their other votes stay, and that's the ballot that they're sent | That any other valid request is accepted |
-| Only you change your ballot, and only while the voting is open. It names only waiting topics that aren't held, and the count removes it | |
-| Closing the voting adds each waiting topic's new votes to those that it carried, and ranks it once, by that total. A group is ranked as one, by all its topics' votes, and is as old as its oldest topic. The older wins a tie | |
-| A merge is accepted exactly when a facilitator asks while the voting is open, both sides are waiting with the topics and titles that they saw, neither is held, they aren't together yet, and they come to 20 topics at most. It joins just those two. A split is accepted on the same terms for a topic that's in a group, and takes out just that one | That a merge has to be confirmed, and that the page sends what it showed |
-| Merging and splitting change no ballot and no topic, so no votes and no wait. Nothing but a facilitator's change during the voting alters a group. No topic is in two groups, or in one while it's held, and a group's topics are all waiting or all discussed | Drawing a group as one card, adding up its votes there, and searching |
-| The results list the top of that ranking as the agenda, as many as were planned or added since, and the rest as left over, each with its total and the group that it had at the count. So nothing that's left out beats anything that's in, taking each group as one. They omit only a topic that has been withdrawn since | The place numbers, showing a total as carried and new votes, the history's rows and figures, and the copied summary |
-| Only a discussed topic loses its counted votes. Only a facilitator ticks one off, on the agenda of a meeting that's under way. A tick or an undo that's accepted is saved, for its whole group and no other topic | |
-| The list of topics has every one that's waiting and no others, each with its counted votes, the time when it was posted and its group's lead | That the voting can be closed on a full board |
-| That list marks just your own topics as yours, signed or not, and has the author's id for each signed topic | The "Posted by" menu: its choices, their numbers and the cards that they keep, that it changes no vote or topic, and that "Me" leaves out your unsigned topics on a shared screen |
-| A topic isn't withdrawn or retitled if it has votes, even sealed ones, has been discussed, is in a group or has been counted in one. Nor is it withdrawn while it has notes | |
-| A topic that has been on an agenda keeps its title. A topic is saved as edited exactly when its title, details or kind changes, with the latest person but its author to change them | Showing that mark, and that person's name |
-| A topic is held back from the vote exactly if it's posted while the voting is open and someone has voted. The hold is for five minutes, and never restarts or comes back. Only its author or a facilitator can end it sooner. Opening the topic for votes ends it, and so does closing the voting | That a held topic can be retitled or withdrawn, and that its mark goes when the time is up |
-| A topic's saved wait starts when it's posted, and never restarts. Its author, and whether their name is left off, never change | Showing that wait in days, weeks and meetings |
-| Once the voting closes, the ranking, its groups and the plan never change. The agenda can only grow while the meeting is under way, and its ticks are fixed when it finishes | That the agenda grows by just the topic or group that's next in line |
-| Only a facilitator runs a meeting, renames the team or lets someone in. A topic is reworded or withdrawn only by its author or a facilitator. Only members write notes or actions | |
-| A team always has a facilitator, though their account may be disabled. Someone's time in a team runs from when they're let in. Disabling or enabling an account changes no team | |
-| In a team that they don't facilitate, staff change nobody else's place. An admin can do just two things there: remove a disabled account, and make an enabled member the facilitator when the last one goes | That "Remove from their teams" reaches every team, and hands each to the right person |
-| The ten queries that show a team's data refuse anyone who isn't in it | That no other route shows an outsider more than the team's name, and that only facilitators see applicants and email addresses |
-| The list of topics, the results, the history and the answers to merging, splitting and opening a topic for votes don't depend on the sealed ballots. Seeing and placing your votes depends only on your own. The turnout, and the answers to rewording, withdrawing and planning, depend only on how many there are. Apart from your ballot, a vote only clears away holds that have run out | That closing the voting gives away nothing but the totals and the turnout |
-| The list of waiting topics has no author's name or id for an unsigned one. The function that prepares such a topic for the screens gives the same answer whoever posted or edited it, except to its author | That the agenda, the records and the history leave its author out, and that nothing else tells who that was |
+To bring in your teammates, send them the link on the Members screen, and let them in when they ask.
 
-- **Where the proofs stop.** They cover every mutation, starting from an empty store, and trust Stet's store. They say nothing of timing, or of a call that panics, which saves nothing. Those about secrets cover only the calls that src/secrecy.stet lists. That the lists and results have each topic's right words, notes and tick is only tested.
-- **Checked by the compiler.** Outside src/state.stet and its rules, a ballot is only looked up for its owner or by closing the voting, and only src/closing.stet, which has that one route, may close it. So a route in any other file that reads someone else's ballot, adds up sealed votes or closes the voting on a copy of the data doesn't compile. That doesn't stop a new route from working out who has voted, by removing a ballot from such a copy and comparing the turnout. No change may skip its proof.
-- **Checked at run time.** That a board has room is checked on every post, and that a group is in order and has 2 to 20 topics whenever one is made. That a team keeps a facilitator is checked on every call to leave it, remove someone or change their role. Rows that an earlier release saved are checked at the start, for the order of meetings, the numbers of topics, and each ballot's owner and meeting, but not for what's in a ballot.
-- **Nothing about the page is proved,** and that includes the switch for screen sharing. The tests read its figures back, compare whole seasons of meetings with a plain model, and check that a shared board is the same whoever posted its unsigned topics, that each tab keeps its own switch, and that no notice on a shared screen quotes a new or unsigned topic. They also try races, stale screens, lost replies and crashes.
+## Working on it
+
+    stet test     # checks the code and runs its tests
+    stet prove    # proves its claims
+
+`stet test --scripts` also runs the scripts in test/. They try the built server at full size, measure narrow screens in Chromium, and check that the access test leaves out no route, which would stop a release. They need `stet` on the PATH, and util-linux's `flock`.
+
+NOTES.md has the rules, and the limits that the owner accepts. The server is in src/, where model/ has the data, rules.stet and invariants.stet say what every change has to follow, and access.stet says who may see what. The page is in site/src/. The tests of both are in src/, in a file for each subject.
+
+## What's proved
+
+- **Votes.** Nobody spends more than their allowance, and a team has one meeting open at a time. Only you change your ballot, and only while the voting is open. A vote is accepted exactly when the rules allow it, and is saved as it was placed.
+- **Carrying over.** Closing the voting adds each waiting topic's new votes to those that it carried. Only a discussed topic loses them, and only a facilitator can tick one off, on the agenda of a meeting that's under way. The list of topics has every one that's waiting, with its counted votes and the time when it was posted.
+- **The agenda.** The count ranks each waiting topic or group once, by its total, and the older wins a tie. The results list the top of that ranking as the agenda, less any topic that has been withdrawn since, so nothing that's left out beats anything that's in. After the count, the ranking and the plan never change, the agenda can only grow, and finishing fixes its ticks.
+- **Groups.** A merge or a split is accepted exactly when the rules allow it, regroups just the topics that it should, and changes no ballot or topic. No topic is in two groups, and a group is ticked as a whole.
+- **Topics.** A topic isn't retitled or withdrawn if it has votes, has been discussed, is in a group or has been counted in one. Nor is it retitled once it has been on an agenda, or withdrawn while it has notes. Its author and the start of its wait never change, and any edit to its wording marks it as edited. It's held from the vote for five minutes exactly if it's posted during the voting after someone has voted, and only its author or a facilitator can end that sooner.
+- **Who may do what.** Only a facilitator runs a meeting, renames the team or lets someone in, and a team always has one. Only its author or a facilitator rewords or withdraws a topic, and only members write notes or actions. Staff change nobody else's place in a team that they don't facilitate, except that an admin can remove a disabled account and promote a successor. The ten queries that show a team's data refuse anyone who isn't in it.
+- **Secrets.** The list of topics, the results, the history and the turnout tell nothing of other people's sealed ballots except how many there are. Nor do the answers to voting, planning, rewording, withdrawing, merging, splitting or opening a topic for votes. The list of waiting topics has no author's name or id for an unsigned one, and marks it as yours only if it is.
+
+The proofs cover every mutation, starting from an empty store, and they trust Stet's store. They say nothing of timing, or of a call that panics, which saves nothing.
+
+The compiler also refuses a route outside src/closing.stet that reads someone else's ballot or adds up sealed votes, though a new route could still work out who has voted. That a board has room, that a group has 2 to 20 topics and that a team keeps a facilitator are checked on every call that could change them. Rows from an earlier release are checked at the start, for the order of meetings, the numbers of topics and each ballot's owner and meeting, but not for what's in a ballot.
+
+## What's only tested
+
+- **Nothing about the page is proved.** That includes the figures and waits that it shows, the search, "Posted by" and the switch for screen sharing.
+- It's only tested that other valid requests are accepted, such as closing the voting on a full board, and that the allowance can't be lowered at all once anyone has voted.
+- So are the place numbers, the history's rows, each topic's words, notes and tick in the lists, that the agenda grows by just what's next in line, and that "Remove from their teams" reaches every team and picks the right successor.
+- So are the other secrets: that closing the voting gives away only the totals and the turnout, that nothing else tells who posted an unsigned topic, that no other route shows an outsider more than a team's name, and that only facilitators see applicants and email addresses.
+
+The tests read the screens back, compare whole seasons of meetings with a plain model, and try races, stale screens, lost replies and crashes.
 
 Votes and unsigned topics are hidden from the screens, and not from whoever runs the server, whose files and log record who made each change. The totals of a very small vote can give a ballot away too, as NOTES.md explains.
 
