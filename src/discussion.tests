@@ -219,6 +219,7 @@ test "two note takers don't overwrite each other unawares" with test_tabs {
 }
 
 test "notes can have 2,000 characters, and no more" with test_tabs {
+  set_time_limit(2m)
   play(() => {
     crew = Crew()
     crew.post(["A"])

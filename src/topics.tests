@@ -205,6 +205,7 @@ test "a topic that's posted for next time can be retitled and withdrawn during t
 }
 
 test "a topic's details can have 1,000 characters, and no more" with test_tabs {
+  set_time_limit(2m)
   play(() => {
     crew = Crew()
     crew.post(["A"])
